@@ -40,3 +40,6 @@ pub fn WayGrid.new(width: Side, height: Side) -> WayGrid {
 }
 
 pub fn WayGrid.index_of(self, x: Int, y: Int) -> Int { (y + 1) * @stride + x + 1 }
+
+// How far a way moves in the list of ways.
+pub fn offset(way: u8, stride: Size) -> Int { y_step(way) * stride + x_step(way) }

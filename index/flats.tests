@@ -1,0 +1,42 @@
+import ./slopes
+import ./ways { x_step, y_step }
+
+// Takes a digit for each elevation, and draws the ways as arrows.
+fn arrows(rows: [Str]) -> List<Text> {
+  elevations = rows.flat_map(row => row.bytes.map(digit => i32(digit - '0')))
+  var grid = slopes.steepest_ways(rows[0].size, rows.size, elevations)
+  cross_flats(edit grid, elevations)
+  symbols = [["↖", "↑", "↗"], ["←", "o", "→"], ["↙", "↓", "↘"]]
+  List.filled_by(grid.height, y => {
+    var line = ""
+    for x in 0..grid.width {
+      way = grid.ways[grid.index_of(x, y)]
+      line.add(symbols[y_step(way) + 1][x_step(way) + 1])
+    }
+
+    line
+  })
+}
+
+test "a shelf is crossed toward its nearest way down" {
+  expect arrows(["15555550"]) == ["o←←←→→→o"]
+}
+
+test "a tie between two ways down is settled by preference, and not by which was found first" {
+  expect arrows(["1555551"]) == ["o←←→→→o"]
+  expect arrows(["155555551"]) == ["o←←←→→→→o"]
+}
+
+test "a flat is left by a level cell, even if a higher one beside it has a way down" {
+  expect arrows(["0955554"]) == ["o←→→→→o"]
+}
+
+test "a flat is followed around a wall" {
+  expect arrows(["5555", "9995", "0555"]) == ["→→↘↓", "↓↙↑↙", "o←←←"]
+}
+
+test "each closed flat gathers at its first cell" {
+  expect arrows(["000", "000", "000"]) == ["o←←", "↑↖←", "↑↑↖"]
+  expect arrows(["11911"]) == ["o←→o←"]
+  expect arrows(["7"]) == ["o"]
+}
