@@ -1,0 +1,66 @@
+// The forest of descents, stored as four bits a cell.
+//
+// Cells are grouped in tiles of 8 by 8, so that a short descent touches few cache lines whichever
+// way it goes, and so that a whole tile can be worked on at once.
+
+import ./ways { Side, WayGrid }
+
+// A place on the map. x counts from its west edge and y from its north edge, both from 0.
+pub data Cell { x: Int, y: Int }
+
+// Each field has a bit for each cell, row by row, that's set if the cell's way moves to that side.
+pub data Tile { east: u64, west: u64, south: u64, north: u64 }
+
+pub data Forest { width: Side, height: Side, tiles_across: Side, tiles: List<Tile> }
+
+pub fn Forest.of(grid: WayGrid) -> Forest {
+  tiles_across = grid.width.ceil_div(8)
+  blank = Tile { east: 0, west: 0, south: 0, north: 0 }
+  var tiles = List.filled(tiles_across * grid.height.ceil_div(8), blank)
+  tiles.parallel_chunks(tiles_across, (start, edit row) => {
+    top = start / tiles_across * 8
+    for column, edit tile in row { tile = pack_tile(grid, column * 8, top) }
+  })
+
+  Forest { width: grid.width, height: grid.height, tiles_across, tiles }
+}
+
+fn pack_tile(grid: WayGrid, left: Int, top: Int) -> Tile {
+  var tile = Tile { east: 0, west: 0, south: 0, north: 0 }
+  for row in 0..8 {
+    eight_ways = grid.ways.load_le64(grid.index_of(left, top + row))
+    tile.east |= low_bits(eight_ways) << (8 * row)
+    tile.west |= low_bits(eight_ways >> 1) << (8 * row)
+    tile.south |= low_bits(eight_ways >> 2) << (8 * row)
+    tile.north |= low_bits(eight_ways >> 3) << (8 * row)
+  }
+
+  tile
+}
+
+// Gathers the lowest bit of each byte.
+inline fn low_bits(bytes: u64) -> u64 {
+  claim result < 256
+  claim every k in 0..8 { (result >> k) & 1 == (bytes >> (8 * k)) & 1 } by bits
+
+  ((bytes & 0x0101_0101_0101_0101) *% 0x0102_0408_1020_4080) >> 56
+}
+
+pub fn Forest.has(self, cell: Cell) -> Bool { 0 <= cell.x < @width and 0 <= cell.y < @height }
+
+pub inline fn Forest.tile_index(self, cell: Cell) -> Int {
+  (cell.y >> 3) * @tiles_across + (cell.x >> 3)
+}
+
+// Which of its tile's bits stands for a cell.
+pub inline fn Cell.bit_index(self) -> Int { (@y & 7) * 8 + (@x & 7) }
+
+// Returns the next cell of a descent, or the same cell if the descent ends there.
+pub inline fn Forest.step(self, cell: Cell) -> Cell {
+  tile = @tiles[@tile_index(cell)]
+  bit = cell.bit_index()
+  Cell {
+    x: cell.x + Int((tile.east >> bit) & 1) - Int((tile.west >> bit) & 1),
+    y: cell.y + Int((tile.south >> bit) & 1) - Int((tile.north >> bit) & 1),
+  }
+}

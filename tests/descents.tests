@@ -1,0 +1,68 @@
+import uphill { Cell, OffMap, Terrain }
+import ./grounds { Ground, Recipe, Shape }
+import ./model { Model }
+
+test "a descent crosses a shelf and goes on down" {
+  terrain = Ground.drawn(["9555", "9995", "9912"]).terrain()
+  cells = terrain.descent(Cell { x: 0, y: 0 }).map(cell => (cell.x, cell.y))
+  expect cells == [(0, 0), (1, 0), (2, 0), (3, 1), (3, 2), (2, 2)]
+}
+
+test "every cell goes the way that the model does" (recipe: Recipe) {
+  ground = recipe.ground()
+  (terrain, plain) = (ground.terrain(), Model(ground))
+  for cell in ground.cells() { expect terrain.next_cell(cell) == plain.next_cell(cell) }
+}
+
+test "so does every cell of a map that's tall enough to be built in parts" {
+  ground = grounds.shaped(each(Shape.all), 11, 150, 1)
+  (terrain, plain) = (ground.terrain(), Model(ground))
+  for cell in ground.cells() { expect terrain.next_cell(cell) == plain.next_cell(cell) }
+}
+
+test "a descent never jumps, climbs or loops" (recipe: Recipe) {
+  ground = recipe.ground()
+  terrain = ground.terrain()
+  var known_to_end = Set<Cell>()
+  for start in ground.cells() {
+    var visited = Set<Cell>(), at = start
+    while not known_to_end.has(at) and terrain.next_cell(at) is some(next) {
+      expect model.neighbors(ground, at).has(next) and ground.at(next) <= ground.at(at)
+      expect visited.add(at)
+      at = next
+    }
+
+    known_to_end.add_all(visited)
+  }
+}
+
+test "a descent never ends where level ground leads to a way down" (recipe: Recipe) {
+  ground = recipe.ground()
+  terrain = ground.terrain()
+  for last in ground.cells().filter(cell => terrain.next_cell(cell) is none) {
+    var seen = Set.of([last]), to_visit: List<Cell> = [last]
+    while to_visit.pop() is some(cell) {
+      expect model.neighbors(ground, cell).all(to => ground.at(to) >= ground.at(last))
+      for to in model.level_neighbors(ground, cell) {
+        if seen.add(to) { to_visit.push(to) }
+      }
+    }
+  }
+}
+
+test "a grid that doesn't match its sizes is refused" {
+  expect Terrain(0, 3, []) fails :no_cells
+  expect Terrain(-1, -1, [0]) fails :no_cells
+  expect Terrain(2, 2, [0, 0, 0]) fails :wrong_size(4)
+  expect Terrain(65_535, 65_537, []) fails :wrong_size(0xffff_ffff)
+  expect Terrain(65_536, 65_536, []) fails :too_many_cells
+  expect Terrain(Int.max_value(), Int.max_value(), [0]) fails :too_many_cells
+}
+
+test "a cell that's off the map is refused, even if it's inside the last tile" {
+  terrain = Ground.drawn(["123", "456"]).terrain()
+  (x, y) = each((3, 0), (0, 2), (-1, 0), (0, -1), (Int.max_value(), Int.min_value()))
+  outside = Cell { x, y }
+  expect terrain.next_cell(outside) fails OffMap { cell: outside }
+  expect terrain.descent(outside) fails OffMap { cell: outside }
+}

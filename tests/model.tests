@@ -1,0 +1,78 @@
+// A slow and obvious version of the package, written from SPEC.md and NOTES.md. It calls none of
+// the package's code.
+
+import uphill { Cell }
+import ./grounds { Ground }
+
+pub type Model { ground: Ground, next: List<Cell?> }
+
+pub fn Model.new(ground: Ground) -> Model {
+  cells = ground.cells()
+  var next = cells.map(cell => steepest_neighbor(ground, cell))
+
+  // Each cell's number of level steps from one that has a way down, or from an end.
+  var steps: List<Int?> = next.map(found => if found is none { none } else { some(0) })
+  count_level_steps(ground, edit steps)
+  for i, cell in cells {
+    if steps[i] is none {
+      steps[i] = 0
+      if not level_neighbors(ground, cell).is_empty() { count_level_steps(ground, edit steps) }
+    }
+  }
+
+  for i, cell in cells {
+    if steps[i] is some(count) and count > 0 {
+      nearer = level_neighbors(ground, cell).filter(to => steps[ground.index_of(to)] == count - 1)
+      next[i] = nearer[0]
+    }
+  }
+
+  Model { ground, next }
+}
+
+pub fn neighbors(ground: Ground, cell: Cell) -> List<Cell> {
+  [(0, -1), (1, 0), (0, 1), (-1, 0), (1, -1), (1, 1), (-1, 1), (-1, -1)]
+    .map(((dx, dy)) => Cell { x: cell.x + dx, y: cell.y + dy })
+    .filter(to => 0 <= to.x < ground.width and 0 <= to.y < ground.height)
+}
+
+pub fn level_neighbors(ground: Ground, cell: Cell) -> List<Cell> {
+  neighbors(ground, cell).filter(to => ground.at(to) == ground.at(cell))
+}
+
+fn steepest_neighbor(ground: Ground, cell: Cell) -> Cell? {
+  var best: Cell? = none, best_score = i128(0)
+  for to in neighbors(ground, cell) {
+    drop = i128(ground.at(cell) - ground.at(to))
+    distance_squared = (to.x - cell.x).pow(2) + (to.y - cell.y).pow(2)
+    score = drop * drop * i128(2 / distance_squared)
+    if drop > 0 and score > best_score { (best, best_score) = (some(to), score) }
+  }
+
+  best
+}
+
+fn count_level_steps(ground: Ground, edit steps: [Int?]) {
+  var queue = Deque<Cell>()
+  for i, cell in ground.cells() {
+    if steps[i] == 0 { queue.push_back(cell) }
+  }
+
+  while queue.pop_front() is some(cell) {
+    count = steps[ground.index_of(cell)] else panic("only counted cells are queued")
+    for to in level_neighbors(ground, cell) {
+      if steps[ground.index_of(to)] is none {
+        steps[ground.index_of(to)] = count + 1
+        queue.push_back(to)
+      }
+    }
+  }
+}
+
+pub fn Model.next_cell(self, cell: Cell) -> Cell? { @next[@ground.index_of(cell)] }
+
+pub fn Model.descent(self, start: Cell) -> List<Cell> {
+  var cells: List<Cell> = [start]
+  while @next_cell(cells[cells.size - 1]) is some(next) { cells.push(next) }
+  cells
+}
