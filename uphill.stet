@@ -2,12 +2,15 @@
 
 pub module
 
+import ./index/area
 import ./index/flats
 import ./index/forest { Forest }
 import ./index/slopes
 import ./index/ways { max_cells }
 
 pub type Cell = forest.Cell
+pub type Area = area.Area
+pub type Run = area.Run
 
 pub type BadGrid = no_cells | too_many_cells | wrong_size(Int)
 
@@ -62,6 +65,12 @@ pub fn Terrain.descent(self, start: Cell) -> List<Cell> fails OffMap {
   }
 
   cells
+}
+
+// Returns every cell whose descent passes through the spot, including the spot itself.
+pub fn Terrain.uphill_area(self, spot: Cell) -> Area fails OffMap {
+  @check(spot)
+  area.uphill_of(@forest, spot)
 }
 
 fn Terrain.check(self, cell: Cell) fails OffMap {

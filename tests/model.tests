@@ -76,3 +76,13 @@ pub fn Model.descent(self, start: Cell) -> List<Cell> {
   while @next_cell(cells[cells.size - 1]) is some(next) { cells.push(next) }
   cells
 }
+
+// For each spot in reading order, the cells whose descents pass through it, in reading order too.
+pub fn Model.uphill_areas(self) -> List<List<Cell>> {
+  var areas = List.filled(@next.size, List<Cell>())
+  for cell in @ground.cells() {
+    for spot in @descent(cell) { areas[@ground.index_of(spot)].push(cell) }
+  }
+
+  areas
+}

@@ -1,0 +1,76 @@
+// The ground that drains through a spot, as runs of cells.
+
+import ./flood { Patch }
+import ./forest { Cell, Forest }
+
+// The cells of row y from `start` up to `end`, which isn't one of them.
+pub data Run { y: Int, start: Int, end: Int }
+
+// The runs are in reading order, and two in one row never touch. There's always at least one.
+pub type Area { pub readonly runs: List<Run> }
+
+pub fn uphill_of(forest: Forest, spot: Cell) -> Area {
+  var patches = List<Patch>()
+  flood.each_patch(forest, spot, patch => patches.push(patch))
+  patches.sort_by_int(patch => Int(patch.row) * forest.tiles_across + patch.column)
+
+  var runs = List<Run>()
+  for tile_row in merged(patches).chunks_by(patch => patch.row) {
+    for line in 0..8 { add_runs(tile_row, line, edit runs) }
+  }
+
+  Area { runs }
+}
+
+// Returns one patch for each tile.
+fn merged(sorted: [Patch]) -> List<Patch> {
+  var patches = List<Patch>()
+  for patch in sorted {
+    if edit patches.last() is some(last) and last.row == patch.row and last.column == patch.column {
+      last.cells |= patch.cells
+    } else {
+      patches.push(patch)
+    }
+  }
+
+  patches
+}
+
+// Adds the runs on one of the eight lines of cells that cross a row of tiles.
+fn add_runs(tile_row: [Patch], line: Int, edit runs: List<Run>) {
+  require 0 <= line < 8
+
+  for patch in tile_row {
+    (left, y) = (Int(patch.column) * 8, Int(patch.row) * 8 + line)
+    var cells = (patch.cells >> (8 * line)) & 0xff
+    while cells != 0 {
+      // Adding a run's lowest bit clears the run, and carries into the bit after it.
+      carried = cells + (u64(1) << cells.trailing_zeros())
+      (start, end) = (left + cells.trailing_zeros(), left + carried.trailing_zeros())
+      cells &= carried
+      if edit runs.last() is some(last) and last.y == y and last.end == start {
+        last.end = end
+      } else {
+        runs.push(Run { y, start, end })
+      }
+    }
+  }
+}
+
+pub fn Area.count(self) -> Int { @runs.sum(run => run.end - run.start) }
+
+// Any cell may be asked about, even one that's off the map.
+pub fn Area.has(self, cell: Cell) -> Bool {
+  at = @runs.partition_point(run => (run.y, run.end) <= (cell.y, cell.x))
+  @runs.get(at) is some(run) and run.y == cell.y and run.start <= cell.x
+}
+
+// Lists the cells in reading order. For a large area, `runs` takes far less memory.
+pub fn Area.cells(self) -> List<Cell> {
+  var cells = List<Cell>()
+  for run in @runs {
+    for x in run.start..run.end { cells.push(Cell { x, y: run.y }) }
+  }
+
+  cells
+}

@@ -1,0 +1,40 @@
+import uphill { Cell, Run }
+import ./grounds { Ground, Recipe }
+import ./model { Model }
+
+test "a gully's area takes in the slopes above it, and nothing below" {
+  terrain = Ground.drawn(["09789", "09679", "09599", "00400"]).terrain()
+  area = terrain.uphill_area(Cell { x: 2, y: 2 })
+  expect area.runs == [
+    Run { y: 0, start: 2, end: 5 },
+    Run { y: 1, start: 2, end: 5 },
+    Run { y: 2, start: 2, end: 3 },
+  ]
+
+  expect area.count() == 7
+}
+
+test "a cell is in a spot's area exactly when its descent passes through it" (recipe: Recipe) {
+  ground = recipe.ground()
+  (terrain, expected) = (ground.terrain(), Model(ground).uphill_areas())
+  for i, spot in ground.cells() {
+    area = terrain.uphill_area(spot)
+    expect area.cells() == expected[i]
+    expect area.count() == expected[i].size
+    for k in 1..area.runs.size {
+      (before, run) = (area.runs[k - 1], area.runs[k])
+      expect (before.y, before.end) < (run.y, run.start)
+    }
+  }
+}
+
+test "an area has its own cells and no others" (recipe: Recipe, pick: u16) {
+  ground = recipe.ground()
+  terrain = ground.terrain()
+  path = terrain.descent(ground.cells()[Int(pick) % ground.elevations.size])
+  area = terrain.uphill_area(path[path.size * 2 / 3])
+  members = Set.of(area.cells())
+  for y in -1..=ground.height {
+    for x in -1..=ground.width { expect area.has(Cell { x, y }) == members.has(Cell { x, y }) }
+  }
+}
