@@ -5,12 +5,15 @@ pub module
 import ./index/area
 import ./index/flats
 import ./index/forest { Forest }
+import ./index/outline
 import ./index/slopes
 import ./index/ways { max_cells }
 
 pub type Cell = forest.Cell
 pub type Area = area.Area
 pub type Run = area.Run
+pub type Outline = outline.Outline
+pub type Corner = outline.Corner
 
 pub type BadGrid = no_cells | too_many_cells | wrong_size(Int)
 

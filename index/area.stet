@@ -2,6 +2,7 @@
 
 import ./flood { Patch }
 import ./forest { Cell, Forest }
+import ./outline { Outline }
 
 // The cells of row y from `start` up to `end`, which isn't one of them.
 pub data Run { y: Int, start: Int, end: Int }
@@ -74,3 +75,5 @@ pub fn Area.cells(self) -> List<Cell> {
 
   cells
 }
+
+pub fn Area.outline(self) -> Outline { outline.trace_rings(@runs) }

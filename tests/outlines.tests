@@ -1,0 +1,73 @@
+import uphill { Area, Cell, Corner }
+import ./grounds { Ground, Recipe }
+
+fn pairs(ring: [Corner]) -> List<(Int, Int)> { ring.map(corner => (corner.x, corner.y)) }
+
+test "one cell's outline is its four corners" {
+  outline = Ground.drawn(["01"]).terrain().uphill_area(Cell { x: 1, y: 0 }).outline()
+  expect pairs(outline.outer) == [(1, 0), (2, 0), (2, 1), (1, 1)]
+  expect outline.holes.is_empty()
+}
+
+test "a hollow on a slope is a hole in the area around it" {
+  ground =
+    Ground.drawn(["0111111", "1111111", "1133311", "1132311", "1133311", "1111111", "1111111"])
+  outline = ground.terrain().uphill_area(Cell { x: 0, y: 0 }).outline()
+  expect pairs(outline.outer) == [(0, 0), (7, 0), (7, 7), (0, 7)]
+  expect outline.holes.size == 1
+  expect pairs(outline.holes[0]) == [(3, 4), (4, 4), (4, 3), (3, 3)]
+}
+
+// The sides of the area's cells that face out of it, each going clockwise around its cell.
+fn exposed_sides(area: Area) -> Set<(Int, Int, Int, Int)> {
+  members = Set.of(area.cells().map(cell => (cell.x, cell.y)))
+  var sides = Set<(Int, Int, Int, Int)>()
+  for (x, y) in members {
+    if not members.has((x, y - 1)) { sides.add((x, y, x + 1, y)) }
+    if not members.has((x + 1, y)) { sides.add((x + 1, y, x + 1, y + 1)) }
+    if not members.has((x, y + 1)) { sides.add((x + 1, y + 1, x, y + 1)) }
+    if not members.has((x - 1, y)) { sides.add((x, y + 1, x, y)) }
+  }
+
+  sides
+}
+
+// Adds each side that the ring follows, and returns the cells that it encloses, which is negative
+// if it goes counterclockwise.
+fn follow(ring: [Corner], edit sides: Set<(Int, Int, Int, Int)>) -> Int {
+  var enclosed = 0
+  for i, from in ring {
+    (to, after) = (ring[(i + 1) % ring.size], ring[(i + 2) % ring.size])
+    expect (from.x == to.x) != (from.y == to.y)
+    expect (from.x == to.x) != (to.x == after.x)
+    enclosed += from.x * (to.y - from.y)
+    (dx, dy) = ((to.x - from.x).sign(), (to.y - from.y).sign())
+    var x = from.x, y = from.y
+    while (x, y) != (to.x, to.y) {
+      expect sides.add((x, y, x + dx, y + dy))
+      (x, y) = (x + dx, y + dy)
+    }
+  }
+
+  enclosed
+}
+
+test "an outline follows each exposed side of its area once, and nothing else" (recipe: Recipe) {
+  ground = recipe.ground()
+  terrain = ground.terrain()
+  for i, spot in ground.cells() {
+    if i % 7 != 0 and terrain.next_cell(spot) is not none { continue }
+    area = terrain.uphill_area(spot)
+    outline = area.outline()
+    var sides = Set<(Int, Int, Int, Int)>()
+    var enclosed = follow(outline.outer, edit sides)
+    for hole in outline.holes {
+      left_out = -follow(hole, edit sides)
+      expect left_out > 0
+      enclosed -= left_out
+    }
+
+    expect sides == exposed_sides(area)
+    expect enclosed == area.count()
+  }
+}
