@@ -23,7 +23,17 @@ pub fn Ground.index_of(self, cell: Cell) -> Int { cell.y * @width + cell.x }
 pub fn Ground.at(self, cell: Cell) -> Int { @elevations[@index_of(cell)] }
 pub fn Ground.terrain(self) -> Terrain { Terrain(@width, @height, @elevations) }
 
-pub type Shape = level | rough | extreme | maze | slope | bowl | pitted_bowl | terraces | winding
+pub type Shape =
+  | level
+  | rough
+  | extreme
+  | maze
+  | slope
+  | bowl
+  | pitted_bowl
+  | craters
+  | terraces
+  | winding
 
 // Three tiles and a bit, so that there are whole tiles, cut tiles and a tile with eight neighbors.
 pub type Span = Int where 1 <= it <= 27
@@ -47,6 +57,11 @@ pub fn shaped(shape: Shape, width: Int, height: Int, seed: u16) -> Ground {
       :slope => 4 * (tilt_x * x + tilt_y * y) + rng.below(6)
       :bowl => distance + rng.below(8)
       :pitted_bowl => distance + rng.below(8) - if rng.below(40) == 0 { 12 } else { 0 }
+      :craters => match (x % 4, y % 4) {
+        (0, _) | (_, 0) => 0
+        (2, 2) => rng.below(4)
+        else => 10 + rng.below(3)
+      }
       :terraces => (distance + rng.below(10)) / 45
       :winding => if y % 2 == 0 or x == (if y % 4 == 1 { width - 1 } else { 0 }) { 0 } else { 1 }
     }
