@@ -5,9 +5,12 @@ pub module
 import ./index/area
 import ./index/flats
 import ./index/forest { Forest }
+import ./index/labels { Labels }
 import ./index/outline
+import ./index/picking { Spacing }
+import ./index/queries
 import ./index/slopes
-import ./index/ways { max_cells }
+import ./index/ways { Side, max_cells }
 
 pub type Cell = forest.Cell
 pub type Area = area.Area
@@ -33,8 +36,11 @@ OffMap is Shown {
   fn text(self) -> Text { "cell ({@cell.x}, {@cell.y}) is off the map" }
 }
 
+// Closer labels would make queries faster and the index larger.
+const label_spacing = 128
+
 // The index. It doesn't keep the elevations, and never changes once it's built.
-pub type Terrain { forest: Forest }
+pub type Terrain { forest: Forest, labels: Labels }
 
 // Indexes a grid of square cells. The elevations go row by row from the northwest, in any one unit.
 pub fn Terrain.new(width: Int, height: Int, elevations: [i32]) -> Terrain fails BadGrid {
@@ -43,10 +49,15 @@ pub fn Terrain.new(width: Int, height: Int, elevations: [i32]) -> Terrain fails 
   if width < 1 or height < 1 { fail :no_cells }
   if width > max_cells / height { fail :too_many_cells }
   if elevations.size != width * height { fail :wrong_size(width * height) }
+  build(width, height, elevations, label_spacing)
+}
 
+fn build(width: Side, height: Side, elevations: [i32], spacing: Spacing) -> Terrain {
   var grid = slopes.steepest_ways(width, height, elevations)
   flats.cross_flats(edit grid, elevations)
-  Terrain { forest: Forest.of(grid) }
+  var forest = Forest.of(grid)
+  labels = Labels(edit forest, grid, picking.pick_cells(grid, spacing))
+  Terrain { forest, labels }
 }
 
 pub fn Terrain.width(self) -> Int { @forest.width }
@@ -74,6 +85,12 @@ pub fn Terrain.descent(self, start: Cell) -> List<Cell> fails OffMap {
 pub fn Terrain.uphill_area(self, spot: Cell) -> Area fails OffMap {
   @check(spot)
   area.uphill_of(@forest, spot)
+}
+
+// Returns the number of cells in the spot's uphill area, in a time that doesn't depend on it.
+pub fn Terrain.uphill_count(self, spot: Cell) -> Int fails OffMap {
+  @check(spot)
+  queries.uphill_count(@forest, @labels, spot)
 }
 
 fn Terrain.check(self, cell: Cell) fails OffMap {

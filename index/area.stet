@@ -12,7 +12,7 @@ pub type Area { pub readonly runs: List<Run> }
 
 pub fn uphill_of(forest: Forest, spot: Cell) -> Area {
   var patches = List<Patch>()
-  flood.each_patch(forest, spot, patch => patches.push(patch))
+  flood.each_patch(forest, spot, stop_at_marks: false, patch => patches.push(patch))
   patches.sort_by_int(patch => Int(patch.row) * forest.tiles_across + patch.column)
 
   var runs = List<Run>()

@@ -8,24 +8,30 @@ const last_column: u64 = 0x8080_8080_8080_8080
 // Some cells of one tile. Its column and row count tiles.
 pub data Patch { column: u32, row: u32, cells: u64 }
 
+pub fn Patch.cell_at(self, bit_index: Int) -> Cell {
+  Cell { x: Int(@column) * 8 + (bit_index & 7), y: Int(@row) * 8 + (bit_index >> 3) }
+}
+
 // Visits all the cells that drain through the spot. A tile may come up several times, but each cell
-// has only one way down, so no cell does.
-pub inline fn each_patch(forest: Forest, spot: Cell, visit: fn(Patch)) {
+// has only one way down, so no cell does. With `stop_at_marks`, a marked cell is still visited, but
+// what drains through it isn't.
+pub inline fn each_patch(forest: Forest, spot: Cell, stop_at_marks: Bool, visit: fn(Patch)) {
   var pending: List<Patch> = [
     Patch { column: u32(spot.x >> 3), row: u32(spot.y >> 3), cells: u64(1) << spot.bit_index() },
   ]
 
   while pending.pop() is some(seeds) {
     tile = forest.tiles[Int(seeds.row) * forest.tiles_across + seeds.column]
+    open = if stop_at_marks { ~tile.marks } else { u64.max_value() }
     var cells = seeds.cells
     loop {
-      grown = cells | stepping_into(tile, cells, 0, 0)
+      grown = cells | stepping_into(tile, cells & open, 0, 0)
       if grown == cells { break }
       cells = grown
     }
 
-    patch = Patch { ..seeds, cells }
-    visit(patch)
+    visit(Patch { ..seeds, cells })
+    patch = Patch { ..seeds, cells: cells & open }
 
     // These are written out so that each is compiled for its own side.
     seed_neighbor(forest, patch, -1, -1, edit pending)

@@ -8,15 +8,22 @@ import ./ways { Side, WayGrid }
 // A place on the map. x counts from its west edge and y from its north edge, both from 0.
 pub data Cell { x: Int, y: Int }
 
-// Each field has a bit for each cell, row by row, that's set if the cell's way moves to that side.
-pub data Tile { east: u64, west: u64, south: u64, north: u64 }
+// Each u64 has a bit for each cell, row by row. The first four say which sides the cell's way moves
+// toward, and `marks` says whether it has a label. `marks_before` counts those in earlier tiles.
+pub data Tile {
+  east: u64 = 0,
+  west: u64 = 0,
+  south: u64 = 0,
+  north: u64 = 0,
+  marks: u64 = 0,
+  marks_before: u32 = 0,
+}
 
 pub data Forest { width: Side, height: Side, tiles_across: Side, tiles: List<Tile> }
 
 pub fn Forest.of(grid: WayGrid) -> Forest {
   tiles_across = grid.width.ceil_div(8)
-  blank = Tile { east: 0, west: 0, south: 0, north: 0 }
-  var tiles = List.filled(tiles_across * grid.height.ceil_div(8), blank)
+  var tiles = List.filled(tiles_across * grid.height.ceil_div(8), Tile {})
   tiles.parallel_chunks(tiles_across, (start, edit row) => {
     top = start / tiles_across * 8
     for column, edit tile in row { tile = pack_tile(grid, column * 8, top) }
@@ -26,7 +33,7 @@ pub fn Forest.of(grid: WayGrid) -> Forest {
 }
 
 fn pack_tile(grid: WayGrid, left: Int, top: Int) -> Tile {
-  var tile = Tile { east: 0, west: 0, south: 0, north: 0 }
+  var tile = Tile {}
   for row in 0..8 {
     eight_ways = grid.ways.load_le64(grid.index_of(left, top + row))
     tile.east |= low_bits(eight_ways) << (8 * row)
@@ -63,4 +70,42 @@ pub inline fn Forest.step(self, cell: Cell) -> Cell {
     x: cell.x + Int((tile.east >> bit) & 1) - Int((tile.west >> bit) & 1),
     y: cell.y + Int((tile.south >> bit) & 1) - Int((tile.north >> bit) & 1),
   }
+}
+
+pub fn Forest.mark(edit self, cells: [Cell]) {
+  for cell in cells {
+    @tiles[@tile_index(cell)].marks |= u64(1) << cell.bit_index()
+  }
+
+  var count = 0
+  for edit tile in @tiles {
+    tile.marks_before = u32(count)
+    count += tile.marks.count_ones()
+  }
+}
+
+pub inline fn Forest.is_marked(self, cell: Cell) -> Bool {
+  (@tiles[@tile_index(cell)].marks >> cell.bit_index()) & 1 == 1
+}
+
+// Numbers the marked cells from 0, tile by tile.
+pub inline fn Forest.rank_of(self, cell: Cell) -> Int {
+  require @is_marked(cell)
+
+  tile = @tiles[@tile_index(cell)]
+  Int(tile.marks_before) + (tile.marks & ((u64(1) << cell.bit_index()) - 1)).count_ones()
+}
+
+pub data Landing { cell: Cell, steps: Int }
+
+// Makes a short descent, to the first cell that's marked or is an end. That may be the start.
+pub inline fn Forest.land(self, start: Cell) -> Landing {
+  var cell = start, steps = 0
+  while not @is_marked(cell) {
+    next = @step(cell)
+    if next == cell { break }
+    (cell, steps) = (next, steps + 1)
+  }
+
+  Landing { cell, steps }
 }

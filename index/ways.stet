@@ -1,5 +1,7 @@
 // The way that a descent leaves a cell, and a grid of those for use while the index is built.
 
+import ./forest { Cell }
+
 // A way has a bit for each side that it moves toward, so a diagonal has two, and an end has none.
 pub const end: u8 = 0
 pub const east: u8 = 1
@@ -40,6 +42,8 @@ pub fn WayGrid.new(width: Side, height: Side) -> WayGrid {
 }
 
 pub fn WayGrid.index_of(self, x: Int, y: Int) -> Int { (y + 1) * @stride + x + 1 }
+
+pub fn WayGrid.cell_at(self, at: Int) -> Cell { Cell { x: at % @stride - 1, y: at / @stride - 1 } }
 
 // How far a way moves in the list of ways.
 pub fn offset(way: u8, stride: Size) -> Int { y_step(way) * stride + x_step(way) }

@@ -20,7 +20,7 @@ test "a cell is in a spot's area exactly when its descent passes through it" (re
   for i, spot in ground.cells() {
     area = terrain.uphill_area(spot)
     expect area.cells() == expected[i]
-    expect area.count() == expected[i].size
+    expect area.count() == expected[i].size and terrain.uphill_count(spot) == area.count()
     for k in 1..area.runs.size {
       (before, run) = (area.runs[k - 1], area.runs[k])
       expect (before.y, before.end) < (run.y, run.start)

@@ -65,5 +65,6 @@ test "a cell that's off the map is refused, even if it's inside the last tile" {
   outside = Cell { x, y }
   expect terrain.next_cell(outside) fails OffMap { cell: outside }
   expect terrain.descent(outside) fails OffMap { cell: outside }
+  expect terrain.uphill_count(outside) fails OffMap { cell: outside }
   expect terrain.uphill_area(outside) fails OffMap { cell: outside }
 }
