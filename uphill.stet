@@ -81,6 +81,13 @@ pub fn Terrain.descent(self, start: Cell) -> List<Cell> fails OffMap {
   cells
 }
 
+// Whether the cell's descent passes through the spot. A cell drains through itself.
+pub fn Terrain.drains_through(self, cell: Cell, spot: Cell) -> Bool fails OffMap {
+  @check(cell)
+  @check(spot)
+  queries.drains_through(@forest, @labels, cell, spot)
+}
+
 // Returns every cell whose descent passes through the spot, including the spot itself.
 pub fn Terrain.uphill_area(self, spot: Cell) -> Area fails OffMap {
   @check(spot)

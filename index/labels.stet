@@ -71,3 +71,23 @@ pub fn Labels.position_of(self, forest: Forest, cell: Cell) -> Int {
 }
 
 pub fn Labels.uphill_cells(self, position: Int) -> Int { @walk[position].uphill_cells }
+
+pub fn Labels.cell_at(self, forest: Forest, position: Int) -> Cell {
+  number = @walk[position].cell_number
+  Cell { x: number % u32(forest.width), y: number / u32(forest.width) }
+}
+
+// Whether the label at `upper` is the one at `lower`, or drains through it.
+pub fn Labels.covers(self, lower: Int, upper: Int) -> Bool {
+  lower <= upper < lower + @walk[lower].size
+}
+
+// Returns the last label on the way from `upper` down to `lower`, before `lower` itself. There are
+// at most eight to try, one for each neighbor.
+pub fn Labels.last_before(self, lower: Int, upper: Int) -> Int {
+  require lower != upper, @covers(lower, upper)
+
+  var child = lower + 1
+  while not @covers(child, upper) { child += @walk[child].size }
+  child
+}

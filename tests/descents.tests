@@ -62,9 +62,11 @@ test "a grid that doesn't match its sizes is refused" {
 test "a cell that's off the map is refused, even if it's inside the last tile" {
   terrain = Ground.drawn(["123", "456"]).terrain()
   (x, y) = each((3, 0), (0, 2), (-1, 0), (0, -1), (Int.max_value(), Int.min_value()))
-  outside = Cell { x, y }
+  (inside, outside) = (Cell { x: 0, y: 0 }, Cell { x, y })
   expect terrain.next_cell(outside) fails OffMap { cell: outside }
   expect terrain.descent(outside) fails OffMap { cell: outside }
+  expect terrain.drains_through(outside, inside) fails OffMap { cell: outside }
+  expect terrain.drains_through(inside, outside) fails OffMap { cell: outside }
   expect terrain.uphill_count(outside) fails OffMap { cell: outside }
   expect terrain.uphill_area(outside) fails OffMap { cell: outside }
 }
