@@ -100,6 +100,13 @@ pub fn Terrain.uphill_count(self, spot: Cell) -> Int fails OffMap {
   queries.uphill_count(@forest, @labels, spot)
 }
 
+// Returns the first cell that two descents share, or none if they end in different places.
+pub fn Terrain.meeting_point(self, a: Cell, b: Cell) -> Cell? fails OffMap {
+  @check(a)
+  @check(b)
+  queries.meeting_point(@forest, @labels, a, b)
+}
+
 fn Terrain.check(self, cell: Cell) fails OffMap {
   if not @forest.has(cell) { fail OffMap { cell } }
 }

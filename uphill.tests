@@ -33,3 +33,25 @@ test "a cell drains through the spots on its descent, and no others" (
     }
   }
 }
+
+test "two descents meet at the first cell that they share" (recipe: Recipe, spacing: SmallSpacing) {
+  ground = recipe.ground()
+  (terrain, plain, cells) = (with_spacing(ground, spacing), Model(ground), ground.cells())
+  descents = cells.map(cell => plain.descent(cell))
+  var rng = random.new(recipe.seed)
+  for a in rng.sample(cells, min(cells.size, 8)) {
+    passed = Set.of(plain.descent(a))
+    for i, b in cells {
+      expect terrain.meeting_point(a, b) == descents[i].first_where(cell => passed.has(cell))
+    }
+  }
+}
+
+test "two gullies meet at their fork, and don't meet a descent beyond the ridge" {
+  terrain =
+    with_spacing(Ground.drawn(["6969992", "5959991", "9499990", "9399990"]), each(1, 2, 128))
+  (left, right, beyond) = (Cell { x: 0, y: 0 }, Cell { x: 2, y: 0 }, Cell { x: 6, y: 0 })
+  expect terrain.meeting_point(left, right) == Cell { x: 1, y: 2 }
+  expect terrain.meeting_point(left, left) == left
+  expect terrain.meeting_point(left, beyond) is none
+}

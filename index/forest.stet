@@ -96,7 +96,7 @@ pub inline fn Forest.rank_of(self, cell: Cell) -> Int {
   Int(tile.marks_before) + (tile.marks & ((u64(1) << cell.bit_index()) - 1)).count_ones()
 }
 
-pub data Landing { cell: Cell, steps: Int }
+pub data Landing { start: Cell, cell: Cell, steps: Int }
 
 // Makes a short descent, to the first cell that's marked or is an end. That may be the start.
 pub inline fn Forest.land(self, start: Cell) -> Landing {
@@ -107,5 +107,5 @@ pub inline fn Forest.land(self, start: Cell) -> Landing {
     (cell, steps) = (next, steps + 1)
   }
 
-  Landing { cell, steps }
+  Landing { start, cell, steps }
 }

@@ -1,7 +1,7 @@
 // The questions that labels answer without a long search.
 
 import ./flood
-import ./forest { Cell, Forest }
+import ./forest { Cell, Forest, Landing }
 import ./labels { Labels }
 
 // Counts the spot's own piece, and adds what the label above that has already counted.
@@ -45,6 +45,34 @@ fn land_or_reach(forest: Forest, start: Cell, goal: Cell) -> Cell {
   }
 
   cell
+}
+
+pub fn meeting_point(forest: Forest, labels: Labels, a: Cell, b: Cell) -> Cell? {
+  (from_a, from_b) = (forest.land(a), forest.land(b))
+  if from_a.cell == from_b.cell { return meet_in_piece(forest, from_a, from_b) }
+  if not forest.is_marked(from_a.cell) or not forest.is_marked(from_b.cell) { return none }
+
+  below_a = labels.position_of(forest, from_a.cell)
+  below_b = labels.position_of(forest, from_b.cell)
+  shared = try labels.first_shared(below_a, below_b)
+
+  // Two branches that both have labels can only join at a label.
+  if shared != below_a and shared != below_b { return labels.cell_at(forest, shared) }
+
+  // One cell is in the shared label's piece, and the other's descent comes down into that.
+  (inside, upper) = if shared == below_a { (from_a, below_b) } else { (from_b, below_a) }
+  meet_in_piece(forest, inside, forest.land(entry_cell(forest, labels, shared, upper)))
+}
+
+// Returns the first cell of two short descents that they share.
+fn meet_in_piece(forest: Forest, first: Landing, second: Landing) -> Cell {
+  require first.cell == second.cell
+
+  var a = first.start, b = second.start
+  for _ in second.steps..first.steps { a = forest.step(a) }
+  for _ in first.steps..second.steps { b = forest.step(b) }
+  while a != b { (a, b) = (forest.step(a), forest.step(b)) }
+  a
 }
 
 // Returns the cell at which the descent from the label at `upper` enters the piece of the label at

@@ -67,6 +67,8 @@ test "a cell that's off the map is refused, even if it's inside the last tile" {
   expect terrain.descent(outside) fails OffMap { cell: outside }
   expect terrain.drains_through(outside, inside) fails OffMap { cell: outside }
   expect terrain.drains_through(inside, outside) fails OffMap { cell: outside }
+  expect terrain.meeting_point(outside, inside) fails OffMap { cell: outside }
+  expect terrain.meeting_point(inside, outside) fails OffMap { cell: outside }
   expect terrain.uphill_count(outside) fails OffMap { cell: outside }
   expect terrain.uphill_area(outside) fails OffMap { cell: outside }
 }
