@@ -63,6 +63,9 @@ fn build(width: Side, height: Side, elevations: [i32], spacing: Spacing) -> Terr
 pub fn Terrain.width(self) -> Int { @forest.width }
 pub fn Terrain.height(self) -> Int { @forest.height }
 
+// The memory that the index holds on to.
+pub fn Terrain.byte_size(self) -> Int { @forest.byte_size() + @labels.byte_size() }
+
 // Returns the neighbor that a cell drains into, or none if its descent ends where it is.
 pub fn Terrain.next_cell(self, cell: Cell) -> Cell? fails OffMap {
   @check(cell)

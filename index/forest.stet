@@ -53,6 +53,9 @@ inline fn low_bits(bytes: u64) -> u64 {
   ((bytes & 0x0101_0101_0101_0101) *% 0x0102_0408_1020_4080) >> 56
 }
 
+// A tile's 44 bytes are padded to a multiple of 8.
+pub fn Forest.byte_size(self) -> Int { 48 * @tiles.size }
+
 pub fn Forest.has(self, cell: Cell) -> Bool { 0 <= cell.x < @width and 0 <= cell.y < @height }
 
 pub inline fn Forest.tile_index(self, cell: Cell) -> Int {

@@ -103,6 +103,8 @@ fn lay_out_walk(edit nodes: [Node], cells: [Cell], width: Int) -> List<Label> {
   walk
 }
 
+pub fn Labels.byte_size(self) -> Int { 16 * @walk.size + 4 * @positions.size }
+
 // Returns the position in the walk of a cell that has a label.
 pub fn Labels.position_of(self, forest: Forest, cell: Cell) -> Int {
   @positions[forest.rank_of(cell)]
