@@ -1,9 +1,8 @@
 // Spreads uphill from a spot, a tile at a time.
 
-import ./forest { Cell, Forest, Tile }
+import ./forest { Cell, Forest, Tile, first_column, first_row, last_column, last_row }
 
-const first_column: u64 = 0x0101_0101_0101_0101
-const last_column: u64 = 0x8080_8080_8080_8080
+const all_cells = u64.max_value()
 
 // Some cells of one tile. Its column and row count tiles.
 pub data Patch { column: u32, row: u32, cells: u64 }
@@ -22,7 +21,7 @@ pub inline fn each_patch(forest: Forest, spot: Cell, stop_at_marks: Bool, visit:
 
   while pending.pop() is some(seeds) {
     tile = forest.tiles[Int(seeds.row) * forest.tiles_across + seeds.column]
-    open = if stop_at_marks { ~tile.marks } else { u64.max_value() }
+    open = if stop_at_marks { ~tile.marks } else { all_cells }
     var cells = seeds.cells
     loop {
       grown = cells | stepping_into(tile, cells & open, 0, 0)
@@ -52,6 +51,11 @@ inline fn seed_neighbor(
   down: Int,
   edit pending: List<Patch>,
 ) {
+  // Most patches are small, so this saves loading most of their neighbors.
+  columns = if across < 0 { first_column } else if across > 0 { last_column } else { all_cells }
+  rows = if down < 0 { first_row } else if down > 0 { last_row } else { all_cells }
+  if patch.cells & columns & rows == 0 { return }
+
   (column, row) = (Int(patch.column) + across, Int(patch.row) + down)
   if not (0 <= column < forest.tiles_across and 0 <= row * 8 < forest.height) { return }
   cells =

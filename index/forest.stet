@@ -19,6 +19,19 @@ pub data Tile {
   marks_before: u32 = 0,
 }
 
+pub const first_column: u64 = 0x0101_0101_0101_0101
+pub const last_column: u64 = 0x8080_8080_8080_8080
+pub const first_row: u64 = 0xff
+pub const last_row: u64 = 0xff << 56
+
+inline fn Tile.x_step(self, bit: Int) -> Int { Int((@east >> bit) & 1) - Int((@west >> bit) & 1) }
+inline fn Tile.y_step(self, bit: Int) -> Int { Int((@south >> bit) & 1) - Int((@north >> bit) & 1) }
+
+// The cells whose step leaves the tile.
+inline fn Tile.exits(self) -> u64 {
+  (@east & last_column) | (@west & first_column) | (@south & last_row) | (@north & first_row)
+}
+
 pub data Forest { width: Side, height: Side, tiles_across: Side, tiles: List<Tile> }
 
 pub fn Forest.of(grid: WayGrid) -> Forest {
@@ -69,10 +82,7 @@ pub inline fn Cell.bit_index(self) -> Int { (@y & 7) * 8 + (@x & 7) }
 pub inline fn Forest.step(self, cell: Cell) -> Cell {
   tile = @tiles[@tile_index(cell)]
   bit = cell.bit_index()
-  Cell {
-    x: cell.x + Int((tile.east >> bit) & 1) - Int((tile.west >> bit) & 1),
-    y: cell.y + Int((tile.south >> bit) & 1) - Int((tile.north >> bit) & 1),
-  }
+  Cell { x: cell.x + tile.x_step(bit), y: cell.y + tile.y_step(bit) }
 }
 
 pub fn Forest.mark(edit self, cells: [Cell]) {
@@ -102,13 +112,32 @@ pub inline fn Forest.rank_of(self, cell: Cell) -> Int {
 pub data Landing { start: Cell, cell: Cell, steps: Int }
 
 // Makes a short descent, to the first cell that's marked or is an end. That may be the start.
-pub inline fn Forest.land(self, start: Cell) -> Landing {
-  var cell = start, steps = 0
-  while not @is_marked(cell) {
-    next = @step(cell)
-    if next == cell { break }
-    (cell, steps) = (next, steps + 1)
-  }
+pub fn Forest.land(self, start: Cell) -> Landing { @land_or_reach(start, none) }
 
-  Landing { start, cell, steps }
+// The same, but it also stops at the goal.
+pub inline fn Forest.land_or_reach(self, start: Cell, goal: Cell?) -> Landing {
+  var cell = start, steps = 0
+  loop {
+    tile = @tiles[@tile_index(cell)]
+    var stops = tile.marks | ~(tile.east | tile.west | tile.south | tile.north)
+    if goal is some(wanted) and @tile_index(wanted) == @tile_index(cell) {
+      stops |= u64(1) << wanted.bit_index()
+    }
+
+    // Steps inside a tile only need its bits, which stay in registers.
+    pauses = stops | tile.exits()
+    var bit = cell.bit_index()
+    while (pauses >> bit) & 1 == 0 {
+      bit += tile.x_step(bit) + 8 * tile.y_step(bit)
+      steps += 1
+    }
+
+    (x, y) = ((cell.x & ~7) + (bit & 7), (cell.y & ~7) + (bit >> 3))
+    if (stops >> bit) & 1 == 1 { return Landing { start, cell: Cell { x, y }, steps } }
+    cell = Cell { x: x + tile.x_step(bit), y: y + tile.y_step(bit) }
+    steps += 1
+  }
 }
+
+// Starts to load a cell's tile, so that the wait overlaps with other work.
+pub fn Forest.prefetch(self, cell: Cell) { @tiles.prefetch(@tile_index(cell)) }

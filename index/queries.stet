@@ -21,7 +21,8 @@ pub fn uphill_count(forest: Forest, labels: Labels, spot: Cell) -> Int {
 
 // Takes at most three short descents, however far apart the two cells are.
 pub fn drains_through(forest: Forest, labels: Labels, cell: Cell, spot: Cell) -> Bool {
-  below_cell = land_or_reach(forest, cell, spot)
+  forest.prefetch(spot)
+  below_cell = forest.land_or_reach(cell, spot).cell
   if below_cell == spot { return true }
   if not forest.is_marked(below_cell) { return false }
   below_spot = forest.land(spot).cell
@@ -32,22 +33,11 @@ pub fn drains_through(forest: Forest, labels: Labels, cell: Cell, spot: Cell) ->
   if not labels.covers(lower, upper) { return false }
 
   // The cell's descent reaches the label below the spot, but it may come in from another side.
-  land_or_reach(forest, entry_cell(forest, labels, lower, upper), spot) == spot
-}
-
-// Makes a short descent, and returns where it stopped. It stops early at the goal.
-fn land_or_reach(forest: Forest, start: Cell, goal: Cell) -> Cell {
-  var cell = start
-  while cell != goal and not forest.is_marked(cell) {
-    next = forest.step(cell)
-    if next == cell { break }
-    cell = next
-  }
-
-  cell
+  forest.land_or_reach(entry_cell(forest, labels, lower, upper), spot).cell == spot
 }
 
 pub fn meeting_point(forest: Forest, labels: Labels, a: Cell, b: Cell) -> Cell? {
+  forest.prefetch(b)
   (from_a, from_b) = (forest.land(a), forest.land(b))
   if from_a.cell == from_b.cell { return meet_in_piece(forest, from_a, from_b) }
   if not forest.is_marked(from_a.cell) or not forest.is_marked(from_b.cell) { return none }
