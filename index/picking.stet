@@ -29,6 +29,9 @@ const finished = waiting_bits
 
 const bands = 8
 
+// Few enough descents that the cache lines under them are still there for their next steps.
+const batch_size = 256
+
 // Returns the picks in an order where each comes before any that it drains through.
 pub fn pick_cells(grid: WayGrid, spacing: Spacing) -> List<Pick> {
   var tallies = List.filled(grid.ways.size, u16(0))
@@ -47,7 +50,17 @@ pub fn pick_cells(grid: WayGrid, spacing: Spacing) -> List<Pick> {
   }
 
   var rest = Found { picks, leaving: [] }
-  finish_cells(grid, spacing, 0, edit tallies, edit ready, edit rest)
+  for batch in 0..ready.size.ceil_div(batch_size) {
+    finish_cells(
+      grid,
+      spacing,
+      0,
+      edit tallies,
+      edit ready.chunk_up_to(batch, batch_size),
+      edit rest,
+    )
+  }
+
   rest.picks
 }
 
@@ -121,6 +134,10 @@ fn finish_cells(
       before = tallies[below]
       after = (before + (piece << piece_shift) - 1) | branch | ((before & branch) << 1)
       tallies[below] = after
+
+      // A descent often goes on the same way, and its next step comes a whole round later.
+      tallies.prefetch(below + offsets[way])
+      ways.prefetch(below)
       ready[next_count] = below
       next_count += Int(after & waiting_bits == 0)
     }
