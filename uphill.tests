@@ -55,3 +55,8 @@ test "two gullies meet at their fork, and don't meet a descent beyond the ridge"
   expect terrain.meeting_point(left, left) == left
   expect terrain.meeting_point(left, beyond) is none
 }
+
+test "the index takes 6 to 8.5 bits a cell, whatever the ground" {
+  terrain = grounds.shaped(each(grounds.Shape.all), 64, 64, 1).terrain()
+  expect 6 * 4096 <= 8 * terrain.byte_size() <= 17 * 4096 / 2
+}

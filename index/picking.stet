@@ -39,6 +39,7 @@ pub fn pick_cells(grid: WayGrid, spacing: Spacing) -> List<Pick> {
   bounds = List.filled_by(bands + 1, band => (min(band * rows, grid.height) + 1) * grid.stride)
 
   // Each band of rows finishes what it can alone, and then one pass finishes what crossed a border.
+  // allow(slow-guard): it checks nine bounds, once for each map.
   results = parallel.map_parts(edit tallies, bounds, (band, edit part) => {
     pick_in_band(grid, spacing, bounds[band], edit part)
   })

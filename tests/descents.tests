@@ -72,3 +72,8 @@ test "a cell that's off the map is refused, even if it's inside the last tile" {
   expect terrain.uphill_count(outside) fails OffMap { cell: outside }
   expect terrain.uphill_area(outside) fails OffMap { cell: outside }
 }
+
+test "a refusal says what was wrong" {
+  expect "{uphill.BadGrid.wrong_size(4)}" == "a map of that width and height needs 4 elevations"
+  expect "{OffMap { cell: Cell { x: 3, y: -1 } }}" == "cell (3, -1) is off the map"
+}
