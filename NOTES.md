@@ -26,5 +26,6 @@ SPEC.md leaves these open. Each has the answer that the package gives today.
 ## Other rules
 - Of equally steep ways down, a cell takes the first of north, east, south, west, northeast,
   southeast, southwest and northwest.
-- A descent crosses flat ground in the fewest steps to a cell that has a way down, where a diagonal
-  counts as one step. Ties go in the same order.
+- A descent crosses flat ground in the fewest steps to a cell that has a way down, or to the flat's
+  end if there's none. A diagonal counts as one step, and ties go in the same order.
+- Cells that only share a corner are inside one ring of an outline, so rings may touch at a corner.
