@@ -12,11 +12,11 @@ pub fn Model.new(ground: Ground) -> Model {
 
   // Each cell's number of level steps from one that has a way down, or from an end.
   var steps: List<Int?> = next.map(found => if found is none { none } else { some(0) })
-  count_level_steps(ground, edit steps)
+  count_level_steps(ground, cells.filter(cell => steps[ground.index_of(cell)] == 0), edit steps)
   for i, cell in cells {
     if steps[i] is none {
       steps[i] = 0
-      if not level_neighbors(ground, cell).is_empty() { count_level_steps(ground, edit steps) }
+      count_level_steps(ground, [cell], edit steps)
     }
   }
 
@@ -52,12 +52,9 @@ fn steepest_neighbor(ground: Ground, cell: Cell) -> Cell? {
   best
 }
 
-fn count_level_steps(ground: Ground, edit steps: [Int?]) {
+fn count_level_steps(ground: Ground, starts: [Cell], edit steps: [Int?]) {
   var queue = Deque<Cell>()
-  for i, cell in ground.cells() {
-    if steps[i] == 0 { queue.push_back(cell) }
-  }
-
+  for cell in starts { queue.push_back(cell) }
   while queue.pop_front() is some(cell) {
     count = steps[ground.index_of(cell)] else panic("only counted cells are queued")
     for to in level_neighbors(ground, cell) {
@@ -85,4 +82,26 @@ pub fn Model.uphill_areas(self) -> List<List<Cell>> {
   }
 
   areas
+}
+
+// For each cell in reading order, the first cell that its descent shares with that of `other`.
+pub fn Model.meeting_points(self, other: Cell) -> List<Cell?> {
+  var found: List<Cell?> = List.filled(@next.size, none), is_known = List.filled(@next.size, false)
+  for cell in @descent(other) {
+    (found[@ground.index_of(cell)], is_known[@ground.index_of(cell)]) = (some(cell), true)
+  }
+
+  for start in @ground.cells() {
+    var passed = List<Int>(), at = start
+    while not is_known[@ground.index_of(at)] {
+      passed.push(@ground.index_of(at))
+      at = @next_cell(at) else break
+    }
+
+    for i in passed {
+      (found[i], is_known[i]) = (found[@ground.index_of(at)], true)
+    }
+  }
+
+  found
 }

@@ -1,0 +1,71 @@
+// Compares every kind of answer with the plain model's, on maps that are too large for the tests.
+// An argument sets the number of maps of each kind.
+
+import random
+import uphill { Cell, Terrain }
+import /bench/survey
+import /tests/grounds { Ground, Shape }
+import /tests/model { Model }
+
+fn main() {
+  for seed in 0..(Env.args().first()?.to_int() else 8) {
+    var rng = random.new(seed)
+    for shape in Shape.all {
+      (width, height) = (any_side(edit rng), any_side(edit rng))
+      Console.print("{shape.name}, {width} by {height}, seed {seed}")
+      compare(grounds.shaped(shape, width, height, u16(seed)), edit rng)
+    }
+
+    side = rng.between(200, 500)
+    Console.print("survey, {side} by {side}, seed {seed}")
+    var ground = Ground {
+      width: side,
+      height: side,
+      elevations: survey.survey(side, F32(seed % 9)),
+    }
+
+    compare(ground, edit rng)
+    survey.round_to_meters(edit ground.elevations)
+    compare(ground, edit rng)
+  }
+}
+
+// Many are at or beside a multiple of 32, where tiles end.
+fn any_side(edit rng: random.Rng) -> Int {
+  if rng.chance(0.5) { rng.between(1, 250) } else { 32 * rng.between(1, 7) + rng.between(-1, 1) }
+}
+
+fn verify(holds: Bool, what: Str, cell: Cell) {
+  if not holds {
+    panic("{what} differs from the model's at ({cell.x}, {cell.y})")
+  }
+}
+
+fn compare(ground: Ground, edit rng: random.Rng) {
+  (terrain, plain, cells) = (ground.terrain(), Model(ground), ground.cells())
+  for cell in cells {
+    verify(terrain.next_cell(cell) == plain.next_cell(cell), "a step", cell)
+  }
+
+  for _ in 0..6 {
+    start = cells[rng.below(cells.size)]
+    path = plain.descent(start)
+    verify(terrain.descent(start) == path, "a descent", start)
+
+    meetings = plain.meeting_points(start)
+    for i, cell in cells {
+      verify(terrain.meeting_point(cell, start) == meetings[i], "a meeting point", cell)
+    }
+
+    // What drains through a spot is what meets the spot's own descent right there.
+    spot = path[rng.below(path.size)]
+    at_spot = plain.meeting_points(spot)
+    for i, cell in cells {
+      verify(terrain.drains_through(cell, spot) == (at_spot[i] == spot), "a check", cell)
+    }
+
+    area = cells.filter(cell => at_spot[ground.index_of(cell)] == spot)
+    verify(terrain.uphill_area(spot).cells() == area, "an area", spot)
+    verify(terrain.uphill_count(spot) == area.size, "a count", spot)
+  }
+}
