@@ -1,5 +1,6 @@
 // The ground that drains through a spot, as runs of cells.
 
+import masks { Lane32 }
 import ./flood { Patch }
 import ./forest { Cell, Forest }
 import ./outline { Outline }
@@ -11,24 +12,23 @@ pub data Run { y: Int, start: Int, end: Int }
 pub type Area { pub readonly runs: List<Run> }
 
 pub fn uphill_of(forest: Forest, spot: Cell) -> Area {
-  var patches = List<Patch>()
-  flood.each_patch(forest, spot, stop_at_marks: false, patch => patches.push(patch))
-  patches.sort_by_int(patch => Int(patch.row) * forest.tiles_across + patch.column)
-
+  patches = merged(forest, flood.patches_above(forest, spot, stop_at_marks: false))
   var runs = List<Run>()
-  for tile_row in merged(patches).chunks_by(patch => patch.row) {
-    for line in 0..8 { add_runs(tile_row, line, edit runs) }
+  for tile_row in patches.chunks_by(patch => patch.row) {
+    for line in 0..32 { add_runs(tile_row, line, edit runs) }
   }
 
   Area { runs }
 }
 
-// Returns one patch for each tile.
-fn merged(sorted: [Patch]) -> List<Patch> {
-  var patches = List<Patch>()
-  for patch in sorted {
+// Returns one patch for each tile, in reading order.
+fn merged(forest: Forest, found: [Patch]) -> List<Patch> {
+  var order = List.filled_by(found.size, i => i), patches = List<Patch>()
+  order.sort_by_int(i => found[i].row * forest.tiles_across + found[i].column)
+  for i in order {
+    patch = found[i]
     if edit patches.last() is some(last) and last.row == patch.row and last.column == patch.column {
-      last.cells |= patch.cells
+      for y in 0..32 { last.cells[y] |= patch.cells[y] }
     } else {
       patches.push(patch)
     }
@@ -37,13 +37,11 @@ fn merged(sorted: [Patch]) -> List<Patch> {
   patches
 }
 
-// Adds the runs on one of the eight lines of cells that cross a row of tiles.
-fn add_runs(tile_row: [Patch], line: Int, edit runs: List<Run>) {
-  require 0 <= line < 8
-
+// Adds the runs on one of the lines of cells that cross a row of tiles.
+fn add_runs(tile_row: [Patch], line: Lane32, edit runs: List<Run>) {
   for patch in tile_row {
-    (left, y) = (Int(patch.column) * 8, Int(patch.row) * 8 + line)
-    var cells = (patch.cells >> (8 * line)) & 0xff
+    (left, y) = (patch.column * 32, patch.row * 32 + line)
+    var cells = u64(patch.cells[line])
     while cells != 0 {
       // Adding a run's lowest bit clears the run, and carries into the bit after it.
       carried = cells + (u64(1) << cells.trailing_zeros())

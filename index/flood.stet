@@ -1,46 +1,52 @@
 // Spreads uphill from a spot, a tile at a time.
 
-import ./forest { Cell, Forest, Tile, first_column, first_row, last_column, last_row }
-
-const all_cells = u64.max_value()
+import masks
+import ./forest { Cell, Forest }
+import ./tiles { Rows, Tile, one_cell, rows_by }
 
 // Some cells of one tile. Its column and row count tiles.
-pub data Patch { column: u32, row: u32, cells: u64 }
+pub data Patch { column: Int, row: Int, cells: Rows }
 
-pub fn Patch.cell_at(self, bit_index: Int) -> Cell {
-  Cell { x: Int(@column) * 8 + (bit_index & 7), y: Int(@row) * 8 + (bit_index >> 3) }
-}
-
-// Visits all the cells that drain through the spot. A tile may come up several times, but each cell
-// has only one way down, so no cell does. With `stop_at_marks`, a marked cell is still visited, but
-// what drains through it isn't.
-pub inline fn each_patch(forest: Forest, spot: Cell, stop_at_marks: Bool, visit: fn(Patch)) {
-  var pending: List<Patch> = [
-    Patch { column: u32(spot.x >> 3), row: u32(spot.y >> 3), cells: u64(1) << spot.bit_index() },
+// Returns all the cells that drain through the spot. A tile may come up several times, but each
+// cell has only one way down, so no cell does. With `stop_at_marks`, a marked cell is still
+// included, but what drains through it isn't.
+pub simd fn patches_above(forest: Forest, spot: Cell, stop_at_marks: Bool) -> List<Patch> {
+  var patches: List<Patch> = [
+    Patch { column: spot.x >> 5, row: spot.y >> 5, cells: one_cell(spot.x & 31, spot.y & 31) },
   ]
 
-  while pending.pop() is some(seeds) {
-    tile = forest.tiles[Int(seeds.row) * forest.tiles_across + seeds.column]
-    open = if stop_at_marks { ~tile.marks } else { all_cells }
-    var cells = seeds.cells
-    loop {
-      grown = cells | stepping_into(tile, cells & open, 0, 0)
-      if grown == cells { break }
-      cells = grown
-    }
-
-    visit(Patch { ..seeds, cells })
-    patch = Patch { ..seeds, cells: cells & open }
+  var done = 0
+  while done < patches.size {
+    seeds = patches[done]
+    index = seeds.row * forest.tiles_across + seeds.column
+    marks = forest.marks.chunk(index, 32)
+    open = rows_by(y => if stop_at_marks { ~marks[y] } else { u32.max_value() })
+    cells = flooded(forest.tile(index), seeds.cells, open)
+    patch = Patch { ..seeds, cells: rows_by(y => cells[y] & open[y]) }
+    patches[done].cells = cells
+    done += 1
 
     // These are written out so that each is compiled for its own side.
-    seed_neighbor(forest, patch, -1, -1, edit pending)
-    seed_neighbor(forest, patch, 0, -1, edit pending)
-    seed_neighbor(forest, patch, 1, -1, edit pending)
-    seed_neighbor(forest, patch, -1, 0, edit pending)
-    seed_neighbor(forest, patch, 1, 0, edit pending)
-    seed_neighbor(forest, patch, -1, 1, edit pending)
-    seed_neighbor(forest, patch, 0, 1, edit pending)
-    seed_neighbor(forest, patch, 1, 1, edit pending)
+    seed_neighbor(forest, patch, -1, -1, edit patches)
+    seed_neighbor(forest, patch, 0, -1, edit patches)
+    seed_neighbor(forest, patch, 1, -1, edit patches)
+    seed_neighbor(forest, patch, -1, 0, edit patches)
+    seed_neighbor(forest, patch, 1, 0, edit patches)
+    seed_neighbor(forest, patch, -1, 1, edit patches)
+    seed_neighbor(forest, patch, 0, 1, edit patches)
+    seed_neighbor(forest, patch, 1, 1, edit patches)
+  }
+
+  patches
+}
+
+// Returns the seeds, and the tile's cells that drain to them by way of open ones.
+inline fn flooded(tile: Tile, seeds: Rows, open: Rows) -> Rows {
+  var cells = seeds
+  loop {
+    found = stepping_into(tile, rows_by(y => cells[y] & open[y]), 0, 0)
+    if masks.bitmask_x32(y => found[y] & ~cells[y] != 0) == 0 { return cells }
+    cells = rows_by(y => cells[y] | found[y])
   }
 }
 
@@ -49,44 +55,51 @@ inline fn seed_neighbor(
   patch: Patch,
   across: Int,
   down: Int,
-  edit pending: List<Patch>,
+  edit patches: List<Patch>,
 ) {
-  // Most patches are small, so this saves loading most of their neighbors.
-  columns = if across < 0 { first_column } else if across > 0 { last_column } else { all_cells }
-  rows = if down < 0 { first_row } else if down > 0 { last_row } else { all_cells }
-  if patch.cells & columns & rows == 0 { return }
+  // Many patches are small, so this saves loading most of their neighbors.
+  columns: u32 = if across < 0 { 1 } else if across > 0 { 1 << 31 } else { u32.max_value() }
+  rows: u32 = if down < 0 { 1 } else if down > 0 { 1 << 31 } else { u32.max_value() }
+  if masks.bitmask_x32(y => patch.cells[y] & columns != 0) & rows == 0 { return }
 
-  (column, row) = (Int(patch.column) + across, Int(patch.row) + down)
-  if not (0 <= column < forest.tiles_across and 0 <= row * 8 < forest.height) { return }
+  (column, row) = (patch.column + across, patch.row + down)
+  if not (0 <= column < forest.tiles_across and 0 <= row < forest.tiles_down) { return }
   cells =
-    stepping_into(forest.tiles[row * forest.tiles_across + column], patch.cells, -across, -down)
-  if cells != 0 {
-    pending.push(Patch { column: u32(column), row: u32(row), cells })
-  }
+    stepping_into(forest.tile(row * forest.tiles_across + column), patch.cells, -across, -down)
+  if masks.bitmask_x32(y => cells[y] != 0) != 0 { patches.push(Patch { column, row, cells }) }
 }
 
 // Returns the tile's cells whose step lands on one of the targets. Those are in the tile that's
 // `across` tiles to the east and `down` tiles to the south, each from -1 to 1.
-inline fn stepping_into(tile: Tile, targets: u64, across: Int, down: Int) -> u64 {
+inline fn stepping_into(tile: Tile, targets: Rows, across: Int, down: Int) -> Rows {
   if down > 0 {
-    return tile.south & in_line_with(tile, targets <<% 56, across)
+    found = tile.south(31) & in_line_with(tile.east(31), tile.west(31), targets[0], across)
+    return rows_by(y => if y == 31 { found } else { 0 })
   }
 
   if down < 0 {
-    return tile.north & in_line_with(tile, targets >> 56, across)
+    found = tile.north(0) & in_line_with(tile.east(0), tile.west(0), targets[31], across)
+    return rows_by(y => if y == 0 { found } else { 0 })
   }
 
-  (tile.south & in_line_with(tile, targets >> 8, across))
-    | (tile.north & in_line_with(tile, targets <<% 8, across))
-    | (~(tile.south | tile.north) & in_line_with(tile, targets, across))
+  above = rows_by(y => if y > 0 { targets[y - 1] } else { 0 })
+  below = rows_by(y => if y < 31 { targets[y + 1] } else { 0 })
+  rows_by(y => {
+    (east, west) = (tile.east(y), tile.west(y))
+    level = in_line_with(east, west, targets[y], across)
+    unless_south = choose(tile.north(y), in_line_with(east, west, above[y], across), level)
+    choose(tile.south(y), in_line_with(east, west, below[y], across), unless_south)
+  })
 }
 
-// The same, as if every step stayed in its own row.
-inline fn in_line_with(tile: Tile, targets: u64, across: Int) -> u64 {
-  if across > 0 { return tile.east & last_column & (targets <<% 7) }
-  if across < 0 { return tile.west & first_column & (targets >> 7) }
+// The same for one row, as if every step stayed in it.
+inline fn in_line_with(east: u32, west: u32, targets: u32, across: Int) -> u32 {
+  if across > 0 { return east & (targets <<% 31) }
+  if across < 0 { return west & (targets >> 31) }
 
-  (tile.east & ~last_column & (targets >> 1))
-    | (tile.west & ~first_column & (targets <<% 1))
-    | (~(tile.east | tile.west) & targets)
+  choose(east, targets >> 1, choose(west, targets <<% 1, targets))
+}
+
+inline fn choose(mask: u32, if_set: u32, if_clear: u32) -> u32 {
+  (mask & if_set) | (~mask & if_clear)
 }

@@ -7,14 +7,16 @@ import ./labels { Labels }
 // Counts the spot's own piece, and adds what the label above that has already counted.
 pub fn uphill_count(forest: Forest, labels: Labels, spot: Cell) -> Int {
   var count = 0
-  flood.each_patch(forest, spot, stop_at_marks: true, patch => {
-    marks = forest.tiles[forest.tile_index(patch.cell_at(0))].marks
-    count += (patch.cells & ~marks).count_ones()
-    if patch.cells & marks != 0 {
-      labeled = patch.cell_at((patch.cells & marks).trailing_zeros())
+  for patch in flood.patches_above(forest, spot, stop_at_marks: true) {
+    marks = forest.marks.chunk(patch.row * forest.tiles_across + patch.column, 32)
+    for y, cells in patch.cells {
+      count += (cells & ~marks[y]).count_ones()
+      if cells & marks[y] == 0 { continue }
+      x = (cells & marks[y]).trailing_zeros()
+      labeled = Cell { x: 32 * patch.column + x, y: 32 * patch.row + y }
       count += labels.uphill_cells(labels.position_of(forest, labeled))
     }
-  })
+  }
 
   count
 }

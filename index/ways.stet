@@ -32,13 +32,13 @@ pub type Side = Int where 1 <= it <= max_cells
 pub fn x_step(way: u8) -> Int { Int(way & 1) - Int((way >> 1) & 1) }
 pub fn y_step(way: u8) -> Int { Int((way >> 2) & 1) - Int((way >> 3) & 1) }
 
-// A byte for each cell, row by row. The map is padded to whole tiles of 8 by 8 cells, and then by
+// A byte for each cell, row by row. The map is padded to whole tiles of 32 by 32, and then by
 // one more cell all around. The padding is all ends, so loops needn't test for the map's edge.
 pub data WayGrid { width: Side, height: Side, stride: Size, ways: List<u8> }
 
 pub fn WayGrid.new(width: Side, height: Side) -> WayGrid {
-  stride = width.round_up(8) + 2
-  WayGrid { width, height, stride, ways: List.filled(stride * (height.round_up(8) + 2), end) }
+  stride = width.round_up(32) + 2
+  WayGrid { width, height, stride, ways: List.filled(stride * (height.round_up(32) + 2), end) }
 }
 
 pub fn WayGrid.index_of(self, x: Int, y: Int) -> Int { (y + 1) * @stride + x + 1 }

@@ -1,0 +1,48 @@
+// A tile of 32 by 32 cells, with four direction bits for each.
+//
+// A descent stays in a tile for a while whichever way it goes, and a whole tile fits in a few
+// vectors, so all of its cells can take a step at once.
+
+import masks { Lane32 }
+
+// A set of a tile's cells. Cell (x, y) is bit x of row y.
+pub type Rows = [u32; 32]
+
+pub const tile_words = 128
+
+// The words are four sets of cells, which say which sides each cell's way moves toward.
+pub data Tile { words: [u32] } where words.size == tile_words
+
+pub inline fn Tile.east(self, y: Lane32) -> u32 { @words[y] }
+pub inline fn Tile.west(self, y: Lane32) -> u32 { @words[32 + y] }
+pub inline fn Tile.south(self, y: Lane32) -> u32 { @words[64 + y] }
+pub inline fn Tile.north(self, y: Lane32) -> u32 { @words[96 + y] }
+
+pub inline fn Tile.x_step(self, x: Lane32, y: Lane32) -> Int {
+  Int((@east(y) >> x) & 1) - Int((@west(y) >> x) & 1)
+}
+
+pub inline fn Tile.y_step(self, x: Lane32, y: Lane32) -> Int {
+  Int((@south(y) >> x) & 1) - Int((@north(y) >> x) & 1)
+}
+
+pub inline fn rows_by(row: fn(Lane32) -> u32) -> Rows {
+  var rows = [u32(0); 32]
+  for y in 0..32 { rows[y] = row(y) }
+  rows
+}
+
+pub inline fn one_cell(x: Lane32, y: Lane32) -> Rows {
+  rows_by(row => if row == y { u32(1) << x } else { 0 })
+}
+
+// Returns a bit for each row that has cell x.
+pub inline fn column_of(cells: Rows, x: Lane32) -> u32 {
+  masks.bitmask_x32(y => cells[y] & (u32(1) << x) != 0)
+}
+
+pub inline fn count_of(cells: Rows) -> Int {
+  var count: u32 = 0
+  for y in 0..32 { count = count +% u32(cells[y].count_ones()) }
+  count
+}
