@@ -51,6 +51,13 @@ pub inline fn Forest.tile_index(self, cell: Cell) -> Int {
   (cell.y >> 5) * @tiles_across + (cell.x >> 5)
 }
 
+pub inline fn Forest.tile_count(self) -> Int { @tiles_across * @tiles_down }
+
+// Returns a tile's northwest cell.
+pub fn Forest.origin(self, index: Int) -> Cell {
+  Cell { x: index % @tiles_across * 32, y: index / @tiles_across * 32 }
+}
+
 pub inline fn Forest.tile(self, index: Int) -> Tile {
   Tile { words: @words.chunk(index, tile_words) }
 }

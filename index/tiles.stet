@@ -18,6 +18,13 @@ pub inline fn Tile.west(self, y: Lane32) -> u32 { @words[32 + y] }
 pub inline fn Tile.south(self, y: Lane32) -> u32 { @words[64 + y] }
 pub inline fn Tile.north(self, y: Lane32) -> u32 { @words[96 + y] }
 
+// The sides are numbered in that order.
+pub inline fn Tile.moving_toward(self, side: Int) -> Rows {
+  require 0 <= side < 4
+
+  rows_by(y => @words[32 * side + y])
+}
+
 pub inline fn Tile.x_step(self, x: Lane32, y: Lane32) -> Int {
   Int((@east(y) >> x) & 1) - Int((@west(y) >> x) & 1)
 }

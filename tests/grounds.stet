@@ -35,12 +35,19 @@ pub type Shape =
   | terraces
   | winding
 
-// Three tiles and a bit, so that there are whole tiles, cut tiles and a tile with eight neighbors.
+// Small enough for a test to ask about every pair of cells.
 pub type Span = Int where 1 <= it <= 27
 
 pub data Recipe { shape: Shape, width: Span, height: Span, seed: u16 }
 
 pub fn Recipe.ground(self) -> Ground { shaped(@shape, @width, @height, @seed) }
+
+// Two tiles and a bit, so that there are whole tiles, cut tiles and a tile with eight neighbors.
+pub type WideSpan = Int where 30 <= it <= 70
+
+pub data WideRecipe { shape: Shape, width: WideSpan, height: WideSpan, seed: u16 }
+
+pub fn WideRecipe.ground(self) -> Ground { shaped(@shape, @width, @height, @seed) }
 
 pub fn shaped(shape: Shape, width: Int, height: Int, seed: u16) -> Ground {
   var rng = random.new(seed)

@@ -1,0 +1,152 @@
+// Works out where the descents in one tile first step on its ring.
+//
+// A label's *piece* is its cell, and all that drains to it without passing another label.
+
+import masks
+import ./forest { Forest }
+import ./rings { Places, RingWays, corner_slot, places_where }
+import ./tiles { Tile }
+
+// Stands in for a place, where a descent ends before it reaches one.
+pub const an_end: u8 = 128
+
+// `sizes` counts the tile's cells that are in each place's piece. `leads_to` has the next place for
+// each of the `starts`.
+pub data Pieces { sizes: [u32; 128], starts: Places, leads_to: [u8; 128] }
+
+const on_west = places_where((x, _) => x == 0)
+const on_east = places_where((x, _) => x == 32)
+const on_north = places_where((_, y) => y == 0)
+const on_south = places_where((_, y) => y == 32)
+
+// A label is on several rings, but only one tile follows its descent. That's the tile that has the
+// northwest corner of the box around its first step.
+pub inline fn pieces_of(tile: Tile, ring: RingWays) -> Pieces {
+  landings = land_all(tile)
+  var pieces = Pieces { sizes: count_landings(landings), starts: [0; 2], leads_to: [an_end; 128] }
+  for half in 0..2 {
+    (east, west) = (ring.east[half], ring.west[half])
+    (south, north) = (ring.south[half], ring.north[half])
+    elsewhere = (on_west[half] & west)
+      | (on_east[half] & ~west)
+      | (on_north[half] & north)
+      | (on_south[half] & ~north)
+    var starts = (east | west | south | north) & ~elsewhere
+    pieces.starts[half] = starts
+    while starts != 0 {
+      k = masks.first_set_bit(starts)
+      starts = masks.clear_first_set_bit(starts)
+      (from_x, from_y) = rings.cell_at(64 * half + k)
+      x = from_x + Int((east >> k) & 1) - Int((west >> k) & 1)
+      y = from_y + Int((south >> k) & 1) - Int((north >> k) & 1)
+      inside = landings[(y >> 1) + 1][32 * (y & 1) + (x & 31)]
+      pieces.leads_to[64 * half + k] = if x == 32 { u8.wrap(95 - y) } else { inside }
+    }
+  }
+
+  pieces
+}
+
+// A byte for each cell in two rows, which is the most that one shuffle can look through.
+type Strip = [u8; 64]
+
+// From here up, a byte isn't a place yet. Its low bits pick a cell in the strip above or below.
+const next_strip: u8 = 192
+
+// Returns the place where each cell lands. The tile's strips are numbered from 1, and after them
+// comes the ring's south side.
+inline fn land_all(tile: Tile) -> [Strip; 18] {
+  var exits = [[u8(0); 64]; 16], landings = [[u8(0); 64]; 18]
+  for strip in 0..16 {
+    exits[strip] = leave_strip(tile, strip)
+    landings[strip + 1] = exits[strip]
+  }
+
+  landings[17] = strip_by(k => u8(96 + k))
+
+  // Each round settles the descents that turn between north and south up to twice more.
+  loop {
+    for strip in 0..16 { settle(exits[strip], strip, edit landings) }
+    var highest = [u8(0); 64]
+    for strip in reverse 0..16 {
+      settle(exits[strip], strip, edit landings)
+      highest = strip_by(k => max(highest[k], landings[strip + 1][k]))
+    }
+
+    if masks.bitmask_x64(k => highest[k] >= next_strip) == 0 { return landings }
+  }
+}
+
+inline fn settle(exits: Strip, strip: Int, edit landings: [Strip; 18]) {
+  beside = strip_by(k => if k < 32 { landings[strip + 2][k] } else { landings[strip][k] })
+  found = looked_up(beside, exits)
+  landings[strip + 1] = strip_by(k => if exits[k] >= next_strip { found[k] } else { exits[k] })
+}
+
+// Follows each cell until it lands, or steps into another strip.
+inline fn leave_strip(tile: Tile, strip: Int) -> Strip {
+  require 0 <= strip < 16
+
+  top = 2 * strip
+  east = u64(tile.east(top)) | (u64(tile.east(top + 1)) << 32)
+  west = u64(tile.west(top)) | (u64(tile.west(top + 1)) << 32)
+  south = u64(tile.south(top)) | (u64(tile.south(top + 1)) << 32)
+  north = u64(tile.north(top)) | (u64(tile.north(top + 1)) << 32)
+  labeled: u64 = if strip == 0 { 0x1_ffff_ffff } else { 0x1_0000_0001 }
+  to_east_side = east & 0x8000_0000_8000_0000
+  to_other_strip = (north & 0xffff_ffff) | (south & ~0xffff_ffff)
+  ends = ~(east | west | south | north)
+
+  (across, down) = (steps(east, west), steps(south, north))
+  to = strip_by(k => u8(k) +% across[k] +% (down[k] <<% 5))
+  rows = strip_by(k => u8(top) +% u8(k >> 5))
+  var outcomes = strip_by(k => to[k] | next_strip)
+  outcomes = blend(ends, [an_end; 64], outcomes)
+  outcomes = blend(to_east_side, strip_by(k => 95 -% rows[k] -% down[k]), outcomes)
+  outcomes = blend(labeled, strip_by(k => u8(corner_slot + (k & 31)) -% rows[k]), outcomes)
+
+  // Each lookup doubles the number of steps that have been taken.
+  var last = blend(labeled | to_east_side | to_other_strip, strip_by(k => u8(k)), to)
+  for _ in 0..6 { last = looked_up(last, last) }
+  looked_up(outcomes, last)
+}
+
+// Each byte is 1, 0 or a wrapped -1.
+inline fn steps(forward: u64, back: u64) -> Strip {
+  blend(forward, [1; 64], blend(back, [0xff; 64], [0; 64]))
+}
+
+// Cells that are near each other often land in one place. Counting them in separate tables keeps
+// each count from waiting for the last.
+inline fn count_landings(landings: [Strip; 18]) -> [u32; 128] {
+  var tables = [[u16(0); 256]; 4]
+  for strip in 1..17 {
+    for k in 0..16 {
+      for table in 0..4 {
+        edit count = tables[table][Int(landings[strip][4 * k + table])]
+        count = count +% 1
+      }
+    }
+  }
+
+  var sizes = [u32(0); 128]
+  for k in 0..128 {
+    sizes[k] = tables[0][k] +% tables[1][k] +% tables[2][k] +% tables[3][k]
+  }
+
+  sizes
+}
+
+inline fn strip_by(byte: fn(masks.Lane64) -> u8) -> Strip {
+  var strip = [u8(0); 64]
+  for k in 0..64 { strip[k] = byte(k) }
+  strip
+}
+
+inline fn looked_up(table: Strip, indexes: Strip) -> Strip {
+  strip_by(k => table[Int(indexes[k] & 63)])
+}
+
+inline fn blend(mask: u64, if_set: Strip, if_clear: Strip) -> Strip {
+  strip_by(k => if (mask >> k) & 1 != 0 { if_set[k] } else { if_clear[k] })
+}

@@ -1,0 +1,97 @@
+// The cells that have labels, which are those in a tile's first row or first column.
+//
+// The rest are its *inner* cells. A descent can't get into or out of those without stepping on the
+// *ring* of 128 labeled cells around them, half of which belong to the tiles to the east and south.
+//
+// A ring's *places* are numbered so that each side is a run of one tile's own labels:
+//
+//     31  32 .. 62   95      Places 0 to 62 are the tile's own *slots*.
+//     30             94      Places 64 to 95 are slots 0 to 31 of the tile to the east.
+//      :    inner     :      Places 96 to 127 are slots 31 to 62 of the tile to the south.
+//      0             64      Place 63 is slot 31 of the tile to the southeast.
+//     96  97 .. 127  63
+
+import ./forest { Cell, Forest }
+import ./tiles { Rows, rows_by }
+
+// A label's number is `slots` times its tile's index, plus its slot.
+pub const slots = 64
+pub const corner_slot = 31
+pub const far_corner = 63
+
+// A set of places. The first word has those below 64.
+pub type Places = [u64; 2]
+
+pub inline fn is_labeled(cell: Cell) -> Bool { (cell.x & 31 == 0) | (cell.y & 31 == 0) }
+
+pub inline fn label_of(forest: Forest, cell: Cell) -> Int {
+  forest.tile_index(cell) * slots + corner_slot + (cell.x & 31) - (cell.y & 31)
+}
+
+pub fn cell_of(forest: Forest, label: Int) -> Cell {
+  (origin, (x, y)) = (forest.origin(label / slots), cell_at(label % slots))
+  Cell { x: origin.x + x, y: origin.y + y }
+}
+
+// Returns a place's cell, counting from the tile's northwest corner.
+pub inline fn cell_at(place: Int) -> (Int, Int) { (ring_cells[place].0, ring_cells[place].1) }
+
+const ring_cells: [(u8, u8); 128] = list_ring_cells()
+
+fn list_ring_cells() -> [(u8, u8); 128] {
+  var cells = [(u8(32), u8(32)); 128]
+  for k in 0..32 {
+    cells[31 - k] = (0, u8(k))
+    cells[31 + k] = (u8(k), 0)
+    cells[95 - k] = (32, u8(k))
+    cells[96 + k] = (u8(k), 32)
+  }
+
+  cells
+}
+
+pub fn places_where(test: fn(Int, Int) -> Bool) -> Places {
+  var places = [u64(0); 2]
+  for place, (x, y) in ring_cells {
+    if test(x, y) { places[place / 64] |= u64(1) << (place % 64) }
+  }
+
+  places
+}
+
+// Returns a bit for each of a tile's slots whose cell is in the set.
+pub inline fn slots_of(cells: Rows) -> u64 {
+  u64(tiles.column_of(upside_down(cells), 0)) | (u64(cells[0]) << corner_slot)
+}
+
+pub inline fn upside_down(cells: Rows) -> Rows { rows_by(y => cells[31 - y]) }
+
+// The places whose ways move toward each side. Those past the map's last tiles are ends.
+pub data RingWays { east: Places, west: Places, south: Places, north: Places }
+
+pub inline fn ring_ways(forest: Forest, index: Int) -> RingWays {
+  RingWays {
+    east: places_moving_toward(forest, index, 0),
+    west: places_moving_toward(forest, index, 1),
+    south: places_moving_toward(forest, index, 2),
+    north: places_moving_toward(forest, index, 3),
+  }
+}
+
+inline fn places_moving_toward(forest: Forest, index: Int, side: Int) -> Places {
+  has_east = index % forest.tiles_across + 1 < forest.tiles_across
+  below = index + forest.tiles_across
+  var places = [slots_of(forest.tile(index).moving_toward(side)), 0]
+  if has_east {
+    places[1] = slots_of(forest.tile(index + 1).moving_toward(side)) & 0xffff_ffff
+  }
+
+  if below < forest.tile_count() {
+    places[1] |= u64(forest.tile(below).moving_toward(side)[0]) << 32
+    if has_east {
+      places[0] |= u64(forest.tile(below + 1).moving_toward(side)[0] & 1) << far_corner
+    }
+  }
+
+  places
+}
