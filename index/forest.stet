@@ -47,6 +47,9 @@ pub fn Forest.byte_size(self) -> Int { 4 * (@words.size + @marks.size + @marks_b
 
 pub fn Forest.has(self, cell: Cell) -> Bool { 0 <= cell.x < @width and 0 <= cell.y < @height }
 
+// Numbers the cells in reading order.
+pub fn Forest.number_of(self, cell: Cell) -> Int { cell.y * @width + cell.x }
+
 pub inline fn Forest.tile_index(self, cell: Cell) -> Int {
   (cell.y >> 5) * @tiles_across + (cell.x >> 5)
 }

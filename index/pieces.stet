@@ -11,8 +11,8 @@ import ./tiles { Tile }
 pub const an_end: u8 = 128
 
 // `sizes` counts the tile's cells that are in each place's piece. `leads_to` has the next place for
-// each of the `starts`.
-pub data Pieces { sizes: [u32; 128], starts: Places, leads_to: [u8; 128] }
+// each of the `starts`, and `ending` is those that don't get to one.
+pub data Pieces { sizes: [u32; 128], starts: Places, ending: Places, leads_to: [u8; 128] }
 
 const on_west = places_where((x, _) => x == 0)
 const on_east = places_where((x, _) => x == 32)
@@ -23,7 +23,13 @@ const on_south = places_where((_, y) => y == 32)
 // northwest corner of the box around its first step.
 pub inline fn pieces_of(tile: Tile, ring: RingWays) -> Pieces {
   landings = land_all(tile)
-  var pieces = Pieces { sizes: count_landings(landings), starts: [0; 2], leads_to: [an_end; 128] }
+  var pieces = Pieces {
+    sizes: count_landings(landings),
+    starts: [0; 2],
+    ending: [0; 2],
+    leads_to: [an_end; 128],
+  }
+
   for half in 0..2 {
     (east, west) = (ring.east[half], ring.west[half])
     (south, north) = (ring.south[half], ring.north[half])
@@ -42,6 +48,9 @@ pub inline fn pieces_of(tile: Tile, ring: RingWays) -> Pieces {
       inside = landings[(y >> 1) + 1][32 * (y & 1) + (x & 31)]
       pieces.leads_to[64 * half + k] = if x == 32 { u8.wrap(95 - y) } else { inside }
     }
+
+    pieces.ending[half] =
+      pieces.starts[half] & masks.bitmask_x64(k => pieces.leads_to[64 * half + k] == an_end)
   }
 
   pieces
@@ -122,16 +131,13 @@ inline fn count_landings(landings: [Strip; 18]) -> [u32; 128] {
   var tables = [[u16(0); 256]; 4]
   for strip in 1..17 {
     for k in 0..16 {
-      for table in 0..4 {
-        edit count = tables[table][Int(landings[strip][4 * k + table])]
-        count = count +% 1
-      }
+      for table in 0..4 { tables[table][Int(landings[strip][4 * k + table])] += 1 }
     }
   }
 
   var sizes = [u32(0); 128]
   for k in 0..128 {
-    sizes[k] = tables[0][k] +% tables[1][k] +% tables[2][k] +% tables[3][k]
+    sizes[k] = u32(tables[0][k]) + tables[1][k] + tables[2][k] + tables[3][k]
   }
 
   sizes

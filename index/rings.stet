@@ -11,6 +11,7 @@
 //      0             64      Place 63 is slot 31 of the tile to the southeast.
 //     96  97 .. 127  63
 
+import masks { Lane32 }
 import ./forest { Cell, Forest }
 import ./tiles { Rows, rows_by }
 
@@ -22,6 +23,8 @@ pub const far_corner = 63
 // A set of places. The first word has those below 64.
 pub type Places = [u64; 2]
 
+pub const own_places: u64 = (1 << far_corner) - 1
+
 pub inline fn is_labeled(cell: Cell) -> Bool { (cell.x & 31 == 0) | (cell.y & 31 == 0) }
 
 pub inline fn label_of(forest: Forest, cell: Cell) -> Int {
@@ -31,6 +34,29 @@ pub inline fn label_of(forest: Forest, cell: Cell) -> Int {
 pub fn cell_of(forest: Forest, label: Int) -> Cell {
   (origin, (x, y)) = (forest.origin(label / slots), cell_at(label % slots))
   Cell { x: origin.x + x, y: origin.y + y }
+}
+
+// Makes a short descent, to the first cell that has a label or is an end. That may be the start.
+pub inline fn land(forest: Forest, start: Cell) -> Cell {
+  land_or_stop(forest, start, (_, _) => false)
+}
+
+// The same, but it also stops at an inner cell that passes a test. The test is given each one's x
+// and y in the tile.
+pub inline fn land_or_stop(
+  forest: Forest,
+  start: Cell,
+  is_stop: fn(Lane32, Lane32) -> Bool,
+) -> Cell {
+  tile = forest.tile(forest.tile_index(start))
+  var x = start.x & 31, y = start.y & 31
+  while 0 < x < 32 and 0 < y < 32 and not is_stop(x, y) {
+    (across, down) = (tile.x_step(x, y), tile.y_step(x, y))
+    if across | down == 0 { break }
+    (x, y) = (x + across, y + down)
+  }
+
+  Cell { x: (start.x & ~31) + x, y: (start.y & ~31) + y }
 }
 
 // Returns a place's cell, counting from the tile's northwest corner.

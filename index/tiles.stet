@@ -50,6 +50,6 @@ pub inline fn column_of(cells: Rows, x: Lane32) -> u32 {
 
 pub inline fn count_of(cells: Rows) -> Int {
   var count: u32 = 0
-  for y in 0..32 { count = count +% u32(cells[y].count_ones()) }
+  for y in 0..32 { count += u32(cells[y].count_ones()) }
   count
 }

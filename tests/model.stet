@@ -105,3 +105,21 @@ pub fn Model.meeting_points(self, other: Cell) -> List<Cell?> {
 
   found
 }
+
+// The size of each spot's uphill area, in reading order.
+pub fn Model.uphill_counts(self) -> List<Int> {
+  var counts = List.filled(@next.size, 1), waiting = List.filled(@next.size, 0)
+  for step in @next {
+    if step is some(to) { waiting[@ground.index_of(to)] += 1 }
+  }
+
+  var ready = @ground.cells().filter(cell => waiting[@ground.index_of(cell)] == 0)
+  while ready.pop() is some(cell) {
+    to = @next_cell(cell) else continue
+    counts[@ground.index_of(to)] += counts[@ground.index_of(cell)]
+    waiting[@ground.index_of(to)] -= 1
+    if waiting[@ground.index_of(to)] == 0 { ready.push(to) }
+  }
+
+  counts
+}

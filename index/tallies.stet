@@ -1,0 +1,265 @@
+// Counts the cells above each label, and gives each label a position in a walk of the forest.
+//
+// A label takes up as many positions as it has cells above it, starting at its own, and the labels
+// above it get ranges inside that one. Counts are passed downhill, and a label's *offset* in the
+// next one's range is what that one had counted so far. Offsets are then added up, going uphill.
+
+import masks
+import parallel
+import ./forest { Cell, Forest }
+import ./pieces { Pieces, an_end }
+import ./rings { corner_slot, far_corner, slots }
+
+// Until a label is finished, the word for its position holds a link to the next label down, and
+// the number of unfinished labels that link to it. That number is complete once it's `scanned`.
+const link_width = 10
+const link_bits: u32 = (1 << link_width) - 1
+const one_waiting: u32 = 1 << 20
+const waiting_bits: u32 = 0x3ff << 20
+const scanned: u32 = 1 << 30
+
+// Few enough labels that the cache lines around them are still there for the next ones down.
+const batch_size = 512
+
+// A band's labels are numbered in the 22 bits that a u32 has left beside a link.
+const max_band_tiles = 1 << 16
+
+// Both lists are indexed by label. A cell that's off the map has a count of 0.
+pub data Tallies { counts: List<u32>, positions: List<u32> }
+
+// A label with no other below it. `tree` is the number of the cell where its descent ends.
+data Root { tree: Int, label: Int }
+
+// What's been finished in some tiles, whose first label is `base`. Each item of `finished` is a
+// label, counted from there, and its link. `leaving` has those that link to another band.
+data Progress {
+  base: Int,
+  ready: List<Int> = [],
+  finished: List<Int> = [],
+  leaving: List<Int> = [],
+}
+
+// `order` is all that the band finished, with each label before the one that it links to.
+data Band { order: List<u32> = [], leaving: List<Int> = [], roots: List<Root> = [] }
+
+pub fn tally(forest: Forest) -> Tallies {
+  var counts = List.filled(forest.tile_count() * slots, u32(0))
+  var words = List.filled(counts.size, u32(0))
+  band_size = min(forest.tile_count().ceil_div(8), max_band_tiles) * slots
+  var bands = List.filled(counts.size.ceil_div(band_size), Band {})
+  links = Links(forest.tiles_across)
+
+  // Each band finishes what it can alone, and then one pass finishes what crossed a border.
+  parallel.each_index(bands.size, k => {
+    edit band_counts = counts.chunk_up_to(k, band_size)
+    edit band_words = words.chunk_up_to(k, band_size)
+    bands[k] = tally_band(forest, links, k * band_size, edit band_counts, edit band_words)
+  })
+
+  var rest = Progress { base: 0 }
+  for band in bands {
+    for batch in band.leaving.chunks(batch_size) {
+      rest.ready.extend(batch)
+      finish_ready(links, edit counts, edit words, edit rest)
+    }
+  }
+
+  place_roots(bands, counts, edit words)
+  for step in reverse rest.finished { add_offset(links, step, edit words) }
+  words.parallel_chunks(band_size, (start, edit band_words) => {
+    for step in reverse bands[start / band_size].order { add_offset(links, step, edit band_words) }
+  })
+
+  Tallies { counts, positions: words }
+}
+
+// A link is a slot, and above that, which of nine tiles it's in, from 1. So 0 is no link.
+type Links { to_tiles: [Int; 16] }
+
+fn Links.new(tiles_across: Int) -> Links {
+  var to_tiles = [0; 16]
+  for k in 0..9 {
+    to_tiles[k + 1] = ((k / 3 - 1) * tiles_across + k % 3 - 1) * slots
+  }
+
+  Links { to_tiles }
+}
+
+inline fn Links.follow(self, label: Int, link: u32) -> Int {
+  (label & ~63) + @to_tiles[Int(link >> 6) & 15] + Int(link & 63)
+}
+
+// Returns the link from one place on a ring to another.
+inline fn link_between(from: Int, to: Int) -> u32 {
+  u32(5 * slots + Int(ring_links[to]) - (Int(ring_links[from]) & ~63))
+}
+
+const ring_links: [u16; 128] = list_ring_links()
+
+fn list_ring_links() -> [u16; 128] {
+  var links = [u16(0); 128]
+  for place in 0..128 {
+    (x, y) = rings.cell_at(place)
+    links[place] = u16((y / 32 * 3 + x / 32) * slots + corner_slot + x % 32 - y % 32)
+  }
+
+  links
+}
+
+simd fn tally_band(
+  forest: Forest,
+  links: Links,
+  base: Int,
+  edit counts: [u32],
+  edit words: [u32],
+) -> Band {
+  (first, end) = (base / slots, (base + counts.size) / slots)
+  var band = Band {}, progress = Progress { base }
+  band.order.reserve_exact(counts.size)
+
+  // Some of the band's labels are on the rings of earlier tiles.
+  for index in max(first - forest.tiles_across - 1, 0)..end {
+    if index + 1 < first and index + forest.tiles_across >= end { continue }
+    ring = rings.ring_ways(forest, index)
+    found = pieces.pieces_of(forest.tile(index), ring)
+    at = (index - first) * slots
+    add_to_ring(found.sizes, at, forest.tiles_across, edit counts)
+    add_to_ring(links_of(found), at, forest.tiles_across, edit words)
+    if index < first { continue }
+
+    // No later tile has this one's labels on its ring.
+    edit own = words[at..][..slots]
+    for edit word in own { word |= scanned }
+    var ready = masks.bitmask_x64(slot => own[slot] & waiting_bits == 0) & rings.own_places
+    while ready != 0 {
+      progress.ready.push(at + masks.first_set_bit(ready))
+      ready = masks.clear_first_set_bit(ready)
+    }
+
+    ends = ~(ring.east[0] | ring.west[0] | ring.south[0] | ring.north[0]) & rings.own_places
+    if ends | found.ending[0] | found.ending[1] != 0 {
+      add_roots(forest, index, ends, found.ending, edit counts[at..][..slots], edit band.roots)
+    }
+
+    if progress.ready.size >= batch_size or index == end - 1 {
+      finish_ready(links, edit counts, edit words, edit progress)
+      for step in progress.finished { band.order.push(u32(step)) }
+      progress.finished.clear()
+    }
+  }
+
+  band.leaving = take progress.leaving
+  band
+}
+
+// Returns what a tile adds to the word of each label on its ring.
+inline fn links_of(found: Pieces) -> [u32; 128] {
+  var words = [u32(0); 128]
+  for half in 0..2 {
+    var starts = found.starts[half] & ~found.ending[half]
+    while starts != 0 {
+      from = 64 * half + masks.first_set_bit(starts)
+      starts = masks.clear_first_set_bit(starts)
+      to = Int(found.leads_to[from])
+      words[from] += link_between(from, to)
+      words[to] += one_waiting
+    }
+  }
+
+  words
+}
+
+// Adds a value for each place on a ring to its label's, if that's in the band. The ring's own tile
+// begins at index `at` there.
+inline fn add_to_ring(values: [u32; 128], at: Int, tiles_across: Int, edit band: [u32]) {
+  below = at + tiles_across * slots + corner_slot
+  add_side(values[..far_corner], at, edit band)
+  add_side(values[64..96], at + slots, edit band)
+  add_side(values[96..], below, edit band)
+  add_side(values[far_corner..64], below + slots, edit band)
+}
+
+inline fn add_side(values: [u32], at: Int, edit band: [u32]) {
+  if not 0 <= at < band.size { return }
+  edit side = band[at..][..values.size]
+  for k, value in values { side[k] += value }
+}
+
+// Adds the tile's own labels that are ends, and then those that lead to an end inside it.
+fn add_roots(
+  forest: Forest,
+  index: Int,
+  ends: u64,
+  ending: rings.Places,
+  edit counts: [u32],
+  edit roots: List<Root>,
+) {
+  (origin, first) = (forest.origin(index), roots.size)
+  for half, places in [ends | ending[0], ending[1]] {
+    var left = places
+    while left != 0 {
+      place = 64 * half + masks.first_set_bit(left)
+      left = masks.clear_first_set_bit(left)
+      (x, y) = rings.cell_at(place)
+      cell = Cell { x: origin.x + x, y: origin.y + y }
+      if not forest.has(cell) {
+        counts[place] = 0
+        continue
+      }
+
+      end = rings.land(forest, forest.step(cell))
+      roots.push(Root { tree: forest.number_of(end), label: rings.label_of(forest, cell) })
+    }
+  }
+
+  roots[first..].sort_by(root => root.tree)
+}
+
+// Finishes the ready labels, and then each one below that was only waiting for those. Descents
+// advance side by side, so that none waits for its own last step to reach memory.
+fn finish_ready(links: Links, edit counts: [u32], edit words: [u32], edit progress: Progress) {
+  require counts.size == words.size
+
+  edit ready = progress.ready[..]
+  var size = ready.size
+  while size > 0 {
+    var next_size = 0
+    for i in 0..size {
+      label = ready[i]
+      link = words[label] & link_bits
+      if link == 0 { continue }
+      below = links.follow(label, link)
+      if not 0 <= below < words.size {
+        progress.leaving.push(progress.base + label)
+        continue
+      }
+
+      words[label] = counts[below]
+      counts[below] += counts[label]
+      words[below] -= one_waiting
+      progress.finished.push(label << link_width | Int(link))
+      ready[next_size] = below
+      next_size += Int(words[below] & (waiting_bits | scanned) == scanned)
+    }
+
+    size = next_size
+  }
+
+  progress.ready.clear()
+}
+
+// Lays the trees end to end.
+fn place_roots(bands: [Band], counts: [u32], edit positions: [u32]) {
+  var position: u32 = 0
+  for band in bands {
+    for root in band.roots {
+      positions[root.label] = position
+      position += counts[root.label]
+    }
+  }
+}
+
+inline fn add_offset(links: Links, step: Int, edit positions: [u32]) {
+  label = step >> link_width
+  positions[label] += positions[links.follow(label, u32(step & Int(link_bits)))]
+}

@@ -1,0 +1,27 @@
+import /tests/grounds { WideRecipe }
+import /tests/model { Model }
+import ./flats
+import ./slopes
+
+test "a label's range is as long as its area, and is inside those below it and no others" (
+  recipe: WideRecipe,
+) {
+  ground = recipe.ground()
+  var grid = slopes.steepest_ways(ground.width, ground.height, ground.elevations)
+  flats.cross_flats(edit grid, ground.elevations)
+  (forest, plain) = (Forest.of(grid), Model(ground))
+  (found, counts) = (tally(forest), plain.uphill_counts())
+  labeled = ground.cells().filter(cell => rings.is_labeled(cell))
+  for i, cell in labeled {
+    label = rings.label_of(forest, cell)
+    expect found.counts[label] == counts[ground.index_of(cell)]
+    if i % 16 != 0 { continue }
+
+    passed = Set.of(plain.descent(cell))
+    for other in labeled {
+      lower = rings.label_of(forest, other)
+      offset = Int(found.positions[label]) - found.positions[lower]
+      expect (0 <= offset < found.counts[lower]) == passed.has(other)
+    }
+  }
+}
