@@ -7,7 +7,6 @@ import ./index/flats
 import ./index/forest { Forest }
 import ./index/labels { Labels }
 import ./index/outline
-import ./index/picking { Spacing }
 import ./index/queries
 import ./index/slopes
 import ./index/ways { Side, max_cells }
@@ -36,9 +35,6 @@ OffMap is Shown {
   fn text(self) -> Text { "cell ({@cell.x}, {@cell.y}) is off the map" }
 }
 
-// Closer labels would make queries faster and the index larger.
-const label_spacing = 128
-
 // The index. It doesn't keep the elevations, and never changes once it's built.
 pub type Terrain { forest: Forest, labels: Labels }
 
@@ -49,14 +45,14 @@ pub fn Terrain.new(width: Int, height: Int, elevations: [i32]) -> Terrain fails 
   if width < 1 or height < 1 { fail :no_cells }
   if width > max_cells / height { fail :too_many_cells }
   if elevations.size != width * height { fail :wrong_size(width * height) }
-  build(width, height, elevations, label_spacing)
+  build(width, height, elevations)
 }
 
-fn build(width: Side, height: Side, elevations: [i32], spacing: Spacing) -> Terrain {
+fn build(width: Side, height: Side, elevations: [i32]) -> Terrain {
   var grid = slopes.steepest_ways(width, height, elevations)
   flats.cross_flats(edit grid, elevations)
-  var forest = Forest.of(grid)
-  labels = Labels(edit forest, grid, picking.pick_cells(grid, spacing))
+  forest = Forest.of(grid)
+  labels = Labels(forest)
   Terrain { forest, labels }
 }
 

@@ -1,30 +1,19 @@
-// These put labels closer together than usual, so that a small map has a deep forest of them.
-
 import random
-import ./tests/grounds { Ground, Recipe }
+import ./tests/grounds { Ground, Recipe, WideRecipe }
 import ./tests/model { Model }
 
-type SmallSpacing = Int where 1 <= it <= 20
-
-fn with_spacing(ground: Ground, spacing: Spacing) -> Terrain {
-  build(ground.width, ground.height, ground.elevations, spacing)
-}
-
-test "the reported count is the size of the area" (recipe: Recipe, spacing: SmallSpacing) {
+test "the reported count is the size of the area" (recipe: Recipe) {
   ground = recipe.ground()
-  (terrain, expected) = (with_spacing(ground, spacing), Model(ground).uphill_areas())
+  (terrain, expected) = (ground.terrain(), Model(ground).uphill_areas())
   for i, spot in ground.cells() {
     expect terrain.uphill_count(spot) == expected[i].size
     expect terrain.uphill_area(spot).count() == expected[i].size
   }
 }
 
-test "a cell drains through the spots on its descent, and no others" (
-  recipe: Recipe,
-  spacing: SmallSpacing,
-) {
+test "a cell drains through the spots on its descent, and no others" (recipe: Recipe) {
   ground = recipe.ground()
-  (terrain, plain, cells) = (with_spacing(ground, spacing), Model(ground), ground.cells())
+  (terrain, plain, cells) = (ground.terrain(), Model(ground), ground.cells())
   var rng = random.new(recipe.seed)
   for cell in rng.sample(cells, min(cells.size, 30)) {
     passed = Set.of(plain.descent(cell))
@@ -34,9 +23,9 @@ test "a cell drains through the spots on its descent, and no others" (
   }
 }
 
-test "two descents meet at the first cell that they share" (recipe: Recipe, spacing: SmallSpacing) {
+test "two descents meet at the first cell that they share" (recipe: Recipe) {
   ground = recipe.ground()
-  (terrain, plain, cells) = (with_spacing(ground, spacing), Model(ground), ground.cells())
+  (terrain, plain, cells) = (ground.terrain(), Model(ground), ground.cells())
   descents = cells.map(cell => plain.descent(cell))
   var rng = random.new(recipe.seed)
   for a in rng.sample(cells, min(cells.size, 8)) {
@@ -47,9 +36,23 @@ test "two descents meet at the first cell that they share" (recipe: Recipe, spac
   }
 }
 
+test "counts, checks and meeting points hold from one tile to another" (recipe: WideRecipe) {
+  ground = recipe.ground()
+  (terrain, plain, cells) = (ground.terrain(), Model(ground), ground.cells())
+  var rng = random.new(recipe.seed)
+  start = cells[rng.below(cells.size)]
+  (counts, meetings) = (plain.uphill_counts(), plain.meeting_points(start))
+  for cell in plain.descent(start) + rng.sample(cells, 200) {
+    i = ground.index_of(cell)
+    expect terrain.uphill_count(cell) == counts[i]
+    expect terrain.drains_through(start, cell) == (meetings[i] == cell)
+    expect terrain.meeting_point(start, cell) == meetings[i]
+    expect terrain.meeting_point(cell, start) == meetings[i]
+  }
+}
+
 test "two gullies meet at their fork, and don't meet a descent beyond the ridge" {
-  terrain =
-    with_spacing(Ground.drawn(["6969992", "5959991", "9499990", "9399990"]), each(1, 2, 128))
+  terrain = Ground.drawn(["6969992", "5959991", "9499990", "9399990"]).terrain()
   (left, right, beyond) = (Cell { x: 0, y: 0 }, Cell { x: 2, y: 0 }, Cell { x: 6, y: 0 })
   expect terrain.meeting_point(left, right) == Cell { x: 1, y: 2 }
   expect terrain.meeting_point(left, left) == left

@@ -12,7 +12,7 @@ pub data Run { y: Int, start: Int, end: Int }
 pub type Area { pub readonly runs: List<Run> }
 
 pub fn uphill_of(forest: Forest, spot: Cell) -> Area {
-  patches = merged(forest, flood.patches_above(forest, spot, stop_at_marks: false))
+  patches = merged(forest, flood.patches_above(forest, spot))
   var runs = List<Run>()
   for tile_row in patches.chunks_by(patch => patch.row) {
     for line in 0..32 { add_runs(tile_row, line, edit runs) }

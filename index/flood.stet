@@ -4,13 +4,14 @@ import masks
 import ./forest { Cell, Forest }
 import ./tiles { Rows, Tile, one_cell, rows_by }
 
+const all_cells = [u32.max_value(); 32]
+
 // Some cells of one tile. Its column and row count tiles.
 pub data Patch { column: Int, row: Int, cells: Rows }
 
 // Returns all the cells that drain through the spot. A tile may come up several times, but each
-// cell has only one way down, so no cell does. With `stop_at_marks`, a marked cell is still
-// included, but what drains through it isn't.
-pub simd fn patches_above(forest: Forest, spot: Cell, stop_at_marks: Bool) -> List<Patch> {
+// cell has only one way down, so no cell does.
+pub simd fn patches_above(forest: Forest, spot: Cell) -> List<Patch> {
   var patches: List<Patch> = [
     Patch { column: spot.x >> 5, row: spot.y >> 5, cells: one_cell(spot.x & 31, spot.y & 31) },
   ]
@@ -19,11 +20,8 @@ pub simd fn patches_above(forest: Forest, spot: Cell, stop_at_marks: Bool) -> Li
   while done < patches.size {
     seeds = patches[done]
     index = seeds.row * forest.tiles_across + seeds.column
-    marks = forest.marks.chunk(index, 32)
-    open = rows_by(y => if stop_at_marks { ~marks[y] } else { u32.max_value() })
-    cells = flooded(forest.tile(index), seeds.cells, open)
-    patch = Patch { ..seeds, cells: rows_by(y => cells[y] & open[y]) }
-    patches[done].cells = cells
+    patch = Patch { ..seeds, cells: flooded(forest.tile(index), seeds.cells, all_cells).0 }
+    patches[done] = patch
     done += 1
 
     // These are written out so that each is compiled for its own side.
@@ -40,13 +38,15 @@ pub simd fn patches_above(forest: Forest, spot: Cell, stop_at_marks: Bool) -> Li
   patches
 }
 
-// Returns the seeds, and the tile's cells that drain to them by way of open ones.
-inline fn flooded(tile: Tile, seeds: Rows, open: Rows) -> Rows {
+// Returns the seeds, with the open cells that drain to them by way of open cells. The second result
+// is every cell of the tile that steps to one of those.
+pub inline fn flooded(tile: Tile, seeds: Rows, open: Rows) -> (Rows, Rows) {
   var cells = seeds
   loop {
-    found = stepping_into(tile, rows_by(y => cells[y] & open[y]), 0, 0)
-    if masks.bitmask_x32(y => found[y] & ~cells[y] != 0) == 0 { return cells }
-    cells = rows_by(y => cells[y] | found[y])
+    found = stepping_into(tile, cells, 0, 0)
+    grown = rows_by(y => cells[y] | (found[y] & open[y]))
+    if masks.bitmask_x32(y => grown[y] != cells[y]) == 0 { return (cells, found) }
+    cells = grown
   }
 }
 
@@ -71,7 +71,7 @@ inline fn seed_neighbor(
 
 // Returns the tile's cells whose step lands on one of the targets. Those are in the tile that's
 // `across` tiles to the east and `down` tiles to the south, each from -1 to 1.
-inline fn stepping_into(tile: Tile, targets: Rows, across: Int, down: Int) -> Rows {
+pub inline fn stepping_into(tile: Tile, targets: Rows, across: Int, down: Int) -> Rows {
   if down > 0 {
     found = tile.south(31) & in_line_with(tile.east(31), tile.west(31), targets[0], across)
     return rows_by(y => if y == 31 { found } else { 0 })

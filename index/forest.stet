@@ -7,16 +7,13 @@ import ./ways { Side, WayGrid }
 // A place on the map. x counts from its west edge and y from its north edge, both from 0.
 pub data Cell { x: Int, y: Int }
 
-// `words` has the tiles in reading order. `marks` has a word for each row of each tile, which says
-// which cells have labels, and `marks_before` counts those in earlier words.
+// `words` has the tiles in reading order. Their cells that are off the map are ends.
 pub data Forest {
   width: Side,
   height: Side,
   tiles_across: Side,
   tiles_down: Side,
   words: List<u32>,
-  marks: List<u32>,
-  marks_before: List<u32>,
 }
 
 pub fn Forest.of(grid: WayGrid) -> Forest {
@@ -26,9 +23,7 @@ pub fn Forest.of(grid: WayGrid) -> Forest {
     pack_tiles(grid, start / row.size * 32, edit row)
   })
 
-  marks = List.filled(words.size / 4, u32(0))
-  (width, height) = (grid.width, grid.height)
-  Forest { width, height, tiles_across, tiles_down, words, marks, marks_before: marks }
+  Forest { width: grid.width, height: grid.height, tiles_across, tiles_down, words }
 }
 
 simd fn pack_tiles(grid: WayGrid, top: Int, edit words: [u32]) {
@@ -43,7 +38,7 @@ simd fn pack_tiles(grid: WayGrid, top: Int, edit words: [u32]) {
   }
 }
 
-pub fn Forest.byte_size(self) -> Int { 4 * (@words.size + @marks.size + @marks_before.size) }
+pub fn Forest.byte_size(self) -> Int { 4 * @words.size }
 
 pub fn Forest.has(self, cell: Cell) -> Bool { 0 <= cell.x < @width and 0 <= cell.y < @height }
 
@@ -70,47 +65,6 @@ pub inline fn Forest.step(self, cell: Cell) -> Cell {
   tile = @tile(@tile_index(cell))
   (x, y) = (cell.x & 31, cell.y & 31)
   Cell { x: cell.x + tile.x_step(x, y), y: cell.y + tile.y_step(x, y) }
-}
-
-inline fn Forest.mark_word(self, cell: Cell) -> Int { 32 * @tile_index(cell) + (cell.y & 31) }
-
-pub fn Forest.mark(edit self, cells: [Cell]) {
-  for cell in cells { @marks[@mark_word(cell)] |= u32(1) << (cell.x & 31) }
-
-  var count = 0
-  for i, word in @marks {
-    @marks_before[i] = u32(count)
-    count += word.count_ones()
-  }
-}
-
-pub inline fn Forest.is_marked(self, cell: Cell) -> Bool {
-  (@marks[@mark_word(cell)] >> (cell.x & 31)) & 1 == 1
-}
-
-// Numbers the marked cells from 0, tile by tile.
-pub inline fn Forest.rank_of(self, cell: Cell) -> Int {
-  require @is_marked(cell)
-
-  word = @mark_word(cell)
-  Int(@marks_before[word]) + (@marks[word] & ((u32(1) << (cell.x & 31)) - 1)).count_ones()
-}
-
-pub data Landing { start: Cell, cell: Cell, steps: Int }
-
-// Makes a short descent, to the first cell that's marked or is an end. That may be the start.
-pub fn Forest.land(self, start: Cell) -> Landing { @land_or_reach(start, none) }
-
-// The same, but it also stops at the goal.
-pub inline fn Forest.land_or_reach(self, start: Cell, goal: Cell?) -> Landing {
-  var cell = start, steps = 0
-  while cell != goal and not @is_marked(cell) {
-    next = @step(cell)
-    if next == cell { break }
-    (cell, steps) = (next, steps + 1)
-  }
-
-  Landing { start, cell, steps }
 }
 
 // Starts to load a cell's tile, so that the wait overlaps with other work.

@@ -1,147 +1,135 @@
-// The labels on scattered cells, which form a much smaller forest of their own.
+// Each labeled cell's position and size in a walk of the forest.
 //
-// Labels are stored in the order of a tree walk, where each comes just before all those uphill of
-// it. So a label's index is its position in the walk, and with its size that gives their range.
-//
-// The walk takes each label's largest branch first. A *stem* is a chain of such first branches, and
-// since any other branch is under half of its parent's size, a descent crosses at most 32 stems.
+// The walk has a position for every cell. A label's own comes first in its range, which is as long
+// as its uphill area and holds the range of each label above it.
 
+import masks
 import parallel
 import ./forest { Cell, Forest }
-import ./picking { Pick }
-import ./ways { WayGrid }
+import ./rings { Places, corner_slot, far_corner, slots }
+import ./tallies
+import ./tiles { Rows }
 
-// `size` counts labels and `uphill_cells` counts cells, both including this one. `below_stem` is
-// the position of the label that this one's stem drains into, or `nowhere`.
-data Label { cell_number: u32, size: u32, uphill_cells: u32, below_stem: u32 }
+// Which places on a ring's east and south sides step to an inner cell. The cells along those sides
+// are numbered as the places beside them are, and a step that goes straight in is in both sets. It
+// repeats what the next tiles say, to save loading them.
+data Inlets { to_higher: u64, to_lower: u64 }
 
-// No position or index is this large, as a map has fewer than 2^32 cells.
-const nowhere: u32 = 0xffff_ffff
+// `counts` and `positions` are indexed by label, and `inlets` by tile.
+pub type Labels { counts: List<u32>, positions: List<u32>, inlets: List<Inlets> }
 
-// `positions` has each labeled cell's position in the walk, in the order of the forest's marks.
-pub type Labels { walk: List<Label>, positions: List<u32> }
-
-// A label while the walk is being worked out. Its links are indexes into the list of picks.
-data Node {
-  parent: u32,
-  size: u32 = 1,
-  uphill_cells: u32,
-  largest_child: u32 = nowhere,
-  largest_child_size: u32 = 0,
-  position: u32 = nowhere,
-  next_child_position: u32 = nowhere,
+pub fn Labels.new(forest: Forest) -> Labels {
+  tallies.Tallies { counts, positions } = tallies.tally(forest)
+  inlets = parallel.filled_by(forest.tile_count(), index => inlets_of(forest, index))
+  Labels { counts, positions, inlets }
 }
 
-// Marks the picked cells in the forest, and returns their labels.
-pub fn Labels.new(edit forest: Forest, grid: WayGrid, picks: [Pick]) -> Labels {
-  cells = parallel.map(picks, pick => grid.cell_at(pick.at))
-  forest.mark(cells)
-  ranks = parallel.map(cells, cell => u32(forest.rank_of(cell)))
-  var by_rank = List.filled(picks.size, u32(0))
-  for i, rank in ranks { by_rank[rank] = u32(i) }
+const east_side = rings.places_where((x, _) => x == 32)[1]
 
-  var nodes = parallel.filled_by(picks.size, i => {
-    below = forest.step(cells[i])
-    parent = if below == cells[i] {
-      nowhere
-    } else {
-      by_rank[forest.rank_of(forest.land(below).cell)]
-    }
+// The places from which each kind of step inward would only reach the next side of the ring.
+const higher_misses = rings.places_where((x, y) => if x == 32 { y <= 1 } else { x == 31 })[1]
+const lower_misses = rings.places_where((x, y) => if x == 32 { y == 31 } else { x <= 1 })[1]
+const straight_misses = rings.places_where((x, y) => x == 0 or y == 0)[1]
 
-    Node { parent, uphill_cells: picks[i].piece_size }
-  })
-
-  add_up_sizes(edit nodes)
-  walk = lay_out_walk(edit nodes, cells, forest.width)
-  Labels { walk, positions: parallel.map(by_rank, i => nodes[i].position) }
-}
-
-// Each node comes before its parent, so its own totals are complete when it's reached.
-fn add_up_sizes(edit nodes: [Node]) {
-  for i in 0..nodes.size {
-    node = nodes[i]
-    if node.parent == nowhere { continue }
-    edit parent = nodes[node.parent]
-    parent.size += node.size
-    parent.uphill_cells += node.uphill_cells
-    if node.size > parent.largest_child_size {
-      (parent.largest_child, parent.largest_child_size) = (u32(i), node.size)
-    }
+simd fn inlets_of(forest: Forest, index: Int) -> Inlets {
+  ring = rings.ring_ways(forest, index)
+  (east, west, south, north) = (ring.east[1], ring.west[1], ring.south[1], ring.north[1])
+  inward = (east_side & west) | (~east_side & north)
+  higher = inward & ((east_side & north) | (~east_side & east))
+  lower = inward & ((east_side & south) | (~east_side & west))
+  straight = inward & ~(higher | lower | straight_misses)
+  Inlets {
+    to_higher: straight | (higher & ~higher_misses),
+    to_lower: straight | (lower & ~lower_misses),
   }
 }
 
-// Gives each node its position, parents first.
-fn lay_out_walk(edit nodes: [Node], cells: [Cell], width: Int) -> List<Label> {
-  blank = Label { cell_number: 0, size: 0, uphill_cells: 0, below_stem: 0 }
-  var walk = List.filled(nodes.size, blank), next_root_position: u32 = 0
-  for i in reverse 0..nodes.size {
-    node = nodes[i]
-    var position = next_root_position, below_stem = nowhere
-    if node.parent == nowhere {
-      next_root_position += node.size
-    } else {
-      edit parent = nodes[node.parent]
-      if parent.largest_child == i {
-        (position, below_stem) = (parent.position + 1, walk[parent.position].below_stem)
-      } else {
-        (position, below_stem) = (parent.next_child_position, parent.position)
-        parent.next_child_position += node.size
-      }
-    }
+pub fn Labels.byte_size(self) -> Int { 4 * (@counts.size + @positions.size) + 16 * @inlets.size }
 
-    nodes[i].position = position
-    nodes[i].next_child_position = position + 1 + node.largest_child_size
-    cell_number = u32(cells[i].y * width + cells[i].x)
-    walk[position] = Label {
-      cell_number,
-      size: node.size,
-      uphill_cells: node.uphill_cells,
-      below_stem,
-    }
+pub inline fn Labels.count(self, label: Int) -> Int { @counts[label] }
+pub inline fn Labels.position(self, label: Int) -> u32 { @positions[label] }
+
+// Whether the label at that position is this one, or drains through it.
+pub inline fn Labels.covers(self, label: Int, position: u32) -> Bool {
+  is_in_range(position, @positions[label], @counts[label])
+}
+
+// A position before the range wraps around to a large number.
+inline fn is_in_range(position: u32, first: u32, count: u32) -> Bool { position -% first < count }
+
+// The first labels on a ring's east and south sides. Past the map's edge they're those of some
+// other tile, which does no harm, as no inlet leads from there.
+inline fn far_sides(forest: Forest, index: Int) -> (Int, Int) {
+  last = forest.tile_count() - 1
+  (min(index + 1, last) * slots, min(index + forest.tiles_across, last) * slots + corner_slot)
+}
+
+// Returns the places that step to one of a tile's inner cells, apart from the far corner. `found`
+// is the tile's own cells that do.
+pub inline fn Labels.places_into(self, index: Int, cells: Rows, found: Rows) -> Places {
+  edge = u64(tiles.column_of(rings.upside_down(cells), 31)) | (u64(cells[31]) << 32)
+  Inlets { to_higher, to_lower } = @inlets[index]
+  far = (to_higher & to_lower & edge)
+    | (to_higher & ~to_lower & (edge >> 1))
+    | (to_lower & ~to_higher & (edge <<% 1))
+  [rings.slots_of(found), far]
+}
+
+// Returns the x and y of the inner cell that a place steps to, for one that does.
+pub inline fn Labels.entry_from(self, forest: Forest, index: Int, place: Int) -> (Int, Int) {
+  (x, y) = rings.cell_at(place)
+  if place < far_corner {
+    tile = forest.tile(index)
+    return (x + tile.x_step(x, y), y + tile.y_step(x, y))
   }
 
-  walk
+  Inlets { to_higher, to_lower } = @inlets[index]
+  turn = Int((to_higher >> (place & 63)) & 1) - Int((to_lower >> (place & 63)) & 1)
+  if place < 96 { (31, y - turn) } else { (x + turn, 31) }
 }
 
-pub fn Labels.byte_size(self) -> Int { 16 * @walk.size + 4 * @positions.size }
-
-// Returns the position in the walk of a cell that has a label.
-pub fn Labels.position_of(self, forest: Forest, cell: Cell) -> Int {
-  @positions[forest.rank_of(cell)]
-}
-
-pub fn Labels.uphill_cells(self, position: Int) -> Int { @walk[position].uphill_cells }
-
-pub fn Labels.cell_at(self, forest: Forest, position: Int) -> Cell {
-  number = @walk[position].cell_number
-  Cell { x: number % u32(forest.width), y: number / u32(forest.width) }
-}
-
-// Whether the label at `upper` is the one at `lower`, or drains through it.
-pub fn Labels.covers(self, lower: Int, upper: Int) -> Bool {
-  lower <= upper < lower + @walk[lower].size
-}
-
-// Returns the last label on the way from `upper` down to `lower`, before `lower` itself. There are
-// at most eight to try, one for each neighbor.
-pub fn Labels.last_before(self, lower: Int, upper: Int) -> Int {
-  require lower != upper, @covers(lower, upper)
-
-  var child = lower + 1
-  while not @covers(child, upper) { child += @walk[child].size }
-  child
-}
-
-// Returns the first label that both of these drain through, or none if they're in different trees.
-pub fn Labels.first_shared(self, a: Int, b: Int) -> Int? {
-  var early = min(a, b), late = max(a, b)
-  while not @covers(early, late) {
-    // A stem's positions are consecutive, so all of this one comes after `early`, and can't cover
-    // it.
-    below = @walk[late].below_stem
-    if below == nowhere { return none }
-    (early, late) = (min(early, below), max(early, below))
+// Adds up the counts at some places on a tile's ring, apart from the far corner.
+pub inline fn Labels.total_at(self, forest: Forest, index: Int, places: Places) -> Int {
+  (east, south) = far_sides(forest, index)
+  own = @counts.chunk(index, slots)
+  (to_east, to_south) = (@counts[east..][..32], @counts[south..][..32])
+  var total = 0
+  for k in 0..32 {
+    total += Int(if (places[0] >> k) & 1 != 0 { own[k] } else { 0 })
+      + Int(if (places[0] >> (32 + k)) & 1 != 0 { own[32 + k] } else { 0 })
+      + Int(if (places[1] >> k) & 1 != 0 { to_east[k] } else { 0 })
+      + Int(if (places[1] >> (32 + k)) & 1 != 0 { to_south[k] } else { 0 })
   }
 
-  early
+  total
+}
+
+// Returns the places on a tile's ring that cover a position, apart from the far corner.
+pub inline fn Labels.places_covering(self, forest: Forest, index: Int, position: u32) -> Places {
+  (east, south) = far_sides(forest, index)
+  own = @covering(index * slots, position) | (@covering(index * slots + 32, position) << 32)
+  [own & rings.own_places, @covering(east, position) | (@covering(south, position) << 32)]
+}
+
+inline fn Labels.covering(self, first: Int, position: u32) -> u64 {
+  (positions, counts) = (@positions[first..][..32], @counts[first..][..32])
+  masks.bitmask_x32(k => is_in_range(position, positions[k], counts[k]))
+}
+
+// These start to load a ring's labels, so that the wait overlaps with other work.
+pub inline fn Labels.prefetch_counts(self, forest: Forest, index: Int) {
+  prefetch_ring(forest, index, @counts)
+  @inlets.prefetch(index)
+}
+
+pub inline fn Labels.prefetch_positions(self, forest: Forest, index: Int) {
+  prefetch_ring(forest, index, @positions)
+}
+
+inline fn prefetch_ring(forest: Forest, index: Int, values: [u32]) {
+  // The east side comes straight after the tile's own labels.
+  for line in 0..6 { values.prefetch(index * slots + 16 * line) }
+  for line in 1..4 {
+    values.prefetch((index + forest.tiles_across) * slots + 16 * line)
+  }
 }

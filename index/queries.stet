@@ -1,74 +1,140 @@
 // The questions that labels answer without a long search.
 
+import masks { Lane32 }
 import ./flood
-import ./forest { Cell, Forest, Landing }
+import ./forest { Cell, Forest }
 import ./labels { Labels }
+import ./rings { inner_cells, is_labeled, label_of, land, land_or_stop }
+import ./tiles { Rows, rows_by }
 
-// Counts the spot's own piece, and adds what the label above that has already counted.
-pub fn uphill_count(forest: Forest, labels: Labels, spot: Cell) -> Int {
-  var count = 0
-  for patch in flood.patches_above(forest, spot, stop_at_marks: true) {
-    marks = forest.marks.chunk(patch.row * forest.tiles_across + patch.column, 32)
-    for y, cells in patch.cells {
-      count += (cells & ~marks[y]).count_ones()
-      if cells & marks[y] == 0 { continue }
-      x = (cells & marks[y]).trailing_zeros()
-      labeled = Cell { x: 32 * patch.column + x, y: 32 * patch.row + y }
-      count += labels.uphill_cells(labels.position_of(forest, labeled))
-    }
+// Counts the inner cells above the spot, and adds what the labels above those have counted.
+pub simd fn uphill_count(forest: Forest, labels: Labels, spot: Cell) -> Int {
+  if is_labeled(spot) { return labels.count(label_of(forest, spot)) }
+
+  index = forest.tile_index(spot)
+  labels.prefetch_counts(forest, index)
+  seed = tiles.one_cell(spot.x & 31, spot.y & 31)
+  (cells, stepping_in) = flood.flooded(forest.tile(index), seed, inner_cells)
+  places = labels.places_into(index, cells, stepping_in)
+  count = tiles.count_of(cells) + labels.total_at(forest, index, places)
+  if cells[31] >> 31 != 0 and far_corner_stepping_in(forest, spot) is some(label) {
+    return count + labels.count(label)
   }
 
   count
 }
 
-// Takes at most three short descents, however far apart the two cells are.
-pub fn drains_through(forest: Forest, labels: Labels, cell: Cell, spot: Cell) -> Bool {
-  forest.prefetch(spot)
-  below_cell = forest.land_or_reach(cell, spot).cell
+// Takes one short descent from the cell, and one more each time that it enters the spot's tile.
+pub simd fn drains_through(forest: Forest, labels: Labels, cell: Cell, spot: Cell) -> Bool {
+  prefetch(forest, labels, cell)
+  prefetch(forest, labels, spot)
+  (left, top) = (spot.x - (cell.x & ~31), spot.y - (cell.y & ~31))
+  below_cell = land_or_stop(forest, cell, (x, y) => (x == left) & (y == top))
   if below_cell == spot { return true }
-  if not forest.is_marked(below_cell) { return false }
-  below_spot = forest.land(spot).cell
-  if below_spot == below_cell or not forest.is_marked(below_spot) { return false }
+  if not is_labeled(below_cell) { return false }
 
-  lower = labels.position_of(forest, below_spot)
-  upper = labels.position_of(forest, below_cell)
-  if not labels.covers(lower, upper) { return false }
+  position = labels.position(label_of(forest, below_cell))
+  if is_labeled(spot) { return labels.covers(label_of(forest, spot), position) }
+  is_spot_reached =
+    first_hit(forest, labels, spot, position, (x, y) => { (x == spot.x & 31) & (y == spot.y & 31) })
 
-  // The cell's descent reaches the label below the spot, but it may come in from another side.
-  forest.land_or_reach(entry_cell(forest, labels, lower, upper), spot).cell == spot
+  is_spot_reached is not none
 }
 
-pub fn meeting_point(forest: Forest, labels: Labels, a: Cell, b: Cell) -> Cell? {
-  forest.prefetch(b)
-  (from_a, from_b) = (forest.land(a), forest.land(b))
-  if from_a.cell == from_b.cell { return meet_in_piece(forest, from_a, from_b) }
-  if not forest.is_marked(from_a.cell) or not forest.is_marked(from_b.cell) { return none }
+// A short descent, and the inner cells that it passed.
+data Trail { start: Cell, landing: Cell, passed: Rows }
 
-  below_a = labels.position_of(forest, from_a.cell)
-  below_b = labels.position_of(forest, from_b.cell)
-  shared = try labels.first_shared(below_a, below_b)
-
-  // Two branches that both have labels can only join at a label.
-  if shared != below_a and shared != below_b { return labels.cell_at(forest, shared) }
-
-  // One cell is in the shared label's piece, and the other's descent comes down into that.
-  (inside, upper) = if shared == below_a { (from_a, below_b) } else { (from_b, below_a) }
-  meet_in_piece(forest, inside, forest.land(entry_cell(forest, labels, shared, upper)))
+inline fn Trail.follow(edit self, forest: Forest, start: Cell) {
+  @start = start
+  @passed = [0; 32]
+  @landing = land_or_stop(forest, start, (x, y) => {
+    @passed[y] |= u32(1) << x
+    false
+  })
 }
 
-// Returns the first cell of two short descents that they share.
-fn meet_in_piece(forest: Forest, first: Landing, second: Landing) -> Cell {
-  require first.cell == second.cell
+inline fn Trail.has(self, x: Lane32, y: Lane32) -> Bool { (@passed[y] >> x) & 1 != 0 }
 
-  var a = first.start, b = second.start
-  for _ in second.steps..first.steps { a = forest.step(a) }
-  for _ in first.steps..second.steps { b = forest.step(b) }
-  while a != b { (a, b) = (forest.step(a), forest.step(b)) }
-  a
+pub simd fn meeting_point(forest: Forest, labels: Labels, a: Cell, b: Cell) -> Cell? {
+  prefetch(forest, labels, a)
+  prefetch(forest, labels, b)
+  var trails = [Trail { start: a, landing: a, passed: [0; 32] }; 2]
+  trails[0].follow(forest, a)
+  trails[1].follow(forest, b)
+  if trails[0].landing == trails[1].landing {
+    if forest.tile_index(a) != forest.tile_index(b) { return trails[0].landing }
+    return land_or_stop(forest, b, (x, y) => trails[0].has(x, y))
+  }
+
+  // The descent with less ground above it can't be past the meeting point, so it's the one to
+  // follow further.
+  loop {
+    (first, second) =
+      (ground_above(forest, labels, trails[0]), ground_above(forest, labels, trails[1]))
+    upper = Int(second < first)
+    (from, lower) = (trails[upper].landing, trails[1 - upper])
+    if not is_labeled(from) { return none }
+
+    position = labels.position(label_of(forest, from))
+    has_label = is_labeled(lower.landing)
+    if not has_label or labels.covers(label_of(forest, lower.landing), position) {
+      hit = first_hit(forest, labels, lower.start, position, (x, y) => lower.has(x, y))
+      return if hit is none and has_label { lower.landing } else { hit }
+    }
+
+    next = forest.step(from)
+    if next == from { return none }
+    prefetch(forest, labels, next)
+    trails[upper].follow(forest, next)
+  }
 }
 
-// Returns the cell at which the descent from the label at `upper` enters the piece of the label at
-// `lower`.
-fn entry_cell(forest: Forest, labels: Labels, lower: Int, upper: Int) -> Cell {
-  forest.step(labels.cell_at(forest, labels.last_before(lower, upper)))
+// An end that has no label isn't above anything, so it counts as more than any label.
+inline fn ground_above(forest: Forest, labels: Labels, trail: Trail) -> Int {
+  if is_labeled(trail.landing) { labels.count(label_of(forest, trail.landing)) } else { 1 << 32 }
+}
+
+// Returns an inner cell that passes a test, in the tile that has `cell`, if the descent from the
+// label at a position comes to one. Those that pass have to be on one short descent, and it's the
+// first of them that's reached.
+inline fn first_hit(
+  forest: Forest,
+  labels: Labels,
+  cell: Cell,
+  position: u32,
+  is_hit: fn(Lane32, Lane32) -> Bool,
+) -> Cell? {
+  index = forest.tile_index(cell)
+  covering = labels.places_covering(forest, index, position)
+  stepping_in = flood.stepping_into(forest.tile(index), inner_cells, 0, 0)
+  entering = labels.places_into(index, inner_cells, stepping_in)
+  var own = covering[0] & entering[0], far = covering[1] & entering[1]
+  (left, top) = (cell.x & ~31, cell.y & ~31)
+  while own | far != 0 {
+    place = if own != 0 { masks.first_set_bit(own) } else { 64 + masks.first_set_bit(far) }
+    (own, far) = if own != 0 { (own & (own - 1), far) } else { (0, far & (far - 1)) }
+    (x, y) = labels.entry_from(forest, index, place)
+    if hit_from(forest, Cell { x: left + x, y: top + y }, is_hit) is some(hit) { return hit }
+  }
+
+  if not labels.covers(try far_corner_stepping_in(forest, cell), position) { return none }
+  hit_from(forest, Cell { x: left + 31, y: top + 31 }, is_hit)
+}
+
+inline fn hit_from(forest: Forest, start: Cell, is_hit: fn(Lane32, Lane32) -> Bool) -> Cell? {
+  stop = land_or_stop(forest, start, is_hit)
+  if not is_labeled(stop) and is_hit(stop.x & 31, stop.y & 31) { stop } else { none }
+}
+
+// Returns the label at the far corner of a cell's ring, if it steps inside that ring.
+inline fn far_corner_stepping_in(forest: Forest, cell: Cell) -> Int? {
+  last = Cell { x: cell.x | 31, y: cell.y | 31 }
+  corner = Cell { x: last.x + 1, y: last.y + 1 }
+  if forest.has(corner) and forest.step(corner) == last { label_of(forest, corner) } else { none }
+}
+
+inline fn prefetch(forest: Forest, labels: Labels, cell: Cell) {
+  forest.prefetch(cell)
+  labels.prefetch_counts(forest, forest.tile_index(cell))
+  labels.prefetch_positions(forest, forest.tile_index(cell))
 }

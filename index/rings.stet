@@ -25,6 +25,8 @@ pub type Places = [u64; 2]
 
 pub const own_places: u64 = (1 << far_corner) - 1
 
+pub const inner_cells = rows_by(y => if y == 0 { 0 } else { ~u32(1) })
+
 pub inline fn is_labeled(cell: Cell) -> Bool { (cell.x & 31 == 0) | (cell.y & 31 == 0) }
 
 pub inline fn label_of(forest: Forest, cell: Cell) -> Int {
