@@ -35,6 +35,9 @@ OffMap is Shown {
   fn text(self) -> Text { "cell ({@cell.x}, {@cell.y}) is off the map" }
 }
 
+// Smaller trunks would make meeting points faster and the index larger.
+const default_trunk_size = 512
+
 // The index. It doesn't keep the elevations, and never changes once it's built.
 pub type Terrain { forest: Forest, labels: Labels }
 
@@ -45,14 +48,14 @@ pub fn Terrain.new(width: Int, height: Int, elevations: [i32]) -> Terrain fails 
   if width < 1 or height < 1 { fail :no_cells }
   if width > max_cells / height { fail :too_many_cells }
   if elevations.size != width * height { fail :wrong_size(width * height) }
-  build(width, height, elevations)
+  build(width, height, elevations, default_trunk_size)
 }
 
-fn build(width: Side, height: Side, elevations: [i32]) -> Terrain {
+fn build(width: Side, height: Side, elevations: [i32], trunk_size: Int) -> Terrain {
   var grid = slopes.steepest_ways(width, height, elevations)
   flats.cross_flats(edit grid, elevations)
   forest = Forest.of(grid)
-  labels = Labels(forest)
+  labels = Labels(forest, trunk_size)
   Terrain { forest, labels }
 }
 

@@ -2,6 +2,13 @@ import random
 import ./tests/grounds { Ground, Recipe, WideRecipe }
 import ./tests/model { Model }
 
+// Smaller trunks than usual give a small map many junctions.
+type SmallTrunkSize = Int where 1 <= it <= 40
+
+fn with_trunks(ground: Ground, trunk_size: Int) -> Terrain {
+  build(ground.width, ground.height, ground.elevations, trunk_size)
+}
+
 test "the reported count is the size of the area" (recipe: Recipe) {
   ground = recipe.ground()
   (terrain, expected) = (ground.terrain(), Model(ground).uphill_areas())
@@ -23,9 +30,12 @@ test "a cell drains through the spots on its descent, and no others" (recipe: Re
   }
 }
 
-test "two descents meet at the first cell that they share" (recipe: Recipe) {
+test "two descents meet at the first cell that they share" (
+  recipe: Recipe,
+  trunk_size: SmallTrunkSize,
+) {
   ground = recipe.ground()
-  (terrain, plain, cells) = (ground.terrain(), Model(ground), ground.cells())
+  (terrain, plain, cells) = (with_trunks(ground, trunk_size), Model(ground), ground.cells())
   descents = cells.map(cell => plain.descent(cell))
   var rng = random.new(recipe.seed)
   for a in rng.sample(cells, min(cells.size, 8)) {
@@ -36,9 +46,12 @@ test "two descents meet at the first cell that they share" (recipe: Recipe) {
   }
 }
 
-test "counts, checks and meeting points hold from one tile to another" (recipe: WideRecipe) {
+test "counts, checks and meeting points hold from one tile to another" (
+  recipe: WideRecipe,
+  trunk_size: SmallTrunkSize,
+) {
   ground = recipe.ground()
-  (terrain, plain, cells) = (ground.terrain(), Model(ground), ground.cells())
+  (terrain, plain, cells) = (with_trunks(ground, trunk_size), Model(ground), ground.cells())
   var rng = random.new(recipe.seed)
   start = cells[rng.below(cells.size)]
   (counts, meetings) = (plain.uphill_counts(), plain.meeting_points(start))

@@ -45,6 +45,10 @@ pub fn Forest.has(self, cell: Cell) -> Bool { 0 <= cell.x < @width and 0 <= cell
 // Numbers the cells in reading order.
 pub fn Forest.number_of(self, cell: Cell) -> Int { cell.y * @width + cell.x }
 
+pub inline fn Forest.cell_numbered(self, number: u32) -> Cell {
+  Cell { x: number % u32(@width), y: number / u32(@width) }
+}
+
 pub inline fn Forest.tile_index(self, cell: Cell) -> Int {
   (cell.y >> 5) * @tiles_across + (cell.x >> 5)
 }

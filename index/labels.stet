@@ -6,6 +6,7 @@
 import masks
 import parallel
 import ./forest { Cell, Forest }
+import ./junctions { Junctions, Positions }
 import ./rings { Places, corner_slot, far_corner, slots }
 import ./tallies
 import ./tiles { Rows }
@@ -16,12 +17,24 @@ import ./tiles { Rows }
 data Inlets { to_higher: u64, to_lower: u64 }
 
 // `counts` and `positions` are indexed by label, and `inlets` by tile.
-pub type Labels { counts: List<u32>, positions: List<u32>, inlets: List<Inlets> }
+pub type Labels {
+  counts: List<u32>,
+  positions: List<u32>,
+  inlets: List<Inlets>,
+  junctions: Junctions,
+  pub readonly trunk_size: Int,
+}
 
-pub fn Labels.new(forest: Forest) -> Labels {
-  tallies.Tallies { counts, positions } = tallies.tally(forest)
+pub fn Labels.new(forest: Forest, trunk_size: Int) -> Labels {
+  tallies.Tallies { counts, positions, junctions: found } = tallies.tally(forest, trunk_size)
   inlets = parallel.filled_by(forest.tile_count(), index => inlets_of(forest, index))
-  Labels { counts, positions, inlets }
+  Labels {
+    counts,
+    positions,
+    inlets,
+    junctions: Junctions(found, forest.width * forest.height),
+    trunk_size,
+  }
 }
 
 const east_side = rings.places_where((x, _) => x == 32)[1]
@@ -44,7 +57,9 @@ simd fn inlets_of(forest: Forest, index: Int) -> Inlets {
   }
 }
 
-pub fn Labels.byte_size(self) -> Int { 4 * (@counts.size + @positions.size) + 16 * @inlets.size }
+pub fn Labels.byte_size(self) -> Int {
+  4 * (@counts.size + @positions.size) + 16 * @inlets.size + @junctions.byte_size()
+}
 
 pub inline fn Labels.count(self, label: Int) -> Int { @counts[label] }
 pub inline fn Labels.position(self, label: Int) -> u32 { @positions[label] }
@@ -52,6 +67,12 @@ pub inline fn Labels.position(self, label: Int) -> u32 { @positions[label] }
 // Whether the label at that position is this one, or drains through it.
 pub inline fn Labels.covers(self, label: Int, position: u32) -> Bool {
   is_in_range(position, @positions[label], @counts[label])
+}
+
+// Returns the number of the cell where the descents from two positions meet, as Junctions does.
+pub inline fn Labels.junction_of(self, a: u32, b: u32) -> u32? {
+  (early, late) = (min(a, b), max(a, b))
+  @junctions.between(Positions { first: early, last: early }, Positions { first: late, last: late })
 }
 
 // A position before the range wraps around to a large number.

@@ -3,6 +3,7 @@
 import masks { Lane32 }
 import ./flood
 import ./forest { Cell, Forest }
+import ./junctions
 import ./labels { Labels }
 import ./rings { inner_cells, is_labeled, label_of, land, land_or_stop }
 import ./tiles { Rows, rows_by }
@@ -67,7 +68,8 @@ pub simd fn meeting_point(forest: Forest, labels: Labels, a: Cell, b: Cell) -> C
   }
 
   // The descent with less ground above it can't be past the meeting point, so it's the one to
-  // follow further.
+  // follow further. If the two aren't both on trunks where they meet, that isn't far.
+  var is_first_try = true
   loop {
     (first, second) =
       (ground_above(forest, labels, trails[0]), ground_above(forest, labels, trails[1]))
@@ -82,8 +84,14 @@ pub simd fn meeting_point(forest: Forest, labels: Labels, a: Cell, b: Cell) -> C
       return if hit is none and has_label { lower.landing } else { hit }
     }
 
+    other = labels.position(label_of(forest, lower.landing))
+    if is_first_try and labels.junction_of(position, other) is some(number) {
+      return if number == junctions.nowhere { none } else { forest.cell_numbered(number) }
+    }
+
+    is_first_try = false
     next = forest.step(from)
-    if next == from { return none }
+    if next == from or min(first, second) >= labels.trunk_size { return none }
     prefetch(forest, labels, next)
     trails[upper].follow(forest, next)
   }

@@ -3,15 +3,19 @@
 // A label takes up as many positions as it has cells above it, starting at its own, and the labels
 // above it get ranges inside that one. Counts are passed downhill, and a label's *offset* in the
 // next one's range is what that one had counted so far. Offsets are then added up, going uphill.
+// Trunks are counted last, as junctions.stet needs.
 
 import masks
 import parallel
 import ./forest { Cell, Forest }
+import ./junctions { Fork, Junction }
 import ./pieces { Pieces, an_end }
 import ./rings { corner_slot, far_corner, slots }
 
 // Until a label is finished, the word for its position holds a link to the next label down, and
 // the number of unfinished labels that link to it. That number is complete once it's `scanned`.
+// Between them is a link to the last trunk above it that has finished, and that trunk's word has a
+// link to the one before. Both of those are from this label.
 const link_width = 10
 const link_bits: u32 = (1 << link_width) - 1
 const one_waiting: u32 = 1 << 20
@@ -25,24 +29,32 @@ const batch_size = 512
 const max_band_tiles = 1 << 16
 
 // Both lists are indexed by label. A cell that's off the map has a count of 0.
-pub data Tallies { counts: List<u32>, positions: List<u32> }
+pub data Tallies { counts: List<u32>, positions: List<u32>, junctions: List<Junction> }
 
 // A label with no other below it. `tree` is the number of the cell where its descent ends.
 data Root { tree: Int, label: Int }
 
 // What's been finished in some tiles, whose first label is `base`. Each item of `finished` is a
-// label, counted from there, and its link. `leaving` has those that link to another band.
+// label, counted from there, and its link. `leaving` has those that link to another band. `forks`
+// has the trunks just above each label that has several.
 data Progress {
   base: Int,
+  trunk_size: Int,
   ready: List<Int> = [],
   finished: List<Int> = [],
   leaving: List<Int> = [],
+  forks: List<List<Int>> = [],
 }
 
 // `order` is all that the band finished, with each label before the one that it links to.
-data Band { order: List<u32> = [], leaving: List<Int> = [], roots: List<Root> = [] }
+data Band {
+  order: List<u32> = [],
+  leaving: List<Int> = [],
+  roots: List<Root> = [],
+  forks: List<List<Int>> = [],
+}
 
-pub fn tally(forest: Forest) -> Tallies {
+pub fn tally(forest: Forest, trunk_size: Int) -> Tallies {
   var counts = List.filled(forest.tile_count() * slots, u32(0))
   var words = List.filled(counts.size, u32(0))
   band_size = min(forest.tile_count().ceil_div(8), max_band_tiles) * slots
@@ -53,10 +65,16 @@ pub fn tally(forest: Forest) -> Tallies {
   parallel.each_index(bands.size, k => {
     edit band_counts = counts.chunk_up_to(k, band_size)
     edit band_words = words.chunk_up_to(k, band_size)
-    bands[k] = tally_band(forest, links, k * band_size, edit band_counts, edit band_words)
+    bands[k] = tally_band(
+      forest,
+      links,
+      Progress { base: k * band_size, trunk_size },
+      edit band_counts,
+      edit band_words,
+    )
   })
 
-  var rest = Progress { base: 0 }
+  var rest = Progress { base: 0, trunk_size }
   for band in bands {
     for batch in band.leaving.chunks(batch_size) {
       rest.ready.extend(batch)
@@ -64,13 +82,20 @@ pub fn tally(forest: Forest) -> Tallies {
     }
   }
 
-  place_roots(bands, counts, edit words)
+  var found = place_roots(bands, trunk_size, counts, edit words, edit rest.forks)
+  for edit band in bands { rest.forks.append(band.forks.take()) }
+  forks = parallel.map(rest.forks, trunks => Fork(forest, trunks))
+  for i, fork in forks {
+    _ = lay_out(fork.trunks, words[rest.forks[i][0]], counts, edit words)
+  }
+
   for step in reverse rest.finished { add_offset(links, step, edit words) }
   words.parallel_chunks(band_size, (start, edit band_words) => {
     for step in reverse bands[start / band_size].order { add_offset(links, step, edit band_words) }
   })
 
-  Tallies { counts, positions: words }
+  for fork in forks { fork.add_junctions(counts, words, edit found) }
+  Tallies { counts, positions: words, junctions: found }
 }
 
 // A link is a slot, and above that, which of nine tiles it's in, from 1. So 0 is no link.
@@ -88,6 +113,9 @@ fn Links.new(tiles_across: Int) -> Links {
 inline fn Links.follow(self, label: Int, link: u32) -> Int {
   (label & ~63) + @to_tiles[Int(link >> 6) & 15] + Int(link & 63)
 }
+
+// Returns the link to a label from the one that it links to.
+inline fn link_back(label: Int, link: u32) -> u32 { (10 - (link >> 6)) << 6 | u32(label & 63) }
 
 // Returns the link from one place on a ring to another.
 inline fn link_between(from: Int, to: Int) -> u32 {
@@ -109,12 +137,12 @@ fn list_ring_links() -> [u16; 128] {
 simd fn tally_band(
   forest: Forest,
   links: Links,
-  base: Int,
+  take progress: Progress,
   edit counts: [u32],
   edit words: [u32],
 ) -> Band {
-  (first, end) = (base / slots, (base + counts.size) / slots)
-  var band = Band {}, progress = Progress { base }
+  (first, end) = (progress.base / slots, (progress.base + counts.size) / slots)
+  var band = Band {}
   band.order.reserve_exact(counts.size)
 
   // Some of the band's labels are on the rings of earlier tiles.
@@ -149,6 +177,7 @@ simd fn tally_band(
   }
 
   band.leaving = take progress.leaving
+  band.forks = take progress.forks
   band
 }
 
@@ -226,16 +255,27 @@ fn finish_ready(links: Links, edit counts: [u32], edit words: [u32], edit progre
     var next_size = 0
     for i in 0..size {
       label = ready[i]
-      link = words[label] & link_bits
-      if link == 0 { continue }
+      word = words[label]
+      link = word & link_bits
       below = links.follow(label, link)
-      if not 0 <= below < words.size {
+      if link != 0 and not 0 <= below < words.size {
         progress.leaving.push(progress.base + label)
         continue
       }
 
-      words[label] = counts[below]
-      counts[below] += counts[label]
+      if (word >> link_width) & link_bits != 0 {
+        count_trunks(links, label, edit counts, edit words, progress.base, edit progress.forks)
+      }
+
+      if link == 0 { continue }
+      if counts[label] < progress.trunk_size {
+        words[label] = counts[below]
+        counts[below] += counts[label]
+      } else {
+        words[label] = words[below] & (link_bits << link_width)
+        words[below] = (words[below] ^ words[label]) | (link_back(label, link) << link_width)
+      }
+
       words[below] -= one_waiting
       progress.finished.push(label << link_width | Int(link))
       ready[next_size] = below
@@ -248,15 +288,68 @@ fn finish_ready(links: Links, edit counts: [u32], edit words: [u32], edit progre
   progress.ready.clear()
 }
 
-// Lays the trees end to end.
-fn place_roots(bands: [Band], counts: [u32], edit positions: [u32]) {
-  var position: u32 = 0
+// Gives offsets to the trunks just above a label, and adds their counts to its own.
+inline fn count_trunks(
+  links: Links,
+  label: Int,
+  edit counts: [u32],
+  edit words: [u32],
+  base: Int,
+  edit forks: List<List<Int>>,
+) {
+  var link = (words[label] >> link_width) & link_bits, trunks = List<Int>()
+  while link != 0 {
+    trunk = links.follow(label, link)
+    link = words[trunk] >> link_width
+    words[trunk] = counts[label]
+    counts[label] += counts[trunk]
+    if link != 0 or not trunks.is_empty() { trunks.push(base + trunk) }
+  }
+
+  if not trunks.is_empty() { forks.push(trunks) }
+}
+
+// Lays the trees end to end, and returns borders between them. One after each trunk's worth of
+// positions is enough, as a small tree's descents are short.
+fn place_roots(
+  bands: [Band],
+  trunk_size: Int,
+  counts: [u32],
+  edit positions: [u32],
+  edit forks: List<List<Int>>,
+) -> List<Junction> {
+  var borders = List<Junction>(), position: u32 = 0, last_border: u32 = 0, trunks = List<Int>()
   for band in bands {
-    for root in band.roots {
-      positions[root.label] = position
-      position += counts[root.label]
+    for i, root in band.roots {
+      if counts[root.label] < trunk_size {
+        position = lay_out([root.label], position, counts, edit positions)
+      } else {
+        trunks.push(root.label)
+      }
+
+      if band.roots.get(i + 1)?.tree == root.tree { continue }
+      position = lay_out(trunks, position, counts, edit positions)
+      if trunks.size > 1 { forks.push(trunks) }
+      trunks.clear()
+      if position - last_border >= trunk_size {
+        borders.push(junctions.border_at(position))
+        last_border = position
+      }
     }
   }
+
+  borders
+}
+
+// Puts the labels' ranges one after another, and returns where they end.
+fn lay_out(labels: [Int], start: u32, counts: [u32], edit positions: [u32]) -> u32 {
+  var position = start
+  for label in labels {
+    positions[label] = position
+    position += counts[label]
+  }
+
+  position
 }
 
 inline fn add_offset(links: Links, step: Int, edit positions: [u32]) {

@@ -10,7 +10,7 @@ test "a label's range is as long as its area, and is inside those below it and n
   var grid = slopes.steepest_ways(ground.width, ground.height, ground.elevations)
   flats.cross_flats(edit grid, ground.elevations)
   (forest, plain) = (Forest.of(grid), Model(ground))
-  (found, counts) = (tally(forest), plain.uphill_counts())
+  (found, counts) = (tally(forest, each(2, 512)), plain.uphill_counts())
   labeled = ground.cells().filter(cell => rings.is_labeled(cell))
   for i, cell in labeled {
     label = rings.label_of(forest, cell)
