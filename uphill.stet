@@ -3,7 +3,6 @@
 pub module
 
 import ./index/area
-import ./index/flats
 import ./index/forest { Forest }
 import ./index/labels { Labels }
 import ./index/outline
@@ -52,9 +51,7 @@ pub fn Terrain.new(width: Int, height: Int, elevations: [i32]) -> Terrain fails 
 }
 
 fn build(width: Side, height: Side, elevations: [i32], trunk_size: Int) -> Terrain {
-  var grid = slopes.steepest_ways(width, height, elevations)
-  flats.cross_flats(edit grid, elevations)
-  forest = Forest.of(grid)
+  forest = slopes.forest_of(width, height, elevations)
   labels = Labels(forest, trunk_size)
   Terrain { forest, labels }
 }

@@ -1,17 +1,15 @@
 import ./slopes
-import ./ways { x_step, y_step }
 
 // Takes a digit for each elevation, and draws the ways as arrows.
 fn arrows(rows: [Str]) -> List<Text> {
   elevations = rows.flat_map(row => row.bytes.map(digit => i32(digit - '0')))
-  var grid = slopes.steepest_ways(rows[0].size, rows.size, elevations)
-  cross_flats(edit grid, elevations)
+  forest = slopes.forest_of(rows[0].size, rows.size, elevations)
   symbols = [["↖", "↑", "↗"], ["←", "o", "→"], ["↙", "↓", "↘"]]
-  List.filled_by(grid.height, y => {
+  List.filled_by(forest.height, y => {
     var line = ""
-    for x in 0..grid.width {
-      way = grid.ways[grid.index_of(x, y)]
-      line.add(symbols[y_step(way) + 1][x_step(way) + 1])
+    for x in 0..forest.width {
+      next = forest.step(Cell { x, y })
+      line.add(symbols[next.y - y + 1][next.x - x + 1])
     }
 
     line

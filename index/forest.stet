@@ -1,8 +1,7 @@
 // The forest of descents, stored as four bits a cell.
 
-import masks
 import ./tiles { Tile, tile_words }
-import ./ways { Side, WayGrid }
+import ./ways { Side }
 
 // A place on the map. x counts from its west edge and y from its north edge, both from 0.
 pub data Cell { x: Int, y: Int }
@@ -16,25 +15,18 @@ pub data Forest {
   words: List<u32>,
 }
 
-pub fn Forest.of(grid: WayGrid) -> Forest {
-  (tiles_across, tiles_down) = (grid.width.ceil_div(32), grid.height.ceil_div(32))
-  var words = List.filled(tiles_across * tiles_down * tile_words, u32(0))
-  words.parallel_chunks(tiles_across * tile_words, (start, edit row) => {
-    pack_tiles(grid, start / row.size * 32, edit row)
-  })
-
-  Forest { width: grid.width, height: grid.height, tiles_across, tiles_down, words }
+// Every cell starts as an end.
+pub fn Forest.new(width: Side, height: Side) -> Forest {
+  (tiles_across, tiles_down) = (width.ceil_div(32), height.ceil_div(32))
+  words = List.filled(tiles_across * tiles_down * tile_words, u32(0))
+  Forest { width, height, tiles_across, tiles_down, words }
 }
 
-simd fn pack_tiles(grid: WayGrid, top: Int, edit words: [u32]) {
-  for column in 0..words.size / tile_words {
-    for y in 0..32 {
-      ways = grid.ways[grid.index_of(32 * column, top + y)..][..32]
-      for side in 0..4 {
-        words[column * tile_words + 32 * side + y] =
-          masks.bitmask_x32(x => (ways[x] >> side) & 1 != 0)
-      }
-    }
+// The cell has to be an end until now.
+pub inline fn Forest.set_way(edit self, cell: Cell, way: u8) {
+  edit words = @words.chunk(@tile_index(cell), tile_words)
+  for side in 0..4 {
+    words[32 * side + (cell.y & 31)] |= u32((way >> side) & 1) << (cell.x & 31)
   }
 }
 

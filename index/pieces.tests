@@ -1,5 +1,4 @@
 import /tests/grounds { WideRecipe }
-import ./flats
 import ./forest { Cell }
 import ./slopes
 
@@ -18,9 +17,7 @@ fn landing(forest: Forest, origin: Cell, start: Cell) -> u8 {
 
 test "a tile's pieces are what stepping from each cell finds" (recipe: WideRecipe, pick: u8) {
   ground = recipe.ground()
-  var grid = slopes.steepest_ways(ground.width, ground.height, ground.elevations)
-  flats.cross_flats(edit grid, ground.elevations)
-  forest = Forest.of(grid)
+  forest = slopes.forest_of(ground.width, ground.height, ground.elevations)
   index = Int(pick) % forest.tile_count()
   (origin, pieces) =
     (forest.origin(index), pieces_of(forest.tile(index), rings.ring_ways(forest, index)))

@@ -1,24 +1,141 @@
-// Finds the steepest way down from each cell.
+// Finds the steepest way down from each cell, and the first wave of ways across flats.
+//
+// This is the only pass over the elevations. It does both while their rows are in the cache.
 
-import ./ways { Side, WayGrid, east, north, south, undecided, west }
+import masks
+import parallel
+import ./bitmap { Bitmap, margin }
+import ./flats { Flats }
+import ./forest { Forest }
+import ./tiles { tile_words }
+import ./ways { RowWays, Side, by_preference, east, end, north, south, undecided, west }
 
-// A cell with no lower neighbor is left undecided.
-pub fn steepest_ways(width: Side, height: Side, elevations: [i32]) -> WayGrid {
+data Grid { width: Side, height: Side, elevations: [i32] }
+
+// Past the map's edge, the nearest cell stands in for a missing neighbor. It's never chosen as the
+// steepest, since it's either the cell itself, or a straight neighbor that's been moved further
+// away.
+inline fn Grid.row(self, y: Int) -> [i32] { @elevations.chunk(y.clamp(0, @height - 1), @width) }
+
+pub fn forest_of(width: Side, height: Side, elevations: [i32]) -> Forest {
+  var (forest, found) = steepest_ways(width, height, elevations)
+  flats.cross_flats(edit forest, found)
+  forest
+}
+
+fn steepest_ways(width: Side, height: Side, elevations: [i32]) -> (Forest, Flats) {
   require elevations.size == width * height
 
-  var grid = WayGrid(width, height)
-  stride = grid.stride
-  grid.ways[stride..(height + 1) * stride].parallel_chunks(stride, (start, edit out) => {
-    y = start / stride
-
-    // Past the map's edge, the nearest cell stands in for a missing neighbor. It's never chosen,
-    // since it's either the cell itself, or a straight neighbor that's been moved further away.
-    above = elevations.chunk(max(y - 1, 0), width)
-    below = elevations.chunk(min(y + 1, height - 1), width)
-    fill_row(above, elevations.chunk(y, width), below, edit out[1..width + 1])
+  grid = Grid { width, height, elevations }
+  var forest = Forest(width, height)
+  var cells = Bitmap(forest.tiles_across, forest.tiles_down)
+  var undecided_cells = Bitmap(forest.tiles_across, forest.tiles_down)
+  (stride, row_words) = (cells.stride, forest.tiles_across * tile_words)
+  edit words = forest.words[..]
+  edit flat_rows = cells.bytes[margin * stride..]
+  edit undecided_rows = undecided_cells.bytes[margin * stride..]
+  parallel.each_index(height.ceil_div(32), k => {
+    edit tiles = words.chunk(k, row_words)
+    edit flat = flat_rows.chunk(k, 32 * stride)
+    edit waiting = undecided_rows.chunk(k, 32 * stride)
+    fill_tiles(grid, 32 * k, edit tiles, edit flat, edit waiting)
   })
 
-  grid
+  (forest, Flats { cells, undecided: undecided_cells })
+}
+
+// Fills in a row of tiles, and its rows of the two bitmaps.
+simd fn fill_tiles(grid: Grid, top: Int, edit tiles: [u32], edit flat: [u8], edit waiting: [u8]) {
+  (across, stride) = (tiles.size / tile_words, flat.size / 32)
+  var row_ways = List.filled(32 * across, end)
+
+  // The cells that have a way down, in the last three rows. Each has a clear word at both ends.
+  var sloping = [List.filled(across + 2, u32(0)); 3]
+  for y in top - 1..=min(top + 32, grid.height) {
+    sloping.rotate_left(1)
+    if 0 <= y < grid.height {
+      fill_row(grid.row(y - 1), grid.row(y), grid.row(y + 1), edit row_ways[..grid.width])
+    } else {
+      row_ways.fill(end)
+    }
+
+    for column in 0..across {
+      ways = row_ways.chunk(column, 32)
+      level = masks.bitmask_x32(x => ways[x] == undecided)
+      sloping[2][column + 1] = masks.bitmask_x32(x => ways[x] != end) & ~level
+      if not top <= y < top + 32 { continue }
+      edit tile = tiles.chunk(column, tile_words)
+      for side in 0..4 {
+        tile[32 * side + (y & 31)] = masks.bitmask_x32(x => ways[x] & (u8(1) << side) != 0) & ~level
+      }
+
+      flat.store_le32((y & 31) * stride + margin / 8 + 4 * column, level)
+    }
+
+    if y <= top { continue }
+    line = (y - 1) & 31
+    for column in 0..across {
+      at = line * stride + margin / 8 + 4 * column
+      level = flat.load_le32(at)
+      if level == 0 { continue }
+      wave = first_wave(level, equal_neighbors(grid, 32 * column, y - 1), sloping, column)
+      edit tile = tiles.chunk(column, tile_words)
+      for side in 0..4 { tile[32 * side + line] |= wave.ways[side] }
+      waiting.store_le32(at, wave.undecided)
+    }
+  }
+}
+
+data Wave { ways: RowWays, undecided: u32 }
+
+// Gives a way to those of 32 level cells that can step to an equal one that has a way down. One
+// that has no equal neighbor is an end, which takes no more work.
+inline fn first_wave(level: u32, equal: [u32; 8], sloping: [List<u32>; 3], column: Int) -> Wave {
+  var wave = Wave { ways: [0; 4], undecided: level }, has_equal: u32 = 0
+  for k in 0..8 {
+    way = by_preference[k]
+    words = sloping[1 + ways.y_step(way)][column..][..3]
+    onward = match ways.x_step(way) {
+      0 => words[1]
+      1 => (words[1] >> 1) | (words[2] <<% 31)
+      else => (words[1] <<% 1) | (words[0] >> 31)
+    }
+
+    ways.add_way(edit wave.ways, wave.undecided & equal[k] & onward, way)
+    wave.undecided &= ~(equal[k] & onward)
+    has_equal |= equal[k]
+  }
+
+  wave.undecided &= has_equal
+  wave
+}
+
+// For each way in order of preference, returns which of 32 cells are level with that neighbor.
+inline fn equal_neighbors(grid: Grid, left: Int, y: Int) -> [u32; 8] {
+  (above, row, below) = (grid.row(y - 1), grid.row(y), grid.row(y + 1))
+  if 0 < left < grid.width - 32 {
+    return compare_rows(above[left - 1..][..34], row[left - 1..][..34], below[left - 1..][..34])
+  }
+
+  compare_rows(padded(above, left - 1), padded(row, left - 1), padded(below, left - 1))
+}
+
+fn padded(row: [i32], start: Int) -> [i32; 34] {
+  var found = [i32(0); 34]
+  for k in 0..34 { found[k] = row[(start + k).clamp(0, row.size - 1)] }
+  found
+}
+
+inline fn compare_rows(above: [i32], row: [i32], below: [i32]) -> [u32; 8] {
+  require above.size == 34, row.size == 34, below.size == 34
+
+  var equal = [u32(0); 8]
+  for k in 0..8 {
+    equal[k] =
+      masks.bitmask_x32(x => neighbors(above, row, below, x, x + 1, x + 2)[k] == row[x + 1])
+  }
+
+  equal
 }
 
 simd fn fill_row(above: [i32], row: [i32], below: [i32], edit out: [u8]) {

@@ -1,7 +1,12 @@
-fn way_from_middle(elevations: [i32]) -> u8 {
-  grid = steepest_ways(3, 3, elevations)
-  grid.ways[grid.index_of(1, 1)]
+import ./forest { Cell }
+
+fn way_from(x: Int, y: Int, side: Side, elevations: [i32]) -> u8 {
+  next = steepest_ways(side, side, elevations).0.step(Cell { x, y })
+  by_preference.first_where(way => (x + ways.x_step(way), y + ways.y_step(way)) == (next.x, next.y))
+    else undecided
 }
+
+fn way_from_middle(elevations: [i32]) -> u8 { way_from(1, 1, 3, elevations) }
 
 test "a diagonal has to drop more than 1.414 times as far to be steeper" {
   expect way_from_middle([-14, 0, 0, 0, 0, -10, 0, 0, 0]) == east
@@ -34,7 +39,6 @@ test "a tie goes to the first way in the order of preference" {
 }
 
 test "no way leads off the map" {
-  grid = steepest_ways(2, 2, [3, 2, 2, 0])
-  found = [(0, 0), (1, 0), (0, 1), (1, 1)].map(((x, y)) => grid.ways[grid.index_of(x, y)])
+  found = [(0, 0), (1, 0), (0, 1), (1, 1)].map(((x, y)) => way_from(x, y, 2, [3, 2, 2, 0]))
   expect found == [south | east, south, east, undecided]
 }

@@ -1,15 +1,13 @@
 import /tests/grounds { WideRecipe }
 import /tests/model { Model }
-import ./flats
 import ./slopes
 
 test "a label's range is as long as its area, and is inside those below it and no others" (
   recipe: WideRecipe,
 ) {
   ground = recipe.ground()
-  var grid = slopes.steepest_ways(ground.width, ground.height, ground.elevations)
-  flats.cross_flats(edit grid, ground.elevations)
-  (forest, plain) = (Forest.of(grid), Model(ground))
+  (forest, plain) =
+    (slopes.forest_of(ground.width, ground.height, ground.elevations), Model(ground))
   (found, counts) = (tally(forest, each(2, 512)), plain.uphill_counts())
   labeled = ground.cells().filter(cell => rings.is_labeled(cell))
   for i, cell in labeled {

@@ -1,6 +1,4 @@
-// The way that a descent leaves a cell, and a grid of those for use while the index is built.
-
-import ./forest { Cell }
+// The way that a descent leaves a cell.
 
 // A way has a bit for each side that it moves toward, so a diagonal has two, and an end has none.
 pub const end: u8 = 0
@@ -21,7 +19,7 @@ pub const by_preference: [u8; 8] = [
   north | west,
 ]
 
-// Marks a cell that has no lower neighbor, until it's given a way across its flat.
+// Stands in for the way of a cell that has no lower neighbor.
 pub const undecided: u8 = 0xff
 
 // The index counts cells in 32 bits.
@@ -32,18 +30,12 @@ pub type Side = Int where 1 <= it <= max_cells
 pub fn x_step(way: u8) -> Int { Int(way & 1) - Int((way >> 1) & 1) }
 pub fn y_step(way: u8) -> Int { Int((way >> 2) & 1) - Int((way >> 3) & 1) }
 
-// A byte for each cell, row by row. The map is padded to whole tiles of 32 by 32, and then by
-// one more cell all around. The padding is all ends, so loops needn't test for the map's edge.
-pub data WayGrid { width: Side, height: Side, stride: Size, ways: List<u8> }
+// The ways of 32 cells in a row, as the cells that move toward each side.
+pub type RowWays = [u32; 4]
 
-pub fn WayGrid.new(width: Side, height: Side) -> WayGrid {
-  stride = width.round_up(32) + 2
-  WayGrid { width, height, stride, ways: List.filled(stride * (height.round_up(32) + 2), end) }
+// Gives a way to some cells that have none yet.
+pub inline fn add_way(edit row: RowWays, cells: u32, way: u8) {
+  for side in 0..4 {
+    if (way >> side) & 1 != 0 { row[side] |= cells }
+  }
 }
-
-pub fn WayGrid.index_of(self, x: Int, y: Int) -> Int { (y + 1) * @stride + x + 1 }
-
-pub fn WayGrid.cell_at(self, at: Int) -> Cell { Cell { x: at % @stride - 1, y: at / @stride - 1 } }
-
-// How far a way moves in the list of ways.
-pub fn offset(way: u8, stride: Size) -> Int { y_step(way) * stride + x_step(way) }
