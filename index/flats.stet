@@ -6,6 +6,7 @@
 
 import ./bitmap { Bitmap }
 import ./forest { Cell, Forest }
+import ./leaps
 import ./ways { by_preference, x_step, y_step }
 
 // `cells` is all that have no lower neighbor, and `undecided` is those that no wave has reached.
@@ -13,17 +14,9 @@ pub data Flats { cells: Bitmap, undecided: Bitmap }
 
 // The first wave has to have its ways already.
 pub fn cross_flats(edit forest: Forest, take flats: Flats) {
-  var wave = List<Cell>(), next_wave = List<Cell>()
-  for y in 0..forest.height {
-    for column in 0..forest.tiles_across {
-      var first = flats.cells.word(column, y) & ~flats.undecided.word(column, y)
-      while first != 0 {
-        wave.push(Cell { x: 32 * column + first.trailing_zeros(), y })
-        first &= first - 1
-      }
-    }
-  }
-
+  var wave =
+    leaps.leap_while_wide(edit forest, edit flats, List.filled_by(forest.tile_count(), i => i))
+  var next_wave = List<Cell>()
   spread(edit forest, edit flats, edit wave, edit next_wave)
 
   // What's left has no way down at all, and gathers at its first cell.
@@ -42,6 +35,13 @@ pub fn cross_flats(edit forest: Forest, take flats: Flats) {
 // Decides every undecided cell that's connected to the wave, and leaves the wave empty.
 fn spread(edit forest: Forest, edit flats: Flats, edit wave: List<Cell>, edit next: List<Cell>) {
   while not wave.is_empty() {
+    // This is well above a narrow wave, so that one doesn't keep changing between the two methods.
+    if wave.size > 4 * leaps.narrow_wave {
+      var active = List<Int>()
+      for cell in wave { leaps.add_tiles_near(cell, forest.tiles_across, edit active) }
+      wave = leaps.leap_while_wide(edit forest, edit flats, active)
+    }
+
     next.clear()
     for way in by_preference {
       for to in wave {

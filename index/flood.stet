@@ -66,7 +66,7 @@ inline fn seed_neighbor(
   if not (0 <= column < forest.tiles_across and 0 <= row < forest.tiles_down) { return }
   cells =
     stepping_into(forest.tile(row * forest.tiles_across + column), patch.cells, -across, -down)
-  if masks.bitmask_x32(y => cells[y] != 0) != 0 { patches.push(Patch { column, row, cells }) }
+  if not tiles.is_empty(cells) { patches.push(Patch { column, row, cells }) }
 }
 
 // Returns the tile's cells whose step lands on one of the targets. Those are in the tile that's

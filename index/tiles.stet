@@ -48,6 +48,8 @@ pub inline fn column_of(cells: Rows, x: Lane32) -> u32 {
   masks.bitmask_x32(y => cells[y] & (u32(1) << x) != 0)
 }
 
+pub inline fn is_empty(cells: Rows) -> Bool { masks.bitmask_x32(y => cells[y] != 0) == 0 }
+
 pub inline fn count_of(cells: Rows) -> Int {
   var count: u32 = 0
   for y in 0..32 { count += u32(cells[y].count_ones()) }

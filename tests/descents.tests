@@ -1,5 +1,5 @@
 import uphill { Cell, OffMap, Terrain }
-import ./grounds { Ground, Recipe, Shape }
+import ./grounds { Ground, Recipe, Shape, WideRecipe }
 import ./model { Model }
 
 test "a descent crosses a shelf and goes on down" {
@@ -16,6 +16,18 @@ test "every cell goes the way that the model does" (recipe: Recipe) {
 
 test "so does every cell of a map that's tall enough to be built in parts" {
   ground = grounds.shaped(each(Shape.all), 11, 150, 1)
+  (terrain, plain) = (ground.terrain(), Model(ground))
+  for cell in ground.cells() { expect terrain.next_cell(cell) == plain.next_cell(cell) }
+}
+
+test "so does every cell of a map with several tiles" (recipe: WideRecipe) {
+  ground = recipe.ground()
+  (terrain, plain) = (ground.terrain(), Model(ground))
+  for cell in ground.cells() { expect terrain.next_cell(cell) == plain.next_cell(cell) }
+}
+
+test "so does every cell of a closed lake whose waves grow wide and then narrow" {
+  ground = Ground.of(190, 110, (x, y) => Int(y < (x - 95).abs() / 8 or (y == 90 and x != 30)))
   (terrain, plain) = (ground.terrain(), Model(ground))
   for cell in ground.cells() { expect terrain.next_cell(cell) == plain.next_cell(cell) }
 }
