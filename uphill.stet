@@ -71,13 +71,8 @@ pub fn Terrain.next_cell(self, cell: Cell) -> Cell? fails OffMap {
 
 // Returns every cell of a descent in order, beginning with `start`.
 pub fn Terrain.descent(self, start: Cell) -> List<Cell> fails OffMap {
-  var cells: List<Cell> = [start], at = start
-  while @next_cell(at) is some(next) {
-    cells.push(next)
-    at = next
-  }
-
-  cells
+  @check(start)
+  @forest.descent(start)
 }
 
 // Whether the cell's descent passes through the spot. A cell drains through itself.

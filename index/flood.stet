@@ -41,13 +41,65 @@ pub simd fn patches_above(forest: Forest, spot: Cell) -> List<Patch> {
 // Returns the seeds, with the open cells that drain to them by way of open cells. The second result
 // is every cell of the tile that steps to one of those.
 pub inline fn flooded(tile: Tile, seeds: Rows, open: Rows) -> (Rows, Rows) {
+  // Each of these has the cells that go one way. Those that change rows are moved to the new one.
+  (east, west) = (tile.moving_toward(0), tile.moving_toward(1))
+  (south, north) = (tile.moving_toward(2), tile.moving_toward(3))
+  level_east = rows_by(y => east[y] & ~(south[y] | north[y]))
+  level_west = rows_by(y => west[y] & ~(south[y] | north[y]))
+  (down_east, down_west, down) = (
+    lowered(rows_by(y => south[y] & east[y])),
+    lowered(rows_by(y => south[y] & west[y])),
+    lowered(rows_by(y => south[y] & ~(east[y] | west[y]))),
+  )
+
+  (up_east, up_west, up) = (
+    raised(rows_by(y => north[y] & east[y])),
+    raised(rows_by(y => north[y] & west[y])),
+    raised(rows_by(y => north[y] & ~(east[y] | west[y]))),
+  )
+
   var cells = seeds
   loop {
-    found = stepping_into(tile, cells, 0, 0)
+    (left, right) = (rows_by(y => cells[y] >> 1), rows_by(y => cells[y] <<% 1))
+    above = raised(
+      rows_by(y => (down[y] & cells[y]) | (down_east[y] & left[y]) | (down_west[y] & right[y]))
+    )
+    below =
+      lowered(rows_by(y => (up[y] & cells[y]) | (up_east[y] & left[y]) | (up_west[y] & right[y])))
+    found =
+      rows_by(y => (level_east[y] & left[y]) | (level_west[y] & right[y]) | above[y] | below[y])
     grown = rows_by(y => cells[y] | (found[y] & open[y]))
     if masks.bitmask_x32(y => grown[y] != cells[y]) == 0 { return (cells, found) }
     cells = grown
   }
+}
+
+inline fn raised(cells: Rows) -> Rows {
+  rows_by(y => if y < 31 { cells[y + 1] } else { 0 })
+}
+
+inline fn lowered(cells: Rows) -> Rows {
+  rows_by(y => if y > 0 { cells[y - 1] } else { 0 })
+}
+
+// Whether it's plain from its own tile that nothing steps to a cell.
+//
+// Keep these as separate branches. Each one usually falls through, so while the tile is loading,
+// the processor guesses true and starts to load the tile for the caller's next query.
+pub inline fn is_summit(tile: Tile, x: masks.Lane32, y: masks.Lane32) -> Bool {
+  if x == 31 or not 0 < y < 31 { return false }
+  bit = u32(1) << x
+  if tile.south(y - 1) & in_line_with(tile.east(y - 1), tile.west(y - 1), bit, 0) != 0 {
+    return false
+  }
+
+  if tile.north(y + 1) & in_line_with(tile.east(y + 1), tile.west(y + 1), bit, 0) != 0 {
+    return false
+  }
+
+  level = ~(tile.south(y) | tile.north(y))
+  if level & tile.east(y) & (bit >> 1) != 0 { return false }
+  level & tile.west(y) & (bit <<% 1) == 0
 }
 
 inline fn seed_neighbor(
@@ -82,8 +134,7 @@ pub inline fn stepping_into(tile: Tile, targets: Rows, across: Int, down: Int) -
     return rows_by(y => if y == 0 { found } else { 0 })
   }
 
-  above = rows_by(y => if y > 0 { targets[y - 1] } else { 0 })
-  below = rows_by(y => if y < 31 { targets[y + 1] } else { 0 })
+  (above, below) = (lowered(targets), raised(targets))
   rows_by(y => {
     (east, west) = (tile.east(y), tile.west(y))
     level = in_line_with(east, west, targets[y], across)

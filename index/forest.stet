@@ -63,7 +63,32 @@ pub inline fn Forest.step(self, cell: Cell) -> Cell {
   Cell { x: cell.x + tile.x_step(x, y), y: cell.y + tile.y_step(x, y) }
 }
 
+// Returns every cell of a descent in order, beginning with `start`.
+pub simd fn Forest.descent(self, start: Cell) -> List<Cell> {
+  var cells: List<Cell> = [start], at = start
+  loop {
+    // A descent tends to keep its heading, so this guesses at the next tiles.
+    behind = cells[max(cells.size - 33, 0)]
+    (heading_x, heading_y) = (at.x - behind.x, at.y - behind.y)
+    @prefetch(at)
+    @prefetch(Cell { x: at.x + heading_x, y: at.y + heading_y })
+    @prefetch(Cell { x: at.x + 2 * heading_x, y: at.y + 2 * heading_y })
+
+    (tile, left, top) = (@tile(@tile_index(at)), at.x & ~31, at.y & ~31)
+    var x = at.x & 31, y = at.y & 31
+    while 0 <= x < 32 and 0 <= y < 32 {
+      (across, down) = (tile.x_step(x, y), tile.y_step(x, y))
+      if across | down == 0 { return cells }
+      (x, y) = (x + across, y + down)
+      cells.push(Cell { x: left + x, y: top + y })
+    }
+
+    at = Cell { x: left + x, y: top + y }
+  }
+}
+
 // Starts to load a cell's tile, so that the wait overlaps with other work.
 pub inline fn Forest.prefetch(self, cell: Cell) {
-  for line in 0..8 { @words.prefetch(@tile_index(cell) * tile_words + 16 * line) }
+  first = @tile_index(cell) * tile_words
+  for line in 0..8 { @words.prefetch(first + 16 * line) }
 }

@@ -109,20 +109,20 @@ pub inline fn Labels.entry_from(self, forest: Forest, index: Int, place: Int) ->
   if place < 96 { (31, y - turn) } else { (x + turn, 31) }
 }
 
-// Adds up the counts at some places on a tile's ring, apart from the far corner.
-pub inline fn Labels.total_at(self, forest: Forest, index: Int, places: Places) -> Int {
+// Visits the labels at some places on a tile's ring, apart from the far corner.
+pub inline fn each_label(forest: Forest, index: Int, places: Places, visit: fn(Int)) {
   (east, south) = far_sides(forest, index)
-  own = @counts.chunk(index, slots)
-  (to_east, to_south) = (@counts[east..][..32], @counts[south..][..32])
-  var total = 0
-  for k in 0..32 {
-    total += Int(if (places[0] >> k) & 1 != 0 { own[k] } else { 0 })
-      + Int(if (places[0] >> (32 + k)) & 1 != 0 { own[32 + k] } else { 0 })
-      + Int(if (places[1] >> k) & 1 != 0 { to_east[k] } else { 0 })
-      + Int(if (places[1] >> (32 + k)) & 1 != 0 { to_south[k] } else { 0 })
+  var own = places[0], far = places[1]
+  while own != 0 {
+    visit(index * slots + masks.first_set_bit(own))
+    own = masks.clear_first_set_bit(own)
   }
 
-  total
+  while far != 0 {
+    k = masks.first_set_bit(far)
+    visit((if k < 32 { east } else { south }) + (k & 31))
+    far = masks.clear_first_set_bit(far)
+  }
 }
 
 // Returns the places on a tile's ring that cover a position, apart from the far corner.
@@ -137,20 +137,5 @@ inline fn Labels.covering(self, first: Int, position: u32) -> u64 {
   masks.bitmask_x32(k => is_in_range(position, positions[k], counts[k]))
 }
 
-// These start to load a ring's labels, so that the wait overlaps with other work.
-pub inline fn Labels.prefetch_counts(self, forest: Forest, index: Int) {
-  prefetch_ring(forest, index, @counts)
-  @inlets.prefetch(index)
-}
-
-pub inline fn Labels.prefetch_positions(self, forest: Forest, index: Int) {
-  prefetch_ring(forest, index, @positions)
-}
-
-inline fn prefetch_ring(forest: Forest, index: Int, values: [u32]) {
-  // The east side comes straight after the tile's own labels.
-  for line in 0..6 { values.prefetch(index * slots + 16 * line) }
-  for line in 1..4 {
-    values.prefetch((index + forest.tiles_across) * slots + 16 * line)
-  }
-}
+// Starts to load a tile's inlets, so that the wait overlaps with other work.
+pub inline fn Labels.prefetch_inlets(self, index: Int) { @inlets.prefetch(index) }

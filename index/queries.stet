@@ -11,35 +11,60 @@ import ./tiles { Rows, rows_by }
 // Counts the inner cells above the spot, and adds what the labels above those have counted.
 pub simd fn uphill_count(forest: Forest, labels: Labels, spot: Cell) -> Int {
   if is_labeled(spot) { return labels.count(label_of(forest, spot)) }
+  if is_summit(forest, labels, spot) { return 1 }
 
-  index = forest.tile_index(spot)
-  labels.prefetch_counts(forest, index)
-  seed = tiles.one_cell(spot.x & 31, spot.y & 31)
-  (cells, stepping_in) = flood.flooded(forest.tile(index), seed, inner_cells)
-  places = labels.places_into(index, cells, stepping_in)
-  count = tiles.count_of(cells) + labels.total_at(forest, index, places)
-  if cells[31] >> 31 != 0 and far_corner_stepping_in(forest, spot) is some(label) {
-    return count + labels.count(label)
-  }
-
+  above = inner_area(forest, labels, spot)
+  var count = tiles.count_of(above.cells)
+  above.each_label(forest, spot, label => { count += labels.count(label) })
   count
 }
 
-// Takes one short descent from the cell, and one more each time that it enters the spot's tile.
+// Takes a flood of the spot's tile, and one short descent from the cell.
 pub simd fn drains_through(forest: Forest, labels: Labels, cell: Cell, spot: Cell) -> Bool {
-  prefetch(forest, labels, cell)
-  prefetch(forest, labels, spot)
-  (left, top) = (spot.x - (cell.x & ~31), spot.y - (cell.y & ~31))
-  below_cell = land_or_stop(forest, cell, (x, y) => (x == left) & (y == top))
-  if below_cell == spot { return true }
-  if not is_labeled(below_cell) { return false }
+  if is_labeled(spot) {
+    forest.prefetch(cell)
+    below = land(forest, cell)
+    return is_labeled(below)
+      and labels.covers(label_of(forest, spot), labels.position(label_of(forest, below)))
+  }
 
-  position = labels.position(label_of(forest, below_cell))
-  if is_labeled(spot) { return labels.covers(label_of(forest, spot), position) }
-  is_spot_reached =
-    first_hit(forest, labels, spot, position, (x, y) => { (x == spot.x & 31) & (y == spot.y & 31) })
+  if is_summit(forest, labels, spot) { return cell == spot }
+  forest.prefetch(cell)
+  above = inner_area(forest, labels, spot)
+  is_near = forest.tile_index(cell) == forest.tile_index(spot)
+  if is_near and (above.cells[cell.y & 31] >> (cell.x & 31)) & 1 != 0 { return true }
+  if above.places[0] | above.places[1] | u64(above.cells[31] >> 31) == 0 { return false }
 
-  is_spot_reached is not none
+  below = land(forest, cell)
+  if not is_labeled(below) { return false }
+  position = labels.position(label_of(forest, below))
+  var is_covered = false
+  above.each_label(forest, spot, label => { is_covered |= labels.covers(label, position) })
+  is_covered
+}
+
+inline fn is_summit(forest: Forest, labels: Labels, spot: Cell) -> Bool {
+  index = forest.tile_index(spot)
+  forest.prefetch(spot)
+  labels.prefetch_inlets(index)
+  flood.is_summit(forest.tile(index), spot.x & 31, spot.y & 31)
+}
+
+// The inner cells that drain through an inner spot without leaving its tile, and the places on the
+// ring that step to those.
+data InnerArea { cells: Rows, places: rings.Places }
+
+inline fn inner_area(forest: Forest, labels: Labels, spot: Cell) -> InnerArea {
+  index = forest.tile_index(spot)
+  seed = tiles.one_cell(spot.x & 31, spot.y & 31)
+  (cells, stepping_in) = flood.flooded(forest.tile(index), seed, inner_cells)
+  InnerArea { cells, places: labels.places_into(index, cells, stepping_in) }
+}
+
+// Callers shouldn't branch on what a label holds, so that the next query can start while it loads.
+inline fn InnerArea.each_label(self, forest: Forest, spot: Cell, visit: fn(Int)) {
+  labels.each_label(forest, forest.tile_index(spot), @places, visit)
+  if @cells[31] >> 31 != 0 and far_corner_stepping_in(forest, spot) is some(label) { visit(label) }
 }
 
 // A short descent, and the inner cells that it passed.
@@ -143,6 +168,5 @@ inline fn far_corner_stepping_in(forest: Forest, cell: Cell) -> Int? {
 
 inline fn prefetch(forest: Forest, labels: Labels, cell: Cell) {
   forest.prefetch(cell)
-  labels.prefetch_counts(forest, forest.tile_index(cell))
-  labels.prefetch_positions(forest, forest.tile_index(cell))
+  labels.prefetch_inlets(forest.tile_index(cell))
 }
