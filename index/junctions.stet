@@ -6,7 +6,7 @@
 
 import parallel
 import ./forest { Cell, Forest }
-import ./rings
+import ./rings { Label }
 
 // Descents from `first` up to `middle` meet those from there up to `end` at the numbered cell.
 pub data Junction { first: u32, middle: u32, end: u32, cell_number: u32 }
@@ -61,15 +61,15 @@ simd fn trail_from(forest: Forest, label: Int) -> List<u32> {
 }
 
 // A junction's range takes in each trunk on either side that has joined by then.
-pub fn Fork.add_junctions(self, counts: [u32], positions: [u32], edit junctions: List<Junction>) {
+pub fn Fork.add_junctions(self, labels: [Label], edit junctions: List<Junction>) {
   for i, (cell_number, steps) in @meetings {
     var first = i, last = i + 1
     while first > 0 and @meetings[first - 1].1 >= steps { first -= 1 }
     while last < @meetings.size and @meetings[last].1 >= steps { last += 1 }
     junctions.push(Junction {
-      first: positions[@trunks[first]],
-      middle: positions[@trunks[i + 1]],
-      end: positions[@trunks[last]] + counts[@trunks[last]],
+      first: labels[@trunks[first]].position,
+      middle: labels[@trunks[i + 1]].position,
+      end: labels[@trunks[last]].position + labels[@trunks[last]].count,
       cell_number,
     })
   }

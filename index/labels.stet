@@ -1,13 +1,10 @@
-// Each labeled cell's position and size in a walk of the forest.
-//
-// The walk has a position for every cell. A label's own comes first in its range, which is as long
-// as its uphill area and holds the range of each label above it.
+// Looks up the labels, one at a time or around a ring.
 
 import masks
 import parallel
 import ./forest { Cell, Forest }
 import ./junctions { Junctions, Positions }
-import ./rings { Places, corner_slot, far_corner, slots }
+import ./rings { Label, Places, corner_slot, far_corner, slots }
 import ./tallies
 import ./tiles { Rows }
 
@@ -16,25 +13,18 @@ import ./tiles { Rows }
 // repeats what the next tiles say, to save loading them.
 data Inlets { to_higher: u64, to_lower: u64 }
 
-// `counts` and `positions` are indexed by label, and `inlets` by tile.
+// `items` is indexed by label, and `inlets` by tile.
 pub type Labels {
-  counts: List<u32>,
-  positions: List<u32>,
+  items: List<Label>,
   inlets: List<Inlets>,
   junctions: Junctions,
   pub readonly trunk_size: Int,
 }
 
 pub fn Labels.new(forest: Forest, trunk_size: Int) -> Labels {
-  tallies.Tallies { counts, positions, junctions: found } = tallies.tally(forest, trunk_size)
+  tallies.Tallies { labels: items, junctions: found } = tallies.tally(forest, trunk_size)
   inlets = parallel.filled_by(forest.tile_count(), index => inlets_of(forest, index))
-  Labels {
-    counts,
-    positions,
-    inlets,
-    junctions: Junctions(found, forest.width * forest.height),
-    trunk_size,
-  }
+  Labels { items, inlets, junctions: Junctions(found, forest.width * forest.height), trunk_size }
 }
 
 const east_side = rings.places_where((x, _) => x == 32)[1]
@@ -58,15 +48,11 @@ simd fn inlets_of(forest: Forest, index: Int) -> Inlets {
 }
 
 pub fn Labels.byte_size(self) -> Int {
-  4 * (@counts.size + @positions.size) + 16 * @inlets.size + @junctions.byte_size()
+  8 * @items.size + 16 * @inlets.size + @junctions.byte_size()
 }
 
-pub inline fn Labels.count(self, label: Int) -> Int { @counts[label] }
-pub inline fn Labels.position(self, label: Int) -> u32 { @positions[label] }
-
-// Whether the label at that position is this one, or drains through it.
-pub inline fn Labels.covers(self, label: Int, position: u32) -> Bool {
-  is_in_range(position, @positions[label], @counts[label])
+pub inline fn Labels.at(self, forest: Forest, cell: Cell) -> Label {
+  @items[rings.label_of(forest, cell)]
 }
 
 // Returns the number of the cell where the descents from two positions meet, as Junctions does.
@@ -74,9 +60,6 @@ pub inline fn Labels.junction_of(self, a: u32, b: u32) -> u32? {
   (early, late) = (min(a, b), max(a, b))
   @junctions.between(Positions { first: early, last: early }, Positions { first: late, last: late })
 }
-
-// A position before the range wraps around to a large number.
-inline fn is_in_range(position: u32, first: u32, count: u32) -> Bool { position -% first < count }
 
 // The first labels on a ring's east and south sides. Past the map's edge they're those of some
 // other tile, which does no harm, as no inlet leads from there.
@@ -110,17 +93,17 @@ pub inline fn Labels.entry_from(self, forest: Forest, index: Int, place: Int) ->
 }
 
 // Visits the labels at some places on a tile's ring, apart from the far corner.
-pub inline fn each_label(forest: Forest, index: Int, places: Places, visit: fn(Int)) {
+pub inline fn Labels.each_at(self, forest: Forest, index: Int, places: Places, visit: fn(Label)) {
   (east, south) = far_sides(forest, index)
   var own = places[0], far = places[1]
   while own != 0 {
-    visit(index * slots + masks.first_set_bit(own))
+    visit(@items[index * slots + masks.first_set_bit(own)])
     own = masks.clear_first_set_bit(own)
   }
 
   while far != 0 {
     k = masks.first_set_bit(far)
-    visit((if k < 32 { east } else { south }) + (k & 31))
+    visit(@items[(if k < 32 { east } else { south }) + (k & 31)])
     far = masks.clear_first_set_bit(far)
   }
 }
@@ -133,8 +116,8 @@ pub inline fn Labels.places_covering(self, forest: Forest, index: Int, position:
 }
 
 inline fn Labels.covering(self, first: Int, position: u32) -> u64 {
-  (positions, counts) = (@positions[first..][..32], @counts[first..][..32])
-  masks.bitmask_x32(k => is_in_range(position, positions[k], counts[k]))
+  side = @items[first..][..32]
+  masks.bitmask_x32(k => side[k].covers(position))
 }
 
 // Starts to load a tile's inlets, so that the wait overlaps with other work.

@@ -5,17 +5,17 @@ import ./flood
 import ./forest { Cell, Forest }
 import ./junctions
 import ./labels { Labels }
-import ./rings { inner_cells, is_labeled, label_of, land, land_or_stop }
+import ./rings { Label, inner_cells, is_labeled, land, land_or_stop }
 import ./tiles { Rows, rows_by }
 
 // Counts the inner cells above the spot, and adds what the labels above those have counted.
 pub simd fn uphill_count(forest: Forest, labels: Labels, spot: Cell) -> Int {
-  if is_labeled(spot) { return labels.count(label_of(forest, spot)) }
+  if is_labeled(spot) { return labels.at(forest, spot).count }
   if is_summit(forest, labels, spot) { return 1 }
 
   above = inner_area(forest, labels, spot)
   var count = tiles.count_of(above.cells)
-  above.each_label(forest, spot, label => { count += labels.count(label) })
+  above.each_label(forest, labels, spot, label => { count += label.count })
   count
 }
 
@@ -24,8 +24,7 @@ pub simd fn drains_through(forest: Forest, labels: Labels, cell: Cell, spot: Cel
   if is_labeled(spot) {
     forest.prefetch(cell)
     below = land(forest, cell)
-    return is_labeled(below)
-      and labels.covers(label_of(forest, spot), labels.position(label_of(forest, below)))
+    return is_labeled(below) and labels.at(forest, spot).covers(labels.at(forest, below).position)
   }
 
   if is_summit(forest, labels, spot) { return cell == spot }
@@ -37,9 +36,9 @@ pub simd fn drains_through(forest: Forest, labels: Labels, cell: Cell, spot: Cel
 
   below = land(forest, cell)
   if not is_labeled(below) { return false }
-  position = labels.position(label_of(forest, below))
+  position = labels.at(forest, below).position
   var is_covered = false
-  above.each_label(forest, spot, label => { is_covered |= labels.covers(label, position) })
+  above.each_label(forest, labels, spot, label => { is_covered |= label.covers(position) })
   is_covered
 }
 
@@ -62,9 +61,11 @@ inline fn inner_area(forest: Forest, labels: Labels, spot: Cell) -> InnerArea {
 }
 
 // Callers shouldn't branch on what a label holds, so that the next query can start while it loads.
-inline fn InnerArea.each_label(self, forest: Forest, spot: Cell, visit: fn(Int)) {
-  labels.each_label(forest, forest.tile_index(spot), @places, visit)
-  if @cells[31] >> 31 != 0 and far_corner_stepping_in(forest, spot) is some(label) { visit(label) }
+inline fn InnerArea.each_label(self, forest: Forest, labels: Labels, spot: Cell, visit: fn(Label)) {
+  labels.each_at(forest, forest.tile_index(spot), @places, visit)
+  if @cells[31] >> 31 != 0 and far_corner_stepping_in(forest, labels, spot) is some(label) {
+    visit(label)
+  }
 }
 
 // A short descent, and the inner cells that it passed.
@@ -102,14 +103,14 @@ pub simd fn meeting_point(forest: Forest, labels: Labels, a: Cell, b: Cell) -> C
     (from, lower) = (trails[upper].landing, trails[1 - upper])
     if not is_labeled(from) { return none }
 
-    position = labels.position(label_of(forest, from))
+    position = labels.at(forest, from).position
     has_label = is_labeled(lower.landing)
-    if not has_label or labels.covers(label_of(forest, lower.landing), position) {
+    if not has_label or labels.at(forest, lower.landing).covers(position) {
       hit = first_hit(forest, labels, lower.start, position, (x, y) => lower.has(x, y))
       return if hit is none and has_label { lower.landing } else { hit }
     }
 
-    other = labels.position(label_of(forest, lower.landing))
+    other = labels.at(forest, lower.landing).position
     if is_first_try and labels.junction_of(position, other) is some(number) {
       return if number == junctions.nowhere { none } else { forest.cell_numbered(number) }
     }
@@ -124,7 +125,7 @@ pub simd fn meeting_point(forest: Forest, labels: Labels, a: Cell, b: Cell) -> C
 
 // An end that has no label isn't above anything, so it counts as more than any label.
 inline fn ground_above(forest: Forest, labels: Labels, trail: Trail) -> Int {
-  if is_labeled(trail.landing) { labels.count(label_of(forest, trail.landing)) } else { 1 << 32 }
+  if is_labeled(trail.landing) { labels.at(forest, trail.landing).count } else { 1 << 32 }
 }
 
 // Returns an inner cell that passes a test, in the tile that has `cell`, if the descent from the
@@ -150,7 +151,7 @@ inline fn first_hit(
     if hit_from(forest, Cell { x: left + x, y: top + y }, is_hit) is some(hit) { return hit }
   }
 
-  if not labels.covers(try far_corner_stepping_in(forest, cell), position) { return none }
+  if not (try far_corner_stepping_in(forest, labels, cell)).covers(position) { return none }
   hit_from(forest, Cell { x: left + 31, y: top + 31 }, is_hit)
 }
 
@@ -160,10 +161,10 @@ inline fn hit_from(forest: Forest, start: Cell, is_hit: fn(Lane32, Lane32) -> Bo
 }
 
 // Returns the label at the far corner of a cell's ring, if it steps inside that ring.
-inline fn far_corner_stepping_in(forest: Forest, cell: Cell) -> Int? {
+inline fn far_corner_stepping_in(forest: Forest, labels: Labels, cell: Cell) -> Label? {
   last = Cell { x: cell.x | 31, y: cell.y | 31 }
   corner = Cell { x: last.x + 1, y: last.y + 1 }
-  if forest.has(corner) and forest.step(corner) == last { label_of(forest, corner) } else { none }
+  if forest.has(corner) and forest.step(corner) == last { labels.at(forest, corner) } else { none }
 }
 
 inline fn prefetch(forest: Forest, labels: Labels, cell: Cell) {

@@ -20,6 +20,15 @@ pub const slots = 64
 pub const corner_slot = 31
 pub const far_corner = 63
 
+// A label has `count` cells above it, including its own. Its range in a walk of the forest is that
+// long, starts at its `position`, and holds the range of each label above it. A cell that's off the
+// map has a count of 0.
+pub data Label { position: u32, count: u32 }
+
+// Whether the label at that position is this one, or drains through it. A position before the range
+// wraps around to a large number.
+pub inline fn Label.covers(self, position: u32) -> Bool { position -% @position < @count }
+
 // A set of places. The first word has those below 64.
 pub type Places = [u64; 2]
 

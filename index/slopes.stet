@@ -4,6 +4,7 @@
 
 import masks
 import parallel
+import cpu/simd512
 import ./bitmap { Bitmap, margin }
 import ./flats { Flats }
 import ./forest { Forest }
@@ -46,6 +47,7 @@ fn steepest_ways(width: Side, height: Side, elevations: [i32]) -> (Forest, Flats
 
 // Fills in a row of tiles, and its rows of the two bitmaps.
 simd fn fill_tiles(grid: Grid, top: Int, edit tiles: [u32], edit flat: [u8], edit waiting: [u8]) {
+  simd512.enable()
   (across, stride) = (tiles.size / tile_words, flat.size / 32)
   var row_ways = List.filled(32 * across, end)
 

@@ -7,10 +7,11 @@
 
 import masks
 import parallel
+import cpu/simd512
 import ./forest { Cell, Forest }
 import ./junctions { Fork, Junction }
 import ./pieces { Pieces, an_end }
-import ./rings { corner_slot, far_corner, slots }
+import ./rings { Label, corner_slot, far_corner, slots }
 
 // Until a label is finished, the word for its position holds a link to the next label down, and
 // the number of unfinished labels that link to it. That number is complete once it's `scanned`.
@@ -28,8 +29,7 @@ const batch_size = 512
 // A band's labels are numbered in the 22 bits that a u32 has left beside a link.
 const max_band_tiles = 1 << 16
 
-// Both lists are indexed by label. A cell that's off the map has a count of 0.
-pub data Tallies { counts: List<u32>, positions: List<u32>, junctions: List<Junction> }
+pub data Tallies { labels: List<Label>, junctions: List<Junction> }
 
 // A label with no other below it. `tree` is the number of the cell where its descent ends.
 data Root { tree: Int, label: Int }
@@ -55,47 +55,39 @@ data Band {
 }
 
 pub fn tally(forest: Forest, trunk_size: Int) -> Tallies {
-  var counts = List.filled(forest.tile_count() * slots, u32(0))
-  var words = List.filled(counts.size, u32(0))
+  var labels = List.filled(forest.tile_count() * slots, Label { position: 0, count: 0 })
   band_size = min(forest.tile_count().ceil_div(8), max_band_tiles) * slots
-  var bands = List.filled(counts.size.ceil_div(band_size), Band {})
+  var bands = List.filled(labels.size.ceil_div(band_size), Band {})
   links = Links(forest.tiles_across)
 
   // Each band finishes what it can alone, and then one pass finishes what crossed a border.
   parallel.each_index(bands.size, k => {
-    edit band_counts = counts.chunk_up_to(k, band_size)
-    edit band_words = words.chunk_up_to(k, band_size)
-    bands[k] = tally_band(
-      forest,
-      links,
-      Progress { base: k * band_size, trunk_size },
-      edit band_counts,
-      edit band_words,
-    )
+    edit part = labels.chunk_up_to(k, band_size)
+    bands[k] = tally_band(forest, links, Progress { base: k * band_size, trunk_size }, edit part)
   })
 
   var rest = Progress { base: 0, trunk_size }
   for band in bands {
     for batch in band.leaving.chunks(batch_size) {
       rest.ready.extend(batch)
-      finish_ready(links, edit counts, edit words, edit rest)
+      finish_ready(links, edit labels, edit rest)
     }
   }
 
-  var found = place_roots(bands, trunk_size, counts, edit words, edit rest.forks)
+  var found = place_roots(bands, trunk_size, edit labels, edit rest.forks)
   for edit band in bands { rest.forks.append(band.forks.take()) }
   forks = parallel.map(rest.forks, trunks => Fork(forest, trunks))
   for i, fork in forks {
-    _ = lay_out(fork.trunks, words[rest.forks[i][0]], counts, edit words)
+    _ = lay_out(fork.trunks, labels[rest.forks[i][0]].position, edit labels)
   }
 
-  for step in reverse rest.finished { add_offset(links, step, edit words) }
-  words.parallel_chunks(band_size, (start, edit band_words) => {
-    for step in reverse bands[start / band_size].order { add_offset(links, step, edit band_words) }
+  for step in reverse rest.finished { add_offset(links, step, edit labels) }
+  labels.parallel_chunks(band_size, (start, edit part) => {
+    for step in reverse bands[start / band_size].order { add_offset(links, step, edit part) }
   })
 
-  for fork in forks { fork.add_junctions(counts, words, edit found) }
-  Tallies { counts, positions: words, junctions: found }
+  for fork in forks { fork.add_junctions(labels, edit found) }
+  Tallies { labels, junctions: found }
 }
 
 // A link is a slot, and above that, which of nine tiles it's in, from 1. So 0 is no link.
@@ -138,12 +130,12 @@ simd fn tally_band(
   forest: Forest,
   links: Links,
   take progress: Progress,
-  edit counts: [u32],
-  edit words: [u32],
+  edit labels: [Label],
 ) -> Band {
-  (first, end) = (progress.base / slots, (progress.base + counts.size) / slots)
+  simd512.enable()
+  (first, end) = (progress.base / slots, (progress.base + labels.size) / slots)
   var band = Band {}
-  band.order.reserve_exact(counts.size)
+  band.order.reserve_exact(labels.size)
 
   // Some of the band's labels are on the rings of earlier tiles.
   for index in max(first - forest.tiles_across - 1, 0)..end {
@@ -151,14 +143,13 @@ simd fn tally_band(
     ring = rings.ring_ways(forest, index)
     found = pieces.pieces_of(forest.tile(index), ring)
     at = (index - first) * slots
-    add_to_ring(found.sizes, at, forest.tiles_across, edit counts)
-    add_to_ring(links_of(found), at, forest.tiles_across, edit words)
+    add_to_ring(found.sizes, links_of(found), at, forest.tiles_across, edit labels)
     if index < first { continue }
 
     // No later tile has this one's labels on its ring.
-    edit own = words[at..][..slots]
-    for edit word in own { word |= scanned }
-    var ready = masks.bitmask_x64(slot => own[slot] & waiting_bits == 0) & rings.own_places
+    edit own = labels[at..][..slots]
+    for edit label in own { label.position |= scanned }
+    var ready = masks.bitmask_x64(slot => own[slot].position & waiting_bits == 0) & rings.own_places
     while ready != 0 {
       progress.ready.push(at + masks.first_set_bit(ready))
       ready = masks.clear_first_set_bit(ready)
@@ -166,11 +157,11 @@ simd fn tally_band(
 
     ends = ~(ring.east[0] | ring.west[0] | ring.south[0] | ring.north[0]) & rings.own_places
     if ends | found.ending[0] | found.ending[1] != 0 {
-      add_roots(forest, index, ends, found.ending, edit counts[at..][..slots], edit band.roots)
+      add_roots(forest, index, ends, found.ending, edit labels[at..][..slots], edit band.roots)
     }
 
     if progress.ready.size >= batch_size or index == end - 1 {
-      finish_ready(links, edit counts, edit words, edit progress)
+      finish_ready(links, edit labels, edit progress)
       for step in progress.finished { band.order.push(u32(step)) }
       progress.finished.clear()
     }
@@ -198,20 +189,26 @@ inline fn links_of(found: Pieces) -> [u32; 128] {
   words
 }
 
-// Adds a value for each place on a ring to its label's, if that's in the band. The ring's own tile
-// begins at index `at` there.
-inline fn add_to_ring(values: [u32; 128], at: Int, tiles_across: Int, edit band: [u32]) {
+// Adds to each label on a ring that's in the band. The ring's own tile begins at index `at` there.
+inline fn add_to_ring(
+  sizes: [u32; 128],
+  words: [u32; 128],
+  at: Int,
+  tiles_across: Int,
+  edit labels: [Label],
+) {
   below = at + tiles_across * slots + corner_slot
-  add_side(values[..far_corner], at, edit band)
-  add_side(values[64..96], at + slots, edit band)
-  add_side(values[96..], below, edit band)
-  add_side(values[far_corner..64], below + slots, edit band)
+  add_side(sizes[..far_corner], words[..far_corner], at, edit labels)
+  add_side(sizes[64..96], words[64..96], at + slots, edit labels)
+  add_side(sizes[96..], words[96..], below, edit labels)
+  add_side(sizes[far_corner..64], words[far_corner..64], below + slots, edit labels)
 }
 
-inline fn add_side(values: [u32], at: Int, edit band: [u32]) {
-  if not 0 <= at < band.size { return }
-  edit side = band[at..][..values.size]
-  for k, value in values { side[k] += value }
+inline fn add_side(sizes: [u32], words: [u32], at: Int, edit labels: [Label]) {
+  if not 0 <= at < labels.size { return }
+  for k, edit label in labels[at..][..sizes.size] {
+    label = Label { position: label.position + words[k], count: label.count + sizes[k] }
+  }
 }
 
 // Adds the tile's own labels that are ends, and then those that lead to an end inside it.
@@ -220,7 +217,7 @@ fn add_roots(
   index: Int,
   ends: u64,
   ending: rings.Places,
-  edit counts: [u32],
+  edit labels: [Label],
   edit roots: List<Root>,
 ) {
   (origin, first) = (forest.origin(index), roots.size)
@@ -232,7 +229,7 @@ fn add_roots(
       (x, y) = rings.cell_at(place)
       cell = Cell { x: origin.x + x, y: origin.y + y }
       if not forest.has(cell) {
-        counts[place] = 0
+        labels[place].count = 0
         continue
       }
 
@@ -246,40 +243,39 @@ fn add_roots(
 
 // Finishes the ready labels, and then each one below that was only waiting for those. Descents
 // advance side by side, so that none waits for its own last step to reach memory.
-fn finish_ready(links: Links, edit counts: [u32], edit words: [u32], edit progress: Progress) {
-  require counts.size == words.size
-
+fn finish_ready(links: Links, edit labels: [Label], edit progress: Progress) {
   edit ready = progress.ready[..]
   var size = ready.size
   while size > 0 {
     var next_size = 0
     for i in 0..size {
       label = ready[i]
-      word = words[label]
+      word = labels[label].position
       link = word & link_bits
       below = links.follow(label, link)
-      if link != 0 and not 0 <= below < words.size {
+      if link != 0 and not 0 <= below < labels.size {
         progress.leaving.push(progress.base + label)
         continue
       }
 
       if (word >> link_width) & link_bits != 0 {
-        count_trunks(links, label, edit counts, edit words, progress.base, edit progress.forks)
+        count_trunks(links, label, edit labels, progress.base, edit progress.forks)
       }
 
       if link == 0 { continue }
-      if counts[label] < progress.trunk_size {
-        words[label] = counts[below]
-        counts[below] += counts[label]
+      if labels[label].count < progress.trunk_size {
+        labels[label].position = labels[below].count
+        labels[below].count += labels[label].count
       } else {
-        words[label] = words[below] & (link_bits << link_width)
-        words[below] = (words[below] ^ words[label]) | (link_back(label, link) << link_width)
+        labels[label].position = labels[below].position & (link_bits << link_width)
+        labels[below].position =
+          (labels[below].position ^ labels[label].position) | (link_back(label, link) << link_width)
       }
 
-      words[below] -= one_waiting
+      labels[below].position -= one_waiting
       progress.finished.push(label << link_width | Int(link))
       ready[next_size] = below
-      next_size += Int(words[below] & (waiting_bits | scanned) == scanned)
+      next_size += Int(labels[below].position & (waiting_bits | scanned) == scanned)
     }
 
     size = next_size
@@ -292,17 +288,16 @@ fn finish_ready(links: Links, edit counts: [u32], edit words: [u32], edit progre
 inline fn count_trunks(
   links: Links,
   label: Int,
-  edit counts: [u32],
-  edit words: [u32],
+  edit labels: [Label],
   base: Int,
   edit forks: List<List<Int>>,
 ) {
-  var link = (words[label] >> link_width) & link_bits, trunks = List<Int>()
+  var link = (labels[label].position >> link_width) & link_bits, trunks = List<Int>()
   while link != 0 {
     trunk = links.follow(label, link)
-    link = words[trunk] >> link_width
-    words[trunk] = counts[label]
-    counts[label] += counts[trunk]
+    link = labels[trunk].position >> link_width
+    labels[trunk].position = labels[label].count
+    labels[label].count += labels[trunk].count
     if link != 0 or not trunks.is_empty() { trunks.push(base + trunk) }
   }
 
@@ -314,21 +309,20 @@ inline fn count_trunks(
 fn place_roots(
   bands: [Band],
   trunk_size: Int,
-  counts: [u32],
-  edit positions: [u32],
+  edit labels: [Label],
   edit forks: List<List<Int>>,
 ) -> List<Junction> {
   var borders = List<Junction>(), position: u32 = 0, last_border: u32 = 0, trunks = List<Int>()
   for band in bands {
     for i, root in band.roots {
-      if counts[root.label] < trunk_size {
-        position = lay_out([root.label], position, counts, edit positions)
+      if labels[root.label].count < trunk_size {
+        position = lay_out([root.label], position, edit labels)
       } else {
         trunks.push(root.label)
       }
 
       if band.roots.get(i + 1)?.tree == root.tree { continue }
-      position = lay_out(trunks, position, counts, edit positions)
+      position = lay_out(trunks, position, edit labels)
       if trunks.size > 1 { forks.push(trunks) }
       trunks.clear()
       if position - last_border >= trunk_size {
@@ -342,17 +336,17 @@ fn place_roots(
 }
 
 // Puts the labels' ranges one after another, and returns where they end.
-fn lay_out(labels: [Int], start: u32, counts: [u32], edit positions: [u32]) -> u32 {
+fn lay_out(order: [Int], start: u32, edit labels: [Label]) -> u32 {
   var position = start
-  for label in labels {
-    positions[label] = position
-    position += counts[label]
+  for label in order {
+    labels[label].position = position
+    position += labels[label].count
   }
 
   position
 }
 
-inline fn add_offset(links: Links, step: Int, edit positions: [u32]) {
+inline fn add_offset(links: Links, step: Int, edit labels: [Label]) {
   label = step >> link_width
-  positions[label] += positions[links.follow(label, u32(step & Int(link_bits)))]
+  labels[label].position += labels[links.follow(label, u32(step & Int(link_bits)))].position
 }

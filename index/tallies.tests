@@ -12,14 +12,14 @@ test "a label's range is as long as its area, and is inside those below it and n
   labeled = ground.cells().filter(cell => rings.is_labeled(cell))
   for i, cell in labeled {
     label = rings.label_of(forest, cell)
-    expect found.counts[label] == counts[ground.index_of(cell)]
+    expect found.labels[label].count == counts[ground.index_of(cell)]
     if i % 16 != 0 { continue }
 
     passed = Set.of(plain.descent(cell))
     for other in labeled {
       lower = rings.label_of(forest, other)
-      offset = Int(found.positions[label]) - found.positions[lower]
-      expect (0 <= offset < found.counts[lower]) == passed.has(other)
+      offset = Int(found.labels[label].position) - found.labels[lower].position
+      expect (0 <= offset < found.labels[lower].count) == passed.has(other)
     }
   }
 }
