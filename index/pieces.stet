@@ -2,6 +2,7 @@
 //
 // A label's *piece* is its cell, and all that drains to it without passing another label.
 
+import hint
 import masks
 import ./forest { Forest }
 import ./rings { Places, RingWays, corner_slot, places_where }
@@ -45,7 +46,7 @@ pub inline fn pieces_of(tile: Tile, ring: RingWays) -> Pieces {
       (from_x, from_y) = rings.cell_at(64 * half + k)
       x = from_x + Int((east >> k) & 1) - Int((west >> k) & 1)
       y = from_y + Int((south >> k) & 1) - Int((north >> k) & 1)
-      inside = landings[(y >> 1) + 1][32 * (y & 1) + (x & 31)]
+      inside = landing_at(landings, x & 31, y)
       pieces.leads_to[64 * half + k] = if x == 32 { u8.wrap(95 - y) } else { inside }
     }
 
@@ -64,7 +65,8 @@ const next_strip: u8 = 192
 
 // Returns the place where each cell lands. The tile's strips are numbered from 1, and after them
 // comes the ring's south side.
-inline fn land_all(tile: Tile) -> [Strip; 18] {
+simd fn land_all(tile: Tile) -> [Strip; 18] {
+  hint.no_inline()
   var exits = [[u8(0); 64]; 16], landings = [[u8(0); 64]; 18]
   for strip in 0..16 {
     exits[strip] = leave_strip(tile, strip)
@@ -125,22 +127,39 @@ inline fn steps(forward: u64, back: u64) -> Strip {
   blend(forward, [1; 64], blend(back, [0xff; 64], [0; 64]))
 }
 
-// Cells that are near each other often land in one place. Counting them in separate tables keeps
-// each count from waiting for the last.
-inline fn count_landings(landings: [Strip; 18]) -> [u32; 128] {
-  var tables = [[u16(0); 256]; 4]
-  for strip in 1..17 {
-    for k in 0..16 {
-      for table in 0..4 { tables[table][Int(landings[strip][4 * k + table])] += 1 }
-    }
+simd fn count_landings(landings: [Strip; 18]) -> [u32; 128] {
+  hint.no_inline()
+
+  // An inner cell lands wherever the last one that it passes does, and that one is by the ring.
+  var is_reached = [false; 256]
+  for k in 1..32 {
+    is_reached[Int(landing_at(landings, k, 1))] = true
+    is_reached[Int(landing_at(landings, k, 31))] = true
+    is_reached[Int(landing_at(landings, 1, k))] = true
+    is_reached[Int(landing_at(landings, 31, k))] = true
   }
 
   var sizes = [u32(0); 128]
-  for k in 0..128 {
-    sizes[k] = u32(tables[0][k]) + tables[1][k] + tables[2][k] + tables[3][k]
+  for place in 0..64 { sizes[place] = u32(place != rings.far_corner) }
+  for half in 0..2 {
+    var places = masks.bitmask_x64(k => is_reached[64 * half + k])
+    while places != 0 {
+      place = 64 * half + masks.first_set_bit(places)
+      places = masks.clear_first_set_bit(places)
+      var size = 0
+      for strip in 1..17 {
+        size += masks.bitmask_x64(k => landings[strip][k] == u8(place)).count_ones()
+      }
+
+      sizes[place] = u32(size)
+    }
   }
 
   sizes
+}
+
+inline fn landing_at(landings: [Strip; 18], x: Int, y: Int) -> u8 {
+  landings[(y >> 1) + 1][32 * (y & 1) + x]
 }
 
 inline fn strip_by(byte: fn(masks.Lane64) -> u8) -> Strip {
