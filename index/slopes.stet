@@ -2,6 +2,7 @@
 //
 // This is the only pass over the elevations. It does both while their rows are in the cache.
 
+import arrays
 import masks
 import parallel
 import cpu/simd512
@@ -9,7 +10,7 @@ import ./bitmap { Bitmap, margin }
 import ./flats { Flats }
 import ./forest { Forest }
 import ./tiles { tile_words }
-import ./ways { RowWays, Side, by_preference, east, end, north, south, undecided, west }
+import ./ways { RowWays, Side, by_preference, east, north, south, undecided, west }
 
 data Grid { width: Side, height: Side, elevations: [i32] }
 
@@ -36,90 +37,131 @@ fn steepest_ways(width: Side, height: Side, elevations: [i32]) -> (Forest, Flats
   edit flat_rows = cells.bytes[margin * stride..]
   edit undecided_rows = undecided_cells.bytes[margin * stride..]
   parallel.each_index(height.ceil_div(32), k => {
-    edit tiles = words.chunk(k, row_words)
+    edit row = words.chunk(k, row_words)
     edit flat = flat_rows.chunk(k, 32 * stride)
     edit waiting = undecided_rows.chunk(k, 32 * stride)
-    fill_tiles(grid, 32 * k, edit tiles, edit flat, edit waiting)
+    fill_tiles(grid, 32 * k, edit row, edit flat, edit waiting)
   })
 
   (forest, Flats { cells, undecided: undecided_cells })
 }
 
 // Fills in a row of tiles, and its rows of the two bitmaps.
-simd fn fill_tiles(grid: Grid, top: Int, edit tiles: [u32], edit flat: [u8], edit waiting: [u8]) {
-  simd512.enable()
-  (across, stride) = (tiles.size / tile_words, flat.size / 32)
-  var row_ways = List.filled(32 * across, end)
+fn fill_tiles(grid: Grid, top: Int, edit words: [u32], edit flat: [u8], edit waiting: [u8]) {
+  (across, stride) = (words.size / tile_words, flat.size / 32)
 
-  // The cells that have a way down, in the last three rows. Each has a clear word at both ends.
-  var sloping = [List.filled(across + 2, u32(0)); 3]
+  // These are for the last three rows. `sloping` has a clear word at each end.
+  var found = [List.filled(across, Steps {}); 3], sloping = [List.filled(across + 2, u32(0)); 3]
   for y in top - 1..=min(top + 32, grid.height) {
+    found.rotate_left(1)
     sloping.rotate_left(1)
     if 0 <= y < grid.height {
-      fill_row(grid.row(y - 1), grid.row(y), grid.row(y + 1), edit row_ways[..grid.width])
+      find_steps(grid, y, edit found[2], edit sloping[2][1..across + 1])
     } else {
-      row_ways.fill(end)
-    }
-
-    for column in 0..across {
-      ways = row_ways.chunk(column, 32)
-      level = masks.bitmask_x32(x => ways[x] == undecided)
-      sloping[2][column + 1] = masks.bitmask_x32(x => ways[x] != end) & ~level
-      if not top <= y < top + 32 { continue }
-      edit tile = tiles.chunk(column, tile_words)
-      for side in 0..4 {
-        tile[32 * side + (y & 31)] = masks.bitmask_x32(x => ways[x] & (u8(1) << side) != 0) & ~level
-      }
-
-      flat.store_le32((y & 31) * stride + margin / 8 + 4 * column, level)
+      sloping[2].fill(0)
     }
 
     if y <= top { continue }
-    line = (y - 1) & 31
-    for column in 0..across {
-      at = line * stride + margin / 8 + 4 * column
-      level = flat.load_le32(at)
-      if level == 0 { continue }
-      wave = first_wave(level, equal_neighbors(grid, 32 * column, y - 1), sloping, column)
-      edit tile = tiles.chunk(column, tile_words)
-      for side in 0..4 { tile[32 * side + line] |= wave.ways[side] }
-      waiting.store_le32(at, wave.undecided)
+    line = y - 1 - top
+    at = line * stride + margin / 8
+    store_row(grid, y - 1, found[1], sloping, edit words, edit flat[at..], edit waiting[at..])
+  }
+}
+
+// The ways down from 32 cells in a row, and the cells that have none.
+data Steps { ways: RowWays = [0; 4], level: u32 = 0 }
+
+simd fn find_steps(grid: Grid, y: Int, edit found: [Steps], edit sloping: [u32]) {
+  require found.size == sloping.size
+
+  simd512.enable()
+  rows = grid.rows_around(y)
+  for column in 0..found.size {
+    steps = rows.at(column, block => steps_from(block))
+    on_map = u32.max_value() >> max(32 * column + 32 - grid.width, 0)
+    sloping[column] = on_map & ~steps.level
+    found[column] = Steps {
+      ways: arrays.map(steps.ways, cells => cells & sloping[column]),
+      level: on_map & steps.level,
     }
   }
 }
 
-data Wave { ways: RowWays, undecided: u32 }
-
-// Gives a way to those of 32 level cells that can step to an equal one that has a way down. One
-// that has no equal neighbor is an end, which takes no more work.
-inline fn first_wave(level: u32, equal: [u32; 8], sloping: [List<u32>; 3], column: Int) -> Wave {
-  var wave = Wave { ways: [0; 4], undecided: level }, has_equal: u32 = 0
-  for k in 0..8 {
-    way = by_preference[k]
-    words = sloping[1 + ways.y_step(way)][column..][..3]
-    onward = match ways.x_step(way) {
-      0 => words[1]
-      1 => (words[1] >> 1) | (words[2] <<% 31)
-      else => (words[1] <<% 1) | (words[0] >> 31)
-    }
-
-    ways.add_way(edit wave.ways, wave.undecided & equal[k] & onward, way)
-    wave.undecided &= ~(equal[k] & onward)
-    has_equal |= equal[k]
+inline fn steps_from(block: Block) -> Steps {
+  found = tiles.rows_by(x => steepest(block.here(x), block.neighbors(x)))
+  var steps = Steps { level: masks.bitmask_x32(x => found[x] == undecided) }
+  for side in 0..4 {
+    steps.ways[side] = masks.bitmask_x32(x => found[x] & (u32(1) << side) != 0)
   }
 
-  wave.undecided &= has_equal
-  wave
+  steps
 }
 
-// For each way in order of preference, returns which of 32 cells are level with that neighbor.
-inline fn equal_neighbors(grid: Grid, left: Int, y: Int) -> [u32; 8] {
-  (above, row, below) = (grid.row(y - 1), grid.row(y), grid.row(y + 1))
-  if 0 < left < grid.width - 32 {
-    return compare_rows(above[left - 1..][..34], row[left - 1..][..34], below[left - 1..][..34])
+// Stores a row's ways down. It also gives a way to each level cell that can step to an equal one
+// which has a way down. A cell with no equal neighbor is an and takes no more work.
+simd fn store_row(
+  grid: Grid,
+  y: Int,
+  found: [Steps],
+  sloping: [List<u32>; 3],
+  edit words: [u32],
+  edit flat: [u8],
+  edit waiting: [u8],
+) {
+  simd512.enable()
+  rows = grid.rows_around(y)
+  for column, steps in found {
+    var row = steps.ways
+    if steps.level != 0 {
+      left = rows.at(column, block => {
+        var left = steps.level, has_equal: u32 = 0
+        for k in 0..8 {
+          way = by_preference[k]
+          equal = masks.bitmask_x32(x => block.neighbors(x)[k] == block.here(x))
+          chosen =
+            left & equal & shifted(sloping[1 + ways.y_step(way)][column..][..3], ways.x_step(way))
+          ways.add_way(edit row, chosen, way)
+          (left, has_equal) = (left & ~chosen, has_equal | equal)
+        }
+
+        left & has_equal
+      })
+
+      flat.store_le32(4 * column, steps.level)
+      waiting.store_le32(4 * column, left)
+    }
+
+    edit tile = words.chunk(column, tile_words)
+    for side in 0..4 { tile[32 * side + (y & 31)] = row[side] }
+  }
+}
+
+// Returns the middle word's cells, as seen from one step away.
+inline fn shifted(words: [u32], step: Int) -> u32 {
+  if step > 0 { return (words[1] >> 1) | (words[2] <<% 31) }
+  if step < 0 { return (words[1] <<% 1) | (words[0] >> 31) }
+  words[1]
+}
+
+data ThreeRows { above: [i32], row: [i32], below: [i32] }
+
+inline fn Grid.rows_around(self, y: Int) -> ThreeRows {
+  ThreeRows { above: @row(y - 1), row: @row(y), below: @row(y + 1) }
+}
+
+// Passes on the 32 cells in a column of tiles.
+inline fn ThreeRows.at<T: Owned>(self, column: Int, use: fn(Block) -> T) -> T {
+  start = 32 * column - 1
+  if 0 <= start <= @row.size - 34 {
+    return use(Block {
+      above: @above[start..][..34],
+      row: @row[start..][..34],
+      below: @below[start..][..34],
+    })
   }
 
-  compare_rows(padded(above, left - 1), padded(row, left - 1), padded(below, left - 1))
+  (above, row, below) = (padded(@above, start), padded(@row, start), padded(@below, start))
+  use(Block { above, row, below })
 }
 
 fn padded(row: [i32], start: Int) -> [i32; 34] {
@@ -128,40 +170,24 @@ fn padded(row: [i32], start: Int) -> [i32; 34] {
   found
 }
 
-inline fn compare_rows(above: [i32], row: [i32], below: [i32]) -> [u32; 8] {
-  require above.size == 34, row.size == 34, below.size == 34
+// The elevations of 32 cells in a row, and of those around them.
+data Block { above: [i32], row: [i32], below: [i32] }
+  where above.size == 34 and row.size == 34 and below.size == 34
 
-  var equal = [u32(0); 8]
-  for k in 0..8 {
-    equal[k] =
-      masks.bitmask_x32(x => neighbors(above, row, below, x, x + 1, x + 2)[k] == row[x + 1])
-  }
-
-  equal
-}
-
-simd fn fill_row(above: [i32], row: [i32], below: [i32], edit out: [u8]) {
-  require row.size > 0, above.size == row.size, below.size == row.size, out.size == row.size
-
-  last = row.size - 1
-  out[0] = steepest(row[0], neighbors(above, row, below, 0, 0, min(1, last)))
-  for x in 1..last {
-    out[x] = steepest(row[x], neighbors(above, row, below, x - 1, x, x + 1))
-  }
-
-  out[last] = steepest(row[last], neighbors(above, row, below, max(last - 1, 0), last, last))
-}
+inline fn Block.here(self, x: masks.Lane32) -> i32 { @row[x + 1] }
 
 // Returns the elevations around a cell, in the order of ways.by_preference.
-inline fn neighbors(
-  above: [i32],
-  row: [i32],
-  below: [i32],
-  left: Int,
-  x: Int,
-  right: Int,
-) -> [i32; 8] {
-  [above[x], row[right], below[x], row[left], above[right], below[right], below[left], above[left]]
+inline fn Block.neighbors(self, x: masks.Lane32) -> [i32; 8] {
+  [
+    @above[x + 1],
+    @row[x + 2],
+    @below[x + 1],
+    @row[x],
+    @above[x + 2],
+    @below[x + 2],
+    @below[x],
+    @above[x],
+  ]
 }
 
 // The square of a slope, doubled so that it's a whole number for a diagonal too.
@@ -170,9 +196,9 @@ spec fn steepness(here: i32, around: [i32; 8], k: Int) -> Int {
   if k < 4 { 2 * drop * drop } else { drop * drop }
 }
 
-inline fn steepest(here: i32, around: [i32; 8]) -> u8 {
+inline fn steepest(here: i32, around: [i32; 8]) -> u32 {
   claim (result == undecided) == every k in 0..8 { around[k] >= here }
-  claim result == undecided or ways.by_preference.has(result)
+  claim result == undecided or ways.by_preference.any(way => way == result)
   claim every k in 0..8 {
     if result == ways.by_preference[k] { around[k] < here }
   }
@@ -200,7 +226,7 @@ inline fn steepest(here: i32, around: [i32; 8]) -> u8 {
 }
 
 // Returns the lower of two neighbors, or the first if they're level.
-inline fn lower(a: (i32, u8), b: (i32, u8)) -> (i32, u8) {
+inline fn lower(a: (i32, u32), b: (i32, u32)) -> (i32, u32) {
   (min(a.0, b.0), if b.0 < a.0 { b.1 } else { a.1 })
 }
 
