@@ -6,25 +6,63 @@ import ./forest { Cell, Forest }
 import ./junctions { Junctions, Positions }
 import ./rings { Label, Places, corner_slot, far_corner, slots }
 import ./tallies
-import ./tiles { Rows }
+import ./tiles { Rows, Tile }
 
 // Which places on a ring's east and south sides step to an inner cell. The cells along those sides
 // are numbered as the places beside them are, and a step that goes straight in is in both sets. It
 // repeats what the next tiles say, to save loading them.
 data Inlets { to_higher: u64, to_lower: u64 }
 
-// `items` is indexed by label, and `inlets` by tile.
+// `items` is indexed by label, and the other lists by tile. A tile's *hull* takes in the range of
+// each label on its ring. Hulls are small enough to stay in the cache, and they settle most
+// questions about cells that are far apart. `has_end` says whether an inner cell is an end.
 pub type Labels {
   items: List<Label>,
   inlets: List<Inlets>,
+  hulls: List<Positions>,
+  has_end: List<Bool>,
   junctions: Junctions,
   pub readonly trunk_size: Int,
 }
 
 pub fn Labels.new(forest: Forest, trunk_size: Int) -> Labels {
   tallies.Tallies { labels: items, junctions: found } = tallies.tally(forest, trunk_size)
-  inlets = parallel.filled_by(forest.tile_count(), index => inlets_of(forest, index))
-  Labels { items, inlets, junctions: Junctions(found, forest.width * forest.height), trunk_size }
+  var inlets = List.filled(forest.tile_count(), Inlets { to_higher: 0, to_lower: 0 })
+  var hulls = List.filled(inlets.size, Positions { first: 0, last: 0 })
+  var has_end = List.filled(inlets.size, false)
+  parallel.each_index(inlets.size, index => {
+    inlets[index] = inlets_of(forest, index)
+    hulls[index] = hull_of(forest, items, index)
+    has_end[index] = has_inner_end(forest.tile(index))
+  })
+
+  sorted = Junctions(found, forest.width * forest.height)
+  Labels { items, inlets, hulls, has_end, junctions: sorted, trunk_size }
+}
+
+simd fn hull_of(forest: Forest, items: [Label], index: Int) -> Positions {
+  (east, south) = far_sides(forest, index)
+  corner = min(index + forest.tiles_across + 1, forest.tile_count() - 1) * slots + corner_slot
+  var first = u32.max_value(), end: u32 = 0
+  for side in [
+    items.chunk(index, slots),
+    items[east..][..32],
+    items[south..][..32],
+    items[corner..][..1],
+  ] {
+    for label in side {
+      first = min(first, if label.count > 0 { label.position } else { u32.max_value() })
+      end = max(end, if label.count > 0 { label.position + label.count } else { 0 })
+    }
+  }
+
+  Positions { first, last: end - 1 }
+}
+
+simd fn has_inner_end(tile: Tile) -> Bool {
+  not tiles.is_empty(tiles.rows_by(y => {
+    rings.inner_cells[y] & ~(tile.east(y) | tile.west(y) | tile.south(y) | tile.north(y))
+  }))
 }
 
 const east_side = rings.places_where((x, _) => x == 32)[1]
@@ -48,7 +86,7 @@ simd fn inlets_of(forest: Forest, index: Int) -> Inlets {
 }
 
 pub fn Labels.byte_size(self) -> Int {
-  8 * @items.size + 16 * @inlets.size + @junctions.byte_size()
+  8 * @items.size + (16 + 8 + 1) * @inlets.size + @junctions.byte_size()
 }
 
 pub inline fn Labels.at(self, forest: Forest, cell: Cell) -> Label {
@@ -59,6 +97,23 @@ pub inline fn Labels.at(self, forest: Forest, cell: Cell) -> Label {
 pub inline fn Labels.junction_of(self, a: u32, b: u32) -> u32? {
   (early, late) = (min(a, b), max(a, b))
   @junctions.between(Positions { first: early, last: early }, Positions { first: late, last: late })
+}
+
+// Whether it's plain from their tiles that neither cell drains through the other.
+pub inline fn Labels.are_apart(self, forest: Forest, a: Cell, b: Cell) -> Bool {
+  (first, second) = (@hulls[forest.tile_index(a)], @hulls[forest.tile_index(b)])
+  (first.last < second.first) | (second.last < first.first)
+}
+
+// The same as `junction_of`, for two cells that are apart, if it's the same for all of their tiles.
+pub inline fn Labels.junction_of_tiles(self, forest: Forest, a: Cell, b: Cell) -> u32? {
+  (first, second) = (forest.tile_index(a), forest.tile_index(b))
+  (one, other) = (@hulls[first], @hulls[second])
+  early = Positions { first: min(one.first, other.first), last: min(one.last, other.last) }
+  late = Positions { first: max(one.first, other.first), last: max(one.last, other.last) }
+  number = try @junctions.between(early, late)
+  may_end_first = (number != junctions.nowhere) & (@has_end[first] | @has_end[second])
+  if may_end_first { none } else { number }
 }
 
 // The first labels on a ring's east and south sides. Past the map's edge they're those of some

@@ -19,8 +19,12 @@ pub simd fn uphill_count(forest: Forest, labels: Labels, spot: Cell) -> Int {
   count
 }
 
+pub inline fn drains_through(forest: Forest, labels: Labels, cell: Cell, spot: Cell) -> Bool {
+  not labels.are_apart(forest, cell, spot) and search_above(forest, labels, spot, cell)
+}
+
 // Takes a flood of the spot's tile, and one short descent from the cell.
-pub simd fn drains_through(forest: Forest, labels: Labels, cell: Cell, spot: Cell) -> Bool {
+simd fn search_above(forest: Forest, labels: Labels, spot: Cell, cell: Cell) -> Bool {
   if is_labeled(spot) {
     forest.prefetch(cell)
     below = land(forest, cell)
@@ -82,7 +86,19 @@ inline fn Trail.follow(edit self, forest: Forest, start: Cell) {
 
 inline fn Trail.has(self, x: Lane32, y: Lane32) -> Bool { (@passed[y] >> x) & 1 != 0 }
 
-pub simd fn meeting_point(forest: Forest, labels: Labels, a: Cell, b: Cell) -> Cell? {
+pub inline fn meeting_point(forest: Forest, labels: Labels, a: Cell, b: Cell) -> Cell? {
+  if labels.are_apart(forest, a, b) and labels.junction_of_tiles(forest, a, b) is some(number) {
+    return cell_unless_nowhere(forest, number)
+  }
+
+  follow_until_met(forest, labels, a, b)
+}
+
+inline fn cell_unless_nowhere(forest: Forest, number: u32) -> Cell? {
+  if number == junctions.nowhere { none } else { forest.cell_numbered(number) }
+}
+
+simd fn follow_until_met(forest: Forest, labels: Labels, a: Cell, b: Cell) -> Cell? {
   prefetch(forest, labels, a)
   prefetch(forest, labels, b)
   var trails = [Trail { start: a, landing: a, passed: [0; 32] }; 2]
@@ -112,7 +128,7 @@ pub simd fn meeting_point(forest: Forest, labels: Labels, a: Cell, b: Cell) -> C
 
     other = labels.at(forest, lower.landing).position
     if is_first_try and labels.junction_of(position, other) is some(number) {
-      return if number == junctions.nowhere { none } else { forest.cell_numbered(number) }
+      return cell_unless_nowhere(forest, number)
     }
 
     is_first_try = false
