@@ -175,5 +175,11 @@ inline fn Labels.covering(self, first: Int, position: u32) -> u64 {
   masks.bitmask_x32(k => side[k].covers(position))
 }
 
-// Starts to load a tile's inlets, so that the wait overlaps with other work.
+// These start to load what a query may need for a tile, so that the wait overlaps with other work.
 pub inline fn Labels.prefetch_inlets(self, index: Int) { @inlets.prefetch(index) }
+
+// Loading all of a ring costs what it saves, but one label from each row of tiles finds its page.
+pub inline fn Labels.prefetch_pages(self, forest: Forest, index: Int) {
+  @items.prefetch(index * slots + corner_slot)
+  @items.prefetch((index + forest.tiles_across) * slots + 48)
+}

@@ -59,6 +59,7 @@ data InnerArea { cells: Rows, places: rings.Places }
 
 inline fn inner_area(forest: Forest, labels: Labels, spot: Cell) -> InnerArea {
   index = forest.tile_index(spot)
+  labels.prefetch_pages(forest, index)
   seed = tiles.one_cell(spot.x & 31, spot.y & 31)
   (cells, stepping_in) = flood.flooded(forest.tile(index), seed, inner_cells)
   InnerArea { cells, places: labels.places_into(index, cells, stepping_in) }
@@ -186,4 +187,5 @@ inline fn far_corner_stepping_in(forest: Forest, labels: Labels, cell: Cell) -> 
 inline fn prefetch(forest: Forest, labels: Labels, cell: Cell) {
   forest.prefetch(cell)
   labels.prefetch_inlets(forest.tile_index(cell))
+  labels.prefetch_pages(forest, forest.tile_index(cell))
 }
