@@ -1,5 +1,6 @@
 // A bit for each cell of a map, row by row.
 
+import ./forest { Cell }
 import ./ways { Side }
 
 // The map is padded to whole tiles, and then by this many cells all around. The padding is clear,
@@ -19,9 +20,10 @@ pub inline fn Bitmap.index_of(self, x: Int, y: Int) -> Int {
   (y + margin) * @stride + ((x + margin) >> 3)
 }
 
-// Returns the 32 cells of a row that are in one column of tiles.
-pub inline fn Bitmap.word(self, column: Int, y: Int) -> u32 {
-  @bytes.load_le32(@index_of(32 * column, y))
+// Returns the first cell in reading order, looking only from the byte at an index.
+pub simd fn Bitmap.first_from(self, index: Int) -> Cell? {
+  at = index + try @bytes[index..].find_where(byte => byte != 0)
+  Cell { x: at % @stride * 8 + @bytes[at].trailing_zeros() - margin, y: at / @stride - margin }
 }
 
 // Clears a cell's bit, and returns whether it was set.

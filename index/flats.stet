@@ -20,15 +20,12 @@ pub fn cross_flats(edit forest: Forest, take flats: Flats) {
   spread(edit forest, edit flats, edit wave, edit next_wave)
 
   // What's left has no way down at all, and gathers at its first cell.
-  for y in 0..forest.height {
-    for column in 0..forest.tiles_across {
-      while flats.undecided.word(column, y) != 0 {
-        x = 32 * column + flats.undecided.word(column, y).trailing_zeros()
-        _ = flats.undecided.remove(x, y)
-        wave.push(Cell { x, y })
-        spread(edit forest, edit flats, edit wave, edit next_wave)
-      }
-    }
+  var from = 0
+  while flats.undecided.first_from(from) is some(cell) {
+    from = flats.undecided.index_of(cell.x, cell.y)
+    _ = flats.undecided.remove(cell.x, cell.y)
+    wave.push(cell)
+    spread(edit forest, edit flats, edit wave, edit next_wave)
   }
 }
 

@@ -2,7 +2,7 @@
 //
 // This is the only pass over the elevations. It does both while their rows are in the cache.
 
-import arrays
+import hint
 import masks
 import parallel
 import cpu/simd512
@@ -69,7 +69,7 @@ fn fill_tiles(grid: Grid, top: Int, edit words: [u32], edit flat: [u8], edit wai
 }
 
 // The ways down from 32 cells in a row, and the cells that have none.
-data Steps { ways: RowWays = [0; 4], level: u32 = 0 }
+data Steps { ways: RowWays = RowWays {}, level: u32 = 0 }
 
 simd fn find_steps(grid: Grid, y: Int, edit found: [Steps], edit sloping: [u32]) {
   require found.size == sloping.size
@@ -77,24 +77,29 @@ simd fn find_steps(grid: Grid, y: Int, edit found: [Steps], edit sloping: [u32])
   simd512.enable()
   rows = grid.rows_around(y)
   for column in 0..found.size {
+    // The row below is new to the cache. Past its end, this reaches into the next one.
+    ahead = (y + 1) * grid.width + 32 * column + 512
+    grid.elevations.prefetch(ahead)
+    grid.elevations.prefetch(ahead + 16)
+
     steps = rows.at(column, block => steps_from(block))
     on_map = u32.max_value() >> max(32 * column + 32 - grid.width, 0)
     sloping[column] = on_map & ~steps.level
-    found[column] = Steps {
-      ways: arrays.map(steps.ways, cells => cells & sloping[column]),
-      level: on_map & steps.level,
-    }
+    found[column] = Steps { ways: steps.ways.only(sloping[column]), level: on_map & steps.level }
   }
 }
 
 inline fn steps_from(block: Block) -> Steps {
   found = tiles.rows_by(x => steepest(block.here(x), block.neighbors(x)))
-  var steps = Steps { level: masks.bitmask_x32(x => found[x] == undecided) }
-  for side in 0..4 {
-    steps.ways[side] = masks.bitmask_x32(x => found[x] & (u32(1) << side) != 0)
+  row = RowWays {
+    east: masks.bitmask_x32(x => found[x] & east != 0),
+    west: masks.bitmask_x32(x => found[x] & west != 0),
+    south: masks.bitmask_x32(x => found[x] & south != 0),
+    north: masks.bitmask_x32(x => found[x] & north != 0),
   }
 
-  steps
+  // Only `undecided` has the bits for two opposite sides.
+  Steps { ways: row, level: row.east & row.west }
 }
 
 // Stores a row's ways down. It also gives a way to each level cell that can step to an equal one
@@ -120,7 +125,7 @@ simd fn store_row(
           equal = masks.bitmask_x32(x => block.neighbors(x)[k] == block.here(x))
           chosen =
             left & equal & shifted(sloping[1 + ways.y_step(way)][column..][..3], ways.x_step(way))
-          ways.add_way(edit row, chosen, way)
+          row.add(chosen, way)
           (left, has_equal) = (left & ~chosen, has_equal | equal)
         }
 
@@ -132,7 +137,9 @@ simd fn store_row(
     }
 
     edit tile = words.chunk(column, tile_words)
-    for side in 0..4 { tile[32 * side + (y & 31)] = row[side] }
+    line = y & 31
+    (tile[line], tile[32 + line]) = (row.east, row.west)
+    (tile[64 + line], tile[96 + line]) = (row.south, row.north)
   }
 }
 
@@ -165,6 +172,7 @@ inline fn ThreeRows.at<T: Owned>(self, column: Int, use: fn(Block) -> T) -> T {
 }
 
 fn padded(row: [i32], start: Int) -> [i32; 34] {
+  hint.no_inline()
   var found = [i32(0); 34]
   for k in 0..34 { found[k] = row[(start + k).clamp(0, row.size - 1)] }
   found

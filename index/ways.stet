@@ -31,11 +31,16 @@ pub fn x_step(way: u8) -> Int { Int(way & 1) - Int((way >> 1) & 1) }
 pub fn y_step(way: u8) -> Int { Int((way >> 2) & 1) - Int((way >> 3) & 1) }
 
 // The ways of 32 cells in a row, as the cells that move toward each side.
-pub type RowWays = [u32; 4]
+pub data RowWays { east: u32 = 0, west: u32 = 0, south: u32 = 0, north: u32 = 0 }
 
 // Gives a way to some cells that have none yet.
-pub inline fn add_way(edit row: RowWays, cells: u32, way: u8) {
-  for side in 0..4 {
-    if (way >> side) & 1 != 0 { row[side] |= cells }
-  }
+pub inline fn RowWays.add(edit self, cells: u32, way: u8) {
+  if way & east != 0 { @east |= cells }
+  if way & west != 0 { @west |= cells }
+  if way & south != 0 { @south |= cells }
+  if way & north != 0 { @north |= cells }
+}
+
+pub inline fn RowWays.only(self, cells: u32) -> RowWays {
+  RowWays { east: @east & cells, west: @west & cells, south: @south & cells, north: @north & cells }
 }
