@@ -26,6 +26,17 @@ pub simd fn Bitmap.first_from(self, index: Int) -> Cell? {
   Cell { x: at % @stride * 8 + @bytes[at].trailing_zeros() - margin, y: at / @stride - margin }
 }
 
+// Returns the bits of a cell and its neighbors, in reading order.
+pub inline fn Bitmap.around(self, cell: Cell) -> Int {
+  first = @index_of(cell.x - 1, cell.y - 1)
+  var bits = 0
+  for row in 0..3 {
+    bits |= ((Int(@bytes.load_le16(first + row * @stride)) >> ((cell.x - 1) & 7)) & 7) << (3 * row)
+  }
+
+  bits
+}
+
 // Clears a cell's bit, and returns whether it was set.
 pub inline fn Bitmap.remove(edit self, x: Int, y: Int) -> Bool {
   edit byte = @bytes[@index_of(x, y)]

@@ -40,7 +40,13 @@ fn spread(edit forest: Forest, edit flats: Flats, edit wave: List<Cell>, edit ne
     }
 
     next.clear()
-    for way in by_preference {
+
+    // In a maze, few ways lead to the wave, and the rest needn't be tried.
+    var open = 0
+    for cell in wave { open |= flats.undecided.around(cell) }
+    for k in 0..8 {
+      way = by_preference[k]
+      if (open >> (4 - 3 * y_step(way) - x_step(way))) & 1 == 0 { continue }
       for to in wave {
         from = Cell { x: to.x - x_step(way), y: to.y - y_step(way) }
         if not flats.undecided.remove(from.x, from.y) { continue }

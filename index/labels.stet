@@ -136,6 +136,7 @@ pub inline fn Labels.places_into(self, index: Int, cells: Rows, found: Rows) -> 
 
 // Returns the x and y of the inner cell that a place steps to, for one that does.
 pub inline fn Labels.entry_from(self, forest: Forest, index: Int, place: Int) -> (Int, Int) {
+  if place == far_corner { return (31, 31) }
   (x, y) = rings.cell_at(place)
   if place < far_corner {
     tile = forest.tile(index)
@@ -148,17 +149,24 @@ pub inline fn Labels.entry_from(self, forest: Forest, index: Int, place: Int) ->
 }
 
 // Visits the labels at some places on a tile's ring, apart from the far corner.
-pub inline fn Labels.each_at(self, forest: Forest, index: Int, places: Places, visit: fn(Label)) {
+pub inline fn Labels.each_at(
+  self,
+  forest: Forest,
+  index: Int,
+  places: Places,
+  visit: fn(Int, Label),
+) {
   (east, south) = far_sides(forest, index)
   var own = places[0], far = places[1]
   while own != 0 {
-    visit(@items[index * slots + masks.first_set_bit(own)])
+    slot = masks.first_set_bit(own)
+    visit(slot, @items[index * slots + slot])
     own = masks.clear_first_set_bit(own)
   }
 
   while far != 0 {
     k = masks.first_set_bit(far)
-    visit(@items[(if k < 32 { east } else { south }) + (k & 31)])
+    visit(64 + k, @items[(if k < 32 { east } else { south }) + (k & 31)])
     far = masks.clear_first_set_bit(far)
   }
 }

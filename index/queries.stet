@@ -67,7 +67,7 @@ inline fn inner_area(forest: Forest, labels: Labels, spot: Cell) -> InnerArea {
 
 // Callers shouldn't branch on what a label holds, so that the next query can start while it loads.
 inline fn InnerArea.each_label(self, forest: Forest, labels: Labels, spot: Cell, visit: fn(Label)) {
-  labels.each_at(forest, forest.tile_index(spot), @places, visit)
+  labels.each_at(forest, forest.tile_index(spot), @places, (_, label) => visit(label))
   if @cells[31] >> 31 != 0 and far_corner_stepping_in(forest, labels, spot) is some(label) {
     visit(label)
   }
@@ -123,7 +123,7 @@ simd fn follow_until_met(forest: Forest, labels: Labels, a: Cell, b: Cell) -> Ce
     position = labels.at(forest, from).position
     has_label = is_labeled(lower.landing)
     if not has_label or labels.at(forest, lower.landing).covers(position) {
-      hit = first_hit(forest, labels, lower.start, position, (x, y) => lower.has(x, y))
+      hit = lower.joined_at(forest, labels, position)
       return if hit is none and has_label { lower.landing } else { hit }
     }
 
@@ -145,36 +145,37 @@ inline fn ground_above(forest: Forest, labels: Labels, trail: Trail) -> Int {
   if is_labeled(trail.landing) { labels.at(forest, trail.landing).count } else { 1 << 32 }
 }
 
-// Returns an inner cell that passes a test, in the tile that has `cell`, if the descent from the
-// label at a position comes to one. Those that pass have to be on one short descent, and it's the
-// first of them that's reached.
-inline fn first_hit(
-  forest: Forest,
-  labels: Labels,
-  cell: Cell,
-  position: u32,
-  is_hit: fn(Lane32, Lane32) -> Bool,
-) -> Cell? {
-  index = forest.tile_index(cell)
+// Returns the cell at which the descent from the label at a position joins a trail, if that's
+// before the trail's landing.
+inline fn Trail.joined_at(self, forest: Forest, labels: Labels, position: u32) -> Cell? {
+  index = forest.tile_index(@start)
   covering = labels.places_covering(forest, index, position)
   stepping_in = flood.stepping_into(forest.tile(index), inner_cells, 0, 0)
   entering = labels.places_into(index, inner_cells, stepping_in)
-  var own = covering[0] & entering[0], far = covering[1] & entering[1]
-  (left, top) = (cell.x & ~31, cell.y & ~31)
-  while own | far != 0 {
-    place = if own != 0 { masks.first_set_bit(own) } else { 64 + masks.first_set_bit(far) }
-    (own, far) = if own != 0 { (own & (own - 1), far) } else { (0, far & (far - 1)) }
-    (x, y) = labels.entry_from(forest, index, place)
-    if hit_from(forest, Cell { x: left + x, y: top + y }, is_hit) is some(hit) { return hit }
+
+  // The descent may enter the tile many times. Only the last time before the landing matters.
+  limit = ground_above(forest, labels, self)
+  var last = 0, most = 0
+  labels.each_at(
+    forest,
+    index,
+    [covering[0] & entering[0], covering[1] & entering[1]],
+    (place, label) => {
+      if most < label.count < limit { (last, most) = (place, label.count) }
+    },
+  )
+
+  if far_corner_stepping_in(forest, labels, @start) is some(label)
+      and label.covers(position)
+      and most < label.count < limit {
+    (last, most) = (rings.far_corner, label.count)
   }
 
-  if not (try far_corner_stepping_in(forest, labels, cell)).covers(position) { return none }
-  hit_from(forest, Cell { x: left + 31, y: top + 31 }, is_hit)
-}
-
-inline fn hit_from(forest: Forest, start: Cell, is_hit: fn(Lane32, Lane32) -> Bool) -> Cell? {
-  stop = land_or_stop(forest, start, is_hit)
-  if not is_labeled(stop) and is_hit(stop.x & 31, stop.y & 31) { stop } else { none }
+  if most == 0 { return none }
+  (x, y) = labels.entry_from(forest, index, last)
+  entry = Cell { x: (@start.x & ~31) + x, y: (@start.y & ~31) + y }
+  stop = land_or_stop(forest, entry, (at_x, at_y) => @has(at_x, at_y))
+  if not is_labeled(stop) and @has(stop.x & 31, stop.y & 31) { stop } else { none }
 }
 
 // Returns the label at the far corner of a cell's ring, if it steps inside that ring.
