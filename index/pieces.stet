@@ -2,7 +2,6 @@
 //
 // A label's *piece* is its cell, and all that drains to it without passing another label.
 
-import hint
 import masks
 import ./forest { Forest }
 import ./rings { Places, RingWays, corner_slot, places_where }
@@ -66,7 +65,6 @@ const next_strip: u8 = 192
 // Returns the place where each cell lands. The tile's strips are numbered from 1, and after them
 // comes the ring's south side.
 simd fn land_all(tile: Tile) -> [Strip; 18] {
-  hint.no_inline()
   var exits = [[u8(0); 64]; 16], landings = [[u8(0); 64]; 18]
   for strip in 0..16 {
     exits[strip] = leave_strip(tile, strip)
@@ -128,8 +126,6 @@ inline fn steps(forward: u64, back: u64) -> Strip {
 }
 
 simd fn count_landings(landings: [Strip; 18]) -> [u32; 128] {
-  hint.no_inline()
-
   // An inner cell lands wherever the last one that it passes does, and that one is by the ring.
   var is_reached = [false; 256]
   for k in 1..32 {

@@ -106,7 +106,7 @@ pub inline fn upside_down(cells: Rows) -> Rows { rows_by(y => cells[31 - y]) }
 // The places whose ways move toward each side. Those past the map's last tiles are ends.
 pub data RingWays { east: Places, west: Places, south: Places, north: Places }
 
-pub inline fn ring_ways(forest: Forest, index: Int) -> RingWays {
+pub simd fn ring_ways(forest: Forest, index: Int) -> RingWays {
   RingWays {
     east: places_moving_toward(forest, index, 0),
     west: places_moving_toward(forest, index, 1),

@@ -2,10 +2,8 @@
 //
 // This is the only pass over the elevations. It does both while their rows are in the cache.
 
-import hint
 import masks
 import parallel
-import cpu/simd512
 import ./bitmap { Bitmap, margin }
 import ./flats { Flats }
 import ./forest { Forest }
@@ -74,7 +72,6 @@ data Steps { ways: RowWays = RowWays {}, level: u32 = 0 }
 simd fn find_steps(grid: Grid, y: Int, edit found: [Steps], edit sloping: [u32]) {
   require found.size == sloping.size
 
-  simd512.enable()
   rows = grid.rows_around(y)
   for column in 0..found.size {
     // The row below is new to the cache. Past its end, this reaches into the next one.
@@ -113,7 +110,6 @@ simd fn store_row(
   edit flat: [u8],
   edit waiting: [u8],
 ) {
-  simd512.enable()
   rows = grid.rows_around(y)
   for column, steps in found {
     var row = steps.ways
@@ -172,7 +168,6 @@ inline fn ThreeRows.at<T: Owned>(self, column: Int, use: fn(Block) -> T) -> T {
 }
 
 fn padded(row: [i32], start: Int) -> [i32; 34] {
-  hint.no_inline()
   var found = [i32(0); 34]
   for k in 0..34 { found[k] = row[(start + k).clamp(0, row.size - 1)] }
   found

@@ -7,7 +7,6 @@
 
 import masks
 import parallel
-import cpu/simd512
 import ./forest { Cell, Forest }
 import ./junctions { Fork, Junction }
 import ./pieces { Pieces, an_end }
@@ -126,13 +125,7 @@ fn list_ring_links() -> [u16; 128] {
   links
 }
 
-simd fn tally_band(
-  forest: Forest,
-  links: Links,
-  take progress: Progress,
-  edit labels: [Label],
-) -> Band {
-  simd512.enable()
+fn tally_band(forest: Forest, links: Links, take progress: Progress, edit labels: [Label]) -> Band {
   (first, end) = (progress.base / slots, (progress.base + labels.size) / slots)
   var band = Band {}
   band.order.reserve_exact(labels.size)
@@ -190,7 +183,7 @@ inline fn links_of(found: Pieces) -> [u32; 128] {
 }
 
 // Adds to each label on a ring that's in the band. The ring's own tile begins at index `at` there.
-inline fn add_to_ring(
+simd fn add_to_ring(
   sizes: [u32; 128],
   words: [u32; 128],
   at: Int,
