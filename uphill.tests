@@ -64,6 +64,43 @@ test "counts, checks and meeting points hold from one tile to another" (
   }
 }
 
+test "far-off descents meet at their fork, unless a pit ends one of them first" {
+  // Two gullies join at (140, 70), and the western one has a pit on its side.
+  ground = Ground.of(270, 75, (x, y) => {
+    if (x, y) == (45, 10) { -1 } else { 10 * (x - 140).abs() + 1000 * (y - 70).abs() }
+  })
+
+  (terrain, plain) = (with_trunks(ground, each(20, 512)), Model(ground))
+  for start in [Cell { x: 210, y: 5 }, Cell { x: 45, y: 8 }, Cell { x: 50, y: 8 }] {
+    meetings = plain.meeting_points(start)
+    for i, cell in ground.cells() {
+      if cell.y == 8 { expect terrain.meeting_point(cell, start) == meetings[i] }
+    }
+  }
+
+  expect terrain.meeting_point(Cell { x: 50, y: 8 }, Cell { x: 210, y: 5 })
+    == Cell { x: 140, y: 70 }
+  expect terrain.meeting_point(Cell { x: 45, y: 8 }, Cell { x: 210, y: 5 }) is none
+}
+
+test "a descent may wind for hundreds of steps without leaving its tile" {
+  ground = Ground.of(34, 34, (x, y) => {
+    gap = if y % 4 == 2 { 30 } else { 1 }
+    if not (0 < x < 31 and 0 < y < 32) or (y % 2 == 0 and x != gap) { 1 } else { 0 }
+  })
+
+  (terrain, plain) = (ground.terrain(), Model(ground))
+  start = Cell { x: 1, y: 31 }
+  (counts, meetings) = (plain.uphill_counts(), plain.meeting_points(start))
+  expect terrain.descent(start).size > 400
+  for i, cell in ground.cells() {
+    if i % 5 != 0 { continue }
+    expect terrain.uphill_count(cell) == counts[i]
+    expect terrain.drains_through(start, cell) == (meetings[i] == cell)
+    expect terrain.meeting_point(start, cell) == meetings[i]
+  }
+}
+
 test "two gullies meet at their fork, and don't meet a descent beyond the ridge" {
   terrain = Ground.drawn(["6969992", "5959991", "9499990", "9399990"]).terrain()
   (left, right, beyond) = (Cell { x: 0, y: 0 }, Cell { x: 2, y: 0 }, Cell { x: 6, y: 0 })

@@ -23,3 +23,16 @@ test "a label's range is as long as its area, and is inside those below it and n
     }
   }
 }
+
+type TrunkSize = Int where 1 <= it <= 100
+
+// This is what bounds the index's size, as everything else in it is the same for any ground.
+test "junctions are at least a trunk apart" (recipe: WideRecipe, trunk_size: TrunkSize) {
+  ground = recipe.ground()
+  found = tally(slopes.forest_of(ground.width, ground.height, ground.elevations), trunk_size)
+  var last: u32 = 0
+  for middle in found.junctions.map(junction => junction.middle).sorted() {
+    expect middle - last >= trunk_size and middle <= ground.elevations.size
+    last = middle
+  }
+}

@@ -1,7 +1,6 @@
 // The way that a descent leaves a cell.
 
 // A way has a bit for each side that it moves toward, so a diagonal has two, and an end has none.
-pub const end: u8 = 0
 pub const east: u8 = 1
 pub const west: u8 = 2
 pub const south: u8 = 4
