@@ -65,9 +65,14 @@ test "counts, checks and meeting points hold from one tile to another" (
 }
 
 test "far-off descents meet at their fork, unless a pit ends one of them first" {
-  // Two gullies join at (140, 70), and the western one has a pit on its side.
+  // Two gullies join at (140, 70), and the western one has a pit on its side. A rock keeps the
+  // slope above from draining into the pit, so no label does.
   ground = Ground.of(270, 75, (x, y) => {
-    if (x, y) == (45, 10) { -1 } else { 10 * (x - 140).abs() + 1000 * (y - 70).abs() }
+    match (x, y) {
+      (45, 10) => -1
+      (44..=46, 7) => 100_000
+      else => 10 * (x - 140).abs() + 1000 * (y - 70).abs()
+    }
   })
 
   (terrain, plain) = (with_trunks(ground, each(20, 512)), Model(ground))

@@ -8,7 +8,7 @@ import ./rings { Label, Places, corner_slot, far_corner, slots }
 import ./tallies
 import ./tiles { Rows, Tile }
 
-// Which places on a ring's east and south sides step to an inner cell. The cells along those sides
+// Which places on a ring's east and south sides step into its tile. The cells along those sides
 // are numbered as the places beside them are, and a step that goes straight in is in both sets. It
 // repeats what the next tiles say, to save loading them.
 data Inlets { to_higher: u64, to_lower: u64 }
@@ -67,22 +67,13 @@ simd fn has_inner_end(tile: Tile) -> Bool {
 
 const east_side = rings.places_where((x, _) => x == 32)[1]
 
-// The places from which each kind of step inward would only reach the next side of the ring.
-const higher_misses = rings.places_where((x, y) => if x == 32 { y <= 1 } else { x == 31 })[1]
-const lower_misses = rings.places_where((x, y) => if x == 32 { y == 31 } else { x <= 1 })[1]
-const straight_misses = rings.places_where((x, y) => x == 0 or y == 0)[1]
-
 simd fn inlets_of(forest: Forest, index: Int) -> Inlets {
   ring = rings.ring_ways(forest, index)
   (east, west, south, north) = (ring.east[1], ring.west[1], ring.south[1], ring.north[1])
   inward = (east_side & west) | (~east_side & north)
   higher = inward & ((east_side & north) | (~east_side & east))
   lower = inward & ((east_side & south) | (~east_side & west))
-  straight = inward & ~(higher | lower | straight_misses)
-  Inlets {
-    to_higher: straight | (higher & ~higher_misses),
-    to_lower: straight | (lower & ~lower_misses),
-  }
+  Inlets { to_higher: inward & ~lower, to_lower: inward & ~higher }
 }
 
 pub fn Labels.byte_size(self) -> Int {
@@ -124,7 +115,8 @@ inline fn far_sides(forest: Forest, index: Int) -> (Int, Int) {
 }
 
 // Returns the places that step to one of a tile's inner cells, apart from the far corner. `found`
-// is the tile's own cells that do.
+// is the tile's own cells that do. The cells are all inner, so the two that sit where the sides
+// join in `edge` are clear, and no step crosses from one side's bits to the other's.
 pub inline fn Labels.places_into(self, index: Int, cells: Rows, found: Rows) -> Places {
   edge = u64(tiles.column_of(rings.upside_down(cells), 31)) | (u64(cells[31]) << 32)
   Inlets { to_higher, to_lower } = @inlets[index]
