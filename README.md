@@ -1,6 +1,6 @@
 # What Lies Uphill
 A Stet package that says which ground drains through any spot on a map. Give it an elevation grid,
-and it builds an index of under a byte a cell for typical ground. Someone who finds a dropped pack
+and it builds an index of just over a byte a cell. Someone who finds a dropped pack
 in a gully can then see the slopes that lead down to it.
 
 Add it with `stet add PATH/TO/THIS/FOLDER local/uphill`.
@@ -48,33 +48,51 @@ A Terrain's calls fail with `OffMap` for a cell that isn't on the map. demo/main
 hillside as text: `stet build demo/main.stet -o tmp/demo && tmp/demo`.
 
 ## How it works
-Each cell has four direction bits, kept in tiles of 8 by 8 so that an area is found a tile at a time.
-About one cell in 128, and at most one in 64, also has a label with its position and size in a walk
-of the forest. A descent reaches a label or its end in under 128 steps, so an ancestry check is a
-comparison of two labels and at most three of those short descents. The tiles take 6 bits a cell,
-with the marks that find the labels, and the labels at most 2.5 more. A very narrow map takes more,
-as it's padded to whole tiles.
+Each cell has four direction bits, kept in tiles of 32 by 32 so that vector code can flood a whole
+tile at once. The cells in each tile's first row and column, about one in 16, also have a label with
+their position and size in a walk of the forest. A descent reaches a label or its end without
+leaving its tile, typically in about 15 steps and always in under a thousand.
 
-These are for a made-up valley of 10,000 by 10,000 cells, on four cores, with queries at random cells:
+- A count floods one tile, and adds the labels around it.
+- An ancestry check adds one short descent to that.
+- A meeting point is looked up in a table of the junctions between large branches, and only a small
+  branch is followed down.
+- A summary of each tile settles most checks and meeting points between far-off cells.
+
+The directions take 4 bits a cell, the labels 4, and the rest 0.2 to about 0.5. A small or very
+narrow map takes more, as it's padded to whole tiles. Building takes about 2 more bits a cell for a
+while, besides the elevations.
+
+These are for a made-up mountain survey of 15,000 by 15,000 cells, on four shared cores with AVX-512.
+Without AVX-512, building takes two to three times as long, and a query about a third longer.
+
+| | Anywhere on the map | On the slopes above a spot in a gully |
+|-|-|-|
+| `uphill_count` | 250 ns | 150 ns |
+| `drains_through` | 50 ns | 300 ns |
+| `meeting_point` | 190 ns | 600 ns |
 
 | | |
 |-|-|
-| Building the index | 0.4 s, or 1.2 s if it's terraced into flats |
-| Its size | 7.2 bits a cell. Building it takes 4 to 7 bytes a cell, besides the elevations |
-| `drains_through`, `uphill_count`, `meeting_point` | About 1 µs |
-| An area of 23 million cells, and its outline | 90 ms, and 1 ms |
+| Building the index, in centimeters or whole meters | 0.35 s |
+| Its size | 8.3 bits a cell |
+| A descent | 6 ns a step |
+| 500 areas with their outlines, of 21 million cells in all | 35 ms |
 
-To time it yourself, run `stet build bench/main.stet -o tmp/bench && tmp/bench 10000`.
+To time it yourself, run `stet build bench/region.stet -o tmp/region && tmp/region`. bench/main.stet
+times awkward ground, such as a maze.
 
 ## What's proved, and what's tested
 Proved, for calls that return:
 - Given a cell's eight neighboring elevations, the way that's chosen is strictly downhill and no other
-  is steeper. One is chosen whenever any neighbor is lower. Gathering those neighbors from the grid
-  is only tested.
+  is steeper. One is chosen whenever any neighbor is lower. Gathering those neighbors from the grid,
+  and storing the way, are only tested.
 - A grid is refused exactly when it has no cells, too many, or the wrong number of elevations.
 
 Everything else is only tested: that descents never climb or loop once flats are crossed and the
 ways are packed, and that areas, counts, ancestry checks, outlines and meeting points are right.
 The tests compare them with a slow, plain model or check them directly, on generated ground with
-flats, mazes, craters and extreme elevations. test/large.stet checks the rules on maps of two
-million cells. Indexes and sums that aren't proved safe are checked at run time.
+flats, mazes, craters and extreme elevations. The scripts in test/ do so in optimized builds, which
+have the vector code: checks/compare.stet compares answers with the model on maps of many tiles, and
+checks/large.stet checks the rules on maps of two million cells. Indexes and sums that aren't proved
+safe are checked at run time.
