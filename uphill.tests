@@ -118,3 +118,7 @@ test "the index takes 6 to 8.5 bits a cell, whatever the ground" {
   terrain = grounds.shaped(each(grounds.Shape.all), 64, 64, 1).terrain()
   expect 6 * 4096 <= 8 * terrain.byte_size() <= 17 * 4096 / 2
 }
+
+test "callers can still number a cell in its block of 8 by 8" {
+  expect Cell { x: 11, y: 42 }.bit_index() == 19
+}
