@@ -88,6 +88,27 @@ test "far-off descents meet at their fork, unless a pit ends one of them first" 
   expect terrain.meeting_point(Cell { x: 45, y: 8 }, Cell { x: 210, y: 5 }) is none
 }
 
+test "a lone channel drains through its tiles, even if it only crosses their corners" {
+  // Its banks drain outward into small hollows, so nothing else joins one tile to a far-off one.
+  (across, down) = each((0, -1), (1, 0), (0, 1), (-1, 0), (1, -1), (1, 1), (-1, 1), (-1, -1))
+  channel = List.filled_by(70, k => Cell { x: 80 + k * across, y: 80 + k * down })
+  var ground = Ground.of(160, 160, (x, y) => (x % 4 - 2).abs() + (y % 4 - 2).abs() - 10_000)
+  for cell in channel {
+    for bank in model.neighbors(ground, cell) { ground.elevations[ground.index_of(bank)] = 1000 }
+  }
+
+  for k, cell in channel { ground.elevations[ground.index_of(cell)] = i32(k) }
+  terrain = with_trunks(ground, each(20, 512))
+  for k, spot in channel {
+    expect terrain.uphill_count(spot) == channel.size - k
+    expect terrain.uphill_area(spot).count() == channel.size - k
+    for i, cell in channel {
+      expect terrain.drains_through(cell, spot) == (i >= k)
+      expect terrain.meeting_point(cell, spot) == channel[min(i, k)]
+    }
+  }
+}
+
 test "a descent may wind for hundreds of steps without leaving its tile" {
   ground = Ground.of(34, 34, (x, y) => {
     gap = if y % 4 == 2 { 30 } else { 1 }
