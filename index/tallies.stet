@@ -22,11 +22,18 @@ const one_waiting: u32 = 1 << 20
 const waiting_bits: u32 = 0x3ff << 20
 const scanned: u32 = 1 << 30
 
+// The fields don't overlap. A link has room for nine tiles' slots, and the number that are waiting
+// has room for all of the four rings that a label can be on.
+claim one_waiting == 1 << (2 * link_width) and waiting_bits == scanned - one_waiting
+claim 10 * slots <= link_bits and 4 * 128 * one_waiting <= waiting_bits
+
 // Few enough labels that the cache lines around them are still there for the next ones down.
 const batch_size = 512
 
 // A band's labels are numbered in the 22 bits that a u32 has left beside a link.
 const max_band_tiles = 1 << 16
+
+claim (max_band_tiles * slots) << link_width <= 1 << 32
 
 pub data Tallies { labels: List<Label>, junctions: List<Junction> }
 

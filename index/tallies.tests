@@ -1,4 +1,4 @@
-import /tests/grounds { WideRecipe }
+import /tests/grounds { Ground, WideRecipe }
 import /tests/model { Model }
 import ./slopes
 
@@ -20,6 +20,44 @@ test "a label's range is as long as its area, and is inside those below it and n
       lower = rings.label_of(forest, other)
       offset = Int(found.labels[label].position) - found.labels[lower].position
       expect (0 <= offset < found.labels[lower].count) == passed.has(other)
+    }
+  }
+}
+
+test "a label waits for all of the four rings around it" {
+  // The labels are on walls, so each steps off its ring and then lands in the pit at the middle.
+  ground = Ground.of(65, 65, (x, y) => {
+    is_wall = (x % 32 == 0 or y % 32 == 0) and (x, y) != (32, 32)
+    (x - 32).pow(2) + (y - 32).pow(2) + if is_wall { 1000 } else { 0 }
+  })
+
+  forest = slopes.forest_of(ground.width, ground.height, ground.elevations)
+  pit = Cell { x: 32, y: 32 }
+  above = ground.cells().filter(cell => {
+    rings.is_labeled(cell) and rings.land(forest, forest.step(cell)) == pit
+  })
+
+  expect above.size > 350
+  (found, counts) = (tally(forest, each(1, 512)), Model(ground).uphill_counts())
+  for cell in above {
+    expect found.labels[rings.label_of(forest, cell)].count == counts[ground.index_of(cell)]
+  }
+}
+
+test "a link leads from each place on a ring to each other, and back" {
+  forest = Forest(32 * each(2, 5), 96)
+  (links, origin) = (Links(forest.tiles_across), forest.origin(forest.tiles_across))
+  labels = List.filled_by(128, place => {
+    (x, y) = rings.cell_at(place)
+    rings.label_of(forest, Cell { x: origin.x + x, y: origin.y + y })
+  })
+
+  for from, start in labels {
+    for to, end in labels {
+      link = link_between(from, to)
+      expect 0 < link <= link_bits and links.follow(start, link) == end
+      back = link_back(start, link)
+      expect 0 < back <= link_bits and links.follow(end, back) == start
     }
   }
 }
