@@ -1,4 +1,5 @@
 import random
+import sim
 import ./tests/grounds { Ground, Recipe, WideRecipe }
 import ./tests/model { Model }
 
@@ -138,6 +139,20 @@ test "two gullies meet at their fork, and don't meet a descent beyond the ridge"
 test "the index takes 6 to 8.5 bits a cell, whatever the ground" {
   terrain = grounds.shaped(each(grounds.Shape.all), 64, 64, 1).terrain()
   expect 6 * 4096 <= 8 * terrain.byte_size() <= 17 * 4096 / 2
+}
+
+test "a map of any shape takes at most 8.5 bits for each cell of its tiles" {
+  (width, height) = each((1, 1), (1, 300), (300, 1), (33, 100), (97, 65))
+  terrain = grounds.shaped(each(grounds.Shape.all), width, height, 1).terrain()
+  expect 8 * terrain.byte_size() <= 17 * width.round_up(32) * height.round_up(32) / 2
+}
+
+test "the reported size is what a copy of the index allocates" {
+  terrain = with_trunks(grounds.shaped(:bowl, 130, 70, 1), each(4, 512))
+  var copies = List<Terrain>()
+  copies.reserve(1)
+  allocated = sim.bytes_allocated(() => copies.push(copy terrain))
+  expect allocated == copies[0].byte_size()
 }
 
 test "callers can still number a cell in its block of 8 by 8" {

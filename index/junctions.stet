@@ -107,7 +107,7 @@ pub fn Junctions.new(take sorted: List<Junction>, position_count: Int) -> Juncti
 }
 
 pub fn Junctions.byte_size(self) -> Int {
-  16 * @sorted.size + 4 * (@buckets.size + @widest.sum(level => level.size))
+  16 * @sorted.size + 4 * @buckets.size + @widest.sum(level => 24 + 4 * level.size)
 }
 
 // Returns the number of the cell where all descents from `early` meet all those from `late`, or
