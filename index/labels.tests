@@ -1,4 +1,5 @@
 import /tests/grounds { WideRecipe }
+import /tests/model { Model }
 import ./slopes
 
 test "a tile's hull takes in the range of each label on its ring" (recipe: WideRecipe) {
@@ -14,6 +15,30 @@ test "a tile's hull takes in the range of each label on its ring" (recipe: WideR
         label = labels.at(forest, cell)
         expect hull.first <= label.position and label.position + label.count - 1 <= hull.last
       }
+    }
+  }
+}
+
+type TrunkSize = Int where 1 <= it <= 100
+
+// Otherwise a meeting point would have to follow a trunk, however long it is.
+test "two trunks that are side by side always have a junction or a border" (
+  recipe: WideRecipe,
+  trunk_size: TrunkSize,
+) {
+  ground = recipe.ground()
+  forest = slopes.forest_of(ground.width, ground.height, ground.elevations)
+  (labels, plain) = (Labels(forest, trunk_size), Model(ground))
+  trunks = ground.cells()
+    .filter(cell => rings.is_labeled(cell) and labels.at(forest, cell).count >= trunk_size)
+  for i in 0..trunks.size by trunks.size / 4 + 1 {
+    (start, meetings) = (trunks[i], plain.meeting_points(trunks[i]))
+    for other in trunks {
+      meeting = meetings[ground.index_of(other)]
+      if meeting == start or meeting == other { continue }
+      found =
+        labels.junction_of(labels.at(forest, start).position, labels.at(forest, other).position)
+      expect found == (meeting.map(cell => u32(forest.number_of(cell))) else junctions.nowhere)
     }
   }
 }
