@@ -1,7 +1,9 @@
 // The forest of descents, stored as four bits a cell.
 
-import ./tiles { Tile, tile_words }
-import ./ways { Side }
+part proofs/forest
+
+import ./tiles { Tile, tile_words, way_in }
+import ./ways { Side, x_step, y_step }
 
 // A place on the map. x counts from its west edge and y from its north edge, both from 0.
 pub data Cell { x: Int, y: Int }
@@ -18,9 +20,39 @@ pub data Forest {
   tiles_down: Side,
   words: List<u32>,
 }
+  where tiles_across == (width + 31) / 32
+    and tiles_down == (height + 31) / 32
+    and words.size == tiles_across * tiles_down * tile_words
+
+// Whether a cell is on the map, or in the padding of its last tiles.
+pub spec fn Forest.spans(self, x: Int, y: Int) -> Bool {
+  0 <= x < 32 * @tiles_across and 0 <= y < 32 * @tiles_down
+}
+
+pub spec fn tile_number(tiles_across: Int, x: Int, y: Int) -> Int { y / 32 * tiles_across + x / 32 }
+
+// The way that's stored for a cell, which is 0 for an end.
+pub spec fn Forest.way(self, x: Int, y: Int) -> u8 {
+  opaque
+
+  claim result < 16 and (@spans(x, y) or result == 0)
+
+  if not @spans(x, y) { return 0 }
+  way_in(@words, tile_number(@tiles_across, x, y) * tile_words + y % 32, x % 32)
+}
+
+pub spec fn Forest.next(self, cell: Cell) -> Cell {
+  way = @way(cell.x, cell.y)
+  Cell { x: cell.x + x_step(way), y: cell.y + y_step(way) }
+}
 
 // Every cell starts as an end.
 pub fn Forest.new(width: Side, height: Side) -> Forest {
+  claim result.width == width and result.height == height
+  claim every x: Int {
+    every y: Int { result.way(x, y) == 0 }
+  }
+
   (tiles_across, tiles_down) = (width.ceil_div(32), height.ceil_div(32))
   words = List.filled(tiles_across * tiles_down * tile_words, u32(0))
   Forest { width, height, tiles_across, tiles_down, words }
@@ -28,9 +60,30 @@ pub fn Forest.new(width: Side, height: Side) -> Forest {
 
 // The cell has to be an end until now.
 pub inline fn Forest.set_way(edit self, cell: Cell, way: u8) {
-  edit words = @words.chunk(@tile_index(cell), tile_words)
-  for side in 0..4 {
-    words[32 * side + (cell.y & 31)] |= u32((way >> side) & 1) << (cell.x & 31)
+  claim if (old self).has(cell) and (old self).way(cell.x, cell.y) == 0 and way < 16 {
+    every x: Int {
+      every y: Int {
+        @way(x, y) == if x == cell.x and y == cell.y { way } else { (old self).way(x, y) }
+      }
+    }
+  }
+
+  spec before = self
+  tiles.add_way(edit @words.chunk(@tile_index(cell), tile_words), cell.x & 31, cell.y & 31, way)
+  prove every x: Int {
+    every y: Int {
+      if before.has(cell) and before.way(cell.x, cell.y) == 0 and way < 16 {
+        @way(x, y) == if x == cell.x and y == cell.y { way } else { before.way(x, y) }
+      }
+    }
+  } by {
+    if @spans(x, y) and before.has(cell) {
+      tile_is_stored(before, x, y)
+      tiles_are_apart(@tiles_across, x, y, cell.x, cell.y)
+      unfold @way(x, y)
+      unfold before.way(x, y)
+      unfold before.way(cell.x, cell.y)
+    }
   }
 }
 
@@ -62,6 +115,8 @@ pub inline fn Forest.tile(self, index: Int) -> Tile {
 
 // Returns the next cell of a descent, or the same cell if the descent ends there.
 pub inline fn Forest.step(self, cell: Cell) -> Cell {
+  claim if @has(cell) { result == @next(cell) }
+
   tile = @tile(@tile_index(cell))
   (x, y) = (cell.x & 31, cell.y & 31)
   Cell { x: cell.x + tile.x_step(x, y), y: cell.y + tile.y_step(x, y) }

@@ -4,6 +4,7 @@
 // vectors, so all of its cells can take a step at once.
 
 import masks { Lane32 }
+import ./ways
 
 // A set of a tile's cells. Cell (x, y) is bit x of row y.
 pub type Rows = [u32; 32]
@@ -12,6 +13,19 @@ pub const tile_words = 128
 
 // The words are four sets of cells, which say which sides each cell's way moves toward.
 pub data Tile { words: [u32] } where words.size == tile_words
+
+// The way of cell x in the row whose first word is at an index.
+pub spec fn way_in(words: [u32], at: Int, x: Int) -> u8 {
+  claim result < 16
+
+  if not 0 <= at < words.size - 96 { return 0 }
+  ways.way_of(
+    has_bit32(words[at], x),
+    has_bit32(words[at + 32], x),
+    has_bit32(words[at + 64], x),
+    has_bit32(words[at + 96], x),
+  )
+}
 
 pub inline fn Tile.east(self, y: Lane32) -> u32 { @words[y] }
 pub inline fn Tile.west(self, y: Lane32) -> u32 { @words[32 + y] }
@@ -26,11 +40,28 @@ pub inline fn Tile.moving_toward(self, side: Int) -> Rows {
 }
 
 pub inline fn Tile.x_step(self, x: Lane32, y: Lane32) -> Int {
+  claim result == ways.x_step(way_in(@words, y, x))
+
   Int((@east(y) >> x) & 1) - Int((@west(y) >> x) & 1)
 }
 
 pub inline fn Tile.y_step(self, x: Lane32, y: Lane32) -> Int {
+  claim result == ways.y_step(way_in(@words, y, x))
+
   Int((@south(y) >> x) & 1) - Int((@north(y) >> x) & 1)
+}
+
+// Stores the way of one cell in a tile's words. The cell has to be an end until now.
+pub inline fn add_way(edit words: [u32], x: Lane32, y: Lane32, way: u8) {
+  require words.size == tile_words
+  claim if way < 16 and way_in(old words, y, x) == 0 { way_in(words, y, x) == way }
+  claim every row in 0..32 {
+    every k in 0..32 {
+      (k == x and row == y) or way_in(words, row, k) == way_in(old words, row, k)
+    }
+  }
+
+  for side in 0..4 { words[32 * side + y] |= u32((way >> side) & 1) << x }
 }
 
 pub inline fn rows_by(row: fn(Lane32) -> u32) -> Rows {
