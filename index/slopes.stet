@@ -2,20 +2,26 @@
 //
 // This is the only pass over the elevations. It does both while their rows are in the cache.
 
+part proofs/slopes
+
 import masks
 import parallel
 import ./bitmap { Bitmap, margin }
 import ./flats { Flats }
 import ./forest { Forest }
+import ./grid { Grid }
 import ./tiles { tile_words }
 import ./ways { RowWays, Side, by_preference, east, north, south, undecided, west }
-
-data Grid { width: Side, height: Side, elevations: [i32] }
 
 // Past the map's edge, the nearest cell stands in for a missing neighbor. It's never chosen as the
 // steepest, since it's either the cell itself, or a straight neighbor that's been moved further
 // away.
-inline fn Grid.row(self, y: Int) -> [i32] { @elevations.chunk(y.clamp(0, @height - 1), @width) }
+inline fn row_of(grid: Grid, y: Int) -> [i32] {
+  claim result.size == grid.width
+  claim every x in 0..grid.width { result[x] == grid.at(x, y) }
+
+  grid.elevations.chunk(y.clamp(0, grid.height - 1), grid.width)
+}
 
 pub fn forest_of(width: Side, height: Side, elevations: [i32]) -> Forest {
   var (forest, found) = steepest_ways(width, height, elevations)
@@ -71,22 +77,45 @@ data Steps { ways: RowWays = RowWays {}, level: u32 = 0 }
 
 simd fn find_steps(grid: Grid, y: Int, edit found: [Steps], edit sloping: [u32]) {
   require found.size == sloping.size
+  claim if 0 <= y < grid.height and found.size == (grid.width + 31) / 32 {
+    every column in 0..found.size {
+      found[column].is_right(grid, column, y) and marks_slopes(sloping[column], grid, column, y)
+    }
+  }
 
-  rows = grid.rows_around(y)
+  rows = rows_around(grid, y)
   for column in 0..found.size {
+    invariant if 0 <= y < grid.height and found.size == (grid.width + 31) / 32 {
+      every done in 0..column {
+        found[done].is_right(grid, done, y) and marks_slopes(sloping[done], grid, done, y)
+      }
+    }
+
     // The row below is new to the cache. Past its end, this reaches into the next one.
     ahead = (y + 1) * grid.width + 32 * column + 512
     grid.elevations.prefetch(ahead)
     grid.elevations.prefetch(ahead + 16)
 
-    steps = rows.at(column, block => steps_from(block))
+    steps = rows.at(column, block => {
+      proof block_has_the_choices(block, grid, column, y)
+      steps_from(block)
+    })
+
     on_map = u32.max_value() >> max(32 * column + 32 - grid.width, 0)
+    prove every x in 0..32 { has_bit32(on_map, x) == (32 * column + x < grid.width) }
     sloping[column] = on_map & ~steps.level
     found[column] = Steps { ways: steps.ways.only(sloping[column]), level: on_map & steps.level }
+    prove if 0 <= y < grid.height { marks_slopes(sloping[column], grid, column, y) }
+    prove if 0 <= y < grid.height { found[column].is_right(grid, column, y) }
   }
 }
 
 inline fn steps_from(block: Block) -> Steps {
+  claim every x in 0..32 {
+    way = steepest(block.here(x), block.neighbors(x))
+    has_bit32(result.level, x) == (way == undecided) and result.ways.way(x) == way & 15
+  }
+
   found = tiles.rows_by(x => steepest(block.here(x), block.neighbors(x)))
   row = RowWays {
     east: masks.bitmask_x32(x => found[x] & east != 0),
@@ -110,7 +139,7 @@ simd fn store_row(
   edit flat: [u8],
   edit waiting: [u8],
 ) {
-  rows = grid.rows_around(y)
+  rows = rows_around(grid, y)
   for column, steps in found {
     var row = steps.ways
     if steps.level != 0 {
@@ -148,8 +177,10 @@ inline fn shifted(words: [u32], step: Int) -> u32 {
 
 data ThreeRows { above: [i32], row: [i32], below: [i32] }
 
-inline fn Grid.rows_around(self, y: Int) -> ThreeRows {
-  ThreeRows { above: @row(y - 1), row: @row(y), below: @row(y + 1) }
+inline fn rows_around(grid: Grid, y: Int) -> ThreeRows {
+  claim result.shows(grid, y)
+
+  ThreeRows { above: row_of(grid, y - 1), row: row_of(grid, y), below: row_of(grid, y + 1) }
 }
 
 // Passes on the 32 cells in a column of tiles.
@@ -168,6 +199,9 @@ inline fn ThreeRows.at<T: Owned>(self, column: Int, use: fn(Block) -> T) -> T {
 }
 
 fn padded(row: [i32], start: Int) -> [i32; 34] {
+  require row.size > 0
+  claim every k in 0..34 { result[k] == row[max(min(start + k, row.size - 1), 0)] }
+
   var found = [i32(0); 34]
   for k in 0..34 { found[k] = row[(start + k).clamp(0, row.size - 1)] }
   found

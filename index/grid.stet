@@ -1,0 +1,57 @@
+// The elevations, and what SPEC.md and NOTES.md say about them, in words that claims can use.
+
+import ./ways { Side, is_way, x_step, y_step }
+
+pub data Grid { width: Side, height: Side, elevations: [i32] }
+  where elevations.size == width * height
+
+pub spec fn Grid.has(self, x: Int, y: Int) -> Bool { 0 <= x < @width and 0 <= y < @height }
+
+// A cell's elevation. Past the map's edge, it's the nearest cell's.
+pub spec fn Grid.at(self, x: Int, y: Int) -> Int {
+  opaque
+
+  claim i32.min_value() <= result <= i32.max_value()
+
+  @elevations.get(y.clamp(0, @height - 1) * @width + x.clamp(0, @width - 1)) else 0
+}
+
+// Whether a cell is on the map, and none of its neighbors there is lower.
+pub spec fn Grid.is_level(self, x: Int, y: Int) -> Bool {
+  opaque
+
+  claim if result { @has(x, y) }
+
+  @has(x, y) and every down in -1..2 {
+    every across in -1..2 {
+      if @has(x + across, y + down) { @at(x + across, y + down) >= @at(x, y) }
+    }
+  }
+}
+
+pub spec fn Grid.is_sloping(self, x: Int, y: Int) -> Bool { @has(x, y) and not @is_level(x, y) }
+
+// The square of the slope down to a neighbor, doubled so that it's whole for a diagonal too.
+pub spec fn Grid.steepness(self, x: Int, y: Int, across: Int, down: Int) -> Int {
+  drop = max(@at(x, y) - @at(x + across, y + down), 0)
+  if across == 0 or down == 0 { 2 * drop * drop } else { drop * drop }
+}
+
+// Whether a step leads to a lower cell on the map, and no other step there is steeper.
+pub spec fn Grid.is_steepest(self, x: Int, y: Int, across: Int, down: Int) -> Bool {
+  opaque
+
+  claim if result {
+    @has(x + across, y + down) and @at(x + across, y + down) < @at(x, y)
+  }
+
+  @has(x + across, y + down) and @at(x + across, y + down) < @at(x, y) and every dy in -1..2 {
+    every dx in -1..2 {
+      if @has(x + dx, y + dy) { @steepness(x, y, dx, dy) <= @steepness(x, y, across, down) }
+    }
+  }
+}
+
+pub spec fn Grid.is_way_down(self, x: Int, y: Int, way: u8) -> Bool {
+  is_way(way) and @is_steepest(x, y, x_step(way), y_step(way))
+}
