@@ -10,7 +10,25 @@ pub const margin = 16
 // `stride` is the number of bytes in a row.
 pub data Bitmap { stride: Size, bytes: List<u8> }
 
+pub spec fn Bitmap.has(self, x: Int, y: Int) -> Bool {
+  opaque
+
+  at = (y + margin) * @stride + (x + margin) / 8
+  0 <= x + margin < 8 * @stride
+    and y + margin >= 0
+    and 0 <= at < @bytes.size
+    and has_bit(@bytes[at], (x + margin) % 8)
+}
+
+// Whether it has the size for a map with that many tiles.
+pub spec fn Bitmap.fits(self, tiles_across: Int, tiles_down: Int) -> Bool {
+  @stride == 4 * tiles_across + margin / 4
+    and @bytes.size == @stride * (32 * tiles_down + 2 * margin)
+}
+
 pub fn Bitmap.new(tiles_across: Side, tiles_down: Side) -> Bitmap {
+  claim result.fits(tiles_across, tiles_down) and every byte in result.bytes { byte == 0 }
+
   stride = (32 * tiles_across + 2 * margin) / 8
   Bitmap { stride, bytes: List.filled(stride * (32 * tiles_down + 2 * margin), u8(0)) }
 }

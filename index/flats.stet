@@ -6,11 +6,33 @@
 
 import ./bitmap { Bitmap }
 import ./forest { Cell, Forest }
+import ./grid { Grid }
 import ./leaps
 import ./ways { by_preference, x_step, y_step }
 
 // `cells` is all that have no lower neighbor, and `undecided` is those that no wave has reached.
 pub data Flats { cells: Bitmap, undecided: Bitmap }
+
+pub spec fn Flats.fit(self, forest: Forest) -> Bool {
+  @cells.fits(forest.tiles_across, forest.tiles_down)
+    and @undecided.fits(forest.tiles_across, forest.tiles_down)
+}
+
+// Whether they're the grid's, and the forest has all of its other ways.
+pub spec fn Flats.are_found(self, grid: Grid, forest: Forest) -> Bool {
+  forest.width == grid.width
+    and forest.height == grid.height
+    and @fit(forest)
+    and (every x: Int {
+      every y: Int { grid.is_first_way(x, y, forest.way(x, y)) }
+    })
+    and (every x: Int {
+      every y: Int { @cells.has(x, y) == grid.is_level(x, y) }
+    })
+    and (every x: Int {
+      every y: Int { @undecided.has(x, y) == grid.is_undecided(x, y) }
+    })
+}
 
 // The first wave has to have its ways already.
 pub fn cross_flats(edit forest: Forest, take flats: Flats) {

@@ -49,6 +49,7 @@ pub spec fn Forest.next(self, cell: Cell) -> Cell {
 // Every cell starts as an end.
 pub fn Forest.new(width: Side, height: Side) -> Forest {
   claim result.width == width and result.height == height
+  claim every word in result.words { word == 0 }
   claim every x: Int {
     every y: Int { result.way(x, y) == 0 }
   }

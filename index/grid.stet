@@ -55,3 +55,38 @@ pub spec fn Grid.is_steepest(self, x: Int, y: Int, across: Int, down: Int) -> Bo
 pub spec fn Grid.is_way_down(self, x: Int, y: Int, way: u8) -> Bool {
   is_way(way) and @is_steepest(x, y, x_step(way), y_step(way))
 }
+
+// Whether a step leads to a cell that's just as high, and has a way down.
+pub spec fn Grid.is_outlet(self, x: Int, y: Int, across: Int, down: Int) -> Bool {
+  @is_sloping(x + across, y + down) and @at(x + across, y + down) == @at(x, y)
+}
+
+pub spec fn Grid.has_outlet(self, x: Int, y: Int) -> Bool {
+  opaque
+
+  any down in -1..2 {
+    any across in -1..2 { @is_outlet(x, y, across, down) }
+  }
+}
+
+// Whether a cell may have that way before flats are crossed.
+pub spec fn Grid.is_first_way(self, x: Int, y: Int, way: u8) -> Bool {
+  opaque
+
+  if @is_sloping(x, y) { return @is_way_down(x, y, way) }
+  if not (@has(x, y) and @has_outlet(x, y)) { return way == 0 }
+  is_way(way) and @is_outlet(x, y, x_step(way), y_step(way))
+}
+
+// Whether a cell has no way until flats are crossed, and isn't plainly a pit of one cell.
+pub spec fn Grid.is_undecided(self, x: Int, y: Int) -> Bool {
+  opaque
+
+  claim if result { @is_level(x, y) }
+
+  @is_level(x, y) and not @has_outlet(x, y) and any down in -1..2 {
+    any across in -1..2 {
+      (across != 0 or down != 0) and @at(x + across, y + down) == @at(x, y)
+    }
+  }
+}

@@ -31,32 +31,73 @@ pub fn forest_of(width: Side, height: Side, elevations: [i32]) -> Forest {
 
 fn steepest_ways(width: Side, height: Side, elevations: [i32]) -> (Forest, Flats) {
   require elevations.size == width * height
+  claim result.1.are_found(Grid { width, height, elevations }, result.0)
 
   grid = Grid { width, height, elevations }
   var forest = Forest(width, height)
   var cells = Bitmap(forest.tiles_across, forest.tiles_down)
   var undecided_cells = Bitmap(forest.tiles_across, forest.tiles_down)
   (stride, row_words) = (cells.stride, forest.tiles_across * tile_words)
+  spec across = forest.tiles_across
+  spec down = forest.tiles_down
   edit words = forest.words[..]
   edit flat_rows = cells.bytes[margin * stride..]
   edit undecided_rows = undecided_cells.bytes[margin * stride..]
   parallel.each_index(height.ceil_div(32), k => {
+    invariant tiles_are_right(words, grid, 0, k * across)
+    invariant every i in k * row_words..words.size { words[i] == 0 }
+    invariant bytes_are_right(flat_rows, :level, grid, 0, k * 32 * stride)
+    invariant bytes_are_right(undecided_rows, :undecided, grid, 0, k * 32 * stride)
+
+    spec before = words
     edit row = words.chunk(k, row_words)
     edit flat = flat_rows.chunk(k, 32 * stride)
     edit waiting = undecided_rows.chunk(k, 32 * stride)
-    fill_tiles(grid, 32 * k, edit row, edit flat, edit waiting)
+    fill_tiles(grid, k, edit row, edit flat, edit waiting)
+    proof tiles_join(before, words, grid, k * across, across)
   })
 
+  proof ways_are_right(forest, grid)
+  proof bitmap_is_right(cells, :level, grid)
+  proof bitmap_is_right(undecided_cells, :undecided, grid)
   (forest, Flats { cells, undecided: undecided_cells })
 }
 
 // Fills in a row of tiles, and its rows of the two bitmaps.
-fn fill_tiles(grid: Grid, top: Int, edit words: [u32], edit flat: [u8], edit waiting: [u8]) {
-  (across, stride) = (words.size / tile_words, flat.size / 32)
+fn fill_tiles(grid: Grid, row: Int, edit words: [u32], edit flat: [u8], edit waiting: [u8]) {
+  spec tile_count = columns_of(grid)
+  spec byte_count = 32 * stride_of(grid)
+  spec were_clear = are_clear(old words, old flat, old waiting)
+
+  proved require 0 <= 32 * row < grid.height and words.size == tile_count * tile_words
+  proved require flat.size == byte_count and waiting.size == byte_count
+  claim if were_clear {
+    tiles_are_right(words, grid, row * tile_count, tile_count)
+      and bytes_are_right(flat, :level, grid, row * byte_count, byte_count)
+      and bytes_are_right(waiting, :undecided, grid, row * byte_count, byte_count)
+  }
+
+  (top, across, stride) = (32 * row, words.size / tile_words, flat.size / 32)
 
   // These are for the last three rows. `sloping` has a clear word at each end.
   var found = [List.filled(across, Steps {}); 3], sloping = [List.filled(across + 2, u32(0)); 3]
-  for y in top - 1..=min(top + 32, grid.height) {
+  for y in top - 1..min(top + 32, grid.height) + 1 {
+    spec lines = max(y - 1 - top, 0)
+
+    invariant every k in 0..3 { found[k].size == across and sloping[k].size == across + 2 }
+    invariant every k in 0..3 { sloping[k][0] == 0 and sloping[k][across + 1] == 0 }
+    invariant y < top or row_marks_slopes(sloping[2], grid, y - 1)
+    invariant y <= top or row_marks_slopes(sloping[1], grid, y - 2)
+    invariant if top < y <= grid.height {
+      every column in 0..across { found[2][column].is_right(grid, column, y - 1) }
+    }
+
+    invariant if were_clear {
+      lines_are_right(words, grid, top, lines)
+        and bytes_are_right(flat, :level, grid, row * byte_count, lines * stride)
+        and bytes_are_right(waiting, :undecided, grid, row * byte_count, lines * stride)
+    }
+
     found.rotate_left(1)
     sloping.rotate_left(1)
     if 0 <= y < grid.height {
@@ -65,10 +106,24 @@ fn fill_tiles(grid: Grid, top: Int, edit words: [u32], edit flat: [u8], edit wai
       sloping[2].fill(0)
     }
 
+    prove row_marks_slopes(sloping[2], grid, y)
     if y <= top { continue }
     line = y - 1 - top
     at = line * stride + margin / 8
+    spec (old_words, old_flat, old_waiting) = (words, flat, waiting)
     store_row(grid, y - 1, found[1], sloping, edit words, edit flat[at..], edit waiting[at..])
+    proof if were_clear {
+      line_is_added(old_words, words, grid, top, line)
+      bytes_are_added(old_flat, flat, :level, grid, row, line)
+      bytes_are_added(old_waiting, waiting, :undecided, grid, row, line)
+    }
+  }
+
+  spec filled = min(32, grid.height - top)
+  proof if were_clear {
+    lines_are_finished(words, grid, row, filled)
+    bytes_are_finished(flat, :level, grid, row, filled)
+    bytes_are_finished(waiting, :undecided, grid, row, filled)
   }
 }
 
@@ -77,19 +132,14 @@ data Steps { ways: RowWays = RowWays {}, level: u32 = 0 }
 
 simd fn find_steps(grid: Grid, y: Int, edit found: [Steps], edit sloping: [u32]) {
   require found.size == sloping.size
-  claim if 0 <= y < grid.height and found.size == (grid.width + 31) / 32 {
-    every column in 0..found.size {
-      found[column].is_right(grid, column, y) and marks_slopes(sloping[column], grid, column, y)
-    }
-  }
+  proved require 0 <= y < grid.height and found.size == (grid.width + 31) / 32
+  claim every column in 0..found.size { found[column].is_right(grid, column, y) }
+  claim every column in 0..found.size { marks_slopes(sloping[column], grid, column, y) }
 
   rows = rows_around(grid, y)
   for column in 0..found.size {
-    invariant if 0 <= y < grid.height and found.size == (grid.width + 31) / 32 {
-      every done in 0..column {
-        found[done].is_right(grid, done, y) and marks_slopes(sloping[done], grid, done, y)
-      }
-    }
+    invariant every done in 0..column { found[done].is_right(grid, done, y) }
+    invariant every done in 0..column { marks_slopes(sloping[done], grid, done, y) }
 
     // The row below is new to the cache. Past its end, this reaches into the next one.
     ahead = (y + 1) * grid.width + 32 * column + 512
@@ -105,8 +155,8 @@ simd fn find_steps(grid: Grid, y: Int, edit found: [Steps], edit sloping: [u32])
     prove every x in 0..32 { has_bit32(on_map, x) == (32 * column + x < grid.width) }
     sloping[column] = on_map & ~steps.level
     found[column] = Steps { ways: steps.ways.only(sloping[column]), level: on_map & steps.level }
-    prove if 0 <= y < grid.height { marks_slopes(sloping[column], grid, column, y) }
-    prove if 0 <= y < grid.height { found[column].is_right(grid, column, y) }
+    prove marks_slopes(sloping[column], grid, column, y)
+    prove found[column].is_right(grid, column, y)
   }
 }
 
@@ -129,7 +179,7 @@ inline fn steps_from(block: Block) -> Steps {
 }
 
 // Stores a row's ways down. It also gives a way to each level cell that can step to an equal one
-// which has a way down. A cell with no equal neighbor is an and takes no more work.
+// which has a way down. A cell with no equal neighbor is an end, and takes no more work.
 simd fn store_row(
   grid: Grid,
   y: Int,
@@ -139,28 +189,55 @@ simd fn store_row(
   edit flat: [u8],
   edit waiting: [u8],
 ) {
+  spec end = 4 * found.size
+
+  proved require 0 <= y < grid.height and found.size == (grid.width + 31) / 32
+  proved require words.size == found.size * tile_words and end <= flat.size and end <= waiting.size
+  proved require every column in 0..found.size { found[column].is_right(grid, column, y) }
+  proved require every k in 0..3 { row_marks_slopes(sloping[k], grid, y - 1 + k) }
+  claim every column in 0..found.size {
+    are_first_ways(tiles.row_in(words, column * tile_words + y % 32), grid, column, y)
+  }
+
+  claim every i in 0..words.size { i % 32 == y % 32 or words[i] == (old words)[i] }
+  claim every i in 0..end { (old flat)[i] != 0 or marks(flat[i], :level, grid, i, y) }
+  claim every i in 0..end {
+    (old waiting)[i] != 0 or marks(waiting[i], :undecided, grid, i, y)
+  }
+
+  claim every i in end..flat.size { flat[i] == (old flat)[i] }
+  claim every i in end..waiting.size { waiting[i] == (old waiting)[i] }
+
   rows = rows_around(grid, y)
   for column, steps in found {
-    var row = steps.ways
+    invariant every done in 0..column {
+      are_first_ways(tiles.row_in(words, done * tile_words + y % 32), grid, done, y)
+    }
+
+    invariant every i in 0..words.size { i % 32 == y % 32 or words[i] == (old words)[i] }
+    invariant every i in 0..4 * column { (old flat)[i] != 0 or marks(flat[i], :level, grid, i, y) }
+    invariant every i in 0..4 * column {
+      (old waiting)[i] != 0 or marks(waiting[i], :undecided, grid, i, y)
+    }
+
+    invariant every i in 4 * column..flat.size { flat[i] == (old flat)[i] }
+    invariant every i in 4 * column..waiting.size { waiting[i] == (old waiting)[i] }
+
+    var row = steps.ways, left: u32 = 0
     if steps.level != 0 {
       left = rows.at(column, block => {
-        var left = steps.level, has_equal: u32 = 0
-        for k in 0..8 {
-          way = by_preference[k]
-          equal = masks.bitmask_x32(x => block.neighbors(x)[k] == block.here(x))
-          chosen =
-            left & equal & shifted(sloping[1 + ways.y_step(way)][column..][..3], ways.x_step(way))
-          row.add(chosen, way)
-          (left, has_equal) = (left & ~chosen, has_equal | equal)
-        }
-
-        left & has_equal
+        prove block.shows(grid, column, y)
+        add_outlets(block, steps, sloping, column, edit row, grid, y)
       })
 
       flat.store_le32(4 * column, steps.level)
       waiting.store_le32(4 * column, left)
     }
 
+    prove are_first_ways(row, grid, column, y)
+    prove every k in 0..32 { has_bit32(left, k) == grid.is_undecided(32 * column + k, y) }
+    proof bytes_mark(flat, steps.level, :level, grid, column, y)
+    proof bytes_mark(waiting, left, :undecided, grid, column, y)
     edit tile = words.chunk(column, tile_words)
     line = y & 31
     (tile[line], tile[32 + line]) = (row.east, row.west)
@@ -168,8 +245,79 @@ simd fn store_row(
   }
 }
 
+// Gives a way to each of a block's level cells that has an outlet, and returns the undecided ones.
+inline fn add_outlets(
+  block: Block,
+  steps: Steps,
+  sloping: [List<u32>; 3],
+  column: Int,
+  edit row: RowWays,
+  _grid: Grid,
+  _y: Int,
+) -> u32 {
+  proved require block.shows(_grid, column, _y) and steps.is_right(_grid, column, _y)
+  proved require row == steps.ways and 0 <= column < (_grid.width + 31) / 32
+  proved require every k in 0..3 { row_marks_slopes(sloping[k], _grid, _y - 1 + k) }
+  claim are_first_ways(row, _grid, column, _y)
+  claim every x in 0..32 {
+    has_bit32(result, x) == _grid.is_undecided(32 * column + x, _y)
+  }
+
+  var left = steps.level, has_equal: u32 = 0
+  for k in 0..8 {
+    invariant every x in 0..32 {
+      has_bit32(left, x)
+        == (has_bit32(steps.level, x) and not has_outlet_before(_grid, 32 * column + x, _y, k))
+    }
+
+    invariant every x in 0..32 {
+      has_bit32(has_equal, x) == has_equal_before(_grid, 32 * column + x, _y, k)
+    }
+
+    invariant every x in 0..32 {
+      if has_bit32(left, x) or not has_bit32(steps.level, x) {
+        row.way(x) == steps.ways.way(x)
+      } else {
+        is_way_out(_grid, 32 * column + x, _y, row.way(x))
+      }
+    }
+
+    way = by_preference[k]
+    equal = masks.bitmask_x32(x => block.neighbors(x)[k] == block.here(x))
+    beside = shifted(sloping[1 + ways.y_step(way)][column..][..3], ways.x_step(way))
+    prove every x in 0..32 {
+      has_bit32(equal, x) == is_equal(_grid, 32 * column + x, _y, way)
+    } by {
+      cases k
+    }
+
+    prove every x in 0..32 {
+      has_bit32(beside, x)
+        == _grid.is_sloping(32 * column + x + ways.x_step(way), _y + ways.y_step(way))
+    }
+
+    chosen = left & equal & beside
+    row.add(chosen, way)
+    (left, has_equal) = (left & ~chosen, has_equal | equal)
+  }
+
+  prove every x in 0..32 {
+    _grid.is_undecided(32 * column + x, _y) == (has_bit32(left, x) and has_bit32(has_equal, x))
+      and _grid.is_first_way(32 * column + x, _y, row.way(x))
+  } by {
+    eight_ways_are_all(_grid, 32 * column + x, _y)
+  }
+
+  left & has_equal
+}
+
 // Returns the middle word's cells, as seen from one step away.
 inline fn shifted(words: [u32], step: Int) -> u32 {
+  proved require words.size == 3 and -1 <= step <= 1
+  claim every x in 0..32 {
+    has_bit32(result, x) == has_bit32(words[(x + step + 32) / 32], (x + step + 32) % 32)
+  }
+
   if step > 0 { return (words[1] >> 1) | (words[2] <<% 31) }
   if step < 0 { return (words[1] <<% 1) | (words[0] >> 31) }
   words[1]

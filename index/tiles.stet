@@ -4,7 +4,7 @@
 // vectors, so all of its cells can take a step at once.
 
 import masks { Lane32 }
-import ./ways
+import ./ways { RowWays }
 
 // A set of a tile's cells. Cell (x, y) is bit x of row y.
 pub type Rows = [u32; 32]
@@ -14,17 +14,16 @@ pub const tile_words = 128
 // The words are four sets of cells, which say which sides each cell's way moves toward.
 pub data Tile { words: [u32] } where words.size == tile_words
 
-// The way of cell x in the row whose first word is at an index.
+// The ways of the row whose first word is at an index.
+pub spec fn row_in(words: [u32], at: Int) -> RowWays {
+  if not 0 <= at < words.size - 96 { return RowWays {} }
+  RowWays { east: words[at], west: words[at + 32], south: words[at + 64], north: words[at + 96] }
+}
+
 pub spec fn way_in(words: [u32], at: Int, x: Int) -> u8 {
   claim result < 16
 
-  if not 0 <= at < words.size - 96 { return 0 }
-  ways.way_of(
-    has_bit32(words[at], x),
-    has_bit32(words[at + 32], x),
-    has_bit32(words[at + 64], x),
-    has_bit32(words[at + 96], x),
-  )
+  row_in(words, at).way(x)
 }
 
 pub inline fn Tile.east(self, y: Lane32) -> u32 { @words[y] }

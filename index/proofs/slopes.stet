@@ -59,3 +59,282 @@ spec fn marks_slopes(cells: u32, grid: Grid, column: Int, y: Int) -> Bool {
 
   every k in 0..32 { has_bit32(cells, k) == grid.is_sloping(32 * column + k, y) }
 }
+
+spec fn row_marks_slopes(words: [u32], grid: Grid, y: Int) -> Bool {
+  words.size == (grid.width + 31) / 32 + 2
+    and every i in 0..words.size { marks_slopes(words[i], grid, i - 1, y) }
+}
+
+spec fn are_first_ways(row: RowWays, grid: Grid, column: Int, y: Int) -> Bool {
+  opaque
+
+  every k in 0..32 { grid.is_first_way(32 * column + k, y, row.way(k)) }
+}
+
+spec fn is_equal(grid: Grid, x: Int, y: Int, way: u8) -> Bool {
+  grid.at(x + ways.x_step(way), y + ways.y_step(way)) == grid.at(x, y)
+}
+
+spec fn is_way_out(grid: Grid, x: Int, y: Int, way: u8) -> Bool {
+  ways.is_way(way) and grid.is_outlet(x, y, ways.x_step(way), ways.y_step(way))
+}
+
+// These two look along the first `count` ways.
+spec fn has_outlet_before(grid: Grid, x: Int, y: Int, count: Int) -> Bool {
+  0 < count <= 8
+    and (has_outlet_before(grid, x, y, count - 1)
+      or is_way_out(grid, x, y, by_preference[count - 1]))
+}
+
+spec fn has_equal_before(grid: Grid, x: Int, y: Int, count: Int) -> Bool {
+  0 < count <= 8
+    and (has_equal_before(grid, x, y, count - 1) or is_equal(grid, x, y, by_preference[count - 1]))
+}
+
+proof fn eight_ways_are_all(grid: Grid, x: Int, y: Int) {
+  claim if grid.is_level(x, y) { grid.has_outlet(x, y) == has_outlet_before(grid, x, y, 8) }
+  claim grid.is_undecided(x, y)
+    == (grid.is_level(x, y) and not grid.has_outlet(x, y) and has_equal_before(grid, x, y, 8))
+
+  unfold has_outlet_before(grid, x, y, 8) 9
+  unfold has_equal_before(grid, x, y, 8) 9
+}
+
+// The two bitmaps of Flats.
+spec type Mark = level | undecided
+
+spec fn is_marked(mark: Mark, grid: Grid, x: Int, y: Int) -> Bool {
+  if mark is :level { grid.is_level(x, y) } else { grid.is_undecided(x, y) }
+}
+
+// Whether a byte is right for the eight cells from (8 * i, y).
+spec fn marks(byte: u8, mark: Mark, grid: Grid, i: Int, y: Int) -> Bool {
+  opaque
+
+  every k in 0..8 { has_bit(byte, k) == is_marked(mark, grid, 8 * i + k, y) }
+}
+
+spec fn holds_word(bytes: [u8], at: Int, word: u32) -> Bool {
+  0 <= at <= bytes.size - 4
+    and bytes[at] == u8.wrap(word)
+    and bytes[at + 1] == u8.wrap(word >> 8)
+    and bytes[at + 2] == u8.wrap(word >> 16)
+    and bytes[at + 3] == u8.wrap(word >> 24)
+}
+
+proof fn bytes_mark(bytes: [u8], word: u32, mark: Mark, grid: Grid, column: Int, y: Int) {
+  require 0 <= 4 * column <= bytes.size - 4, word == 0 or holds_word(bytes, 4 * column, word)
+  require every k in 0..32 {
+    has_bit32(word, k) == is_marked(mark, grid, 32 * column + k, y)
+  }
+
+  claim every i in 4 * column..4 * column + 4 {
+    if word != 0 or bytes[i] == 0 { marks(bytes[i], mark, grid, i, y) }
+  } by {
+    prove every k in 0..8 {
+      has_bit(bytes[i], k) == has_bit32(word, 8 * (i - 4 * column) + k)
+    }
+  }
+}
+
+spec fn columns_of(grid: Grid) -> Int { (grid.width + 31) / 32 }
+spec fn stride_of(grid: Grid) -> Int { 4 * columns_of(grid) + 4 }
+
+spec fn are_clear(words: [u32], flat: [u8], waiting: [u8]) -> Bool {
+  words.all(word => word == 0) and flat.all(byte => byte == 0) and waiting.all(byte => byte == 0)
+}
+
+proof fn divides_back(row: Int, width: Int, i: Int) {
+  require row >= 0, 0 <= i < width
+  claim (row * width + i) / width == row and (row * width + i) % width == i
+}
+
+// Whether a byte is right for an index in a bitmap, counting from the map's first row.
+spec fn is_right_byte(byte: u8, mark: Mark, grid: Grid, index: Int) -> Bool {
+  opaque
+
+  marks(byte, mark, grid, index % stride_of(grid) - margin / 8, index / stride_of(grid))
+}
+
+// Whether the first `count` bytes are right for the indexes from `first`, and the rest are clear.
+spec fn bytes_are_right(bytes: [u8], mark: Mark, grid: Grid, first: Int, count: Int) -> Bool {
+  every i in 0..bytes.size {
+    if i < count { is_right_byte(bytes[i], mark, grid, first + i) } else { bytes[i] == 0 }
+  }
+}
+
+proof fn padding_is_clear(mark: Mark, grid: Grid, i: Int, y: Int) {
+  claim if i < 0 or i >= 4 * columns_of(grid) or y >= grid.height { marks(0, mark, grid, i, y) }
+}
+
+proof fn bytes_are_added(before: [u8], after: [u8], mark: Mark, grid: Grid, row: Int, line: Int) {
+  spec stride = stride_of(grid)
+  spec at = line * stride + 2
+
+  require row >= 0, 0 <= line < 32, before.size == 32 * stride, after.size == before.size
+  require 2 <= at <= after.size - stride + 2
+  require bytes_are_right(before, mark, grid, row * (32 * stride), line * stride)
+  require every i in 0..after.size {
+    if at <= i < at + stride - 4 {
+      marks(after[i], mark, grid, i - at, 32 * row + line)
+    } else {
+      after[i] == before[i]
+    }
+  }
+
+  claim bytes_are_right(after, mark, grid, row * (32 * stride), (line + 1) * stride)
+
+  prove every i in line * stride..line * stride + stride {
+    is_right_byte(after[i], mark, grid, row * (32 * stride) + i)
+  } by {
+    divides_back(32 * row + line, stride, i - line * stride)
+    padding_is_clear(mark, grid, i - at, 32 * row + line)
+  }
+}
+
+proof fn bytes_are_finished(bytes: [u8], mark: Mark, grid: Grid, row: Int, lines: Int) {
+  spec stride = stride_of(grid)
+
+  require 0 <= 32 * row < grid.height,
+    lines == min(32, grid.height - 32 * row),
+    bytes.size == 32 * stride
+  require bytes_are_right(bytes, mark, grid, row * (32 * stride), lines * stride)
+
+  claim bytes_are_right(bytes, mark, grid, row * (32 * stride), 32 * stride)
+
+  prove every i in lines * stride..bytes.size {
+    is_right_byte(0, mark, grid, row * (32 * stride) + i)
+  } by {
+    index = row * (32 * stride) + i
+    prove index / stride >= grid.height
+    padding_is_clear(mark, grid, index % stride - 2, index / stride)
+  }
+}
+
+proof fn bitmap_is_right(bitmap: Bitmap, mark: Mark, grid: Grid) {
+  spec stride = stride_of(grid)
+  spec down = (grid.height + 31) / 32
+
+  require bitmap.fits(columns_of(grid), down), margin * stride <= bitmap.bytes.size
+  require every i in 0..margin * stride { bitmap.bytes[i] == 0 }
+  require bytes_are_right(bitmap.bytes[margin * stride..], mark, grid, 0, down * 32 * stride)
+
+  claim every x: Int {
+    every y: Int { bitmap.has(x, y) == is_marked(mark, grid, x, y) }
+  } by {
+    unfold bitmap.has(x, y)
+    i = (x + margin) / 8
+    forest.rows_are_in_order(stride, y, 0)
+    forest.rows_are_in_order(stride, y, 32 * down)
+    if 0 <= x + margin < 8 * stride and 0 <= y < 32 * down {
+      divides_back(y, stride, i)
+      byte = bitmap.bytes[margin * stride..][y * stride + i]
+      prove is_right_byte(byte, mark, grid, y * stride + i)
+      prove marks(byte, mark, grid, i - 2, y)
+      prove has_bit(byte, (x + margin) % 8) == is_marked(mark, grid, x, y)
+    }
+  }
+}
+
+// Whether a row of tiles has the ways for its first lines, and ends in the rest.
+spec fn lines_are_right(words: [u32], grid: Grid, top: Int, count: Int) -> Bool {
+  (every i in 0..words.size { i % 32 < count or words[i] == 0 })
+    and every column in 0..columns_of(grid) {
+      every line in 0..count {
+        are_first_ways(tiles.row_in(words, column * tile_words + line), grid, column, top + line)
+      }
+    }
+}
+
+proof fn line_is_added(before: [u32], after: [u32], grid: Grid, top: Int, line: Int) {
+  require 0 <= line < 32, before.size == columns_of(grid) * tile_words, after.size == before.size
+  require lines_are_right(before, grid, top, line)
+  require every i in 0..after.size { i % 32 == line or after[i] == before[i] }
+  require every column in 0..columns_of(grid) {
+    are_first_ways(tiles.row_in(after, column * tile_words + line), grid, column, top + line)
+  }
+
+  claim lines_are_right(after, grid, top, line + 1)
+
+  prove every column in 0..columns_of(grid) {
+    every k in 0..line {
+      tiles.row_in(after, column * tile_words + k) == tiles.row_in(before, column * tile_words + k)
+    }
+  }
+}
+
+spec fn is_right_row(row: RowWays, grid: Grid, tile: Int, line: Int) -> Bool {
+  opaque
+
+  are_first_ways(row, grid, tile % columns_of(grid), tile / columns_of(grid) * 32 + line)
+}
+
+// Whether the first `count` tiles in the words are right for the tile numbers from `first`.
+spec fn tiles_are_right(words: [u32], grid: Grid, first: Int, count: Int) -> Bool {
+  every tile in 0..count {
+    every line in 0..32 {
+      is_right_row(tiles.row_in(words, tile * tile_words + line), grid, first + tile, line)
+    }
+  }
+}
+
+proof fn lines_are_finished(words: [u32], grid: Grid, row: Int, lines: Int) {
+  spec across = columns_of(grid)
+
+  require 0 <= 32 * row < grid.height, lines == min(32, grid.height - 32 * row)
+  require words.size == across * tile_words, lines_are_right(words, grid, 32 * row, lines)
+
+  claim tiles_are_right(words, grid, row * across, across)
+
+  prove every tile in 0..across {
+    every line in 0..32 {
+      is_right_row(tiles.row_in(words, tile * tile_words + line), grid, row * across + tile, line)
+    }
+  } by {
+    divides_back(row, across, tile)
+    prove if line >= lines { tiles.row_in(words, tile * tile_words + line) == RowWays {} }
+    prove if line >= lines { are_first_ways(RowWays {}, grid, tile, 32 * row + line) }
+  }
+}
+
+proof fn tiles_join(before: [u32], after: [u32], grid: Grid, done: Int, added: Int) {
+  spec start = done * tile_words
+
+  require done >= 0, added >= 0, after.size == before.size, start + added * tile_words <= after.size
+  require tiles_are_right(before, grid, 0, done), every i in 0..start { after[i] == before[i] }
+  require tiles_are_right(after[start..start + added * tile_words], grid, done, added)
+
+  claim tiles_are_right(after, grid, 0, done + added)
+
+  prove every tile in 0..done + added {
+    every line in 0..32 {
+      is_right_row(tiles.row_in(after, tile * tile_words + line), grid, tile, line)
+    }
+  } by {
+    at = tile * tile_words + line
+    if tile < done {
+      prove tiles.row_in(after, at) == tiles.row_in(before, at)
+    } else {
+      prove tiles.row_in(after, at)
+        == tiles.row_in(after[start..start + added * tile_words], (tile - done) * tile_words + line)
+    }
+  }
+}
+
+proof fn ways_are_right(found: Forest, grid: Grid) {
+  require found.width == grid.width, found.height == grid.height
+  require tiles_are_right(found.words, grid, 0, found.tiles_down * found.tiles_across)
+  claim every x: Int {
+    every y: Int { grid.is_first_way(x, y, found.way(x, y)) }
+  } by {
+    if found.spans(x, y) {
+      forest.tile_is_stored(found, x, y)
+      divides_back(y / 32, found.tiles_across, x / 32)
+      tile = forest.tile_number(found.tiles_across, x, y)
+      row = tiles.row_in(found.words, tile * tile_words + y % 32)
+      prove is_right_row(row, grid, tile, y % 32)
+      prove are_first_ways(row, grid, x / 32, y)
+      prove found.way(x, y) == row.way(x % 32)
+    }
+  }
+}
