@@ -7,6 +7,11 @@ pub proof fn rows_are_in_order(width: Int, row: Int, later: Int) {
   claim if row > later { later * width + width <= row * width }
 }
 
+pub proof fn divides_back(row: Int, width: Int, i: Int) {
+  require row >= 0, 0 <= i < width
+  claim (row * width + i) / width == row and (row * width + i) % width == i
+}
+
 pub proof fn tile_is_stored(forest: Forest, x: Int, y: Int) {
   require forest.spans(x, y)
   claim 0 <= tile_number(forest.tiles_across, x, y) < forest.tiles_across * forest.tiles_down

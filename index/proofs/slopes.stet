@@ -114,16 +114,8 @@ spec fn marks(byte: u8, mark: Mark, grid: Grid, i: Int, y: Int) -> Bool {
   every k in 0..8 { has_bit(byte, k) == is_marked(mark, grid, 8 * i + k, y) }
 }
 
-spec fn holds_word(bytes: [u8], at: Int, word: u32) -> Bool {
-  0 <= at <= bytes.size - 4
-    and bytes[at] == u8.wrap(word)
-    and bytes[at + 1] == u8.wrap(word >> 8)
-    and bytes[at + 2] == u8.wrap(word >> 16)
-    and bytes[at + 3] == u8.wrap(word >> 24)
-}
-
 proof fn bytes_mark(bytes: [u8], word: u32, mark: Mark, grid: Grid, column: Int, y: Int) {
-  require 0 <= 4 * column <= bytes.size - 4, word == 0 or holds_word(bytes, 4 * column, word)
+  require 0 <= 4 * column <= bytes.size - 4, word == 0 or bitmap.holds_word(bytes, 4 * column, word)
   require every k in 0..32 {
     has_bit32(word, k) == is_marked(mark, grid, 32 * column + k, y)
   }
@@ -142,11 +134,6 @@ spec fn stride_of(grid: Grid) -> Int { 4 * columns_of(grid) + 4 }
 
 spec fn are_clear(words: [u32], flat: [u8], waiting: [u8]) -> Bool {
   words.all(word => word == 0) and flat.all(byte => byte == 0) and waiting.all(byte => byte == 0)
-}
-
-proof fn divides_back(row: Int, width: Int, i: Int) {
-  require row >= 0, 0 <= i < width
-  claim (row * width + i) / width == row and (row * width + i) % width == i
 }
 
 // Whether a byte is right for an index in a bitmap, counting from the map's first row.
@@ -187,7 +174,7 @@ proof fn bytes_are_added(before: [u8], after: [u8], mark: Mark, grid: Grid, row:
   prove every i in line * stride..line * stride + stride {
     is_right_byte(after[i], mark, grid, row * (32 * stride) + i)
   } by {
-    divides_back(32 * row + line, stride, i - line * stride)
+    forest.divides_back(32 * row + line, stride, i - line * stride)
     padding_is_clear(mark, grid, i - at, 32 * row + line)
   }
 }
@@ -211,24 +198,24 @@ proof fn bytes_are_finished(bytes: [u8], mark: Mark, grid: Grid, row: Int, lines
   }
 }
 
-proof fn bitmap_is_right(bitmap: Bitmap, mark: Mark, grid: Grid) {
+proof fn bitmap_is_right(bits: Bitmap, mark: Mark, grid: Grid) {
   spec stride = stride_of(grid)
   spec down = (grid.height + 31) / 32
 
-  require bitmap.fits(columns_of(grid), down), margin * stride <= bitmap.bytes.size
-  require every i in 0..margin * stride { bitmap.bytes[i] == 0 }
-  require bytes_are_right(bitmap.bytes[margin * stride..], mark, grid, 0, down * 32 * stride)
+  require bits.fits(columns_of(grid), down), margin * stride <= bits.bytes.size
+  require every i in 0..margin * stride { bits.bytes[i] == 0 }
+  require bytes_are_right(bits.bytes[margin * stride..], mark, grid, 0, down * 32 * stride)
 
   claim every x: Int {
-    every y: Int { bitmap.has(x, y) == is_marked(mark, grid, x, y) }
+    every y: Int { bits.has(x, y) == is_marked(mark, grid, x, y) }
   } by {
-    unfold bitmap.has(x, y)
+    unfold bits.has(x, y)
     i = (x + margin) / 8
     forest.rows_are_in_order(stride, y, 0)
     forest.rows_are_in_order(stride, y, 32 * down)
     if 0 <= x + margin < 8 * stride and 0 <= y < 32 * down {
-      divides_back(y, stride, i)
-      byte = bitmap.bytes[margin * stride..][y * stride + i]
+      forest.divides_back(y, stride, i)
+      byte = bits.bytes[margin * stride..][y * stride + i]
       prove is_right_byte(byte, mark, grid, y * stride + i)
       prove marks(byte, mark, grid, i - 2, y)
       prove has_bit(byte, (x + margin) % 8) == is_marked(mark, grid, x, y)
@@ -291,7 +278,7 @@ proof fn lines_are_finished(words: [u32], grid: Grid, row: Int, lines: Int) {
       is_right_row(tiles.row_in(words, tile * tile_words + line), grid, row * across + tile, line)
     }
   } by {
-    divides_back(row, across, tile)
+    forest.divides_back(row, across, tile)
     prove if line >= lines { tiles.row_in(words, tile * tile_words + line) == RowWays {} }
     prove if line >= lines { are_first_ways(RowWays {}, grid, tile, 32 * row + line) }
   }
@@ -329,7 +316,7 @@ proof fn ways_are_right(found: Forest, grid: Grid) {
   } by {
     if found.spans(x, y) {
       forest.tile_is_stored(found, x, y)
-      divides_back(y / 32, found.tiles_across, x / 32)
+      forest.divides_back(y / 32, found.tiles_across, x / 32)
       tile = forest.tile_number(found.tiles_across, x, y)
       row = tiles.row_in(found.words, tile * tile_words + y % 32)
       prove is_right_row(row, grid, tile, y % 32)
