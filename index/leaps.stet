@@ -4,13 +4,16 @@
 // tile can work alone. Any decided cell of a flat can stand for the last wave, since the earlier
 // ones have no undecided neighbors.
 
+part proofs/leaps
+
 import masks
 import parallel
 import ./bitmap { Bitmap, margin }
 import ./flats { Flats }
 import ./forest { Cell, Forest }
-import ./tiles { Rows, rows_by, tile_words }
-import ./ways { by_preference, x_step, y_step }
+import ./tiles { Rows, holds, row_in, rows_by, tile_words }
+import ./waves { is_reached, wave_of }
+import ./ways { RowWays, by_preference, x_step, y_step }
 
 // With fewer cells than this, a wave is quicker to follow one cell at a time.
 pub const narrow_wave = 64
@@ -76,26 +79,21 @@ simd fn leap_row(flats: Flats, indexes: [Int], across: Int, edit words: [u32]) -
   row = indexes[0] / across
   for index in indexes {
     column = index - row * across
+    view: ProofOnly<View> =
+      proof_only(View { flats, left: 32 * column - margin, top: 32 * row - margin })
     corner = flats.cells.index_of(32 * column - margin, 32 * row - margin)
     var undecided = window_at(flats.undecided, corner)
     before = middle_of(undecided)
     if tiles.is_empty(before) { continue }
 
-    // Waves are kept by their number modulo 3, which is enough to tell a cell's neighbors apart.
     level = window_at(flats.cells, corner)
-    var wave = window_by(y => level[y] & ~undecided[y]), waves = [wave, [0; 64], [0; 64]]
-    for number in 1..=margin {
-      wave = next_wave(wave, undecided)
-      if masks.bitmask_x64(y => wave[y] != 0) == 0 { break }
-      undecided = window_by(y => undecided[y] & ~wave[y])
-      edit kept = waves[number % 3]
-      for y in 0..64 { kept[y] |= wave[y] }
-    }
+    var wave = window_by(y => level[y] & ~undecided[y]), kept = [wave, [0; 64], [0; 64]]
+    take_waves(edit wave, edit undecided, edit kept, view)
 
     after = middle_of(undecided)
     reached = rows_by(y => before[y] & ~after[y])
     if tiles.is_empty(reached) { continue }
-    point_back(waves, reached, edit words.chunk(column, tile_words))
+    point_back(kept, reached, edit words.chunk(column, tile_words), view)
     leap.changes.push(Change { column, undecided: after })
 
     last = middle_of(wave)
@@ -107,7 +105,45 @@ simd fn leap_row(flats: Flats, indexes: [Int], across: Int, edit words: [u32]) -
   leap
 }
 
+// Starts from the decided cells, and leaves the sixteenth wave. `kept` has the waves by their
+// number modulo 3, which is enough to tell a cell's neighbors apart.
+inline fn take_waves(
+  edit wave: Window,
+  edit undecided: Window,
+  edit kept: [Window; 3],
+  view: ProofOnly<View>,
+) {
+  spec is_start = view.has_waves(old wave, old undecided, 0) and view.keeps(old kept, 0)
+
+  claim if is_start {
+    view.has_waves(wave, undecided, margin) and view.keeps(kept, margin)
+  }
+
+  for number in 1..margin + 1 {
+    invariant if is_start {
+      view.has_waves(wave, undecided, number - 1) and view.keeps(kept, number - 1)
+    }
+
+    spec (last, waiting, before) = (wave, undecided, kept)
+    wave = next_wave(wave, undecided)
+    proof if is_start { wave_is_next(view, last, waiting, wave, number) }
+    if masks.bitmask_x64(y => wave[y] != 0) == 0 {
+      proof if is_start { waves_run_out(view, last, undecided, kept, wave, number) }
+      return
+    }
+
+    undecided = window_by(y => undecided[y] & ~wave[y])
+    edit sum = kept[number % 3]
+    for y in 0..64 { sum[y] |= wave[y] }
+    proof if is_start {
+      wave_is_kept(view, last, waiting, before, wave, undecided, kept, number)
+    }
+  }
+}
+
 inline fn next_wave(wave: Window, undecided: Window) -> Window {
+  claim is_spread(result, wave, undecided)
+
   wide = window_by(y => wave[y] | (wave[y] <<% 1) | (wave[y] >> 1))
   above = window_by(y => if y > 0 { wide[y - 1] } else { 0 })
   below = window_by(y => if y < 63 { wide[y + 1] } else { 0 })
@@ -115,31 +151,73 @@ inline fn next_wave(wave: Window, undecided: Window) -> Window {
 }
 
 // Points each cell that was reached at its first neighbor in the wave before its own.
-inline fn point_back(waves: [Window; 3], reached: Rows, edit words: [u32]) {
+inline fn point_back(kept: [Window; 3], reached: Rows, edit words: [u32], view: ProofOnly<View>) {
   require words.size == tile_words
+  claim if view.keeps(kept, margin) and view.reaches(reached) {
+    every y in 0..32 { view.has_leaped(row_in(old words, y), row_in(words, y), y) }
+  }
 
-  here = [middle_of(waves[0]), middle_of(waves[1]), middle_of(waves[2])]
+  spec is_ready = view.keeps(kept, margin) and view.reaches(reached)
+  here = [middle_of(kept[0]), middle_of(kept[1]), middle_of(kept[2])]
   var left = reached, sides = [[u32(0); 32]; 4]
   for k in 0..8 {
+    invariant if is_ready { view.has_pointed(left, sides, k) }
+
     way = by_preference[k]
     (across, down) = (x_step(way), y_step(way))
     found = rows_by(y => {
       (row, shift) = (margin + y + down, margin + across)
       left[y]
-        & ((here[1][y] & u32.wrap(waves[0][row] >> shift))
-          | (here[2][y] & u32.wrap(waves[1][row] >> shift))
-          | (here[0][y] & u32.wrap(waves[2][row] >> shift)))
+        & ((here[1][y] & u32.wrap(kept[0][row] >> shift))
+          | (here[2][y] & u32.wrap(kept[1][row] >> shift))
+          | (here[0][y] & u32.wrap(kept[2][row] >> shift)))
     })
 
+    prove every y in 0..32 {
+      every x in 0..32 {
+        holds(found, x, y) == (holds(left, x, y) and follows(kept, margin + x, margin + y, way))
+      }
+    }
+
+    spec (old_left, old_sides) = (left, sides)
     left = rows_by(y => left[y] & ~found[y])
     for side in 0..4 {
+      invariant every done in 0..4 {
+        every y in 0..32 {
+          sides[done][y]
+            == if done < side and (way >> done) & 1 != 0 {
+              old_sides[done][y] | found[y]
+            } else {
+              old_sides[done][y]
+            }
+        }
+      }
+
       if (way >> side) & 1 != 0 { sides[side] = rows_by(y => sides[side][y] | found[y]) }
+    }
+
+    proof if is_ready {
+      way_is_tried(view, kept, old_left, old_sides, found, left, sides, k)
     }
   }
 
   for side in 0..4 {
-    for y in 0..32 { words[32 * side + y] |= sides[side][y] }
+    invariant every i in 0..tile_words {
+      words[i]
+        == if i < 32 * side { (old words)[i] | sides[i / 32][i % 32] } else { (old words)[i] }
+    }
+
+    for y in 0..32 {
+      invariant every i in 0..tile_words {
+        words[i]
+          == if i < 32 * side + y { (old words)[i] | sides[i / 32][i % 32] } else { (old words)[i] }
+      }
+
+      words[32 * side + y] |= sides[side][y]
+    }
   }
+
+  proof if is_ready { all_are_pointed(view, left, sides, old words, words) }
 }
 
 // `near` has a list for the row of tiles above, this row, and the row below. Each stays in order.
@@ -174,7 +252,15 @@ inline fn window_at(cells: Bitmap, corner: Int) -> Window {
   window_by(y => cells.bytes.load_le64(corner + y * cells.stride))
 }
 
-inline fn middle_of(window: Window) -> Rows { rows_by(y => u32.wrap(window[margin + y] >> margin)) }
+inline fn middle_of(window: Window) -> Rows {
+  claim every y in 0..32 {
+    every x in 0..32 {
+      holds(result, x, y) == is_set(window, margin + x, margin + y)
+    }
+  }
+
+  rows_by(y => u32.wrap(window[margin + y] >> margin))
+}
 
 inline fn window_by(row: fn(masks.Lane64) -> u64) -> Window {
   var window = [u64(0); 64]

@@ -9,6 +9,8 @@ import ./ways { RowWays }
 // A set of a tile's cells. Cell (x, y) is bit x of row y.
 pub type Rows = [u32; 32]
 
+pub spec fn holds(cells: Rows, x: Int, y: Int) -> Bool { 0 <= y < 32 and has_bit32(cells[y], x) }
+
 pub const tile_words = 128
 
 // The words are four sets of cells, which say which sides each cell's way moves toward.
@@ -78,7 +80,11 @@ pub inline fn column_of(cells: Rows, x: Lane32) -> u32 {
   masks.bitmask_x32(y => cells[y] & (u32(1) << x) != 0)
 }
 
-pub inline fn is_empty(cells: Rows) -> Bool { masks.bitmask_x32(y => cells[y] != 0) == 0 }
+pub inline fn is_empty(cells: Rows) -> Bool {
+  claim result == every y in 0..32 { cells[y] == 0 }
+
+  masks.bitmask_x32(y => cells[y] != 0) == 0
+}
 
 pub inline fn count_of(cells: Rows) -> Int {
   var count: u32 = 0
