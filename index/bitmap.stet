@@ -19,6 +19,8 @@ pub spec fn Bitmap.spans(self, x: Int, y: Int) -> Bool {
 pub spec fn Bitmap.has(self, x: Int, y: Int) -> Bool {
   opaque
 
+  claim if result { @spans(x, y) and y < @bytes.size }
+
   at = (y + margin) * @stride + (x + margin) / 8
   @spans(x, y) and 0 <= at < @bytes.size and has_bit(@bytes[at], (x + margin) % 8)
 }
@@ -79,6 +81,7 @@ pub inline fn Bitmap.around(self, cell: Cell) -> Int {
 // Clears a cell's bit, and returns whether it was set.
 pub inline fn Bitmap.remove(edit self, x: Int, y: Int) -> Bool {
   claim @stride == old @stride and @bytes.size == old @bytes.size
+  claim result or self == old self
   claim if (old self).spans(x, y) { result == (old self).has(x, y) and not @has(x, y) }
   claim if (old self).spans(x, y) {
     every other_x: Int {

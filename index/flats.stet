@@ -4,10 +4,13 @@
 // across a flat in waves, from the cells beside it that are as high and have a way down. Each cell
 // points into the wave before its own, which is why a descent can't loop.
 
+part proofs/flats
+
 import ./bitmap { Bitmap }
 import ./forest { Cell, Forest }
 import ./grid { Grid }
 import ./leaps
+import ./waves { Crossing }
 import ./ways { by_preference, x_step, y_step }
 
 // `cells` is all that have no lower neighbor, and `undecided` is those that no wave has reached.
@@ -35,48 +38,141 @@ pub spec fn Flats.are_found(self, grid: Grid, forest: Forest) -> Bool {
 }
 
 // The first wave has to have its ways already.
-pub fn cross_flats(edit forest: Forest, take flats: Flats) {
-  var wave =
-    leaps.leap_while_wide(edit forest, edit flats, List.filled_by(forest.tile_count(), i => i))
+pub fn cross_flats(edit forest: Forest, edit flats: Flats) {
+  spec start = Crossing { forest: old forest, flats: old flats }
+
+  proved require start.is_sound() and start.is_ranked()
+  claim Crossing { forest, flats }.completes(start)
+
+  all_tiles = List.filled_by(forest.tile_count(), i => i)
+  proof all_tiles_cover(start, all_tiles)
+  var wave = leaps.leap_while_wide(edit forest, edit flats, all_tiles)
   var next_wave = List<Cell>()
+  spec leaped = Crossing { forest, flats }
   spread(edit forest, edit flats, edit wave, edit next_wave)
 
   // What's left has no way down at all, and gathers at its first cell.
+  spec drained = Crossing { forest, flats }
+  proof waves.extensions_add_up(start, leaped, drained)
   var from = 0
   while flats.undecided.first_from(from) is some(cell) {
+    spec before = Crossing { forest, flats }
+
+    invariant before.is_sound() and before.is_ranked() and before.gathers(drained)
+    invariant wave.is_empty() and waves.is_whole_wave(flats, wave)
+    decreases before.undecided_count()
+
     from = flats.undecided.index_of(cell.x, cell.y)
     _ = flats.undecided.remove(cell.x, cell.y)
     wave.push(cell)
+    spec seeded = Crossing { forest, flats }
+    proof seed_starts_a_wave(before, seeded, cell, wave)
     spread(edit forest, edit flats, edit wave, edit next_wave)
+    proof pond_is_gathered(drained, before, seeded, Crossing { forest, flats }, cell)
   }
+
+  prove Crossing { forest, flats }.completes_by(start, drained)
 }
 
 // Decides every undecided cell that's connected to the wave, and leaves the wave empty.
 fn spread(edit forest: Forest, edit flats: Flats, edit wave: List<Cell>, edit next: List<Cell>) {
+  spec start = Crossing { forest: old forest, flats: old flats }
+
+  proved require start.is_sound() and start.is_ranked() and waves.is_whole_wave(flats, wave)
+  claim Crossing { forest, flats }.follows(start)
+  claim wave.is_empty() and waves.is_whole_wave(flats, wave)
+
   while not wave.is_empty() {
+    spec before = Crossing { forest, flats }
+
+    invariant before.follows(start)
+    invariant waves.is_whole_wave(flats, wave)
+    decreases before.undecided_count() + Int(not wave.is_empty())
+
     // This is well above a narrow wave, so that one doesn't keep changing between the two methods.
     if wave.size > 4 * leaps.narrow_wave {
       var active = List<Int>()
-      for cell in wave { leaps.add_tiles_near(cell, forest.tiles_across, edit active) }
+      for i, cell in wave {
+        invariant every done in wave[..i] {
+          waves.surrounds(active, forest.tiles_across, done.x, done.y)
+        }
+
+        leaps.add_tiles_near(cell, forest.tiles_across, edit active)
+      }
+
+      proof waves.surrounding_covers(before, active)
       wave = leaps.leap_while_wide(edit forest, edit flats, active)
     }
 
-    next.clear()
-
-    // In a maze, few ways lead to the wave, and the rest needn't be tried.
-    var open = 0
-    for cell in wave { open |= flats.undecided.around(cell) }
-    for k in 0..8 {
-      way = by_preference[k]
-      if (open >> (4 - 3 * y_step(way) - x_step(way))) & 1 == 0 { continue }
-      for to in wave {
-        from = Cell { x: to.x - x_step(way), y: to.y - y_step(way) }
-        if not flats.undecided.remove(from.x, from.y) { continue }
-        forest.set_way(from, way)
-        next.push(from)
+    spec leaped = Crossing { forest, flats }
+    take_wave(edit forest, edit flats, wave, edit next)
+    spec after = Crossing { forest, flats }
+    proof {
+      waves.advancing_keeps_ranks(leaped, after)
+      waves.extensions_add_up(before, leaped, after)
+      waves.extensions_add_up(start, before, after)
+      waves.fewer_are_undecided(before, after)
+      if next.size > 0 {
+        prove before.flats.undecided.has(next[0].x, next[0].y)
+          and not flats.undecided.has(next[0].x, next[0].y)
       }
     }
 
     swap(edit wave, edit next)
   }
+}
+
+// Points each undecided neighbor of the wave into it, and leaves those in `next`.
+inline fn take_wave(edit forest: Forest, edit flats: Flats, wave: [Cell], edit next: List<Cell>) {
+  spec start = Crossing { forest: old forest, flats: old flats }
+
+  proved require start.is_sound() and waves.is_whole_wave(start.flats, wave)
+  claim Crossing { forest, flats }.advances(start) and waves.is_whole_wave(flats, next)
+  claim every cell in next { start.flats.undecided.has(cell.x, cell.y) }
+
+  next.clear()
+
+  // In a maze, few ways lead to the wave, and the rest needn't be tried.
+  var open = 0
+  for i, cell in wave {
+    invariant 0 <= open < 512
+    invariant every done in wave[..i] { has_all_around(open, flats, done) }
+
+    proof one_more_is_open(open, flats.undecided.around(cell), flats, wave, i)
+    open |= flats.undecided.around(cell)
+  }
+
+  for k in 0..8 {
+    invariant is_taking(start, Crossing { forest, flats }, next)
+    invariant every j in 0..k {
+      every to in wave { is_tried(flats, to, by_preference[j]) }
+    }
+
+    way = by_preference[k]
+    if (open >> (4 - 3 * y_step(way) - x_step(way))) & 1 == 0 {
+      prove every to in wave { is_tried(flats, to, way) } by {
+        way_is_closed(open, start.flats, to, way)
+      }
+
+      continue
+    }
+
+    for i, to in wave {
+      invariant is_taking(start, Crossing { forest, flats }, next)
+      invariant every j in 0..k {
+        every cell in wave { is_tried(flats, cell, by_preference[j]) }
+      }
+
+      invariant every cell in wave[..i] { is_tried(flats, cell, way) }
+
+      spec (before, taken) = (Crossing { forest, flats }, next)
+      from = Cell { x: to.x - x_step(way), y: to.y - y_step(way) }
+      if not flats.undecided.remove(from.x, from.y) { continue }
+      forest.set_way(from, way)
+      next.push(from)
+      proof cell_is_taken(start, before, Crossing { forest, flats }, taken, from, way)
+    }
+  }
+
+  proof wave_is_taken(start, Crossing { forest, flats }, wave, next)
 }

@@ -3,7 +3,7 @@
 part proofs/forest
 
 import ./tiles { Tile, tile_words, way_in }
-import ./ways { Side, x_step, y_step }
+import ./ways { Side, max_cells, x_step, y_step }
 
 // A place on the map. x counts from its west edge and y from its north edge, both from 0.
 pub data Cell { x: Int, y: Int }
@@ -23,6 +23,7 @@ pub data Forest {
   where tiles_across == (width + 31) / 32
     and tiles_down == (height + 31) / 32
     and words.size == tiles_across * tiles_down * tile_words
+    and width * height <= max_cells
 
 // Whether a cell is on the map, or in the padding of its last tiles.
 pub spec fn Forest.spans(self, x: Int, y: Int) -> Bool {

@@ -12,7 +12,7 @@ import ./bitmap { Bitmap, margin }
 import ./flats { Flats }
 import ./forest { Cell, Forest }
 import ./tiles { Rows, holds, row_in, rows_by, tile_words }
-import ./waves { is_reached, wave_of }
+import ./waves { Crossing, is_reached, wave_of }
 import ./ways { RowWays, by_preference, x_step, y_step }
 
 // With fewer cells than this, a wave is quicker to follow one cell at a time.
@@ -38,70 +38,240 @@ pub fn leap_while_wide(
   edit flats: Flats,
   take active: List<Int>,
 ) -> List<Cell> {
-  across = forest.tiles_across
+  spec start = Crossing { forest: old forest, flats: old flats }
+
+  proved require start.is_sound() and start.is_ranked() and start.is_covered_by(active)
+  claim Crossing { forest, flats }.follows(start)
+  claim waves.is_whole_wave(flats, result)
+
   loop {
+    spec before = Crossing { forest, flats }
+
+    invariant before.follows(start)
+    invariant before.is_covered_by(active)
+    decreases before.undecided_count()
+
+    spec listed = active
     active.retain(index => 0 <= index < forest.tile_count())
     active.sort_by_int(index => index)
     active.dedup()
-    groups = active.chunks_by(index => index / across)
-    rows = groups.map(group => group[0] / across) + [forest.tiles_down]
-    leaps = parallel.map_parts(
-      edit forest.words,
-      rows.map(row => row * across * tile_words),
-      (k, edit words) => leap_row(flats, groups[k], across, edit words),
-    )
+    proof cover_is_kept(before, listed, active)
+    leaps = leap_once(edit forest, edit flats, active)
+    spec after = Crossing { forest, flats }
+    proof {
+      leap_advances(before, after)
+      waves.advancing_keeps_ranks(before, after)
+      waves.extensions_add_up(start, before, after)
+      last_wave_is_the_front(before, after)
+    }
 
-    stride = flats.undecided.stride
-    bounds = rows.map(row => (32 * row + margin) * stride)
-    parallel.parts(edit flats.undecided.bytes, bounds, (k, edit bytes) => {
-      for change in leaps[k].changes {
-        for y, cells in change.undecided {
-          bytes.store_le32(y * stride + margin / 8 + 4 * change.column, cells)
-        }
-      }
-    })
+    if leaps.sum(leap => leap.wave_size) < narrow_wave {
+      proof narrow_wave_is_whole(before, after, leaps, leaps.flat_map(leap => leap.wave))
+      return leaps.flat_map(leap => leap.wave)
+    }
 
-    if leaps.sum(leap => leap.wave_size) < narrow_wave { return leaps.flat_map(leap => leap.wave) }
     active = leaps.flat_map(leap => leap.near)
+    proof wide_wave_goes_on(before, after, leaps, active)
+  }
+}
+
+// The active tiles are in order, and none is repeated.
+fn leap_once(edit forest: Forest, edit flats: Flats, active: [Int]) -> List<Leap> {
+  spec start = Crossing { forest: old forest, flats: old flats }
+
+  proved require start.is_sound()
+    and start.is_covered_by(active)
+    and are_tiles_of(start.forest, active)
+  claim is_leap(start, Crossing { forest, flats }) and have_last_wave(start, result)
+
+  across = forest.tiles_across
+  groups = by_row(active, across)
+  rows = groups.map(group => group[0] / across) + [forest.tiles_down]
+  proof rows_ascend(start.forest, active, groups, rows)
+  starts = rows.map(row => row * across * tile_words)
+  leaps = parallel.map_parts(edit forest.words, starts, (k, edit words) => {
+    leap_row(flats, groups[k], across, edit words)
+  })
+
+  prove every k in 0..groups.size { leaps[k].is_right(start.flats, groups[k], across) }
+  prove parts_have_leaped(start, forest.words, groups, starts)
+  proof ways_have_leaped(start, forest, active, groups, rows, starts)
+  store_changes(edit flats.undecided, rows, leaps)
+  proof changes_are_stored(start, flats.undecided, active, groups, rows, leaps)
+  leaps
+}
+
+inline fn by_row(indexes: [Int], across: Int) -> List<[Int]> {
+  proved require across >= 1 and is_ascending(indexes) and every index in indexes { index >= 0 }
+  claim are_rows_of(result, indexes, across)
+
+  proof rows_are_grouped(indexes, across)
+  indexes.chunks_by(index => index / across)
+}
+
+fn store_changes(edit undecided: Bitmap, rows: [Int], leaps: [Leap]) {
+  proved require rows.size == leaps.size + 1 and is_ascending(rows) and undecided.stride > 0
+  proved require every leap in leaps {
+    every change in leap.changes { 0 <= 4 * change.column <= undecided.stride - 8 }
+  }
+
+  claim parts_have_changes(old undecided, undecided, rows, leaps)
+
+  stride = undecided.stride
+  bounds = rows.map(row => (32 * row + margin) * stride)
+  spec before = undecided.bytes
+  prove is_ascending(bounds) by {
+    prove every j in 0..rows.size {
+      every i in 0..j { bounds[i] < bounds[j] }
+    } by {
+      forest.rows_are_in_order(stride, 32 * rows[i] + margin, 32 * rows[j] + margin)
+    }
+  }
+
+  parallel.parts(edit undecided.bytes, bounds, (k, edit bytes) => {
+    invariant every i in 0..before.size {
+      bounds[0] <= i < bounds[k] or undecided.bytes[i] == before[i]
+    }
+
+    invariant every j in 0..k {
+      has_changes(
+        before[bounds[j]..bounds[j + 1]],
+        undecided.bytes[bounds[j]..bounds[j + 1]],
+        leaps[j].changes,
+        stride,
+      )
+    }
+
+    store_row(leaps[k].changes, stride, edit bytes)
+  })
+}
+
+inline fn store_row(changes: [Change], stride: Int, edit bytes: [u8]) {
+  proved require stride > 0 and every change in changes { 0 <= 4 * change.column <= stride - 8 }
+  claim has_changes(old bytes, bytes, changes, stride)
+
+  for k, change in changes {
+    invariant has_changes(old bytes, bytes, changes[..k], stride)
+
+    spec before = bytes
+    for y, cells in change.undecided {
+      invariant has_lines(before, bytes, change, stride, y)
+
+      spec last = bytes
+      bytes.store_le32(y * stride + margin / 8 + 4 * change.column, cells)
+      proof line_is_stored(before, last, bytes, change, stride, y)
+    }
+
+    proof change_is_stored(old bytes, before, bytes, changes, stride, k)
   }
 }
 
 // Adds the tiles that a cell can reach in one leap. At the map's edge that may add a tile which is
 // far away, or an index that's out of range.
 pub fn add_tiles_near(cell: Cell, tiles_across: Int, edit near: List<Int>) {
+  claim (old near).is_prefix_of(near) and waves.surrounds(near, tiles_across, cell.x, cell.y)
+
   for y in [cell.y - margin, cell.y + margin] {
     for x in [cell.x - margin, cell.x + margin] { near.push((y >> 5) * tiles_across + (x >> 5)) }
   }
 }
 
 simd fn leap_row(flats: Flats, indexes: [Int], across: Int, edit words: [u32]) -> Leap {
+  proved require has_shape(flats, across) and is_one_row(indexes, across)
+  claim row_of_tiles_has_leaped(flats, indexes, across, old words, words)
+  claim result.is_right(flats, indexes, across)
+
   var leap = Leap {}, near = [List<Int>(); 3]
   row = indexes[0] / across
-  for index in indexes {
+  for i, index in indexes {
+    invariant tiles_have_leaped(flats, indexes[..i], across, row, old words, words)
+    invariant every j in 0..i {
+      has_change(leap.changes, flats, indexes[j] - row * across, row)
+    }
+
+    invariant every change in leap.changes { change.is_right(flats, across, row) }
+    invariant every j in 0..i {
+      has_noted(leap.wave_size, leap.wave, near, flats, across, indexes[j] - row * across, row)
+    }
+
+    invariant leap.wave_size >= 0
+      and every cell in leap.wave { wave_of(flats, cell.x, cell.y) == margin }
+    invariant leap.wave_size == 0 or has_last_wave(flats)
+    invariant every k in 0..3 {
+      i == indexes.size or is_before(near[k], indexes[i] + (k - 1) * across)
+    }
+
     column = index - row * across
+    prove 0 <= column < across
     view: ProofOnly<View> =
       proof_only(View { flats, left: 32 * column - margin, top: 32 * row - margin })
     corner = flats.cells.index_of(32 * column - margin, 32 * row - margin)
     var undecided = window_at(flats.undecided, corner)
+    proof window_is_loaded(undecided, flats.undecided, view.left, view.top, corner)
     before = middle_of(undecided)
-    if tiles.is_empty(before) { continue }
+    spec old_words = words
+    if tiles.is_empty(before) {
+      prove is_untouched(flats, column, row) by {
+        prove view.reaches([0; 32])
+        nothing_is_reached(view, column, row)
+      }
+
+      proof tile_is_skipped(flats, indexes, i, across, row, old words, words)
+      continue
+    }
 
     level = window_at(flats.cells, corner)
+    proof window_is_loaded(level, flats.cells, view.left, view.top, corner)
     var wave = window_by(y => level[y] & ~undecided[y]), kept = [wave, [0; 64], [0; 64]]
+    prove view.has_waves(wave, undecided, 0) and view.keeps(kept, 0)
     take_waves(edit wave, edit undecided, edit kept, view)
-
     after = middle_of(undecided)
     reached = rows_by(y => before[y] & ~after[y])
-    if tiles.is_empty(reached) { continue }
-    point_back(kept, reached, edit words.chunk(column, tile_words), view)
-    leap.changes.push(Change { column, undecided: after })
-
     last = middle_of(wave)
-    if tiles.is_empty(last) { continue }
+    prove view.reaches(reached)
+        and Change { column, undecided: after }.is_right(flats, across, row)
+        and is_last_wave(last, flats, column, row) by {
+      unfold view.has_waves(wave, undecided, margin)
+    }
+
+    if tiles.is_empty(reached) {
+      prove is_untouched(flats, column, row) by {
+        prove view.reaches([0; 32])
+        nothing_is_reached(view, column, row)
+      }
+
+      proof tile_is_skipped(flats, indexes, i, across, row, old words, words)
+      continue
+    }
+
+    point_back(kept, reached, edit words.chunk(column, tile_words), view)
+    proof tile_is_added(flats, indexes, i, across, row, old words, old_words, words)
+    leap.changes.push(Change { column, undecided: after })
+    if tiles.is_empty(last) {
+      prove has_noted(leap.wave_size, leap.wave, near, flats, across, column, row)
+      continue
+    }
+
+    spec (old_leap, old_near) = (leap, near)
     note_wave(last, column, row, across, edit leap, edit near)
+    proof wave_is_noted(old_leap, leap, near, last, flats, across, column, row)
+    prove every j in 0..i {
+      has_noted(leap.wave_size, leap.wave, near, flats, across, indexes[j] - row * across, row)
+    } by {
+      notes_are_kept(old_leap, old_near, leap, near, flats, across, indexes[j] - row * across, row)
+    }
   }
 
+  spec noted = leap
   for list in near { leap.near.extend(list) }
+  prove every k in 0..3 {
+    every index in near[k] { leap.near.has(index) }
+  }
+
+  prove every index in indexes { leap.has_wave_in(flats, across, index - row * across, row) } by {
+    notes_are_joined(noted, near, leap, flats, across, index - row * across, row)
+  }
+
   leap
 }
 
@@ -229,26 +399,94 @@ inline fn note_wave(
   edit leap: Leap,
   edit near: [List<Int>; 3],
 ) {
+  proved require every k in 0..3 { is_before(near[k], (row + k - 1) * across + column) }
+  claim every k in 0..3 { is_before(near[k], (row + k - 1) * across + column + 1) }
+  claim leap.changes == old leap.changes and adds_notes(old leap, old near, leap, near)
+  claim notes_cells(last, column, row, across, old leap, leap, near)
+
   in_west = masks.bitmask_x32(y => last[y] & 0xffff != 0)
   in_east = masks.bitmask_x32(y => last[y] >> 16 != 0)
-  for k, rows in [u32(0xffff), 0xffff_ffff, 0xffff_0000] {
-    if (in_west | in_east) & rows == 0 { continue }
-    index = (row + k - 1) * across + column
-    for next in index - Int(in_west & rows != 0)..=index + Int(in_east & rows != 0) {
-      if next > (near[k].last() else -1) { near[k].push(next) }
+  prove every y in 0..32 {
+    every x in 0..32 {
+      not holds(last, x, y) or has_bit32(if x < 16 { in_west } else { in_east }, y)
     }
   }
 
+  for k, rows in [u32(0xffff), 0xffff_ffff, 0xffff_0000] {
+    invariant every j in k..3 { near[j] == (old near)[j] }
+    invariant every j in 0..k {
+      (old near)[j].is_prefix_of(near[j])
+        and is_before(near[j], (row + j - 1) * across + column + 1)
+        and notes_halves(near[j], (row + j - 1) * across + column, in_west, in_east, j)
+    }
+
+    prove every y in 0..32 { has_bit32(rows, y) == is_in_reach(y, k) }
+    prove every y in 0..32 {
+      if is_in_reach(y, k) {
+        (not has_bit32(in_west, y) or in_west & rows != 0)
+          and (not has_bit32(in_east, y) or in_east & rows != 0)
+      }
+    }
+
+    if (in_west | in_east) & rows == 0 { continue }
+    index = (row + k - 1) * across + column
+    add_around(index, in_west & rows != 0, in_east & rows != 0, edit near[k])
+  }
+
+  proof halves_surround(last, in_west, in_east, near, column, row, across)
   leap.wave_size += tiles.count_of(last)
   if leap.wave_size >= narrow_wave { return }
-  for y, cells in last {
+  add_cells(last, column, row, edit leap.wave)
+}
+
+inline fn add_around(index: Int, has_west: Bool, has_east: Bool, edit near: List<Int>) {
+  proved require is_before(near, index)
+  claim (old near).is_prefix_of(near) and is_before(near, index + 1) and waves.lists(near, index)
+  claim (not has_west or waves.lists(near, index - 1))
+    and (not has_east or waves.lists(near, index + 1))
+
+  for next in index - Int(has_west)..=index + Int(has_east) {
+    if next > (near.last() else -1) { near.push(next) }
+  }
+}
+
+inline fn add_cells(cells: Rows, column: Int, row: Int, edit wave: List<Cell>) {
+  claim (old wave).is_prefix_of(wave) and lists_cells(wave, cells, column, row)
+  claim every cell in wave {
+    (old wave).has(cell) or holds(cells, cell.x - 32 * column, cell.y - 32 * row)
+  }
+
+  for y, line in cells {
+    invariant (old wave).is_prefix_of(wave)
+    invariant every cell in wave {
+      (old wave).has(cell) or holds(cells, cell.x - 32 * column, cell.y - 32 * row)
+    }
+
+    invariant every j in 0..y {
+      every i in 0..32 {
+        not holds(cells, i, j) or waves.has_cell(wave, 32 * column + i, 32 * row + j)
+      }
+    }
+
+    spec before = wave
     for x in 0..32 {
-      if (cells >> x) & 1 != 0 { leap.wave.push(Cell { x: 32 * column + x, y: 32 * row + y }) }
+      invariant before.is_prefix_of(wave)
+      invariant every cell in wave {
+        (old wave).has(cell) or holds(cells, cell.x - 32 * column, cell.y - 32 * row)
+      }
+
+      invariant every i in 0..x {
+        not holds(cells, i, y) or waves.has_cell(wave, 32 * column + i, 32 * row + y)
+      }
+
+      if (line >> x) & 1 != 0 { wave.push(Cell { x: 32 * column + x, y: 32 * row + y }) }
     }
   }
 }
 
 inline fn window_at(cells: Bitmap, corner: Int) -> Window {
+  claim is_loaded(result, cells, corner)
+
   window_by(y => cells.bytes.load_le64(corner + y * cells.stride))
 }
 

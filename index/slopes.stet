@@ -25,7 +25,8 @@ inline fn row_of(grid: Grid, y: Int) -> [i32] {
 
 pub fn forest_of(width: Side, height: Side, elevations: [i32]) -> Forest {
   var (forest, found) = steepest_ways(width, height, elevations)
-  flats.cross_flats(edit forest, found)
+  proof flats.found_are_sound(Grid { width, height, elevations }, forest, found)
+  flats.cross_flats(edit forest, edit found)
   forest
 }
 
