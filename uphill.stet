@@ -4,6 +4,7 @@ pub module
 
 import ./index/area
 import ./index/forest { Forest }
+import ./index/grid { Grid }
 import ./index/labels { Labels }
 import ./index/outline
 import ./index/queries
@@ -39,10 +40,21 @@ const default_trunk_size = 512
 
 // The index. It doesn't keep the elevations, and never changes once it's built.
 pub type Terrain { forest: Forest, labels: Labels }
+  claim @forest.is_valid()
 
 // Indexes a grid of square cells. The elevations go row by row from the northwest, in any one unit.
 pub fn Terrain.new(width: Int, height: Int, elevations: [i32]) -> Terrain fails BadGrid {
   claim succeeds == (width >= 1 and height >= 1 and elevations.size == width * height < 1 << 32)
+
+  // Each step goes to a neighbor that's no higher, by the steepest way down if there is one. A
+  // descent only ends where it can't get lower without climbing.
+  claim if succeeds {
+    result.width() == width and result.height() == height and every cell: Cell {
+      if result.next_cell(cell) returns next {
+        Grid { width, height, elevations }.descends(cell, next else cell)
+      }
+    }
+  }
 
   if width < 1 or height < 1 { fail :no_cells }
   if width > max_cells / height { fail :too_many_cells }
@@ -51,6 +63,9 @@ pub fn Terrain.new(width: Int, height: Int, elevations: [i32]) -> Terrain fails 
 }
 
 fn build(width: Side, height: Side, elevations: [i32], trunk_size: Int) -> Terrain {
+  require elevations.size == width * height
+  claim Grid { width, height, elevations }.has_descents(result.forest)
+
   forest = slopes.forest_of(width, height, elevations)
   labels = Labels(forest, trunk_size)
   Terrain { forest, labels }
@@ -64,6 +79,9 @@ pub fn Terrain.byte_size(self) -> Int { @forest.byte_size() + @labels.byte_size(
 
 // Returns the neighbor that a cell drains into, or none if its descent ends where it is.
 pub fn Terrain.next_cell(self, cell: Cell) -> Cell? fails OffMap {
+  claim succeeds == @has(cell)
+  claim if succeeds { (result else cell) == @forest.next(cell) and result != cell }
+
   @check(cell)
   next = @forest.step(cell)
   if next == cell { none } else { next }
@@ -100,6 +118,8 @@ pub fn Terrain.meeting_point(self, a: Cell, b: Cell) -> Cell? fails OffMap {
   @check(b)
   queries.meeting_point(@forest, @labels, a, b)
 }
+
+spec fn Terrain.has(self, cell: Cell) -> Bool { 0 <= cell.x < @width() and 0 <= cell.y < @height() }
 
 fn Terrain.check(self, cell: Cell) fails OffMap {
   if not @forest.has(cell) { fail OffMap { cell } }

@@ -47,6 +47,54 @@ pub spec fn Forest.next(self, cell: Cell) -> Cell {
   Cell { x: cell.x + x_step(way), y: cell.y + y_step(way) }
 }
 
+// The cells that a descent passes in that many steps, or until it ends.
+pub spec fn Forest.trail(self, start: Cell, steps: Int) -> [Cell] {
+  opaque
+
+  decreases max(steps, 0)
+  claim 1 <= result.size <= max(steps, 0) + 1 and result[0] == start
+
+  if steps <= 0 or @next(start) == start {
+    [start]
+  } else {
+    [start] + @trail(@next(start), steps - 1)
+  }
+}
+
+// A whole descent, if the forest is valid.
+pub spec fn Forest.path(self, start: Cell) -> [Cell] {
+  opaque
+
+  claim 1 <= result.size <= max_cells + 1 and result[0] == start
+
+  @trail(start, @width * @height)
+}
+
+pub spec fn Forest.stays_on_map(self) -> Bool {
+  every x: Int {
+    every y: Int {
+      way = @way(x, y)
+      way == 0
+        or (ways.is_way(way)
+          and 0 <= x < @width
+          and 0 <= y < @height
+          and 0 <= x + x_step(way) < @width
+          and 0 <= y + y_step(way) < @height)
+    }
+  }
+}
+
+// Whether each step leaves less of its descent to go, so that none loops.
+pub spec fn Forest.always_ends(self) -> Bool {
+  opaque
+
+  every cell: Cell {
+    @path(cell) == if @next(cell) == cell { [cell] } else { [cell] + @path(@next(cell)) }
+  }
+}
+
+pub spec fn Forest.is_valid(self) -> Bool { @stays_on_map() and @always_ends() }
+
 // Every cell starts as an end.
 pub fn Forest.new(width: Side, height: Side) -> Forest {
   claim result.width == width and result.height == height

@@ -1,5 +1,6 @@
 // The elevations, and what SPEC.md and NOTES.md say about them, in words that claims can use.
 
+import ./forest { Cell, Forest }
 import ./ways { Side, is_way, x_step, y_step }
 
 pub data Grid { width: Side, height: Side, elevations: [i32] }
@@ -88,5 +89,41 @@ pub spec fn Grid.is_undecided(self, x: Int, y: Int) -> Bool {
     any across in -1..2 {
       (across != 0 or down != 0) and @at(x + across, y + down) == @at(x, y)
     }
+  }
+}
+
+// Whether two cells are on the map and touch, and the second isn't higher.
+pub spec fn Grid.allows(self, from: Cell, to: Cell) -> Bool {
+  @has(from.x, from.y)
+    and @has(to.x, to.y)
+    and (to.x - from.x).abs() <= 1
+    and (to.y - from.y).abs() <= 1
+    and @at(to.x, to.y) <= @at(from.x, from.y)
+}
+
+// Whether every route from a cell that never climbs stays at its height.
+pub spec fn Grid.is_bottom(self, cell: Cell) -> Bool {
+  opaque
+
+  every route: List<Cell> {
+    if route.size > 0
+        and route[0] == cell
+        and every i in 1..route.size { @allows(route[i - 1], route[i]) } {
+      every step in route { @at(step.x, step.y) == @at(cell.x, cell.y) }
+    }
+  }
+}
+
+// Whether NOTES.md's first two rules let a descent go from one cell to the next. A descent that
+// ends has the same cell for both.
+pub spec fn Grid.descends(self, from: Cell, to: Cell) -> Bool {
+  @allows(from, to)
+    and (@is_level(from.x, from.y) or @is_steepest(from.x, from.y, to.x - from.x, to.y - from.y))
+    and (to != from or @is_bottom(from))
+}
+
+pub spec fn Grid.has_descents(self, forest: Forest) -> Bool {
+  forest.width == @width and forest.height == @height and forest.is_valid() and every cell: Cell {
+    if forest.has(cell) { @descends(cell, forest.next(cell)) }
   }
 }

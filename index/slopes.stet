@@ -11,6 +11,8 @@ import ./flats { Flats }
 import ./forest { Forest }
 import ./grid { Grid }
 import ./tiles { tile_words }
+import ./proofs/descents
+import ./waves { Crossing }
 import ./ways { RowWays, Side, by_preference, east, north, south, undecided, west }
 
 // Past the map's edge, the nearest cell stands in for a missing neighbor. It's never chosen as the
@@ -24,9 +26,16 @@ inline fn row_of(grid: Grid, y: Int) -> [i32] {
 }
 
 pub fn forest_of(width: Side, height: Side, elevations: [i32]) -> Forest {
+  spec grid = Grid { width, height, elevations }
+
+  require elevations.size == width * height
+  claim grid.has_descents(result)
+
   var (forest, found) = steepest_ways(width, height, elevations)
-  proof flats.found_are_sound(Grid { width, height, elevations }, forest, found)
+  spec start = Crossing { forest, flats: found }
+  proof flats.found_are_sound(grid, forest, found)
   flats.cross_flats(edit forest, edit found)
+  proof descents.are_right(grid, start, Crossing { forest, flats: found })
   forest
 }
 

@@ -24,3 +24,38 @@ pub proof fn tiles_are_apart(across: Int, x: Int, y: Int, other_x: Int, other_y:
 
   rows_are_in_order(across, y / 32, other_y / 32)
 }
+
+pub proof fn short_trail_is_whole(forest: Forest, start: Cell, steps: Int) {
+  require steps >= 0, forest.trail(start, steps).size <= steps
+  decreases steps
+  claim forest.trail(start, steps + 1) == forest.trail(start, steps)
+
+  unfold forest.trail(start, steps)
+  unfold forest.trail(start, steps + 1)
+  if forest.next(start) != start { short_trail_is_whole(forest, forest.next(start), steps - 1) }
+}
+
+pub spec fn has_no_repeats(cells: [Cell]) -> Bool {
+  every j in 0..cells.size {
+    every i in 0..j { cells[i] != cells[j] }
+  }
+}
+
+// A list that has no cell twice is no longer than a rectangle around it has cells.
+pub proof fn distinct_cells_fit(cells: [Cell], left: Int, top: Int, width: Int, height: Int) {
+  require width >= 1, height >= 1, has_no_repeats(cells)
+  require every cell in cells { 0 <= cell.x - left < width and 0 <= cell.y - top < height }
+  claim cells.size <= width * height
+
+  numbers = cells.map(cell => (cell.y - top) * width + (cell.x - left))
+  prove every i in 0..cells.size {
+    0 <= numbers[i] < width * height
+      and numbers[i] / width == cells[i].y - top
+      and numbers[i] % width == cells[i].x - left
+  } by {
+    divides_back(cells[i].y - top, width, cells[i].x - left)
+    rows_are_in_order(width, cells[i].y - top, height)
+  }
+
+  pigeonhole_in_range(numbers, number => number, 0, width * height)
+}
