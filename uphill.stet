@@ -79,6 +79,7 @@ pub fn Terrain.byte_size(self) -> Int { @forest.byte_size() + @labels.byte_size(
 
 // Returns the neighbor that a cell drains into, or none if its descent ends where it is.
 pub fn Terrain.next_cell(self, cell: Cell) -> Cell? fails OffMap {
+  claim never panics
   claim succeeds == @has(cell)
   claim if succeeds { (result else cell) == @forest.next(cell) and result != cell }
 
@@ -89,7 +90,20 @@ pub fn Terrain.next_cell(self, cell: Cell) -> Cell? fails OffMap {
 
 // Returns every cell of a descent in order, beginning with `start`.
 pub fn Terrain.descent(self, start: Cell) -> List<Cell> fails OffMap {
+  claim terminates
+  claim succeeds == @has(start)
+  claim if succeeds { result == @forest.path(start) }
+
+  // It follows `next_cell` to the end, and never comes back to a cell.
+  claim if succeeds {
+    result.size > 0
+      and result[0] == start
+      and forest.has_no_repeats(result)
+      and every i, cell in result { @next_cell(cell) == result.get(i + 1) }
+  }
+
   @check(start)
+  proof @forest.path_is_a_descent(start)
   @forest.descent(start)
 }
 

@@ -128,7 +128,7 @@ pub inline fn Forest.set_way(edit self, cell: Cell, way: u8) {
     }
   } by {
     if @spans(x, y) and before.has(cell) {
-      tile_is_stored(before, x, y)
+      before.tile_is_stored(x, y)
       tiles_are_apart(@tiles_across, x, y, cell.x, cell.y)
       unfold @way(x, y)
       unfold before.way(x, y)
@@ -165,7 +165,7 @@ pub inline fn Forest.tile(self, index: Int) -> Tile {
 
 // Returns the next cell of a descent, or the same cell if the descent ends there.
 pub inline fn Forest.step(self, cell: Cell) -> Cell {
-  claim if @has(cell) { result == @next(cell) }
+  claim if @spans(cell.x, cell.y) { result == @next(cell) }
 
   tile = @tile(@tile_index(cell))
   (x, y) = (cell.x & 31, cell.y & 31)
@@ -174,8 +174,15 @@ pub inline fn Forest.step(self, cell: Cell) -> Cell {
 
 // Returns every cell of a descent in order, beginning with `start`.
 pub simd fn Forest.descent(self, start: Cell) -> List<Cell> {
+  proved require @is_valid() and @has(start)
+  claim terminates
+  claim result == @path(start)
+
   var cells: List<Cell> = [start], at = start
   loop {
+    invariant @has(at) and @is_under_way(start, cells, at)
+    decreases @path(at).size
+
     // A descent tends to keep its heading, so this guesses at the next tiles.
     behind = cells[max(cells.size - 33, 0)]
     (heading_x, heading_y) = (at.x - behind.x, at.y - behind.y)
@@ -184,10 +191,26 @@ pub simd fn Forest.descent(self, start: Cell) -> List<Cell> {
     @prefetch(Cell { x: at.x + 2 * heading_x, y: at.y + 2 * heading_y })
 
     (tile, left, top) = (@tile(@tile_index(at)), at.x & ~31, at.y & ~31)
+    prove left == at.x / 32 * 32 and top == at.y / 32 * 32
     var x = at.x & 31, y = at.y & 31
     while 0 <= x < 32 and 0 <= y < 32 {
+      spec here = Cell { x: left + x, y: top + y }
+
+      invariant -1 <= x <= 32 and -1 <= y <= 32 and @has(here) and @is_under_way(start, cells, here)
+      invariant here == at or @path(here).size < @path(at).size
+      decreases @path(here).size
+
+      proof {
+        @path_goes_on(here)
+        @tile_has_way(at, x, y)
+      }
+
       (across, down) = (tile.x_step(x, y), tile.y_step(x, y))
+      prove @next(here) == Cell { x: left + x + across, y: top + y + down }
+      prove if across | down == 0 { @next(here) == here }
+      prove if across | down == 0 { cells == @path(start) }
       if across | down == 0 { return cells }
+      proof one_more_step(self, start, cells, here)
       (x, y) = (x + across, y + down)
       cells.push(Cell { x: left + x, y: top + y })
     }

@@ -11,9 +11,12 @@
 //      0             64      Place 63 is slot 31 of the tile to the southeast.
 //     96  97 .. 127  63
 
+part proofs/rings
+
 import masks { Lane32 }
-import ./forest { Cell, Forest }
+import ./forest { Cell, Forest, distinct_cells_fit }
 import ./tiles { Rows, rows_by }
+import ./ways
 
 // A label's number is `slots` times its tile's index, plus its slot.
 pub const slots = 64
@@ -47,8 +50,32 @@ pub fn cell_of(forest: Forest, label: Int) -> Cell {
   Cell { x: origin.x + x, y: origin.y + y }
 }
 
+// A descent never repeats a cell, so it can't pass more inner cells than a tile has.
+const longest_landing = 31 * 31
+
+// The number of steps from a cell to the first one that has a label or is an end.
+pub spec fn steps_to_land(forest: Forest, start: Cell) -> Int {
+  opaque
+
+  decreases forest.path(start).size
+  claim 0 <= result < forest.path(start).size
+
+  next = forest.next(start)
+  if is_labeled(start) or forest.path(next).size >= forest.path(start).size { return 0 }
+  1 + steps_to_land(forest, next)
+}
+
+pub spec fn landing(forest: Forest, start: Cell) -> Cell {
+  forest.path(start)[steps_to_land(forest, start)]
+}
+
 // Makes a short descent, to the first cell that has a label or is an end. That may be the start.
 pub inline fn land(forest: Forest, start: Cell) -> Cell {
+  claim if forest.is_valid() and forest.has(start) {
+    result == landing(forest, start) and steps_to_land(forest, start) <= longest_landing
+  }
+
+  proof landing_is_short(forest, start)
   land_or_stop(forest, start, (_, _) => false)
 }
 
@@ -61,12 +88,20 @@ pub inline fn land_or_stop(
 ) -> Cell {
   tile = forest.tile(forest.tile_index(start))
   var x = start.x & 31, y = start.y & 31
+  spec var steps = 0
   while 0 < x < 32 and 0 < y < 32 and not is_stop(x, y) {
+    invariant 0 <= x <= 32 and 0 <= y <= 32
+    invariant is_landing(forest, start, steps, x, y)
+
+    proof landing_goes_on(forest, start, steps, x, y)
+    proof if forest.has(start) { forest.tile_has_way(start, x, y) }
     (across, down) = (tile.x_step(x, y), tile.y_step(x, y))
     if across | down == 0 { break }
     (x, y) = (x + across, y + down)
+    spec steps += 1
   }
 
+  proof landing_goes_on(forest, start, steps, x, y)
   Cell { x: (start.x & ~31) + x, y: (start.y & ~31) + y }
 }
 

@@ -104,7 +104,7 @@ proof fn falling_ends(grid: Grid, ranks: Ranks, found: Forest) {
     if found.next(cell) != cell {
       trail_falls(grid, ranks, found, cell, size)
       forest.distinct_cells_fit(found.trail(cell, size), 0, 0, found.width, found.height)
-      forest.short_trail_is_whole(found, found.next(cell), size - 1)
+      found.short_trail_is_whole(found.next(cell), size - 1)
       unfold found.path(found.next(cell))
     }
   }

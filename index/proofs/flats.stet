@@ -25,7 +25,7 @@ proof fn all_tiles_cover(state: Crossing, tiles: [Int]) {
     }
   } by {
     if waves.is_reached(state.flats, x, y) {
-      forest.tile_is_stored(state.forest, x, y)
+      state.forest.tile_is_stored(x, y)
       prove tiles[forest.tile_number(state.forest.tiles_across, x, y)]
         == forest.tile_number(state.forest.tiles_across, x, y)
     }

@@ -12,9 +12,9 @@ pub proof fn divides_back(row: Int, width: Int, i: Int) {
   claim (row * width + i) / width == row and (row * width + i) % width == i
 }
 
-pub proof fn tile_is_stored(forest: Forest, x: Int, y: Int) {
-  require forest.spans(x, y)
-  claim 0 <= tile_number(forest.tiles_across, x, y) < forest.tiles_across * forest.tiles_down
+pub proof fn Forest.tile_is_stored(self, x: Int, y: Int) {
+  require @spans(x, y)
+  claim 0 <= tile_number(@tiles_across, x, y) < @tiles_across * @tiles_down
 }
 
 pub proof fn tiles_are_apart(across: Int, x: Int, y: Int, other_x: Int, other_y: Int) {
@@ -25,14 +25,14 @@ pub proof fn tiles_are_apart(across: Int, x: Int, y: Int, other_x: Int, other_y:
   rows_are_in_order(across, y / 32, other_y / 32)
 }
 
-pub proof fn short_trail_is_whole(forest: Forest, start: Cell, steps: Int) {
-  require steps >= 0, forest.trail(start, steps).size <= steps
+pub proof fn Forest.short_trail_is_whole(self, start: Cell, steps: Int) {
+  require steps >= 0, @trail(start, steps).size <= steps
   decreases steps
-  claim forest.trail(start, steps + 1) == forest.trail(start, steps)
+  claim @trail(start, steps + 1) == @trail(start, steps)
 
-  unfold forest.trail(start, steps)
-  unfold forest.trail(start, steps + 1)
-  if forest.next(start) != start { short_trail_is_whole(forest, forest.next(start), steps - 1) }
+  unfold @trail(start, steps)
+  unfold @trail(start, steps + 1)
+  if @next(start) != start { @short_trail_is_whole(@next(start), steps - 1) }
 }
 
 pub spec fn has_no_repeats(cells: [Cell]) -> Bool {
@@ -58,4 +58,71 @@ pub proof fn distinct_cells_fit(cells: [Cell], left: Int, top: Int, width: Int, 
   }
 
   pigeonhole_in_range(numbers, number => number, 0, width * height)
+}
+
+pub proof fn Forest.path_goes_on(self, cell: Cell) {
+  spec next = @next(cell)
+
+  require @is_valid()
+
+  claim @path(cell) == if next == cell { [cell] } else { [cell] + @path(next) }
+  claim (next == cell) == (@way(cell.x, cell.y) == 0)
+  claim next == cell or (@has(cell) and @has(next))
+}
+
+// Whether the rest of a descent from `at` would complete the cells so far.
+spec fn Forest.is_under_way(self, start: Cell, cells: [Cell], at: Cell) -> Bool {
+  cells.size > 0 and cells + @path(at)[1..] == @path(start)
+}
+
+proof fn one_more_step(forest: Forest, start: Cell, cells: [Cell], at: Cell) {
+  require forest.is_valid(), forest.is_under_way(start, cells, at), forest.next(at) != at
+  claim forest.is_under_way(start, cells + [forest.next(at)], forest.next(at))
+  claim forest.path(forest.next(at)).size < forest.path(at).size
+
+  forest.path_goes_on(at)
+}
+
+// The tile that has one cell has the ways of the others in it.
+pub proof fn Forest.tile_has_way(self, cell: Cell, x: Int, y: Int) {
+  spec first = tile_number(@tiles_across, cell.x, cell.y) * tile_words
+
+  require @spans(cell.x, cell.y), 0 <= x < 32, 0 <= y < 32
+
+  claim 0 <= first <= @words.size - tile_words
+  claim way_in(@words[first..first + tile_words], y, x)
+    == @way(cell.x / 32 * 32 + x, cell.y / 32 * 32 + y)
+
+  @tile_is_stored(cell.x, cell.y)
+  unfold @way(cell.x / 32 * 32 + x, cell.y / 32 * 32 + y)
+}
+
+// The rest of a descent, from any of its cells, is that cell's own descent.
+pub proof fn Forest.rest_is_a_path(self, start: Cell, i: Int) {
+  require @is_valid(), 0 <= i < @path(start).size
+  decreases i
+  claim @path(@path(start)[i]) == @path(start)[i..]
+  claim if @has(start) { @has(@path(start)[i]) }
+
+  @path_goes_on(start)
+  if i > 0 { @rest_is_a_path(@next(start), i - 1) }
+}
+
+pub proof fn Forest.path_is_a_descent(self, start: Cell) {
+  spec path = @path(start)
+
+  require @is_valid(), @has(start)
+
+  claim has_no_repeats(path) by {
+    prove every i in 0..path.size { @path(path[i]).size == path.size - i } by {
+      @rest_is_a_path(start, i)
+    }
+  }
+
+  claim every i in 0..path.size {
+    @has(path[i]) and @next(path[i]) == path[min(i + 1, path.size - 1)]
+  } by {
+    @rest_is_a_path(start, i)
+    @path_goes_on(path[i])
+  }
 }

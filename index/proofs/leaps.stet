@@ -754,7 +754,7 @@ proof fn cover_is_kept(state: Crossing, listed: [Int], active: [Int]) {
       }
     }
   } by {
-    if is_reached(state.flats, x, y) { forest.tile_is_stored(state.forest, x, y) }
+    if is_reached(state.flats, x, y) { state.forest.tile_is_stored(x, y) }
   }
 }
 
@@ -972,7 +972,7 @@ proof fn way_has_leaped(
   part_has_tile(start, active, groups, rows, x, y)
   (k, tile) = (part_of(rows, y / 32), forest.tile_number(across, x, y))
   (before, at) = (start.forest.words, tile * tile_words + y % 32)
-  forest.tile_is_stored(after, x, y)
+  after.tile_is_stored(x, y)
   forest.rows_are_in_order(across, y / 32, rows[k + 1])
   prove tile * tile_words + tile_words <= starts[k + 1]
   prove start.forest.way(x, y) == row_in(before, at).way(x % 32)

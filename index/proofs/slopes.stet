@@ -315,7 +315,7 @@ proof fn ways_are_right(found: Forest, grid: Grid) {
     every y: Int { grid.is_first_way(x, y, found.way(x, y)) }
   } by {
     if found.spans(x, y) {
-      forest.tile_is_stored(found, x, y)
+      found.tile_is_stored(x, y)
       forest.divides_back(y / 32, found.tiles_across, x / 32)
       tile = forest.tile_number(found.tiles_across, x, y)
       row = tiles.row_in(found.words, tile * tile_words + y % 32)

@@ -1,0 +1,76 @@
+part of rings
+
+pub spec fn is_inner_of(cell: Cell, other: Cell) -> Bool {
+  0 < cell.x - other.x.floor_div(32) * 32 < 32 and 0 < cell.y - other.y.floor_div(32) * 32 < 32
+}
+
+pub proof fn landing_is_next(forest: Forest, start: Cell) {
+  spec next = forest.next(start)
+
+  require forest.is_valid()
+
+  claim steps_to_land(forest, start)
+    == if is_labeled(start) or next == start { 0 } else { 1 + steps_to_land(forest, next) }
+  claim landing(forest, start)
+    == if is_labeled(start) or next == start { start } else { landing(forest, next) }
+
+  forest.path_goes_on(start)
+  unfold steps_to_land(forest, start)
+}
+
+// Until it lands, a descent is on its own tile's inner cells.
+proof fn stays_inside(forest: Forest, start: Cell, i: Int) {
+  require forest.is_valid(), 0 <= i < steps_to_land(forest, start)
+  decreases i
+  claim is_inner_of(forest.path(start)[i], start)
+
+  landing_is_next(forest, start)
+  forest.path_goes_on(start)
+  if i > 0 {
+    landing_is_next(forest, forest.next(start))
+    stays_inside(forest, forest.next(start), i - 1)
+  }
+}
+
+proof fn landing_is_short(forest: Forest, start: Cell) {
+  claim if forest.is_valid() and forest.has(start) {
+    steps_to_land(forest, start) <= longest_landing
+  }
+
+  if forest.is_valid() and forest.has(start) {
+    passed = forest.path(start)[..steps_to_land(forest, start)]
+    forest.path_is_a_descent(start)
+    prove every i in 0..passed.size { is_inner_of(passed[i], start) } by {
+      stays_inside(forest, start, i)
+    }
+
+    distinct_cells_fit(passed, start.x / 32 * 32 + 1, start.y / 32 * 32 + 1, 31, 31)
+  }
+}
+
+spec fn is_landing(forest: Forest, start: Cell, steps: Int, x: Int, y: Int) -> Bool {
+  if not (forest.is_valid() and forest.has(start)) { return true }
+  if not (0 <= x <= 32 and 0 <= y <= 32) { return false }
+  here = Cell { x: start.x / 32 * 32 + x, y: start.y / 32 * 32 + y }
+  landing(forest, here) == landing(forest, start)
+    and steps + steps_to_land(forest, here) == steps_to_land(forest, start)
+}
+
+proof fn landing_goes_on(forest: Forest, start: Cell, steps: Int, x: Int, y: Int) {
+  require is_landing(forest, start, steps, x, y)
+  claim if forest.is_valid() and forest.has(start) {
+    here = Cell { x: start.x / 32 * 32 + x, y: start.y / 32 * 32 + y }
+    way = forest.way(here.x, here.y)
+    if 0 < x < 32 and 0 < y < 32 and way != 0 {
+      is_landing(forest, start, steps + 1, x + ways.x_step(way), y + ways.y_step(way))
+    } else {
+      landing(forest, start) == here
+    }
+  }
+
+  if forest.is_valid() and forest.has(start) {
+    here = Cell { x: start.x / 32 * 32 + x, y: start.y / 32 * 32 + y }
+    landing_is_next(forest, here)
+    forest.path_goes_on(here)
+  }
+}
