@@ -12,6 +12,8 @@ pub data Run { y: Int, start: Int, end: Int }
 pub type Area { pub readonly runs: List<Run> }
 
 pub fn uphill_of(forest: Forest, spot: Cell) -> Area {
+  proved require forest.is_valid() and forest.has(spot)
+
   patches = merged(forest, flood.patches_above(forest, spot))
   var runs = List<Run>()
   for tile_row in patches.chunks_by(patch => patch.row) {

@@ -1,46 +1,130 @@
 // Spreads uphill from a spot, a tile at a time.
 
+part proofs/flood
+
 import masks
 import ./forest { Cell, Forest }
-import ./tiles { Rows, Tile, one_cell, rows_by }
+import ./ways { max_cells, x_step, y_step }
+import ./tiles { Rows, Tile, holds, one_cell, rows_by }
 
 const all_cells = [u32.max_value(); 32]
 
 // Some cells of one tile. Its column and row count tiles.
 pub data Patch { column: Int, row: Int, cells: Rows }
 
+pub spec fn Patch.has(self, x: Int, y: Int) -> Bool {
+  opaque
+
+  claim if result { x.floor_div(32) == @column and y.floor_div(32) == @row }
+
+  holds(@cells, x - 32 * @column, y - 32 * @row)
+}
+
+pub spec fn cover(patches: [Patch], x: Int, y: Int) -> Bool {
+  any patch in patches { patch.has(x, y) }
+}
+
 // Returns all the cells that drain through the spot. A tile may come up several times, but each
 // cell has only one way down, so no cell does.
 pub simd fn patches_above(forest: Forest, spot: Cell) -> List<Patch> {
+  proved require forest.is_valid() and forest.has(spot)
+  claim terminates
+  claim every patch in result { patch.is_in(forest) }
+  claim every x: Int {
+    every y: Int { cover(result, x, y) == forest.drains(x, y, spot) }
+  }
+
   var patches: List<Patch> = [
     Patch { column: spot.x >> 5, row: spot.y >> 5, cells: one_cell(spot.x & 31, spot.y & 31) },
   ]
 
+  // The patches before `next_round` are at least `depth` cells up from the end, and the rest are
+  // more.
+  spec var depth = 0
+  spec var next_round = 1
+  proof first_patch_is_above(patches[0], forest, spot)
   var done = 0
   while done < patches.size {
+    invariant 0 <= done <= patches.size
+      and (done < next_round <= patches.size or done == patches.size)
+    invariant cover(patches, spot.x, spot.y) and are_spread(patches, done, forest)
+    invariant every i, patch in patches {
+      patch.is_above(
+        forest,
+        spot,
+        if i < done { 0 } else if i < next_round { depth } else { depth + 1 },
+      )
+    }
+
+    invariant depth >= 0
+    decreases (max_cells + 2 - depth, next_round - done)
+
+    spec before = patches
     seeds = patches[done]
     index = seeds.row * forest.tiles_across + seeds.column
-    patch = Patch { ..seeds, cells: flooded(forest.tile(index), seeds.cells, all_cells).0 }
-    patches[done] = patch
-    done += 1
+    proof {
+      depth_is_limited(seeds, forest, spot, depth)
+      tile_is_right(forest, seeds.column, seeds.row)
+    }
 
-    // These are written out so that each is compiled for its own side.
-    seed_neighbor(forest, patch, -1, -1, edit patches)
-    seed_neighbor(forest, patch, 0, -1, edit patches)
-    seed_neighbor(forest, patch, 1, -1, edit patches)
-    seed_neighbor(forest, patch, -1, 0, edit patches)
-    seed_neighbor(forest, patch, 1, 0, edit patches)
-    seed_neighbor(forest, patch, -1, 1, edit patches)
-    seed_neighbor(forest, patch, 0, 1, edit patches)
-    seed_neighbor(forest, patch, 1, 1, edit patches)
+    patch = Patch { ..seeds, cells: flooded(forest.tile(index), seeds.cells, all_cells).0 }
+    proof flood_is_above(seeds, patch, forest.tile(index), forest, spot, depth)
+    patches[done] = patch
+    spec flooded_patches = patches
+    seed_neighbors(forest, patch, edit patches)
+    proof {
+      patch_is_spread(before, flooded_patches, patches, done, forest)
+      prove every i in before.size..patches.size {
+        patches[i].is_above(forest, spot, depth + 1)
+      } by {
+        seeds_are_above(patches[i], patch, forest, spot, depth)
+      }
+
+      depth_can_be_less(patch, forest, spot, depth)
+    }
+
+    done += 1
+    spec depth += Int(done == next_round)
+    spec next_round = if done == next_round { patches.size } else { next_round }
+  }
+
+  prove every x: Int {
+    every y: Int { cover(patches, x, y) == forest.drains(x, y, spot) }
+  } by {
+    if forest.drains(x, y, spot) { all_are_covered(patches, forest, spot, x, y) }
   }
 
   patches
 }
 
+inline fn seed_neighbors(forest: Forest, patch: Patch, edit patches: List<Patch>) {
+  proved require forest.is_valid() and patch.is_in(forest)
+  claim adds_seeds(old patches, patches, patch, forest)
+  claim every down in -1..2 {
+    every across in -1..2 {
+      (across == 0 and down == 0) or has_seeds(patches, patch, forest, across, down)
+    }
+  }
+
+  // These are written out so that each is compiled for its own side.
+  seed_neighbor(forest, patch, -1, -1, edit patches)
+  seed_neighbor(forest, patch, 0, -1, edit patches)
+  seed_neighbor(forest, patch, 1, -1, edit patches)
+  seed_neighbor(forest, patch, -1, 0, edit patches)
+  seed_neighbor(forest, patch, 1, 0, edit patches)
+  seed_neighbor(forest, patch, -1, 1, edit patches)
+  seed_neighbor(forest, patch, 0, 1, edit patches)
+  seed_neighbor(forest, patch, 1, 1, edit patches)
+}
+
 // Returns the seeds, with the open cells that drain to them by way of open cells. The second result
 // is every cell of the tile that steps to one of those.
 pub inline fn flooded(tile: Tile, seeds: Rows, open: Rows) -> (Rows, Rows) {
+  claim terminates
+  claim if tile.has_ways() {
+    is_flood(result.0, tile, seeds, open) and are_stepping_to(result.1, tile, result.0, 0, 0)
+  }
+
   // Each of these has the cells that go one way. Those that change rows are moved to the new one.
   (east, west) = (tile.moving_toward(0), tile.moving_toward(1))
   (south, north) = (tile.moving_toward(2), tile.moving_toward(3))
@@ -58,8 +142,30 @@ pub inline fn flooded(tile: Tile, seeds: Rows, open: Rows) -> (Rows, Rows) {
     raised(rows_by(y => north[y] & ~(east[y] | west[y]))),
   )
 
+  prove every y in 0..31 {
+    down_east[y + 1] == south[y] & east[y]
+      and down_west[y + 1] == south[y] & west[y]
+      and down[y + 1] == south[y] & ~(east[y] | west[y])
+  }
+
+  prove every y in 1..32 {
+    up_east[y - 1] == north[y] & east[y]
+      and up_west[y - 1] == north[y] & west[y]
+      and up[y - 1] == north[y] & ~(east[y] | west[y])
+  }
+
+  prove every y in 0..32 {
+    east[y] == tile.east(y)
+      and west[y] == tile.west(y)
+      and south[y] == tile.south(y)
+      and north[y] == tile.north(y)
+  }
+
   var cells = seeds
   loop {
+    invariant if tile.has_ways() { is_growing(cells, tile, seeds, open) }
+    decreases missing_from(cells)
+
     (left, right) = (rows_by(y => cells[y] >> 1), rows_by(y => cells[y] <<% 1))
     above = raised(
       rows_by(y => (down[y] & cells[y]) | (down_east[y] & left[y]) | (down_west[y] & right[y]))
@@ -69,16 +175,42 @@ pub inline fn flooded(tile: Tile, seeds: Rows, open: Rows) -> (Rows, Rows) {
     found =
       rows_by(y => (level_east[y] & left[y]) | (level_west[y] & right[y]) | above[y] | below[y])
     grown = rows_by(y => cells[y] | (found[y] & open[y]))
+    prove every y in 0..32 { left[y] == cells[y] >> 1 and right[y] == cells[y] <<% 1 }
+    prove every y in 0..31 {
+      above[y]
+        == (down[y + 1] & cells[y + 1])
+          | (down_east[y + 1] & left[y + 1])
+          | (down_west[y + 1] & right[y + 1])
+    }
+
+    prove every y in 1..32 {
+      below[y]
+        == (up[y - 1] & cells[y - 1])
+          | (up_east[y - 1] & left[y - 1])
+          | (up_west[y - 1] & right[y - 1])
+    }
+
+    prove every y in 0..32 { found[y] == row_stepping_to(tile, cells, y) }
+    proof if tile.has_ways() {
+      rows_step_as_cells(found, tile, cells)
+      flood_grows(cells, found, grown, tile, seeds, open)
+    }
+
     if masks.bitmask_x32(y => grown[y] != cells[y]) == 0 { return (cells, found) }
+    proof less_is_missing(cells, grown)
     cells = grown
   }
 }
 
 inline fn raised(cells: Rows) -> Rows {
+  claim result[31] == 0 and every y in 0..31 { result[y] == cells[y + 1] }
+
   rows_by(y => if y < 31 { cells[y + 1] } else { 0 })
 }
 
 inline fn lowered(cells: Rows) -> Rows {
+  claim result[0] == 0 and every y in 1..32 { result[y] == cells[y - 1] }
+
   rows_by(y => if y > 0 { cells[y - 1] } else { 0 })
 }
 
@@ -109,21 +241,50 @@ inline fn seed_neighbor(
   down: Int,
   edit patches: List<Patch>,
 ) {
+  proved require forest.is_valid() and patch.is_in(forest)
+  proved require -1 <= across <= 1 and -1 <= down <= 1 and (across != 0 or down != 0)
+  claim adds_seeds(old patches, patches, patch, forest)
+    and has_seeds(patches, patch, forest, across, down)
+
   // Many patches are small, so this saves loading most of their neighbors.
   columns: u32 = if across < 0 { 1 } else if across > 0 { 1 << 31 } else { u32.max_value() }
   rows: u32 = if down < 0 { 1 } else if down > 0 { 1 << 31 } else { u32.max_value() }
-  if masks.bitmask_x32(y => patch.cells[y] & columns != 0) & rows == 0 { return }
+  if masks.bitmask_x32(y => patch.cells[y] & columns != 0) & rows == 0 {
+    prove every y in 0..32 { not has_bit32(rows, y) or patch.cells[y] & columns == 0 }
+    prove every y in 0..32 {
+      every x in 0..32 {
+        not (is_on_side(x, across) and is_on_side(y, down) and holds(patch.cells, x, y))
+      }
+    }
+
+    proof nothing_steps_in(patch, forest, across, down)
+    return
+  }
 
   (column, row) = (patch.column + across, patch.row + down)
   if not (0 <= column < forest.tiles_across and 0 <= row < forest.tiles_down) { return }
+  proof tile_is_right(forest, column, row)
   cells =
     stepping_into(forest.tile(row * forest.tiles_across + column), patch.cells, -across, -down)
+  proof seeds_are_found(
+    Patch { column, row, cells },
+    patch,
+    forest.tile(row * forest.tiles_across + column),
+    forest,
+    across,
+    down,
+  )
   if not tiles.is_empty(cells) { patches.push(Patch { column, row, cells }) }
 }
 
 // Returns the tile's cells whose step lands on one of the targets. Those are in the tile that's
 // `across` tiles to the east and `down` tiles to the south, each from -1 to 1.
 pub inline fn stepping_into(tile: Tile, targets: Rows, across: Int, down: Int) -> Rows {
+  proved require -1 <= across <= 1 and -1 <= down <= 1
+  claim if tile.has_ways() and (across != 0 or down != 0) {
+    are_stepping_to(result, tile, targets, across, down)
+  }
+
   if down > 0 {
     found = tile.south(31) & in_line_with(tile.east(31), tile.west(31), targets[0], across)
     return rows_by(y => if y == 31 { found } else { 0 })
@@ -145,6 +306,13 @@ pub inline fn stepping_into(tile: Tile, targets: Rows, across: Int, down: Int) -
 
 // The same for one row, as if every step stayed in it.
 inline fn in_line_with(east: u32, west: u32, targets: u32, across: Int) -> u32 {
+  claim every x in 0..32 {
+    if -1 <= across <= 1 and not (has_bit32(east, x) and has_bit32(west, x)) {
+      has_bit32(result, x)
+        == has_bit32(targets, x + Int(has_bit32(east, x)) - Int(has_bit32(west, x)) - 32 * across)
+    }
+  }
+
   if across > 0 { return east & (targets <<% 31) }
   if across < 0 { return west & (targets >> 31) }
 

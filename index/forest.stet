@@ -95,6 +95,24 @@ pub spec fn Forest.always_ends(self) -> Bool {
 
 pub spec fn Forest.is_valid(self) -> Bool { @stays_on_map() and @always_ends() }
 
+// Whether a cell is on the map, and its descent passes through the spot.
+pub spec fn Forest.drains(self, x: Int, y: Int, spot: Cell) -> Bool {
+  opaque
+
+  claim if result { 0 <= x < @width and 0 <= y < @height }
+
+  0 <= x < @width and 0 <= y < @height and @path(Cell { x, y }).has(spot)
+}
+
+// The number of cells in a descent, or 0 from off the map.
+pub spec fn Forest.depth(self, x: Int, y: Int) -> Int {
+  opaque
+
+  claim 0 <= result <= max_cells + 1
+
+  if 0 <= x < @width and 0 <= y < @height { @path(Cell { x, y }).size } else { 0 }
+}
+
 // Every cell starts as an end.
 pub fn Forest.new(width: Side, height: Side) -> Forest {
   claim result.width == width and result.height == height

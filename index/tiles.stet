@@ -28,6 +28,21 @@ pub spec fn way_in(words: [u32], at: Int, x: Int) -> u8 {
   row_in(words, at).way(x)
 }
 
+// Whether no cell moves toward two opposite sides.
+pub spec fn Tile.has_ways(self) -> Bool {
+  every y in 0..32 {
+    every x in 0..32 {
+      way_in(@words, y, x) == 0 or ways.is_way(way_in(@words, y, x))
+    }
+  }
+}
+
+// Whether a cell steps to one of the targets, which are in a tile that many tiles away.
+pub spec fn Tile.steps_to(self, x: Int, y: Int, targets: Rows, across: Int, down: Int) -> Bool {
+  way = way_in(@words, y, x)
+  way != 0 and holds(targets, x + ways.x_step(way) - 32 * across, y + ways.y_step(way) - 32 * down)
+}
+
 pub inline fn Tile.east(self, y: Lane32) -> u32 { @words[y] }
 pub inline fn Tile.west(self, y: Lane32) -> u32 { @words[32 + y] }
 pub inline fn Tile.south(self, y: Lane32) -> u32 { @words[64 + y] }
@@ -72,6 +87,10 @@ pub inline fn rows_by(row: fn(Lane32) -> u32) -> Rows {
 }
 
 pub inline fn one_cell(x: Lane32, y: Lane32) -> Rows {
+  claim every j in 0..32 {
+    every i in 0..32 { holds(result, i, j) == (i == x and j == y) }
+  }
+
   rows_by(row => if row == y { u32(1) << x } else { 0 })
 }
 

@@ -126,3 +126,45 @@ pub proof fn Forest.path_is_a_descent(self, start: Cell) {
     @path_goes_on(path[i])
   }
 }
+
+// All that there is to know about one step.
+pub proof fn Forest.takes_step(self, x: Int, y: Int, spot: Cell) {
+  spec way = @way(x, y)
+  spec (to_x, to_y) = (x + x_step(way), y + y_step(way))
+
+  require @is_valid(), @has(spot)
+
+  claim way == 0 or (ways.is_way(way) and @depth(x, y) == @depth(to_x, to_y) + 1)
+  claim @drains(x, y, spot)
+    == ((x == spot.x and y == spot.y) or (way != 0 and @drains(to_x, to_y, spot)))
+
+  if 0 <= x < @width and 0 <= y < @height { @path_goes_on(Cell { x, y }) }
+  unfold @drains(x, y, spot)
+  unfold @drains(to_x, to_y, spot)
+  unfold @depth(x, y)
+  unfold @depth(to_x, to_y)
+}
+
+// Whether a tile has the ways of the one at a column and a row.
+pub spec fn Forest.has_tile(self, tile: Tile, column: Int, row: Int) -> Bool {
+  every y in 0..32 {
+    every x in 0..32 {
+      way_in(tile.words, y, x) == @way(32 * column + x, 32 * row + y)
+    }
+  }
+}
+
+pub proof fn Forest.tile_is_at(self, column: Int, row: Int) {
+  require 0 <= column < @tiles_across, 0 <= row < @tiles_down
+  claim 0 <= row * @tiles_across + column < @tiles_across * @tiles_down
+  claim @has_tile(@tile(row * @tiles_across + column), column, row)
+
+  @tile_is_stored(32 * column, 32 * row)
+  prove every y in 0..32 {
+    every x in 0..32 {
+      way_in(@tile(row * @tiles_across + column).words, y, x) == @way(32 * column + x, 32 * row + y)
+    }
+  } by {
+    @tile_has_way(Cell { x: 32 * column, y: 32 * row }, x, y)
+  }
+}

@@ -1,0 +1,418 @@
+part of flood
+
+pub spec fn are_stepping_to(
+  cells: Rows,
+  tile: Tile,
+  targets: Rows,
+  across: Int,
+  down: Int,
+) -> Bool {
+  every y in 0..32 {
+    every x in 0..32 {
+      holds(cells, x, y) == tile.steps_to(x, y, targets, across, down)
+    }
+  }
+}
+
+// Only one set fits this, since no descent loops.
+pub spec fn is_flood(cells: Rows, tile: Tile, seeds: Rows, open: Rows) -> Bool {
+  every y in 0..32 {
+    every x in 0..32 {
+      holds(cells, x, y)
+        == (holds(seeds, x, y) or (holds(open, x, y) and tile.steps_to(x, y, cells, 0, 0)))
+    }
+  }
+}
+
+spec fn is_growing(cells: Rows, tile: Tile, seeds: Rows, open: Rows) -> Bool {
+  every y in 0..32 {
+    every x in 0..32 {
+      if holds(seeds, x, y) {
+        holds(cells, x, y)
+      } else {
+        not holds(cells, x, y) or (holds(open, x, y) and tile.steps_to(x, y, cells, 0, 0))
+      }
+    }
+  }
+}
+
+spec fn line_toward(moving: u32, east: u32, west: u32, targets: u32) -> u32 {
+  (moving & ~(east | west) & targets)
+    | (moving & east & (targets >> 1))
+    | (moving & west & (targets <<% 1))
+}
+
+spec fn row_stepping_to(tile: Tile, cells: Rows, y: masks.Lane32) -> u32 {
+  (east, west, south, north) = (tile.east(y), tile.west(y), tile.south(y), tile.north(y))
+  above: u32 = if y < 31 { line_toward(south, east, west, cells[y + 1]) } else { 0 }
+  below: u32 = if y > 0 { line_toward(north, east, west, cells[y - 1]) } else { 0 }
+  (east & ~(south | north) & (cells[y] >> 1))
+    | (west & ~(south | north) & (cells[y] <<% 1))
+    | above
+    | below
+}
+
+proof fn rows_step_as_cells(found: Rows, tile: Tile, cells: Rows) {
+  require tile.has_ways(), every y in 0..32 { found[y] == row_stepping_to(tile, cells, y) }
+  claim are_stepping_to(found, tile, cells, 0, 0)
+}
+
+proof fn flood_grows(cells: Rows, found: Rows, grown: Rows, tile: Tile, seeds: Rows, open: Rows) {
+  require is_growing(cells, tile, seeds, open), are_stepping_to(found, tile, cells, 0, 0)
+  require every y in 0..32 { grown[y] == cells[y] | (found[y] & open[y]) }
+  claim is_growing(grown, tile, seeds, open)
+  claim if every y in 0..32 { grown[y] == cells[y] } { is_flood(cells, tile, seeds, open) }
+
+  prove every y in 0..32 {
+    every x in 0..32 {
+      holds(grown, x, y) == (holds(cells, x, y) or (holds(found, x, y) and holds(open, x, y)))
+    }
+  }
+}
+
+spec fn missing_from(cells: [u32]) -> Int {
+  claim result >= 0
+
+  if cells.size == 0 { 0 } else { u32.max_value() - cells[0] + missing_from(cells[1..]) }
+}
+
+proof fn less_is_missing(cells: [u32], grown: [u32]) {
+  require grown.size == cells.size, every y in 0..cells.size { grown[y] >= cells[y] }
+  claim missing_from(grown) <= missing_from(cells)
+  claim grown == cells or missing_from(grown) < missing_from(cells)
+
+  if cells.size > 0 { less_is_missing(cells[1..], grown[1..]) }
+}
+
+pub spec fn Patch.is_in(self, forest: Forest) -> Bool {
+  0 <= @column < forest.tiles_across and 0 <= @row < forest.tiles_down
+}
+
+spec fn Patch.has_any(self) -> Bool {
+  opaque
+
+  any x: Int {
+    any y: Int { @has(x, y) }
+  }
+}
+
+// Whether it has some cells, which all drain through the spot from at least that depth.
+spec fn Patch.is_above(self, forest: Forest, spot: Cell, depth: Int) -> Bool {
+  opaque
+
+  claim if result { @is_in(forest) }
+  claim if result {
+    every x: Int {
+      every y: Int {
+        if @has(x, y) { forest.drains(x, y, spot) }
+      }
+    }
+  }
+
+  @is_in(forest) and @has_any() and every x: Int {
+    every y: Int {
+      if @has(x, y) { forest.drains(x, y, spot) and forest.depth(x, y) >= depth }
+    }
+  }
+}
+
+spec fn Patch.takes_step_from(self, forest: Forest, x: Int, y: Int) -> Bool {
+  way = forest.way(x, y)
+  way != 0 and @has(x + x_step(way), y + y_step(way))
+}
+
+// Whether some patch has each cell that steps into one of the first few.
+spec fn are_spread(patches: [Patch], count: Int, forest: Forest) -> Bool {
+  count <= patches.size and every i in 0..count {
+    every x: Int {
+      every y: Int {
+        if patches[i].takes_step_from(forest, x, y) { cover(patches, x, y) }
+      }
+    }
+  }
+}
+
+proof fn first_patch_is_above(patch: Patch, forest: Forest, spot: Cell) {
+  require forest.has(spot), patch.column == spot.x / 32, patch.row == spot.y / 32
+  require every y in 0..32 {
+    every x in 0..32 {
+      holds(patch.cells, x, y) == (x == spot.x % 32 and y == spot.y % 32)
+    }
+  }
+
+  claim patch.has(spot.x, spot.y) and patch.is_above(forest, spot, 0)
+
+  prove patch.has(spot.x, spot.y) and forest.drains(spot.x, spot.y, spot)
+  prove every x: Int {
+    every y: Int {
+      if patch.has(x, y) { x == spot.x and y == spot.y }
+    }
+  }
+}
+
+proof fn depth_is_limited(patch: Patch, forest: Forest, spot: Cell, depth: Int) {
+  require patch.is_above(forest, spot, depth)
+  claim depth <= max_cells + 1
+}
+
+proof fn depth_can_be_less(patch: Patch, forest: Forest, spot: Cell, depth: Int) {
+  require patch.is_above(forest, spot, depth)
+  claim patch.is_above(forest, spot, 0)
+}
+
+pub proof fn tile_is_right(forest: Forest, column: Int, row: Int) {
+  require forest.is_valid(), 0 <= column < forest.tiles_across, 0 <= row < forest.tiles_down
+  claim 0 <= row * forest.tiles_across + column < forest.tiles_across * forest.tiles_down
+  claim forest.has_tile(forest.tile(row * forest.tiles_across + column), column, row)
+  claim forest.tile(row * forest.tiles_across + column).has_ways()
+
+  forest.tile_is_at(column, row)
+}
+
+spec fn Patch.is_flood_of(self, seeds: Patch, forest: Forest) -> Bool {
+  every x: Int {
+    every y: Int {
+      @has(x, y)
+        == (seeds.has(x, y)
+          or (x.floor_div(32) == @column
+            and y.floor_div(32) == @row
+            and @takes_step_from(forest, x, y)))
+    }
+  }
+}
+
+proof fn cell_is_above(
+  seeds: Patch,
+  patch: Patch,
+  forest: Forest,
+  spot: Cell,
+  depth: Int,
+  x: Int,
+  y: Int,
+) {
+  require forest.is_valid(),
+    forest.has(spot),
+    seeds.is_above(forest, spot, depth),
+    patch.is_flood_of(seeds, forest)
+  require patch.has(x, y), patch.is_in(forest)
+  decreases forest.depth(x, y)
+  claim forest.drains(x, y, spot) and forest.depth(x, y) >= depth
+
+  forest.takes_step(x, y, spot)
+  unfold seeds.is_above(forest, spot, depth)
+  if not seeds.has(x, y) {
+    cell_is_above(
+      seeds,
+      patch,
+      forest,
+      spot,
+      depth,
+      x + x_step(forest.way(x, y)),
+      y + y_step(forest.way(x, y)),
+    )
+  }
+}
+
+proof fn flood_is_above(
+  seeds: Patch,
+  patch: Patch,
+  tile: Tile,
+  forest: Forest,
+  spot: Cell,
+  depth: Int,
+) {
+  require forest.is_valid(), forest.has(spot), seeds.is_above(forest, spot, depth)
+  require patch.column == seeds.column,
+    patch.row == seeds.row,
+    forest.has_tile(tile, patch.column, patch.row)
+  require is_flood(patch.cells, tile, seeds.cells, all_cells)
+  claim patch.is_flood_of(seeds, forest) and patch.is_above(forest, spot, depth)
+
+  prove patch.is_flood_of(seeds, forest) by {
+    prove every y in 0..32 {
+      every x in 0..32 { holds(all_cells, x, y) }
+    }
+
+    unfold Patch.has
+  }
+
+  prove every x: Int {
+    every y: Int {
+      if patch.has(x, y) { forest.drains(x, y, spot) and forest.depth(x, y) >= depth }
+    }
+  } by {
+    if patch.has(x, y) { cell_is_above(seeds, patch, forest, spot, depth, x, y) }
+  }
+
+  prove seeds.has_any()
+  prove patch.has_any()
+}
+
+spec fn Patch.is_seed_of(self, patch: Patch, forest: Forest) -> Bool {
+  opaque
+
+  @is_in(forest) and @has_any() and every x: Int {
+    every y: Int {
+      if @has(x, y) { patch.takes_step_from(forest, x, y) }
+    }
+  }
+}
+
+spec fn adds_seeds(before: [Patch], after: [Patch], patch: Patch, forest: Forest) -> Bool {
+  after.size >= before.size
+    and (every i in 0..before.size { after[i] == before[i] })
+    and (every i in before.size..after.size { after[i].is_seed_of(patch, forest) })
+    and every x: Int {
+      every y: Int {
+        if cover(before, x, y) { cover(after, x, y) }
+      }
+    }
+}
+
+// Whether the patches have each cell that steps into one from the tile on a side of it.
+spec fn has_seeds(patches: [Patch], patch: Patch, forest: Forest, across: Int, down: Int) -> Bool {
+  every x: Int {
+    every y: Int {
+      if x.floor_div(32) == patch.column + across
+          and y.floor_div(32) == patch.row + down
+          and patch.takes_step_from(forest, x, y) {
+        cover(patches, x, y)
+      }
+    }
+  }
+}
+
+spec fn is_on_side(k: Int, side: Int) -> Bool {
+  side == 0 or k == if side < 0 { 0 } else { 31 }
+}
+
+proof fn nothing_steps_in(patch: Patch, forest: Forest, across: Int, down: Int) {
+  require every y in 0..32 {
+    every x in 0..32 {
+      not (is_on_side(x, across) and is_on_side(y, down) and holds(patch.cells, x, y))
+    }
+  }
+
+  claim has_seeds([], patch, forest, across, down)
+
+  unfold Patch.has
+}
+
+proof fn seeds_are_found(
+  seeds: Patch,
+  patch: Patch,
+  tile: Tile,
+  forest: Forest,
+  across: Int,
+  down: Int,
+) {
+  require seeds.is_in(forest), seeds.column == patch.column + across, seeds.row == patch.row + down
+  require forest.has_tile(tile, seeds.column, seeds.row),
+    are_stepping_to(seeds.cells, tile, patch.cells, -across, -down)
+  claim every x: Int {
+    every y: Int {
+      seeds.has(x, y)
+        == (x.floor_div(32) == seeds.column
+          and y.floor_div(32) == seeds.row
+          and patch.takes_step_from(forest, x, y))
+    }
+  } by {
+    unfold Patch.has
+  }
+
+  claim if every y in 0..32 { seeds.cells[y] == 0 } {
+    has_seeds([], patch, forest, across, down)
+  } else {
+    seeds.is_seed_of(patch, forest)
+  } by {
+    if seeds.cells.find_where(line => line != 0) is some(y) {
+      prove seeds.has(32 * seeds.column + seeds.cells[y].trailing_zeros(), 32 * seeds.row + y)
+      prove seeds.has_any()
+    } else {
+      prove every x: Int {
+        every y: Int { not seeds.has(x, y) }
+      }
+    }
+  }
+}
+
+proof fn seeds_are_above(seeds: Patch, patch: Patch, forest: Forest, spot: Cell, depth: Int) {
+  require forest.is_valid(),
+    forest.has(spot),
+    patch.is_above(forest, spot, depth),
+    seeds.is_seed_of(patch, forest)
+  claim seeds.is_above(forest, spot, depth + 1)
+
+  unfold patch.is_above(forest, spot, depth)
+  unfold seeds.is_seed_of(patch, forest)
+  prove every x: Int {
+    every y: Int {
+      if seeds.has(x, y) { forest.drains(x, y, spot) and forest.depth(x, y) > depth }
+    }
+  } by {
+    forest.takes_step(x, y, spot)
+  }
+}
+
+proof fn patch_is_spread(
+  before: [Patch],
+  middle: [Patch],
+  after: [Patch],
+  done: Int,
+  forest: Forest,
+) {
+  require 0 <= done < before.size,
+    middle.size == before.size,
+    middle == before.with_item_at(done, middle[done])
+  require are_spread(before, done, forest), middle[done].is_flood_of(before[done], forest)
+  require adds_seeds(middle, after, middle[done], forest)
+  require every down in -1..2 {
+    every across in -1..2 {
+      (across == 0 and down == 0) or has_seeds(after, middle[done], forest, across, down)
+    }
+  }
+
+  claim are_spread(after, done + 1, forest)
+  claim every x: Int {
+    every y: Int {
+      if cover(before, x, y) { cover(after, x, y) }
+    }
+  }
+
+  prove every x: Int {
+    every y: Int {
+      if cover(before, x, y) { cover(middle, x, y) }
+    }
+  }
+
+  patch = middle[done]
+  prove every x: Int {
+    every y: Int {
+      if patch.takes_step_from(forest, x, y) { cover(after, x, y) }
+    }
+  } by {
+    (across, down) = (x.floor_div(32) - patch.column, y.floor_div(32) - patch.row)
+    prove if patch.takes_step_from(forest, x, y) { -1 <= across <= 1 and -1 <= down <= 1 }
+    if patch.takes_step_from(forest, x, y) and (across != 0 or down != 0) {
+      prove has_seeds(after, patch, forest, across, down)
+    }
+  }
+}
+
+proof fn all_are_covered(patches: [Patch], forest: Forest, spot: Cell, x: Int, y: Int) {
+  require forest.is_valid(), forest.has(spot), forest.drains(x, y, spot)
+  require cover(patches, spot.x, spot.y), are_spread(patches, patches.size, forest)
+  decreases forest.depth(x, y)
+  claim cover(patches, x, y)
+
+  forest.takes_step(x, y, spot)
+  if x != spot.x or y != spot.y {
+    all_are_covered(
+      patches,
+      forest,
+      spot,
+      x + x_step(forest.way(x, y)),
+      y + y_step(forest.way(x, y)),
+    )
+  }
+}
