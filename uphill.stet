@@ -116,6 +116,14 @@ pub fn Terrain.drains_through(self, cell: Cell, spot: Cell) -> Bool fails OffMap
 
 // Returns every cell whose descent passes through the spot, including the spot itself.
 pub fn Terrain.uphill_area(self, spot: Cell) -> Area fails OffMap {
+  claim terminates
+  claim succeeds == @has(spot)
+  claim if succeeds {
+    every cell: Cell {
+      result.has(cell) == (@has(cell) and @forest.path(cell).has(spot))
+    }
+  }
+
   @check(spot)
   area.uphill_of(@forest, spot)
 }
