@@ -7,6 +7,7 @@ import ./index/forest { Forest }
 import ./index/grid { Grid }
 import ./index/labels { Labels }
 import ./index/outline
+import ./index/proofs/sizes
 import ./index/queries
 import ./index/slopes
 import ./index/ways { Side, max_cells }
@@ -122,6 +123,10 @@ pub fn Terrain.uphill_area(self, spot: Cell) -> Area fails OffMap {
     every cell: Cell {
       result.has(cell) == (@has(cell) and @forest.path(cell).has(spot))
     }
+  }
+
+  claim if succeeds {
+    area.cells_of(result.runs).size == sizes.area_size(@forest, spot)
   }
 
   @check(spot)

@@ -6,6 +6,7 @@ import masks { Lane32 }
 import ./flood { Patch, cover }
 import ./forest { Cell, Forest, has_no_repeats }
 import ./outline { Outline }
+import ./proofs/sizes
 
 // The cells of row y from `start` up to `end`, which isn't one of them.
 pub data Run { y: Int, start: Int, end: Int }
@@ -29,6 +30,7 @@ pub spec fn include(runs: [Run], x: Int, y: Int) -> Bool {
 pub fn uphill_of(forest: Forest, spot: Cell) -> Area {
   proved require forest.is_valid() and forest.has(spot)
   claim terminates
+  claim cells_of(result.runs).size == sizes.area_size(forest, spot)
   claim every x: Int {
     every y: Int { include(result.runs, x, y) == forest.drains(x, y, spot) }
   }
@@ -53,6 +55,11 @@ pub fn uphill_of(forest: Forest, spot: Cell) -> Area {
     }
 
     proof gap_is_empty(runs, patches, tile_rows, i)
+  }
+
+  proof {
+    cells_are_listed(runs)
+    sizes.list_has_area_size(forest, cells_of(runs), spot)
   }
 
   Area { runs }

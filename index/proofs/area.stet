@@ -154,7 +154,7 @@ spec fn cells_in(y: Int, start: Int, end: Int) -> [Cell] {
   if end <= start { [] } else { cells_in(y, start, end - 1) + [Cell { x: end - 1, y }] }
 }
 
-spec fn cells_of(runs: [Run]) -> [Cell] {
+pub spec fn cells_of(runs: [Run]) -> [Cell] {
   last = runs.last() else return []
   cells_of(runs[..runs.size - 1]) + cells_in(last.y, last.start, last.end)
 }
