@@ -26,6 +26,8 @@ pub type Labels {
 }
 
 pub fn Labels.new(forest: Forest, trunk_size: Int) -> Labels {
+  proved require forest.is_valid()
+
   tallies.Tallies { labels: items, junctions: found } = tallies.tally(forest, trunk_size)
   var inlets = List.filled(forest.tile_count(), Inlets { to_higher: 0, to_lower: 0 })
   var hulls = List.filled(inlets.size, Positions { first: 0, last: 0 })

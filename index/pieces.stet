@@ -2,10 +2,14 @@
 //
 // A label's *piece* is its cell, and all that drains to it without passing another label.
 
+part proofs/pieces
+
 import masks
 import ./forest { Forest }
 import ./rings { Places, RingWays, corner_slot, places_where }
+import ./proofs/sites { Site, is_inner, place_at }
 import ./tiles { Tile }
+import ./ways { max_cells, x_step, y_step }
 
 // Stands in for a place, where a descent ends before it reaches one.
 pub const an_end: u8 = 128
@@ -21,8 +25,13 @@ const on_south = places_where((_, y) => y == 32)
 
 // A label is on several rings, but only one tile follows its descent. That's the tile that has the
 // northwest corner of the box around its first step.
-pub inline fn pieces_of(tile: Tile, ring: RingWays) -> Pieces {
-  landings = land_all(tile)
+pub inline fn pieces_of(forest: Forest, index: Int, ring: RingWays) -> Pieces {
+  proved require forest.is_valid()
+
+  site: ProofOnly<Site> = proof_only(sites.site_of(forest, index))
+  tile = forest.tile(index)
+  proof forest.tile_is_at(site.column, site.row)
+  landings = land_all(tile, site)
   var pieces = Pieces {
     sizes: count_landings(landings),
     starts: [0; 2],
@@ -64,37 +73,84 @@ const next_strip: u8 = 192
 
 // Returns the place where each cell lands. The tile's strips are numbered from 1, and after them
 // comes the ring's south side.
-simd fn land_all(tile: Tile) -> [Strip; 18] {
+simd fn land_all(tile: Tile, site: ProofOnly<Site>) -> [Strip; 18] {
+  proved require site.has(tile)
+  claim terminates
+  claim are_landings(result, site)
+
   var exits = [[u8(0); 64]; 16], landings = [[u8(0); 64]; 18]
   for strip in 0..16 {
-    exits[strip] = leave_strip(tile, strip)
+    invariant every done in 0..strip {
+      are_exits(exits[done], site, done) and landings[done + 1] == exits[done]
+    }
+
+    exits[strip] = leave_strip(tile, strip, site)
     landings[strip + 1] = exits[strip]
   }
 
   landings[17] = strip_by(k => u8(96 + k))
+  prove every strip in 0..16 { is_settled(landings[strip + 1], site, strip, 0) }
+  prove is_settled(landings[17], site, 16, max_cells + 3) by {
+    south_side_is_settled(landings[17], site)
+  }
 
   // Each round settles the descents that turn between north and south up to twice more.
+  spec var depth = 0
   loop {
-    for strip in 0..16 { settle(exits[strip], strip, edit landings) }
+    invariant 0 <= depth <= max_cells + 2 and are_settled(landings, site, 0, depth)
+    decreases max_cells + 2 - depth
+
+    for strip in 0..16 {
+      invariant are_settled(landings, site, strip, depth)
+
+      settle(exits[strip], strip, edit landings, site, proof_only(depth))
+    }
+
     var highest = [u8(0); 64]
     for strip in reverse 0..16 {
-      settle(exits[strip], strip, edit landings)
+      invariant are_settled(landings, site, 16, depth)
+      invariant every done in strip..16 {
+        every k in 0..64 { landings[done + 1][k] <= highest[k] }
+      }
+
+      invariant depth <= max_cells + 1 or every k in 0..64 { highest[k] < next_strip }
+
+      settle(exits[strip], strip, edit landings, site, proof_only(depth))
       highest = strip_by(k => max(highest[k], landings[strip + 1][k]))
     }
 
     if masks.bitmask_x64(k => highest[k] >= next_strip) == 0 { return landings }
+    spec depth += 1
   }
 }
 
-inline fn settle(exits: Strip, strip: Int, edit landings: [Strip; 18]) {
+inline fn settle(
+  exits: Strip,
+  strip: Int,
+  edit landings: [Strip; 18],
+  site: ProofOnly<Site>,
+  depth: ProofOnly<Int>,
+) {
+  proved require 0 <= strip < 16
+    and are_exits(exits, site, strip)
+    and are_settled(landings, site, 0, depth)
+  claim is_settled(landings[strip + 1], site, strip, depth + 1)
+  claim every other in 0..18 {
+    other == strip + 1 or landings[other] == (old landings)[other]
+  }
+
   beside = strip_by(k => if k < 32 { landings[strip + 2][k] } else { landings[strip][k] })
+  prove is_settled(landings[strip + 2], site, strip + 1, depth)
+    and (strip == 0 or is_settled(landings[strip], site, strip - 1, depth))
   found = looked_up(beside, exits)
   landings[strip + 1] = strip_by(k => if exits[k] >= next_strip { found[k] } else { exits[k] })
 }
 
 // Follows each cell until it lands, or steps into another strip.
-inline fn leave_strip(tile: Tile, strip: Int) -> Strip {
+inline fn leave_strip(tile: Tile, strip: Int, site: ProofOnly<Site>) -> Strip {
   require 0 <= strip < 16
+  proved require site.has(tile)
+  claim are_exits(result, site, strip)
 
   top = 2 * strip
   east = u64(tile.east(top)) | (u64(tile.east(top + 1)) << 32)
@@ -106,18 +162,71 @@ inline fn leave_strip(tile: Tile, strip: Int) -> Strip {
   to_other_strip = (north & 0xffff_ffff) | (south & ~0xffff_ffff)
   ends = ~(east | west | south | north)
 
+  prove every k in 0..64 {
+    ways.way_of(has_bit(east, k), has_bit(west, k), has_bit(south, k), has_bit(north, k))
+      == way_of(site, strip, k)
+  } by {
+    prove tiles.way_in(tile.words, top + k / 32, k % 32) == way_of(site, strip, k)
+  }
+
+  prove every k in 0..64 {
+    way = way_of(site, strip, k)
+    has_bit(labeled, k) == not is_inner(k % 32, top + k / 32)
+      and has_bit(ends, k) == (way == 0)
+      and has_bit(to_east_side, k) == (k % 32 + x_step(way) == 32)
+      and has_bit(to_other_strip, k) == not 0 <= k / 32 + y_step(way) < 2
+  } by {
+    site.takes_step(k % 32, top + k / 32)
+  }
+
   (across, down) = (steps(east, west), steps(south, north))
   to = strip_by(k => u8(k) +% across[k] +% (down[k] <<% 5))
+  prove every k in 0..64 { down[k] == u8.wrap(y_step(way_of(site, strip, k))) } by {
+    site.takes_step(k % 32, top + k / 32)
+  }
+
+  prove every k in 0..64 { to[k] == u8.wrap(next_of(site, strip, k)) } by {
+    site.takes_step(k % 32, top + k / 32)
+  }
+
   rows = strip_by(k => u8(top) +% u8(k >> 5))
   var outcomes = strip_by(k => to[k] | next_strip)
+  prove every k in 0..64 { outcomes[k] == 192 + to[k] % 64 and rows[k] == top + k / 32 }
   outcomes = blend(ends, [an_end; 64], outcomes)
   outcomes = blend(to_east_side, strip_by(k => 95 -% rows[k] -% down[k]), outcomes)
   outcomes = blend(labeled, strip_by(k => u8(corner_slot + (k & 31)) -% rows[k]), outcomes)
 
+  prove every k in 0..64 { outcomes[k] == first_outcome(site, strip, k) }
+
   // Each lookup doubles the number of steps that have been taken.
   var last = blend(labeled | to_east_side | to_other_strip, strip_by(k => u8(k)), to)
-  for _ in 0..6 { last = looked_up(last, last) }
-  looked_up(outcomes, last)
+  prove every k in 0..64 {
+    not stops(site, strip, k) or is_exit(outcomes[k], site, strip, k)
+  } by {
+    stop_has_exit(outcomes[k], site, strip, k)
+  }
+
+  prove every k in 0..64 {
+    last[k] == if stops(site, strip, k) { k } else { next_of(site, strip, k) }
+  } by {
+    site.takes_step(k % 32, top + k / 32)
+  }
+
+  proof one_step_is_taken(last, site, strip)
+  for round in 0..6 {
+    invariant has_gone(last, site, strip, 1 << round)
+
+    spec before = last
+    last = looked_up(last, last)
+    proof steps_double(before, last, site, strip, 1 << round)
+  }
+
+  found = looked_up(outcomes, last)
+  prove every k in 0..64 { is_exit(found[k], site, strip, k) } by {
+    prove goes_to(site, strip, k, last[k], 64)
+  }
+
+  found
 }
 
 // Each byte is 1, 0 or a wrapped -1.
@@ -165,9 +274,15 @@ inline fn strip_by(byte: fn(masks.Lane64) -> u8) -> Strip {
 }
 
 inline fn looked_up(table: Strip, indexes: Strip) -> Strip {
+  claim every k in 0..64 { result[k] == table[indexes[k] % 64] }
+
   strip_by(k => table[Int(indexes[k] & 63)])
 }
 
 inline fn blend(mask: u64, if_set: Strip, if_clear: Strip) -> Strip {
+  claim every k in 0..64 {
+    result[k] == if has_bit(mask, k) { if_set[k] } else { if_clear[k] }
+  }
+
   strip_by(k => if (mask >> k) & 1 != 0 { if_set[k] } else { if_clear[k] })
 }

@@ -20,7 +20,7 @@ test "a tile's pieces are what stepping from each cell finds" (recipe: WideRecip
   forest = slopes.forest_of(ground.width, ground.height, ground.elevations)
   index = Int(pick) % forest.tile_count()
   (origin, pieces) =
-    (forest.origin(index), pieces_of(forest.tile(index), rings.ring_ways(forest, index)))
+    (forest.origin(index), pieces_of(forest, index, rings.ring_ways(forest, index)))
 
   var sizes = [u32(0); 129]
   for i in 0..1024 {

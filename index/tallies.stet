@@ -61,6 +61,8 @@ data Band {
 }
 
 pub fn tally(forest: Forest, trunk_size: Int) -> Tallies {
+  proved require forest.is_valid()
+
   var labels = List.filled(forest.tile_count() * slots, Label { position: 0, count: 0 })
   band_size = min(forest.tile_count().ceil_div(8), max_band_tiles) * slots
   var bands = List.filled(labels.size.ceil_div(band_size), Band {})
@@ -133,6 +135,8 @@ fn list_ring_links() -> [u16; 128] {
 }
 
 fn tally_band(forest: Forest, links: Links, take progress: Progress, edit labels: [Label]) -> Band {
+  proved require forest.is_valid()
+
   (first, end) = (progress.base / slots, (progress.base + labels.size) / slots)
   var band = Band {}
   band.order.reserve_exact(labels.size)
@@ -141,7 +145,7 @@ fn tally_band(forest: Forest, links: Links, take progress: Progress, edit labels
   for index in max(first - forest.tiles_across - 1, 0)..end {
     if index + 1 < first and index + forest.tiles_across >= end { continue }
     ring = rings.ring_ways(forest, index)
-    found = pieces.pieces_of(forest.tile(index), ring)
+    found = pieces.pieces_of(forest, index, ring)
     at = (index - first) * slots
     add_to_ring(found.sizes, links_of(found), at, forest.tiles_across, edit labels)
     if index < first { continue }
