@@ -70,6 +70,8 @@ simd fn has_inner_end(tile: Tile) -> Bool {
 const east_side = rings.places_where((x, _) => x == 32)[1]
 
 simd fn inlets_of(forest: Forest, index: Int) -> Inlets {
+  proved require forest.is_valid() and 0 <= index < forest.tiles_across * forest.tiles_down
+
   ring = rings.ring_ways(forest, index)
   (east, west, south, north) = (ring.east[1], ring.west[1], ring.south[1], ring.north[1])
   inward = (east_side & west) | (~east_side & north)

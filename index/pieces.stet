@@ -7,7 +7,7 @@ part proofs/pieces
 import masks
 import ./forest { Forest }
 import ./rings { Places, RingWays, corner_slot, places_where }
-import ./proofs/sites { Site, is_inner, place_at }
+import ./proofs/sites { Site, has_place, is_inner, place_x, place_y, site_of }
 import ./tiles { Tile }
 import ./ways { max_cells, x_step, y_step }
 
@@ -18,6 +18,18 @@ pub const an_end: u8 = 128
 // each of the `starts`, and `ending` is those that don't get to one.
 pub data Pieces { sizes: [u32; 128], starts: Places, ending: Places, leads_to: [u8; 128] }
 
+pub spec fn Pieces.are_of(self, site: Site) -> Bool {
+  (every place in 0..128 { @sizes[place] == site.piece_size(place, 1024) })
+    and every place in 0..128 { @follows(site, place) }
+}
+
+pub spec fn Pieces.follows(self, site: Site, place: Int) -> Bool {
+  0 <= place < 128
+    and has_place(@starts, place) == site.starts(place)
+    and has_place(@ending, place) == (site.starts(place) and site.leads_to(place) == an_end)
+    and (not site.starts(place) or @leads_to[place] == site.leads_to(place))
+}
+
 const on_west = places_where((x, _) => x == 0)
 const on_east = places_where((x, _) => x == 32)
 const on_north = places_where((_, y) => y == 0)
@@ -26,20 +38,23 @@ const on_south = places_where((_, y) => y == 32)
 // A label is on several rings, but only one tile follows its descent. That's the tile that has the
 // northwest corner of the box around its first step.
 pub inline fn pieces_of(forest: Forest, index: Int, ring: RingWays) -> Pieces {
-  proved require forest.is_valid()
+  proved require forest.is_valid() and 0 <= index < forest.tiles_across * forest.tiles_down
+  proved require ring.are_of(site_of(forest, index))
+  claim result.are_of(site_of(forest, index))
 
-  site: ProofOnly<Site> = proof_only(sites.site_of(forest, index))
-  tile = forest.tile(index)
+  site: ProofOnly<Site> = proof_only(site_of(forest, index))
   proof forest.tile_is_at(site.column, site.row)
-  landings = land_all(tile, site)
+  landings = land_all(forest.tile(index), site)
   var pieces = Pieces {
-    sizes: count_landings(landings),
+    sizes: count_landings(landings, site),
     starts: [0; 2],
     ending: [0; 2],
     leads_to: [an_end; 128],
   }
 
   for half in 0..2 {
+    invariant every place in 0..64 * half { pieces.follows(site, place) }
+
     (east, west) = (ring.east[half], ring.west[half])
     (south, north) = (ring.south[half], ring.north[half])
     elsewhere = (on_west[half] & west)
@@ -47,19 +62,38 @@ pub inline fn pieces_of(forest: Forest, index: Int, ring: RingWays) -> Pieces {
       | (on_north[half] & north)
       | (on_south[half] & ~north)
     var starts = (east | west | south | north) & ~elsewhere
+    prove every k in 0..64 { has_bit(starts, k) == site.starts(64 * half + k) } by {
+      starts_by_sides(ring, site, half, k)
+    }
+
     pieces.starts[half] = starts
+    spec before = pieces
     while starts != 0 {
+      invariant every k in 0..64 {
+        if site.starts(64 * half + k) {
+          has_bit(starts, k) or pieces.leads_to[64 * half + k] == site.leads_to(64 * half + k)
+        } else {
+          not has_bit(starts, k)
+        }
+      }
+
+      invariant every place in 0..64 * half { pieces.leads_to[place] == before.leads_to[place] }
+
       k = masks.first_set_bit(starts)
       starts = masks.clear_first_set_bit(starts)
       (from_x, from_y) = rings.cell_at(64 * half + k)
       x = from_x + Int((east >> k) & 1) - Int((west >> k) & 1)
       y = from_y + Int((south >> k) & 1) - Int((north >> k) & 1)
-      inside = landing_at(landings, x & 31, y)
+      prove site.starts(64 * half + k) and ring.way(64 * half + k) == site.way_at(64 * half + k)
+      prove site.leads_to(64 * half + k) == site.lands(x, y) and 0 <= x <= 32 and 0 <= y <= 32
+      proof site.takes_step(x, y)
+      inside = landing_at(landings, x & 31, y, site)
       pieces.leads_to[64 * half + k] = if x == 32 { u8.wrap(95 - y) } else { inside }
     }
 
     pieces.ending[half] =
       pieces.starts[half] & masks.bitmask_x64(k => pieces.leads_to[64 * half + k] == an_end)
+    prove every k in 0..64 { pieces.follows(site, 64 * half + k) }
   }
 
   pieces
@@ -234,26 +268,55 @@ inline fn steps(forward: u64, back: u64) -> Strip {
   blend(forward, [1; 64], blend(back, [0xff; 64], [0; 64]))
 }
 
-simd fn count_landings(landings: [Strip; 18]) -> [u32; 128] {
+simd fn count_landings(landings: [Strip; 18], site: ProofOnly<Site>) -> [u32; 128] {
+  proved require site.is_valid() and are_landings(landings, site)
+  claim every place in 0..128 { result[place] == site.piece_size(place, 1024) }
+
   // An inner cell lands wherever the last one that it passes does, and that one is by the ring.
   var is_reached = [false; 256]
   for k in 1..32 {
-    is_reached[Int(landing_at(landings, k, 1))] = true
-    is_reached[Int(landing_at(landings, k, 31))] = true
-    is_reached[Int(landing_at(landings, 1, k))] = true
-    is_reached[Int(landing_at(landings, 31, k))] = true
+    invariant every j in 1..k { has_edges(is_reached, site, j) }
+
+    is_reached[Int(landing_at(landings, k, 1, site))] = true
+    is_reached[Int(landing_at(landings, k, 31, site))] = true
+    is_reached[Int(landing_at(landings, 1, k, site))] = true
+    is_reached[Int(landing_at(landings, 31, k, site))] = true
   }
 
   var sizes = [u32(0); 128]
   for place in 0..64 { sizes[place] = u32(place != rings.far_corner) }
+  prove every place in 0..128 {
+    is_reached[place] or sizes[place] == site.piece_size(place, 1024)
+  } by {
+    if not is_reached[place] { only_own_cell_lands(is_reached, site, place, 1024) }
+  }
+
   for half in 0..2 {
+    invariant every place in 0..128 {
+      (is_reached[place] and place >= 64 * half) or sizes[place] == site.piece_size(place, 1024)
+    }
+
     var places = masks.bitmask_x64(k => is_reached[64 * half + k])
     while places != 0 {
+      invariant every place in 0..128 {
+        has_bit(places, place - 64 * half)
+          or (is_reached[place] and place >= 64 * half + 64)
+          or sizes[place] == site.piece_size(place, 1024)
+      }
+
       place = 64 * half + masks.first_set_bit(places)
       places = masks.clear_first_set_bit(places)
       var size = 0
       for strip in 1..17 {
-        size += masks.bitmask_x64(k => landings[strip][k] == u8(place)).count_ones()
+        invariant size == site.piece_size(place, 64 * (strip - 1))
+
+        cells = masks.bitmask_x64(k => landings[strip][k] == u8(place))
+        proof {
+          strip_is_counted(cells, site, place, strip - 1, 64)
+          sites.ones_are_bits(cells)
+        }
+
+        size += cells.count_ones()
       }
 
       sizes[place] = u32(size)
@@ -263,7 +326,11 @@ simd fn count_landings(landings: [Strip; 18]) -> [u32; 128] {
   sizes
 }
 
-inline fn landing_at(landings: [Strip; 18], x: Int, y: Int) -> u8 {
+inline fn landing_at(landings: [Strip; 18], x: Int, y: Int, site: ProofOnly<Site>) -> u8 {
+  proved require are_landings(landings, site) and 0 <= x < 32 and 0 <= y <= 32
+  claim result == site.lands(x, y)
+
+  prove landings[y / 2 + 1][32 * (y % 2) + x] == landing_of(site, y / 2, 32 * (y % 2) + x)
   landings[(y >> 1) + 1][32 * (y & 1) + x]
 }
 

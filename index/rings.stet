@@ -15,7 +15,8 @@ part proofs/rings
 
 import masks { Lane32 }
 import ./forest { Cell, Forest, distinct_cells_fit }
-import ./tiles { Rows, rows_by }
+import ./proofs/sites { Site, has_place, place_x, place_y, site_of }
+import ./tiles { Rows, holds, rows_by }
 import ./ways
 
 // A label's number is `slots` times its tile's index, plus its slot.
@@ -106,7 +107,11 @@ pub inline fn land_or_stop(
 }
 
 // Returns a place's cell, counting from the tile's northwest corner.
-pub inline fn cell_at(place: Int) -> (Int, Int) { (ring_cells[place].0, ring_cells[place].1) }
+pub inline fn cell_at(place: Int) -> (Int, Int) {
+  claim result == (place_x(place), place_y(place))
+
+  (ring_cells[place].0, ring_cells[place].1)
+}
 
 const ring_cells: [(u8, u8); 128] = list_ring_cells()
 
@@ -133,6 +138,10 @@ pub fn places_where(test: fn(Int, Int) -> Bool) -> Places {
 
 // Returns a bit for each of a tile's slots whose cell is in the set.
 pub inline fn slots_of(cells: Rows) -> u64 {
+  claim every slot in 0..64 {
+    has_bit(result, slot) == (slot < far_corner and holds(cells, place_x(slot), place_y(slot)))
+  }
+
   u64(tiles.column_of(upside_down(cells), 0)) | (u64(cells[0]) << corner_slot)
 }
 
@@ -141,7 +150,23 @@ pub inline fn upside_down(cells: Rows) -> Rows { rows_by(y => cells[31 - y]) }
 // The places whose ways move toward each side. Those past the map's last tiles are ends.
 pub data RingWays { east: Places, west: Places, south: Places, north: Places }
 
+pub spec fn RingWays.way(self, place: Int) -> u8 {
+  ways.way_of(
+    has_place(@east, place),
+    has_place(@west, place),
+    has_place(@south, place),
+    has_place(@north, place),
+  )
+}
+
+pub spec fn RingWays.are_of(self, site: Site) -> Bool {
+  every place in 0..128 { @way(place) == site.way_at(place) }
+}
+
 pub simd fn ring_ways(forest: Forest, index: Int) -> RingWays {
+  proved require forest.is_valid() and 0 <= index < forest.tiles_across * forest.tiles_down
+  claim result.are_of(site_of(forest, index))
+
   RingWays {
     east: places_moving_toward(forest, index, 0),
     west: places_moving_toward(forest, index, 1),
@@ -151,6 +176,16 @@ pub simd fn ring_ways(forest: Forest, index: Int) -> RingWays {
 }
 
 inline fn places_moving_toward(forest: Forest, index: Int, side: Int) -> Places {
+  spec site = site_of(forest, index)
+
+  proved require forest.is_valid()
+    and 0 <= index < forest.tiles_across * forest.tiles_down
+    and 0 <= side < 4
+  claim every place in 0..128 {
+    has_place(result, place) == has_bit(site.way_at(place), side)
+  }
+
+  proof ring_is_stored(site, side)
   has_east = index % forest.tiles_across + 1 < forest.tiles_across
   below = index + forest.tiles_across
   var places = [slots_of(forest.tile(index).moving_toward(side)), 0]
@@ -165,5 +200,12 @@ inline fn places_moving_toward(forest: Forest, index: Int, side: Int) -> Places 
     }
   }
 
+  prove every place in 0..63 {
+    has_bit(places[0], place) == has_bit(site.way_at(place), side)
+  }
+
+  prove has_bit(places[0], 63) == has_bit(site.way_at(63), side)
+  prove every k in 0..32 { has_bit(places[1], k) == has_bit(site.way_at(64 + k), side) }
+  prove every k in 32..64 { has_bit(places[1], k) == has_bit(site.way_at(64 + k), side) }
   places
 }

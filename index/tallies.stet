@@ -136,6 +136,7 @@ fn list_ring_links() -> [u16; 128] {
 
 fn tally_band(forest: Forest, links: Links, take progress: Progress, edit labels: [Label]) -> Band {
   proved require forest.is_valid()
+    and 0 <= progress.base <= forest.tiles_across * forest.tiles_down * slots - labels.size
 
   (first, end) = (progress.base / slots, (progress.base + labels.size) / slots)
   var band = Band {}

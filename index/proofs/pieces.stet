@@ -154,3 +154,79 @@ spec fn are_landings(landings: [Strip; 18], site: Site) -> Bool {
     }
   }
 }
+
+proof fn starts_by_sides(ring: RingWays, site: Site, half: Int, k: Int) {
+  spec place = 64 * half + k
+
+  require site.is_valid(), ring.are_of(site), 0 <= half < 2, 0 <= k < 64
+
+  claim has_bit(on_west[half], k) == (place_x(place) == 0)
+      and has_bit(on_east[half], k) == (place_x(place) == 32) by {
+    cases half
+  }
+
+  claim has_bit(on_north[half], k) == (place_y(place) == 0)
+      and has_bit(on_south[half], k) == (place_y(place) == 32) by {
+    cases half
+  }
+
+  claim (x_step(site.way_at(place)) < 0) == has_bit(ring.west[half], k)
+  claim (y_step(site.way_at(place)) < 0) == has_bit(ring.north[half], k)
+  claim (site.way_at(place) != 0)
+    == has_bit(ring.east[half] | ring.west[half] | ring.south[half] | ring.north[half], k)
+
+  site.takes_step(place_x(place), place_y(place))
+  prove ring.way(place) == site.way_at(place)
+}
+
+spec fn has_edges(is_reached: [Bool; 256], site: Site, k: Int) -> Bool {
+  0 < k < 32
+    and is_reached[site.lands(k, 1)]
+    and is_reached[site.lands(k, 31)]
+    and is_reached[site.lands(1, k)]
+    and is_reached[site.lands(31, k)]
+}
+
+proof fn inner_cell_is_reached(is_reached: [Bool; 256], site: Site, x: Int, y: Int) {
+  require site.is_valid(), is_inner(x, y), every k in 1..32 { has_edges(is_reached, site, k) }
+  decreases site.depth(x, y)
+  claim site.lands(x, y) == 128 or is_reached[site.lands(x, y)]
+
+  way = site.way(x, y)
+  site.takes_step(x, y)
+  prove has_edges(is_reached, site, x) and has_edges(is_reached, site, y)
+  if way != 0 and is_inner(x + x_step(way), y + y_step(way)) {
+    inner_cell_is_reached(is_reached, site, x + x_step(way), y + y_step(way))
+  }
+}
+
+proof fn only_own_cell_lands(is_reached: [Bool; 256], site: Site, place: Int, count: Int) {
+  require site.is_valid(), 0 <= place < 128, 0 <= count <= 1024, not is_reached[place]
+  require every k in 1..32 { has_edges(is_reached, site, k) }
+  decreases count
+  claim site.piece_size(place, count)
+    == Int(place < 63 and 32 * place_y(place) + place_x(place) < count)
+
+  unfold site.piece_size(place, count)
+  if count > 0 {
+    (x, y) = ((count - 1) % 32, (count - 1) / 32)
+    only_own_cell_lands(is_reached, site, place, count - 1)
+    site.takes_step(x, y)
+    if is_inner(x, y) { inner_cell_is_reached(is_reached, site, x, y) }
+  }
+}
+
+proof fn strip_is_counted(cells: u64, site: Site, place: Int, strip: Int, count: Int) {
+  require strip >= 0,
+    0 <= count <= 64,
+    every k in 0..64 { has_bit(cells, k) == (landing_of(site, strip, k) == place) }
+  decreases count
+  claim site.piece_size(place, 64 * strip + count)
+    == site.piece_size(place, 64 * strip) + sites.bits_below(cells, count)
+
+  if count > 0 {
+    unfold site.piece_size(place, 64 * strip + count)
+    strip_is_counted(cells, site, place, strip, count - 1)
+    prove has_bit(cells, count - 1) == (landing_of(site, strip, count - 1) == place)
+  }
+}

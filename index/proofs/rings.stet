@@ -74,3 +74,57 @@ proof fn landing_goes_on(forest: Forest, start: Cell, steps: Int, x: Int, y: Int
     forest.path_goes_on(here)
   }
 }
+
+// Whether the tile that's some way from a site has the bits for its ways, or is past the last.
+spec fn is_stored(site: Site, across: Int, down: Int, side: Int) -> Bool {
+  index = site.index() + down * site.map.tiles_across + across
+  if site.column + across >= site.map.tiles_across or site.row + down >= site.map.tiles_down {
+    return every y in 0..32 {
+      every x in 0..32 { site.way(32 * across + x, 32 * down + y) == 0 }
+    }
+  }
+
+  0 <= index < site.map.tiles_across * site.map.tiles_down and 0 <= side < 4 and every y in 0..32 {
+    every x in 0..32 {
+      has_bit32(site.map.words[index * 128 + 32 * side + y], x)
+        == has_bit(site.way(32 * across + x, 32 * down + y), side)
+    }
+  }
+}
+
+proof fn neighbor_is_stored(site: Site, across: Int, down: Int, side: Int) {
+  require site.is_valid(), 0 <= across <= 1, 0 <= down <= 1, 0 <= side < 4
+  claim is_stored(site, across, down, side)
+
+  (column, row) = (site.column + across, site.row + down)
+  if column < site.map.tiles_across and row < site.map.tiles_down {
+    index = row * site.map.tiles_across + column
+    site.map.tile_is_stored(32 * column, 32 * row)
+    prove every y in 0..32 {
+      every x in 0..32 {
+        has_bit32(site.map.words[index * 128 + 32 * side + y], x)
+          == has_bit(site.way(32 * across + x, 32 * down + y), side)
+      }
+    } by {
+      unfold site.map.way(32 * column + x, 32 * row + y)
+      prove site.way(32 * across + x, 32 * down + y)
+        == tiles.way_in(site.map.words, index * 128 + y, x)
+      cases side
+    }
+  }
+}
+
+proof fn ring_is_stored(site: Site, side: Int) {
+  require site.is_valid(), 0 <= side < 4
+  claim is_stored(site, 0, 0, side)
+    and is_stored(site, 1, 0, side)
+    and is_stored(site, 0, 1, side)
+    and is_stored(site, 1, 1, side)
+  claim (site.index() + site.map.tiles_across < site.map.tiles_across * site.map.tiles_down)
+    == (site.row + 1 < site.map.tiles_down)
+
+  neighbor_is_stored(site, 0, 0, side)
+  neighbor_is_stored(site, 1, 0, side)
+  neighbor_is_stored(site, 0, 1, side)
+  neighbor_is_stored(site, 1, 1, side)
+}

@@ -78,3 +78,45 @@ pub proof fn Site.takes_step(self, x: Int, y: Int) {
   any_way_goes_on(@map, 32 * @column + x, 32 * @row + y)
   unfold @lands(x, y)
 }
+
+pub spec fn has_place(places: [u64; 2], place: Int) -> Bool {
+  0 <= place < 128 and has_bit(places[place / 64], place % 64)
+}
+
+pub spec fn Site.way_at(self, place: Int) -> u8 { @way(place_x(place), place_y(place)) }
+
+// Where the descent from a place next steps on the ring.
+pub spec fn Site.leads_to(self, place: Int) -> Int {
+  @lands(place_x(place) + x_step(@way_at(place)), place_y(place) + y_step(@way_at(place)))
+}
+
+// Whether this is the tile that follows the descent from a place.
+pub spec fn Site.starts(self, place: Int) -> Bool {
+  way = @way_at(place)
+  way != 0
+    and 0 <= place_x(place) + min(x_step(way), 0) < 32
+    and 0 <= place_y(place) + min(y_step(way), 0) < 32
+}
+
+// How many of the tile's first cells land on a place.
+pub spec fn Site.piece_size(self, place: Int, count: Int) -> Int {
+  opaque
+
+  decreases max(count, 0)
+  claim 0 <= result <= max(count, 0)
+
+  if count <= 0 { return 0 }
+  @piece_size(place, count - 1) + Int(@lands((count - 1) % 32, (count - 1) / 32) == place)
+}
+
+pub spec fn bits_below(word: u64, count: Int) -> Int {
+  decreases max(count, 0)
+
+  if count <= 0 { 0 } else { bits_below(word, count - 1) + Int(has_bit(word, count - 1)) }
+}
+
+pub proof fn ones_are_bits(word: u64) {
+  claim word.count_ones() == bits_below(word, 64)
+
+  unfold bits_below(word, 64) 65
+}
