@@ -5,11 +5,15 @@
 // next one's range is what that one had counted so far. Offsets are then added up, going uphill.
 // Trunks are counted last, as junctions.stet needs.
 
+part proofs/links
+
 import masks
 import parallel
 import ./forest { Cell, Forest }
 import ./junctions { Fork, Junction }
 import ./pieces { Pieces, an_end }
+import ./proofs/parents { arrivals, is_linked, is_spanned, label_on, place_of }
+import ./proofs/sites { Site, has_place, place_x, place_y, site_of }
 import ./rings { Label, corner_slot, far_corner, slots }
 
 // Until a label is finished, the word for its position holds a link to the next label down, and
@@ -102,6 +106,8 @@ pub fn tally(forest: Forest, trunk_size: Int) -> Tallies {
 type Links { to_tiles: [Int; 16] }
 
 fn Links.new(tiles_across: Int) -> Links {
+  claim result.are_for(tiles_across)
+
   var to_tiles = [0; 16]
   for k in 0..9 {
     to_tiles[k + 1] = ((k / 3 - 1) * tiles_across + k % 3 - 1) * slots
@@ -111,14 +117,26 @@ fn Links.new(tiles_across: Int) -> Links {
 }
 
 inline fn Links.follow(self, label: Int, link: u32) -> Int {
+  claim if label >= 0 {
+    result == label / 64 * 64 + @to_tiles[link / 64 % 16] + link % 64
+  }
+
   (label & ~63) + @to_tiles[Int(link >> 6) & 15] + Int(link & 63)
 }
 
 // Returns the link to a label from the one that it links to.
-inline fn link_back(label: Int, link: u32) -> u32 { (10 - (link >> 6)) << 6 | u32(label & 63) }
+inline fn link_back(label: Int, link: u32) -> u32 {
+  claim if label >= 0 and link < 640 { result == (10 - link / 64) * 64 + label % 64 }
+
+  (10 - (link >> 6)) << 6 | u32(label & 63)
+}
 
 // Returns the link from one place on a ring to another.
 inline fn link_between(from: Int, to: Int) -> u32 {
+  proved require 0 <= from < 128 and 0 <= to < 128
+  claim result == link_of(from, to)
+
+  prove ring_links[from] == ring_link(from) and ring_links[to] == ring_link(to)
   u32(5 * slots + Int(ring_links[to]) - (Int(ring_links[from]) & ~63))
 }
 
@@ -148,7 +166,13 @@ fn tally_band(forest: Forest, links: Links, take progress: Progress, edit labels
     ring = rings.ring_ways(forest, index)
     found = pieces.pieces_of(forest, index, ring)
     at = (index - first) * slots
-    add_to_ring(found.sizes, links_of(found), at, forest.tiles_across, edit labels)
+    add_to_ring(
+      found.sizes,
+      links_of(found, proof_only(site_of(forest, index))),
+      at,
+      forest.tiles_across,
+      edit labels,
+    )
     if index < first { continue }
 
     // No later tile has this one's labels on its ring.
@@ -178,17 +202,51 @@ fn tally_band(forest: Forest, links: Links, take progress: Progress, edit labels
 }
 
 // Returns what a tile adds to the word of each label on its ring.
-inline fn links_of(found: Pieces) -> [u32; 128] {
+inline fn links_of(found: Pieces, site: ProofOnly<Site>) -> [u32; 128] {
+  proved require site.is_valid() and found.are_of(site)
+  claim every place in 0..128 { result[place] == word_for(site, place, 128) }
+
   var words = [u32(0); 128]
   for half in 0..2 {
+    invariant every place in 0..128 { words[place] == word_for(site, place, 64 * half) }
+
     var starts = found.starts[half] & ~found.ending[half]
+    spec var done = 64 * half
+    prove every k in 0..64 { has_bit(starts, k) == is_linked(site, 64 * half + k) } by {
+      prove found.follows(site, 64 * half + k)
+    }
+
     while starts != 0 {
+      invariant 64 * half <= done <= 64 * half + 64
+      invariant every k in 0..64 {
+        has_bit(starts, k) == (64 * half + k >= done and is_linked(site, 64 * half + k))
+      }
+
+      invariant every place in 0..128 { words[place] == word_for(site, place, done) }
+
       from = 64 * half + masks.first_set_bit(starts)
+      prove every place in done..from { not is_linked(site, place) } by {
+        prove not has_bit(starts, place - 64 * half)
+      }
+
+      proof {
+        words_stay(site, done, from)
+        words_grow(site, from)
+      }
+
       starts = masks.clear_first_set_bit(starts)
+      prove found.follows(site, from)
       to = Int(found.leads_to[from])
       words[from] += link_between(from, to)
       words[to] += one_waiting
+      spec done = from + 1
     }
+
+    prove every place in done..64 * half + 64 { not is_linked(site, place) } by {
+      prove not has_bit(starts, place - 64 * half)
+    }
+
+    proof words_stay(site, done, 64 * half + 64)
   }
 
   words
@@ -202,6 +260,13 @@ simd fn add_to_ring(
   tiles_across: Int,
   edit labels: [Label],
 ) {
+  claim every i in 0..labels.size {
+    if at % slots == 0 and labels.size % slots == 0 {
+      labels[i].position == (old labels)[i].position + share_of(words, tiles_across, i - at)
+        and labels[i].count == (old labels)[i].count + share_of(sizes, tiles_across, i - at)
+    }
+  }
+
   below = at + tiles_across * slots + corner_slot
   add_side(sizes[..far_corner], words[..far_corner], at, edit labels)
   add_side(sizes[64..96], words[64..96], at + slots, edit labels)
@@ -210,6 +275,16 @@ simd fn add_to_ring(
 }
 
 inline fn add_side(sizes: [u32], words: [u32], at: Int, edit labels: [Label]) {
+  claim every i in 0..labels.size {
+    if 0 <= at <= i < at + sizes.size {
+      i - at < words.size
+        and labels[i].position == (old labels)[i].position + words[i - at]
+        and labels[i].count == (old labels)[i].count + sizes[i - at]
+    } else {
+      labels[i] == (old labels)[i]
+    }
+  }
+
   if not 0 <= at < labels.size { return }
   for k, edit label in labels[at..][..sizes.size] {
     label = Label { position: label.position + words[k], count: label.count + sizes[k] }
