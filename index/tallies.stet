@@ -5,14 +5,17 @@
 // next one's range is what that one had counted so far. Offsets are then added up, going uphill.
 // Trunks are counted last, as junctions.stet needs.
 
-part proofs/links
+part proofs/links, proofs/progress
 
 import masks
 import parallel
 import ./forest { Cell, Forest }
 import ./junctions { Fork, Junction }
 import ./pieces { Pieces, an_end }
-import ./proofs/parents { arrivals, is_linked, is_spanned, label_on, place_of }
+import ./proofs/parents {
+  are_distinct, arrivals, is_linked, is_on_map, is_spanned, label_on, owner, parent, place_of,
+}
+import ./proofs/sizes { area_size, cell_of, gathered, is_label }
 import ./proofs/sites { Site, has_place, place_x, place_y, site_of }
 import ./rings { Label, corner_slot, far_corner, slots }
 
@@ -48,12 +51,21 @@ data Root { tree: Int, label: Int }
 // label, counted from there, and its link. `leaving` has those that link to another band. `forks`
 // has the trunks just above each label that has several.
 data Progress {
+  model: ProofOnly<Model>,
   base: Int,
   trunk_size: Int,
   ready: List<Int> = [],
   finished: List<Int> = [],
   leaving: List<Int> = [],
   forks: List<List<Int>> = [],
+}
+
+fn Progress.new(_forest: Forest, base: Int, _size: Size, trunk_size: Int) -> Progress {
+  Progress { model: proof_only(first_model(_forest, base, _size)), base, trunk_size }
+}
+
+spec fn Progress.is_right(self, labels: [Label], queue: [Int]) -> Bool {
+  @model.base == @base and @model.is_right(labels) and @model.is_queued(queue)
 }
 
 // `order` is all that the band finished, with each label before the one that it links to.
@@ -75,10 +87,11 @@ pub fn tally(forest: Forest, trunk_size: Int) -> Tallies {
   // Each band finishes what it can alone, and then one pass finishes what crossed a border.
   parallel.each_index(bands.size, k => {
     edit part = labels.chunk_up_to(k, band_size)
-    bands[k] = tally_band(forest, links, Progress { base: k * band_size, trunk_size }, edit part)
+    bands[k] =
+      tally_band(forest, links, Progress(forest, k * band_size, part.size, trunk_size), edit part)
   })
 
-  var rest = Progress { base: 0, trunk_size }
+  var rest = Progress(forest, 0, labels.size, trunk_size)
   for band in bands {
     for batch in band.leaving.chunks(batch_size) {
       rest.ready.extend(batch)
@@ -324,44 +337,135 @@ fn add_roots(
 // Finishes the ready labels, and then each one below that was only waiting for those. Descents
 // advance side by side, so that none waits for its own last step to reach memory.
 fn finish_ready(links: Links, edit labels: [Label], edit progress: Progress) {
-  edit ready = progress.ready[..]
-  var size = ready.size
+  spec start = old progress
+  spec was_right =
+    start.is_right(old labels, start.ready) and links.are_for(start.model.map.tiles_across)
+
+  claim progress.base == start.base and progress.ready.is_empty()
+  claim if was_right {
+    progress.is_right(labels, [])
+      and progress.model.follows(progress.leaving, start.model, start.leaving)
+  }
+
+  var ready = progress.ready.take(), size = ready.size
   while size > 0 {
+    invariant 0 <= size <= ready.size and progress.base == start.base
+    invariant if was_right {
+      progress.is_right(labels, ready[..size])
+        and progress.model.follows(progress.leaving, start.model, start.leaving)
+    }
+
     var next_size = 0
+    prove ready[0..size] + ready[..0] == ready[..size]
     for i in 0..size {
-      label = ready[i]
-      word = labels[label].position
-      link = word & link_bits
-      below = links.follow(label, link)
-      if link != 0 and not 0 <= below < labels.size {
-        progress.leaving.push(progress.base + label)
+      spec queue = ready[i..size] + ready[..next_size]
+
+      invariant 0 <= next_size <= i and progress.base == start.base
+      invariant if was_right {
+        progress.is_right(labels, queue)
+          and progress.model.follows(progress.leaving, start.model, start.leaving)
+      }
+
+      below = finish(links, ready[i], edit labels, edit progress, proof_only(queue)) else {
+        prove ready[i + 1..size] + ready[..next_size] == queue[1..]
         continue
       }
 
-      if (word >> link_width) & link_bits != 0 {
-        count_trunks(links, label, edit labels, progress.base, edit progress.forks)
-      }
-
-      if link == 0 { continue }
-      if labels[label].count < progress.trunk_size {
-        labels[label].position = labels[below].count
-        labels[below].count += labels[label].count
-      } else {
-        labels[label].position = labels[below].position & (link_bits << link_width)
-        labels[below].position =
-          (labels[below].position ^ labels[label].position) | (link_back(label, link) << link_width)
-      }
-
-      labels[below].position -= one_waiting
-      progress.finished.push(label << link_width | Int(link))
       ready[next_size] = below
+      prove ready[i + 1..size] + ready[..next_size] == queue[1..]
+        and ready[i + 1..size] + ready[..next_size + 1] == queue[1..] + [below]
       next_size += Int(labels[below].position & (waiting_bits | scanned) == scanned)
     }
 
+    prove ready[size..size] + ready[..next_size] == ready[..next_size]
     size = next_size
   }
 
-  progress.ready.clear()
+  ready.clear()
+  progress.ready = ready
+}
+
+// Finishes the first label in the queue, and returns the next one down, if that's in the band.
+inline fn finish(
+  links: Links,
+  label: Int,
+  edit labels: [Label],
+  edit progress: Progress,
+  queue: ProofOnly<List<Int>>,
+) -> Int? {
+  spec start = old progress
+  spec was_right = start.is_right(old labels, queue)
+    and links.are_for(start.model.map.tiles_across)
+    and queue.first() == label
+
+  claim progress.base == start.base
+  claim if was_right {
+    progress.model.follows(progress.leaving, start.model, start.leaving)
+  }
+
+  claim if was_right {
+    if result is some(below) and 0 <= below < labels.size and is_due(labels[below].position) {
+      progress.is_right(labels, queue[1..] + [below])
+    } else {
+      progress.is_right(labels, queue[1..])
+    }
+  }
+
+  spec (model, number) = (start.model, start.base + label)
+  proof if was_right {
+    first_is_ready(model, labels, queue)
+    none_is_counted(model, labels, number)
+  }
+
+  word = labels[label].position
+  link = word & link_bits
+  below = links.follow(label, link)
+  prove if was_right {
+    parent(model.map, number) == if link == 0 { -1 } else { model.base + below }
+  }
+
+  if link != 0 and not 0 <= below < labels.size {
+    proof if was_right { first_leaves(model, labels, queue, start.leaving) }
+    progress.model = proof_only(model.leave(number))
+    progress.leaving.push(progress.base + label)
+    return none
+  }
+
+  if (word >> link_width) & link_bits != 0 {
+    count_trunks(links, label, edit labels, progress.base, edit progress.forks, progress.model)
+  }
+
+  spec counted = labels
+  is_trunk = labels[label].count >= progress.trunk_size
+  progress.model = proof_only(model.finish(number, is_trunk))
+  if link != 0 {
+    pass_down(label, below, link, is_trunk, edit labels)
+    progress.finished.push(label << link_width | Int(link))
+  }
+
+  proof if was_right {
+    first_finishes(model, old labels, counted, labels, queue, is_trunk, start.leaving)
+  }
+
+  if link == 0 { none } else { below }
+}
+
+// Adds a label's count to the next one's, or lists it there if it's a trunk.
+inline fn pass_down(label: Int, below: Int, link: u32, is_trunk: Bool, edit labels: [Label]) {
+  claim if label != below and 64 <= link < 640 {
+    is_passed(old labels, labels, label, below, link, is_trunk)
+  }
+
+  if not is_trunk {
+    labels[label].position = labels[below].count
+    labels[below].count += labels[label].count
+  } else {
+    labels[label].position = labels[below].position & (link_bits << link_width)
+    labels[below].position =
+      (labels[below].position ^ labels[label].position) | (link_back(label, link) << link_width)
+  }
+
+  labels[below].position -= one_waiting
 }
 
 // Gives offsets to the trunks just above a label, and adds their counts to its own.
@@ -371,14 +475,35 @@ inline fn count_trunks(
   edit labels: [Label],
   base: Int,
   edit forks: List<List<Int>>,
+  model: ProofOnly<Model>,
 ) {
+  spec number = model.base + label
+  spec all = model.node(number).trunks
+  spec was_ready =
+    model.is_right(old labels) and model.is_ready(number) and links.are_for(model.map.tiles_across)
+
+  claim if was_ready { model.has_counted(old labels, labels, number, all.size) }
+
+  proof if was_ready { none_is_counted(model, labels, number) }
   var link = (labels[label].position >> link_width) & link_bits, trunks = List<Int>()
+  spec var done = 0
   while link != 0 {
+    invariant if was_ready {
+      model.has_counted(old labels, labels, number, done)
+        and points_to(model.map, number, link, all, done)
+    }
+
+    proof if was_ready { trunk_is_next(model, old labels, number, done) }
     trunk = links.follow(label, link)
+    prove if was_ready {
+      model.base + trunk == all[done] and all[..done + 1] == all[..done] + [all[done]]
+    }
+
     link = labels[trunk].position >> link_width
     labels[trunk].position = labels[label].count
     labels[label].count += labels[trunk].count
     if link != 0 or not trunks.is_empty() { trunks.push(base + trunk) }
+    spec done += 1
   }
 
   if not trunks.is_empty() { forks.push(trunks) }
