@@ -5,7 +5,7 @@
 // next one's range is what that one had counted so far. Offsets are then added up, going uphill.
 // Trunks are counted last, as junctions.stet needs.
 
-part proofs/links, proofs/progress
+part proofs/links, proofs/progress, proofs/scans
 
 import masks
 import parallel
@@ -68,12 +68,33 @@ spec fn Progress.is_right(self, labels: [Label], queue: [Int]) -> Bool {
   @model.base == @base and @model.is_right(labels) and @model.is_queued(queue)
 }
 
+// Whether it's right for a band whose tiles before an index have been scanned.
+spec fn Progress.is_at(self, forest: Forest, index: Int, labels: [Label]) -> Bool {
+  @model.map == forest
+    and @model.tiles == index
+    and @is_right(labels, @ready)
+    and @model.lists_left(@leaving)
+}
+
 // `order` is all that the band finished, with each label before the one that it links to.
 data Band {
+  model: ProofOnly<Model?> = proof_only(none),
   order: List<u32> = [],
   leaving: List<Int> = [],
   roots: List<Root> = [],
   forks: List<List<Int>> = [],
+}
+
+spec fn Band.is_right(self, forest: Forest, base: Int, labels: [Label]) -> Bool {
+  opaque
+
+  @model is some(model)
+    and model.map == forest
+    and model.base == base
+    and 64 * model.tiles == base + labels.size
+    and model.is_right(labels)
+    and model.is_queued([])
+    and model.lists_left(@leaving)
 }
 
 pub fn tally(forest: Forest, trunk_size: Int) -> Tallies {
@@ -166,52 +187,107 @@ fn list_ring_links() -> [u16; 128] {
 }
 
 fn tally_band(forest: Forest, links: Links, take progress: Progress, edit labels: [Label]) -> Band {
-  proved require forest.is_valid()
-    and 0 <= progress.base <= forest.tiles_across * forest.tiles_down * slots - labels.size
+  spec was_clear = every label in old labels { label == Label { position: 0, count: 0 } }
+
+  proved require progress.model == first_model(forest, progress.base, labels.size)
+    and progress.model.has_shape(labels.size)
+  proved require progress.ready.is_empty()
+    and progress.leaving.is_empty()
+    and links.are_for(forest.tiles_across)
+    and labels.size > 0
+  claim if was_clear { result.is_right(forest, progress.base, labels) }
 
   (first, end) = (progress.base / slots, (progress.base + labels.size) / slots)
   var band = Band {}
   band.order.reserve_exact(labels.size)
+  spec base = progress.base
+  proof if was_clear { first_model_is_right(progress.model, labels) }
 
   // Some of the band's labels are on the rings of earlier tiles.
   for index in max(first - forest.tiles_across - 1, 0)..end {
-    if index + 1 < first and index + forest.tiles_across >= end { continue }
-    ring = rings.ring_ways(forest, index)
-    found = pieces.pieces_of(forest, index, ring)
-    at = (index - first) * slots
-    add_to_ring(
-      found.sizes,
-      links_of(found, proof_only(site_of(forest, index))),
-      at,
-      forest.tiles_across,
-      edit labels,
-    )
-    if index < first { continue }
+    invariant progress.base == base and (index < end or progress.ready.is_empty())
+    invariant if was_clear { progress.is_at(forest, index, labels) }
 
-    // No later tile has this one's labels on its ring.
-    edit own = labels[at..][..slots]
-    for edit label in own { label.position |= scanned }
-    var ready = masks.bitmask_x64(slot => own[slot].position & waiting_bits == 0) & rings.own_places
-    while ready != 0 {
-      progress.ready.push(at + masks.first_set_bit(ready))
-      ready = masks.clear_first_set_bit(ready)
+    if index + 1 < first and index + forest.tiles_across >= end {
+      proof if was_clear { tile_is_skipped(progress.model, labels, progress.ready) }
+      progress.model = proof_only(progress.model.scan())
+      continue
     }
 
-    ends = ~(ring.east[0] | ring.west[0] | ring.south[0] | ring.north[0]) & rings.own_places
-    if ends | found.ending[0] | found.ending[1] != 0 {
-      add_roots(forest, index, ends, found.ending, edit labels[at..][..slots], edit band.roots)
-    }
-
-    if progress.ready.size >= batch_size or index == end - 1 {
+    scan_tile(forest, index, edit labels, edit progress, edit band.roots)
+    if index >= first and (progress.ready.size >= batch_size or index == end - 1) {
       finish_ready(links, edit labels, edit progress)
       for step in progress.finished { band.order.push(u32(step)) }
       progress.finished.clear()
     }
   }
 
+  band.model = proof_only(some(progress.model))
   band.leaving = take progress.leaving
   band.forks = take progress.forks
   band
+}
+
+// Adds a tile's pieces and links to its ring, and queues its own labels that wait for none.
+inline fn scan_tile(
+  forest: Forest,
+  index: Int,
+  edit labels: [Label],
+  edit progress: Progress,
+  edit roots: List<Root>,
+) {
+  spec was_right = (old progress).is_at(forest, index, old labels)
+    and slots * index < old progress.base + old labels.size
+
+  proved require forest.is_valid() and 0 <= index < forest.tiles_across * forest.tiles_down
+  claim progress.base == old progress.base
+    and if was_right { progress.is_at(forest, index + 1, labels) }
+
+  spec (model, queue) = (progress.model, progress.ready)
+  ring = rings.ring_ways(forest, index)
+  found = pieces.pieces_of(forest, index, ring)
+  words = links_of(found, proof_only(site_of(forest, index)))
+  at = index * slots - progress.base
+  add_to_ring(found.sizes, words, at, forest.tiles_across, edit labels)
+  var ready: u64 = 0
+  if at >= 0 {
+    // No later tile has this one's labels on its ring.
+    edit own = labels[at..][..slots]
+    for edit label in own { label.position |= scanned }
+    ready = masks.bitmask_x64(slot => own[slot].position & waiting_bits == 0) & rings.own_places
+    prove every k in 0..64 {
+      has_bit(ready, k) == (k < 63 and own[k].position / one_waiting % 1024 == 0)
+    }
+
+    ends = ~(ring.east[0] | ring.west[0] | ring.south[0] | ring.north[0]) & rings.own_places
+    if ends | found.ending[0] | found.ending[1] != 0 {
+      add_roots(forest, index, ends, found.ending, edit own, edit roots)
+    }
+  }
+
+  add_slots(at, ready, edit progress.ready)
+  progress.model = proof_only(model.scan())
+  proof if was_right {
+    shares_are_added(model, old labels, labels, found.sizes, words)
+    scan_is_right(model, old labels, labels)
+    scan_is_queued(model, old labels, labels, queue, progress.ready, ready)
+  }
+}
+
+inline fn add_slots(at: Int, set: u64, edit queue: List<Int>) {
+  claim adds_slots(old queue, queue, at, set)
+
+  var left = set
+  while left != 0 {
+    invariant left & ~set == 0 and adds_slots(old queue, queue, at, set & ~left)
+
+    spec before = left
+    queue.push(at + masks.first_set_bit(left))
+    left = masks.clear_first_set_bit(left)
+    prove every k in 0..64 {
+      has_bit(set & ~left, k) == (has_bit(set & ~before, k) or k == masks.first_set_bit(before))
+    }
+  }
 }
 
 // Returns what a tile adds to the word of each label on its ring.
@@ -313,15 +389,25 @@ fn add_roots(
   edit labels: [Label],
   edit roots: List<Root>,
 ) {
+  proved require forest.is_valid()
+    and 0 <= index < forest.tiles_across * forest.tiles_down
+    and labels.size == slots
+  claim keeps_labels(forest, index, old labels, labels)
+
   (origin, first) = (forest.origin(index), roots.size)
   for half, places in [ends | ending[0], ending[1]] {
+    invariant keeps_labels(forest, index, old labels, labels)
+
     var left = places
     while left != 0 {
+      invariant keeps_labels(forest, index, old labels, labels)
+
       place = 64 * half + masks.first_set_bit(left)
       left = masks.clear_first_set_bit(left)
       (x, y) = rings.cell_at(place)
       cell = Cell { x: origin.x + x, y: origin.y + y }
       if not forest.has(cell) {
+        proof parents.place_has_label(site_of(forest, index), place)
         labels[place].count = 0
         continue
       }

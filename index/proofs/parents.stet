@@ -285,6 +285,7 @@ pub proof fn linked_is_spanned(site: Site, place: Int) {
 pub proof fn arrivals_are_linked(site: Site, place: Int, count: Int) {
   require site.is_valid(), 0 <= count <= 128
   decreases count
+  claim every label in arrivals(site, place, count) { is_label(site.map, label) }
   claim are_distinct(arrivals(site, place, count))
     and (is_spanned(site, place) or arrivals(site, place, count).size == 0)
   claim every label: Int {
@@ -308,6 +309,7 @@ pub proof fn arrivals_are_children(site: Site, label: Int) {
 
   require site.is_valid(), is_label(site.map, label)
 
+  claim every child in found { is_label(site.map, child) }
   claim are_distinct(found) and (place_of(site, label) >= 0 or found.size == 0)
   claim every child: Int {
     found.has(child)

@@ -21,6 +21,8 @@ pub spec fn cell_of(map: Forest, label: Int) -> Cell {
       and has_label(result.x, result.y)
       and label_at(map, result.x, result.y) == label
       and tile_number(map.tiles_across, result.x, result.y) == label / 64
+  } else {
+    result.x < 0
   }
 
   if not is_label(map, label) { return Cell { x: -1, y: -1 } }

@@ -1,0 +1,368 @@
+part of tallies
+
+spec fn Model.site(self) -> Site { site_of(@map, @tiles) }
+
+spec fn Model.arrivals_at(self, label: Int) -> [Int] {
+  arrivals(@site(), place_of(@site(), label), 128)
+}
+
+// The model after one more tile.
+spec fn Model.scan(self) -> Model {
+  opaque
+
+  claim result.map == @map
+    and result.base == @base
+    and result.tiles == @tiles + 1
+    and result.nodes.size == @nodes.size
+  claim every label: Int {
+    if @has(label) {
+      result.node(label)
+        == Node { ..@node(label), waiting: @node(label).waiting + @arrivals_at(label) }
+    }
+  }
+
+  nodes = range_list(0, @nodes.size)
+    .map(i => Node { ..@nodes[i], waiting: @nodes[i].waiting + @arrivals_at(@base + i) })
+  Model { ..self, tiles: @tiles + 1, nodes }
+}
+
+// Whether a label has been given what the next tile has for it.
+spec fn Model.is_added(self, label: Int, before: Label, after: Label) -> Bool {
+  place = place_of(@site(), label)
+  word = before.position + if place >= 0 { word_for(@site(), place, 128) } else { 0 }
+  (word >= scanned or after.position == word + if label / 64 == @tiles { scanned } else { 0 })
+    and (label / 64 == @tiles or after.position == word)
+    and (not is_on_map(@map, label)
+      or after.count == before.count + @site().piece_size(place, 1024))
+}
+
+spec fn Model.are_added(self, before: [Label], after: [Label]) -> Bool {
+  after.size == before.size and every label: Int {
+    if @has(label) {
+      @is_added(label, @label(before, label), @label(after, label))
+    }
+  }
+}
+
+spec fn Model.can_scan(self, labels: [Label]) -> Bool {
+  @is_right(labels) and @tiles < @map.tiles_across * @map.tiles_down
+}
+
+proof fn scan_keeps_value(model: Model, before: [Label], after: [Label], label: Int) {
+  spec (map, site, next) = (model.map, model.site(), model.scan())
+
+  require model.can_scan(before), model.are_added(before, after), model.has(label)
+
+  claim has_value(map, label, next.tiles_for(label), model.label(after, label), next.node(label))
+  claim if label / 64 < model.tiles {
+    next.node(label) == model.node(label)
+      and model.label(after, label).position == model.label(before, label).position
+  }
+
+  claim if label / 64 >= model.tiles {
+    next.node(label).stage is :open
+      and has_fields(
+        map,
+        label,
+        model.tiles + 1,
+        model.label(after, label).position,
+        next.node(label),
+      )
+  }
+
+  place = place_of(site, label)
+  prove model.is_added(label, model.label(before, label), model.label(after, label))
+  parents.label_has_place(site, label)
+  parents.arrivals_are_children(site, label)
+  parents.none_lands_outside(site, -1, 1024)
+  unfold has_value(
+    map,
+    label,
+    model.tiles_for(label),
+    model.label(before, label),
+    model.node(label),
+  )
+  if label / 64 >= model.tiles {
+    parents.owner_links(site, label)
+    parents.piece_is_direct(site, label)
+    if is_on_map(map, label) {
+      sizes.tile_is_gathered(map, cell_of(map, label), model.tiles, model.node(label).taken)
+    }
+
+    if is_linked(site, place) { link_joins_places(site, place, site.leads_to(place)) }
+    unfold word_for(site, place, 128)
+    prove next.node(label).waiting.size <= 128 * rings_in(map, label, model.tiles + 1)
+    prove has_fields(
+      map,
+      label,
+      model.tiles + 1,
+      model.label(after, label).position,
+      next.node(label),
+    )
+  }
+}
+
+proof fn scan_keeps_lists(model: Model, labels: [Label]) {
+  spec next = model.scan()
+
+  require model.can_scan(labels)
+
+  claim next.is_coherent()
+
+  unfold model.is_coherent()
+  prove every label: Int { next.is_finished(label) == model.is_finished(label) }
+  prove every label: Int {
+    every child: Int {
+      if model.has(label) { next.lists(label, child) }
+    }
+  } by {
+    if model.has(label) {
+      prove model.lists(label, child)
+      parents.arrivals_are_children(model.site(), label)
+      parents.owner_is_near(model.map, child)
+      if model.has(child) {
+        unfold has_value(
+          model.map,
+          child,
+          model.tiles_for(child),
+          model.label(labels, child),
+          model.node(child),
+        )
+      }
+    }
+  }
+
+  prove every label: Int {
+    if model.has(label) { are_distinct(next.node(label).waiting) }
+  } by {
+    if model.has(label) {
+      parents.arrivals_are_children(model.site(), label)
+      unfold has_value(
+        model.map,
+        label,
+        model.tiles_for(label),
+        model.label(labels, label),
+        model.node(label),
+      )
+      prove every child in model.arrivals_at(label) {
+        not model.node(label).waiting.has(child)
+      } by {
+        prove model.lists(label, child)
+      }
+    }
+  }
+}
+
+proof fn scan_is_right(model: Model, before: [Label], after: [Label]) {
+  spec next = model.scan()
+
+  require model.can_scan(before), model.are_added(before, after)
+
+  claim next.is_right(after)
+  claim every label: Int { next.has_left(label) == model.has_left(label) }
+  claim every label: Int {
+    if model.has(label) and label / 64 == model.tiles {
+      not model.is_ready(label)
+        and next.is_ready(label) == (model.label(after, label).position / one_waiting % 1024 == 0)
+    } else {
+      next.is_ready(label) == model.is_ready(label)
+    }
+  } by {
+    if model.has(label) { scan_keeps_value(model, before, after, label) }
+  }
+
+  prove every label: Int {
+    if model.has(label) {
+      has_value(
+        model.map,
+        label,
+        next.tiles_for(label),
+        model.label(after, label),
+        next.node(label),
+      )
+    }
+  } by {
+    if model.has(label) { scan_keeps_value(model, before, after, label) }
+  }
+
+  scan_keeps_lists(model, before)
+  prove every label: Int {
+    if model.has(label) and not next.is_finished(label) { next.has_chain(after, label) }
+  } by {
+    if model.has(label) and not next.is_finished(label) {
+      unfold model.has_chains(before)
+      unfold model.is_coherent()
+      prove model.has_chain(before, label)
+      prove every trunk in model.node(label).trunks {
+        model.label(after, trunk).position == model.label(before, trunk).position
+      } by {
+        prove model.lists(label, trunk)
+        unfold has_value(
+          model.map,
+          trunk,
+          model.tiles_for(trunk),
+          model.label(before, trunk),
+          model.node(trunk),
+        )
+        scan_keeps_value(model, before, after, trunk)
+      }
+    }
+  }
+
+  prove next.has_chains(after)
+}
+
+// A tile whose ring has none of the band's labels needn't be looked at.
+proof fn tile_is_skipped(model: Model, labels: [Label], queue: [Int]) {
+  spec next = model.scan()
+
+  require model.can_scan(labels), model.is_queued(queue)
+  require model.tiles + 1 < model.base / 64,
+    model.tiles + model.map.tiles_across >= (model.base + labels.size) / 64
+
+  claim next.is_right(labels) and next.is_queued(queue)
+  claim every label: Int { next.has_left(label) == model.has_left(label) }
+
+  parents.none_lands_outside(model.site(), -1, 1024)
+  prove every label: Int {
+    if model.has(label) { place_of(model.site(), label) == -1 }
+  } by {
+    parents.label_has_place(model.site(), label)
+  }
+
+  scan_is_right(model, labels, labels)
+  unfold model.is_queued(queue)
+}
+
+// Whether the labels have had a tile's sizes and words added, by their places.
+spec fn Model.has_shares(
+  self,
+  before: [Label],
+  after: [Label],
+  sizes: [u32; 128],
+  words: [u32; 128],
+) -> Bool {
+  at = 64 * @tiles - @base
+  after.size == before.size and every i in 0..after.size {
+    word = before[i].position + share_of(words, @map.tiles_across, i - at)
+    after[i].position == (if at <= i < at + 64 { word | scanned } else { word })
+      and (not is_on_map(@map, @base + i)
+        or after[i].count == before[i].count + share_of(sizes, @map.tiles_across, i - at))
+  }
+}
+
+proof fn shares_are_added(
+  model: Model,
+  before: [Label],
+  after: [Label],
+  counts: [u32; 128],
+  words: [u32; 128],
+) {
+  spec site = model.site()
+
+  require model.can_scan(before), model.has_shares(before, after, counts, words)
+  require every place in 0..128 {
+    counts[place] == site.piece_size(place, 1024) and words[place] == word_for(site, place, 128)
+  }
+
+  claim model.are_added(before, after)
+
+  prove every place in 0..128 {
+    is_spanned(site, place) or (counts[place] == 0 and words[place] == 0)
+  } by {
+    parents.none_lands_outside(site, place, 1024)
+    parents.arrivals_are_linked(site, place, 128)
+    parents.linked_is_spanned(site, place)
+    unfold word_for(site, place, 128)
+  }
+
+  parents.none_lands_outside(site, -1, 1024)
+  prove every label: Int {
+    if model.has(label) {
+      model.is_added(label, model.label(before, label), model.label(after, label))
+    }
+  } by {
+    share_is_at_place(counts, site, label)
+    share_is_at_place(words, site, label)
+  }
+}
+
+// Whether a queue has grown by the slots that are in a set.
+spec fn adds_slots(before: [Int], after: [Int], at: Int, set: u64) -> Bool {
+  (every i in after { before.has(i) or has_bit(set, i - at) })
+    and (every i in before { after.has(i) })
+    and (every k in 0..64 {
+      if has_bit(set, k) { after.has(at + k) }
+    })
+    and (not are_distinct(before)
+      or (any i in before { has_bit(set, i - at) })
+      or are_distinct(after))
+}
+
+proof fn scan_is_queued(
+  model: Model,
+  before: [Label],
+  after: [Label],
+  queue: [Int],
+  longer: [Int],
+  ready: u64,
+) {
+  spec at = 64 * model.tiles - model.base
+
+  require model.can_scan(before),
+    model.are_added(before, after),
+    model.is_queued(queue),
+    adds_slots(queue, longer, at, ready)
+  require at < after.size
+  require every k in 0..64 {
+    has_bit(ready, k) == (at >= 0 and k < 63 and after[at + k].position / one_waiting % 1024 == 0)
+  }
+
+  claim model.scan().is_queued(longer)
+
+  scan_is_right(model, before, after)
+  unfold model.is_queued(queue)
+  prove every k in 0..64 {
+    has_bit(ready, k) == model.scan().is_ready(64 * model.tiles + k)
+  }
+
+  prove every i in queue { not has_bit(ready, i - at) }
+  prove every i in longer { model.scan().is_ready(model.base + i) }
+}
+
+// Whether a tile's labels are the same, apart from the counts of those that are off the map.
+spec fn keeps_labels(map: Forest, tile: Int, before: [Label], after: [Label]) -> Bool {
+  after.size == before.size and every slot in 0..after.size {
+    after[slot].position == before[slot].position
+      and (after[slot].count == before[slot].count or not is_on_map(map, 64 * tile + slot))
+  }
+}
+
+proof fn first_model_is_right(model: Model, labels: [Label]) {
+  spec map = model.map
+
+  require model == first_model(map, model.base, labels.size), model.has_shape(labels.size)
+  require every label in labels { label == Label { position: 0, count: 0 } }
+
+  claim model.is_right(labels) and model.is_queued([]) and model.lists_left([])
+
+  prove every label: Int { model.node(label) == Node {} }
+  prove every label: Int {
+    if model.has(label) {
+      has_value(map, label, model.tiles_for(label), model.label(labels, label), model.node(label))
+    }
+  } by {
+    parents.owner_is_near(map, label)
+    if model.has(label) and is_on_map(map, label) {
+      parents.nothing_comes_early(map, label, model.tiles)
+    }
+  }
+
+  prove every label: Int {
+    every child: Int {
+      if model.has(label) { model.lists(label, child) }
+    }
+  } by {
+    parents.owner_is_near(map, child)
+  }
+}
