@@ -5,7 +5,7 @@
 // next one's range is what that one had counted so far. Offsets are then added up, going uphill.
 // Trunks are counted last, as junctions.stet needs.
 
-part proofs/links, proofs/progress, proofs/scans
+part proofs/links, proofs/progress, proofs/scans, proofs/bands
 
 import masks
 import parallel
@@ -43,6 +43,15 @@ const max_band_tiles = 1 << 16
 claim (max_band_tiles * slots) << link_width <= 1 << 32
 
 pub data Tallies { labels: List<Label>, junctions: List<Junction> }
+
+// Whether each label that's on the map has the size of its area.
+pub spec fn are_counted(labels: [Label], map: Forest) -> Bool {
+  labels.size == slots * (map.tiles_across * map.tiles_down) and every label in 0..labels.size {
+    if is_label(map, label) and is_on_map(map, label) {
+      labels[label].count == area_size(map, cell_of(map, label))
+    }
+  }
+}
 
 // A label with no other below it. `tree` is the number of the cell where its descent ends.
 data Root { tree: Int, label: Int }
@@ -99,6 +108,7 @@ spec fn Band.is_right(self, forest: Forest, base: Int, labels: [Label]) -> Bool 
 
 pub fn tally(forest: Forest, trunk_size: Int) -> Tallies {
   proved require forest.is_valid()
+  claim are_counted(result.labels, forest)
 
   var labels = List.filled(forest.tile_count() * slots, Label { position: 0, count: 0 })
   band_size = min(forest.tile_count().ceil_div(8), max_band_tiles) * slots
@@ -107,33 +117,83 @@ pub fn tally(forest: Forest, trunk_size: Int) -> Tallies {
 
   // Each band finishes what it can alone, and then one pass finishes what crossed a border.
   parallel.each_index(bands.size, k => {
+    invariant every j in 0..k { bands[j].is_right_in(forest, labels, j, band_size) }
+    invariant every i in k * band_size..labels.size { labels[i] == Label { position: 0, count: 0 } }
+
     edit part = labels.chunk_up_to(k, band_size)
     bands[k] =
       tally_band(forest, links, Progress(forest, k * band_size, part.size, trunk_size), edit part)
   })
 
-  var rest = Progress(forest, 0, labels.size, trunk_size)
-  for band in bands {
-    for batch in band.leaving.chunks(batch_size) {
-      rest.ready.extend(batch)
-      finish_ready(links, edit labels, edit rest)
-    }
+  proof bands_join(bands, forest, labels, band_size)
+  var rest = Progress { model: proof_only(joined(bands, forest, band_size)), base: 0, trunk_size }
+  for k, band in bands {
+    invariant rest.is_idle(forest, labels) and rest.model.has_left_from(bands, band_size, k)
+
+    finish_leaving(links, band.leaving, edit labels, edit rest)
   }
 
-  var found = place_roots(bands, trunk_size, edit labels, edit rest.forks)
+  proof all_are_counted(rest.model, labels)
+  found = place_labels(forest, links, bands, band_size, rest, edit labels)
+  Tallies { labels, junctions: found }
+}
+
+fn finish_leaving(links: Links, leaving: [Int], edit labels: [Label], edit rest: Progress) {
+  spec start = old rest.model
+
+  proved require rest.is_idle(start.map, labels) and links.are_for(start.map.tiles_across)
+  proved require are_distinct(leaving) and every label in leaving { start.has_left(label) }
+  claim rest.is_idle(start.map, labels)
+  claim every label: Int {
+    rest.model.has_left(label) == (start.has_left(label) and not leaving.has(label))
+  }
+
+  var done = 0
+  while done < leaving.size {
+    invariant 0 <= done <= leaving.size and rest.is_idle(start.map, labels)
+    invariant every label: Int {
+      rest.model.has_left(label) == (start.has_left(label) and not leaving[..done].has(label))
+    }
+
+    batch = leaving[done..].first_items(batch_size)
+    prove leaving[..done + batch.size] == leaving[..done] + batch
+    proof batch_is_admitted(rest.model, labels, batch)
+    rest.model = proof_only(rest.model.admit(batch))
+    rest.ready.extend(batch)
+    finish_ready(links, edit labels, edit rest)
+    done += batch.size
+  }
+}
+
+// Turns the offsets into positions, and returns the junctions.
+fn place_labels(
+  forest: Forest,
+  links: Links,
+  take bands: List<Band>,
+  band_size: Int,
+  take rest: Progress,
+  edit labels: [Label],
+) -> List<Junction> {
+  claim has_same_counts(old labels, labels)
+
+  var found = place_roots(bands, rest.trunk_size, edit labels, edit rest.forks)
   for edit band in bands { rest.forks.append(band.forks.take()) }
   forks = parallel.map(rest.forks, trunks => Fork(forest, trunks))
   for i, fork in forks {
+    invariant has_same_counts(old labels, labels)
+
     _ = lay_out(fork.trunks, labels[rest.forks[i][0]].position, edit labels)
   }
 
   for step in reverse rest.finished { add_offset(links, step, edit labels) }
   labels.parallel_chunks(band_size, (start, edit part) => {
+    invariant has_same_counts(old labels, labels)
+
     for step in reverse bands[start / band_size].order { add_offset(links, step, edit part) }
   })
 
   for fork in forks { fork.add_junctions(labels, edit found) }
-  Tallies { labels, junctions: found }
+  found
 }
 
 // A link is a slot, and above that, which of nine tiles it's in, from 1. So 0 is no link.
@@ -603,6 +663,8 @@ fn place_roots(
   edit labels: [Label],
   edit forks: List<List<Int>>,
 ) -> List<Junction> {
+  claim has_same_counts(old labels, labels)
+
   var borders = List<Junction>(), position: u32 = 0, last_border: u32 = 0, trunks = List<Int>()
   for band in bands {
     for i, root in band.roots {
@@ -628,6 +690,8 @@ fn place_roots(
 
 // Puts the labels' ranges one after another, and returns where they end.
 fn lay_out(order: [Int], start: u32, edit labels: [Label]) -> u32 {
+  claim has_same_counts(old labels, labels)
+
   var position = start
   for label in order {
     labels[label].position = position
@@ -638,6 +702,8 @@ fn lay_out(order: [Int], start: u32, edit labels: [Label]) -> u32 {
 }
 
 inline fn add_offset(links: Links, step: Int, edit labels: [Label]) {
+  claim has_same_counts(old labels, labels)
+
   label = step >> link_width
   labels[label].position += labels[links.follow(label, u32(step & Int(link_bits)))].position
 }

@@ -68,6 +68,7 @@ spec fn has_fields(map: Forest, label: Int, tiles: Int, word: u32, node: Node) -
     and points_to(map, label, word / 1024 % 1024, node.trunks, 0)
     and word / one_waiting == node.waiting.size + 1024 * Int(label / 64 < tiles)
     and node.waiting.size <= 128 * rings_in(map, label, tiles)
+    and every child in node.waiting { is_label(map, child) }
 }
 
 spec fn has_value(map: Forest, label: Int, tiles: Int, value: Label, node: Node) -> Bool {
@@ -203,6 +204,7 @@ spec fn Model.leave(self, label: Int) -> Model {
 spec fn without(labels: [Int], label: Int) -> [Int] {
   opaque
 
+  claim every other in result { labels.has(other) }
   claim if are_distinct(labels) and labels.has(label) {
     are_distinct(result)
       and result.size == labels.size - 1
