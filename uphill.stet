@@ -41,7 +41,7 @@ const default_trunk_size = 512
 
 // The index. It doesn't keep the elevations, and never changes once it's built.
 pub type Terrain { forest: Forest, labels: Labels }
-  claim @forest.is_valid()
+  claim @forest.is_valid() and @labels.can_count(@forest)
 
 // Indexes a grid of square cells. The elevations go row by row from the northwest, in any one unit.
 pub fn Terrain.new(width: Int, height: Int, elevations: [i32]) -> Terrain fails BadGrid {
@@ -135,6 +135,9 @@ pub fn Terrain.uphill_area(self, spot: Cell) -> Area fails OffMap {
 
 // Returns the number of cells in the spot's uphill area, in a time that doesn't depend on it.
 pub fn Terrain.uphill_count(self, spot: Cell) -> Int fails OffMap {
+  claim succeeds == @has(spot)
+  claim if succeeds { result == sizes.area_size(@forest, spot) }
+
   @check(spot)
   queries.uphill_count(@forest, @labels, spot)
 }

@@ -219,6 +219,15 @@ inline fn lowered(cells: Rows) -> Rows {
 // Keep these as separate branches. Each one usually falls through, so while the tile is loading,
 // the processor guesses true and starts to load the tile for the caller's next query.
 pub inline fn is_summit(tile: Tile, x: masks.Lane32, y: masks.Lane32) -> Bool {
+  claim if result and x > 0 and tile.has_ways() {
+    x < 31 and 0 < y < 31 and every down in -1..2 {
+      every across in -1..2 {
+        way = tiles.way_in(tile.words, y - down, x - across)
+        way == 0 or x_step(way) != across or y_step(way) != down
+      }
+    }
+  }
+
   if x == 31 or not 0 < y < 31 { return false }
   bit = u32(1) << x
   if tile.south(y - 1) & in_line_with(tile.east(y - 1), tile.west(y - 1), bit, 0) != 0 {

@@ -1,12 +1,19 @@
 // Looks up the labels, one at a time or around a ring.
 
+part proofs/labels
+
 import masks
 import parallel
 import ./forest { Cell, Forest }
 import ./junctions { Junctions, Positions }
+import ./proofs/counts
+import ./proofs/parents { label_on }
+import ./proofs/sites { Site, has_place, site_of }
+import ./proofs/sizes
+import ./ways { x_step, y_step }
 import ./rings { Label, Places, corner_slot, far_corner, slots }
 import ./tallies
-import ./tiles { Rows, Tile }
+import ./tiles { Rows, Tile, holds }
 
 // Which places on a ring's east and south sides step into its tile. The cells along those sides
 // are numbered as the places beside them are, and a step that goes straight in is in both sets. It
@@ -25,8 +32,17 @@ pub type Labels {
   pub readonly trunk_size: Int,
 }
 
+// Whether the counts and the inlets are right. It says nothing about positions.
+pub spec fn Labels.can_count(self, map: Forest) -> Bool {
+  map.is_valid()
+    and tallies.are_counted(@items, map)
+    and @inlets.size == map.tiles_across * map.tiles_down
+    and every index in 0..@inlets.size { @inlets[index].are_of(site_of(map, index)) }
+}
+
 pub fn Labels.new(forest: Forest, trunk_size: Int) -> Labels {
   proved require forest.is_valid()
+  claim result.can_count(forest)
 
   tallies.Tallies { labels: items, junctions: found } = tallies.tally(forest, trunk_size)
   var inlets = List.filled(forest.tile_count(), Inlets { to_higher: 0, to_lower: 0 })
@@ -71,13 +87,27 @@ const east_side = rings.places_where((x, _) => x == 32)[1]
 
 simd fn inlets_of(forest: Forest, index: Int) -> Inlets {
   proved require forest.is_valid() and 0 <= index < forest.tiles_across * forest.tiles_down
+  claim result.are_of(site_of(forest, index))
 
   ring = rings.ring_ways(forest, index)
   (east, west, south, north) = (ring.east[1], ring.west[1], ring.south[1], ring.north[1])
   inward = (east_side & west) | (~east_side & north)
   higher = inward & ((east_side & north) | (~east_side & east))
   lower = inward & ((east_side & south) | (~east_side & west))
-  Inlets { to_higher: inward & ~lower, to_lower: inward & ~higher }
+  inlets = Inlets { to_higher: inward & ~lower, to_lower: inward & ~higher }
+  prove every k in 0..64 { inlets.has(site_of(forest, index), k) } by {
+    prove has_bit(east_side, k) == (k < 32)
+    prove has_bit(inward, k) == if k < 32 { has_bit(west, k) } else { has_bit(north, k) }
+    prove has_bit(higher, k)
+      == (has_bit(inward, k) and if k < 32 { has_bit(north, k) } else { has_bit(east, k) })
+    prove has_bit(lower, k)
+      == (has_bit(inward, k) and if k < 32 { has_bit(south, k) } else { has_bit(west, k) })
+    prove has_bit(inlets.to_higher, k) == (has_bit(inward, k) and not has_bit(lower, k))
+    prove has_bit(inlets.to_lower, k) == (has_bit(inward, k) and not has_bit(higher, k))
+    far_way_has_bits(ring, site_of(forest, index), k)
+  }
+
+  inlets
 }
 
 pub fn Labels.byte_size(self) -> Int {
@@ -85,6 +115,11 @@ pub fn Labels.byte_size(self) -> Int {
 }
 
 pub inline fn Labels.at(self, forest: Forest, cell: Cell) -> Label {
+  claim if @can_count(forest) and forest.has(cell) and rings.is_labeled(cell) {
+    result.count == sizes.area_size(forest, cell)
+  }
+
+  proof sizes.label_has_cell(forest, cell.x, cell.y)
   @items[rings.label_of(forest, cell)]
 }
 
@@ -122,11 +157,18 @@ inline fn far_sides(forest: Forest, index: Int) -> (Int, Int) {
 // is the tile's own cells that do. The cells are all inner, so the two that sit where the sides
 // join in `edge` are clear, and no step crosses from one side's bits to the other's.
 pub inline fn Labels.places_into(self, index: Int, cells: Rows, found: Rows) -> Places {
+  claim @has_places_into(result, index, cells, found)
+
   edge = u64(tiles.column_of(rings.upside_down(cells), 31)) | (u64(cells[31]) << 32)
+  prove every k in 0..64 { has_bit(edge, k) == is_beside(cells, k, 0) }
   Inlets { to_higher, to_lower } = @inlets[index]
   far = (to_higher & to_lower & edge)
     | (to_higher & ~to_lower & (edge >> 1))
     | (to_lower & ~to_higher & (edge <<% 1))
+  prove every k in 0..64 {
+    has_bit(far, k) == (@inlets[index].is_inward(k) and has_bit(edge, k + @inlets[index].turn(k)))
+  }
+
   [rings.slots_of(found), far]
 }
 
@@ -165,6 +207,59 @@ pub inline fn Labels.each_at(
     visit(64 + k, @items[(if k < 32 { east } else { south }) + (k & 31)])
     far = masks.clear_first_set_bit(far)
   }
+}
+
+// Adds up the counts of the same labels.
+pub inline fn Labels.count_at(self, forest: Forest, index: Int, places: Places) -> Int {
+  spec site = site_of(forest, index)
+  spec is_ready = @can_count(forest)
+    and 0 <= index < forest.tiles_across * forest.tiles_down
+    and are_on_map(site, places)
+
+  claim if is_ready { result == counts.areas_at(site, places, 128) }
+
+  (east, south) = far_sides(forest, index)
+  var total = 0
+  for half in 0..2 {
+    invariant if is_ready { total == counts.areas_at(site, places, 64 * half) }
+
+    var left = places[half]
+    spec var done = 64 * half
+    while left != 0 {
+      invariant 64 * half <= done <= 64 * half + 64
+      invariant every k in 0..64 {
+        has_bit(left, k) == (64 * half + k >= done and has_place(places, 64 * half + k))
+      }
+
+      invariant if is_ready { total == counts.areas_at(site, places, done) }
+
+      k = masks.first_set_bit(left)
+      prove every place in done..64 * half + k { not has_place(places, place) } by {
+        prove not has_bit(left, place - 64 * half)
+      }
+
+      proof counts.areas_stay(site, places, done, 64 * half + k)
+      label = if half == 0 {
+        index * slots + k
+      } else {
+        (if k < 32 { east } else { south }) + (k & 31)
+      }
+
+      prove has_place(places, 64 * half + k)
+      prove if is_ready { label == label_on(site, 64 * half + k) }
+      total += @items[label].count
+      left = masks.clear_first_set_bit(left)
+      spec done = 64 * half + k + 1
+    }
+
+    prove every place in done..64 * half + 64 { not has_place(places, place) } by {
+      prove not has_bit(left, place - 64 * half)
+    }
+
+    proof counts.areas_stay(site, places, done, 64 * half + 64)
+  }
+
+  total
 }
 
 // Returns the places on a tile's ring that cover a position, apart from the far corner.

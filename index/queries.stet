@@ -4,19 +4,65 @@ import masks { Lane32 }
 import ./flood
 import ./forest { Cell, Forest }
 import ./junctions
-import ./labels { Labels }
+import ./labels { Labels, is_counted }
+import ./proofs/counts
+import ./proofs/parents
+import ./proofs/sites { Site }
+import ./proofs/sizes
 import ./rings { Label, inner_cells, is_labeled, land, land_or_stop }
 import ./tiles { Rows, rows_by }
+import ./ways { north, west }
 
 // Counts the inner cells above the spot, and adds what the labels above those have counted.
 pub simd fn uphill_count(forest: Forest, labels: Labels, spot: Cell) -> Int {
+  proved require labels.can_count(forest) and forest.has(spot)
+  claim result == sizes.area_size(forest, spot)
+
   if is_labeled(spot) { return labels.at(forest, spot).count }
-  if is_summit(forest, labels, spot) { return 1 }
+  if is_summit(forest, labels, spot) {
+    proof counts.summit_counts_one(forest, spot)
+    return 1
+  }
 
   above = inner_area(forest, labels, spot)
-  var count = tiles.count_of(above.cells)
-  above.each_label(forest, labels, spot, label => { count += label.count })
+  spec site = site_around(forest, spot)
+  proof {
+    counts.area_adds_up(site, above.cells, spot, above.places)
+    parents.place_has_label(site, 63)
+    site.takes_step(32, 32)
+  }
+
+  prove every place in 0..128 {
+    not counts.enters(site, place, above.cells) or is_counted(site, place)
+  } by {
+    counts.entering_is_on_map(site, above.cells, place)
+  }
+
+  count =
+    tiles.count_of(above.cells) + labels.count_at(forest, forest.tile_index(spot), above.places)
+  prove counts.enters(site, 63, above.cells)
+    == (above.cells[31] >> 31 != 0 and site.way(32, 32) == north | west)
+  prove count == tiles.ones_in(above.cells, 32) + counts.areas_at(site, above.places, 128)
+  if above.cells[31] >> 31 != 0 and far_corner_stepping_in(forest, labels, spot) is some(label) {
+    return count + label.count
+  }
+
   count
+}
+
+spec fn site_around(map: Forest, spot: Cell) -> Site {
+  claim if map.is_valid() and map.has(spot) {
+    result == sites.site_of(map, forest.tile_number(map.tiles_across, spot.x, spot.y))
+      and result.is_valid()
+      and 0 <= result.index() < map.tiles_across * map.tiles_down
+  }
+
+  proof if map.has(spot) {
+    map.tile_is_stored(spot.x, spot.y)
+    forest.divides_back(spot.y / 32, map.tiles_across, spot.x / 32)
+  }
+
+  Site { map, column: spot.x / 32, row: spot.y / 32 }
 }
 
 pub inline fn drains_through(forest: Forest, labels: Labels, cell: Cell, spot: Cell) -> Bool {
@@ -47,6 +93,14 @@ simd fn search_above(forest: Forest, labels: Labels, spot: Cell, cell: Cell) -> 
 }
 
 inline fn is_summit(forest: Forest, labels: Labels, spot: Cell) -> Bool {
+  claim if result and forest.is_valid() and forest.has(spot) and not is_labeled(spot) {
+    counts.has_no_inflow(forest, spot)
+  }
+
+  proof if forest.is_valid() and forest.has(spot) {
+    flood.tile_is_right(forest, spot.x / 32, spot.y / 32)
+  }
+
   index = forest.tile_index(spot)
   forest.prefetch(spot)
   labels.prefetch_inlets(index)
@@ -58,11 +112,38 @@ inline fn is_summit(forest: Forest, labels: Labels, spot: Cell) -> Bool {
 data InnerArea { cells: Rows, places: rings.Places }
 
 inline fn inner_area(forest: Forest, labels: Labels, spot: Cell) -> InnerArea {
+  spec site = site_around(forest, spot)
+  spec is_ready = labels.can_count(forest) and forest.has(spot) and not is_labeled(spot)
+
+  claim if is_ready {
+    counts.is_flood_from(site, result.cells, spot)
+      and counts.are_entering(site, result.places, result.cells)
+  }
+
   index = forest.tile_index(spot)
   labels.prefetch_pages(forest, index)
   seed = tiles.one_cell(spot.x & 31, spot.y & 31)
+  proof if is_ready { flood.tile_is_right(forest, site.column, site.row) }
   (cells, stepping_in) = flood.flooded(forest.tile(index), seed, inner_cells)
-  InnerArea { cells, places: labels.places_into(index, cells, stepping_in) }
+  prove every y in 0..32 {
+    every x in 0..32 { tiles.holds(inner_cells, x, y) == sites.is_inner(x, y) }
+  }
+
+  prove if is_ready {
+    every y in 0..32 {
+      every x in 0..32 {
+        tiles.holds(stepping_in, x, y) == counts.steps_into(site, x, y, cells)
+      }
+    }
+  }
+
+  prove if is_ready { counts.is_flood_from(site, cells, spot) }
+  places = labels.places_into(index, cells, stepping_in)
+  proof if is_ready {
+    labels.finds_entering(forest, index, places, cells, stepping_in)
+  }
+
+  InnerArea { cells, places }
 }
 
 // Callers shouldn't branch on what a label holds, so that the next query can start while it loads.
@@ -180,8 +261,31 @@ inline fn Trail.joined_at(self, forest: Forest, labels: Labels, position: u32) -
 
 // Returns the label at the far corner of a cell's ring, if it steps inside that ring.
 inline fn far_corner_stepping_in(forest: Forest, labels: Labels, cell: Cell) -> Label? {
+  spec site = site_around(forest, cell)
+
+  claim if labels.can_count(forest) and forest.has(cell) {
+    if result is some(label) {
+      site.way(32, 32) == north | west and label.count == counts.area_at(site, 63)
+    } else {
+      site.way(32, 32) != north | west
+    }
+  }
+
+  proof if forest.is_valid() and forest.has(cell) {
+    parents.place_has_label(site, 63)
+    site.takes_step(32, 32)
+  }
+
   last = Cell { x: cell.x | 31, y: cell.y | 31 }
   corner = Cell { x: last.x + 1, y: last.y + 1 }
+  prove if forest.has(cell) {
+    corner.x == 32 * site.column + 32 and corner.y == 32 * site.row + 32 and is_labeled(corner)
+  }
+
+  prove if forest.is_valid() and forest.has(cell) and forest.has(corner) {
+    sizes.cell_of(forest, parents.label_on(site, 63)) == corner
+  }
+
   if forest.has(corner) and forest.step(corner) == last { labels.at(forest, corner) } else { none }
 }
 

@@ -105,8 +105,25 @@ pub inline fn is_empty(cells: Rows) -> Bool {
   masks.bitmask_x32(y => cells[y] != 0) == 0
 }
 
+pub spec fn ones_in(cells: Rows, count: Int) -> Int {
+  decreases max(count, 0)
+
+  if 0 < count <= 32 {
+    ones_in(cells, count - 1) + u64(cells[count - 1]).count_ones()
+  } else {
+    0
+  }
+}
+
 pub inline fn count_of(cells: Rows) -> Int {
+  claim result == ones_in(cells, 32)
+
   var count: u32 = 0
-  for y in 0..32 { count += u32(cells[y].count_ones()) }
+  for y in 0..32 {
+    invariant count == ones_in(cells, y)
+
+    count += u32(cells[y].count_ones())
+  }
+
   count
 }
