@@ -50,6 +50,10 @@ pub fn Terrain.new(width: Int, height: Int, elevations: [i32]) -> Terrain fails 
   // Each step goes to a neighbor that's no higher, by the steepest way down if there is one. A
   // descent only ends where it can't get lower without climbing.
   claim if succeeds {
+    Grid { width, height, elevations }.has_descents(result.forest)
+  }
+
+  claim if succeeds {
     result.width() == width and result.height() == height and every cell: Cell {
       if result.next_cell(cell) returns next {
         Grid { width, height, elevations }.descends(cell, next else cell)
@@ -81,6 +85,7 @@ pub fn Terrain.byte_size(self) -> Int { @forest.byte_size() + @labels.byte_size(
 // Returns the neighbor that a cell drains into, or none if its descent ends where it is.
 pub fn Terrain.next_cell(self, cell: Cell) -> Cell? fails OffMap {
   claim never panics
+  claim terminates
   claim succeeds == @has(cell)
   claim if succeeds { (result else cell) == @forest.next(cell) and result != cell }
 
@@ -94,6 +99,11 @@ pub fn Terrain.descent(self, start: Cell) -> List<Cell> fails OffMap {
   claim terminates
   claim succeeds == @has(start)
   claim if succeeds { result == @forest.path(start) }
+  claim if succeeds {
+    every i in 1..result.size {
+      @has(result[i - 1]) and @forest.next(result[i - 1]) == result[i]
+    }
+  }
 
   // It follows `next_cell` to the end, and never comes back to a cell.
   claim if succeeds {

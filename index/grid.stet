@@ -17,6 +17,13 @@ pub spec fn Grid.at(self, x: Int, y: Int) -> Int {
   @elevations.get(y.clamp(0, @height - 1) * @width + x.clamp(0, @width - 1)) else 0
 }
 
+pub proof fn Grid.reads_elevation(self, x: Int, y: Int) {
+  require @has(x, y)
+  claim @elevations.get(y * @width + x) is some(elevation) and elevation == @at(x, y)
+
+  forest.rows_are_in_order(@width, y, @height)
+}
+
 // Whether a cell is on the map, and none of its neighbors there is lower.
 pub spec fn Grid.is_level(self, x: Int, y: Int) -> Bool {
   opaque

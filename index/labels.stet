@@ -58,20 +58,58 @@ pub fn Labels.new(forest: Forest, trunk_size: Int) -> Labels {
   Labels { items, inlets, hulls, has_end, junctions: sorted, trunk_size }
 }
 
+// Whether a hull takes in the range of each label on a tile's ring.
+spec fn takes_in_ring(hull: Positions, items: [Label], site: Site) -> Bool {
+  every i, label in items {
+    parents.place_of(site, i) == -1 or is_within(label, hull.first, hull.last + 1)
+  }
+}
+
+spec fn is_within(label: Label, first: Int, end: Int) -> Bool {
+  label.count == 0 or (first <= label.position and label.position + label.count <= end)
+}
+
 simd fn hull_of(forest: Forest, items: [Label], index: Int) -> Positions {
+  proved require forest.is_valid() and 0 <= index < forest.tiles_across * forest.tiles_down
+  claim takes_in_ring(result, items, site_of(forest, index))
+
   (east, south) = far_sides(forest, index)
   corner = min(index + forest.tiles_across + 1, forest.tile_count() - 1) * slots + corner_slot
   var first = u32.max_value(), end: u32 = 0
-  for side in [
+  sides = [
     items.chunk(index, slots),
     items[east..][..32],
     items[south..][..32],
     items[corner..][..1],
-  ] {
-    for label in side {
+  ]
+
+  for k, side in sides {
+    invariant every j in 0..k {
+      every label in sides[j] { is_within(label, first, end) }
+    }
+
+    for i, label in side {
+      invariant every j in 0..k {
+        every other in sides[j] { is_within(other, first, end) }
+      }
+
+      invariant every other in side[..i] { is_within(other, first, end) }
+
       first = min(first, if label.count > 0 { label.position } else { u32.max_value() })
       end = max(end, if label.count > 0 { label.position + label.count } else { 0 })
     }
+  }
+
+  prove every label in 0..items.size {
+    parents.place_of(site_of(forest, index), label) == -1 or is_within(items[label], first, end)
+  } by {
+    place = parents.place_of(site_of(forest, index), label)
+    parents.label_has_place(site_of(forest, index), label)
+    parents.place_has_label(site_of(forest, index), place)
+    prove if 0 <= place < 63 { items[label] == sides[0][place] }
+    prove if 64 <= place < 96 { items[label] == sides[1][place - 64] }
+    prove if place >= 96 { items[label] == sides[2][place - 96] }
+    prove if place == 63 { items[label] == sides[3][0] }
   }
 
   Positions { first, last: end - 1 }
