@@ -96,6 +96,7 @@ pub fn Terrain.next_cell(self, cell: Cell) -> Cell? fails OffMap {
 
 // Returns every cell of a descent in order, beginning with `start`.
 pub fn Terrain.descent(self, start: Cell) -> List<Cell> fails OffMap {
+  claim never panics
   claim terminates
   claim succeeds == @has(start)
   claim if succeeds { result == @forest.path(start) }
@@ -120,6 +121,9 @@ pub fn Terrain.descent(self, start: Cell) -> List<Cell> fails OffMap {
 
 // Whether the cell's descent passes through the spot. A cell drains through itself.
 pub fn Terrain.drains_through(self, cell: Cell, spot: Cell) -> Bool fails OffMap {
+  claim terminates
+  claim succeeds == (@has(cell) and @has(spot))
+
   @check(cell)
   @check(spot)
   queries.drains_through(@forest, @labels, cell, spot)
@@ -127,6 +131,7 @@ pub fn Terrain.drains_through(self, cell: Cell, spot: Cell) -> Bool fails OffMap
 
 // Returns every cell whose descent passes through the spot, including the spot itself.
 pub fn Terrain.uphill_area(self, spot: Cell) -> Area fails OffMap {
+  claim never panics
   claim terminates
   claim succeeds == @has(spot)
   claim if succeeds {
@@ -145,6 +150,7 @@ pub fn Terrain.uphill_area(self, spot: Cell) -> Area fails OffMap {
 
 // Returns the number of cells in the spot's uphill area, in a time that doesn't depend on it.
 pub fn Terrain.uphill_count(self, spot: Cell) -> Int fails OffMap {
+  claim terminates
   claim succeeds == @has(spot)
   claim if succeeds { result == sizes.area_size(@forest, spot) }
 
@@ -154,6 +160,8 @@ pub fn Terrain.uphill_count(self, spot: Cell) -> Int fails OffMap {
 
 // Returns the first cell that two descents share, or none if they end in different places.
 pub fn Terrain.meeting_point(self, a: Cell, b: Cell) -> Cell? fails OffMap {
+  claim succeeds == (@has(a) and @has(b))
+
   @check(a)
   @check(b)
   queries.meeting_point(@forest, @labels, a, b)

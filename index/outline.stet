@@ -16,6 +16,8 @@ pub data Outline { outer: List<Corner>, holes: List<List<Corner>> }
 
 // The runs have to be those of an Area.
 pub fn trace_rings(runs: [Run]) -> Outline {
+  claim terminates
+
   next = link_edges(runs)
   var is_traced = List.filled(next.size, false), holes = List<List<Corner>>()
 
@@ -52,8 +54,13 @@ fn link_edges(runs: [Run]) -> List<Int> {
 // Links the edges of one row, from `first` to `middle`, with those of the row below, from `middle`
 // to `end`. Taken from west to east, they pair up: a ring arrives by one and leaves by the other.
 fn link_rows(runs: [Run], first: Int, middle: Int, end: Int, edit next: [Int]) {
+  proved require middle <= end
+
   var above = first, below = middle
   while above < middle or below < end {
+    invariant below <= end
+    decreases max(middle - above, 0) + end - below
+
     var arriving = 0, leaving = 0
     for _ in 0..2 {
       if below == end or (above < middle and place(runs, above) <= place(runs, below)) {
@@ -76,6 +83,8 @@ fn place(runs: [Run], edge: Int) -> Int { 2 * x_of(runs, edge) + (edge & 1) }
 fn trace_ring(runs: [Run], next: [Int], first: Int, edit is_traced: [Bool]) -> List<Corner> {
   var corners = List<Corner>(), edge = first
   while not is_traced[edge] {
+    decreases is_traced.count(is_done => not is_done)
+
     is_traced[edge] = true
     (from_x, to_x) = (x_of(runs, edge), x_of(runs, next[edge]))
     if from_x != to_x {

@@ -66,11 +66,15 @@ spec fn site_around(map: Forest, spot: Cell) -> Site {
 }
 
 pub inline fn drains_through(forest: Forest, labels: Labels, cell: Cell, spot: Cell) -> Bool {
+  proved require forest.is_valid() and forest.has(cell)
+
   not labels.are_apart(forest, cell, spot) and search_above(forest, labels, spot, cell)
 }
 
 // Takes a flood of the spot's tile, and one short descent from the cell.
 simd fn search_above(forest: Forest, labels: Labels, spot: Cell, cell: Cell) -> Bool {
+  proved require forest.is_valid() and forest.has(cell)
+
   if is_labeled(spot) {
     forest.prefetch(cell)
     below = land(forest, cell)
@@ -158,6 +162,8 @@ inline fn InnerArea.each_label(self, forest: Forest, labels: Labels, spot: Cell,
 data Trail { start: Cell, landing: Cell, passed: Rows }
 
 inline fn Trail.follow(edit self, forest: Forest, start: Cell) {
+  proved require forest.is_valid()
+
   @start = start
   @passed = [0; 32]
   @landing = land_or_stop(forest, start, (x, y) => {
@@ -169,6 +175,8 @@ inline fn Trail.follow(edit self, forest: Forest, start: Cell) {
 inline fn Trail.has(self, x: Lane32, y: Lane32) -> Bool { (@passed[y] >> x) & 1 != 0 }
 
 pub inline fn meeting_point(forest: Forest, labels: Labels, a: Cell, b: Cell) -> Cell? {
+  proved require forest.is_valid()
+
   if labels.are_apart(forest, a, b) and labels.junction_of_tiles(forest, a, b) is some(number) {
     return cell_unless_nowhere(forest, number)
   }
@@ -181,6 +189,8 @@ inline fn cell_unless_nowhere(forest: Forest, number: u32) -> Cell? {
 }
 
 simd fn follow_until_met(forest: Forest, labels: Labels, a: Cell, b: Cell) -> Cell? {
+  proved require forest.is_valid()
+
   prefetch(forest, labels, a)
   prefetch(forest, labels, b)
   var trails = [Trail { start: a, landing: a, passed: [0; 32] }; 2]
@@ -229,6 +239,8 @@ inline fn ground_above(forest: Forest, labels: Labels, trail: Trail) -> Int {
 // Returns the cell at which the descent from the label at a position joins a trail, if that's
 // before the trail's landing.
 inline fn Trail.joined_at(self, forest: Forest, labels: Labels, position: u32) -> Cell? {
+  proved require forest.is_valid()
+
   index = forest.tile_index(@start)
   covering = labels.places_covering(forest, index, position)
   stepping_in = flood.stepping_into(forest.tile(index), inner_cells, 0, 0)

@@ -72,9 +72,9 @@ pub spec fn landing(forest: Forest, start: Cell) -> Cell {
 
 // Makes a short descent, to the first cell that has a label or is an end. That may be the start.
 pub inline fn land(forest: Forest, start: Cell) -> Cell {
-  claim if forest.is_valid() and forest.has(start) {
-    result == landing(forest, start) and steps_to_land(forest, start) <= longest_landing
-  }
+  proved require forest.is_valid() and forest.has(start)
+  claim terminates
+  claim result == landing(forest, start) and steps_to_land(forest, start) <= longest_landing
 
   proof landing_is_short(forest, start)
   land_or_stop(forest, start, (_, _) => false)
@@ -87,15 +87,19 @@ pub inline fn land_or_stop(
   start: Cell,
   is_stop: fn(Lane32, Lane32) -> Bool,
 ) -> Cell {
+  proved require forest.is_valid()
+  require forest.has(start)
+
   tile = forest.tile(forest.tile_index(start))
   var x = start.x & 31, y = start.y & 31
   spec var steps = 0
   while 0 < x < 32 and 0 < y < 32 and not is_stop(x, y) {
     invariant 0 <= x <= 32 and 0 <= y <= 32
     invariant is_landing(forest, start, steps, x, y)
+    decreases steps_to_land(forest, start) - steps
 
     proof landing_goes_on(forest, start, steps, x, y)
-    proof if forest.has(start) { forest.tile_has_way(start, x, y) }
+    proof forest.tile_has_way(start, x, y)
     (across, down) = (tile.x_step(x, y), tile.y_step(x, y))
     if across | down == 0 { break }
     (x, y) = (x + across, y + down)

@@ -33,23 +33,19 @@ proof fn stays_inside(forest: Forest, start: Cell, i: Int) {
 }
 
 proof fn landing_is_short(forest: Forest, start: Cell) {
-  claim if forest.is_valid() and forest.has(start) {
-    steps_to_land(forest, start) <= longest_landing
+  require forest.is_valid(), forest.has(start)
+  claim steps_to_land(forest, start) <= longest_landing
+
+  passed = forest.path(start)[..steps_to_land(forest, start)]
+  forest.path_is_a_descent(start)
+  prove every i in 0..passed.size { is_inner_of(passed[i], start) } by {
+    stays_inside(forest, start, i)
   }
 
-  if forest.is_valid() and forest.has(start) {
-    passed = forest.path(start)[..steps_to_land(forest, start)]
-    forest.path_is_a_descent(start)
-    prove every i in 0..passed.size { is_inner_of(passed[i], start) } by {
-      stays_inside(forest, start, i)
-    }
-
-    distinct_cells_fit(passed, start.x / 32 * 32 + 1, start.y / 32 * 32 + 1, 31, 31)
-  }
+  distinct_cells_fit(passed, start.x / 32 * 32 + 1, start.y / 32 * 32 + 1, 31, 31)
 }
 
 spec fn is_landing(forest: Forest, start: Cell, steps: Int, x: Int, y: Int) -> Bool {
-  if not (forest.is_valid() and forest.has(start)) { return true }
   if not (0 <= x <= 32 and 0 <= y <= 32) { return false }
   here = Cell { x: start.x / 32 * 32 + x, y: start.y / 32 * 32 + y }
   landing(forest, here) == landing(forest, start)
@@ -57,22 +53,19 @@ spec fn is_landing(forest: Forest, start: Cell, steps: Int, x: Int, y: Int) -> B
 }
 
 proof fn landing_goes_on(forest: Forest, start: Cell, steps: Int, x: Int, y: Int) {
-  require is_landing(forest, start, steps, x, y)
-  claim if forest.is_valid() and forest.has(start) {
-    here = Cell { x: start.x / 32 * 32 + x, y: start.y / 32 * 32 + y }
-    way = forest.way(here.x, here.y)
-    if 0 < x < 32 and 0 < y < 32 and way != 0 {
-      is_landing(forest, start, steps + 1, x + ways.x_step(way), y + ways.y_step(way))
-    } else {
-      landing(forest, start) == here
-    }
+  spec here = Cell { x: start.x / 32 * 32 + x, y: start.y / 32 * 32 + y }
+  spec way = forest.way(here.x, here.y)
+
+  require forest.is_valid(), forest.has(start), is_landing(forest, start, steps, x, y)
+
+  claim if 0 < x < 32 and 0 < y < 32 and way != 0 {
+    is_landing(forest, start, steps + 1, x + ways.x_step(way), y + ways.y_step(way))
+  } else {
+    landing(forest, start) == here
   }
 
-  if forest.is_valid() and forest.has(start) {
-    here = Cell { x: start.x / 32 * 32 + x, y: start.y / 32 * 32 + y }
-    landing_is_next(forest, here)
-    forest.path_goes_on(here)
-  }
+  landing_is_next(forest, here)
+  forest.path_goes_on(here)
 }
 
 // Whether the tile that's some way from a site has the bits for its ways, or is past the last.
