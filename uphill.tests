@@ -110,6 +110,18 @@ test "a lone channel drains through its tiles, even if it only crosses their cor
   }
 }
 
+test "descents meet in a tile that they leave, and then come back into by its far corner" {
+  bend = [(33, 29), (33, 30), (33, 31), (32, 32), (31, 31)]
+  channel = List.filled_by(33, x => (x, 28)) + bend
+  ground = Ground.of(36, 36, (x, y) => if channel.find((x, y)) is some(k) { -k } else { 1000 })
+  (terrain, start) = (ground.terrain(), Cell { x: 0, y: 28 })
+  expect terrain.descent(start).map(cell => (cell.x, cell.y)) == channel
+  expect terrain.meeting_point(start, Cell { x: 10, y: 27 }) == Cell { x: 10, y: 28 }
+
+  meetings = Model(ground).meeting_points(start)
+  for i, cell in ground.cells() { expect terrain.meeting_point(start, cell) == meetings[i] }
+}
+
 test "a descent may wind for hundreds of steps without leaving its tile" {
   ground = Ground.of(34, 34, (x, y) => {
     gap = if y % 4 == 2 { 30 } else { 1 }
