@@ -47,8 +47,6 @@ pub fn uphill_of(forest: Forest, spot: Cell) -> Area {
     )
 
     for line in 0..32 {
-      invariant are_runs_above(runs, patches, 32 * tile_row[0].row + line)
-
       spec before = runs
       add_runs(tile_row, line, edit runs)
       proof line_is_added(before, runs, patches, tile_rows, i, line)
@@ -77,7 +75,6 @@ fn merged(forest: Forest, found: [Patch]) -> List<Patch> {
   order.sort_by_int(i => found[i].row * forest.tiles_across + found[i].column)
   proof order_is_by_tile(order, found, forest)
   for k, i in order {
-    invariant are_in_reading_order(patches) and every patch in patches { patch.is_in(forest) }
     invariant if k == 0 {
       patches.size == 0
     } else {
@@ -90,18 +87,11 @@ fn merged(forest: Forest, found: [Patch]) -> List<Patch> {
       }
     }
 
-    spec before = patches
     patch = found[i]
     if edit patches.last() is some(last) and last.row == patch.row and last.column == patch.column {
       add_cells(edit last, patch)
     } else {
       patches.push(patch)
-    }
-
-    prove every x: Int {
-      every y: Int {
-        cover(patches, x, y) == (cover(before, x, y) or patch.has(x, y))
-      }
     }
   }
 
@@ -135,27 +125,8 @@ fn add_runs(tile_row: [Patch], line: Lane32, edit runs: List<Run>) {
     }
   }
 
-  for i, patch in tile_row {
-    invariant are_in_order(runs)
-    invariant end_by(
-      runs,
-      if i < tile_row.size { 32 * tile_row[i].column } else { 1 << 62 },
-      top + line,
-    )
-    invariant every x: Int {
-      every y: Int {
-        include(runs, x, y)
-          == (include(old runs, x, y) or (y == top + line and cover(tile_row[..i], x, y)))
-      }
-    }
-
-    spec before = runs
+  for patch in tile_row {
     add_bits(patch.cells[line], patch.column * 32, patch.row * 32 + line, edit runs)
-    prove every x: Int {
-      every y: Int {
-        include(runs, x, y) == (include(before, x, y) or (y == top + line and patch.has(x, y)))
-      }
-    }
   }
 }
 
@@ -204,7 +175,6 @@ inline fn add_run(run: Run, edit runs: List<Run>) {
 pub fn Area.count(self) -> Int {
   claim result == cells_of(@runs).size
 
-  proof count_is_size(@runs)
   @runs.sum(run => run.end - run.start)
 }
 
@@ -227,9 +197,7 @@ pub fn Area.cells(self) -> List<Cell> {
 
   proof cells_are_listed(@runs)
   var cells = List<Cell>()
-  for i, run in @runs {
-    invariant cells == cells_of(@runs[..i])
-
+  for run in @runs {
     spec before = cells
     for x in run.start..run.end {
       invariant cells == before + cells_in(run.y, run.start, x)

@@ -48,7 +48,6 @@ pub simd fn Bitmap.first_from(self, index: Int) -> Cell? {
   claim if result is some(cell) { @has(cell.x, cell.y) }
 
   at = index + try @bytes[index..].find_where(byte => byte != 0)
-  prove has_bit(@bytes[at], @bytes[at].trailing_zeros()) and @bytes[at].trailing_zeros() < 8
   Cell { x: at % @stride * 8 + @bytes[at].trailing_zeros() - margin, y: at / @stride - margin }
 }
 
@@ -95,6 +94,5 @@ pub inline fn Bitmap.remove(edit self, x: Int, y: Int) -> Bool {
   edit byte = @bytes[@index_of(x, y)]
   if (byte >> (x & 7)) & 1 == 0 { return false }
   byte ^= u8(1) << (x & 7)
-  proof one_is_removed(old self, self, x, y)
   true
 }

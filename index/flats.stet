@@ -58,8 +58,8 @@ pub fn cross_flats(edit forest: Forest, edit flats: Flats) {
   while flats.undecided.first_from(from) is some(cell) {
     spec before = Crossing { forest, flats }
 
+    // The ranks are what rule out a loop, and each pond so far leads to its own first cell.
     invariant before.is_sound() and before.is_ranked() and before.gathers(drained)
-    invariant wave.is_empty() and waves.is_whole_wave(flats, wave)
     decreases before.undecided_count()
 
     from = flats.undecided.index_of(cell.x, cell.y)
@@ -70,8 +70,6 @@ pub fn cross_flats(edit forest: Forest, edit flats: Flats) {
     spread(edit forest, edit flats, edit wave, edit next_wave)
     proof pond_is_gathered(drained, before, seeded, Crossing { forest, flats }, cell)
   }
-
-  prove Crossing { forest, flats }.completes_by(start, drained)
 }
 
 // Decides every undecided cell that's connected to the wave, and leaves the wave empty.
@@ -85,7 +83,6 @@ fn spread(edit forest: Forest, edit flats: Flats, edit wave: List<Cell>, edit ne
   while not wave.is_empty() {
     spec before = Crossing { forest, flats }
 
-    invariant before.follows(start)
     invariant waves.is_whole_wave(flats, wave)
     decreases before.undecided_count() + Int(not wave.is_empty())
 
@@ -110,7 +107,6 @@ fn spread(edit forest: Forest, edit flats: Flats, edit wave: List<Cell>, edit ne
     proof {
       waves.advancing_keeps_ranks(leaped, after)
       waves.extensions_add_up(before, leaped, after)
-      waves.extensions_add_up(start, before, after)
       waves.fewer_are_undecided(before, after)
       if next.size > 0 {
         prove before.flats.undecided.has(next[0].x, next[0].y)
@@ -135,7 +131,6 @@ inline fn take_wave(edit forest: Forest, edit flats: Flats, wave: [Cell], edit n
   // In a maze, few ways lead to the wave, and the rest needn't be tried.
   var open = 0
   for i, cell in wave {
-    invariant 0 <= open < 512
     invariant every done in wave[..i] { has_all_around(open, flats, done) }
 
     proof one_more_is_open(open, flats.undecided.around(cell), flats, wave, i)
@@ -149,16 +144,9 @@ inline fn take_wave(edit forest: Forest, edit flats: Flats, wave: [Cell], edit n
     }
 
     way = by_preference[k]
-    if (open >> (4 - 3 * y_step(way) - x_step(way))) & 1 == 0 {
-      prove every to in wave { is_tried(flats, to, way) } by {
-        way_is_closed(open, start.flats, to, way)
-      }
-
-      continue
-    }
+    if (open >> (4 - 3 * y_step(way) - x_step(way))) & 1 == 0 { continue }
 
     for i, to in wave {
-      invariant is_taking(start, Crossing { forest, flats }, next)
       invariant every j in 0..k {
         every cell in wave { is_tried(flats, cell, by_preference[j]) }
       }

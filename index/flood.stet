@@ -47,6 +47,8 @@ pub simd fn patches_above(forest: Forest, spot: Cell) -> List<Patch> {
   while done < patches.size {
     invariant 0 <= done <= patches.size
       and (done < next_round <= patches.size or done == patches.size)
+
+    // Whatever steps into a finished patch has been found, and all that's found is above the spot.
     invariant cover(patches, spot.x, spot.y) and are_spread(patches, done, forest)
     invariant every i, patch in patches {
       patch.is_above(
@@ -56,7 +58,6 @@ pub simd fn patches_above(forest: Forest, spot: Cell) -> List<Patch> {
       )
     }
 
-    invariant depth >= 0
     decreases (max_cells + 2 - depth, next_round - done)
 
     spec before = patches
@@ -154,16 +155,8 @@ pub inline fn flooded(tile: Tile, seeds: Rows, open: Rows) -> (Rows, Rows) {
       and up[y - 1] == north[y] & ~(east[y] | west[y])
   }
 
-  prove every y in 0..32 {
-    east[y] == tile.east(y)
-      and west[y] == tile.west(y)
-      and south[y] == tile.south(y)
-      and north[y] == tile.north(y)
-  }
-
   var cells = seeds
   loop {
-    invariant if tile.has_ways() { is_growing(cells, tile, seeds, open) }
     decreases missing_from(cells)
 
     (left, right) = (rows_by(y => cells[y] >> 1), rows_by(y => cells[y] <<% 1))
@@ -175,22 +168,7 @@ pub inline fn flooded(tile: Tile, seeds: Rows, open: Rows) -> (Rows, Rows) {
     found =
       rows_by(y => (level_east[y] & left[y]) | (level_west[y] & right[y]) | above[y] | below[y])
     grown = rows_by(y => cells[y] | (found[y] & open[y]))
-    prove every y in 0..32 { left[y] == cells[y] >> 1 and right[y] == cells[y] <<% 1 }
-    prove every y in 0..31 {
-      above[y]
-        == (down[y + 1] & cells[y + 1])
-          | (down_east[y + 1] & left[y + 1])
-          | (down_west[y + 1] & right[y + 1])
-    }
 
-    prove every y in 1..32 {
-      below[y]
-        == (up[y - 1] & cells[y - 1])
-          | (up_east[y - 1] & left[y - 1])
-          | (up_west[y - 1] & right[y - 1])
-    }
-
-    prove every y in 0..32 { found[y] == row_stepping_to(tile, cells, y) }
     proof if tile.has_ways() {
       rows_step_as_cells(found, tile, cells)
       flood_grows(cells, found, grown, tile, seeds, open)
@@ -259,13 +237,6 @@ inline fn seed_neighbor(
   columns: u32 = if across < 0 { 1 } else if across > 0 { 1 << 31 } else { u32.max_value() }
   rows: u32 = if down < 0 { 1 } else if down > 0 { 1 << 31 } else { u32.max_value() }
   if masks.bitmask_x32(y => patch.cells[y] & columns != 0) & rows == 0 {
-    prove every y in 0..32 { not has_bit32(rows, y) or patch.cells[y] & columns == 0 }
-    prove every y in 0..32 {
-      every x in 0..32 {
-        not (is_on_side(x, across) and is_on_side(y, down) and holds(patch.cells, x, y))
-      }
-    }
-
     proof nothing_steps_in(patch, forest, across, down)
     return
   }

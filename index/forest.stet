@@ -226,7 +226,6 @@ pub simd fn Forest.descent(self, start: Cell) -> List<Cell> {
       (across, down) = (tile.x_step(x, y), tile.y_step(x, y))
       prove @next(here) == Cell { x: left + x + across, y: top + y + down }
       prove if across | down == 0 { @next(here) == here }
-      prove if across | down == 0 { cells == @path(start) }
       if across | down == 0 { return cells }
       proof one_more_step(self, start, cells, here)
       (x, y) = (x + across, y + down)

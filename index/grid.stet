@@ -20,8 +20,6 @@ pub spec fn Grid.at(self, x: Int, y: Int) -> Int {
 pub proof fn Grid.reads_elevation(self, x: Int, y: Int) {
   require @has(x, y)
   claim @elevations.get(y * @width + x) is some(elevation) and elevation == @at(x, y)
-
-  forest.rows_are_in_order(@width, y, @height)
 }
 
 // Whether a cell is on the map, and none of its neighbors there is lower.

@@ -88,13 +88,7 @@ simd fn hull_of(forest: Forest, items: [Label], index: Int) -> Positions {
       every label in sides[j] { is_within(label, first, end) }
     }
 
-    for i, label in side {
-      invariant every j in 0..k {
-        every other in sides[j] { is_within(other, first, end) }
-      }
-
-      invariant every other in side[..i] { is_within(other, first, end) }
-
+    for label in side {
       first = min(first, if label.count > 0 { label.position } else { u32.max_value() })
       end = max(end, if label.count > 0 { label.position + label.count } else { 0 })
     }
@@ -104,12 +98,7 @@ simd fn hull_of(forest: Forest, items: [Label], index: Int) -> Positions {
     parents.place_of(site_of(forest, index), label) == -1 or is_within(items[label], first, end)
   } by {
     place = parents.place_of(site_of(forest, index), label)
-    parents.label_has_place(site_of(forest, index), label)
     parents.place_has_label(site_of(forest, index), place)
-    prove if 0 <= place < 63 { items[label] == sides[0][place] }
-    prove if 64 <= place < 96 { items[label] == sides[1][place - 64] }
-    prove if place >= 96 { items[label] == sides[2][place - 96] }
-    prove if place == 63 { items[label] == sides[3][0] }
   }
 
   Positions { first, last: end - 1 }
@@ -134,10 +123,7 @@ simd fn inlets_of(forest: Forest, index: Int) -> Inlets {
   lower = inward & ((east_side & south) | (~east_side & west))
   inlets = Inlets { to_higher: inward & ~lower, to_lower: inward & ~higher }
   prove every k in 0..64 { inlets.has(site_of(forest, index), k) } by {
-    prove has_bit(east_side, k) == (k < 32)
     prove has_bit(inward, k) == if k < 32 { has_bit(west, k) } else { has_bit(north, k) }
-    prove has_bit(higher, k)
-      == (has_bit(inward, k) and if k < 32 { has_bit(north, k) } else { has_bit(east, k) })
     prove has_bit(lower, k)
       == (has_bit(inward, k) and if k < 32 { has_bit(south, k) } else { has_bit(west, k) })
     prove has_bit(inlets.to_higher, k) == (has_bit(inward, k) and not has_bit(lower, k))
@@ -157,7 +143,6 @@ pub inline fn Labels.at(self, forest: Forest, cell: Cell) -> Label {
     result.count == sizes.area_size(forest, cell)
   }
 
-  proof sizes.label_has_cell(forest, cell.x, cell.y)
   @items[rings.label_of(forest, cell)]
 }
 
@@ -272,10 +257,6 @@ pub inline fn Labels.count_at(self, forest: Forest, index: Int, places: Places) 
       invariant if is_ready { total == counts.areas_at(site, places, done) }
 
       k = masks.first_set_bit(left)
-      prove every place in done..64 * half + k { not has_place(places, place) } by {
-        prove not has_bit(left, place - 64 * half)
-      }
-
       proof counts.areas_stay(site, places, done, 64 * half + k)
       label = if half == 0 {
         index * slots + k
@@ -288,10 +269,6 @@ pub inline fn Labels.count_at(self, forest: Forest, index: Int, places: Places) 
       total += @items[label].count
       left = masks.clear_first_set_bit(left)
       spec done = 64 * half + k + 1
-    }
-
-    prove every place in done..64 * half + 64 { not has_place(places, place) } by {
-      prove not has_bit(left, place - 64 * half)
     }
 
     proof counts.areas_stay(site, places, done, 64 * half + 64)

@@ -47,7 +47,7 @@ pub fn leap_while_wide(
   loop {
     spec before = Crossing { forest, flats }
 
-    invariant before.follows(start)
+    // No tile that the next leap reaches is left out.
     invariant before.is_covered_by(active)
     decreases before.undecided_count()
 
@@ -59,10 +59,8 @@ pub fn leap_while_wide(
     leaps = leap_once(edit forest, edit flats, active)
     spec after = Crossing { forest, flats }
     proof {
-      leap_advances(before, after)
       waves.advancing_keeps_ranks(before, after)
       waves.extensions_add_up(start, before, after)
-      last_wave_is_the_front(before, after)
     }
 
     if leaps.sum(leap => leap.wave_size) < narrow_wave {
@@ -93,8 +91,6 @@ fn leap_once(edit forest: Forest, edit flats: Flats, active: [Int]) -> List<Leap
     leap_row(flats, groups[k], across, edit words)
   })
 
-  prove every k in 0..groups.size { leaps[k].is_right(start.flats, groups[k], across) }
-  prove parts_have_leaped(start, forest.words, groups, starts)
   proof ways_have_leaped(start, forest, active, groups, rows, starts)
   store_changes(edit flats.undecided, rows, leaps)
   proof changes_are_stored(start, flats.undecided, active, groups, rows, leaps)
@@ -150,19 +146,13 @@ inline fn store_row(changes: [Change], stride: Int, edit bytes: [u8]) {
   proved require stride > 0 and every change in changes { 0 <= 4 * change.column <= stride - 8 }
   claim has_changes(old bytes, bytes, changes, stride)
 
-  for k, change in changes {
-    invariant has_changes(old bytes, bytes, changes[..k], stride)
-
+  for change in changes {
     spec before = bytes
     for y, cells in change.undecided {
       invariant has_lines(before, bytes, change, stride, y)
 
-      spec last = bytes
       bytes.store_le32(y * stride + margin / 8 + 4 * change.column, cells)
-      proof line_is_stored(before, last, bytes, change, stride, y)
     }
-
-    proof change_is_stored(old bytes, before, bytes, changes, stride, k)
   }
 }
 
@@ -196,10 +186,6 @@ simd fn leap_row(flats: Flats, indexes: [Int], across: Int, edit words: [u32]) -
 
     invariant leap.wave_size >= 0
       and every cell in leap.wave { wave_of(flats, cell.x, cell.y) == margin }
-    invariant leap.wave_size == 0 or has_last_wave(flats)
-    invariant every k in 0..3 {
-      i == indexes.size or is_before(near[k], indexes[i] + (k - 1) * across)
-    }
 
     column = index - row * across
     prove 0 <= column < across
@@ -211,12 +197,7 @@ simd fn leap_row(flats: Flats, indexes: [Int], across: Int, edit words: [u32]) -
     before = middle_of(undecided)
     spec old_words = words
     if tiles.is_empty(before) {
-      prove is_untouched(flats, column, row) by {
-        prove view.reaches([0; 32])
-        nothing_is_reached(view, column, row)
-      }
-
-      proof tile_is_skipped(flats, indexes, i, across, row, old words, words)
+      prove is_untouched(flats, column, row) by { prove view.reaches([0; 32]) }
       continue
     }
 
@@ -343,12 +324,6 @@ inline fn point_back(kept: [Window; 3], reached: Rows, edit words: [u32], view: 
           | (here[0][y] & u32.wrap(kept[2][row] >> shift)))
     })
 
-    prove every y in 0..32 {
-      every x in 0..32 {
-        holds(found, x, y) == (holds(left, x, y) and follows(kept, margin + x, margin + y, way))
-      }
-    }
-
     spec (old_left, old_sides) = (left, sides)
     left = rows_by(y => left[y] & ~found[y])
     for side in 0..4 {
@@ -377,14 +352,7 @@ inline fn point_back(kept: [Window; 3], reached: Rows, edit words: [u32], view: 
         == if i < 32 * side { (old words)[i] | sides[i / 32][i % 32] } else { (old words)[i] }
     }
 
-    for y in 0..32 {
-      invariant every i in 0..tile_words {
-        words[i]
-          == if i < 32 * side + y { (old words)[i] | sides[i / 32][i % 32] } else { (old words)[i] }
-      }
-
-      words[32 * side + y] |= sides[side][y]
-    }
+    for y in 0..32 { words[32 * side + y] |= sides[side][y] }
   }
 
   proof if is_ready { all_are_pointed(view, left, sides, old words, words) }
@@ -420,20 +388,11 @@ inline fn note_wave(
         and notes_halves(near[j], (row + j - 1) * across + column, in_west, in_east, j)
     }
 
-    prove every y in 0..32 { has_bit32(rows, y) == is_in_reach(y, k) }
-    prove every y in 0..32 {
-      if is_in_reach(y, k) {
-        (not has_bit32(in_west, y) or in_west & rows != 0)
-          and (not has_bit32(in_east, y) or in_east & rows != 0)
-      }
-    }
-
     if (in_west | in_east) & rows == 0 { continue }
     index = (row + k - 1) * across + column
     add_around(index, in_west & rows != 0, in_east & rows != 0, edit near[k])
   }
 
-  proof halves_surround(last, in_west, in_east, near, column, row, across)
   leap.wave_size += tiles.count_of(last)
   if leap.wave_size >= narrow_wave { return }
   add_cells(last, column, row, edit leap.wave)
@@ -457,20 +416,7 @@ inline fn add_cells(cells: Rows, column: Int, row: Int, edit wave: List<Cell>) {
   }
 
   for y, line in cells {
-    invariant (old wave).is_prefix_of(wave)
-    invariant every cell in wave {
-      (old wave).has(cell) or holds(cells, cell.x - 32 * column, cell.y - 32 * row)
-    }
-
-    invariant every j in 0..y {
-      every i in 0..32 {
-        not holds(cells, i, j) or waves.has_cell(wave, 32 * column + i, 32 * row + j)
-      }
-    }
-
-    spec before = wave
     for x in 0..32 {
-      invariant before.is_prefix_of(wave)
       invariant every cell in wave {
         (old wave).has(cell) or holds(cells, cell.x - 32 * column, cell.y - 32 * row)
       }

@@ -58,7 +58,6 @@ fn link_rows(runs: [Run], first: Int, middle: Int, end: Int, edit next: [Int]) {
 
   var above = first, below = middle
   while above < middle or below < end {
-    invariant below <= end
     decreases max(middle - above, 0) + end - below
 
     var arriving = 0, leaving = 0

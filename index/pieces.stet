@@ -43,7 +43,6 @@ pub inline fn pieces_of(forest: Forest, index: Int, ring: RingWays) -> Pieces {
   claim result.are_of(site_of(forest, index))
 
   site: ProofOnly<Site> = proof_only(site_of(forest, index))
-  proof forest.tile_is_at(site.column, site.row)
   landings = land_all(forest.tile(index), site)
   var pieces = Pieces {
     sizes: count_landings(landings, site),
@@ -123,7 +122,6 @@ simd fn land_all(tile: Tile, site: ProofOnly<Site>) -> [Strip; 18] {
   }
 
   landings[17] = strip_by(k => u8(96 + k))
-  prove every strip in 0..16 { is_settled(landings[strip + 1], site, strip, 0) }
   prove is_settled(landings[17], site, 16, max_cells + 3) by {
     south_side_is_settled(landings[17], site)
   }
@@ -142,7 +140,6 @@ simd fn land_all(tile: Tile, site: ProofOnly<Site>) -> [Strip; 18] {
 
     var highest = [u8(0); 64]
     for strip in reverse 0..16 {
-      invariant are_settled(landings, site, 16, depth)
       invariant every done in strip..16 {
         every k in 0..64 { landings[done + 1][k] <= highest[k] }
       }
@@ -174,8 +171,6 @@ inline fn settle(
   }
 
   beside = strip_by(k => if k < 32 { landings[strip + 2][k] } else { landings[strip][k] })
-  prove is_settled(landings[strip + 2], site, strip + 1, depth)
-    and (strip == 0 or is_settled(landings[strip], site, strip - 1, depth))
   found = looked_up(beside, exits)
   landings[strip + 1] = strip_by(k => if exits[k] >= next_strip { found[k] } else { exits[k] })
 }
@@ -209,15 +204,11 @@ inline fn leave_strip(tile: Tile, strip: Int, site: ProofOnly<Site>) -> Strip {
       and has_bit(ends, k) == (way == 0)
       and has_bit(to_east_side, k) == (k % 32 + x_step(way) == 32)
       and has_bit(to_other_strip, k) == not 0 <= k / 32 + y_step(way) < 2
-  } by {
-    site.takes_step(k % 32, top + k / 32)
   }
 
   (across, down) = (steps(east, west), steps(south, north))
   to = strip_by(k => u8(k) +% across[k] +% (down[k] <<% 5))
-  prove every k in 0..64 { down[k] == u8.wrap(y_step(way_of(site, strip, k))) } by {
-    site.takes_step(k % 32, top + k / 32)
-  }
+  prove every k in 0..64 { down[k] == u8.wrap(y_step(way_of(site, strip, k))) }
 
   prove every k in 0..64 { to[k] == u8.wrap(next_of(site, strip, k)) } by {
     site.takes_step(k % 32, top + k / 32)
@@ -230,8 +221,6 @@ inline fn leave_strip(tile: Tile, strip: Int, site: ProofOnly<Site>) -> Strip {
   outcomes = blend(to_east_side, strip_by(k => 95 -% rows[k] -% down[k]), outcomes)
   outcomes = blend(labeled, strip_by(k => u8(corner_slot + (k & 31)) -% rows[k]), outcomes)
 
-  prove every k in 0..64 { outcomes[k] == first_outcome(site, strip, k) }
-
   // Each lookup doubles the number of steps that have been taken.
   var last = blend(labeled | to_east_side | to_other_strip, strip_by(k => u8(k)), to)
   prove every k in 0..64 {
@@ -240,14 +229,9 @@ inline fn leave_strip(tile: Tile, strip: Int, site: ProofOnly<Site>) -> Strip {
     stop_has_exit(outcomes[k], site, strip, k)
   }
 
-  prove every k in 0..64 {
-    last[k] == if stops(site, strip, k) { k } else { next_of(site, strip, k) }
-  } by {
-    site.takes_step(k % 32, top + k / 32)
-  }
-
   proof one_step_is_taken(last, site, strip)
   for round in 0..6 {
+    // Six doublings make 64 steps, which is as many cells as a strip has.
     invariant has_gone(last, site, strip, 1 << round)
 
     spec before = last
@@ -255,12 +239,7 @@ inline fn leave_strip(tile: Tile, strip: Int, site: ProofOnly<Site>) -> Strip {
     proof steps_double(before, last, site, strip, 1 << round)
   }
 
-  found = looked_up(outcomes, last)
-  prove every k in 0..64 { is_exit(found[k], site, strip, k) } by {
-    prove goes_to(site, strip, k, last[k], 64)
-  }
-
-  found
+  looked_up(outcomes, last)
 }
 
 // Each byte is 1, 0 or a wrapped -1.
@@ -275,8 +254,6 @@ simd fn count_landings(landings: [Strip; 18], site: ProofOnly<Site>) -> [u32; 12
   // An inner cell lands wherever the last one that it passes does, and that one is by the ring.
   var is_reached = [false; 256]
   for k in 1..32 {
-    invariant every j in 1..k { has_edges(is_reached, site, j) }
-
     is_reached[Int(landing_at(landings, k, 1, site))] = true
     is_reached[Int(landing_at(landings, k, 31, site))] = true
     is_reached[Int(landing_at(landings, 1, k, site))] = true
@@ -330,7 +307,6 @@ inline fn landing_at(landings: [Strip; 18], x: Int, y: Int, site: ProofOnly<Site
   proved require are_landings(landings, site) and 0 <= x < 32 and 0 <= y <= 32
   claim result == site.lands(x, y)
 
-  prove landings[y / 2 + 1][32 * (y % 2) + x] == landing_of(site, y / 2, 32 * (y % 2) + x)
   landings[(y >> 1) + 1][32 * (y & 1) + x]
 }
 

@@ -116,7 +116,6 @@ fn fill_tiles(grid: Grid, row: Int, edit words: [u32], edit flat: [u8], edit wai
       sloping[2].fill(0)
     }
 
-    prove row_marks_slopes(sloping[2], grid, y)
     if y <= top { continue }
     line = y - 1 - top
     at = line * stride + margin / 8
@@ -148,9 +147,6 @@ simd fn find_steps(grid: Grid, y: Int, edit found: [Steps], edit sloping: [u32])
 
   rows = rows_around(grid, y)
   for column in 0..found.size {
-    invariant every done in 0..column { found[done].is_right(grid, done, y) }
-    invariant every done in 0..column { marks_slopes(sloping[done], grid, done, y) }
-
     // The row below is new to the cache. Past its end, this reaches into the next one.
     ahead = (y + 1) * grid.width + 32 * column + 512
     grid.elevations.prefetch(ahead)
@@ -162,7 +158,6 @@ simd fn find_steps(grid: Grid, y: Int, edit found: [Steps], edit sloping: [u32])
     })
 
     on_map = u32.max_value() >> max(32 * column + 32 - grid.width, 0)
-    prove every x in 0..32 { has_bit32(on_map, x) == (32 * column + x < grid.width) }
     sloping[column] = on_map & ~steps.level
     found[column] = Steps { ways: steps.ways.only(sloping[column]), level: on_map & steps.level }
     prove marks_slopes(sloping[column], grid, column, y)

@@ -156,7 +156,6 @@ fn finish_leaving(links: Links, leaving: [Int], edit labels: [Label], edit rest:
     }
 
     batch = leaving[done..].first_items(batch_size)
-    prove leaving[..done + batch.size] == leaving[..done] + batch
     proof batch_is_admitted(rest.model, labels, batch)
     rest.model = proof_only(rest.model.admit(batch))
     rest.ready.extend(batch)
@@ -180,15 +179,11 @@ fn place_labels(
   for edit band in bands { rest.forks.append(band.forks.take()) }
   forks = parallel.map(rest.forks, trunks => Fork(forest, trunks))
   for i, fork in forks {
-    invariant has_same_counts(old labels, labels)
-
     _ = lay_out(fork.trunks, labels[rest.forks[i][0]].position, edit labels)
   }
 
   for step in reverse rest.finished { add_offset(links, step, edit labels) }
   labels.parallel_chunks(band_size, (start, edit part) => {
-    invariant has_same_counts(old labels, labels)
-
     for step in reverse bands[start / band_size].order { add_offset(links, step, edit part) }
   })
 
@@ -230,7 +225,6 @@ inline fn link_between(from: Int, to: Int) -> u32 {
   proved require 0 <= from < 128 and 0 <= to < 128
   claim result == link_of(from, to)
 
-  prove ring_links[from] == ring_link(from) and ring_links[to] == ring_link(to)
   u32(5 * slots + Int(ring_links[to]) - (Int(ring_links[from]) & ~63))
 }
 
@@ -315,10 +309,6 @@ inline fn scan_tile(
     edit own = labels[at..][..slots]
     for edit label in own { label.position |= scanned }
     ready = masks.bitmask_x64(slot => own[slot].position & waiting_bits == 0) & rings.own_places
-    prove every k in 0..64 {
-      has_bit(ready, k) == (k < 63 and own[k].position / one_waiting % 1024 == 0)
-    }
-
     ends = ~(ring.east[0] | ring.west[0] | ring.south[0] | ring.north[0]) & rings.own_places
     if ends | found.ending[0] | found.ending[1] != 0 {
       add_roots(forest, index, ends, found.ending, edit own, edit roots)
@@ -361,10 +351,6 @@ inline fn links_of(found: Pieces, site: ProofOnly<Site>) -> [u32; 128] {
 
     var starts = found.starts[half] & ~found.ending[half]
     spec var done = 64 * half
-    prove every k in 0..64 { has_bit(starts, k) == is_linked(site, 64 * half + k) } by {
-      prove found.follows(site, 64 * half + k)
-    }
-
     while starts != 0 {
       invariant 64 * half <= done <= 64 * half + 64
       invariant every k in 0..64 {
@@ -374,10 +360,6 @@ inline fn links_of(found: Pieces, site: ProofOnly<Site>) -> [u32; 128] {
       invariant every place in 0..128 { words[place] == word_for(site, place, done) }
 
       from = 64 * half + masks.first_set_bit(starts)
-      prove every place in done..from { not is_linked(site, place) } by {
-        prove not has_bit(starts, place - 64 * half)
-      }
-
       proof {
         words_stay(site, done, from)
         words_grow(site, from)
@@ -389,10 +371,6 @@ inline fn links_of(found: Pieces, site: ProofOnly<Site>) -> [u32; 128] {
       words[from] += link_between(from, to)
       words[to] += one_waiting
       spec done = from + 1
-    }
-
-    prove every place in done..64 * half + 64 { not is_linked(site, place) } by {
-      prove not has_bit(starts, place - 64 * half)
     }
 
     proof words_stay(site, done, 64 * half + 64)
@@ -460,8 +438,6 @@ fn add_roots(
 
     var left = places
     while left != 0 {
-      invariant keeps_labels(forest, index, old labels, labels)
-
       place = 64 * half + masks.first_set_bit(left)
       left = masks.clear_first_set_bit(left)
       (x, y) = rings.cell_at(place)
@@ -495,35 +471,25 @@ fn finish_ready(links: Links, edit labels: [Label], edit progress: Progress) {
 
   var ready = progress.ready.take(), size = ready.size
   while size > 0 {
-    invariant 0 <= size <= ready.size and progress.base == start.base
     invariant if was_right {
       progress.is_right(labels, ready[..size])
         and progress.model.follows(progress.leaving, start.model, start.leaving)
     }
 
     var next_size = 0
-    prove ready[0..size] + ready[..0] == ready[..size]
     for i in 0..size {
       spec queue = ready[i..size] + ready[..next_size]
 
-      invariant 0 <= next_size <= i and progress.base == start.base
       invariant if was_right {
         progress.is_right(labels, queue)
           and progress.model.follows(progress.leaving, start.model, start.leaving)
       }
 
-      below = finish(links, ready[i], edit labels, edit progress, proof_only(queue)) else {
-        prove ready[i + 1..size] + ready[..next_size] == queue[1..]
-        continue
-      }
-
+      below = finish(links, ready[i], edit labels, edit progress, proof_only(queue)) else continue
       ready[next_size] = below
-      prove ready[i + 1..size] + ready[..next_size] == queue[1..]
-        and ready[i + 1..size] + ready[..next_size + 1] == queue[1..] + [below]
       next_size += Int(labels[below].position & (waiting_bits | scanned) == scanned)
     }
 
-    prove ready[size..size] + ready[..next_size] == ready[..next_size]
     size = next_size
   }
 
@@ -630,7 +596,6 @@ inline fn count_trunks(
 
   claim if was_ready { model.has_counted(old labels, labels, number, all.size) }
 
-  proof if was_ready { none_is_counted(model, labels, number) }
   var link = (labels[label].position >> link_width) & link_bits, trunks = List<Int>()
   spec var done = 0
   while link != 0 {

@@ -43,8 +43,6 @@ proof fn limit_only_cuts_off(flats: Flats, x: Int, y: Int, limit: Int) {
   decreases limit
   claim wave_up_to(flats, x, y, limit) == min(wave_up_to(flats, x, y, limit + 1), limit + 1)
 
-  unfold wave_up_to(flats, x, y, limit)
-  unfold wave_up_to(flats, x, y, limit + 1)
   if limit > 0 {
     n = limit - 1
     limit_only_cuts_off(flats, x, y - 1, n)
@@ -88,7 +86,8 @@ pub proof fn wave_follows_neighbors(flats: Flats, x: Int, y: Int) {
 
   n = reach - 1
   unfold wave_of
-  unfold wave_up_to(flats, x, y, reach)
+
+  // One for each of the eight neighbors.
   limit_only_cuts_off(flats, x, y - 1, n)
   limit_only_cuts_off(flats, x + 1, y, n)
   limit_only_cuts_off(flats, x, y + 1, n)
@@ -268,9 +267,6 @@ pub proof fn advancing_keeps_ranks(before: Crossing, after: Crossing) {
 
   prove every ranks: Ranks {
     if before.is_ranked_by(ranks) { after.is_ranked_by(before.next_ranks(ranks)) }
-  } by {
-    unfold before.is_ranked_by(ranks)
-    unfold after.is_ranked_by(before.next_ranks(ranks))
   }
 }
 
@@ -325,15 +321,8 @@ proof fn front_is_near(state: Crossing, tiles: [Int], x: Int, y: Int, goal_x: In
 
   if number == 0 {
     prove surrounds(tiles, state.forest.tiles_across, x, y)
-    prove goal_x / 32 == (x - reach).floor_div(32) or goal_x / 32 == (x + reach).floor_div(32)
-    prove goal_y / 32 == (y - reach).floor_div(32) or goal_y / 32 == (y + reach).floor_div(32)
-    cases goal_y / 32 == (y - reach).floor_div(32)
   } else {
     (to_x, to_y) = step_back(state.flats, x, y)
-    prove number > 1 or is_on_front(state.flats, to_x, to_y) by {
-      prove state.flats.undecided.has(to_x + (x - to_x), to_y + (y - to_y))
-    }
-
     front_is_near(state, tiles, to_x, to_y, goal_x, goal_y)
   }
 }
@@ -400,8 +389,6 @@ pub proof fn fewer_are_undecided(before: Crossing, after: Crossing) {
     }
   } by {
     if before.flats.undecided.has(x, y) {
-      forest.divides_back(y, before.forest.width, x)
-      forest.rows_are_in_order(before.forest.width, y, before.forest.height)
       fewer_so_far(
         before.flats,
         after.flats,
@@ -411,14 +398,6 @@ pub proof fn fewer_are_undecided(before: Crossing, after: Crossing) {
       )
     }
   }
-
-  fewer_so_far(
-    before.flats,
-    after.flats,
-    before.forest.width,
-    before.forest.width * before.forest.height,
-    0,
-  )
 }
 
 spec fn count_so_far(flats: Flats, width: Int, size: Int) -> Int {

@@ -20,9 +20,7 @@ proof fn order_is_by_tile(order: [Int], found: [Patch], map: Forest) {
     a.row * map.tiles_across + a.column <= b.row * map.tiles_across + b.column
   }
 
-  claim every k in 1..order.size { not comes_before(found[order[k]], found[order[k - 1]]) } by {
-    forest.rows_are_in_order(map.tiles_across, found[order[k]].row, found[order[k - 1]].row)
-  }
+  claim every k in 1..order.size { not comes_before(found[order[k]], found[order[k - 1]]) }
 }
 
 spec fn is_one_row(patches: [Patch]) -> Bool {
@@ -86,10 +84,6 @@ proof fn line_is_added(
   prove every patch in patches {
     if patch.row == groups[i][0].row { groups[i].has(patch) }
   }
-
-  prove every x: Int {
-    cover(groups[i], x, top + line) == cover(patches, x, top + line)
-  }
 }
 
 proof fn gap_is_empty(runs: [Run], patches: [Patch], groups: [[Patch]], i: Int) {
@@ -101,10 +95,6 @@ proof fn gap_is_empty(runs: [Run], patches: [Patch], groups: [[Patch]], i: Int) 
     patches,
     if i + 1 < groups.size { 32 * groups[i + 1][0].row } else { 1 << 62 },
   )
-
-  prove every patch in patches {
-    patch.row <= groups[i][0].row or (i + 1 < groups.size and patch.row >= groups[i + 1][0].row)
-  }
 }
 
 // Whether no run goes past the cell before (x, y).
@@ -159,13 +149,6 @@ pub spec fn cells_of(runs: [Run]) -> [Cell] {
   cells_of(runs[..runs.size - 1]) + cells_in(last.y, last.start, last.end)
 }
 
-proof fn count_is_size(runs: [Run]) {
-  require every run in runs { run.start < run.end }
-  claim cells_of(runs).size == runs.sum(run => run.end - run.start)
-
-  if runs.size > 0 { count_is_size(runs[..runs.size - 1]) }
-}
-
 proof fn cells_are_listed(runs: [Run]) {
   require are_in_order(runs)
   claim has_no_repeats(cells_of(runs))
@@ -180,10 +163,6 @@ proof fn cells_are_listed(runs: [Run]) {
       if cell.y == last.y and last.start <= cell.x < last.end {
         prove added[cell.x - last.start] == cell
       }
-    }
-
-    prove every cell in before { not added.has(cell) } by {
-      prove include(runs[..runs.size - 1], cell.x, cell.y)
     }
   }
 }

@@ -74,14 +74,7 @@ proof fn label_is_in_band(
   }
 
   k = label / size
-  prove 0 <= k < bands.size and k * size <= label < k * size + size
-  prove bands[k].is_right_in(map, labels, k, size)
   unfold bands[k].is_right(map, k * size, labels[k * size..min(k * size + size, labels.size)])
-  unfold model_for(bands, map, size, label)
-  if model.has(other) {
-    forest.divides_back(k, size, other - k * size)
-    unfold model_for(bands, map, size, other)
-  }
 }
 
 // A child that has finished is in its parent's band.
@@ -100,11 +93,9 @@ proof fn child_is_alike(
   claim whole.lists(label, child)
 
   label_is_in_band(bands, map, labels, size, label, child)
-  unfold model.is_coherent()
   prove model.lists(label, child)
   if is_label(map, child) {
     label_is_in_band(bands, map, labels, size, child, label)
-    unfold model_for(bands, map, size, child).is_coherent()
     prove if parent(map, child) == label { whole.is_finished(child) == model.is_finished(child) }
   }
 }
@@ -132,14 +123,11 @@ proof fn label_is_joined(bands: [Band], map: Forest, labels: [Label], size: Int,
   own = labels[model.base..model.base + model.nodes.size]
   unfold model.is_coherent()
   unfold model.is_queued([])
-  unfold model.has_chains(own)
   prove model.label(own, label) == whole.label(labels, label) and not model.is_ready(label)
   if not whole.is_finished(label) {
     prove model.has_chain(own, label)
     prove every trunk in model.node(label).trunks {
       model.label(own, trunk) == whole.label(labels, trunk)
-    } by {
-      prove model.lists(label, trunk)
     }
   }
 }
@@ -183,16 +171,11 @@ proof fn bands_join(bands: [Band], map: Forest, labels: [Label], size: Int) {
     parents.parent_is_fed(map, label, 0)
   }
 
-  prove whole.is_coherent() and whole.has_chains(labels) and whole.is_queued([])
   prove every k in 0..bands.size {
     are_distinct(bands[k].leaving)
       and every label in bands[k].leaving { whole.has(label) and label / size == k }
   } by {
     prove bands[k].is_right_in(map, labels, k, size)
-    unfold bands[k].is_right(map, k * size, labels[k * size..min(k * size + size, labels.size)])
-    prove every label in bands[k].leaving { whole.has(label) and label / size == k } by {
-      forest.divides_back(k, size, label - k * size)
-    }
   }
 }
 
@@ -230,16 +213,7 @@ proof fn batch_is_admitted(model: Model, labels: [Label], batch: [Int]) {
   }
 
   stages_can_change(model, next, labels)
-  unfold model.is_queued([])
-  prove every label in batch { next.is_ready(label) } by {
-    unfold has_value(
-      model.map,
-      label,
-      model.tiles_for(label),
-      model.label(labels, label),
-      model.node(label),
-    )
-  }
+  prove every label in batch { next.is_ready(label) }
 }
 
 // Whether it's for the whole map, with every tile scanned and no label ready.
@@ -260,17 +234,7 @@ proof fn label_is_finished(model: Model, labels: [Label], label: Int) {
   decreases (1 << 32) - parents.depth_of(model.map, label)
   claim model.is_finished(label)
 
-  unfold model.is_queued([])
-  unfold model.is_coherent()
-  prove not model.is_ready(label) and not model.has_left(label)
   if not model.is_finished(label) {
-    unfold has_value(
-      model.map,
-      label,
-      model.tiles_for(label),
-      model.label(labels, label),
-      model.node(label),
-    )
     child = model.node(label).waiting[0]
     prove model.lists(label, child)
     parents.parent_is_fed(model.map, child, label)
@@ -291,16 +255,7 @@ proof fn all_are_counted(model: Model, labels: [Label]) {
       labels[label].count == area_size(model.map, cell_of(model.map, label))
     }
   } by {
-    if is_label(model.map, label) {
-      label_is_finished(model, labels, label)
-      unfold has_value(
-        model.map,
-        label,
-        model.tiles_for(label),
-        model.label(labels, label),
-        model.node(label),
-      )
-    }
+    if is_label(model.map, label) { label_is_finished(model, labels, label) }
   }
 }
 

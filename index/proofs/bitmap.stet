@@ -18,30 +18,6 @@ proof fn three_bits(bits: Bitmap, x: Int, y: Int, at: Int) {
   }
 }
 
-proof fn one_is_removed(before: Bitmap, after: Bitmap, x: Int, y: Int) {
-  spec at = (y + margin) * before.stride + (x + margin) / 8
-
-  require after.stride == before.stride
-  require if before.spans(x, y) {
-    0 <= at < before.bytes.size
-      and after.bytes
-        == before.bytes.with_item_at(at, before.bytes[at] ^ (u8(1) << ((x + margin) % 8)))
-  }
-
-  claim every other_x: Int {
-    every other_y: Int {
-      if before.spans(x, y) {
-        (after.has(other_x, other_y) != before.has(other_x, other_y))
-          == (other_x == x and other_y == y)
-      }
-    }
-  } by {
-    forest.rows_are_in_order(before.stride, y + margin, other_y + margin)
-    unfold after.has(other_x, other_y)
-    unfold before.has(other_x, other_y)
-  }
-}
-
 // Eight bytes are a row of 64 cells.
 pub proof fn row_is_loaded(bits: Bitmap, x: Int, y: Int, at: Int) {
   require bits.spans(x, y), bits.spans(x + 63, y), x % 8 == 0
@@ -53,8 +29,6 @@ pub proof fn row_is_loaded(bits: Bitmap, x: Int, y: Int, at: Int) {
   if 0 <= at <= bits.bytes.size - 8 {
     prove every k in 0..64 {
       has_bit(bits.bytes.load_le64(at), k) == has_bit(bits.bytes[at + k / 8], k % 8)
-    } by {
-      cases k / 8
     }
   }
 }

@@ -47,8 +47,6 @@ proof fn flood_is_direct(site: Site, cells: Rows, spot: Cell, x: Int, y: Int) {
 
   way = site.way(x, y)
   sizes.any_way_goes_on(site.map, map_x, map_y)
-  sizes.direct_is_near(site.map, map_x, map_y, spot)
-  unfold is_direct(site.map, map_x, map_y, spot)
   if way != 0 {
     flood_is_direct(site, cells, spot, x + x_step(way), y + y_step(way))
   }
@@ -64,7 +62,6 @@ proof fn row_is_counted(site: Site, cells: Rows, spot: Cell, y: Int, count: Int)
   claim sizes.count_between(site.map, direct, first, first + min(count, 32))
     == sites.bits_below(cells[y], count)
 
-  unfold sizes.count_between(site.map, direct, first, first + count)
   if count > 0 { row_is_counted(site, cells, spot, y, count - 1) }
   if 0 < count <= 32 {
     parents.cell_is_numbered(site, 32 * y + count - 1)
@@ -82,9 +79,7 @@ proof fn rows_are_counted(site: Site, cells: Rows, spot: Cell, count: Int) {
   claim sizes.count_between(site.map, direct, first, first + 32 * count)
     == tiles.ones_in(cells, count)
 
-  if count == 0 {
-    unfold sizes.count_between(site.map, direct, first, first)
-  } else {
+  if count > 0 {
     rows_are_counted(site, cells, spot, count - 1)
     row_is_counted(site, cells, spot, count - 1, 64)
     sites.ones_are_bits(cells[count - 1])
@@ -104,14 +99,10 @@ proof fn flood_is_gathered(site: Site, cells: Rows, spot: Cell) {
   } by {
     cell = sizes.numbered(map, i)
     sizes.direct_is_near(map, cell.x, cell.y, spot)
-    prove if is_direct(map, cell.x, cell.y, spot) {
-      cell.x / 32 == site.column and cell.y / 32 == site.row
-    }
   }
 
   sizes.none_counts_none(map, :gathered(spot, index, []), 0, sizes.cell_count(map))
   sizes.tile_is_gathered(map, spot, index, [])
-  parents.cell_is_numbered(site, 0)
   sizes.only_counts_between(map, :direct(spot, index), 1024 * index, 1024 * index + 1024)
   rows_are_counted(site, cells, spot, 32)
 }
@@ -167,7 +158,6 @@ pub proof fn entering_is_on_map(site: Site, cells: Rows, place: Int) {
       and is_on_map(site.map, label_on(site, place))
   }
 
-  sizes.any_way_goes_on(site.map, 32 * site.column + place_x(place), 32 * site.row + place_y(place))
   parents.place_has_label(site, place)
 }
 
@@ -177,7 +167,6 @@ proof fn feeder_enters(site: Site, cells: Rows, spot: Cell, label: Int) {
 
   cell = cell_of(site.map, label)
   (x, y) = (cell.x - 32 * site.column, cell.y - 32 * site.row)
-  unfold place_of(site, label)
   flood_is_direct(site, cells, spot, x + x_step(site.way(x, y)), y + y_step(site.way(x, y)))
 }
 
@@ -191,11 +180,8 @@ proof fn places_are_gathered(site: Site, cells: Rows, spot: Cell, places: [u64; 
     == tiles.ones_in(cells, 32) + areas_at(site, places, count)
   claim every label: Int {
     found.has(label) == (place_of(site, label) < count and has_place(places, place_of(site, label)))
-  } by {
-    parents.label_has_place(site, label)
   }
 
-  unfold labels_at(site, places, count)
   if count == 0 {
     flood_is_gathered(site, cells, spot)
   } else {
@@ -205,7 +191,6 @@ proof fn places_are_gathered(site: Site, cells: Rows, spot: Cell, places: [u64; 
   if has_place(places, count - 1) {
     entering_is_on_map(site, cells, count - 1)
     parents.place_has_label(site, count - 1)
-    feeder_enters(site, cells, spot, label_on(site, count - 1))
     sizes.feeder_is_gathered(
       map,
       spot,
@@ -229,7 +214,6 @@ pub proof fn area_adds_up(site: Site, cells: Rows, spot: Cell, places: [u64; 2])
   if enters(site, 63, cells) {
     entering_is_on_map(site, cells, 63)
     parents.place_has_label(site, 63)
-    feeder_enters(site, cells, spot, label_on(site, 63))
     sizes.feeder_is_gathered(site.map, spot, site.index() + 1, found, label_on(site, 63))
   }
 
@@ -240,7 +224,6 @@ pub proof fn area_adds_up(site: Site, cells: Rows, spot: Cell, places: [u64; 2])
     parents.label_has_place(site, label)
   }
 
-  prove spot.x / 32 == site.column and spot.y / 32 == site.row
   sizes.all_is_gathered(site.map, spot, site.index() + 1, all)
 }
 

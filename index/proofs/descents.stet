@@ -15,9 +15,6 @@ proof fn level_cells_are_equal(grid: Grid, x: Int, y: Int, across: Int, down: In
     grid.is_level(x, y),
     grid.is_level(x + across, y + down)
   claim grid.at(x + across, y + down) == grid.at(x, y)
-
-  prove grid.at(x + across, y + down) >= grid.at(x, y)
-  prove grid.at(x + across + -across, y + down + -down) >= grid.at(x + across, y + down)
 }
 
 // Whether a way is the steepest down, or else it stays level.
@@ -85,8 +82,6 @@ proof fn trail_falls(grid: Grid, ranks: Ranks, found: Forest, start: Cell, steps
   unfold found.trail(start, steps)
   if steps > 0 and found.next(start) != start {
     trail_falls(grid, ranks, found, found.next(start), steps - 1)
-    rest = found.trail(found.next(start), steps - 1)
-    prove every j in 0..rest.size { is_below(grid, ranks, rest[j], start) }
   }
 }
 
@@ -99,13 +94,10 @@ proof fn falling_ends(grid: Grid, ranks: Ranks, found: Forest) {
     found.path(cell)
       == if found.next(cell) == cell { [cell] } else { [cell] + found.path(found.next(cell)) }
   } by {
-    unfold found.path(cell)
-    unfold found.trail(cell, size)
     if found.next(cell) != cell {
       trail_falls(grid, ranks, found, cell, size)
       forest.distinct_cells_fit(found.trail(cell, size), 0, 0, found.width, found.height)
       found.short_trail_is_whole(found.next(cell), size - 1)
-      unfold found.path(found.next(cell))
     }
   }
 }
@@ -117,7 +109,6 @@ proof fn descents_end(grid: Grid, start: Crossing, drained: Crossing, end: Cross
   prove every ranks: Ranks {
     if end.is_ranked_by(ranks) { end.forest.always_ends() }
   } by {
-    unfold end.is_ranked_by(ranks)
     prove falls(grid, ranks, end.forest)
     falling_ends(grid, ranks, end.forest)
   }
@@ -152,10 +143,8 @@ proof fn hollows_are_closed(grid: Grid, start: Crossing, drained: Crossing, end:
   } by {
     if is_hollow(grid, drained, from.x, from.y) and grid.allows(from, to) and to != from {
       (across, down) = (to.x - from.x, to.y - from.y)
-      prove grid.is_level(from.x, from.y) and not grid.has_outlet(from.x, from.y)
       prove grid.at(from.x + across, from.y + down) == grid.at(from.x, from.y)
       prove not grid.is_outlet(from.x, from.y, across, down)
-      prove grid.is_undecided(from.x, from.y)
       prove drained.flats.undecided.has(to.x + -across, to.y + -down)
       prove not waves.is_on_front(drained.flats, to.x, to.y)
     }

@@ -25,7 +25,6 @@ proof fn all_tiles_cover(state: Crossing, tiles: [Int]) {
     }
   } by {
     if waves.is_reached(state.flats, x, y) {
-      state.forest.tile_is_stored(x, y)
       prove tiles[forest.tile_number(state.forest.tiles_across, x, y)]
         == forest.tile_number(state.forest.tiles_across, x, y)
     }
@@ -49,16 +48,10 @@ proof fn seed_starts_a_wave(before: Crossing, after: Crossing, seed: Cell, wave:
   require is_seeded(before, after, seed), wave == [seed]
   claim after.is_sound() and after.is_ranked() and waves.is_whole_wave(after.flats, wave)
 
-  prove every ranks: waves.Ranks {
-    if before.is_ranked_by(ranks) { after.is_ranked_by(ranks) }
-  }
-
   prove every x: Int {
     every y: Int {
       if waves.is_on_front(after.flats, x, y) { x == seed.x and y == seed.y }
     }
-  } by {
-    prove not waves.is_on_front(before.flats, x, y)
   }
 }
 
@@ -88,25 +81,11 @@ proof fn one_more_is_open(open: Int, around: Int, flats: Flats, wave: [Cell], i:
   require 0 <= i < wave.size, 0 <= open < 512, has_all_around(around, flats, wave[i])
   require every done in wave[..i] { has_all_around(open, flats, done) }
   claim every done in wave[..i + 1] { has_all_around(open | around, flats, done) }
-
-  prove every k in 0..9 {
-    has_bit(u64(open | around), k) == (has_bit(u64(open), k) or has_bit(u64(around), k))
-  }
 }
 
 // Whether the neighbor that would take a way to a cell is past needing one.
 spec fn is_tried(flats: Flats, to: Cell, way: u8) -> Bool {
   not flats.undecided.has(to.x - x_step(way), to.y - y_step(way))
-}
-
-proof fn way_is_closed(open: Int, flats: Flats, to: Cell, way: u8) {
-  spec k = 4 - 3 * y_step(way) - x_step(way)
-
-  require has_all_around(open, flats, to), (open >> k) & 1 == 0
-
-  claim is_tried(flats, to, way)
-
-  prove not has_bit(u64(open), k) and k % 3 == 1 - x_step(way) and k / 3 == 1 - y_step(way)
 }
 
 // The state while a wave is being taken. `next` has the cells that it's decided so far.
@@ -173,7 +152,6 @@ proof fn wave_is_taken(start: Crossing, after: Crossing, wave: [Cell], next: [Ce
       }
     }
   } by {
-    unfold waves.is_on_front(after.flats, x, y)
     unfold waves.is_on_front(start.flats, x, y)
   }
 }

@@ -143,11 +143,6 @@ proof fn first_patch_is_above(patch: Patch, forest: Forest, spot: Cell) {
   claim patch.has(spot.x, spot.y) and patch.is_above(forest, spot, 0)
 
   prove patch.has(spot.x, spot.y) and forest.drains(spot.x, spot.y, spot)
-  prove every x: Int {
-    every y: Int {
-      if patch.has(x, y) { x == spot.x and y == spot.y }
-    }
-  }
 }
 
 proof fn depth_is_limited(patch: Patch, forest: Forest, spot: Cell, depth: Int) {
@@ -165,8 +160,6 @@ pub proof fn tile_is_right(forest: Forest, column: Int, row: Int) {
   claim 0 <= row * forest.tiles_across + column < forest.tiles_across * forest.tiles_down
   claim forest.has_tile(forest.tile(row * forest.tiles_across + column), column, row)
   claim forest.tile(row * forest.tiles_across + column).has_ways()
-
-  forest.tile_is_at(column, row)
 }
 
 spec fn Patch.is_flood_of(self, seeds: Patch, forest: Forest) -> Bool {
@@ -199,7 +192,6 @@ proof fn cell_is_above(
   claim forest.drains(x, y, spot) and forest.depth(x, y) >= depth
 
   forest.takes_step(x, y, spot)
-  unfold seeds.is_above(forest, spot, depth)
   if not seeds.has(x, y) {
     cell_is_above(
       seeds,
@@ -245,7 +237,6 @@ proof fn flood_is_above(
   }
 
   prove seeds.has_any()
-  prove patch.has_any()
 }
 
 spec fn Patch.is_seed_of(self, patch: Patch, forest: Forest) -> Bool {
@@ -294,8 +285,6 @@ proof fn nothing_steps_in(patch: Patch, forest: Forest, across: Int, down: Int) 
   }
 
   claim has_seeds([], patch, forest, across, down)
-
-  unfold Patch.has
 }
 
 proof fn seeds_are_found(
@@ -327,11 +316,6 @@ proof fn seeds_are_found(
   } by {
     if seeds.cells.find_where(line => line != 0) is some(y) {
       prove seeds.has(32 * seeds.column + seeds.cells[y].trailing_zeros(), 32 * seeds.row + y)
-      prove seeds.has_any()
-    } else {
-      prove every x: Int {
-        every y: Int { not seeds.has(x, y) }
-      }
     }
   }
 }
@@ -343,8 +327,6 @@ proof fn seeds_are_above(seeds: Patch, patch: Patch, forest: Forest, spot: Cell,
     seeds.is_seed_of(patch, forest)
   claim seeds.is_above(forest, spot, depth + 1)
 
-  unfold patch.is_above(forest, spot, depth)
-  unfold seeds.is_seed_of(patch, forest)
   prove every x: Int {
     every y: Int {
       if seeds.has(x, y) { forest.drains(x, y, spot) and forest.depth(x, y) > depth }
@@ -392,7 +374,6 @@ proof fn patch_is_spread(
     }
   } by {
     (across, down) = (x.floor_div(32) - patch.column, y.floor_div(32) - patch.row)
-    prove if patch.takes_step_from(forest, x, y) { -1 <= across <= 1 and -1 <= down <= 1 }
     if patch.takes_step_from(forest, x, y) and (across != 0 or down != 0) {
       prove has_seeds(after, patch, forest, across, down)
     }

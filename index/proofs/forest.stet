@@ -21,8 +21,6 @@ pub proof fn tiles_are_apart(across: Int, x: Int, y: Int, other_x: Int, other_y:
   require 0 <= x < 32 * across, 0 <= other_x < 32 * across, y >= 0, other_y >= 0
   claim (tile_number(across, x, y) == tile_number(across, other_x, other_y))
     == (x / 32 == other_x / 32 and y / 32 == other_y / 32)
-
-  rows_are_in_order(across, y / 32, other_y / 32)
 }
 
 pub proof fn Forest.short_trail_is_whole(self, start: Cell, steps: Int) {
@@ -30,8 +28,6 @@ pub proof fn Forest.short_trail_is_whole(self, start: Cell, steps: Int) {
   decreases steps
   claim @trail(start, steps + 1) == @trail(start, steps)
 
-  unfold @trail(start, steps)
-  unfold @trail(start, steps + 1)
   if @next(start) != start { @short_trail_is_whole(@next(start), steps - 1) }
 }
 
@@ -48,14 +44,6 @@ pub proof fn distinct_cells_fit(cells: [Cell], left: Int, top: Int, width: Int, 
   claim cells.size <= width * height
 
   numbers = cells.map(cell => (cell.y - top) * width + (cell.x - left))
-  prove every i in 0..cells.size {
-    0 <= numbers[i] < width * height
-      and numbers[i] / width == cells[i].y - top
-      and numbers[i] % width == cells[i].x - left
-  } by {
-    divides_back(cells[i].y - top, width, cells[i].x - left)
-    rows_are_in_order(width, cells[i].y - top, height)
-  }
 
   pigeonhole_in_range(numbers, number => number, 0, width * height)
 }
@@ -79,8 +67,6 @@ proof fn one_more_step(forest: Forest, start: Cell, cells: [Cell], at: Cell) {
   require forest.is_valid(), forest.is_under_way(start, cells, at), forest.next(at) != at
   claim forest.is_under_way(start, cells + [forest.next(at)], forest.next(at))
   claim forest.path(forest.next(at)).size < forest.path(at).size
-
-  forest.path_goes_on(at)
 }
 
 // The tile that has one cell has the ways of the others in it.
@@ -92,9 +78,6 @@ pub proof fn Forest.tile_has_way(self, cell: Cell, x: Int, y: Int) {
   claim 0 <= first <= @words.size - tile_words
   claim way_in(@words[first..first + tile_words], y, x)
     == @way(cell.x / 32 * 32 + x, cell.y / 32 * 32 + y)
-
-  @tile_is_stored(cell.x, cell.y)
-  unfold @way(cell.x / 32 * 32 + x, cell.y / 32 * 32 + y)
 }
 
 // The rest of a descent, from any of its cells, is that cell's own descent.
@@ -123,7 +106,6 @@ pub proof fn Forest.path_is_a_descent(self, start: Cell) {
     @has(path[i]) and @next(path[i]) == path[min(i + 1, path.size - 1)]
   } by {
     @rest_is_a_path(start, i)
-    @path_goes_on(path[i])
   }
 }
 
@@ -139,10 +121,6 @@ pub proof fn Forest.takes_step(self, x: Int, y: Int, spot: Cell) {
     == ((x == spot.x and y == spot.y) or (way != 0 and @drains(to_x, to_y, spot)))
 
   if 0 <= x < @width and 0 <= y < @height { @path_goes_on(Cell { x, y }) }
-  unfold @drains(x, y, spot)
-  unfold @drains(to_x, to_y, spot)
-  unfold @depth(x, y)
-  unfold @depth(to_x, to_y)
 }
 
 // Whether a tile has the ways of the one at a column and a row.
@@ -151,20 +129,5 @@ pub spec fn Forest.has_tile(self, tile: Tile, column: Int, row: Int) -> Bool {
     every x in 0..32 {
       way_in(tile.words, y, x) == @way(32 * column + x, 32 * row + y)
     }
-  }
-}
-
-pub proof fn Forest.tile_is_at(self, column: Int, row: Int) {
-  require 0 <= column < @tiles_across, 0 <= row < @tiles_down
-  claim 0 <= row * @tiles_across + column < @tiles_across * @tiles_down
-  claim @has_tile(@tile(row * @tiles_across + column), column, row)
-
-  @tile_is_stored(32 * column, 32 * row)
-  prove every y in 0..32 {
-    every x in 0..32 {
-      way_in(@tile(row * @tiles_across + column).words, y, x) == @way(32 * column + x, 32 * row + y)
-    }
-  } by {
-    @tile_has_way(Cell { x: 32 * column, y: 32 * row }, x, y)
   }
 }

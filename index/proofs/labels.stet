@@ -72,7 +72,6 @@ pub proof fn Labels.finds_entering(
 
   claim counts.are_entering(site, places, cells)
 
-  unfold @inlets[index].are_of(site)
   prove every place in 64..128 {
     has_place(places, place) == counts.enters(site, place, cells)
   } by {

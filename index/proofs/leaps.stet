@@ -61,7 +61,6 @@ proof fn wave_is_next(view: View, last: Window, undecided: Window, wave: Window,
   require is_spread(wave, last, undecided)
   claim view.has_wave(wave, number)
 
-  unfold view.has_waves(last, undecided, number - 1)
   prove every y in number..64 - number {
     every x in number..64 - number { is_set(wave, x, y) == (view.wave(x, y) == number) }
   } by {
@@ -91,18 +90,6 @@ proof fn wave_is_kept(
   }
 
   claim view.has_waves(wave, undecided, number) and view.keeps(kept, number)
-
-  prove every k in 0..3 {
-    every y in 0..64 {
-      every x in 0..64 {
-        is_set(kept[k], x, y)
-          == (is_set(before[k], x, y) or (k == number % 3 and is_set(wave, x, y)))
-      }
-    }
-  }
-
-  unfold view.has_waves(last, waiting, number - 1)
-  unfold view.keeps(before, number - 1)
 }
 
 // After a wave that's empty, so are the later ones.
@@ -139,8 +126,6 @@ proof fn waves_run_out(
 
   none_is_later(view, number, margin)
   if number < margin { none_is_later(view, number, margin - 1) }
-  unfold view.has_waves(last, undecided, number - 1)
-  unfold view.keeps(kept, number - 1)
 }
 
 spec fn View.reaches(self, cells: Rows) -> Bool {
@@ -195,8 +180,6 @@ proof fn kept_waves_are_enough(view: View, kept: [Window; 3], x: Int, y: Int, wa
     view.wave(to_x, to_y) >= view.wave(x, y) - 1
       and (not view.waits(to_x, to_y) or view.wave(to_x, to_y) <= view.wave(x, y) + 1)
   }
-
-  unfold view.keeps(kept, margin)
 }
 
 spec fn way_at(sides: [Rows; 4], x: Int, y: Int) -> u8 {
@@ -272,8 +255,6 @@ proof fn way_is_tried(
       way_at(sides, x, y)
         == if holds(found, x, y) { by_preference[k] } else { way_at(old_sides, x, y) }
     }
-  } by {
-    cases k
   }
 }
 
@@ -420,14 +401,6 @@ proof fn tile_is_skipped(
   require tiles_have_leaped(flats, indexes[..i], across, row, start, words)
   require is_untouched(flats, indexes[i] - row * across, row)
   claim tiles_have_leaped(flats, indexes[..i + 1], across, row, start, words)
-
-  column = indexes[i] - row * across
-  prove column >= 0 and not indexes[..i].has(indexes[i])
-  prove every y in 0..32 {
-    row_in(words, column * tile_words + y) == row_in(start, column * tile_words + y)
-  }
-
-  prove tile_has_leaped(flats, column, row, start, words, column * tile_words)
 }
 
 proof fn tile_is_added(
@@ -458,27 +431,6 @@ proof fn tile_is_added(
   )
 
   claim tiles_have_leaped(flats, indexes[..i + 1], across, row, start, after)
-
-  prove not indexes[..i].has(indexes[i])
-  prove every y in 0..32 {
-    row_in(start, at + y) == row_in(before[at..at + tile_words], y)
-      and row_in(after, at + y) == row_in(after[at..at + tile_words], y)
-  }
-
-  prove tile_has_leaped(flats, column, row, start, after, at)
-  prove every j in 0..i {
-    tile_has_leaped(
-      flats,
-      indexes[j] - row * across,
-      row,
-      start,
-      after,
-      (indexes[j] - row * across) * tile_words,
-    )
-  } by {
-    other = (indexes[j] - row * across) * tile_words
-    prove every y in 0..32 { row_in(after, other + y) == row_in(before, other + y) }
-  }
 }
 
 spec fn Change.is_right(self, flats: Flats, across: Int, row: Int) -> Bool {
@@ -542,32 +494,6 @@ spec fn is_surrounded(
   every k in 0..3 {
     index = (row + k - 1) * across + west
     not is_in_reach(y, k) or (waves.lists(near[k], index) and waves.lists(near[k], index + 1))
-  }
-}
-
-proof fn halves_surround(
-  last: Rows,
-  in_west: u32,
-  in_east: u32,
-  near: [List<Int>; 3],
-  column: Int,
-  row: Int,
-  across: Int,
-) {
-  require every y in 0..32 {
-    every x in 0..32 {
-      not holds(last, x, y) or has_bit32(if x < 16 { in_west } else { in_east }, y)
-    }
-  }
-
-  require every k in 0..3 {
-    notes_halves(near[k], (row + k - 1) * across + column, in_west, in_east, k)
-  }
-
-  claim every y in 0..32 {
-    every x in 0..32 {
-      not holds(last, x, y) or is_surrounded(near, across, column, row, x, y)
-    }
   }
 }
 
@@ -650,7 +576,6 @@ proof fn wave_is_noted(
 
   if last.find_where(line => line != 0) is some(y) {
     prove holds(last, last[y].trailing_zeros(), y)
-    prove wave_of(flats, 32 * column + last[y].trailing_zeros(), 32 * row + y) == margin
   }
 }
 
@@ -708,13 +633,9 @@ proof fn notes_are_joined(
     }
   } by {
     (i, j) = (x - 32 * column, y - 32 * row)
-    prove wave_of(flats, 32 * column + i, 32 * row + j) == wave_of(flats, x, y)
     prove if wave_of(flats, x, y) == margin { is_surrounded(near, across, column, row, i, j) }
     prove (x - 16).floor_div(32) == column - Int(i < 16)
       and (x + 16).floor_div(32) == column + Int(i >= 16)
-    prove (y - 16).floor_div(32) == row - Int(j < 16)
-      and (y + 16).floor_div(32) == row + Int(j >= 16)
-    cases j < 16
   }
 }
 
@@ -753,8 +674,6 @@ proof fn cover_is_kept(state: Crossing, listed: [Int], active: [Int]) {
         active.has(forest.tile_number(state.forest.tiles_across, x, y))
       }
     }
-  } by {
-    if is_reached(state.flats, x, y) { state.forest.tile_is_stored(x, y) }
   }
 }
 
@@ -772,11 +691,6 @@ spec fn is_leap(before: Crossing, after: Crossing) -> Bool {
     }
 }
 
-proof fn leap_advances(before: Crossing, after: Crossing) {
-  require before.is_sound(), is_leap(before, after)
-  claim after.advances(before)
-}
-
 proof fn last_wave_is_the_front(before: Crossing, after: Crossing) {
   require before.is_sound(), is_leap(before, after)
   claim every x: Int {
@@ -784,7 +698,6 @@ proof fn last_wave_is_the_front(before: Crossing, after: Crossing) {
       if waves.is_on_front(after.flats, x, y) { wave_of(before.flats, x, y) == margin }
     }
   } by {
-    unfold waves.is_on_front(after.flats, x, y)
     prove every down in -1..2 {
       every across in -1..2 {
         if waves.remains(before.flats, x + across, y + down) {
@@ -842,9 +755,7 @@ proof fn wide_wave_goes_on(before: Crossing, after: Crossing, leaps: [Leap], act
     every index in leap.near { active.has(index) }
   }
 
-  prove after.is_surrounded_by(active)
   waves.surrounding_covers(after, active)
-  prove has_last_wave(before.flats)
   waves.fewer_are_undecided(before, after)
 }
 
@@ -880,10 +791,6 @@ proof fn rows_ascend(found: Forest, active: [Int], groups: [[Int]], rows: [Int])
     are_rows_of(groups, active, found.tiles_across),
     are_row_numbers(rows, groups, found)
   claim is_ascending(rows) and every row in rows { 0 <= row <= found.tiles_down }
-
-  prove every k in 0..groups.size { 0 <= rows[k] < found.tiles_down } by {
-    prove active.has(groups[k][0])
-  }
 }
 
 spec fn parts_have_leaped(start: Crossing, words: [u32], groups: [[Int]], starts: [Int]) -> Bool {
@@ -973,13 +880,8 @@ proof fn way_has_leaped(
   (k, tile) = (part_of(rows, y / 32), forest.tile_number(across, x, y))
   (before, at) = (start.forest.words, tile * tile_words + y % 32)
   after.tile_is_stored(x, y)
-  forest.rows_are_in_order(across, y / 32, rows[k + 1])
   prove tile * tile_words + tile_words <= starts[k + 1]
-  prove start.forest.way(x, y) == row_in(before, at).way(x % 32)
-    and after.way(x, y) == row_in(after.words, at).way(x % 32)
-  if k < 0 {
-    prove row_in(after.words, at) == row_in(before, at)
-  } else {
+  if k >= 0 {
     forest.rows_are_in_order(across, rows[k], y / 32)
     (from, to) = (starts[k], starts[k + 1])
     (old_part, part) = (before[from..to], after.words[from..to])
@@ -987,17 +889,7 @@ proof fn way_has_leaped(
     prove row_in(old_part, at - from) == row_in(before, at)
       and row_in(part, at - from) == row_in(after.words, at)
     if groups[k].has(tile) {
-      prove tile - rows[k] * across == x / 32
       prove tile_has_leaped(start.flats, x / 32, y / 32, old_part, part, x / 32 * tile_words)
-      prove row_has_leaped(
-        start.flats,
-        x / 32 * 32,
-        y,
-        row_in(old_part, at - from),
-        row_in(part, at - from),
-      )
-    } else {
-      prove row_in(part, at - from) == row_in(old_part, at - from)
     }
   }
 }
@@ -1067,55 +959,6 @@ spec fn has_lines(before: [u8], after: [u8], change: Change, stride: Int, count:
   }
 }
 
-proof fn line_is_stored(
-  start: [u8],
-  before: [u8],
-  after: [u8],
-  change: Change,
-  stride: Int,
-  y: Int,
-) {
-  spec first = y * stride + margin / 8 + 4 * change.column
-
-  require 0 <= y < 32,
-    0 <= 4 * change.column <= stride - 8,
-    has_lines(start, before, change, stride, y)
-  require after.size == before.size, bitmap.holds_word(after, first, change.undecided[y])
-  require every at in 0..after.size { first <= at < first + 4 or after[at] == before[at] }
-
-  claim has_lines(start, after, change, stride, y + 1)
-
-  prove every at in 0..after.size {
-    (first <= at < first + 4) == (at / stride == y and 0 <= at % stride - 2 - 4 * change.column < 4)
-      and (at / stride != y or at % stride == at - y * stride)
-  } by {
-    if first <= at < first + 4 { forest.divides_back(y, stride, at - y * stride) }
-  }
-
-  prove every k in 0..4 { after[first + k] == byte_of(change.undecided[y], k) } by { cases k }
-}
-
-proof fn change_is_stored(
-  start: [u8],
-  before: [u8],
-  after: [u8],
-  changes: [Change],
-  stride: Int,
-  k: Int,
-) {
-  require 0 <= k < changes.size, has_changes(start, before, changes[..k], stride)
-  require has_lines(before, after, changes[k], stride, 32)
-  claim has_changes(start, after, changes[..k + 1], stride)
-
-  unfold has_changes(start, before, changes[..k], stride)
-  prove every i in 0..after.size {
-    is_changed(after[i], start[i], changes[..k + 1], i % stride - 2, i / stride)
-  } by {
-    prove is_changed(before[i], start[i], changes[..k], i % stride - 2, i / stride)
-    prove changes[..k + 1][k] == changes[k]
-  }
-}
-
 spec fn parts_have_changes(before: Bitmap, after: Bitmap, rows: [Int], leaps: [Leap]) -> Bool {
   stride = before.stride
   rows.size == leaps.size + 1
@@ -1156,32 +999,12 @@ proof fn cell_is_stored(
   at = (y + margin) * stride + i
   if start.forest.spans(x, y) { part_has_tile(start, active, groups, rows, x, y) }
   unfold after.has(x, y)
-  unfold before.has(x, y)
-  if k < 0 {
-    forest.rows_are_in_order(stride, y + margin, 32 * rows[0] + margin)
-    prove after.has(x, y) == before.has(x, y)
-  } else if k == groups.size {
-    forest.rows_are_in_order(stride, y + margin, 32 * rows[k] + margin)
+  if k < 0 or k == groups.size {
     prove after.has(x, y) == before.has(x, y)
   } else {
-    (from, to) = ((32 * rows[k] + margin) * stride, (32 * rows[k + 1] + margin) * stride)
     line = y - 32 * rows[k]
     forest.rows_are_in_order(stride, y + margin, 32 * rows[k + 1] + margin)
     forest.divides_back(line, stride, i)
-    prove from <= at < to and at - from == line * stride + i
-    prove has_changes(before.bytes[from..to], after.bytes[from..to], leaps[k].changes, stride)
-    prove is_changed(
-      after.bytes[from..to][at - from],
-      before.bytes[from..to][at - from],
-      leaps[k].changes,
-      i - 2,
-      line,
-    )
-    prove if is_reached(start.flats, x, y) {
-      has_change(leaps[k].changes, start.flats, x / 32, rows[k])
-    }
-
-    prove every change in leaps[k].changes { change.is_right(start.flats, across, rows[k]) }
     byte_is_stored(
       start.flats,
       leaps[k].changes,
@@ -1215,19 +1038,6 @@ proof fn byte_is_stored(
   }
 
   claim has_bit(after, (x + margin) % 8) == waves.remains(flats, x, y)
-
-  prove every change in changes {
-    if x >= 0 and change.column == x / 32 and y < 32 * row + 32 {
-      holds(change.undecided, x % 32, y - 32 * row) == waves.remains(flats, x, y)
-    }
-  } by {
-    unfold change.is_right(flats, across, row)
-  }
-
-  prove if is_reached(flats, x, y) {
-    is_reached(flats, 32 * (x / 32) + x % 32, 32 * row + (y - 32 * row))
-      and not is_untouched(flats, x / 32, row)
-  }
 }
 
 proof fn changes_are_stored(
@@ -1264,7 +1074,6 @@ proof fn changes_are_stored(
         part_has_tile(start, active, groups, rows, x, y)
         leap = leaps[part_of(rows, y / 32)]
         prove leap.has_wave_in(start.flats, start.forest.tiles_across, x / 32, y / 32)
-        prove leap.has_cell_of_wave(start.forest.tiles_across, x, y)
       }
     }
   }

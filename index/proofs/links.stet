@@ -22,10 +22,6 @@ spec fn link_of(from: Int, to: Int) -> Int { 5 * 64 + ring_link(to) - ring_link(
 proof fn link_joins_places(site: Site, from: Int, to: Int) {
   require site.is_valid(), 0 <= from < 128, 0 <= to < 128
   claim is_link(site.map, label_on(site, from), link_of(from, to), label_on(site, to))
-
-  prove site.index() >= 0
-
-  cases ring_link(from) / 64, ring_link(to) / 64
 }
 
 // What a tile adds to the word at a place, for the links from its ring's first places.
@@ -54,10 +50,6 @@ proof fn words_grow(site: Site, from: Int) {
           (if place == from { link_of(from, site.leads_to(from)) } else { 0 })
             + if place == site.leads_to(from) { one_waiting } else { 0 }
         }
-  } by {
-    unfold word_for(site, place, from + 1)
-    unfold word_for(site, place, from)
-    unfold arrivals(site, place, from + 1)
   }
 }
 
@@ -66,10 +58,7 @@ proof fn words_stay(site: Site, from: Int, to: Int) {
   decreases to - from
   claim every place in 0..128 { word_for(site, place, to) == word_for(site, place, from) }
 
-  if to > from {
-    words_stay(site, from, to - 1)
-    words_grow(site, to - 1)
-  }
+  if to > from { words_stay(site, from, to - 1) }
 }
 
 // What `add_to_ring` adds to the label that's some way after the tile's first.
@@ -89,7 +78,6 @@ proof fn share_is_at_place(values: [u32; 128], site: Site, label: Int) {
   claim share_of(values, site.map.tiles_across, ahead)
     == if place >= 0 { Int(values[place]) } else { 0 }
 
-  parents.label_has_place(site, label)
   parents.place_has_label(site, ahead)
   parents.place_has_label(site, ahead - 64 * site.map.tiles_across + 65)
   parents.place_has_label(site, 63)

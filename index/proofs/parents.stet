@@ -43,8 +43,6 @@ proof fn label_below_is_direct(map: Forest, x: Int, y: Int, label: Int) {
 
   any_way_goes_on(map, x, y)
   label_has_cell(map, x, y)
-  unfold label_below(map, x, y)
-  unfold is_direct(map, x, y, cell_of(map, label))
   if map.way(x, y) != 0 {
     label_below_is_direct(map, x + x_step(map.way(x, y)), y + y_step(map.way(x, y)), label)
   }
@@ -99,7 +97,6 @@ pub proof fn parent_is_fed(map: Forest, child: Int, label: Int) {
   cell = cell_of(map, child)
   way = map.way(cell.x, cell.y)
   any_way_goes_on(map, cell.x, cell.y)
-  unfold parent(map, child)
   if way != 0 {
     label_below_is_direct(map, cell.x + x_step(way), cell.y + y_step(way), label)
   }
@@ -148,9 +145,7 @@ pub proof fn place_has_label(site: Site, place: Int) {
 
   if is_spanned(site, place) {
     prove x / 32 == site.column + place_x(place) / 32 and y / 32 == site.row + place_y(place) / 32
-    prove label == label_at(site.map, x, y) by { cases place_y(place) == 32 }
     label_has_cell(site.map, x, y)
-    unfold place_of(site, label)
   }
 }
 
@@ -163,9 +158,6 @@ pub proof fn label_has_place(site: Site, label: Int) {
     or (is_spanned(site, place)
       and label_on(site, place) == label
       and is_near(site.map, label, site.index()))
-
-  unfold place_of(site, label)
-  place_has_label(site, place)
 }
 
 proof fn landing_has_label(site: Site, x: Int, y: Int) {
@@ -182,9 +174,6 @@ proof fn landing_has_label(site: Site, x: Int, y: Int) {
   claim place == 128 or is_spanned(site, place)
 
   site.takes_step(x, y)
-  any_way_goes_on(site.map, 32 * site.column + x, 32 * site.row + y)
-  place_has_label(site, place)
-  unfold label_below(site.map, 32 * site.column + x, 32 * site.row + y)
   if is_inner(x, y) and site.way(x, y) != 0 {
     landing_has_label(site, x + x_step(site.way(x, y)), y + y_step(site.way(x, y)))
   }
@@ -209,9 +198,6 @@ pub proof fn owner_links(site: Site, label: Int) {
   cell = cell_of(map, label)
   way = map.way(cell.x, cell.y)
   any_way_goes_on(map, cell.x, cell.y)
-  unfold parent(map, label)
-  unfold owner(map, label)
-  unfold place_of(site, label)
   if is_label(map, label) and way != 0 {
     (x, y) = (cell.x + min(x_step(way), 0), cell.y + min(y_step(way), 0))
     forest.tiles_are_apart(map.tiles_across, x, y, 32 * site.column, 32 * site.row)
@@ -234,9 +220,6 @@ pub proof fn owner_is_near(map: Forest, label: Int) {
   if parent(map, label) != -1 {
     cell = cell_of(map, label)
     way = map.way(cell.x, cell.y)
-    any_way_goes_on(map, cell.x, cell.y)
-    unfold parent(map, label)
-    unfold owner(map, label)
     site = Site {
       map,
       column: (cell.x + min(x_step(way), 0)) / 32,
@@ -244,9 +227,6 @@ pub proof fn owner_is_near(map: Forest, label: Int) {
     }
 
     owner_links(site, label)
-    label_has_place(site, label)
-    place_has_label(site, site.leads_to(place_of(site, label)))
-    label_has_place(site, parent(map, label))
   }
 }
 
@@ -292,11 +272,8 @@ pub proof fn arrivals_are_linked(site: Site, place: Int, count: Int) {
     from = place_of(site, label)
     arrivals(site, place, count).has(label)
       == (from < count and is_linked(site, from) and site.leads_to(from) == place)
-  } by {
-    label_has_place(site, label)
   }
 
-  unfold arrivals(site, place, count)
   if count > 0 {
     arrivals_are_linked(site, place, count - 1)
     linked_is_spanned(site, count - 1)
@@ -320,7 +297,6 @@ pub proof fn arrivals_are_children(site: Site, label: Int) {
   }
 
   arrivals_are_linked(site, place_of(site, label), 128)
-  label_has_place(site, label)
 }
 
 proof fn piece_is_counted(site: Site, label: Int, count: Int) {
@@ -334,7 +310,6 @@ proof fn piece_is_counted(site: Site, label: Int, count: Int) {
     == site.piece_size(place_of(site, label), count)
 
   unfold sizes.count_between(map, cells, first, first + count)
-  unfold site.piece_size(place_of(site, label), count)
   if count > 0 {
     (x, y) = ((count - 1) % 32, (count - 1) / 32)
     piece_is_counted(site, label, count - 1)
@@ -342,7 +317,6 @@ proof fn piece_is_counted(site: Site, label: Int, count: Int) {
     landing_has_label(site, x, y)
     label_below_is_direct(map, 32 * site.column + x, 32 * site.row + y, label)
     place_has_label(site, site.lands(x, y))
-    label_has_place(site, label)
   }
 }
 
@@ -354,9 +328,6 @@ pub proof fn cell_is_numbered(site: Site, i: Int) {
   claim 0 <= site.index() < site.map.tiles_across * site.map.tiles_down
   claim cell.x == 32 * site.column + i % 32 and cell.y == 32 * site.row + i / 32
   claim tile_number(site.map.tiles_across, cell.x, cell.y) == site.index()
-
-  site.map.tile_is_stored(32 * site.column, 32 * site.row)
-  forest.tiles_are_apart(site.map.tiles_across, cell.x, cell.y, 32 * site.column, 32 * site.row)
 }
 
 pub proof fn piece_is_direct(site: Site, label: Int) {
@@ -366,7 +337,6 @@ pub proof fn piece_is_direct(site: Site, label: Int) {
 
   claim sizes.size_of(site.map, cells) == site.piece_size(place_of(site, label), 1024)
 
-  cell_is_numbered(site, 0)
   piece_is_counted(site, label, 1024)
   sizes.only_counts_between(site.map, cells, 1024 * site.index(), 1024 * site.index() + 1024)
 }
@@ -376,7 +346,6 @@ pub proof fn none_lands_outside(site: Site, place: Int, count: Int) {
   decreases max(count, 0)
   claim is_spanned(site, place) or site.piece_size(place, count) == 0
 
-  unfold site.piece_size(place, count)
   if count > 0 {
     none_lands_outside(site, place, count - 1)
     landing_has_label(site, (count - 1) % 32, (count - 1) / 32)
@@ -392,9 +361,7 @@ pub proof fn nothing_comes_early(map: Forest, label: Int, tiles: Int) {
   decreases tiles
   claim sizes.gathered(map, cell_of(map, label), tiles, []) == 0
 
-  if tiles == 0 {
-    sizes.nothing_is_gathered(map, cell_of(map, label))
-  } else {
+  if tiles > 0 {
     site = sites.site_of(map, tiles - 1)
     nothing_comes_early(map, label, tiles - 1)
     sizes.tile_is_gathered(map, cell_of(map, label), tiles - 1, [])

@@ -74,8 +74,6 @@ proof fn rank_falls(site: Site, strip: Int, k: Int, depth: Int, count: Int) {
   claim rank_among(site, strip, own, count) + Int(k < count)
     <= rank_among(site, strip, depth, count)
 
-  unfold rank_among(site, strip, own, count)
-  unfold rank_among(site, strip, depth, count)
   if count > 0 { rank_falls(site, strip, k, depth, count - 1) }
 }
 
@@ -116,11 +114,6 @@ proof fn steps_double(before: Strip, after: Strip, site: Site, strip: Int, steps
   require has_gone(before, site, strip, steps),
     every k in 0..64 { after[k] == before[before[k] % 64] }
   claim has_gone(after, site, strip, 2 * steps)
-
-  prove every k in 0..64 { goes_to(site, strip, k, after[k], 2 * steps) } by {
-    prove goes_to(site, strip, k, before[k], steps)
-      and goes_to(site, strip, before[k], before[before[k]], steps)
-  }
 }
 
 // Whether each byte is a landing or is still to be looked up, and none that's less deep is.
@@ -143,8 +136,6 @@ spec fn are_settled(landings: [Strip; 18], site: Site, count: Int, depth: Int) -
 proof fn south_side_is_settled(bytes: Strip, site: Site) {
   require site.is_valid(), every k in 0..64 { bytes[k] == 96 + k }
   claim is_settled(bytes, site, 16, max_cells + 3)
-
-  prove every k in 0..32 { bytes[k] == landing_of(site, 16, k) } by { site.takes_step(k, 32) }
 }
 
 spec fn are_landings(landings: [Strip; 18], site: Site) -> Bool {
@@ -161,14 +152,10 @@ proof fn starts_by_sides(ring: RingWays, site: Site, half: Int, k: Int) {
   require site.is_valid(), ring.are_of(site), 0 <= half < 2, 0 <= k < 64
 
   claim has_bit(on_west[half], k) == (place_x(place) == 0)
-      and has_bit(on_east[half], k) == (place_x(place) == 32) by {
-    cases half
-  }
+    and has_bit(on_east[half], k) == (place_x(place) == 32)
 
   claim has_bit(on_north[half], k) == (place_y(place) == 0)
-      and has_bit(on_south[half], k) == (place_y(place) == 32) by {
-    cases half
-  }
+    and has_bit(on_south[half], k) == (place_y(place) == 32)
 
   claim (x_step(site.way_at(place)) < 0) == has_bit(ring.west[half], k)
   claim (y_step(site.way_at(place)) < 0) == has_bit(ring.north[half], k)
@@ -194,7 +181,6 @@ proof fn inner_cell_is_reached(is_reached: [Bool; 256], site: Site, x: Int, y: I
 
   way = site.way(x, y)
   site.takes_step(x, y)
-  prove has_edges(is_reached, site, x) and has_edges(is_reached, site, y)
   if way != 0 and is_inner(x + x_step(way), y + y_step(way)) {
     inner_cell_is_reached(is_reached, site, x + x_step(way), y + y_step(way))
   }
@@ -207,11 +193,9 @@ proof fn only_own_cell_lands(is_reached: [Bool; 256], site: Site, place: Int, co
   claim site.piece_size(place, count)
     == Int(place < 63 and 32 * place_y(place) + place_x(place) < count)
 
-  unfold site.piece_size(place, count)
   if count > 0 {
     (x, y) = ((count - 1) % 32, (count - 1) / 32)
     only_own_cell_lands(is_reached, site, place, count - 1)
-    site.takes_step(x, y)
     if is_inner(x, y) { inner_cell_is_reached(is_reached, site, x, y) }
   }
 }
@@ -224,9 +208,5 @@ proof fn strip_is_counted(cells: u64, site: Site, place: Int, strip: Int, count:
   claim site.piece_size(place, 64 * strip + count)
     == site.piece_size(place, 64 * strip) + sites.bits_below(cells, count)
 
-  if count > 0 {
-    unfold site.piece_size(place, 64 * strip + count)
-    strip_is_counted(cells, site, place, strip, count - 1)
-    prove has_bit(cells, count - 1) == (landing_of(site, strip, count - 1) == place)
-  }
+  if count > 0 { strip_is_counted(cells, site, place, strip, count - 1) }
 }

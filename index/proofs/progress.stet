@@ -258,28 +258,9 @@ proof fn first_is_ready(model: Model, labels: [Label], queue: [Int]) {
       )
   }
 
-  unfold model.is_queued(queue)
-  unfold model.is_coherent()
-  prove model.is_ready(label)
-  unfold has_value(
-    map,
-    label,
-    model.tiles_for(label),
-    model.label(labels, label),
-    model.node(label),
-  )
   parents.parent_is_fed(map, label, below)
   parents.owner_is_near(map, label)
-  if model.has(below) {
-    prove model.lists(below, label)
-    unfold has_value(
-      map,
-      below,
-      model.tiles_for(below),
-      model.label(labels, below),
-      model.node(below),
-    )
-  }
+  if model.has(below) { prove model.lists(below, label) }
 }
 
 proof fn first_leaves(model: Model, labels: [Label], queue: [Int], leaving: [Int]) {
@@ -319,9 +300,8 @@ proof fn stages_can_change(before: Model, after: Model, labels: [Label]) {
   claim after.is_right(labels)
 
   prove every label: Int { after.is_finished(label) == before.is_finished(label) }
-  prove after.has_values(labels) by { unfold has_value }
-  prove after.is_coherent() by { unfold before.is_coherent() }
-  prove after.has_chains(labels) by { unfold before.has_chains(labels) }
+  prove after.is_coherent()
+  prove after.has_chains(labels)
 }
 
 // Whether a label's first trunks have been added to its count, and given offsets.
@@ -348,15 +328,6 @@ proof fn none_is_counted(model: Model, labels: [Label], label: Int) {
     model.node(label).trunks,
     0,
   )
-
-  unfold has_value(
-    model.map,
-    label,
-    model.tiles_for(label),
-    model.label(labels, label),
-    model.node(label),
-  )
-  prove model.node(label).taken + model.node(label).trunks[..0] == model.node(label).taken
 }
 
 proof fn trunk_is_next(model: Model, labels: [Label], label: Int, i: Int) {
@@ -371,17 +342,8 @@ proof fn trunk_is_next(model: Model, labels: [Label], label: Int, i: Int) {
     == gathered(map, cell_of(map, label), label / 64 + 1, node.taken + node.trunks[..i])
       + model.label(labels, trunk).count
 
-  unfold model.is_coherent()
-  unfold model.has_chains(labels)
   prove model.lists(label, trunk) and model.has_chain(labels, label)
   parents.parent_is_fed(map, trunk, label)
-  unfold has_value(
-    map,
-    trunk,
-    model.tiles_for(trunk),
-    model.label(labels, trunk),
-    model.node(trunk),
-  )
   sizes.feeder_is_gathered(
     map,
     cell_of(map, label),
@@ -403,24 +365,16 @@ proof fn count_is_whole(model: Model, before: [Label], after: [Label], label: In
     or model.label(after, label).count == area_size(map, cell_of(map, label))
   claim every child: Int {
     if parent(map, child) == label { model.is_finished(child) }
-  } by {
-    unfold model.is_coherent()
-    parents.owner_is_near(map, child)
-    prove model.lists(label, child)
   }
 
   claim every child: Int {
     if node.trunks.has(child) { parent(map, child) == label and model.is_finished(child) }
-  } by {
-    unfold model.is_coherent()
-    prove model.lists(label, child)
   }
 
   all = node.taken + node.trunks[..node.trunks.size]
   prove every child: Int {
     if sizes.is_feeder(map, child, cell_of(map, label)) { all.has(child) }
   } by {
-    unfold model.is_coherent()
     parents.parent_is_fed(map, child, label)
     parents.owner_is_near(map, child)
     prove model.lists(label, child)
@@ -517,25 +471,18 @@ proof fn parent_has_value(
   count_is_whole(model, start, counted, label)
   parents.parent_is_fed(map, label, below)
   prove model.label(counted, below) == model.label(start, below)
-  prove not node.taken.has(label) by {
-    unfold model.is_coherent()
-    prove model.lists(below, label)
-  }
+  prove not node.taken.has(label) by { prove model.lists(below, label) }
 
   sizes.feeder_is_gathered(map, cell_of(map, below), tiles, node.taken, label)
   link = model.label(start, label).position % 1024
-  prove is_link(map, below, (10 - link / 64) * 64 + queue[0] % 64, label) by { cases link / 64 }
+  prove is_link(map, below, (10 - link / 64) * 64 + queue[0] % 64, label)
   prove has_fields(
     map,
     below,
     tiles,
     model.label(end, below).position,
     node.with_finished(label, is_trunk),
-  ) by {
-    cases is_trunk
-  }
-
-  unfold has_value(map, below, tiles, model.label(start, below), node)
+  )
 }
 
 proof fn step_keeps_values(
@@ -553,7 +500,6 @@ proof fn step_keeps_values(
 
   claim after.has_values(end)
 
-  first_is_ready(model, start, queue)
   count_is_whole(model, start, counted, label)
   if below != -1 {
     parent_has_value(model, start, counted, end, queue, is_trunk)
@@ -570,22 +516,8 @@ proof fn step_keeps_values(
       )
     }
   } by {
-    if other == label or model.node(label).trunks.has(other) {
-      unfold has_value(
-        model.map,
-        other,
-        model.tiles_for(other),
-        model.label(start, other),
-        model.node(other),
-      )
-      unfold has_value(
-        model.map,
-        other,
-        model.tiles_for(other),
-        model.label(end, other),
-        after.node(other),
-      )
-    } else if other != below and model.has(other) {
+    is_changed = other == label or other == below or model.node(label).trunks.has(other)
+    if model.has(other) and not is_changed {
       prove model.label(end, other) == model.label(start, other)
     }
   }
@@ -619,7 +551,6 @@ proof fn step_keeps_lists(
     }
   } by {
     if model.has(other) { prove model.lists(other, child) }
-    cases other == label, other == below
   }
 
   prove below == -1 or not model.node(below).trunks.has(label) by {
@@ -682,5 +613,4 @@ proof fn first_finishes(
   }
 
   unfold model.is_queued(queue)
-  unfold Model.is_queued
 }

@@ -15,7 +15,6 @@ pub proof fn landing_is_next(forest: Forest, start: Cell) {
     == if is_labeled(start) or next == start { start } else { landing(forest, next) }
 
   forest.path_goes_on(start)
-  unfold steps_to_land(forest, start)
 }
 
 // Until it lands, a descent is on its own tile's inner cells.
@@ -26,10 +25,7 @@ proof fn stays_inside(forest: Forest, start: Cell, i: Int) {
 
   landing_is_next(forest, start)
   forest.path_goes_on(start)
-  if i > 0 {
-    landing_is_next(forest, forest.next(start))
-    stays_inside(forest, forest.next(start), i - 1)
-  }
+  if i > 0 { stays_inside(forest, forest.next(start), i - 1) }
 }
 
 proof fn landing_is_short(forest: Forest, start: Cell) {
@@ -64,7 +60,6 @@ proof fn landing_goes_on(forest: Forest, start: Cell, steps: Int, x: Int, y: Int
     landing(forest, start) == here
   }
 
-  landing_is_next(forest, here)
   forest.path_goes_on(here)
 }
 
@@ -99,10 +94,8 @@ proof fn neighbor_is_stored(site: Site, across: Int, down: Int, side: Int) {
           == has_bit(site.way(32 * across + x, 32 * down + y), side)
       }
     } by {
-      unfold site.map.way(32 * column + x, 32 * row + y)
       prove site.way(32 * across + x, 32 * down + y)
         == tiles.way_in(site.map.words, index * 128 + y, x)
-      cases side
     }
   }
 }
@@ -116,6 +109,7 @@ proof fn ring_is_stored(site: Site, side: Int) {
   claim (site.index() + site.map.tiles_across < site.map.tiles_across * site.map.tiles_down)
     == (site.row + 1 < site.map.tiles_down)
 
+  // The ring lies in these four tiles.
   neighbor_is_stored(site, 0, 0, side)
   neighbor_is_stored(site, 1, 0, side)
   neighbor_is_stored(site, 0, 1, side)

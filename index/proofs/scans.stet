@@ -90,7 +90,6 @@ proof fn scan_keeps_value(model: Model, before: [Label], after: [Label], label: 
     }
 
     if is_linked(site, place) { link_joins_places(site, place, site.leads_to(place)) }
-    unfold word_for(site, place, 128)
     prove next.node(label).waiting.size <= 128 * rings_in(map, label, model.tiles + 1)
     prove has_fields(
       map,
@@ -109,7 +108,6 @@ proof fn scan_keeps_lists(model: Model, labels: [Label]) {
 
   claim next.is_coherent()
 
-  unfold model.is_coherent()
   prove every label: Int { next.is_finished(label) == model.is_finished(label) }
   prove every label: Int {
     every child: Int {
@@ -167,8 +165,6 @@ proof fn scan_is_right(model: Model, before: [Label], after: [Label]) {
     } else {
       next.is_ready(label) == model.is_ready(label)
     }
-  } by {
-    if model.has(label) { scan_keeps_value(model, before, after, label) }
   }
 
   prove every label: Int {
@@ -190,26 +186,15 @@ proof fn scan_is_right(model: Model, before: [Label], after: [Label]) {
     if model.has(label) and not next.is_finished(label) { next.has_chain(after, label) }
   } by {
     if model.has(label) and not next.is_finished(label) {
-      unfold model.has_chains(before)
-      unfold model.is_coherent()
       prove model.has_chain(before, label)
       prove every trunk in model.node(label).trunks {
         model.label(after, trunk).position == model.label(before, trunk).position
       } by {
         prove model.lists(label, trunk)
-        unfold has_value(
-          model.map,
-          trunk,
-          model.tiles_for(trunk),
-          model.label(before, trunk),
-          model.node(trunk),
-        )
         scan_keeps_value(model, before, after, trunk)
       }
     }
   }
-
-  prove next.has_chains(after)
 }
 
 // A tile whose ring has none of the band's labels needn't be looked at.
@@ -231,7 +216,6 @@ proof fn tile_is_skipped(model: Model, labels: [Label], queue: [Int]) {
   }
 
   scan_is_right(model, labels, labels)
-  unfold model.is_queued(queue)
 }
 
 // Whether the labels have had a tile's sizes and words added, by their places.
@@ -270,10 +254,8 @@ proof fn shares_are_added(
   prove every place in 0..128 {
     is_spanned(site, place) or (counts[place] == 0 and words[place] == 0)
   } by {
-    parents.none_lands_outside(site, place, 1024)
     parents.arrivals_are_linked(site, place, 128)
     parents.linked_is_spanned(site, place)
-    unfold word_for(site, place, 128)
   }
 
   parents.none_lands_outside(site, -1, 1024)
@@ -321,13 +303,6 @@ proof fn scan_is_queued(
   claim model.scan().is_queued(longer)
 
   scan_is_right(model, before, after)
-  unfold model.is_queued(queue)
-  prove every k in 0..64 {
-    has_bit(ready, k) == model.scan().is_ready(64 * model.tiles + k)
-  }
-
-  prove every i in queue { not has_bit(ready, i - at) }
-  prove every i in longer { model.scan().is_ready(model.base + i) }
 }
 
 // Whether a tile's labels are the same, apart from the counts of those that are off the map.
@@ -346,13 +321,11 @@ proof fn first_model_is_right(model: Model, labels: [Label]) {
 
   claim model.is_right(labels) and model.is_queued([]) and model.lists_left([])
 
-  prove every label: Int { model.node(label) == Node {} }
   prove every label: Int {
     if model.has(label) {
       has_value(map, label, model.tiles_for(label), model.label(labels, label), model.node(label))
     }
   } by {
-    parents.owner_is_near(map, label)
     if model.has(label) and is_on_map(map, label) {
       parents.nothing_comes_early(map, label, model.tiles)
     }

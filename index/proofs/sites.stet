@@ -76,7 +76,6 @@ pub proof fn Site.takes_step(self, x: Int, y: Int) {
     == if not is_inner(x, y) { place_at(x, y) } else if way == 0 { 128 } else { @lands(to_x, to_y) }
 
   any_way_goes_on(@map, 32 * @column + x, 32 * @row + y)
-  unfold @lands(x, y)
 }
 
 pub spec fn has_place(places: [u64; 2], place: Int) -> Bool {
@@ -115,8 +114,4 @@ pub spec fn bits_below(word: u64, count: Int) -> Int {
   if count <= 0 { 0 } else { bits_below(word, count - 1) + Int(has_bit(word, count - 1)) }
 }
 
-pub proof fn ones_are_bits(word: u64) {
-  claim word.count_ones() == bits_below(word, 64)
-
-  unfold bits_below(word, 64) 65
-}
+pub proof fn ones_are_bits(word: u64) { claim word.count_ones() == bits_below(word, 64) }

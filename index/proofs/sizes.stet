@@ -38,13 +38,6 @@ pub proof fn label_has_cell(map: Forest, x: Int, y: Int) {
   claim if map.spans(x, y) and has_label(x, y) {
     is_label(map, label) and cell_of(map, label).x == x and cell_of(map, label).y == y
   }
-
-  if map.spans(x, y) and has_label(x, y) {
-    map.tile_is_stored(x, y)
-    divides_back(y / 32, map.tiles_across, x / 32)
-    prove label / 64 == tile_number(map.tiles_across, x, y)
-    unfold cell_of(map, label)
-  }
 }
 
 // Whether a cell has a way that leaves less of its descent. In a valid forest, any way does.
@@ -118,10 +111,7 @@ proof fn splits_by_feeder(map: Forest, x: Int, y: Int, spot: Cell) {
 
   way = map.way(x, y)
   map.takes_step(x, y, spot)
-  any_way_goes_on(map, x, y)
   label_has_cell(map, x, y)
-  unfold feeder(map, x, y, spot)
-  unfold is_direct(map, x, y, spot)
   if way != 0 {
     splits_by_feeder(map, x + x_step(way), y + y_step(way), spot)
   }
@@ -136,11 +126,8 @@ proof fn feeder_has_its_area(map: Forest, x: Int, y: Int, spot: Cell, label: Int
   claim (feeder(map, x, y, spot) == label) == map.drains(x, y, cell)
 
   way = map.way(x, y)
-  any_way_goes_on(map, cell.x, cell.y)
-  any_way_goes_on(map, x, y)
   map.takes_step(x, y, cell)
   label_has_cell(map, x, y)
-  unfold feeder(map, x, y, spot)
   if way != 0 {
     feeder_has_its_area(map, x + x_step(way), y + y_step(way), spot, label)
     splits_by_feeder(map, x + x_step(way), y + y_step(way), spot)
@@ -215,9 +202,6 @@ proof fn counts_add_up(map: Forest, a: Cells, b: Cells, both: Cells, end: Int) {
   claim count_between(map, a, 0, end) + count_between(map, b, 0, end)
     == count_between(map, both, 0, end)
 
-  unfold count_between(map, a, 0, end)
-  unfold count_between(map, b, 0, end)
-  unfold count_between(map, both, 0, end)
   if end > 0 {
     counts_add_up(map, a, b, both, end - 1)
     prove is_split(map, a, b, both, numbered(map, end - 1).x, numbered(map, end - 1).y)
@@ -243,8 +227,6 @@ pub proof fn counts_join(map: Forest, cells: Cells, from: Int, middle: Int, to: 
   claim count_between(map, cells, from, middle) + count_between(map, cells, middle, to)
     == count_between(map, cells, from, to)
 
-  unfold count_between(map, cells, middle, to)
-  unfold count_between(map, cells, from, to)
   if to > middle { counts_join(map, cells, from, middle, to - 1) }
 }
 
@@ -253,7 +235,6 @@ pub proof fn none_counts_none(map: Forest, cells: Cells, from: Int, to: Int) {
   decreases max(to - from, 0)
   claim count_between(map, cells, from, to) == 0
 
-  unfold count_between(map, cells, from, to)
   if to > from { none_counts_none(map, cells, from, to - 1) }
 }
 
@@ -267,9 +248,6 @@ pub proof fn only_counts_between(map: Forest, cells: Cells, from: Int, to: Int) 
   claim size_of(map, cells) == count_between(map, cells, from, to)
 
   none_counts_none(map, cells, 0, from)
-  none_counts_none(map, cells, to, cell_count(map))
-  counts_join(map, cells, 0, from, to)
-  counts_join(map, cells, 0, to, cell_count(map))
 }
 
 proof fn one_counts_one(map: Forest, cell: Cell) {
@@ -277,11 +255,8 @@ proof fn one_counts_one(map: Forest, cell: Cell) {
   claim size_of(map, :listed([cell])) == 1
 
   i = tile_number(map.tiles_across, cell.x, cell.y) * 1024 + cell.y % 32 * 32 + cell.x % 32
-  map.tile_is_stored(cell.x, cell.y)
   forest.tiles_are_apart(map.tiles_across, cell.x, cell.y, numbered(map, i).x, numbered(map, i).y)
-  prove numbered(map, i) == cell
   only_counts_between(map, :listed([cell]), i, i + 1)
-  unfold count_between(map, :listed([cell]), i, i + 1) 2
 }
 
 proof fn list_counts_its_size(map: Forest, cells: [Cell]) {
@@ -292,10 +267,7 @@ proof fn list_counts_its_size(map: Forest, cells: [Cell]) {
     rest = cells[..cells.size - 1]
     list_counts_its_size(map, rest)
     one_counts_one(map, last)
-    prove are_parts(map, :listed(rest), :listed([last]), :listed(cells))
     counts_add_up(map, :listed(rest), :listed([last]), :listed(cells), cell_count(map))
-  } else {
-    none_counts_none(map, :listed(cells), 0, cell_count(map))
   }
 }
 
@@ -307,25 +279,12 @@ pub proof fn list_has_area_size(map: Forest, cells: [Cell], spot: Cell) {
 
   list_counts_its_size(map, cells)
   list_counts_its_size(map, [])
-  prove every x: Int {
-    every y: Int {
-      is_split(map, :listed(cells), :listed([]), :above(spot), x, y)
-    }
-  } by {
-    prove cells.has(Cell { x, y }) == map.drains(x, y, spot)
-  }
 
   counts_add_up(map, :listed(cells), :listed([]), :above(spot), cell_count(map))
 }
 
 pub spec fn gathered(map: Forest, spot: Cell, tiles: Int, feeders: [Int]) -> Int {
   size_of(map, :gathered(spot, tiles, feeders))
-}
-
-pub proof fn nothing_is_gathered(map: Forest, spot: Cell) {
-  claim gathered(map, spot, 0, []) == 0
-
-  none_counts_none(map, :gathered(spot, 0, []), 0, cell_count(map))
 }
 
 pub proof fn tile_is_gathered(map: Forest, spot: Cell, tile: Int, feeders: [Int]) {
@@ -375,7 +334,6 @@ pub proof fn direct_is_near(map: Forest, x: Int, y: Int, spot: Cell) {
 
   way = map.way(x, y)
   any_way_goes_on(map, x, y)
-  unfold is_direct(map, x, y, spot)
   if way != 0 { direct_is_near(map, x + x_step(way), y + y_step(way), spot) }
 }
 
@@ -394,7 +352,6 @@ pub proof fn all_is_gathered(map: Forest, spot: Cell, tiles: Int, feeders: [Int]
   } by {
     splits_by_feeder(map, x, y, spot)
     direct_is_near(map, x, y, spot)
-    forest.rows_are_in_order(map.tiles_across, y / 32, spot.y / 32)
   }
 
   list_counts_its_size(map, [])

@@ -97,7 +97,6 @@ proof fn eight_ways_are_all(grid: Grid, x: Int, y: Int) {
     == (grid.is_level(x, y) and not grid.has_outlet(x, y) and has_equal_before(grid, x, y, 8))
 
   unfold has_outlet_before(grid, x, y, 8) 9
-  unfold has_equal_before(grid, x, y, 8) 9
 }
 
 // The two bitmaps of Flats.
@@ -122,10 +121,6 @@ proof fn bytes_mark(bytes: [u8], word: u32, mark: Mark, grid: Grid, column: Int,
 
   claim every i in 4 * column..4 * column + 4 {
     if word != 0 or bytes[i] == 0 { marks(bytes[i], mark, grid, i, y) }
-  } by {
-    prove every k in 0..8 {
-      has_bit(bytes[i], k) == has_bit32(word, 8 * (i - 4 * column) + k)
-    }
   }
 }
 
@@ -150,10 +145,6 @@ spec fn bytes_are_right(bytes: [u8], mark: Mark, grid: Grid, first: Int, count: 
   }
 }
 
-proof fn padding_is_clear(mark: Mark, grid: Grid, i: Int, y: Int) {
-  claim if i < 0 or i >= 4 * columns_of(grid) or y >= grid.height { marks(0, mark, grid, i, y) }
-}
-
 proof fn bytes_are_added(before: [u8], after: [u8], mark: Mark, grid: Grid, row: Int, line: Int) {
   spec stride = stride_of(grid)
   spec at = line * stride + 2
@@ -170,13 +161,6 @@ proof fn bytes_are_added(before: [u8], after: [u8], mark: Mark, grid: Grid, row:
   }
 
   claim bytes_are_right(after, mark, grid, row * (32 * stride), (line + 1) * stride)
-
-  prove every i in line * stride..line * stride + stride {
-    is_right_byte(after[i], mark, grid, row * (32 * stride) + i)
-  } by {
-    forest.divides_back(32 * row + line, stride, i - line * stride)
-    padding_is_clear(mark, grid, i - at, 32 * row + line)
-  }
 }
 
 proof fn bytes_are_finished(bytes: [u8], mark: Mark, grid: Grid, row: Int, lines: Int) {
@@ -188,14 +172,6 @@ proof fn bytes_are_finished(bytes: [u8], mark: Mark, grid: Grid, row: Int, lines
   require bytes_are_right(bytes, mark, grid, row * (32 * stride), lines * stride)
 
   claim bytes_are_right(bytes, mark, grid, row * (32 * stride), 32 * stride)
-
-  prove every i in lines * stride..bytes.size {
-    is_right_byte(0, mark, grid, row * (32 * stride) + i)
-  } by {
-    index = row * (32 * stride) + i
-    prove index / stride >= grid.height
-    padding_is_clear(mark, grid, index % stride - 2, index / stride)
-  }
 }
 
 proof fn bitmap_is_right(bits: Bitmap, mark: Mark, grid: Grid) {
@@ -209,17 +185,7 @@ proof fn bitmap_is_right(bits: Bitmap, mark: Mark, grid: Grid) {
   claim every x: Int {
     every y: Int { bits.has(x, y) == is_marked(mark, grid, x, y) }
   } by {
-    unfold bits.has(x, y)
-    i = (x + margin) / 8
     forest.rows_are_in_order(stride, y, 0)
-    forest.rows_are_in_order(stride, y, 32 * down)
-    if 0 <= x + margin < 8 * stride and 0 <= y < 32 * down {
-      forest.divides_back(y, stride, i)
-      byte = bits.bytes[margin * stride..][y * stride + i]
-      prove is_right_byte(byte, mark, grid, y * stride + i)
-      prove marks(byte, mark, grid, i - 2, y)
-      prove has_bit(byte, (x + margin) % 8) == is_marked(mark, grid, x, y)
-    }
   }
 }
 
@@ -242,12 +208,6 @@ proof fn line_is_added(before: [u32], after: [u32], grid: Grid, top: Int, line: 
   }
 
   claim lines_are_right(after, grid, top, line + 1)
-
-  prove every column in 0..columns_of(grid) {
-    every k in 0..line {
-      tiles.row_in(after, column * tile_words + k) == tiles.row_in(before, column * tile_words + k)
-    }
-  }
 }
 
 spec fn is_right_row(row: RowWays, grid: Grid, tile: Int, line: Int) -> Bool {
@@ -272,16 +232,6 @@ proof fn lines_are_finished(words: [u32], grid: Grid, row: Int, lines: Int) {
   require words.size == across * tile_words, lines_are_right(words, grid, 32 * row, lines)
 
   claim tiles_are_right(words, grid, row * across, across)
-
-  prove every tile in 0..across {
-    every line in 0..32 {
-      is_right_row(tiles.row_in(words, tile * tile_words + line), grid, row * across + tile, line)
-    }
-  } by {
-    forest.divides_back(row, across, tile)
-    prove if line >= lines { tiles.row_in(words, tile * tile_words + line) == RowWays {} }
-    prove if line >= lines { are_first_ways(RowWays {}, grid, tile, 32 * row + line) }
-  }
 }
 
 proof fn tiles_join(before: [u32], after: [u32], grid: Grid, done: Int, added: Int) {
@@ -292,20 +242,6 @@ proof fn tiles_join(before: [u32], after: [u32], grid: Grid, done: Int, added: I
   require tiles_are_right(after[start..start + added * tile_words], grid, done, added)
 
   claim tiles_are_right(after, grid, 0, done + added)
-
-  prove every tile in 0..done + added {
-    every line in 0..32 {
-      is_right_row(tiles.row_in(after, tile * tile_words + line), grid, tile, line)
-    }
-  } by {
-    at = tile * tile_words + line
-    if tile < done {
-      prove tiles.row_in(after, at) == tiles.row_in(before, at)
-    } else {
-      prove tiles.row_in(after, at)
-        == tiles.row_in(after[start..start + added * tile_words], (tile - done) * tile_words + line)
-    }
-  }
 }
 
 proof fn ways_are_right(found: Forest, grid: Grid) {
@@ -315,13 +251,10 @@ proof fn ways_are_right(found: Forest, grid: Grid) {
     every y: Int { grid.is_first_way(x, y, found.way(x, y)) }
   } by {
     if found.spans(x, y) {
-      found.tile_is_stored(x, y)
       forest.divides_back(y / 32, found.tiles_across, x / 32)
       tile = forest.tile_number(found.tiles_across, x, y)
       row = tiles.row_in(found.words, tile * tile_words + y % 32)
       prove is_right_row(row, grid, tile, y % 32)
-      prove are_first_ways(row, grid, x / 32, y)
-      prove found.way(x, y) == row.way(x % 32)
     }
   }
 }
