@@ -3,6 +3,10 @@
 ## Open questions
 SPEC.md leaves these open. Each has the answer that the package gives today.
 
+- **Does "a few bits a cell" have to hold on a very narrow map?** It doesn't today, so rule 7's size
+  is only met on maps that fill most of their tiles. The index is padded to whole tiles of 32 by 32,
+  and takes 262 bits a cell on a map 1 cell wide or high, and 16 on one of 33. Meeting the rule there
+  would take a second layout for narrow maps.
 - **Should a descent spill out of a hollow?** It doesn't, since it would have to climb. Even a pit
   of one cell ends it, so a noisy survey gives small uphill areas unless its pits are filled first.
 - **Where does a descent end on level ground that has no way down?** All of that ground leads to its

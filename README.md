@@ -51,7 +51,7 @@ hillside as text: `stet build demo/main.stet -o tmp/demo && tmp/demo`.
 Each cell has four direction bits, kept in tiles of 32 by 32 so that vector code can flood a whole
 tile at once. The cells in each tile's first row and column, about one in 16, also have a label with
 their position and size in a walk of the forest. A descent reaches a label or its end without
-leaving its tile, typically in about 15 steps and always in under a thousand.
+leaving its tile, typically in about 15 steps and always in at most 961.
 
 - A count floods one tile, and adds the labels around it.
 - An ancestry check adds one short descent to that.
@@ -59,8 +59,9 @@ leaving its tile, typically in about 15 steps and always in under a thousand.
   branch is followed down.
 - A summary of each tile settles most checks and meeting points between far-off cells.
 
-The directions take 4 bits a cell, the labels 4, and the rest 0.2 to about 0.5. A small or very
-narrow map takes more, as it's padded to whole tiles. Building takes about 2 more bits a cell for a
+The directions take 4 bits a cell, the labels 4, and the rest 0.2 to about 0.5. That's for each cell
+of a map that's been padded to whole tiles, so a narrow one takes more for each of its own: 16 bits
+if it's 33 cells wide or high, and 262 if it's only 1. Building takes about 2 more bits a cell for a
 while, besides the elevations.
 
 These are for a made-up mountain survey of 15,000 by 15,000 cells, on four shared cores with AVX-512.
@@ -83,16 +84,48 @@ To time it yourself, run `stet build bench/region.stet -o tmp/region && tmp/regi
 times awkward ground, such as a maze.
 
 ## What's proved, and what's tested
-Proved, for calls that return:
-- Given a cell's eight neighboring elevations, the way that's chosen is strictly downhill and no other
-  is steeper. One is chosen whenever any neighbor is lower. Gathering those neighbors from the grid,
-  and storing the way, are only tested.
-- A grid is refused exactly when it has no cells, too many, or the wrong number of elevations.
+`stet prove` checks the proofs. proved.stet states SPEC.md's rules in terms of the calls above, and
+uphill.stet has each call's claims. The steps that aren't beside the code are in index/proofs/.
 
-Everything else is only tested: that descents never climb or loop once flats are crossed and the
-ways are packed, and that areas, counts, ancestry checks, outlines and meeting points are right.
-The tests compare them with a slow, plain model or check them directly, on generated ground with
-flats, mazes, craters and extreme elevations. The scripts in test/ do so in optimized builds, which
-have the vector code: checks/compare.stet compares answers with the model on maps of many tiles, and
-checks/large.stet checks the rules on maps of two million cells. Indexes and sums that aren't proved
-safe are checked at run time.
+### Proved
+These hold for every map, of any size and with any elevations, for calls that return.
+- A grid is refused exactly when it has no cells, too many, or the wrong number of elevations. A
+  Terrain's calls fail exactly when they're given a cell that's off the map.
+- A descent follows `next_cell` from neighbor to neighbor. It never climbs, and never comes back to
+  a cell, even across flat ground.
+- Where any neighbor is lower, a descent steps to one that's as steep as any. It only ends where
+  there's no way to get lower without climbing.
+- A cell is in a spot's uphill area exactly when its descent passes through that spot. The area's
+  `runs`, `has` and `cells()` agree, and list no cell twice.
+- `uphill_count` and the area's `count()` are both the number of those cells.
+- A descent reaches a label or its end in at most 961 steps.
+
+`next_cell`, `descent` and `uphill_area` always finish, and never panic. `uphill_count`,
+`drains_through` and `outline()` can't loop forever.
+
+### Where the proofs stop
+- Building the index and `meeting_point` aren't proved to finish. The loops in question are those
+  that count the labels, find the junctions, and follow two descents until they meet.
+- Only the three calls above are proved not to panic. Elsewhere, indexes and sums that aren't proved
+  safe are checked at run time, so a slip there would panic.
+- The labels' counts are proved, and their positions aren't. A tile's summary is proved to take in
+  the positions of the labels around it, but nothing that's answered from positions is proved.
+- The proofs trust the compiler and its standard library, and that work in parallel gives a plain
+  loop's result. They assume that memory doesn't run out.
+
+### Only tested
+- The answers of `drains_through` and `meeting_point`, and that they need only short descents.
+- That an outline goes around just its area's cells.
+- Which way a tie goes, that a flat is crossed in the fewest steps, and where a closed flat ends.
+- The index's size.
+
+The tests compare answers with a slow, plain model or check them directly, on generated ground with
+flats, mazes, craters and extreme elevations. `stet test --scripts` also runs these in optimized
+builds, which have the vector code:
+
+| Script in test/ | What it checks |
+|-|-|
+| compare.sh | The answers against the model's, on maps of many tiles. |
+| large.sh | The rules, on maps of two million cells. |
+| limits.sh | Descents, counts, checks and meeting points on level maps of up to 2^32 - 1 cells, with counts and positions above 2^31. It needs about 6 GB of memory. |
+| memory.sh | That the memory an index really holds is within 5% of `byte_size()`, and at most 9 bits for each cell of its tiles, on square and narrow maps. |
