@@ -151,6 +151,13 @@ pub inline fn Forest.set_way(edit self, cell: Cell, way: u8) {
       unfold @way(x, y)
       unfold before.way(x, y)
       unfold before.way(cell.x, cell.y)
+      before.tile_has_way(cell, cell.x % 32, cell.y % 32)
+      if x / 32 == cell.x / 32 and y / 32 == cell.y / 32 {
+        before.tile_has_way(cell, x % 32, y % 32)
+        @tile_has_way(cell, x % 32, y % 32)
+      } else {
+        prove @way(x, y) == before.way(x, y)
+      }
     }
   }
 }
