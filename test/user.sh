@@ -1,0 +1,19 @@
+#!/bin/sh
+# Uses the package as README.md says to, from a new program outside the project. The command, the
+# example and what it prints are all read from README.md.
+set -eu
+
+package=$PWD
+program=$(mktemp -d)
+trap 'rm -rf "$program"' EXIT
+cd "$program"
+
+stet new . tool empty --name user
+name=$(sed -n 's/.*`stet add PATH\/TO\/THIS\/FOLDER \([^`]*\)`.*/\1/p' "$package/README.md")
+stet add "$package" "$name"
+
+sed -n '/^```stet$/,/^```$/{/^```/!p;}' "$package/README.md" > src/main.stet
+sed -n 's|.*Console\.print(.*// ||p' src/main.stet > expected
+stet build -o tmp/example
+tmp/example > printed
+diff expected printed
