@@ -17,3 +17,13 @@ sed -n 's|.*Console\.print(.*// ||p' src/main.stet > expected
 stet build -o tmp/example
 tmp/example > printed
 diff expected printed
+
+sed "s|^import uphill|import $name|" "$package/checks/calls.stet" > src/main.stet
+stet build -o tmp/calls
+tmp/calls
+
+# The package's tests come with it too, but nothing above compiles them.
+if grep -rn '^import /' deps; then
+  echo "A package's files have to import each other by relative paths." >&2
+  exit 1
+fi
