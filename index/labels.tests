@@ -1,5 +1,5 @@
-import /tests/grounds { WideRecipe }
-import /tests/model { Model }
+import ../tests/grounds { WideRecipe }
+import ../tests/model { Model }
 import ./slopes
 
 test "a tile's hull takes in the range of each label on its ring" (recipe: WideRecipe) {

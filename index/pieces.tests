@@ -1,4 +1,4 @@
-import /tests/grounds { WideRecipe }
+import ../tests/grounds { WideRecipe }
 import ./forest { Cell }
 import ./slopes
 

@@ -1,4 +1,4 @@
-import /tests/grounds { Ground, WideRecipe }
+import ../tests/grounds { Ground, WideRecipe }
 import ./slopes
 
 // Checks that each cell lands on the first label or end of its descent, without leaving its tile's

@@ -1,5 +1,5 @@
-import /tests/grounds { Ground, WideRecipe }
-import /tests/model { Model }
+import ../tests/grounds { Ground, WideRecipe }
+import ../tests/model { Model }
 import ./slopes
 
 test "a label's range is as long as its area, and is inside those below it and no others" (

@@ -1,8 +1,8 @@
 // Why an inner spot's area is its flood, and the areas of the labels that step into that.
 
-import /index/forest { Cell, Forest }
-import /index/tiles { Rows, holds }
-import /index/ways { x_step, y_step }
+import ../forest { Cell, Forest }
+import ../tiles { Rows, holds }
+import ../ways { x_step, y_step }
 import ./parents { is_on_map, is_spanned, label_on, place_of }
 import ./sites { Site, has_place, is_inner, place_x, place_y }
 import ./sizes { area_size, cell_of, gathered, is_direct, is_feeder }

@@ -1,9 +1,9 @@
 // Why a forest keeps NOTES.md's first two rules once its flats are crossed.
 
-import /index/forest { Cell, Forest }
-import /index/grid { Grid }
-import /index/waves { Crossing, Ranks }
-import /index/ways { is_way, x_step, y_step }
+import ../forest { Cell, Forest }
+import ../grid { Grid }
+import ../waves { Crossing, Ranks }
+import ../ways { is_way, x_step, y_step }
 
 spec fn is_built(grid: Grid, start: Crossing, drained: Crossing, end: Crossing) -> Bool {
   start.flats.are_found(grid, start.forest) and end.completes_by(start, drained)

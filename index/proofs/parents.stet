@@ -1,7 +1,7 @@
 // The forest of labels, and what each tile knows of it. A label's *parent* is the next one down.
 
-import /index/forest { Forest, tile_number }
-import /index/ways { x_step, y_step }
+import ../forest { Forest, tile_number }
+import ../ways { x_step, y_step }
 import ./sites { Site, is_inner, place_at, place_x, place_y }
 import ./sizes {
   any_way_goes_on, cell_of, goes_on, has_label, is_direct, is_feeder, is_label, label_at,

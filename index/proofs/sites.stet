@@ -1,8 +1,8 @@
 // One tile and its ring, as the proofs see them. Cells count from the tile's northwest corner.
 
-import /index/forest { Forest }
-import /index/tiles { Tile }
-import /index/ways { x_step, y_step }
+import ../forest { Forest }
+import ../tiles { Tile }
+import ../ways { x_step, y_step }
 import ./sizes { any_way_goes_on, goes_on }
 
 pub spec data Site { map: Forest, column: Int, row: Int }

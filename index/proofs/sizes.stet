@@ -1,7 +1,7 @@
 // Counts sets of cells, and splits a spot's area by the last label on each descent to it.
 
-import /index/forest { Cell, Forest, divides_back, has_no_repeats, tile_number }
-import /index/ways { x_step, y_step }
+import ../forest { Cell, Forest, divides_back, has_no_repeats, tile_number }
+import ../ways { x_step, y_step }
 
 pub spec fn has_label(x: Int, y: Int) -> Bool { x % 32 == 0 or y % 32 == 0 }
 
