@@ -1,0 +1,7 @@
+#!/bin/sh
+# Checks that a program that uses the package can be released. Its release proves many of the
+# package's claims again, and without proofs/found/, which `stet add` doesn't copy. That takes
+# minutes. Run this from the project's top after any change to index/.
+set -eu
+
+test/user.sh release
