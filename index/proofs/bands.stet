@@ -90,6 +90,9 @@ proof fn child_is_alike(
 
   require are_right(bands, map, labels, size), is_label(map, label)
 
+  // A lemma's Int can be any size, but the `every` in `is_coherent` only covers 64 bits.
+  require Int.min_value() <= child <= Int.max_value()
+
   claim whole.lists(label, child)
 
   label_is_in_band(bands, map, labels, size, label, child)
