@@ -4,4 +4,5 @@
 # minutes. Run this from the project's top after any change to index/.
 set -eu
 
-test/user.sh release
+# This machine's cache may have proofs that a user's machine wouldn't find.
+test/user.sh release --fresh

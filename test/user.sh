@@ -1,10 +1,10 @@
 #!/bin/sh
 # Uses the package as README.md says to, from a new program outside the project. The command, the
-# example and what it prints are all read from README.md. With the argument `release`, the
-# programs are released, and not just built.
+# example and what it prints are all read from README.md. Any arguments are a stet command to use
+# in place of `build`.
 set -eu
 
-build=${1:-build}
+[ $# -gt 0 ] || set -- build
 package=$PWD
 program=$(mktemp -d)
 trap 'rm -rf "$program"' EXIT
@@ -16,12 +16,12 @@ stet add "$package" "$name"
 
 sed -n '/^```stet$/,/^```$/{/^```/!p;}' "$package/README.md" > src/main.stet
 sed -n 's|.*Console\.print(.*// ||p' src/main.stet > expected
-stet "$build" -o tmp/example
+stet "$@" -o tmp/example
 tmp/example > printed
 diff expected printed
 
 sed "s|^import uphill|import $name|" "$package/checks/calls.stet" > src/main.stet
-stet "$build" -o tmp/calls
+stet "$@" -o tmp/calls
 tmp/calls
 
 # The package's tests come with it too, but nothing above compiles them.
