@@ -3,7 +3,8 @@ A Stet package that says which ground drains through any spot on a map. Give it 
 and it builds an index of just over a byte a cell. Someone who finds a dropped pack
 in a gully can then see the slopes that lead down to it.
 
-Add it with `stet add PATH/TO/THIS/FOLDER local/uphill`.
+Add it with `stet add PATH/TO/THIS/FOLDER local/uphill`. Your first `stet release` takes a minute or
+two, since it proves some of the package's claims again.
 
 ```stet
 import local/uphill { Cell, Terrain }
@@ -118,6 +119,7 @@ These hold for every map, of any size and with any elevations, for calls that re
 - That an outline goes around just its area's cells.
 - Which way a tie goes, that a flat is crossed in the fewest steps, and where a closed flat ends.
 - The index's size.
+- That a separate program can add the package, and make each of its calls.
 
 The tests compare answers with a slow, plain model or check them directly, on generated ground with
 flats, mazes, craters and extreme elevations. `stet test --scripts` also runs these in optimized
@@ -129,3 +131,7 @@ builds, which have the vector code:
 | large.sh | The rules, on maps of two million cells. |
 | limits.sh | Descents, counts, checks and meeting points on level maps of up to 2^32 - 1 cells, with counts and positions above 2^31. It needs about 6 GB of memory. |
 | memory.sh | That the memory an index really holds is within 5% of `byte_size()`, and at most 9 bits for each cell of its tiles, on square and narrow maps. |
+| user.sh | That a new program outside this folder can add the package, print what the example above says, and make every call in the table. |
+
+slow/release.sh checks that such a program can be released too. It takes about three minutes, so
+run it by hand after a change to index/.
