@@ -131,6 +131,7 @@ builds, which have the vector code:
 | large.sh | The rules, on maps of two million cells. |
 | limits.sh | Descents, counts, checks and meeting points on level maps of up to 2^32 - 1 cells, with counts and positions above 2^31. It needs about 6 GB of memory. |
 | memory.sh | That the memory an index really holds is within 5% of `byte_size()`, and at most 9 bits for each cell of its tiles, on square and narrow maps. |
+| speed.sh | That a count, a check or a meeting point takes a small share of a whole descent's time, on maps whose descents have hundreds of thousands of steps. |
 | user.sh | That a new program outside this folder can add the package, print what the example above says, and make every call in the table. |
 
 slow/release.sh checks that such a program can be released too. It takes about three minutes, so
