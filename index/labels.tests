@@ -1,5 +1,6 @@
-import ../tests/grounds { WideRecipe }
+import ../tests/grounds { Ground, WideRecipe }
 import ../tests/model { Model }
+import ./queries
 import ./slopes
 
 test "a tile's hull takes in the range of each label on its ring" (recipe: WideRecipe) {
@@ -41,4 +42,12 @@ test "two trunks that are side by side always have a junction or a border" (
       expect found == (meeting.map(cell => u32(forest.number_of(cell))) else junctions.nowhere)
     }
   }
+}
+
+test "two gullies meet at their fork, even if its junction is missing" {
+  ground = Ground.of(100, 40, (x, y) => 10 * (x - 50).abs() + 1000 * (39 - y))
+  forest = slopes.forest_of(ground.width, ground.height, ground.elevations)
+  labels = Labels { ..Labels(forest, 20), junctions: Junctions([], ground.elevations.size) }
+  (west, east) = (Cell { x: 0, y: 0 }, Cell { x: 99, y: 0 })
+  expect queries.meeting_point(forest, labels, west, east) == Cell { x: 50, y: 39 }
 }
