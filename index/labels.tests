@@ -1,3 +1,4 @@
+import random
 import ../tests/grounds { Ground, WideRecipe }
 import ../tests/model { Model }
 import ./queries
@@ -50,4 +51,25 @@ test "two gullies meet at their fork, even if its junction is missing" {
   labels = Labels { ..Labels(forest, 20), junctions: Junctions([], ground.elevations.size) }
   (west, east) = (Cell { x: 0, y: 0 }, Cell { x: 99, y: 0 })
   expect queries.meeting_point(forest, labels, west, east) == Cell { x: 50, y: 39 }
+}
+
+test "junctions only save time, so meeting points are right whichever are left out" (
+  recipe: WideRecipe,
+  trunk_size: TrunkSize,
+) {
+  ground = recipe.ground()
+  forest = slopes.forest_of(ground.width, ground.height, ground.elevations)
+  var rng = random.new(recipe.seed), kept = tallies.tally(forest, trunk_size).junctions
+  kept.retain(_ => rng.chance(0.5))
+  labels = Labels {
+    ..Labels(forest, trunk_size),
+    junctions: Junctions(kept, ground.elevations.size),
+  }
+
+  cells = ground.cells()
+  start = cells[rng.below(cells.size)]
+  meetings = Model(ground).meeting_points(start)
+  for i, cell in cells {
+    expect queries.meeting_point(forest, labels, start, cell) == meetings[i]
+  }
 }
