@@ -29,7 +29,6 @@ pub type Labels {
   hulls: List<Positions>,
   has_end: List<Bool>,
   junctions: Junctions,
-  pub readonly trunk_size: Int,
 }
 
 // Whether the counts and the inlets are right. It says nothing about positions.
@@ -55,7 +54,7 @@ pub fn Labels.new(forest: Forest, trunk_size: Int) -> Labels {
   })
 
   sorted = Junctions(found, forest.width * forest.height)
-  Labels { items, inlets, hulls, has_end, junctions: sorted, trunk_size }
+  Labels { items, inlets, hulls, has_end, junctions: sorted }
 }
 
 // Whether a hull takes in the range of each label on a tile's ring.

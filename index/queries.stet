@@ -202,12 +202,10 @@ simd fn follow_until_met(forest: Forest, labels: Labels, a: Cell, b: Cell) -> Ce
   }
 
   // The descent with less ground above it can't be past the meeting point, so it's the one to
-  // follow further. If the two aren't both on trunks where they meet, that isn't far.
+  // follow further. That isn't far, since two trunks that are side by side have a junction.
   var is_first_try = true
   loop {
-    (first, second) =
-      (ground_above(forest, labels, trails[0]), ground_above(forest, labels, trails[1]))
-    upper = Int(second < first)
+    upper = Int(ground_above(forest, labels, trails[1]) < ground_above(forest, labels, trails[0]))
     (from, lower) = (trails[upper].landing, trails[1 - upper])
     if not is_labeled(from) { return none }
 
@@ -225,7 +223,7 @@ simd fn follow_until_met(forest: Forest, labels: Labels, a: Cell, b: Cell) -> Ce
 
     is_first_try = false
     next = forest.step(from)
-    if next == from or min(first, second) >= labels.trunk_size { return none }
+    if next == from { return none }
     prefetch(forest, labels, next)
     trails[upper].follow(forest, next)
   }
