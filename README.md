@@ -110,7 +110,8 @@ These hold for every map, of any size and with any elevations, for calls that re
 - Only the three calls above are proved not to panic. Elsewhere, indexes and sums that aren't proved
   safe are checked at run time, so a slip there would panic.
 - The labels' counts are proved, and their positions aren't. A tile's summary is proved to take in
-  the positions of the labels around it, but nothing that's answered from positions is proved.
+  the positions of the labels around it, and to say whether a descent ends between them, but nothing
+  that's answered from positions is proved.
 - The proofs trust the compiler and its standard library, and that work in parallel gives a plain
   loop's result. They assume that memory doesn't run out.
 

@@ -41,7 +41,7 @@ const default_trunk_size = 512
 
 // The index. It doesn't keep the elevations, and never changes once it's built.
 pub type Terrain { forest: Forest, labels: Labels }
-  claim @forest.is_valid() and @labels.can_count(@forest)
+  claim @forest.is_valid() and @labels.can_count(@forest) and @labels.has_summaries(@forest)
 
 // Indexes a grid of square cells. The elevations go row by row from the northwest, in any one unit.
 pub fn Terrain.new(width: Int, height: Int, elevations: [i32]) -> Terrain fails BadGrid {

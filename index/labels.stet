@@ -4,6 +4,7 @@ part proofs/labels
 
 import masks
 import parallel
+import ./flood
 import ./forest { Cell, Forest }
 import ./junctions { Junctions, Positions }
 import ./proofs/counts
@@ -13,7 +14,7 @@ import ./proofs/sizes
 import ./ways { x_step, y_step }
 import ./rings { Label, Places, corner_slot, far_corner, slots }
 import ./tallies
-import ./tiles { Rows, Tile, holds }
+import ./tiles { Rows, holds }
 
 // Which places on a ring's east and south sides step into its tile. The cells along those sides
 // are numbered as the places beside them are, and a step that goes straight in is in both sets. It
@@ -39,9 +40,24 @@ pub spec fn Labels.can_count(self, map: Forest) -> Bool {
     and every index in 0..@inlets.size { @inlets[index].are_of(site_of(map, index)) }
 }
 
+// Whether each tile's hull and `has_end` are right, given the positions.
+pub spec fn Labels.has_summaries(self, map: Forest) -> Bool {
+  opaque
+
+  claim if result {
+    @hulls.size == @has_end.size == map.tiles_across * map.tiles_down
+  }
+
+  @hulls.size == @has_end.size == map.tiles_across * map.tiles_down
+    and every index in 0..@hulls.size {
+      takes_in_ring(@hulls[index], @items, site_of(map, index))
+        and @has_end[index] == ends_inside(site_of(map, index))
+    }
+}
+
 pub fn Labels.new(forest: Forest, trunk_size: Int) -> Labels {
   proved require forest.is_valid()
-  claim result.can_count(forest)
+  claim result.can_count(forest) and result.has_summaries(forest)
 
   tallies.Tallies { labels: items, junctions: found } = tallies.tally(forest, trunk_size)
   var inlets = List.filled(forest.tile_count(), Inlets { to_higher: 0, to_lower: 0 })
@@ -50,7 +66,7 @@ pub fn Labels.new(forest: Forest, trunk_size: Int) -> Labels {
   parallel.each_index(inlets.size, index => {
     inlets[index] = inlets_of(forest, index)
     hulls[index] = hull_of(forest, items, index)
-    has_end[index] = has_inner_end(forest.tile(index))
+    has_end[index] = has_inner_end(forest, index)
   })
 
   sorted = Junctions(found, forest.width * forest.height)
@@ -103,10 +119,38 @@ simd fn hull_of(forest: Forest, items: [Label], index: Int) -> Positions {
   Positions { first, last: end - 1 }
 }
 
-simd fn has_inner_end(tile: Tile) -> Bool {
-  not tiles.is_empty(tiles.rows_by(y => {
+spec fn ends_inside(site: Site) -> Bool {
+  opaque
+
+  any y in 1..32 {
+    any x in 1..32 { site.way(x, y) == 0 }
+  }
+}
+
+simd fn has_inner_end(forest: Forest, index: Int) -> Bool {
+  spec site = site_of(forest, index)
+
+  proved require forest.is_valid() and 0 <= index < forest.tiles_across * forest.tiles_down
+  claim result == ends_inside(site)
+
+  proof flood.tile_is_right(forest, site.column, site.row)
+  tile = forest.tile(index)
+  ends = tiles.rows_by(y => {
     rings.inner_cells[y] & ~(tile.east(y) | tile.west(y) | tile.south(y) | tile.north(y))
-  }))
+  })
+
+  prove every y in 0..32 {
+    every x in 0..32 { holds(rings.inner_cells, x, y) == sites.is_inner(x, y) }
+  }
+
+  prove every y in 0..32 {
+    every x in 0..32 {
+      holds(ends, x, y) == (sites.is_inner(x, y) and site.way(x, y) == 0)
+    }
+  }
+
+  prove every y in 0..32 { ends[y] == 0 or holds(ends, ends[y].trailing_zeros(), y) }
+  not tiles.is_empty(ends)
 }
 
 const east_side = rings.places_where((x, _) => x == 32)[1]
