@@ -102,11 +102,11 @@ These hold for every map, of any size and with any elevations, for calls that re
 - A descent reaches a label or its end in at most 961 steps.
 
 `next_cell`, `descent` and `uphill_area` always finish, and never panic. `uphill_count`,
-`drains_through` and `outline()` can't loop forever.
+`drains_through`, `meeting_point` and `outline()` can't loop forever.
 
 ### Where the proofs stop
-- Building the index and `meeting_point` aren't proved to finish. The loops in question are those
-  that count the labels, find the junctions, and follow two descents until they meet.
+- Building the index isn't proved to finish. The loops in question are those that count the labels
+  and find the junctions.
 - Only the three calls above are proved not to panic. Elsewhere, indexes and sums that aren't proved
   safe are checked at run time, so a slip there would panic.
 - The labels' counts are proved, and their positions aren't. A tile's summary is proved to take in

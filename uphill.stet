@@ -160,6 +160,7 @@ pub fn Terrain.uphill_count(self, spot: Cell) -> Int fails OffMap {
 
 // Returns the first cell that two descents share, or none if they end in different places.
 pub fn Terrain.meeting_point(self, a: Cell, b: Cell) -> Cell? fails OffMap {
+  claim terminates
   claim succeeds == (@has(a) and @has(b))
 
   @check(a)

@@ -209,4 +209,8 @@ pub fn Area.cells(self) -> List<Cell> {
   cells
 }
 
-pub fn Area.outline(self) -> Outline { outline.trace_rings(@runs) }
+pub fn Area.outline(self) -> Outline {
+  claim terminates
+
+  outline.trace_rings(@runs)
+}

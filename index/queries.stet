@@ -162,8 +162,11 @@ inline fn InnerArea.each_label(self, forest: Forest, labels: Labels, spot: Cell,
 data Trail { start: Cell, landing: Cell, passed: Rows }
 
 inline fn Trail.follow(edit self, forest: Forest, start: Cell) {
-  proved require forest.is_valid()
+  proved require forest.is_valid() and forest.has(start)
+  claim @start == start and @landing == rings.landing(forest, start)
+  claim forest.has(@landing) and forest.path(@landing).size <= forest.path(start).size
 
+  proof forest.rest_is_a_path(start, rings.steps_to_land(forest, start))
   @start = start
   @passed = [0; 32]
   @landing = land_or_stop(forest, start, (x, y) => {
@@ -175,7 +178,7 @@ inline fn Trail.follow(edit self, forest: Forest, start: Cell) {
 inline fn Trail.has(self, x: Lane32, y: Lane32) -> Bool { (@passed[y] >> x) & 1 != 0 }
 
 pub inline fn meeting_point(forest: Forest, labels: Labels, a: Cell, b: Cell) -> Cell? {
-  proved require forest.is_valid()
+  proved require forest.is_valid() and forest.has(a) and forest.has(b)
 
   if labels.are_apart(forest, a, b) and labels.junction_of_tiles(forest, a, b) is some(number) {
     return cell_unless_nowhere(forest, number)
@@ -189,7 +192,8 @@ inline fn cell_unless_nowhere(forest: Forest, number: u32) -> Cell? {
 }
 
 simd fn follow_until_met(forest: Forest, labels: Labels, a: Cell, b: Cell) -> Cell? {
-  proved require forest.is_valid()
+  proved require forest.is_valid() and forest.has(a) and forest.has(b)
+  claim terminates
 
   prefetch(forest, labels, a)
   prefetch(forest, labels, b)
@@ -205,6 +209,9 @@ simd fn follow_until_met(forest: Forest, labels: Labels, a: Cell, b: Cell) -> Ce
   // follow further. That isn't far, since two trunks that are side by side have a junction.
   var is_first_try = true
   loop {
+    invariant forest.has(trails[0].landing) and forest.has(trails[1].landing)
+    decreases forest.path(trails[0].landing).size + forest.path(trails[1].landing).size
+
     upper = Int(ground_above(forest, labels, trails[1]) < ground_above(forest, labels, trails[0]))
     (from, lower) = (trails[upper].landing, trails[1 - upper])
     if not is_labeled(from) { return none }
@@ -222,6 +229,7 @@ simd fn follow_until_met(forest: Forest, labels: Labels, a: Cell, b: Cell) -> Ce
     }
 
     is_first_try = false
+    proof forest.path_goes_on(from)
     next = forest.step(from)
     if next == from { return none }
     prefetch(forest, labels, next)
