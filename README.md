@@ -101,13 +101,13 @@ These hold for every map, of any size and with any elevations, for calls that re
 - `uphill_count` and the area's `count()` are both the number of those cells.
 - A descent reaches a label or its end in at most 961 steps.
 
-`next_cell`, `descent` and `uphill_area` always finish, and never panic. `uphill_count`,
-`drains_through`, `meeting_point` and `outline()` can't loop forever.
+`next_cell`, `descent`, `uphill_area`, `uphill_count` and `drains_through` always finish, and never
+panic. `meeting_point` and `outline()` can't loop forever.
 
 ### Where the proofs stop
 - Building the index isn't proved to finish. The loops in question are those that count the labels
   and find the junctions.
-- Only the three calls above are proved not to panic. Elsewhere, indexes and sums that aren't proved
+- Only the five calls above are proved not to panic. Elsewhere, indexes and sums that aren't proved
   safe are checked at run time, so a slip there would panic.
 - The labels' counts are proved, and their positions aren't. A tile's summary is proved to take in
   the positions of the labels around it, and to say whether a descent ends between them, but nothing

@@ -121,6 +121,7 @@ pub fn Terrain.descent(self, start: Cell) -> List<Cell> fails OffMap {
 
 // Whether the cell's descent passes through the spot. A cell drains through itself.
 pub fn Terrain.drains_through(self, cell: Cell, spot: Cell) -> Bool fails OffMap {
+  claim never panics
   claim terminates
   claim succeeds == (@has(cell) and @has(spot))
 
@@ -150,6 +151,7 @@ pub fn Terrain.uphill_area(self, spot: Cell) -> Area fails OffMap {
 
 // Returns the number of cells in the spot's uphill area, in a time that doesn't depend on it.
 pub fn Terrain.uphill_count(self, spot: Cell) -> Int fails OffMap {
+  claim never panics
   claim terminates
   claim succeeds == @has(spot)
   claim if succeeds { result == sizes.area_size(@forest, spot) }

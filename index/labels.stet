@@ -283,16 +283,18 @@ pub inline fn Labels.count_at(self, forest: Forest, index: Int, places: Places) 
     and are_on_map(site, places)
 
   claim if is_ready { result == counts.areas_at(site, places, 128) }
+  claim 0 <= result <= 128 << 32
 
   (east, south) = far_sides(forest, index)
   var total = 0
   for half in 0..2 {
     invariant if is_ready { total == counts.areas_at(site, places, 64 * half) }
+    invariant 0 <= total <= 64 * half * (1 << 32)
 
     var left = places[half]
     spec var done = 64 * half
     while left != 0 {
-      invariant 64 * half <= done <= 64 * half + 64
+      invariant 64 * half <= done <= 64 * half + 64 and 0 <= total <= done * (1 << 32)
       invariant every k in 0..64 {
         has_bit(left, k) == (64 * half + k >= done and has_place(places, 64 * half + k))
       }

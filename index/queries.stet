@@ -16,8 +16,10 @@ import ./ways { north, west }
 // Counts the inner cells above the spot, and adds what the labels above those have counted.
 pub simd fn uphill_count(forest: Forest, labels: Labels, spot: Cell) -> Int {
   proved require labels.can_count(forest) and forest.has(spot)
+  claim never panics
   claim result == sizes.area_size(forest, spot)
 
+  proof forest.tile_is_stored(spot.x, spot.y)
   if is_labeled(spot) { return labels.at(forest, spot).count }
   if is_summit(forest, labels, spot) {
     proof counts.summit_counts_one(forest, spot)
@@ -66,14 +68,26 @@ spec fn site_around(map: Forest, spot: Cell) -> Site {
 }
 
 pub inline fn drains_through(forest: Forest, labels: Labels, cell: Cell, spot: Cell) -> Bool {
-  proved require forest.is_valid() and forest.has(cell)
+  proved require labels.can_count(forest) and labels.has_summaries(forest)
+  proved require forest.has(cell) and forest.has(spot)
 
   not labels.are_apart(forest, cell, spot) and search_above(forest, labels, spot, cell)
 }
 
 // Takes a flood of the spot's tile, and one short descent from the cell.
 simd fn search_above(forest: Forest, labels: Labels, spot: Cell, cell: Cell) -> Bool {
-  proved require forest.is_valid() and forest.has(cell)
+  proved require labels.can_count(forest) and forest.has(cell) and forest.has(spot)
+  claim never panics
+
+  spec end = rings.landing(forest, cell)
+  proof {
+    forest.rest_is_a_path(cell, rings.steps_to_land(forest, cell))
+    forest.tile_is_stored(end.x, end.y)
+    forest.tile_is_stored(spot.x, spot.y)
+    if forest.spans((spot.x | 31) + 1, (spot.y | 31) + 1) {
+      forest.tile_is_stored((spot.x | 31) + 1, (spot.y | 31) + 1)
+    }
+  }
 
   if is_labeled(spot) {
     forest.prefetch(cell)

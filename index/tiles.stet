@@ -116,7 +116,7 @@ pub spec fn ones_in(cells: Rows, count: Int) -> Int {
 }
 
 pub inline fn count_of(cells: Rows) -> Int {
-  claim result == ones_in(cells, 32)
+  claim result == ones_in(cells, 32) and 0 <= result < 1 << 32
 
   var count: u32 = 0
   for y in 0..32 {
