@@ -62,8 +62,8 @@ leaving its tile, typically in about 15 steps and always in at most 961.
 
 The directions take 4 bits a cell, the labels 4, and the rest 0.2 to about 0.5. That's for each cell
 of a map that's been padded to whole tiles, so a narrow one takes more for each of its own: 16 bits
-if it's 33 cells wide or high, and 262 if it's only 1. Building takes about 2 more bits a cell for a
-while, besides the elevations.
+if it's 33 cells wide or high, and 262 if it's only 1. Building takes 2 to 4 more bits a cell for a
+while, besides the elevations, and up to about 9 on ground that's full of small hollows.
 
 These are for a made-up mountain survey of 15,000 by 15,000 cells, on four shared cores with AVX-512.
 Without AVX-512, building takes two to three times as long, and a query about a third longer.
@@ -131,7 +131,7 @@ builds, which have the vector code:
 | compare.sh | The answers against the model's, on maps of many tiles. |
 | large.sh | The rules, on maps of two million cells. |
 | limits.sh | Descents, counts, checks and meeting points on level maps of up to 2^32 - 1 cells, with counts and positions above 2^31. It needs about 6 GB of memory. |
-| memory.sh | That the memory an index really holds is within 5% of `byte_size()`, and at most 9 bits for each cell of its tiles, on square and narrow maps. |
+| memory.sh | That the memory an index really holds is within 5% of `byte_size()`, and at most 9 bits for each cell of its tiles, on square and narrow maps. Building may add 5 bits, or 10 where there are many hollows. |
 | speed.sh | That a count, a check or a meeting point takes a small share of a whole descent's time, on maps whose descents have hundreds of thousands of steps. |
 | user.sh | That a new program outside this folder can add the package, print what the example above says, and make every call in the table. |
 

@@ -3,7 +3,7 @@
 import shading
 import vectors { vec2 }
 
-pub type Landscape = valley | terraced_valley | static | level | ramp | winding
+pub type Landscape = valley | terraced_valley | static | level | ramp | winding | hollows
 
 pub fn Landscape.elevations(self, width: Int, height: Int) -> List<i32> {
   var elevations = List.filled(width * height, i32(0))
@@ -23,6 +23,7 @@ fn Landscape.elevation(self, x: Int, y: Int, width: Int) -> Int {
     :level => 0
     :ramp => -y
     :winding => Int(y % 2 == 1 and x != (if y % 4 == 1 { width - 1 } else { 0 }))
+    :hollows => (x % 32 - 16).pow(2) + (y % 32 - 16).pow(2)
   }
 }
 
