@@ -16,16 +16,38 @@ None.
    map may take more for each of its own.
 8. A separate program that adds the package as README.md says can build, and can make every call
    that README.md lists.
-9. README.md's example runs as shown, and prints what it says.
+9. README.md's examples run as shown, and print what they say.
+10. Filling never lowers a measured cell, and never raises one by more than the depth.
+11. On filled ground, a descent only ends on level ground that holds a bottom, a border cell or an
+    outside gap.
+12. A bottom still traps what falls in: on filled ground, its own descent gets no lower.
 
 ## Other rules
-- A descent ends in any hollow, however small, so a noisy survey gives small uphill areas unless its
-  pits are filled first.
+- A descent ends in any hollow, however small, so a noisy survey gives small uphill areas unless it's
+  filled first. Indexing fills nothing by itself.
 - Level ground with no way down leads to its first cell in reading order.
 - A descent never leaves the map. A cell on the edge only drains to a neighbor that's on it.
-- Cells are square, and every number is an elevation, including a marker such as -9999.
+- Cells are square. To the index every number is an elevation, including a marker such as -9999.
 - Of equally steep ways down, a cell takes the first of north, east, south, west, northeast,
   southeast, southwest and northwest.
 - A descent crosses flat ground in the fewest steps to a cell that has a way down, or to the flat's
   end if there's none. A diagonal counts as one step, and ties go in the same order.
 - Cells that only share a corner are inside one ring of an outline, so rings may touch at a corner.
+
+### Filling
+It takes a grid, a depth in the elevations' unit, and optionally a marker.
+- A *gap* is a cell that holds the marker, and every other cell is *measured*.
+- A gap is *outside* if it's on the map's edge, or joined to one there through other gaps. Neighbors
+  are always all eight.
+- The *border* is the measured cells on the map's edge or beside an outside gap.
+- A *way* goes from neighbor to neighbor, and crosses gaps freely. Its *level* is the elevation of
+  its highest measured cell, counting both ends.
+- A *bottom* is a measured cell, not on the border, from which no way whose level is at most its own
+  elevation plus the depth reaches the border, a lower measured cell, or an equally low one that's
+  earlier in reading order. That's judged on the elevations as given.
+- Border cells and bottoms keep their elevations, and outside gaps become -2147483648. Every other
+  cell gets the lowest level of any way from it to a border cell or a bottom.
+- A grid that indexing refuses is refused for the same reason. After that, so is a negative depth,
+  with a reason of its own. Any other depth is allowed.
+- A noisy survey of 15,000 by 15,000 cells fills in about a minute or less, and no ground or depth
+  makes that far slower.
