@@ -2,6 +2,8 @@
 
 pub module
 
+import ./fill/ponds
+import ./fill/survey { Survey }
 import ./index/area
 import ./index/forest { Forest }
 import ./index/grid { Grid }
@@ -30,10 +32,31 @@ BadGrid is Shown {
   }
 }
 
+pub data NegativeDepth { depth: Int }
+
+NegativeDepth is Shown {
+  fn text(self) -> Text { "the depth to fill is {@depth}, but it can't be negative" }
+}
+
 pub data OffMap { cell: Cell }
 
 OffMap is Shown {
   fn text(self) -> Text { "cell ({@cell.x}, {@cell.y}) is off the map" }
+}
+
+// Returns the elevations with every hollow filled that's at most `depth` deep, ready to index.
+// NOTES.md has the exact rule.
+pub fn fill_hollows(width: Int, height: Int, elevations: [i32], depth: Int) -> List<i32>
+    fails BadGrid | NegativeDepth {
+  check_grid(width, height, elevations)
+  if depth < 0 { fail NegativeDepth { depth } }
+  ponds.filled(Survey { width, height, elevations, depth })
+}
+
+fn check_grid(width: Int, height: Int, elevations: [i32]) fails BadGrid {
+  if width < 1 or height < 1 { fail :no_cells }
+  if width > max_cells / height { fail :too_many_cells }
+  if elevations.size != width * height { fail :wrong_size(width * height) }
 }
 
 // Smaller trunks would make meeting points faster and the index larger.
@@ -61,9 +84,7 @@ pub fn Terrain.new(width: Int, height: Int, elevations: [i32]) -> Terrain fails 
     }
   }
 
-  if width < 1 or height < 1 { fail :no_cells }
-  if width > max_cells / height { fail :too_many_cells }
-  if elevations.size != width * height { fail :wrong_size(width * height) }
+  check_grid(width, height, elevations)
   build(width, height, elevations, default_trunk_size)
 }
 

@@ -1,0 +1,107 @@
+// Fills a survey by raising water over all of it, and watching ponds join.
+//
+// A pond is a patch of wet cells, and its root is the lowest of them, or the first of those. It
+// drains when it reaches the map's edge or ground that has drained. It also drains if the water
+// gets more than the depth above its root, which is then a bottom. A cell is filled to the level at
+// which it last joined a lower pond or drained ground.
+
+import parallel
+import ./survey { Survey }
+
+// Stands in for a root on ground that has drained. No cell has this number.
+const drained = 0xffff_ffff
+
+// A cell is filled at least to `level`, and at least as high as the cell that it links to. A root
+// links to itself.
+data Link { to: u32, level: i32 }
+
+// A cell, and the level at which the water reaches it.
+data Step { cell: u32, water: i32 }
+
+type Ponds { survey: Survey, links: List<Link> }
+
+pub fn filled(survey: Survey) -> List<i32> {
+  var ponds = flooded(survey), levels = List<i32>()
+  levels.reserve(survey.size())
+  for cell in 0..survey.size() { levels.push(ponds.follow(cell).level) }
+  levels
+}
+
+fn flooded(survey: Survey) -> Ponds {
+  steps = lowest_first(survey)
+  var ponds = Ponds(survey)
+  for step in steps { ponds.flood(step.cell, step.water) }
+  ponds
+}
+
+fn lowest_first(survey: Survey) -> List<Step> {
+  var steps = parallel.filled_by(survey.size(), cell => {
+    Step { cell: u32(cell), water: survey.elevations[cell] }
+  })
+
+  steps.sort_by_int(step => step.water)
+  steps
+}
+
+// Each cell starts as a pond of its own, and those on the edge have drained.
+fn Ponds.new(survey: Survey) -> Ponds {
+  links = parallel.filled_by(survey.size(), cell => {
+    Link {
+      to: if survey.is_on_edge(cell) { drained } else { u32(cell) },
+      level: survey.elevations[cell],
+    }
+  })
+
+  Ponds { survey, links }
+}
+
+// Joins a cell that the water has just reached to each neighbor that's wet.
+fn Ponds.flood(edit self, cell: Int, water: i32) {
+  (width, height) = (@survey.width, @survey.height)
+  (x, y) = (cell % width, cell / width)
+  for to_y in max(y - 1, 0)..min(y + 2, height) {
+    for to_x in max(x - 1, 0)..min(x + 2, width) {
+      neighbor = to_y * width + to_x
+      if @links[neighbor].level <= water { @join(cell, neighbor, water) }
+    }
+  }
+}
+
+fn Ponds.join(edit self, a: Int, b: Int, water: i32) {
+  first = @root_of(a, water)
+  second = @root_of(b, water)
+  if first == second { return }
+  (kept, lost) = if @outlasts(first, second) { (first, second) } else { (second, first) }
+  @links[lost] = Link { to: kept, level: water }
+}
+
+// Whether the first of two roots is the one that's left when their ponds join.
+fn Ponds.outlasts(self, a: u32, b: u32) -> Bool {
+  if a == drained or b == drained { return a == drained }
+  (@links[a].level, a) < (@links[b].level, b)
+}
+
+// Returns the root of a cell's pond, after draining the pond if it has got too deep.
+fn Ponds.root_of(edit self, cell: Int, water: i32) -> u32 {
+  root = @follow(cell).to
+  if root == drained or Int(water) - @links[root].level <= @survey.depth { return root }
+  @links[root].to = drained
+  drained
+}
+
+// Returns a cell's root, and its level so far. It halves the chain of links on the way, so that no
+// ground can keep chains long.
+fn Ponds.follow(edit self, cell: Int) -> Link {
+  var at = cell, level = @links[cell].level
+  loop {
+    link = @links[at]
+    level = max(level, link.level)
+    if link.to == drained or link.to == at { return Link { to: link.to, level } }
+
+    next = @links[link.to]
+    @links[at] = Link { to: next.to, level: max(link.level, next.level) }
+    level = max(level, next.level)
+    if next.to == drained { return Link { to: drained, level } }
+    at = next.to
+  }
+}

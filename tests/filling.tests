@@ -1,0 +1,84 @@
+import uphill { BadGrid, Cell, NegativeDepth, fill_hollows }
+import ./grounds { Ground }
+
+// Reads rows from north to south, with a slash between them.
+fn written(text: Str) -> Ground {
+  rows = text.split('/').map(row => row.words().map(word => word.to_int() else panic("no number")))
+  Ground.of(rows[0].size, rows.size, (x, y) => rows[y][x])
+}
+
+// The map has a row of walls above and below.
+fn walled(wall: Int, middle: Str) -> Ground {
+  walls = "{wall} ".repeat(middle.words().count())
+  written("{walls} / {middle} / {walls}")
+}
+
+fn filled(ground: Ground, depth: Int) -> Ground {
+  Ground {
+    ..ground,
+    elevations: fill_hollows(ground.width, ground.height, ground.elevations, depth),
+  }
+}
+
+fn count_at(ground: Ground, x: Int, y: Int) -> Int { ground.terrain().uphill_count(Cell { x, y }) }
+
+test "a dimple in a gully is filled if it's no deeper than the depth" {
+  gully = walled(90, "60 50 37 40 30 20")
+  expect filled(gully, each(0, 2)) == gully
+  expect count_at(gully, 4, 1) == 6
+
+  mended = filled(gully, each(3, 1000))
+  expect mended == walled(90, "60 50 40 40 30 20")
+  expect count_at(mended, 4, 1) == 15
+  expect mended.terrain().descent(Cell { x: 0, y: 1 }) == List.filled_by(6, x => Cell { x, y: 1 })
+}
+
+test "a sinkhole stays while the dimple in its side is filled" {
+  sinkhole = walled(90, "90 28 30 10 50 47 48")
+  expect filled(sinkhole, 1) == walled(90, "90 28 30 10 50 48 48")
+
+  kept = filled(sinkhole, each(2, 39))
+  expect kept == walled(90, "90 30 30 10 50 48 48")
+  expect kept.terrain().descent(Cell { x: 1, y: 1 }).last() == Cell { x: 3, y: 1 }
+  expect filled(sinkhole, 40) == walled(90, "90 50 50 50 50 48 48")
+}
+
+test "of two equally low hollows, the first is the bottom" {
+  twins = walled(9, "9 2 4 2 9")
+  expect filled(twins, 1) == twins
+
+  joined = filled(twins, each(2, 6))
+  expect joined == walled(9, "9 2 4 4 9")
+  expect count_at(joined, 1, 1) == 15
+  expect filled(twins, 7) == walled(9, "9 9 9 9 9")
+}
+
+test "a hollow spills across corners" {
+  hollow = written("9 9 9 9 / 9 1 9 9 / 9 9 5 9 / 9 9 9 3")
+  expect filled(hollow, 3) == hollow
+  expect filled(hollow, each(4, 100)) == written("9 9 9 9 / 9 5 9 9 / 9 9 5 9 / 9 9 9 3")
+}
+
+test "a map that's all border doesn't change" {
+  strip = written(each("5 1 5 0 5", "5 / 1 / 5 / 0 / 5", "7"))
+  expect filled(strip, 100) == strip
+}
+
+test "the deepest hollow that there can be is filled by a depth that's large enough" {
+  pit = walled(2147483647, "2147483647 -2147483648 2147483647")
+  expect filled(pit, 4294967294) == pit
+  expect filled(pit, each(4294967295, 9223372036854775807)) == Ground.of(3, 3, (_, _) => 2147483647)
+}
+
+test "a bad grid is refused as it is for indexing, and after that a negative depth" {
+  nine = List.filled(9, i32(0))
+  expect fill_hollows(3, 3, nine, -1) fails NegativeDepth { depth: -1 }
+  expect fill_hollows(3, 3, nine, Int.min_value()) fails NegativeDepth { .. }
+
+  depth = each(-1, 0)
+  expect fill_hollows(0, 3, [], depth) fails BadGrid.no_cells
+  expect fill_hollows(-3, -3, nine, depth) fails BadGrid.no_cells
+  expect fill_hollows(1 << 16, 1 << 16, nine, depth) fails BadGrid.too_many_cells
+  expect fill_hollows(Int.max_value(), 2, nine, depth) fails BadGrid.too_many_cells
+  expect fill_hollows(3, 3, nine[..8], depth) fails BadGrid.wrong_size(9)
+}
