@@ -45,12 +45,19 @@ OffMap is Shown {
 }
 
 // Returns the elevations with every hollow filled that's at most `depth` deep, ready to index.
-// NOTES.md has the exact rule.
-pub fn fill_hollows(width: Int, height: Int, elevations: [i32], depth: Int) -> List<i32>
-    fails BadGrid | NegativeDepth {
+// Cells that hold the marker weren't measured, and are filled too, unless they lie outside the
+// survey. Those become the lowest i32, so that descents run off into them. NOTES.md has the exact
+// rule.
+pub fn fill_hollows(
+  width: Int,
+  height: Int,
+  elevations: [i32],
+  depth: Int,
+  marker: i32? = none,
+) -> List<i32> fails BadGrid | NegativeDepth {
   check_grid(width, height, elevations)
   if depth < 0 { fail NegativeDepth { depth } }
-  ponds.filled(Survey { width, height, elevations, depth })
+  ponds.filled(Survey { width, height, elevations, depth, marker })
 }
 
 fn check_grid(width: Int, height: Int, elevations: [i32]) fails BadGrid {

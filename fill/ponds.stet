@@ -4,9 +4,12 @@
 // drains when it reaches the map's edge or ground that has drained. It also drains if the water
 // gets more than the depth above its root, which is then a bottom. A cell is filled to the level at
 // which it last joined a lower pond or drained ground.
+//
+// Gaps are wet from the start, so those outside the survey drain at once, and so does each border
+// cell as the water reaches it. A gap is only the root of a pond that has no measured cell.
 
 import parallel
-import ./survey { Survey }
+import ./survey { Survey, lowest }
 
 // Stands in for a root on ground that has drained. No cell has this number.
 const drained = 0xffff_ffff
@@ -36,7 +39,7 @@ fn flooded(survey: Survey) -> Ponds {
 
 fn lowest_first(survey: Survey) -> List<Step> {
   var steps = parallel.filled_by(survey.size(), cell => {
-    Step { cell: u32(cell), water: survey.elevations[cell] }
+    Step { cell: u32(cell), water: survey.ground(cell) }
   })
 
   steps.sort_by_int(step => step.water)
@@ -48,7 +51,7 @@ fn Ponds.new(survey: Survey) -> Ponds {
   links = parallel.filled_by(survey.size(), cell => {
     Link {
       to: if survey.is_on_edge(cell) { drained } else { u32(cell) },
-      level: survey.elevations[cell],
+      level: survey.ground(cell),
     }
   })
 
@@ -78,13 +81,20 @@ fn Ponds.join(edit self, a: Int, b: Int, water: i32) {
 // Whether the first of two roots is the one that's left when their ponds join.
 fn Ponds.outlasts(self, a: u32, b: u32) -> Bool {
   if a == drained or b == drained { return a == drained }
-  (@links[a].level, a) < (@links[b].level, b)
+  (@floor(a), a) < (@floor(b), b)
+}
+
+// The elevation of a pond's root. A gap has none, and counts as higher than any water.
+fn Ponds.floor(self, root: u32) -> Int {
+  // Testing the level first nearly always saves a slow read of the elevations.
+  level = @links[root].level
+  if level == lowest and @survey.is_gap(root) { 1 << 31 } else { level }
 }
 
 // Returns the root of a cell's pond, after draining the pond if it has got too deep.
 fn Ponds.root_of(edit self, cell: Int, water: i32) -> u32 {
   root = @follow(cell).to
-  if root == drained or Int(water) - @links[root].level <= @survey.depth { return root }
+  if root == drained or water - @floor(root) <= @survey.depth { return root }
   @links[root].to = drained
   drained
 }

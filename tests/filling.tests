@@ -13,10 +13,10 @@ fn walled(wall: Int, middle: Str) -> Ground {
   written("{walls} / {middle} / {walls}")
 }
 
-fn filled(ground: Ground, depth: Int) -> Ground {
+fn filled(ground: Ground, depth: Int, marker: i32? = none) -> Ground {
   Ground {
     ..ground,
-    elevations: fill_hollows(ground.width, ground.height, ground.elevations, depth),
+    elevations: fill_hollows(ground.width, ground.height, ground.elevations, depth, marker),
   }
 }
 
@@ -62,6 +62,41 @@ test "a hollow spills across corners" {
 test "a map that's all border doesn't change" {
   strip = written(each("5 1 5 0 5", "5 / 1 / 5 / 0 / 5", "7"))
   expect filled(strip, 100) == strip
+}
+
+test "a gap in a gully is filled, but only if its marker is given" {
+  gully = walled(90, "60 50 -9999 40 30 20")
+  mended = filled(gully, 0, marker: -9999)
+  expect mended == walled(90, "60 50 40 40 30 20")
+  expect count_at(mended, 4, 1) == 15
+  expect filled(gully, 5) == gully
+  expect count_at(gully, 4, 1) == 3
+}
+
+test "an unmeasured pond is as low as its lowest bank" {
+  pond = walled(9, "9 5 -1 -1 3 9")
+  expect filled(pond, each(0, 5), marker: -1) == walled(9, "9 5 3 3 3 9")
+  expect filled(pond, 6, marker: -1) == walled(9, "9 9 9 9 9 9")
+}
+
+test "gaps outside the survey become the lowest ground, and the border beside them stays" {
+  survey = written("32767 9 9 9 9 9 / 9 32767 1 4 2 9 / 9 9 9 9 9 9")
+  expect filled(survey, 1, marker: 32767)
+    == written("-2147483648 9 9 9 9 9 / 9 -2147483648 1 4 2 9 / 9 9 9 9 9 9")
+  expect filled(survey, each(2, 100), marker: 32767)
+    == written("-2147483648 9 9 9 9 9 / 9 -2147483648 1 4 4 9 / 9 9 9 9 9 9")
+}
+
+test "a map of nothing but gaps is all outside" {
+  side = each(2, 5)
+  expect filled(Ground.of(side, side, (_, _) => 32767), each(0, 100), marker: 32767)
+    == Ground.of(side, side, (_, _) => -2147483648)
+}
+
+test "the lowest elevation is only a gap if it's the marker" {
+  pond = walled(9, "9 0 -2147483648 0 4 9")
+  expect filled(pond, 5, marker: 0) == walled(9, "9 -2147483648 -2147483648 -2147483648 4 9")
+  expect filled(pond, 5, marker: -2147483648) == walled(9, "9 0 0 0 4 9")
 }
 
 test "the deepest hollow that there can be is filled by a depth that's large enough" {
