@@ -4,7 +4,8 @@
 import random
 import uphill { Cell, Terrain }
 import /bench/survey
-import /tests/grounds { Ground, Shape }
+import /tests/fill_model { FillModel }
+import /tests/grounds { Ground, Shape, Survey }
 import /tests/model { Model }
 
 fn main() {
@@ -41,7 +42,16 @@ fn verify(holds: Bool, what: Str, cell: Cell) {
   }
 }
 
+fn compare_filling(raw: Survey) {
+  (filled, expected) = (raw.filled(), FillModel(raw).filled())
+  for cell in raw.ground.cells() {
+    verify(filled.at(cell) == expected.at(cell), "a filled elevation", cell)
+  }
+}
+
 fn compare(ground: Ground, edit rng: random.Rng) {
+  compare_filling(ground.surveyed(u16(rng.below(1 << 16))))
+
   (terrain, plain, cells) = (ground.terrain(), Model(ground), ground.cells())
   for cell in cells {
     verify(terrain.next_cell(cell) == plain.next_cell(cell), "a step", cell)

@@ -1,5 +1,6 @@
 import uphill { BadGrid, Cell, NegativeDepth, fill_hollows }
-import ./grounds { Ground }
+import ./fill_model { FillModel }
+import ./grounds { Ground, Recipe, Survey }
 
 // Reads rows from north to south, with a slash between them.
 fn written(text: Str) -> Ground {
@@ -14,10 +15,7 @@ fn walled(wall: Int, middle: Str) -> Ground {
 }
 
 fn filled(ground: Ground, depth: Int, marker: i32? = none) -> Ground {
-  Ground {
-    ..ground,
-    elevations: fill_hollows(ground.width, ground.height, ground.elevations, depth, marker),
-  }
+  Survey { ground, depth, marker }.filled()
 }
 
 fn count_at(ground: Ground, x: Int, y: Int) -> Int { ground.terrain().uphill_count(Cell { x, y }) }
@@ -116,4 +114,44 @@ test "a bad grid is refused as it is for indexing, and after that a negative dep
   expect fill_hollows(1 << 16, 1 << 16, nine, depth) fails BadGrid.too_many_cells
   expect fill_hollows(Int.max_value(), 2, nine, depth) fails BadGrid.too_many_cells
   expect fill_hollows(3, 3, nine[..8], depth) fails BadGrid.wrong_size(9)
+}
+
+test "filling gives what the plain model does" (recipe: Recipe, seed: u16) {
+  survey = recipe.ground().surveyed(seed)
+  expect survey.filled() == FillModel(survey).filled()
+}
+
+test "filling never lowers a measured cell, or raises one by more than the depth" (
+  recipe: Recipe,
+  seed: u16,
+) {
+  survey = recipe.ground().surveyed(seed)
+  after = survey.filled()
+  for i, before in survey.ground.elevations {
+    if before != survey.marker {
+      expect 0 <= Int(after.elevations[i]) - before <= survey.depth
+    }
+  }
+}
+
+test "a descent only ends on level ground with a bottom, a border cell or an outside gap" (
+  recipe: Recipe,
+  seed: u16,
+) {
+  survey = recipe.ground().surveyed(seed)
+  (after, plain) = (survey.filled(), FillModel(survey))
+  terrain = after.terrain()
+  for end in after.cells().filter(cell => terrain.next_cell(cell) is none) {
+    flat = fill_model.reach(after, [end], cell => after.at(cell) == after.at(end), _ => false)
+    expect flat.any(cell => plain.role(cell) != :other)
+  }
+}
+
+test "a bottom's own descent gets no lower" (recipe: Recipe, seed: u16) {
+  survey = recipe.ground().surveyed(seed)
+  (after, plain) = (survey.filled(), FillModel(survey))
+  terrain = after.terrain()
+  for bottom in after.cells().filter(cell => plain.role(cell) == :bottom) {
+    expect terrain.descent(bottom).all(cell => after.at(cell) == survey.ground.at(bottom))
+  }
 }

@@ -1,7 +1,7 @@
 // Elevation grids to test on.
 
 import random
-import uphill { Cell, Terrain }
+import uphill { Cell, Terrain, fill_hollows }
 
 pub data Ground { width: Int, height: Int, elevations: List<i32> }
 
@@ -73,4 +73,32 @@ pub fn shaped(shape: Shape, width: Int, height: Int, seed: u16) -> Ground {
       :winding => if y % 2 == 0 or x == (if y % 4 == 1 { width - 1 } else { 0 }) { 0 } else { 1 }
     }
   })
+}
+
+// Puts the marker in about that share of the cells.
+fn Ground.with_gaps(self, marker: i32, percent: Int, seed: u16) -> Ground {
+  var rng = random.stream(seed, 1)
+  elevations =
+    @elevations.map(elevation => if rng.below(100) < percent { marker } else { elevation })
+  Ground { ..self, elevations }
+}
+
+// Depths from none to more than any hollow has, and markers that are also elevations of some
+// shapes.
+const depths = [0, 1, 2, 3, 5, 9, 14, 1 << 31, (1 << 32) - 2, Int.max_value()]
+const markers: [i32; 5] = [-9999, 0, 3, -2_147_483_648, 2_147_483_647]
+
+pub data Survey { ground: Ground, depth: Int, marker: i32? }
+
+// Above about 40%, most gaps are joined to the edge.
+pub fn Ground.surveyed(self, seed: u16) -> Survey {
+  var rng = random.stream(seed, 2)
+  (depth, marker) = (depths[rng.below(depths.size)], markers[rng.below(markers.size)])
+  ground = @with_gaps(marker, [0, 2, 15, 35, 60][rng.below(5)], seed)
+  Survey { ground, depth, marker: if rng.below(5) == 0 { none } else { marker } }
+}
+
+pub fn Survey.filled(self) -> Ground {
+  Ground { width, height, elevations } = @ground
+  Ground { width, height, elevations: fill_hollows(width, height, elevations, @depth, @marker) }
 }
