@@ -14,6 +14,9 @@ import ./survey { Survey, lowest }
 // Stands in for a root on ground that has drained. No cell has this number.
 const drained = 0xffff_ffff
 
+// The water reaches cells all over the map, so their links are fetched this many steps early.
+const lookahead = 16
+
 // A cell is filled at least to `level`, and at least as high as the cell that it links to. A root
 // links to itself.
 data Link { to: u32, level: i32 }
@@ -33,7 +36,11 @@ pub fn filled(survey: Survey) -> List<i32> {
 fn flooded(survey: Survey) -> Ponds {
   steps = lowest_first(survey)
   var ponds = Ponds(survey)
-  for step in steps { ponds.flood(step.cell, step.water) }
+  for i, step in steps {
+    if steps.get(i + lookahead) is some(later) { ponds.prefetch_around(later.cell) }
+    ponds.flood(step.cell, step.water)
+  }
+
   ponds
 }
 
@@ -58,16 +65,36 @@ fn Ponds.new(survey: Survey) -> Ponds {
   Ponds { survey, links }
 }
 
+fn Ponds.prefetch_around(self, cell: Int) {
+  for middle in [cell - @survey.width, cell, cell + @survey.width] {
+    @links.prefetch(middle - 1)
+    @links.prefetch(middle + 1)
+  }
+}
+
 // Joins a cell that the water has just reached to each neighbor that's wet.
 fn Ponds.flood(edit self, cell: Int, water: i32) {
+  (wet, count) = @wet_neighbors(cell, water)
+  for neighbor in wet[..count] {
+    if @links[neighbor].to != @links[cell].to { @join(cell, neighbor, water) }
+  }
+}
+
+// It has no branch on whether a neighbor is wet, since on rough ground that can't be predicted.
+inline fn Ponds.wet_neighbors(self, cell: Int, water: i32) -> ([Int; 9], Int) {
   (width, height) = (@survey.width, @survey.height)
   (x, y) = (cell % width, cell / width)
-  for to_y in max(y - 1, 0)..min(y + 2, height) {
-    for to_x in max(x - 1, 0)..min(x + 2, width) {
-      neighbor = to_y * width + to_x
-      if @links[neighbor].level <= water { @join(cell, neighbor, water) }
+  var wet = [0; 9], count = 0
+  for k in 0..9 {
+    (across, down) = (k % 3 - 1, k / 3 - 1)
+    if k != 4 and 0 <= x + across < width and 0 <= y + down < height {
+      neighbor = cell + down * width + across
+      wet[count] = neighbor
+      count += Int(@links[neighbor].level <= water)
     }
   }
+
+  (wet, count)
 }
 
 fn Ponds.join(edit self, a: Int, b: Int, water: i32) {
