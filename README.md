@@ -44,11 +44,59 @@ ground toward the nearest way down, and ends in any hollow, however small. NOTES
 | `area.outline()` | The corners of its `outer` ring, and of its `holes`. |
 | `meeting_point(a, b)` | The first cell that two descents share, or none. |
 | `width()`, `height()`, `byte_size()` | The map's size, and the index's. |
+| `fill_hollows(width, height, elevations, depth, marker)` | Filled elevations, ready to index. The marker is optional. It fails with `BadGrid` as `Terrain` does, and then with `NegativeDepth`. |
 
 A Terrain's calls fail with `OffMap` for a cell that isn't on the map. demo/main.stet draws a small
 hillside as text: `stet build demo/main.stet -o tmp/demo && tmp/demo`.
 
-## How it works
+## Filling a raw survey
+Noise and unmeasured cells make small hollows, and each cuts a gully in two. Indexing fills nothing
+by itself, so pass a real survey through `fill_hollows` first.
+
+```stet
+import local/uphill { Cell, Terrain, fill_hollows }
+
+fn main() {
+  // A gully falls to the east. The 47 is noise, and one cell wasn't measured.
+  raw: List<i32> = [
+    90, 90, 90, 90,    90, 90, 90,
+    60, 47, 50, -9999, 40, 30, 20,
+    90, 90, 90, 90,    90, 90, 90,
+  ]
+
+  pack = Cell { x: 5, y: 1 }
+  Console.print("{Terrain(7, 3, raw).uphill_area(pack).count()} cells") // 3 cells
+
+  filled = fill_hollows(7, 3, raw, depth: 5, marker: -9999)
+  Console.print("{filled[7..14]}") // [60, 50, 50, 40, 40, 30, 20]
+
+  area = Terrain(7, 3, filled).uphill_area(pack)
+  Console.print("{area.count()} cells") // 18 cells
+}
+```
+
+The depth is in the elevations' unit. A hollow that deep or less is filled to its brim. A deeper one,
+such as a sinkhole or a quarry, keeps its *bottom* and still stops a descent, though dimples in its
+sides are filled. A depth of 0 changes no measured cell.
+
+A cell that holds the marker is a *gap*, and is filled to the lowest level at which it drains. Gaps
+that are joined to the map's edge are *outside* the survey, and become -2147483648, so descents run
+off into them. The *border* is the measured cells beside those or on the edge, and it never changes.
+NOTES.md has the exact rule.
+
+Filling has these limits:
+- An index of filled ground answers for that ground, so a descent may cross a measured rise of up to
+  the depth.
+- Outside gaps are still cells, so two descents that leave the survey may meet in one.
+- Filling doesn't smooth, so noise can still move a descent sideways on open slopes.
+
+A survey of 15,000 by 15,000 cells, with 10 cm of noise and one cell in a hundred unmeasured, fills in
+about 16 s, nearly all of it on one core. The slowest ground that was found, random elevations with no
+limit on the depth, takes about 40 s. Whatever the ground, filling takes 16 bytes a cell at its peak,
+besides the elevations that it's given, which is 3.6 GB at that size. The result keeps 4 of them. To
+time it yourself, run slow/fill.sh.
+
+## How the index works
 Each cell has four direction bits, kept in tiles of 32 by 32 so that vector code can flood a whole
 tile at once. The cells in each tile's first row and column, about one in 16, also have a label with
 their position and size in a walk of the forest. A descent reaches a label or its end without
@@ -120,6 +168,7 @@ panic. `meeting_point` and `outline()` can't loop forever.
 - That an outline goes around just its area's cells.
 - Which way a tie goes, that a flat is crossed in the fewest steps, and where a closed flat ends.
 - The index's size.
+- Filling.
 - That a separate program can add the package, and make each of its calls.
 
 The tests compare answers with a slow, plain model or check them directly, on generated ground with
@@ -128,12 +177,14 @@ builds, which have the vector code:
 
 | Script in test/ | What it checks |
 |-|-|
-| compare.sh | The answers against the model's, on maps of many tiles. |
+| compare.sh | The answers and filled elevations against the model's, on maps of many tiles. |
+| fill.sh | That filling takes at most 17 bytes a cell, and at most 6 times as long on awkward ground as on a noisy survey, on maps of 16 million cells. |
 | large.sh | The rules, on maps of two million cells. |
 | limits.sh | Descents, counts, checks and meeting points on level maps of up to 2^32 - 1 cells, with counts and positions above 2^31. It needs about 6 GB of memory. |
 | memory.sh | That the memory an index really holds is within 5% of `byte_size()`, and at most 9 bits for each cell of its tiles, on square and narrow maps. Building may add 5 bits, or 10 where there are many hollows. |
 | speed.sh | That a count, a check or a meeting point takes a small share of a whole descent's time, on maps whose descents have hundreds of thousands of steps. |
-| user.sh | That a new program outside this folder can add the package, print what the example above says, and make every call in the table. |
+| user.sh | That a new program outside this folder can add the package, print what the examples above say, and make every call in the table. |
 
 slow/release.sh checks that such a program can be released too. It takes about three minutes, so
-run it by hand after a change to index/.
+run it by hand after a change to index/ or fill/. slow/fill.sh runs fill.sh's checks on 15,000 by
+15,000 cells, where the noisy survey has to take under a minute.

@@ -1,7 +1,7 @@
 // Makes every call that README.md lists. test/user.sh builds it as a separate program that has
 // added the package, so it can't import anything else from this project.
 
-import uphill { Area, BadGrid, Cell, Corner, OffMap, Outline, Run, Terrain }
+import uphill { Area, BadGrid, Cell, Corner, NegativeDepth, OffMap, Outline, Run, Terrain }
 
 const gully: List<i32> = [60, 90, 62, 50, 80, 52, 70, 30, 70, 60, 10, 60]
 
@@ -11,6 +11,7 @@ fn main() {
   check_ridge()
   check_level_ground()
   check_failures()
+  check_filling()
 }
 
 fn check_gully() {
@@ -66,6 +67,31 @@ fn check_failures() {
     messages
       == ["a map of that width and height needs 12 elevations", "cell (3, 0) is off the map"],
     "what the failures say",
+  )
+}
+
+fn check_filling() {
+  pit: List<i32> = [9, 9, 9, 9, 2, 9, 9, 9, 7]
+  verify(uphill.fill_hollows(3, 3, pit, 4) == pit, "a hollow that's too deep to fill")
+  verify(uphill.fill_hollows(3, 3, pit, 5)[4] == 7, "a filled hollow")
+  verify(uphill.fill_hollows(3, 3, pit, 0, marker: 2)[4] == 7, "a filled gap")
+
+  var messages = List<Text>()
+  for width in [0, 3] {
+    _ = uphill.fill_hollows(width, 3, pit, -1) catch e {
+      messages.push(match e {
+        BadGrid(reason) => "{reason}"
+        NegativeDepth(reason) => "{reason}"
+      })
+    }
+  }
+
+  verify(
+    messages == [
+      "a map's width and height must be at least 1",
+      "the depth to fill is -1, but it can't be negative",
+    ],
+    "why filling is refused",
   )
 }
 

@@ -1,6 +1,6 @@
 #!/bin/sh
 # Uses the package as README.md says to, from a new program outside the project. The command, the
-# example and what it prints are all read from README.md. Any arguments are a stet command to use
+# examples and what they print are all read from README.md. Any arguments are a stet command to use
 # in place of `build`.
 set -eu
 
@@ -14,11 +14,15 @@ stet new . tool empty --name user
 name=$(sed -n 's/.*`stet add PATH\/TO\/THIS\/FOLDER \([^`]*\)`.*/\1/p' "$package/README.md")
 stet add "$package" "$name"
 
-sed -n '/^```stet$/,/^```$/{/^```/!p;}' "$package/README.md" > src/main.stet
-sed -n 's|.*Console\.print(.*// ||p' src/main.stet > expected
-stet "$@" -o tmp/example
-tmp/example > printed
-diff expected printed
+awk '/^```/ { inside = ($0 == "```stet"); n += inside; next } inside { print > ("example-" n) }' \
+  "$package/README.md"
+for example in example-*; do
+  mv "$example" src/main.stet
+  sed -n 's|.*Console\.print(.*// ||p' src/main.stet > expected
+  stet "$@" -o tmp/example
+  tmp/example > printed
+  diff expected printed
+done
 
 sed "s|^import uphill|import $name|" "$package/checks/calls.stet" > src/main.stet
 stet "$@" -o tmp/calls
