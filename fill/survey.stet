@@ -11,6 +11,8 @@ pub data Survey { width: Side, height: Side, elevations: [i32], depth: Int, mark
 pub fn Survey.size(self) -> Int { @elevations.size }
 
 pub fn Survey.is_on_edge(self, cell: Int) -> Bool {
+  claim if @has(cell) { result == @is_edge(cell) }
+
   (x, y) = (cell % @width, cell / @width)
   x == 0 or y == 0 or x == @width - 1 or y == @height - 1
 }

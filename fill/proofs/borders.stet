@@ -142,3 +142,27 @@ pub proof fn bottoms_are_trapped(survey: Survey, cell: Int) {
     }
   }
 }
+
+pub spec fn is_settled_at(survey: Survey, cell: Int, level: Int) -> Bool {
+  wet_level(survey, cell) <= level
+    and (if survey.is_measured(cell) { level <= survey.at(cell) + survey.depth })
+    and (if survey.is_edge(cell) or is_trapped(survey, cell) { level == wet_level(survey, cell) })
+    and any end: Int {
+      (survey.is_edge(end) or is_trapped(survey, end)) and survey.joins(cell, end, level)
+    }
+}
+
+// What the ponds leave. Each cell has a way out at its level, and no neighbor offers a lower one.
+pub spec fn is_settled(survey: Survey, levels: [i32]) -> Bool {
+  opaque
+
+  claim if result { levels.size == survey.elevations.size }
+
+  levels.size == survey.elevations.size
+    and (every cell in 0..levels.size { is_settled_at(survey, cell, levels[cell]) })
+    and every a in 0..levels.size {
+      every b in 0..levels.size {
+        if survey.touch(a, b) { levels[a] <= max(wet_level(survey, a), levels[b]) }
+      }
+    }
+}
