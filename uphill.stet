@@ -3,6 +3,7 @@
 pub module
 
 import ./fill/ponds
+import ./fill/proofs/levels
 import ./fill/survey { Survey }
 import ./index/area
 import ./index/forest { Forest }
@@ -55,9 +56,30 @@ pub fn fill_hollows(
   depth: Int,
   marker: i32? = none,
 ) -> List<i32> fails BadGrid | NegativeDepth {
+  spec is_grid = width >= 1 and height >= 1 and elevations.size == width * height < 1 << 32
+
+  claim never panics
+  claim terminates
+  claim if not is_grid { fails BadGrid } else if depth < 0 { fails NegativeDepth } else { succeeds }
+  claim if succeeds {
+    result.size == elevations.size and every cell, level in result {
+      Survey { width, height, elevations, depth, marker }.fills_to(cell, level)
+    }
+  }
+
+  // It never lowers a measured cell, and never raises one by more than the depth.
+  claim if succeeds {
+    every cell, elevation in elevations {
+      if marker != elevation { 0 <= result[cell] - elevation <= depth }
+    }
+  }
+
   check_grid(width, height, elevations)
   if depth < 0 { fail NegativeDepth { depth } }
-  ponds.filled(Survey { width, height, elevations, depth, marker })
+  raw = Survey { width, height, elevations, depth, marker }
+  filled = ponds.filled(raw)
+  proof levels.are_right(raw, filled)
+  filled
 }
 
 fn check_grid(width: Int, height: Int, elevations: [i32]) fails BadGrid {
