@@ -1,7 +1,10 @@
-// SPEC.md's rules, in terms of the calls that a user makes. Nothing here is ever run.
+// The rules of SPEC.md and NOTES.md, in terms of the calls that a user makes. Nothing here is ever
+// run.
 
+import ./fill/proofs/drainage
+import ./fill/survey { Survey }
 import ./index/grid { Grid }
-import ./uphill { Cell, Terrain }
+import ./uphill { Cell, Terrain, fill_hollows }
 
 pub proof fn descent_never_climbs_or_loops(
   width: Int,
@@ -50,5 +53,49 @@ pub proof fn count_matches_the_area(terrain: Terrain, spot: Cell) {
   claim if terrain.uphill_area(spot) returns area and terrain.uphill_count(spot) returns count {
     (if area.count() returns added { added == count })
       and if area.cells() returns cells { cells.size == count }
+  }
+}
+
+// A descent ends just where `next_cell` is none.
+pub proof fn filled_descent_ends_by_an_outlet(raw: Survey, filled: List<i32>, end: Cell) {
+  spec (width, height, elevations) = (raw.width, raw.height, raw.elevations)
+
+  require fill_hollows(width, height, elevations, raw.depth, raw.marker) returns found
+    and found == filled
+  require Terrain(width, height, filled) returns terrain
+    and terrain.next_cell(end) returns next
+    and next is none
+
+  claim raw.is_level_with_an_outlet(filled, end.y * width + end.x)
+
+  drainage.ends_by_an_outlet(raw, Grid { width, height, elevations: filled }, end)
+}
+
+pub proof fn bottom_traps_its_descent(raw: Survey, bottom: Cell) {
+  spec (width, height, elevations) = (raw.width, raw.height, raw.elevations)
+
+  require raw.is_bottom(bottom.y * width + bottom.x)
+
+  claim if fill_hollows(width, height, elevations, raw.depth, raw.marker) returns filled
+      and Terrain(width, height, filled) returns terrain
+      and terrain.descent(bottom) returns cells {
+    every cell in cells {
+      filled[cell.y * width + cell.x] == elevations[bottom.y * width + bottom.x]
+    }
+  }
+
+  if fill_hollows(width, height, elevations, raw.depth, raw.marker) returns filled
+      and Terrain(width, height, filled) returns terrain
+      and terrain.descent(bottom) returns cells {
+    grid = Grid { width, height, elevations: filled }
+    prove every i in 1..cells.size { grid.allows(cells[i - 1], cells[i]) } by {
+      prove grid.descends(cells[i - 1], cells[i])
+    }
+
+    prove every i in 0..cells.size {
+      filled[cells[i].y * width + cells[i].x] == elevations[bottom.y * width + bottom.x]
+    } by {
+      drainage.bottom_traps(raw, grid, cells, i)
+    }
   }
 }

@@ -3,6 +3,7 @@
 pub module
 
 import ./fill/ponds
+import ./fill/proofs/borders
 import ./fill/proofs/levels
 import ./fill/survey { Survey }
 import ./index/area
@@ -72,6 +73,11 @@ pub fn fill_hollows(
     every cell, elevation in elevations {
       if marker != elevation { 0 <= result[cell] - elevation <= depth }
     }
+  }
+
+  // proved.stet shows from this where descents on the filled ground end.
+  claim if succeeds {
+    borders.is_settled(Survey { width, height, elevations, depth, marker }, result)
   }
 
   check_grid(width, height, elevations)

@@ -123,3 +123,17 @@ pub spec fn Survey.fills_to(self, cell: Int, level: Int) -> Bool {
   if @is_outside(cell) { return level == i32.min_value() }
   @drains_at(cell, level) and not @drains_at(cell, level - 1)
 }
+
+// Whether a way between two cells stays on level ground, once the survey is filled.
+pub spec fn Survey.leads_level(self, filled: [i32], way: Way, from: Int, to: Int) -> Bool {
+  @is_way(way.cells, from, to, i32.max_value())
+    and every cell in way.cells { filled.get(cell) == filled.get(from) }
+}
+
+// Whether a cell is on level ground that holds a bottom, a border cell or an outside gap.
+pub spec fn Survey.is_level_with_an_outlet(self, filled: [i32], cell: Int) -> Bool {
+  any outlet: Int {
+    (@is_bottom(outlet) or @is_border(outlet) or @is_outside(outlet))
+      and any way: Way { @leads_level(filled, way, cell, outlet) }
+  }
+}

@@ -2,7 +2,7 @@
 
 import ../survey { Survey, Way }
 
-proof fn is_joined_by(survey: Survey, way: Way, from: Int, to: Int, level: Int) {
+pub proof fn is_joined_by(survey: Survey, way: Way, from: Int, to: Int, level: Int) {
   require survey.is_way(way.cells, from, to, level)
   claim survey.joins(from, to, level)
 
