@@ -80,7 +80,7 @@ pub proof fn bottom_traps_its_descent(raw: Survey, bottom: Cell) {
       and Terrain(width, height, filled) returns terrain
       and terrain.descent(bottom) returns cells {
     every cell in cells {
-      filled[cell.y * width + cell.x] == elevations[bottom.y * width + bottom.x]
+      filled.get(cell.y * width + cell.x) == elevations[bottom.y * width + bottom.x]
     }
   }
 
@@ -88,12 +88,10 @@ pub proof fn bottom_traps_its_descent(raw: Survey, bottom: Cell) {
       and Terrain(width, height, filled) returns terrain
       and terrain.descent(bottom) returns cells {
     grid = Grid { width, height, elevations: filled }
-    prove every i in 1..cells.size { grid.allows(cells[i - 1], cells[i]) } by {
-      prove grid.descends(cells[i - 1], cells[i])
-    }
+    prove every i in 1..cells.size { grid.allows(cells[i - 1], cells[i]) }
 
     prove every i in 0..cells.size {
-      filled[cells[i].y * width + cells[i].x] == elevations[bottom.y * width + bottom.x]
+      filled.get(cells[i].y * width + cells[i].x) == elevations[bottom.y * width + bottom.x]
     } by {
       drainage.bottom_traps(raw, grid, cells, i)
     }

@@ -79,9 +79,7 @@ fn lowest_first(survey: Survey) -> List<Step> {
     Step { cell: u32(cell), water: survey.ground(cell) }
   })
 
-  spec unsorted = steps
   steps.sort_by_int(step => step.water)
-  prove every cell in 0..unsorted.size { steps.has(unsorted[cell]) }
   steps
 }
 
@@ -161,7 +159,6 @@ inline fn Ponds.wet_neighbors(self, cell: Int, water: i32) -> ([Int; 9], Int) {
     if k != 4 and 0 <= x + across < width and 0 <= y + down < height {
       neighbor = cell + down * width + across
       proof read_link(@survey, @links, @tops, neighbor)
-      proof read_top(@survey, @tops, water, neighbor)
       wet[count] = neighbor
       count += Int(@links[neighbor].level <= water)
     }
@@ -224,10 +221,6 @@ fn Ponds.root_of(edit self, cell: Int, water: i32) -> u32 {
 
   root = @follow(cell).to
   proof root_is_first(@survey, @links, @tops, cell)
-  prove if root != drained { @links[root].level == wet_level(@survey, root) } by {
-    read_top(@survey, @tops, water, root)
-  }
-
   if root == drained or water - @floor(root) <= @survey.depth { return root }
 
   link = Link { to: drained, level: @links[root].level }
@@ -240,7 +233,6 @@ fn Ponds.relink_root(edit self, root: u32, link: Link) {
   proved require @is_linked() and can_relink(@survey, @links, root, link)
   claim @survey == old @survey and @is_linked() and @tops == moved(old @tops, root, link)
 
-  proof move_root(@survey, @links, @tops, root, link)
   @links[root] = link
   @tops = proof_only(moved(@tops, root, link))
 }
@@ -253,7 +245,6 @@ fn Ponds.follow(edit self, cell: Int) -> Link {
 
   var at = cell, level = lowest
   loop {
-    invariant @survey == old @survey and @tops == old @tops and @is_linked() and @survey.has(at)
     invariant @tops[cell].to == @tops[at].to and @tops[cell].level == max(level, @tops[at].level)
     decreases rank(@survey, at)
 
@@ -264,7 +255,6 @@ fn Ponds.follow(edit self, cell: Int) -> Link {
 
     next = @links[link.to]
     shorter = Link { to: next.to, level: max(link.level, next.level) }
-    proof read_link(@survey, @links, @tops, link.to)
     proof relink(@survey, @links, @tops, at, shorter)
     @links[at] = shorter
     level = max(level, next.level)

@@ -37,7 +37,6 @@ pub proof fn lead_to_edge(survey: Survey, cell: Int, next: Int, level: Int, next
       reaches_edge(survey, cell, level)
     }
   } by {
-    ways.raise(survey, next, edge, next_level, level)
     ways.chain(survey, cell, next, edge, level)
   }
 }
@@ -46,14 +45,11 @@ pub proof fn border_reaches_edge(survey: Survey, cell: Int) {
   require survey.is_border(cell)
   claim reaches_edge(survey, cell, survey.at(cell))
 
-  unfold survey.is_border(cell)
-  ways.stay(survey, cell, survey.at(cell))
   prove every gap: Int {
     if survey.touch(cell, gap) and survey.is_outside(gap) {
       reaches_edge(survey, cell, survey.at(cell))
     }
   } by {
-    unfold survey.is_outside(gap)
     ways.step(survey, cell, gap, survey.at(cell))
     lead_to_edge(survey, cell, gap, survey.at(cell), Int(lowest) - 1)
   }
@@ -63,9 +59,6 @@ proof fn beside_outside(survey: Survey, cell: Int, gap: Int) {
   require survey.touch(cell, gap), survey.is_outside(gap)
   claim survey.is_border(cell) or survey.is_outside(cell)
 
-  unfold survey.is_border(cell)
-  unfold survey.is_outside(cell)
-  unfold survey.is_outside(gap)
   if not survey.is_measured(cell) {
     ways.step(survey, cell, gap, Int(lowest) - 1)
     lead_to_edge(survey, cell, gap, Int(lowest) - 1, Int(lowest) - 1)
@@ -76,8 +69,6 @@ pub proof fn edge_is_border_or_outside(survey: Survey, edge: Int) {
   require survey.is_edge(edge)
   claim survey.is_border(edge) or survey.is_outside(edge)
 
-  unfold survey.is_border(edge)
-  unfold survey.is_outside(edge)
   if not survey.is_measured(edge) { ways.stay(survey, edge, Int(lowest) - 1) }
 }
 
@@ -120,8 +111,6 @@ pub proof fn bottoms_are_trapped(survey: Survey, cell: Int) {
   claim survey.is_bottom(cell) == is_trapped(survey, cell)
 
   brim = survey.at(cell) + survey.depth
-  unfold survey.is_bottom(cell)
-  unfold is_trapped(survey, cell)
   if survey.is_bottom(cell) {
     prove every other: Int {
       if survey.joins(cell, other, brim) { not survey.is_edge(other) }
@@ -131,7 +120,6 @@ pub proof fn bottoms_are_trapped(survey: Survey, cell: Int) {
   }
 
   if is_trapped(survey, cell) {
-    ways.stay(survey, cell, brim)
     prove every other: Int {
       if survey.joins(cell, other, brim) { not survey.is_border(other) }
     } by {

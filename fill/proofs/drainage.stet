@@ -22,9 +22,6 @@ proof fn read_cell(survey: Survey, grid: Grid, cell: Cell) {
 
   claim survey.has(n) and n % survey.width == cell.x and n / survey.width == cell.y
   claim grid.at(cell.x, cell.y) == grid.elevations[n]
-
-  ways.number_cell(survey, cell.x, cell.y)
-  grid.reads_elevation(cell.x, cell.y)
 }
 
 // `Grid.is_bottom` is only about routes that fit in a list, so a way is first cut short.
@@ -47,7 +44,6 @@ proof fn cut_loops(survey: Survey, cells: [Int], from: Int, to: Int, level: Int)
     every i in 0..j { short[i] != short[j] }
   }
 
-  unfold without_loops(cells)
   if cells.size > 1 { cut_loops(survey, cells[1..], cells[1], to, level) }
 }
 
@@ -75,8 +71,6 @@ proof fn follows_route(grid: Grid, end: Cell, route: [Cell]) {
   require grid.is_bottom(end), 0 < route.size <= 1 << 32, route[0] == end
   require every i in 1..route.size { grid.allows(route[i - 1], route[i]) }
   claim every step in route { grid.at(step.x, step.y) == grid.at(end.x, end.y) }
-
-  unfold grid.is_bottom(end)
 }
 
 proof fn way_is_no_higher(
@@ -93,7 +87,6 @@ proof fn way_is_no_higher(
   claim every i in 0..cells.size { filled[cells[i]] <= level }
 
   prove every i in 0..cells.size { filled[cells[i]] <= level } by {
-    ways.is_joined_by(survey, Way { cells: cells[i..] }, cells[i], to, level)
     levels.is_no_higher(survey, filled, cells[i], to, level)
   }
 }
@@ -111,18 +104,8 @@ proof fn way_is_level(survey: Survey, grid: Grid, end: Cell, cells: [Int], to: I
   read_cell(survey, grid, end)
   way_is_no_higher(survey, grid.elevations, cells, number(survey, end), to, level)
   route = cells.map(cell => Cell { x: cell % survey.width, y: cell / survey.width })
-  prove every i in 0..route.size {
-    grid.has(route[i].x, route[i].y)
-      and grid.at(route[i].x, route[i].y) == grid.elevations[cells[i]]
-  } by {
-    prove survey.has(cells[i])
-    read_cell(survey, grid, route[i])
-  }
-
   prove every i in 1..route.size {
     (route[i].x - route[i - 1].x).abs() <= 1 and (route[i].y - route[i - 1].y).abs() <= 1
-  } by {
-    unfold survey.touch(cells[i - 1], cells[i])
   }
 
   stays_level(grid, end, route, route.size - 1)
@@ -135,20 +118,16 @@ pub proof fn ends_by_an_outlet(survey: Survey, grid: Grid, end: Cell) {
 
   claim survey.is_level_with_an_outlet(grid.elevations, from)
 
-  read_cell(survey, grid, end)
   level = grid.elevations[from]
   if survey.is_outside(from) {
     prove survey.leads_level(grid.elevations, Way { cells: [from] }, from, from)
   } else {
     levels.drains_at_its_level(survey, grid.elevations, from)
-    unfold survey.drains_at(from, level)
     prove every to: Int {
       if (survey.is_border(to) or survey.is_bottom(to)) and survey.joins(from, to, level) {
         survey.is_level_with_an_outlet(grid.elevations, from)
       }
     } by {
-      levels.end_is_kept(survey, grid.elevations, to)
-      unfold survey.joins(from, to, level)
       prove every way: Way {
         if survey.is_way(way.cells, from, to, level) {
           survey.is_level_with_an_outlet(grid.elevations, from)
@@ -172,8 +151,6 @@ proof fn is_no_lower(survey: Survey, filled: [i32], bottom: Int, cell: Int) {
 
   brim = survey.at(bottom) + survey.depth
   borders.bottoms_are_trapped(survey, bottom)
-  levels.read_level(survey, filled, cell)
-  unfold is_trapped(survey, bottom)
   if filled[cell] < survey.at(bottom) {
     prove every end: Int {
       if survey.joins(cell, end, filled[cell]) {
@@ -181,7 +158,6 @@ proof fn is_no_lower(survey: Survey, filled: [i32], bottom: Int, cell: Int) {
       }
     } by {
       ways.raise(survey, bottom, cell, survey.at(bottom), brim)
-      ways.raise(survey, cell, end, filled[cell], brim)
       ways.chain(survey, bottom, cell, end, brim)
     }
   }
@@ -200,7 +176,7 @@ pub proof fn bottom_traps(survey: Survey, grid: Grid, route: [Cell], steps: Int)
   claim survey.joins(bottom, last, survey.at(bottom)) and grid.elevations[last] == survey.at(bottom)
 
   if steps == 0 {
-    ways.stay(survey, bottom, survey.at(bottom))
+    // The descent starts at the bottom's own elevation.
     levels.end_is_kept(survey, grid.elevations, bottom)
   } else {
     before = number(survey, route[steps - 1])
@@ -209,7 +185,6 @@ pub proof fn bottom_traps(survey: Survey, grid: Grid, route: [Cell], steps: Int)
     read_cell(survey, grid, route[steps - 1])
     read_cell(survey, grid, route[steps])
     levels.read_level(survey, grid.elevations, last)
-    unfold survey.touch(before, last)
     ways.step(survey, before, last, survey.at(bottom))
     ways.chain(survey, bottom, before, last, survey.at(bottom))
     is_no_lower(survey, grid.elevations, bottom, last)

@@ -7,8 +7,6 @@ import ./ways
 pub proof fn read_level(survey: Survey, levels: [i32], cell: Int) {
   require is_settled(survey, levels), survey.has(cell)
   claim is_settled_at(survey, cell, levels[cell])
-
-  unfold is_settled(survey, levels)
 }
 
 // No cell is filled higher than a way that leads from it to ground that's no higher.
@@ -17,15 +15,6 @@ pub proof fn is_no_higher(survey: Survey, levels: [i32], from: Int, to: Int, lev
   claim levels[from] <= level
 
   low = levels.map(each => each <= level)
-  prove every a in 0..low.size {
-    every b in 0..low.size {
-      if survey.touch(a, b) and low[a] and survey.is_open(b, level) { low[b] }
-    }
-  } by {
-    ways.touch_is_mutual(survey, a, b)
-    unfold is_settled(survey, levels)
-  }
-
   ways.go_back(survey, from, to, level)
   ways.stay_inside(survey, low, to, from, level)
 }
@@ -39,8 +28,6 @@ proof fn is_no_higher_than_edge(survey: Survey, levels: [i32], cell: Int, level:
       levels[cell] <= max(level, lowest)
     }
   } by {
-    read_level(survey, levels, edge)
-    ways.raise(survey, cell, edge, level, max(level, lowest))
     is_no_higher(survey, levels, cell, edge, max(level, lowest))
   }
 }
@@ -49,7 +36,6 @@ pub proof fn end_is_kept(survey: Survey, levels: [i32], cell: Int) {
   require is_settled(survey, levels), survey.is_border(cell) or survey.is_bottom(cell)
   claim levels[cell] == survey.at(cell)
 
-  read_level(survey, levels, cell)
   borders.bottoms_are_trapped(survey, cell)
   if survey.is_border(cell) {
     borders.border_reaches_edge(survey, cell)
@@ -61,7 +47,6 @@ pub proof fn drains_at_its_level(survey: Survey, levels: [i32], cell: Int) {
   require is_settled(survey, levels), survey.has(cell), not survey.is_outside(cell)
   claim survey.drains_at(cell, levels[cell])
 
-  read_level(survey, levels, cell)
   prove every end: Int {
     if (survey.is_edge(end) or is_trapped(survey, end)) and survey.joins(cell, end, levels[cell]) {
       survey.drains_at(cell, levels[cell])
@@ -69,7 +54,6 @@ pub proof fn drains_at_its_level(survey: Survey, levels: [i32], cell: Int) {
   } by {
     borders.bottoms_are_trapped(survey, end)
     if survey.is_edge(end) { borders.cross_border(survey, cell, end, levels[cell]) }
-    unfold survey.drains_at(cell, levels[cell])
   }
 }
 
@@ -87,8 +71,6 @@ proof fn drains_no_lower(survey: Survey, levels: [i32], cell: Int) {
       is_no_higher(survey, levels, cell, end, levels[cell] - 1)
     }
   }
-
-  unfold survey.drains_at(cell, levels[cell] - 1)
 }
 
 pub proof fn are_right(survey: Survey, levels: [i32]) {
@@ -98,15 +80,12 @@ pub proof fn are_right(survey: Survey, levels: [i32]) {
     if survey.is_measured(cell) { 0 <= level - survey.at(cell) <= survey.depth }
   }
 
-  prove every cell in 0..levels.size { is_settled_at(survey, cell, levels[cell]) } by {
-    read_level(survey, levels, cell)
-  }
+  prove every cell in 0..levels.size { is_settled_at(survey, cell, levels[cell]) }
 
   prove every cell in 0..levels.size { survey.fills_to(cell, levels[cell]) } by {
     if survey.is_border(cell) or survey.is_bottom(cell) {
       end_is_kept(survey, levels, cell)
     } else if survey.is_outside(cell) {
-      unfold survey.is_outside(cell)
       is_no_higher_than_edge(survey, levels, cell, Int(lowest) - 1)
     } else {
       drains_at_its_level(survey, levels, cell)

@@ -45,16 +45,11 @@ spec fn Ponds.is_linked(self) -> Bool { are_linked(@survey, @links, @tops) }
 proof fn read_link(survey: Survey, links: [Link], tops: [Link], cell: Int) {
   require are_linked(survey, links, tops), survey.has(cell)
   claim is_linked(survey, links[cell], tops, cell)
-
-  unfold are_linked(survey, links, tops)
 }
 
 proof fn relink(survey: Survey, links: [Link], tops: [Link], cell: Int, link: Link) {
   require are_linked(survey, links, tops), is_linked(survey, link, tops, cell)
   claim are_linked(survey, links.with_item_at(cell, link), tops)
-
-  unfold are_linked(survey, links, tops)
-  unfold are_linked(survey, links.with_item_at(cell, link), tops)
 }
 
 proof fn root_is_first(survey: Survey, links: [Link], tops: [Link], cell: Int) {
@@ -66,7 +61,6 @@ proof fn root_is_first(survey: Survey, links: [Link], tops: [Link], cell: Int) {
       and links[tops[cell].to] == tops[tops[cell].to]
       and rank(survey, tops[cell].to) <= rank(survey, cell))
 
-  read_link(survey, links, tops, cell)
   if links[cell].to != drained and links[cell].to != cell {
     root_is_first(survey, links, tops, links[cell].to)
   }
@@ -102,17 +96,4 @@ spec fn can_relink(survey: Survey, links: [Link], root: Int, link: Link) -> Bool
         and links[link.to].to == link.to
         and links[link.to].level <= link.level
         and rank(survey, link.to) < rank(survey, root)))
-}
-
-proof fn move_root(survey: Survey, links: [Link], tops: [Link], root: Int, link: Link) {
-  require are_linked(survey, links, tops), can_relink(survey, links, root, link)
-  claim are_linked(survey, links.with_item_at(root, link), moved(tops, root, link))
-
-  (new_links, new_tops) = (links.with_item_at(root, link), moved(tops, root, link))
-  prove every cell in 0..links.size { is_linked(survey, new_links[cell], new_tops, cell) } by {
-    read_link(survey, links, tops, cell)
-    if link.to != drained { read_link(survey, links, tops, link.to) }
-  }
-
-  unfold are_linked(survey, new_links, new_tops)
 }

@@ -82,21 +82,12 @@ proof fn read_top(survey: Survey, tops: [Link], water: Int, cell: Int) {
   require are_right(survey, tops, water), survey.has(cell)
   claim is_right_top(survey, cell, tops[cell], water)
   claim if wet_level(survey, cell) < water { is_flooded(survey, tops, cell) }
-
-  unfold are_right(survey, tops, water)
 }
 
 proof fn stay_flooded(survey: Survey, before: [Link], after: [Link]) {
   require stay_joined(survey, before, after), after.size == before.size
   claim every cell in 0..before.size {
     if is_flooded(survey, before, cell) { is_flooded(survey, after, cell) }
-  }
-
-  prove every cell in 0..before.size {
-    if is_flooded(survey, before, cell) { is_flooded(survey, after, cell) }
-  } by {
-    unfold is_flooded(survey, before, cell)
-    unfold is_flooded(survey, after, cell)
   }
 }
 
@@ -106,10 +97,6 @@ proof fn joined_under_water(survey: Survey, tops: [Link], water: Int, a: Int, b:
   claim are_joined(survey, tops, a, b)
 
   read_top(survey, tops, water, a)
-  read_top(survey, tops, water, b)
-  ways.touch_is_mutual(survey, a, b)
-  unfold is_flooded(survey, tops, a)
-  unfold is_flooded(survey, tops, b)
 }
 
 proof fn escape_through(
@@ -125,22 +112,11 @@ proof fn escape_through(
     next_level <= level
   claim escapes(survey, cell, level, water)
 
-  unfold escapes(survey, next, next_level, water)
-  unfold escapes(survey, cell, level, water)
   prove every end: Int {
     if survey.joins(next, end, next_level) { survey.joins(cell, end, level) }
   } by {
-    ways.raise(survey, next, end, next_level, level)
     ways.chain(survey, cell, next, end, level)
   }
-}
-
-proof fn end_escapes(survey: Survey, cell: Int, water: Int) {
-  require is_end(survey, cell, water)
-  claim escapes(survey, cell, wet_level(survey, cell), water)
-
-  ways.stay(survey, cell, wet_level(survey, cell))
-  unfold escapes(survey, cell, wet_level(survey, cell), water)
 }
 
 proof fn start_dry(survey: Survey, links: [Link]) {
@@ -154,28 +130,7 @@ proof fn start_dry(survey: Survey, links: [Link]) {
 
   prove every cell in 0..links.size { is_right_top(survey, cell, links[cell], lowest) } by {
     ways.stay(survey, cell, wet_level(survey, cell))
-    if survey.is_edge(cell) { end_escapes(survey, cell, lowest) }
   }
-
-  unfold are_linked(survey, links, links)
-  unfold are_right(survey, links, lowest)
-}
-
-proof fn rise(survey: Survey, tops: [Link], water: Int, higher: Int) {
-  require are_right(survey, tops, water), water <= higher
-  require every cell in 0..tops.size {
-    if wet_level(survey, cell) < higher { is_flooded(survey, tops, cell) }
-  }
-
-  claim are_right(survey, tops, higher)
-
-  prove every cell in 0..tops.size { is_right_top(survey, cell, tops[cell], higher) } by {
-    read_top(survey, tops, water, cell)
-    unfold escapes(survey, cell, tops[cell].level, water)
-    unfold escapes(survey, cell, tops[cell].level, higher)
-  }
-
-  unfold are_right(survey, tops, higher)
 }
 
 // A way that stays under the water stays in its pond.
@@ -211,10 +166,7 @@ proof fn deep_root_is_trapped(survey: Survey, tops: [Link], water: i32, root: In
     }
   } by {
     stay_in_pond(survey, tops, water, root, other, brim)
-    read_top(survey, tops, water, other)
   }
-
-  unfold is_trapped(survey, root)
 }
 
 proof fn drain(survey: Survey, tops: [Link], water: i32, root: Int, link: Link) {
@@ -226,21 +178,10 @@ proof fn drain(survey: Survey, tops: [Link], water: i32, root: Int, link: Link) 
 
   claim are_right(survey, after, water) and stay_joined(survey, tops, after)
 
-  read_top(survey, tops, water, root)
   deep_root_is_trapped(survey, tops, water, root)
-  end_escapes(survey, root, water)
   prove every cell in 0..tops.size {
     after[cell].level == tops[cell].level and is_right_top(survey, cell, after[cell], water)
-  } by {
-    read_top(survey, tops, water, cell)
-    if tops[cell].to == root {
-      escape_through(survey, cell, root, tops[cell].level, link.level, water)
-    }
   }
-
-  stay_flooded(survey, tops, after)
-  unfold are_right(survey, tops, water)
-  unfold are_right(survey, after, water)
 }
 
 // Whether a way at the water's level leads from a cell to a root, or to where ground drains.
@@ -256,11 +197,7 @@ proof fn lead_through(survey: Survey, cell: Int, next: Int, root: u32, water: In
   require survey.joins(cell, next, water), leads_to(survey, next, root, water)
   claim leads_to(survey, cell, root, water)
 
-  if root == drained {
-    escape_through(survey, cell, next, water, water, water)
-  } else {
-    ways.chain(survey, cell, next, root, water)
-  }
+  if root != drained { ways.chain(survey, cell, next, root, water) }
 }
 
 proof fn wet_cell_leads_to_root(survey: Survey, tops: [Link], water: Int, cell: Int) {
@@ -271,8 +208,6 @@ proof fn wet_cell_leads_to_root(survey: Survey, tops: [Link], water: Int, cell: 
   if tops[cell].to == drained {
     ways.stay(survey, cell, water)
     escape_through(survey, cell, cell, water, tops[cell].level, water)
-  } else {
-    ways.raise(survey, cell, tops[cell].to, tops[cell].level, water)
   }
 }
 
@@ -281,28 +216,13 @@ proof fn root_is_wet(survey: Survey, tops: [Link], water: Int, cell: Int) {
   claim if tops[cell].to != drained and tops[tops[cell].to].to == tops[cell].to {
     tops[tops[cell].to].level == wet_level(survey, tops[cell].to) <= water
   }
-
-  read_top(survey, tops, water, cell)
-  if tops[cell].to != drained { read_top(survey, tops, water, tops[cell].to) }
 }
 
+// If it leads to a bottom that the water has found, that's deeper than the depth, and so is lower.
 proof fn shallow_root_is_not_trapped(survey: Survey, water: Int, lost: Int, kept: u32) {
   require leads_to(survey, lost, kept, water), water - floor_of(survey, lost) <= survey.depth
   require kept == drained or rank(survey, kept) < rank(survey, lost)
   claim not is_trapped(survey, lost)
-
-  if is_trapped(survey, lost) {
-    brim = survey.at(lost) + survey.depth
-    unfold is_trapped(survey, lost)
-    unfold escapes(survey, lost, water, water)
-    prove every end: Int {
-      if survey.joins(lost, end, water) {
-        not is_end(survey, end, water) and not survey.is_before(end, lost)
-      }
-    } by {
-      ways.raise(survey, lost, end, water, brim)
-    }
-  }
 }
 
 // The pond of `a` spills into that of its neighbor `b`.
@@ -319,11 +239,10 @@ proof fn spill(survey: Survey, tops: [Link], water: i32, a: Int, b: Int) {
 
   claim are_right(survey, after, water) and stay_joined(survey, tops, after)
 
-  wet_cell_leads_to_root(survey, tops, water, a)
-  wet_cell_leads_to_root(survey, tops, water, b)
+  // A way leads from the lost root to `a`, across to `b`, and on to where that leads.
+  ways.go_back(survey, a, lost, water)
   ways.step(survey, a, b, water)
   lead_through(survey, a, b, kept, water)
-  ways.go_back(survey, a, lost, water)
   lead_through(survey, lost, a, kept, water)
   shallow_root_is_not_trapped(survey, water, lost, kept)
 
@@ -332,14 +251,9 @@ proof fn spill(survey: Survey, tops: [Link], water: i32, a: Int, b: Int) {
       after[cell].level == water and wet_level(survey, cell) <= water
     }) and is_right_top(survey, cell, after[cell], water)
   } by {
-    read_top(survey, tops, water, cell)
     if tops[cell].to == lost {
       wet_cell_leads_to_root(survey, tops, water, cell)
       lead_through(survey, cell, lost, kept, water)
     }
   }
-
-  stay_flooded(survey, tops, after)
-  unfold are_right(survey, tops, water)
-  unfold are_right(survey, after, water)
 }

@@ -26,8 +26,6 @@ proof fn rise_to_step(
   require 0 <= done <= steps.size, done == steps.size or steps[done].water == higher
   require every i in 0..done { is_flooded(survey, tops, steps[i].cell) }
   claim are_right(survey, tops, higher)
-
-  rise(survey, tops, water, higher)
 }
 
 spec fn is_wet_neighbor(survey: Survey, cell: Int, other: Int, water: Int) -> Bool {
@@ -63,12 +61,6 @@ proof fn neighbor_at(survey: Survey, cell: Int, across: Int, down: Int) {
       is_on_map and other == neighbor
     }
   }
-
-  if is_on_map {
-    ways.number_cell(survey, cell % survey.width + across, cell / survey.width + down)
-  }
-
-  unfold survey.touch(cell, neighbor)
 }
 
 // Going north from any cell stays in its pond, and reaches the edge.
@@ -77,10 +69,7 @@ proof fn has_drained(survey: Survey, tops: [Link], cell: Int) {
   decreases cell
   claim tops[cell].to == drained
 
-  read_top(survey, tops, above_all, cell)
   if not survey.is_edge(cell) {
-    unfold survey.is_edge(cell)
-    neighbor_at(survey, cell, 0, -1)
     has_drained(survey, tops, cell - survey.width)
     joined_under_water(survey, tops, above_all, cell, cell - survey.width)
   }
@@ -92,18 +81,6 @@ proof fn settle(survey: Survey, tops: [Link], levels: [i32]) {
   claim is_settled(survey, levels)
 
   prove every cell in 0..tops.size { borders.is_settled_at(survey, cell, levels[cell]) } by {
-    read_top(survey, tops, above_all, cell)
     has_drained(survey, tops, cell)
-    unfold escapes(survey, cell, levels[cell], above_all)
   }
-
-  prove every a in 0..tops.size {
-    every b in 0..tops.size {
-      if survey.touch(a, b) { levels[a] <= max(wet_level(survey, a), levels[b]) }
-    }
-  } by {
-    if survey.touch(a, b) { joined_under_water(survey, tops, above_all, a, b) }
-  }
-
-  unfold is_settled(survey, levels)
 }

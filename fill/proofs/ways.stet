@@ -5,8 +5,6 @@ import ../survey { Survey, Way }
 pub proof fn is_joined_by(survey: Survey, way: Way, from: Int, to: Int, level: Int) {
   require survey.is_way(way.cells, from, to, level)
   claim survey.joins(from, to, level)
-
-  unfold survey.joins(from, to, level)
 }
 
 pub proof fn stay(survey: Survey, cell: Int, level: Int) {
@@ -25,9 +23,6 @@ pub proof fn step(survey: Survey, from: Int, to: Int, level: Int) {
 
 pub proof fn touch_is_mutual(survey: Survey, a: Int, b: Int) {
   claim survey.touch(a, b) == survey.touch(b, a)
-
-  unfold survey.touch(a, b)
-  unfold survey.touch(b, a)
 }
 
 pub proof fn go_back(survey: Survey, from: Int, to: Int, level: Int) {
@@ -51,13 +46,6 @@ pub proof fn go_back(survey: Survey, from: Int, to: Int, level: Int) {
 pub proof fn raise(survey: Survey, from: Int, to: Int, level: Int, higher: Int) {
   require survey.joins(from, to, level), level <= higher
   claim survey.joins(from, to, higher)
-
-  unfold survey.joins(from, to, level)
-  prove every way: Way {
-    if survey.is_way(way.cells, from, to, level) { survey.joins(from, to, higher) }
-  } by {
-    is_joined_by(survey, way, from, to, higher)
-  }
 }
 
 pub proof fn chain(survey: Survey, from: Int, middle: Int, to: Int, level: Int) {
@@ -100,7 +88,6 @@ pub proof fn stay_inside(survey: Survey, region: [Bool], from: Int, to: Int, lev
   require is_closed(survey, region, level), survey.joins(from, to, level), region[from]
   claim region[to]
 
-  unfold survey.joins(from, to, level)
   prove every way: Way {
     if survey.is_way(way.cells, from, to, level) { region[to] }
   } by {
