@@ -75,9 +75,9 @@ fn main() {
 }
 ```
 
-The depth is in the elevations' unit. A hollow that deep or less is filled to its brim. A deeper one,
-such as a sinkhole or a quarry, keeps its *bottom* and still stops a descent, though dimples in its
-sides are filled. A depth of 0 changes no measured cell.
+The depth is in the elevations' unit. A hollow that deep or less is filled to its brim. A deeper
+one, such as a sinkhole or a quarry, keeps its *bottom* and still stops a descent, though dimples in
+its sides are filled. A depth of 0 changes no measured cell.
 
 A cell that holds the marker is a *gap*, and is filled to the lowest level at which it drains. Gaps
 that are joined to the map's edge are *outside* the survey, and become -2147483648, so descents run
@@ -90,11 +90,11 @@ Filling has these limits:
 - Outside gaps are still cells, so two descents that leave the survey may meet in one.
 - Filling doesn't smooth, so noise can still move a descent sideways on open slopes.
 
-A survey of 15,000 by 15,000 cells, with 10 cm of noise and one cell in a hundred unmeasured, fills in
-about 16 s, nearly all of it on one core. The slowest ground that was found, random elevations with no
-limit on the depth, takes about 40 s. Whatever the ground, filling takes 16 bytes a cell at its peak,
-besides the elevations that it's given, which is 3.6 GB at that size. The result keeps 4 of them. To
-time it yourself, run slow/fill.sh.
+A survey of 15,000 by 15,000 cells, with 10 cm of noise and one cell in a hundred unmeasured, fills
+in about 16 s, nearly all of it on one core. The slowest ground that we found, which is random
+elevations with no limit on the depth, takes 30 to 45 s. Whatever the ground, filling takes 16 bytes
+a cell at its peak, besides the elevations that it's given, which is 3.6 GB at that size. The result
+keeps 4 of those bytes. To time it yourself, run slow/fill.sh.
 
 ## How the index works
 Each cell has four direction bits, kept in tiles of 32 by 32 so that vector code can flood a whole
@@ -133,8 +133,9 @@ To time it yourself, run `stet build bench/region.stet -o tmp/region && tmp/regi
 times awkward ground, such as a maze.
 
 ## What's proved, and what's tested
-`stet prove` checks the proofs. proved.stet states SPEC.md's rules in terms of the calls above, and
-uphill.stet has each call's claims. The steps that aren't beside the code are in index/proofs/.
+`stet prove` checks the proofs. proved.stet states SPEC.md's rules, and those on filled ground, in
+terms of the calls above, and uphill.stet has each call's claims. The steps that aren't beside the
+code are in index/proofs/ and fill/proofs/.
 
 ### Proved
 These hold for every map, of any size and with any elevations, for calls that return.
@@ -148,14 +149,21 @@ These hold for every map, of any size and with any elevations, for calls that re
   `runs`, `has` and `cells()` agree, and list no cell twice.
 - `uphill_count` and the area's `count()` are both the number of those cells.
 - A descent reaches a label or its end in at most 961 steps.
+- Filling fails with `BadGrid` for just the grids that indexing refuses, and otherwise only for a
+  negative depth, with `NegativeDepth`.
+- Filling gives every cell exactly the elevation that NOTES.md's rule does, with any depth and
+  marker. fill/survey.stet has that rule as the claims state it.
+- Filling never lowers a measured cell, and never raises one by more than the depth.
+- On filled ground, a descent only ends on level ground that holds a bottom, a border cell or an
+  outside gap, and a bottom's own descent gets no lower.
 
-`next_cell`, `descent`, `uphill_area`, `uphill_count` and `drains_through` always finish, and never
-panic. `meeting_point` and `outline()` can't loop forever.
+`fill_hollows`, `next_cell`, `descent`, `uphill_area`, `uphill_count` and `drains_through` always
+finish, and never panic. `meeting_point` and `outline()` can't loop forever.
 
 ### Where the proofs stop
 - Building the index isn't proved to finish. The loops in question are those that count the labels
   and find the junctions.
-- Only the five calls above are proved not to panic. Elsewhere, indexes and sums that aren't proved
+- Only the six calls above are proved not to panic. Elsewhere, indexes and sums that aren't proved
   safe are checked at run time, so a slip there would panic.
 - The labels' counts are proved, and their positions aren't. A tile's summary is proved to take in
   the positions of the labels around it, and to say whether a descent ends between them, but nothing
@@ -168,7 +176,7 @@ panic. `meeting_point` and `outline()` can't loop forever.
 - That an outline goes around just its area's cells.
 - Which way a tie goes, that a flat is crossed in the fewest steps, and where a closed flat ends.
 - The index's size.
-- Filling.
+- Filling's time and memory, and which of `BadGrid`'s reasons is given.
 - That a separate program can add the package, and make each of its calls.
 
 The tests compare answers with a slow, plain model or check them directly, on generated ground with
