@@ -2,16 +2,12 @@ import uphill { BadGrid, Cell, NegativeDepth, fill_hollows }
 import ./fill_model { FillModel }
 import ./grounds { Ground, Recipe, Survey }
 
-// Reads rows from north to south, with a slash between them.
-fn written(text: Str) -> Ground {
-  rows = text.split('/').map(row => row.words().map(word => word.to_int() else panic("no number")))
-  Ground.of(rows[0].size, rows.size, (x, y) => rows[y][x])
-}
+// The rows go from north to south.
+fn of_rows(rows: [List<i32>]) -> Ground { Ground.of(rows[0].size, rows.size, (x, y) => rows[y][x]) }
 
 // The map has a row of walls above and below.
-fn walled(wall: Int, middle: Str) -> Ground {
-  walls = "{wall} ".repeat(middle.words().count())
-  written("{walls} / {middle} / {walls}")
+fn walled(wall: i32, middle: [i32]) -> Ground {
+  Ground.of(middle.size, 3, (x, y) => if y == 1 { middle[x] } else { wall })
 }
 
 fn filled(ground: Ground, depth: Int, marker: i32? = none) -> Ground {
@@ -21,68 +17,69 @@ fn filled(ground: Ground, depth: Int, marker: i32? = none) -> Ground {
 fn count_at(ground: Ground, x: Int, y: Int) -> Int { ground.terrain().uphill_count(Cell { x, y }) }
 
 test "a dimple in a gully is filled if it's no deeper than the depth" {
-  gully = walled(90, "60 50 37 40 30 20")
+  gully = walled(90, [60, 50, 37, 40, 30, 20])
   expect filled(gully, each(0, 2)) == gully
   expect count_at(gully, 4, 1) == 6
 
   mended = filled(gully, each(3, 1000))
-  expect mended == walled(90, "60 50 40 40 30 20")
+  expect mended == walled(90, [60, 50, 40, 40, 30, 20])
   expect count_at(mended, 4, 1) == 15
   expect mended.terrain().descent(Cell { x: 0, y: 1 }) == List.filled_by(6, x => Cell { x, y: 1 })
 }
 
 test "a sinkhole stays while the dimple in its side is filled" {
-  sinkhole = walled(90, "90 28 30 10 50 47 48")
-  expect filled(sinkhole, 1) == walled(90, "90 28 30 10 50 48 48")
+  sinkhole = walled(90, [90, 28, 30, 10, 50, 47, 48])
+  expect filled(sinkhole, 1) == walled(90, [90, 28, 30, 10, 50, 48, 48])
 
   kept = filled(sinkhole, each(2, 39))
-  expect kept == walled(90, "90 30 30 10 50 48 48")
+  expect kept == walled(90, [90, 30, 30, 10, 50, 48, 48])
   expect kept.terrain().descent(Cell { x: 1, y: 1 }).last() == Cell { x: 3, y: 1 }
-  expect filled(sinkhole, 40) == walled(90, "90 50 50 50 50 48 48")
+  expect filled(sinkhole, 40) == walled(90, [90, 50, 50, 50, 50, 48, 48])
 }
 
 test "of two equally low hollows, the first is the bottom" {
-  twins = walled(9, "9 2 4 2 9")
+  twins = walled(9, [9, 2, 4, 2, 9])
   expect filled(twins, 1) == twins
 
   joined = filled(twins, each(2, 6))
-  expect joined == walled(9, "9 2 4 4 9")
+  expect joined == walled(9, [9, 2, 4, 4, 9])
   expect count_at(joined, 1, 1) == 15
-  expect filled(twins, 7) == walled(9, "9 9 9 9 9")
+  expect filled(twins, 7) == walled(9, [9, 9, 9, 9, 9])
 }
 
 test "a hollow spills across corners" {
-  hollow = written("9 9 9 9 / 9 1 9 9 / 9 9 5 9 / 9 9 9 3")
+  hollow = of_rows([[9, 9, 9, 9], [9, 1, 9, 9], [9, 9, 5, 9], [9, 9, 9, 3]])
   expect filled(hollow, 3) == hollow
-  expect filled(hollow, each(4, 100)) == written("9 9 9 9 / 9 5 9 9 / 9 9 5 9 / 9 9 9 3")
+  expect filled(hollow, each(4, 100))
+    == of_rows([[9, 9, 9, 9], [9, 5, 9, 9], [9, 9, 5, 9], [9, 9, 9, 3]])
 }
 
 test "a map that's all border doesn't change" {
-  strip = written(each("5 1 5 0 5", "5 / 1 / 5 / 0 / 5", "7"))
+  strip = each(of_rows([[5, 1, 5, 0, 5]]), of_rows([[5], [1], [5], [0], [5]]), of_rows([[7]]))
   expect filled(strip, 100) == strip
 }
 
 test "a gap in a gully is filled, but only if its marker is given" {
-  gully = walled(90, "60 50 -9999 40 30 20")
+  gully = walled(90, [60, 50, -9999, 40, 30, 20])
   mended = filled(gully, 0, marker: -9999)
-  expect mended == walled(90, "60 50 40 40 30 20")
+  expect mended == walled(90, [60, 50, 40, 40, 30, 20])
   expect count_at(mended, 4, 1) == 15
   expect filled(gully, 5) == gully
   expect count_at(gully, 4, 1) == 3
 }
 
 test "an unmeasured pond is as low as its lowest bank" {
-  pond = walled(9, "9 5 -1 -1 3 9")
-  expect filled(pond, each(0, 5), marker: -1) == walled(9, "9 5 3 3 3 9")
-  expect filled(pond, 6, marker: -1) == walled(9, "9 9 9 9 9 9")
+  pond = walled(9, [9, 5, -1, -1, 3, 9])
+  expect filled(pond, each(0, 5), marker: -1) == walled(9, [9, 5, 3, 3, 3, 9])
+  expect filled(pond, 6, marker: -1) == walled(9, [9, 9, 9, 9, 9, 9])
 }
 
 test "gaps outside the survey become the lowest ground, and the border beside them stays" {
-  survey = written("32767 9 9 9 9 9 / 9 32767 1 4 2 9 / 9 9 9 9 9 9")
+  survey = of_rows([[32767, 9, 9, 9, 9, 9], [9, 32767, 1, 4, 2, 9], [9, 9, 9, 9, 9, 9]])
   expect filled(survey, 1, marker: 32767)
-    == written("-2147483648 9 9 9 9 9 / 9 -2147483648 1 4 2 9 / 9 9 9 9 9 9")
+    == of_rows([[-2147483648, 9, 9, 9, 9, 9], [9, -2147483648, 1, 4, 2, 9], [9, 9, 9, 9, 9, 9]])
   expect filled(survey, each(2, 100), marker: 32767)
-    == written("-2147483648 9 9 9 9 9 / 9 -2147483648 1 4 4 9 / 9 9 9 9 9 9")
+    == of_rows([[-2147483648, 9, 9, 9, 9, 9], [9, -2147483648, 1, 4, 4, 9], [9, 9, 9, 9, 9, 9]])
 }
 
 test "a map of nothing but gaps is all outside" {
@@ -92,13 +89,13 @@ test "a map of nothing but gaps is all outside" {
 }
 
 test "the lowest elevation is only a gap if it's the marker" {
-  pond = walled(9, "9 0 -2147483648 0 4 9")
-  expect filled(pond, 5, marker: 0) == walled(9, "9 -2147483648 -2147483648 -2147483648 4 9")
-  expect filled(pond, 5, marker: -2147483648) == walled(9, "9 0 0 0 4 9")
+  pond = walled(9, [9, 0, -2147483648, 0, 4, 9])
+  expect filled(pond, 5, marker: 0) == walled(9, [9, -2147483648, -2147483648, -2147483648, 4, 9])
+  expect filled(pond, 5, marker: -2147483648) == walled(9, [9, 0, 0, 0, 4, 9])
 }
 
 test "the deepest hollow that there can be is filled by a depth that's large enough" {
-  pit = walled(2147483647, "2147483647 -2147483648 2147483647")
+  pit = walled(2147483647, [2147483647, -2147483648, 2147483647])
   expect filled(pit, 4294967294) == pit
   expect filled(pit, each(4294967295, 9223372036854775807)) == Ground.of(3, 3, (_, _) => 2147483647)
 }
