@@ -91,10 +91,10 @@ Filling has these limits:
 - Filling doesn't smooth, so noise can still move a descent sideways on open slopes.
 
 A survey of 15,000 by 15,000 cells, with 10 cm of noise and one cell in a hundred unmeasured, fills
-in about 16 s, nearly all of it on one core. The slowest ground that we found, which is random
-elevations with no limit on the depth, takes 30 to 45 s. Whatever the ground, filling takes 16 bytes
-a cell at its peak, besides the elevations that it's given, which is 3.6 GB at that size. The result
-keeps 4 of those bytes. To time it yourself, run slow/fill.sh.
+in 16 to 22 s on a shared machine, nearly all of it on one core. The slowest ground that we found,
+which is random elevations with no limit on the depth, takes 35 to 55 s. Whatever the ground, filling
+takes 16 bytes a cell at its peak, besides the elevations that it's given, which is 3.6 GB at that
+size. The result keeps 4 of those bytes. To time it yourself, run slow/fill.sh.
 
 ## How the index works
 Each cell has four direction bits, kept in tiles of 32 by 32 so that vector code can flood a whole
