@@ -1,14 +1,19 @@
 # Notes
 
 ## Open questions
-None.
+- How should an outline show an area that's in separate parts? Several spots can give one, such as
+  two finds in different gullies, and the ticket on them has no such case. One `outer` ring can't
+  keep rule 5 there, so `Outline` has a third field, `other_outers`, which is empty for one spot.
+  A caller's drawing code has to draw those rings too, and a pattern that lists all of an Outline's
+  fields has to add it.
 
 ## Rules that must always hold
 1. A descent never climbs, and never loops, even across flat ground.
 2. A descent takes the steepest way down, and never stops while it could still get lower without
    climbing.
-3. A cell is in a spot's uphill area exactly when its descent passes through that spot.
-4. The cell count that's reported for a spot is the number of cells in its area.
+3. A cell is in a spot's uphill area exactly when its descent passes through that spot. It's in
+   the area of several spots exactly when its descent passes through at least one of them.
+4. The cell count that's reported for a spot, or for several, is the number of cells in the area.
 5. An outline goes around every cell of its area, and no others.
 6. Two descents meet at the first cell that they share, and if they share none, I'm told so.
 7. The index stays at a few bits a cell, and a check needs only short descents, whatever the ground.
@@ -21,6 +26,8 @@ None.
 11. On filled ground, a descent only ends on level ground that holds a bottom, a border cell or an
     outside gap.
 12. A bottom still traps what falls in: on filled ground, its own descent gets no lower.
+13. A list of one spot gives the same area and count as that spot does alone.
+14. The order of the spots doesn't change the area or the count.
 
 ## Other rules
 - A descent ends in any hollow, however small, so a noisy survey gives small uphill areas unless it's
@@ -33,6 +40,16 @@ None.
 - A descent crosses flat ground in the fewest steps to a cell that has a way down, or to the flat's
   end if there's none. A diagonal counts as one step, and ties go in the same order.
 - Cells that only share a corner are inside one ring of an outline, so rings may touch at a corner.
+- An outline's rings are in reading order, by the west end of each one's northernmost side. So
+  `outer` is around the part with the area's first cell. A part may lie in another's hole.
+
+### Several spots
+- The spots may be any cells on the map. One that's repeated, or that drains through another, adds
+  nothing.
+- An empty list is refused, with a reason of its own. A list with spots that are off the map fails
+  as one such spot does, and names the first in the list.
+- Counting stays quick however large the area is. 10,000 spots on a survey of 15,000 by 15,000 cells
+  take well under a second. A longer list isn't refused.
 
 ### Filling
 It takes a grid, a depth in the elevations' unit, and optionally a marker.
