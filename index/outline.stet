@@ -10,24 +10,34 @@ import ./area { Run }
 pub data Corner { x: Int, y: Int }
 
 // Each ring lists just the corners where it turns, and closes from its last one back to its first.
-// With north at the top, the outer ring goes clockwise and the holes go the other way. Cells that
-// only share a corner count as joined, so rings may touch at a corner, but they never cross.
-pub data Outline { outer: List<Corner>, holes: List<List<Corner>> }
+// With north at the top, outer rings go clockwise and holes go the other way. Cells that only share
+// a corner count as joined, so rings may touch at a corner, but they never cross.
+//
+// The area of several spots may be in separate parts. Then `outer` goes around the part with its
+// first cell, `other_outers` has a ring for each of the rest, and `holes` has every part's holes.
+pub data Outline {
+  outer: List<Corner>,
+  holes: List<List<Corner>>,
+  other_outers: List<List<Corner>> = [],
+}
 
 // The runs have to be those of an Area.
 pub fn trace_rings(runs: [Run]) -> Outline {
   claim terminates
 
   next = link_edges(runs)
-  var is_traced = List.filled(next.size, false), holes = List<List<Corner>>()
-
-  // Descents join every cell to the spot, so the ring through the first edge is the only outer one.
+  var is_traced = List.filled(next.size, false)
+  var holes = List<List<Corner>>(), other_outers = List<List<Corner>>()
   outer = trace_ring(runs, next, 0, edit is_traced)
   for edge in 0..next.size {
-    if not is_traced[edge] { holes.push(trace_ring(runs, next, edge, edit is_traced)) }
+    if is_traced[edge] { continue }
+
+    // This is the ring's first edge in reading order, so what the ring encloses is to its east.
+    ring = trace_ring(runs, next, edge, edit is_traced)
+    if is_start(edge) { other_outers.push(ring) } else { holes.push(ring) }
   }
 
-  Outline { outer, holes }
+  Outline { outer, holes, other_outers }
 }
 
 fn is_start(edge: Int) -> Bool { edge & 1 == 0 }
@@ -39,9 +49,13 @@ fn x_of(runs: [Run], edge: Int) -> Int {
 // Returns the edge that follows each edge in its ring.
 fn link_edges(runs: [Run]) -> List<Int> {
   var next = List.filled(2 * runs.size, 0), above = 0, below = 0
-
-  // An area is connected, so it has no empty row between two others.
   for row in runs.chunks_by(run => run.y) {
+    // If the row above is empty, the rings around the last runs close before this row's begin.
+    if below > 0 and runs[above >> 1].y + 1 < row[0].y {
+      link_rows(runs, above, below, below, edit next)
+      above = below
+    }
+
     end = below + 2 * row.size
     link_rows(runs, above, below, end, edit next)
     (above, below) = (below, end)

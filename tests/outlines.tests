@@ -59,6 +59,7 @@ test "an outline follows each exposed side of its area once, and nothing else" (
     if i % 7 != 0 and terrain.next_cell(spot) is not none { continue }
     area = terrain.uphill_area(spot)
     outline = area.outline()
+    expect outline.other_outers.is_empty()
     var sides = Set<(Int, Int, Int, Int)>()
     var enclosed = follow(outline.outer, edit sides)
     for hole in outline.holes {
