@@ -46,6 +46,12 @@ OffMap is Shown {
   fn text(self) -> Text { "cell ({@cell.x}, {@cell.y}) is off the map" }
 }
 
+pub data NoSpots {}
+
+NoSpots is Shown {
+  fn text(self) -> Text { "the list has no spots, but it needs at least one" }
+}
+
 // Returns the elevations with every hollow filled that's at most `depth` deep, ready to index.
 // Cells that hold the marker weren't measured, and are filled too, unless they lie outside the
 // survey. Those become the lowest i32, so that descents run off into them. NOTES.md has the exact
@@ -202,7 +208,35 @@ pub fn Terrain.uphill_area(self, spot: Cell) -> Area fails OffMap {
   }
 
   @check(spot)
-  area.uphill_of(@forest, spot)
+  proof sizes.one_spot_has_its_size(@forest, spot)
+  area.uphill_of(@forest, [spot])
+}
+
+// Returns every cell whose descent passes through at least one of the spots. They may be repeated,
+// or drain through each other, and the area may be in separate parts.
+pub fn Terrain.uphill_area_of(self, spots: [Cell]) -> Area fails NoSpots | OffMap {
+  claim never panics
+  claim terminates
+  claim if spots.is_empty() {
+    fails NoSpots
+  } else if spots.first_where(spot => not @has(spot)) is some(cell) {
+    fails OffMap(e) and e.cell == cell
+  } else {
+    succeeds
+  }
+
+  claim if succeeds {
+    every cell: Cell {
+      result.has(cell) == (@has(cell) and any spot in spots { @forest.path(cell).has(spot) })
+    }
+  }
+
+  claim if succeeds {
+    area.cells_of(result.runs).size == sizes.joint_size(@forest, spots)
+  }
+
+  @check_spots(spots)
+  area.uphill_of(@forest, spots)
 }
 
 // Returns the number of cells in the spot's uphill area, in a time that doesn't depend on it.
@@ -230,4 +264,9 @@ spec fn Terrain.has(self, cell: Cell) -> Bool { 0 <= cell.x < @width() and 0 <= 
 
 fn Terrain.check(self, cell: Cell) fails OffMap {
   if not @forest.has(cell) { fail OffMap { cell } }
+}
+
+fn Terrain.check_spots(self, spots: [Cell]) fails NoSpots | OffMap {
+  if spots.is_empty() { fail NoSpots {} }
+  for spot in spots { @check(spot) }
 }

@@ -1,4 +1,4 @@
-// The ground that drains through a spot, as runs of cells.
+// The ground that drains through some spots, as runs of cells.
 
 part proofs/area
 
@@ -27,15 +27,19 @@ pub spec fn include(runs: [Run], x: Int, y: Int) -> Bool {
   any run in runs { run.y == y and run.start <= x < run.end }
 }
 
-pub fn uphill_of(forest: Forest, spot: Cell) -> Area {
-  proved require forest.is_valid() and forest.has(spot)
+pub fn uphill_of(forest: Forest, spots: [Cell]) -> Area {
+  proved require forest.is_valid() and spots.size > 0 and forest.has_all(spots)
   claim terminates
-  claim cells_of(result.runs).size == sizes.area_size(forest, spot)
+  claim cells_of(result.runs).size == sizes.joint_size(forest, spots)
   claim every x: Int {
-    every y: Int { include(result.runs, x, y) == forest.drains(x, y, spot) }
+    every y: Int {
+      include(result.runs, x, y) == forest.drains_to_any(x, y, spots)
+    }
   }
 
-  patches = merged(forest, flood.patches_above(forest, spot))
+  var starts = spots.map(spot => Patch.of(spot))
+  if starts.size > 1 { starts = merged(forest, starts) }
+  patches = merged(forest, flood.patches_above(forest, starts, proof_only(spots)))
   tile_rows = patches.chunks_by(patch => patch.row)
   proof rows_are_grouped(patches)
   var runs = List<Run>()
@@ -57,7 +61,7 @@ pub fn uphill_of(forest: Forest, spot: Cell) -> Area {
 
   proof {
     cells_are_listed(runs)
-    sizes.list_has_area_size(forest, cells_of(runs), spot)
+    sizes.list_has_joint_size(forest, cells_of(runs), spots)
   }
 
   Area { runs }

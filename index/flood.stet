@@ -1,9 +1,9 @@
-// Spreads uphill from a spot, a tile at a time.
+// Spreads uphill from some spots, a tile at a time.
 
 part proofs/flood
 
 import masks
-import ./forest { Cell, Forest }
+import ./forest { Cell, Forest, lists }
 import ./ways { max_cells, x_step, y_step }
 import ./tiles { Rows, Tile, holds, one_cell, rows_by }
 
@@ -24,36 +24,49 @@ pub spec fn cover(patches: [Patch], x: Int, y: Int) -> Bool {
   any patch in patches { patch.has(x, y) }
 }
 
-// Returns all the cells that drain through the spot. A tile may come up several times, but each
-// cell has only one way down, so no cell does.
-pub simd fn patches_above(forest: Forest, spot: Cell) -> List<Patch> {
-  proved require forest.is_valid() and forest.has(spot)
+pub inline fn Patch.of(cell: Cell) -> Patch {
+  claim every x: Int {
+    every y: Int { result.has(x, y) == (x == cell.x and y == cell.y) }
+  }
+
+  Patch { column: cell.x >> 5, row: cell.y >> 5, cells: one_cell(cell.x & 31, cell.y & 31) }
+}
+
+// Returns all the cells that drain through any of the spots. `starts` has those as one patch for
+// each tile, in reading order. A tile may come up several times, but only one patch spreads from
+// each cell, so the time doesn't grow with the number of spots that a cell drains through.
+pub simd fn patches_above(
+  forest: Forest,
+  take starts: List<Patch>,
+  spots: ProofOnly<List<Cell>>,
+) -> List<Patch> {
+  proved require forest.is_valid() and forest.has_all(spots) and are_starts(starts, forest, spots)
   claim terminates
   claim every patch in result { patch.is_in(forest) }
   claim every x: Int {
-    every y: Int { cover(result, x, y) == forest.drains(x, y, spot) }
+    every y: Int { cover(result, x, y) == forest.drains_to_any(x, y, spots) }
   }
 
-  var patches: List<Patch> = [
-    Patch { column: spot.x >> 5, row: spot.y >> 5, cells: one_cell(spot.x & 31, spot.y & 31) },
-  ]
+  proof starts_are_above(starts, forest, spots)
+  start_count = starts.size
+  var patches = starts
 
   // The patches before `next_round` are at least `depth` cells up from the end, and the rest are
   // more.
   spec var depth = 0
-  spec var next_round = 1
-  proof first_patch_is_above(patches[0], forest, spot)
+  spec var next_round = start_count
   var done = 0
   while done < patches.size {
     invariant 0 <= done <= patches.size
       and (done < next_round <= patches.size or done == patches.size)
 
-    // Whatever steps into a finished patch has been found, and all that's found is above the spot.
-    invariant cover(patches, spot.x, spot.y) and are_spread(patches, done, forest)
+    // Whatever steps into a finished patch has been found, and all that's found is above a spot.
+    invariant (every spot in spots { cover(patches, spot.x, spot.y) })
+      and are_spread(patches, done, forest)
     invariant every i, patch in patches {
       patch.is_above(
         forest,
-        spot,
+        spots,
         if i < done { 0 } else if i < next_round { depth } else { depth + 1 },
       )
     }
@@ -64,24 +77,25 @@ pub simd fn patches_above(forest: Forest, spot: Cell) -> List<Patch> {
     seeds = patches[done]
     index = seeds.row * forest.tiles_across + seeds.column
     proof {
-      depth_is_limited(seeds, forest, spot, depth)
+      depth_is_limited(seeds, forest, spots, depth)
       tile_is_right(forest, seeds.column, seeds.row)
     }
 
     patch = Patch { ..seeds, cells: flooded(forest.tile(index), seeds.cells, all_cells).0 }
-    proof flood_is_above(seeds, patch, forest.tile(index), forest, spot, depth)
+    proof flood_is_above(seeds, patch, forest.tile(index), forest, spots, depth)
     patches[done] = patch
     spec flooded_patches = patches
-    seed_neighbors(forest, patch, edit patches)
+    fresh = patch.without(patches[..min(done, start_count)])
+    seed_neighbors(forest, fresh, edit patches)
     proof {
-      patch_is_spread(before, flooded_patches, patches, done, forest)
+      patch_is_spread(before, flooded_patches, patches, done, fresh, forest)
       prove every i in before.size..patches.size {
-        patches[i].is_above(forest, spot, depth + 1)
+        patches[i].is_above(forest, spots, depth + 1)
       } by {
-        seeds_are_above(patches[i], patch, forest, spot, depth)
+        seeds_are_above(patches[i], fresh, patch, forest, spots, depth)
       }
 
-      depth_can_be_less(patch, forest, spot, depth)
+      depth_can_be_less(patch, forest, spots, depth)
     }
 
     done += 1
@@ -90,12 +104,24 @@ pub simd fn patches_above(forest: Forest, spot: Cell) -> List<Patch> {
   }
 
   prove every x: Int {
-    every y: Int { cover(patches, x, y) == forest.drains(x, y, spot) }
+    every y: Int { cover(patches, x, y) == forest.drains_to_any(x, y, spots) }
   } by {
-    if forest.drains(x, y, spot) { all_are_covered(patches, forest, spot, x, y) }
+    if forest.drains_to_any(x, y, spots) { all_are_covered(patches, forest, spots, x, y) }
   }
 
   patches
+}
+
+// The others are one for each tile, in reading order.
+inline fn Patch.without(self, others: [Patch]) -> Patch {
+  claim result.column == @column and result.row == @row and result.is_rest_of(self, others)
+
+  at = others.partition_point(other => (other.row, other.column) < (@row, @column))
+  if others.get(at) is some(other) and other.row == @row and other.column == @column {
+    return Patch { ..self, cells: rows_by(y => @cells[y] & ~other.cells[y]) }
+  }
+
+  self
 }
 
 inline fn seed_neighbors(forest: Forest, patch: Patch, edit patches: List<Patch>) {

@@ -104,6 +104,16 @@ pub spec fn Forest.drains(self, x: Int, y: Int, spot: Cell) -> Bool {
   0 <= x < @width and 0 <= y < @height and @path(Cell { x, y }).has(spot)
 }
 
+pub spec fn Forest.drains_to_any(self, x: Int, y: Int, spots: [Cell]) -> Bool {
+  opaque
+
+  any spot in spots { @drains(x, y, spot) }
+}
+
+pub spec fn Forest.has_all(self, cells: [Cell]) -> Bool {
+  every cell in cells { @has(cell) }
+}
+
 // The number of cells in a descent, or 0 from off the map.
 pub spec fn Forest.depth(self, x: Int, y: Int) -> Int {
   opaque

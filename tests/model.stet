@@ -1,6 +1,7 @@
 // A slow and obvious version of the package, written from SPEC.md and NOTES.md. It calls none of
 // the package's code.
 
+import random
 import uphill { Cell }
 import ./grounds { Ground }
 
@@ -82,6 +83,49 @@ pub fn Model.uphill_areas(self) -> List<List<Cell>> {
   }
 
   areas
+}
+
+// The cells whose descents pass through at least one of the spots, in reading order.
+pub fn Model.uphill_area_of(self, spots: [Cell]) -> List<Cell> {
+  var is_in: List<Bool?> = List.filled(@next.size, none)
+  for spot in spots { is_in[@ground.index_of(spot)] = true }
+
+  // A descent is only followed as far as a cell whose answer is known.
+  for start in @ground.cells() {
+    var passed = List<Int>(), at = start
+    while is_in[@ground.index_of(at)] is none {
+      passed.push(@ground.index_of(at))
+      at = @next_cell(at) else break
+    }
+
+    answer = is_in[@ground.index_of(at)] == true
+    for i in passed { is_in[i] = answer }
+  }
+
+  @ground.cells().filter(cell => is_in[@ground.index_of(cell)] == true)
+}
+
+// Picks spots of every kind: scattered, side by side, down one descent, and repeated.
+pub fn Model.pick_spots(self, edit rng: random.Rng) -> List<Cell> {
+  var spots = List<Cell>()
+  for _ in 0..=rng.below(1 << rng.below(6)) {
+    cell = Cell { x: rng.below(@ground.width), y: rng.below(@ground.height) }
+    path = @descent(cell)
+    spots.push(cell)
+    match rng.below(6) {
+      0 => spots.extend(neighbors(@ground, cell))
+      1 => spots.push(path[rng.below(path.size)])
+      2 => spots.extend(path[..rng.below(path.size)])
+      3 => spots.extend(List.filled_by(@ground.width - cell.x, k => Cell {
+        x: cell.x + k,
+        y: cell.y,
+      }))
+      else => {}
+    }
+  }
+
+  rng.shuffle(edit spots)
+  spots
 }
 
 // For each cell in reading order, the first cell that its descent shares with that of `other`.

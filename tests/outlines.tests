@@ -1,5 +1,7 @@
+import random
 import uphill { Area, Cell, Corner }
 import ./grounds { Ground, Recipe }
+import ./model { Model }
 
 fn pairs(ring: [Corner]) -> List<(Int, Int)> { ring.map(corner => (corner.x, corner.y)) }
 
@@ -52,23 +54,41 @@ fn follow(ring: [Corner], edit sides: Set<(Int, Int, Int, Int)>) -> Int {
   enclosed
 }
 
+fn expect_exact_outline(area: Area) {
+  outline = area.outline()
+  var sides = Set<(Int, Int, Int, Int)>(), enclosed = 0
+  for ring in [outline.outer] + outline.other_outers {
+    taken_in = follow(ring, edit sides)
+    expect taken_in > 0
+    enclosed += taken_in
+  }
+
+  for hole in outline.holes {
+    left_out = -follow(hole, edit sides)
+    expect left_out > 0
+    enclosed -= left_out
+  }
+
+  expect sides == exposed_sides(area)
+  expect enclosed == area.count()
+}
+
 test "an outline follows each exposed side of its area once, and nothing else" (recipe: Recipe) {
   ground = recipe.ground()
   terrain = ground.terrain()
   for i, spot in ground.cells() {
     if i % 7 != 0 and terrain.next_cell(spot) is not none { continue }
     area = terrain.uphill_area(spot)
-    outline = area.outline()
-    expect outline.other_outers.is_empty()
-    var sides = Set<(Int, Int, Int, Int)>()
-    var enclosed = follow(outline.outer, edit sides)
-    for hole in outline.holes {
-      left_out = -follow(hole, edit sides)
-      expect left_out > 0
-      enclosed -= left_out
-    }
+    expect area.outline().other_outers.is_empty()
+    expect_exact_outline(area)
+  }
+}
 
-    expect sides == exposed_sides(area)
-    expect enclosed == area.count()
+test "so does that of several spots, however many parts their area has" (recipe: Recipe) {
+  ground = recipe.ground()
+  (terrain, plain) = (ground.terrain(), Model(ground))
+  var rng = random.new(recipe.seed)
+  for _ in 0..4 {
+    expect_exact_outline(terrain.uphill_area_of(plain.pick_spots(edit rng)))
   }
 }

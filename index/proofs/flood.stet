@@ -96,22 +96,24 @@ spec fn Patch.has_any(self) -> Bool {
   }
 }
 
-// Whether it has some cells, which all drain through the spot from at least that depth.
-spec fn Patch.is_above(self, forest: Forest, spot: Cell, depth: Int) -> Bool {
+// Whether its cells all drain through a spot from at least that depth. Past 0, it has to have some.
+spec fn Patch.is_above(self, forest: Forest, spots: [Cell], depth: Int) -> Bool {
   opaque
 
   claim if result { @is_in(forest) }
   claim if result {
     every x: Int {
       every y: Int {
-        if @has(x, y) { forest.drains(x, y, spot) }
+        if @has(x, y) { forest.drains_to_any(x, y, spots) }
       }
     }
   }
 
-  @is_in(forest) and @has_any() and every x: Int {
+  @is_in(forest) and (depth == 0 or @has_any()) and every x: Int {
     every y: Int {
-      if @has(x, y) { forest.drains(x, y, spot) and forest.depth(x, y) >= depth }
+      if @has(x, y) {
+        forest.drains_to_any(x, y, spots) and forest.depth(x, y) >= depth
+      }
     }
   }
 }
@@ -132,27 +134,33 @@ spec fn are_spread(patches: [Patch], count: Int, forest: Forest) -> Bool {
   }
 }
 
-proof fn first_patch_is_above(patch: Patch, forest: Forest, spot: Cell) {
-  require forest.has(spot), patch.column == spot.x / 32, patch.row == spot.y / 32
-  require every y in 0..32 {
-    every x in 0..32 {
-      holds(patch.cells, x, y) == (x == spot.x % 32 and y == spot.y % 32)
-    }
+pub spec fn are_starts(patches: [Patch], forest: Forest, spots: [Cell]) -> Bool {
+  (every patch in patches { patch.is_in(forest) }) and every x: Int {
+    every y: Int { cover(patches, x, y) == lists(spots, x, y) }
   }
-
-  claim patch.has(spot.x, spot.y) and patch.is_above(forest, spot, 0)
-
-  prove patch.has(spot.x, spot.y) and forest.drains(spot.x, spot.y, spot)
 }
 
-proof fn depth_is_limited(patch: Patch, forest: Forest, spot: Cell, depth: Int) {
-  require patch.is_above(forest, spot, depth)
+proof fn starts_are_above(starts: [Patch], forest: Forest, spots: [Cell]) {
+  require forest.is_valid(), forest.has_all(spots), are_starts(starts, forest, spots)
+  claim every patch in starts { patch.is_above(forest, spots, 0) }
+
+  prove every x: Int {
+    every y: Int {
+      if cover(starts, x, y) { forest.drains_to_any(x, y, spots) }
+    }
+  } by {
+    forest.steps_toward(x, y, spots)
+  }
+}
+
+proof fn depth_is_limited(patch: Patch, forest: Forest, spots: [Cell], depth: Int) {
+  require patch.is_above(forest, spots, depth)
   claim depth <= max_cells + 1
 }
 
-proof fn depth_can_be_less(patch: Patch, forest: Forest, spot: Cell, depth: Int) {
-  require patch.is_above(forest, spot, depth)
-  claim patch.is_above(forest, spot, 0)
+proof fn depth_can_be_less(patch: Patch, forest: Forest, spots: [Cell], depth: Int) {
+  require patch.is_above(forest, spots, depth)
+  claim patch.is_above(forest, spots, 0)
 }
 
 pub proof fn tile_is_right(forest: Forest, column: Int, row: Int) {
@@ -178,26 +186,26 @@ proof fn cell_is_above(
   seeds: Patch,
   patch: Patch,
   forest: Forest,
-  spot: Cell,
+  spots: [Cell],
   depth: Int,
   x: Int,
   y: Int,
 ) {
   require forest.is_valid(),
-    forest.has(spot),
-    seeds.is_above(forest, spot, depth),
+    forest.has_all(spots),
+    seeds.is_above(forest, spots, depth),
     patch.is_flood_of(seeds, forest)
   require patch.has(x, y), patch.is_in(forest)
   decreases forest.depth(x, y)
-  claim forest.drains(x, y, spot) and forest.depth(x, y) >= depth
+  claim forest.drains_to_any(x, y, spots) and forest.depth(x, y) >= depth
 
-  forest.takes_step(x, y, spot)
+  forest.steps_toward(x, y, spots)
   if not seeds.has(x, y) {
     cell_is_above(
       seeds,
       patch,
       forest,
-      spot,
+      spots,
       depth,
       x + x_step(forest.way(x, y)),
       y + y_step(forest.way(x, y)),
@@ -210,15 +218,15 @@ proof fn flood_is_above(
   patch: Patch,
   tile: Tile,
   forest: Forest,
-  spot: Cell,
+  spots: [Cell],
   depth: Int,
 ) {
-  require forest.is_valid(), forest.has(spot), seeds.is_above(forest, spot, depth)
+  require forest.is_valid(), forest.has_all(spots), seeds.is_above(forest, spots, depth)
   require patch.column == seeds.column,
     patch.row == seeds.row,
     forest.has_tile(tile, patch.column, patch.row)
   require is_flood(patch.cells, tile, seeds.cells, all_cells)
-  claim patch.is_flood_of(seeds, forest) and patch.is_above(forest, spot, depth)
+  claim patch.is_flood_of(seeds, forest) and patch.is_above(forest, spots, depth)
 
   prove patch.is_flood_of(seeds, forest) by {
     prove every y in 0..32 {
@@ -230,13 +238,15 @@ proof fn flood_is_above(
 
   prove every x: Int {
     every y: Int {
-      if patch.has(x, y) { forest.drains(x, y, spot) and forest.depth(x, y) >= depth }
+      if patch.has(x, y) {
+        forest.drains_to_any(x, y, spots) and forest.depth(x, y) >= depth
+      }
     }
   } by {
-    if patch.has(x, y) { cell_is_above(seeds, patch, forest, spot, depth, x, y) }
+    if patch.has(x, y) { cell_is_above(seeds, patch, forest, spots, depth, x, y) }
   }
 
-  prove seeds.has_any()
+  prove depth == 0 or seeds.has_any()
 }
 
 spec fn Patch.is_seed_of(self, patch: Patch, forest: Forest) -> Bool {
@@ -320,19 +330,43 @@ proof fn seeds_are_found(
   }
 }
 
-proof fn seeds_are_above(seeds: Patch, patch: Patch, forest: Forest, spot: Cell, depth: Int) {
+// Whether it has only a patch's cells, and all of those that the others don't have.
+spec fn Patch.is_rest_of(self, patch: Patch, others: [Patch]) -> Bool {
+  every x: Int {
+    every y: Int {
+      if @has(x, y) { patch.has(x, y) } else { not patch.has(x, y) or cover(others, x, y) }
+    }
+  }
+}
+
+proof fn seeds_are_above(
+  seeds: Patch,
+  fresh: Patch,
+  patch: Patch,
+  forest: Forest,
+  spots: [Cell],
+  depth: Int,
+) {
   require forest.is_valid(),
-    forest.has(spot),
-    patch.is_above(forest, spot, depth),
-    seeds.is_seed_of(patch, forest)
-  claim seeds.is_above(forest, spot, depth + 1)
+    forest.has_all(spots),
+    patch.is_above(forest, spots, depth),
+    seeds.is_seed_of(fresh, forest)
+  require every x: Int {
+    every y: Int {
+      if fresh.has(x, y) { patch.has(x, y) }
+    }
+  }
+
+  claim seeds.is_above(forest, spots, depth + 1)
 
   prove every x: Int {
     every y: Int {
-      if seeds.has(x, y) { forest.drains(x, y, spot) and forest.depth(x, y) > depth }
+      if seeds.has(x, y) {
+        forest.drains_to_any(x, y, spots) and forest.depth(x, y) > depth
+      }
     }
   } by {
-    forest.takes_step(x, y, spot)
+    forest.steps_toward(x, y, spots)
   }
 }
 
@@ -341,16 +375,18 @@ proof fn patch_is_spread(
   middle: [Patch],
   after: [Patch],
   done: Int,
+  fresh: Patch,
   forest: Forest,
 ) {
   require 0 <= done < before.size,
     middle.size == before.size,
     middle == before.with_item_at(done, middle[done])
   require are_spread(before, done, forest), middle[done].is_flood_of(before[done], forest)
-  require adds_seeds(middle, after, middle[done], forest)
+  require fresh.column == middle[done].column, fresh.row == middle[done].row
+  require fresh.is_rest_of(middle[done], middle[..done]), adds_seeds(middle, after, fresh, forest)
   require every down in -1..2 {
     every across in -1..2 {
-      (across == 0 and down == 0) or has_seeds(after, middle[done], forest, across, down)
+      (across == 0 and down == 0) or has_seeds(after, fresh, forest, across, down)
     }
   }
 
@@ -374,24 +410,25 @@ proof fn patch_is_spread(
     }
   } by {
     (across, down) = (x.floor_div(32) - patch.column, y.floor_div(32) - patch.row)
-    if patch.takes_step_from(forest, x, y) and (across != 0 or down != 0) {
-      prove has_seeds(after, patch, forest, across, down)
+    if fresh.takes_step_from(forest, x, y) and (across != 0 or down != 0) {
+      prove has_seeds(after, fresh, forest, across, down)
     }
   }
 }
 
-proof fn all_are_covered(patches: [Patch], forest: Forest, spot: Cell, x: Int, y: Int) {
-  require forest.is_valid(), forest.has(spot), forest.drains(x, y, spot)
-  require cover(patches, spot.x, spot.y), are_spread(patches, patches.size, forest)
+proof fn all_are_covered(patches: [Patch], forest: Forest, spots: [Cell], x: Int, y: Int) {
+  require forest.is_valid(), forest.has_all(spots), forest.drains_to_any(x, y, spots)
+  require (every spot in spots { cover(patches, spot.x, spot.y) }),
+    are_spread(patches, patches.size, forest)
   decreases forest.depth(x, y)
   claim cover(patches, x, y)
 
-  forest.takes_step(x, y, spot)
-  if x != spot.x or y != spot.y {
+  forest.steps_toward(x, y, spots)
+  if not lists(spots, x, y) {
     all_are_covered(
       patches,
       forest,
-      spot,
+      spots,
       x + x_step(forest.way(x, y)),
       y + y_step(forest.way(x, y)),
     )

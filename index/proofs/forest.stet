@@ -123,6 +123,30 @@ pub proof fn Forest.takes_step(self, x: Int, y: Int, spot: Cell) {
   if 0 <= x < @width and 0 <= y < @height { @path_goes_on(Cell { x, y }) }
 }
 
+// The same, for several spots.
+pub proof fn Forest.steps_toward(self, x: Int, y: Int, spots: [Cell]) {
+  spec way = @way(x, y)
+  spec (to_x, to_y) = (x + x_step(way), y + y_step(way))
+
+  require @is_valid(), @has_all(spots)
+
+  claim way == 0 or (ways.is_way(way) and @depth(x, y) == @depth(to_x, to_y) + 1)
+  claim @drains_to_any(x, y, spots)
+    == (lists(spots, x, y) or (way != 0 and @drains_to_any(to_x, to_y, spots)))
+
+  @takes_step(x, y, Cell { x: 0, y: 0 })
+  prove every spot in spots {
+    @drains(x, y, spot)
+      == ((x == spot.x and y == spot.y) or (way != 0 and @drains(to_x, to_y, spot)))
+  } by {
+    @takes_step(x, y, spot)
+  }
+}
+
+pub spec fn lists(cells: [Cell], x: Int, y: Int) -> Bool {
+  any cell in cells { cell.x == x and cell.y == y }
+}
+
 // Whether a tile has the ways of the one at a column and a row.
 pub spec fn Forest.has_tile(self, tile: Tile, column: Int, row: Int) -> Bool {
   every y in 0..32 {

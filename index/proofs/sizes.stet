@@ -136,6 +136,7 @@ proof fn feeder_has_its_area(map: Forest, x: Int, y: Int, spot: Cell, label: Int
 
 pub spec type Cells =
   | above(Cell)
+  | above_any(List<Cell>)
   | listed(List<Cell>)
   // Those that drain directly to a spot from one tile.
   | direct(Cell, Int)
@@ -146,6 +147,7 @@ pub spec fn is_in(map: Forest, cells: Cells, x: Int, y: Int) -> Bool {
   tile = tile_number(map.tiles_across, x, y)
   match cells {
     :above(spot) => map.drains(x, y, spot)
+    :above_any(spots) => map.drains_to_any(x, y, spots)
     :listed(list) => any cell in list { cell.x == x and cell.y == y }
     :direct(spot, only) => tile == only and is_direct(map, x, y, spot)
     :gathered(spot, end, feeders) => (tile < end and is_direct(map, x, y, spot))
@@ -195,6 +197,9 @@ pub spec fn size_of(map: Forest, cells: Cells) -> Int {
 
 // The number of cells whose descents pass through a spot.
 pub spec fn area_size(map: Forest, spot: Cell) -> Int { size_of(map, :above(spot)) }
+
+// The number of cells whose descents pass through at least one of the spots.
+pub spec fn joint_size(map: Forest, spots: [Cell]) -> Int { size_of(map, :above_any(spots)) }
 
 proof fn counts_add_up(map: Forest, a: Cells, b: Cells, both: Cells, end: Int) {
   require end <= cell_count(map), are_parts(map, a, b, both)
@@ -281,6 +286,23 @@ pub proof fn list_has_area_size(map: Forest, cells: [Cell], spot: Cell) {
   list_counts_its_size(map, [])
 
   counts_add_up(map, :listed(cells), :listed([]), :above(spot), cell_count(map))
+}
+
+pub proof fn list_has_joint_size(map: Forest, cells: [Cell], spots: [Cell]) {
+  require has_no_repeats(cells),
+    every cell: Cell { cells.has(cell) == map.drains_to_any(cell.x, cell.y, spots) }
+  claim cells.size == joint_size(map, spots)
+
+  list_counts_its_size(map, cells)
+  list_counts_its_size(map, [])
+  counts_add_up(map, :listed(cells), :listed([]), :above_any(spots), cell_count(map))
+}
+
+pub proof fn one_spot_has_its_size(map: Forest, spot: Cell) {
+  claim joint_size(map, [spot]) == area_size(map, spot)
+
+  list_counts_its_size(map, [])
+  counts_add_up(map, :above(spot), :listed([]), :above_any([spot]), cell_count(map))
 }
 
 pub spec fn gathered(map: Forest, spot: Cell, tiles: Int, feeders: [Int]) -> Int {
