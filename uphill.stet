@@ -11,6 +11,7 @@ import ./index/forest { Forest }
 import ./index/grid { Grid }
 import ./index/labels { Labels }
 import ./index/outline
+import ./index/overlaps
 import ./index/proofs/sizes
 import ./index/queries
 import ./index/slopes
@@ -248,6 +249,12 @@ pub fn Terrain.uphill_count(self, spot: Cell) -> Int fails OffMap {
 
   @check(spot)
   queries.uphill_count(@forest, @labels, spot)
+}
+
+// Returns the number of cells in the spots' uphill area, in a time that doesn't depend on it.
+pub fn Terrain.uphill_count_of(self, spots: [Cell]) -> Int fails NoSpots | OffMap {
+  @check_spots(spots)
+  overlaps.uphill_count(@forest, @labels, spots)
 }
 
 // Returns the first cell that two descents share, or none if they end in different places.

@@ -110,6 +110,15 @@ simd fn search_above(forest: Forest, labels: Labels, spot: Cell, cell: Cell) -> 
   is_covered
 }
 
+// Returns labels that, between them, cover just those that drain through the spot.
+pub simd fn labels_above(forest: Forest, labels: Labels, spot: Cell) -> List<Label> {
+  if is_labeled(spot) { return [labels.at(forest, spot)] }
+
+  var found = List<Label>()
+  inner_area(forest, labels, spot).each_label(forest, labels, spot, label => found.push(label))
+  found
+}
+
 inline fn is_summit(forest: Forest, labels: Labels, spot: Cell) -> Bool {
   claim if result and forest.is_valid() and forest.has(spot) and not is_labeled(spot) {
     counts.has_no_inflow(forest, spot)

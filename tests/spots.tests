@@ -15,7 +15,7 @@ fn slope() -> Terrain { Ground.of(5, 4, (_, y) => 40 - 10 * y).terrain() }
 fn expect_area(terrain: Terrain, spots: [Cell], expected: [Cell]) {
   area = terrain.uphill_area_of(spots)
   expect area.cells() == expected
-  expect area.count() == expected.size
+  expect area.count() == expected.size and terrain.uphill_count_of(spots) == expected.size
 }
 
 test "a list of one spot" {
@@ -61,6 +61,7 @@ test "a gully that's two cells wide, before and after filling" {
   filled = Terrain(5, 4, fill_hollows(5, 4, raw, 3))
   expect_area(filled, spots, List.filled_by(16, i => Cell { x: i % 4, y: i / 4 }))
   expect spots.map(spot => filled.uphill_area_of([spot]).count()) == [14, 2]
+  expect spots.map(spot => filled.uphill_count_of([spot])) == [14, 2]
 }
 
 test "a spot that's repeated, or that drains through another, adds nothing" {
@@ -78,6 +79,7 @@ test "spots on separate slopes have an outer ring each" {
 
 test "an empty list is refused" {
   expect gully().uphill_area_of([]) fails NoSpots {}
+  expect gully().uphill_count_of([]) fails NoSpots {}
   expect "{NoSpots {}}" == "the list has no spots, but it needs at least one"
 }
 
@@ -85,6 +87,7 @@ test "the first spot that's off the map is named" {
   (x, y) = each((3, 0), (0, 4), (-1, 0), (Int.max_value(), Int.min_value()))
   spots = cells([(0, 1), (x, y), (0, -1)])
   expect gully().uphill_area_of(spots) fails OffMap { cell: Cell { x, y } }
+  expect gully().uphill_count_of(spots) fails OffMap { cell: Cell { x, y } }
 }
 
 test "a cell is in the area exactly when its descent passes through a spot" (recipe: Recipe) {
@@ -113,5 +116,22 @@ test "a list of one spot gives what that spot does alone" (recipe: WideRecipe) {
   var rng = random.new(recipe.seed)
   for spot in rng.sample(ground.cells(), 20) {
     expect terrain.uphill_area_of([spot]).runs == terrain.uphill_area(spot).runs
+    expect terrain.uphill_count_of([spot]) == terrain.uphill_count(spot)
+  }
+}
+
+test "with every cell as a spot, the area is the whole map" (recipe: WideRecipe) {
+  ground = recipe.ground()
+  expect_area(ground.terrain(), ground.cells(), ground.cells())
+}
+
+test "any two spots in a channel count as the lower one, even across the corners of tiles" {
+  (across, down) = each((0, -1), (1, 0), (0, 1), (-1, 0), (1, -1), (1, 1), (-1, 1), (-1, -1))
+  channel = List.filled_by(40, k => Cell { x: 60 + k * across, y: 60 + k * down })
+  terrain = Ground.of(120, 120, (x, y) => channel.find(Cell { x, y }) else 1000).terrain()
+  for k, lower in channel {
+    for upper in channel[k..] {
+      expect terrain.uphill_count_of([upper, lower]) == terrain.uphill_count(lower)
+    }
   }
 }
