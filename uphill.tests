@@ -31,6 +31,14 @@ test "a cell drains through the spots on its descent, and no others" (recipe: Re
   }
 }
 
+test "on a tall map of short slopes, no cell drains through the one above it" {
+  ground = Ground.of(1, 6000, (_, y) => -(y % 300))
+  terrain = ground.terrain()
+  for cell in ground.cells() {
+    if terrain.next_cell(cell) is some(next) { expect not terrain.drains_through(next, cell) }
+  }
+}
+
 test "two descents meet at the first cell that they share" (
   recipe: Recipe,
   trunk_size: SmallTrunkSize,

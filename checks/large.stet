@@ -4,6 +4,8 @@
 import random
 import uphill { Cell, Terrain }
 import /bench/landscapes { Landscape }
+import /tests/grounds { Ground }
+import /tests/ranges
 
 fn main() {
   side = Env.args().first()?.to_int() else 1500
@@ -14,6 +16,8 @@ fn main() {
       terrain = Terrain(width, height, elevations)
       check_descents_and_counts(terrain, elevations)
       check_samples(terrain)
+      misplaced = ranges.misplaced_label(Ground { width, height, elevations }, 512)
+      verify(misplaced is none, "each label covers just those that drain through it")
       if min(width, height) >= 1000 {
         verify(8 * terrain.byte_size() < 9 * elevations.size, "the index is under 9 bits a cell")
       }
@@ -49,6 +53,8 @@ fn check_descents_and_counts(terrain: Terrain, elevations: [i32]) {
     cell = Cell { x: Int(i) % width, y: Int(i) / width }
     verify(terrain.uphill_count(cell) == counts[i], "the reported count is right")
     to = next[i] else continue
+    below = Cell { x: Int(to) % width, y: Int(to) / width }
+    verify(not terrain.drains_through(below, cell), "no cell drains through the one above it")
     counts[to] += counts[i]
     waiting[to] -= 1
     if waiting[to] == 0 { ready.push(to) }

@@ -569,7 +569,8 @@ inline fn pass_down(label: Int, below: Int, link: u32, is_trunk: Bool, edit labe
   }
 
   if not is_trunk {
-    labels[label].position = labels[below].count
+    // A label's own cell comes first in its range, but isn't counted until its tile is scanned.
+    labels[label].position = labels[below].count + u32(labels[below].position & scanned == 0)
     labels[below].count += labels[label].count
   } else {
     labels[label].position = labels[below].position & (link_bits << link_width)

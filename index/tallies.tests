@@ -1,5 +1,6 @@
-import ../tests/grounds { Ground, WideRecipe }
+import ../tests/grounds { Ground, Shape, WideRecipe }
 import ../tests/model { Model }
+import ../tests/ranges
 import ./slopes
 
 test "a label's range is as long as its area, and is inside those below it and no others" (
@@ -22,6 +23,12 @@ test "a label's range is as long as its area, and is inside those below it and n
       expect (0 <= offset < found.labels[lower].count) == passed.has(other)
     }
   }
+}
+
+// Only a tall map's bands have enough tiles for that.
+test "that holds where labels are finished before the tile below them is scanned" {
+  ground = grounds.shaped(each(Shape.all), each(2, 34), 6000, 1)
+  expect ranges.misplaced_label(ground, 512) is none
 }
 
 test "a label waits for all of the four rings around it" {
