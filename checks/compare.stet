@@ -77,5 +77,10 @@ fn compare(ground: Ground, edit rng: random.Rng) {
     area = cells.filter(cell => at_spot[ground.index_of(cell)] == spot)
     verify(terrain.uphill_area(spot).cells() == area, "an area", spot)
     verify(terrain.uphill_count(spot) == area.size, "a count", spot)
+
+    spots = plain.pick_spots(edit rng)
+    joint = plain.uphill_area_of(spots)
+    verify(terrain.uphill_area_of(spots).cells() == joint, "the area of several spots", spots[0])
+    verify(terrain.uphill_count_of(spots) == joint.size, "the count of several spots", spots[0])
   }
 }

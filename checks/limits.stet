@@ -25,6 +25,11 @@ fn check_one_lake(width: Int, height: Int) {
   elevations[pit.y * width + pit.x] = -1
   terrain = Terrain(width, height, elevations)
   verify(terrain.uphill_count(pit) == width * height, "the pit's count is the whole map")
+  verify(
+    terrain.uphill_count_of([Cell { x: 0, y: 0 }, pit, Cell { x: width - 1, y: height - 1 }])
+      == width * height,
+    "spots above the pit add nothing to it",
+  )
 
   var rng = random.new(1)
   for _ in 0..(if width == 1 { 1 } else { 300 }) {
@@ -47,6 +52,7 @@ fn check_two_lakes(width: Int, height: Int) {
   (north, south) = (Cell { x: 0, y: 0 }, Cell { x: 0, y: wall + 1 })
   verify(terrain.uphill_count(north) == width * (wall + 1), "the wall drains to the north")
   verify(terrain.uphill_count(south) == width * (height - wall - 1), "the rest drains to the south")
+  verify(terrain.uphill_count_of([south, north]) == width * height, "the lakes are the whole map")
 
   var rng = random.new(2)
   for _ in 0..100 {
@@ -82,7 +88,19 @@ fn check_pair(terrain: Terrain, a: Cell, b: Cell, edit rng: random.Rng) {
     verify(terrain.drains_through(b, spot) == (from_end < shared), "a check follows the descent")
     verify(terrain.meeting_point(spot, a) == spot, "a descent meets its own rest where that starts")
     check_count(terrain, spot)
+    verify(
+      terrain.uphill_count_of([a, spot, b])
+        == terrain.uphill_count(spot) + added_by(terrain, b, spot),
+      "a cell that's above two spots is counted once",
+    )
   }
+}
+
+// Counts the cells that are above `other`, and not above the spot.
+fn added_by(terrain: Terrain, other: Cell, spot: Cell) -> Int {
+  if terrain.drains_through(other, spot) { return 0 }
+  terrain.uphill_count(other)
+    - if terrain.drains_through(spot, other) { terrain.uphill_count(spot) } else { 0 }
 }
 
 fn check_count(terrain: Terrain, spot: Cell) {
