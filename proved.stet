@@ -56,6 +56,34 @@ pub proof fn count_matches_the_area(terrain: Terrain, spot: Cell) {
   }
 }
 
+pub proof fn area_is_what_drains_through_any_spot(terrain: Terrain, spots: [Cell], cell: Cell) {
+  claim if terrain.uphill_area_of(spots) returns area {
+    if terrain.descent(cell) returns cells {
+      area.has(cell) == any spot in spots { cells.has(spot) }
+    }
+  }
+
+  claim if terrain.uphill_area_of(spots) returns area and area.has(cell) {
+    terrain.descent(cell) succeeds
+  }
+}
+
+pub proof fn one_spot_has_its_own_area(terrain: Terrain, spot: Cell, cell: Cell) {
+  claim if terrain.uphill_area_of([spot]) returns listed
+      and terrain.uphill_area(spot) returns alone {
+    listed.has(cell) == alone.has(cell)
+  }
+}
+
+// Nor do repeats matter.
+pub proof fn order_keeps_the_area(terrain: Terrain, spots: [Cell], others: [Cell], cell: Cell) {
+  require every spot: Cell { spots.has(spot) == others.has(spot) }
+  claim if terrain.uphill_area_of(spots) returns one
+      and terrain.uphill_area_of(others) returns other {
+    one.has(cell) == other.has(cell)
+  }
+}
+
 // A descent ends just where `next_cell` is none.
 pub proof fn filled_descent_ends_by_an_outlet(raw: Survey, filled: List<i32>, end: Cell) {
   spec (width, height, elevations) = (raw.width, raw.height, raw.elevations)
