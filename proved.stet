@@ -4,6 +4,7 @@
 import ./fill/proofs/drainage
 import ./fill/survey { Survey }
 import ./index/grid { Grid }
+import ./index/proofs/sizes
 import ./uphill { Cell, Terrain, fill_hollows }
 
 pub proof fn descent_never_climbs_or_loops(
@@ -82,6 +83,36 @@ pub proof fn order_keeps_the_area(terrain: Terrain, spots: [Cell], others: [Cell
       and terrain.uphill_area_of(others) returns other {
     one.has(cell) == other.has(cell)
   }
+}
+
+// These three depend on the labels' positions, which are only tested.
+pub proof fn count_of_spots_matches_the_area(terrain: Terrain, spots: [Cell]) {
+  require terrain.has_positions()
+  claim if terrain.uphill_area_of(spots) returns area
+      and terrain.uphill_count_of(spots) returns count {
+    (if area.count() returns added { added == count })
+      and if area.cells() returns cells { cells.size == count }
+  }
+}
+
+pub proof fn one_spot_has_its_own_count(terrain: Terrain, spot: Cell) {
+  require terrain.has_positions()
+  claim if terrain.uphill_count_of([spot]) returns listed
+      and terrain.uphill_count(spot) returns alone {
+    listed == alone
+  }
+
+  sizes.one_spot_has_its_size(terrain.map(), spot)
+}
+
+pub proof fn order_keeps_the_count(terrain: Terrain, spots: [Cell], others: [Cell]) {
+  require terrain.has_positions(), every spot: Cell { spots.has(spot) == others.has(spot) }
+  claim if terrain.uphill_count_of(spots) returns one
+      and terrain.uphill_count_of(others) returns other {
+    one == other
+  }
+
+  sizes.same_area_has_same_size(terrain.map(), spots, others)
 }
 
 // A descent ends just where `next_cell` is none.

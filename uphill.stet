@@ -253,6 +253,17 @@ pub fn Terrain.uphill_count(self, spot: Cell) -> Int fails OffMap {
 
 // Returns the number of cells in the spots' uphill area, in a time that doesn't depend on it.
 pub fn Terrain.uphill_count_of(self, spots: [Cell]) -> Int fails NoSpots | OffMap {
+  claim terminates
+  claim if spots.is_empty() {
+    fails NoSpots
+  } else if spots.first_where(spot => not @has(spot)) is some(cell) {
+    fails OffMap(e) and e.cell == cell
+  } else {
+    succeeds
+  }
+
+  claim if succeeds and @has_positions() { result == sizes.joint_size(@forest, spots) }
+
   @check_spots(spots)
   overlaps.uphill_count(@forest, @labels, spots)
 }
@@ -268,6 +279,11 @@ pub fn Terrain.meeting_point(self, a: Cell, b: Cell) -> Cell? fails OffMap {
 }
 
 spec fn Terrain.has(self, cell: Cell) -> Bool { 0 <= cell.x < @width() and 0 <= cell.y < @height() }
+
+internal spec fn Terrain.map(self) -> Forest { @forest }
+
+// Whether the labels' positions are right, which is only tested.
+internal spec fn Terrain.has_positions(self) -> Bool { @labels.has_positions(@forest) }
 
 fn Terrain.check(self, cell: Cell) fails OffMap {
   if not @forest.has(cell) { fail OffMap { cell } }

@@ -40,6 +40,24 @@ pub spec fn Labels.can_count(self, map: Forest) -> Bool {
     and every index in 0..@inlets.size { @inlets[index].are_of(site_of(map, index)) }
 }
 
+// Whether each label's range has just those that drain through it. Nothing proves this of the
+// labels that are built, so tests/ranges.stet checks it.
+pub spec fn Labels.has_positions(self, map: Forest) -> Bool {
+  every upper: Cell {
+    every lower: Cell {
+      if map.has(upper) and rings.is_labeled(upper) and map.has(lower) and rings.is_labeled(lower) {
+        @of(map, lower).spans(@of(map, upper).position) == map.drains(upper.x, upper.y, lower)
+      }
+    }
+  }
+}
+
+pub spec fn Labels.of(self, map: Forest, cell: Cell) -> Label {
+  opaque
+
+  @items.get(sizes.label_at(map, cell.x, cell.y)) else Label { position: 0, count: 0 }
+}
+
 // Whether each tile's hull and `has_end` are right, given the positions.
 pub spec fn Labels.has_summaries(self, map: Forest) -> Bool {
   opaque
@@ -183,7 +201,7 @@ pub fn Labels.byte_size(self) -> Int {
 
 pub inline fn Labels.at(self, forest: Forest, cell: Cell) -> Label {
   claim if @can_count(forest) and forest.has(cell) and rings.is_labeled(cell) {
-    result.count == sizes.area_size(forest, cell)
+    result == @of(forest, cell) and result.count == sizes.area_size(forest, cell)
   }
 
   @items[rings.label_of(forest, cell)]

@@ -110,12 +110,36 @@ simd fn search_above(forest: Forest, labels: Labels, spot: Cell, cell: Cell) -> 
   is_covered
 }
 
-// Returns labels that, between them, cover just those that drain through the spot.
-pub simd fn labels_above(forest: Forest, labels: Labels, spot: Cell) -> List<Label> {
-  if is_labeled(spot) { return [labels.at(forest, spot)] }
+// Returns the spot if it has a label, or else the cells on its ring that step to its inner area. A
+// label drains through the spot just if it drains through one of those.
+pub simd fn labels_above(forest: Forest, labels: Labels, spot: Cell) -> List<Cell> {
+  proved require labels.can_count(forest) and forest.has(spot)
+  claim every cell in result { forest.has(cell) and is_labeled(cell) }
+  claim every cell: Cell {
+    if forest.has(cell) and is_labeled(cell) {
+      forest.drains_to_any(cell.x, cell.y, result) == forest.drains(cell.x, cell.y, spot)
+    }
+  }
 
-  var found = List<Label>()
-  inner_area(forest, labels, spot).each_label(forest, labels, spot, label => found.push(label))
+  if is_labeled(spot) { return [spot] }
+
+  spec site = site_around(forest, spot)
+  (above, left, top) = (inner_area(forest, labels, spot), spot.x & ~31, spot.y & ~31)
+  prove left == 32 * site.column and top == 32 * site.row
+  var found = List<Cell>()
+  for place in 0..128 {
+    invariant counts.are_entering_cells(site, found, above.cells, place)
+    invariant every cell in found { forest.has(cell) and is_labeled(cell) }
+
+    (x, y) = rings.cell_at(place)
+    cell = Cell { x: left + x, y: top + y }
+    prove sites.place_at(x, y) == place
+    if not forest.has(cell) { continue }
+    next = forest.step(cell)
+    if above.has(next.x - left, next.y - top) { found.push(cell) }
+  }
+
+  proof counts.labels_drain_by_ring(site, above.cells, spot, found)
   found
 }
 
@@ -171,6 +195,12 @@ inline fn inner_area(forest: Forest, labels: Labels, spot: Cell) -> InnerArea {
   }
 
   InnerArea { cells, places }
+}
+
+inline fn InnerArea.has(self, x: Int, y: Int) -> Bool {
+  claim result == tiles.holds(@cells, x, y)
+
+  0 <= x < 32 and 0 <= y < 32 and (@cells[y] >> x) & 1 != 0
 }
 
 // Callers shouldn't branch on what a label holds, so that the next query can start while it loads.

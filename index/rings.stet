@@ -33,6 +33,8 @@ pub data Label { position: u32, count: u32 }
 // wraps around to a large number.
 pub inline fn Label.covers(self, position: u32) -> Bool { position -% @position < @count }
 
+pub spec fn Label.spans(self, position: Int) -> Bool { @position <= position < @position + @count }
+
 // A set of places. The first word has those below 64.
 pub type Places = [u64; 2]
 

@@ -227,6 +227,39 @@ pub proof fn area_adds_up(site: Site, cells: Rows, spot: Cell, places: [u64; 2])
   sizes.all_is_gathered(site.map, spot, site.index() + 1, all)
 }
 
+// Whether the cells are those at the first places on the ring that step into a flood.
+pub spec fn are_entering_cells(site: Site, found: [Cell], cells: Rows, count: Int) -> Bool {
+  every cell: Cell {
+    (x, y) = (cell.x - 32 * site.column, cell.y - 32 * site.row)
+    found.has(cell)
+      == (0 <= x <= 32
+        and 0 <= y <= 32
+        and not is_inner(x, y)
+        and sites.place_at(x, y) < count
+        and steps_into(site, x, y, cells))
+  }
+}
+
+pub proof fn labels_drain_by_ring(site: Site, cells: Rows, spot: Cell, found: [Cell]) {
+  spec map = site.map
+
+  require is_flood_from(site, cells, spot), are_entering_cells(site, found, cells, 128)
+  require map.has_all(found)
+
+  claim every cell: Cell {
+    if map.has(cell) and sizes.has_label(cell.x, cell.y) {
+      map.drains_to_any(cell.x, cell.y, found) == map.drains(cell.x, cell.y, spot)
+    }
+  } by {
+    prove every other: Cell { found.has(other) == sizes.feeds(map, other.x, other.y, spot) } by {
+      (x, y) = (other.x - 32 * site.column, other.y - 32 * site.row)
+      flood_is_direct(site, cells, spot, x + x_step(site.way(x, y)), y + y_step(site.way(x, y)))
+    }
+
+    sizes.splits_by_feeders(map, cell.x, cell.y, spot, found)
+  }
+}
+
 pub spec fn has_no_inflow(map: Forest, spot: Cell) -> Bool {
   every down in -1..2 {
     every across in -1..2 {

@@ -305,6 +305,46 @@ pub proof fn one_spot_has_its_size(map: Forest, spot: Cell) {
   counts_add_up(map, :above(spot), :listed([]), :above_any([spot]), cell_count(map))
 }
 
+pub proof fn same_area_has_same_size(map: Forest, spots: [Cell], others: [Cell]) {
+  require every x: Int {
+    every y: Int {
+      map.drains_to_any(x, y, spots) == map.drains_to_any(x, y, others)
+    }
+  }
+
+  claim joint_size(map, spots) == joint_size(map, others)
+
+  list_counts_its_size(map, [])
+  counts_add_up(map, :above_any(spots), :listed([]), :above_any(others), cell_count(map))
+}
+
+pub proof fn separate_area_adds(map: Forest, spots: [Cell], spot: Cell) {
+  require every x: Int {
+    every y: Int {
+      not (map.drains(x, y, spot) and map.drains_to_any(x, y, spots))
+    }
+  }
+
+  claim joint_size(map, spots + [spot]) == joint_size(map, spots) + area_size(map, spot)
+
+  counts_add_up(map, :above_any(spots), :above(spot), :above_any(spots + [spot]), cell_count(map))
+}
+
+pub proof fn splits_by_feeders(map: Forest, x: Int, y: Int, spot: Cell, feeders: [Cell]) {
+  require map.is_valid(), map.has(spot), map.has_all(feeders)
+  require every cell: Cell { feeders.has(cell) == feeds(map, cell.x, cell.y, spot) }
+  decreases map.depth(x, y)
+  claim map.drains(x, y, spot) == (is_direct(map, x, y, spot) or map.drains_to_any(x, y, feeders))
+
+  way = map.way(x, y)
+  map.takes_step(x, y, spot)
+  map.steps_toward(x, y, feeders)
+  if way != 0 {
+    splits_by_feeders(map, x + x_step(way), y + y_step(way), spot, feeders)
+    prove feeders.has(Cell { x, y }) == feeds(map, x, y, spot)
+  }
+}
+
 pub spec fn gathered(map: Forest, spot: Cell, tiles: Int, feeders: [Int]) -> Int {
   size_of(map, :gathered(spot, tiles, feeders))
 }
