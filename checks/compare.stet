@@ -7,6 +7,7 @@ import /bench/survey
 import /tests/fill_model { FillModel }
 import /tests/grounds { Ground, Shape, Survey }
 import /tests/model { Model }
+import /tests/ranges
 
 fn main() {
   for seed in 0..(Env.args().first()?.to_int() else 8) {
@@ -56,6 +57,8 @@ fn compare(ground: Ground, edit rng: random.Rng) {
   for cell in cells {
     verify(terrain.next_cell(cell) == plain.next_cell(cell), "a step", cell)
   }
+
+  if ranges.misplaced_label(ground, 512) is some(cell) { verify(false, "a label's range", cell) }
 
   for _ in 0..6 {
     start = cells[rng.below(cells.size)]
