@@ -41,13 +41,49 @@ ground toward the nearest way down, and ends in any hollow, however small. NOTES
 | `drains_through(cell, spot)` | Whether the cell's descent passes through the spot. |
 | `uphill_count(spot)` | How many cells drain through the spot, including itself. |
 | `uphill_area(spot)` | Those cells, as an `Area` with `runs`, `count()`, `has(cell)` and `cells()`. |
-| `area.outline()` | The corners of its `outer` ring, and of its `holes`. |
+| `uphill_count_of(spots)` | How many cells drain through at least one spot in a list. |
+| `uphill_area_of(spots)` | Those cells, as an `Area`. |
+| `area.outline()` | The corners of its `outer` ring, of its `holes`, and of the `other_outers` around any separate parts. |
 | `meeting_point(a, b)` | The first cell that two descents share, or none. |
 | `width()`, `height()`, `byte_size()` | The map's size, and the index's. |
 | `fill_hollows(width, height, elevations, depth, marker)` | Filled elevations, ready to index. The marker is optional. It fails with `BadGrid` as `Terrain` does, and then with `NegativeDepth`. |
 
-A Terrain's calls fail with `OffMap` for a cell that isn't on the map. demo/main.stet draws a small
-hillside as text: `stet build demo/main.stet -o tmp/demo && tmp/demo`.
+A Terrain's calls fail with `OffMap` for a cell that isn't on the map, and name the first such cell
+in a list. An empty list fails with `NoSpots`. demo/main.stet draws a small hillside as text:
+`stet build demo/main.stet -o tmp/demo && tmp/demo`.
+
+## Several spots at once
+A pack's position is only known to a few meters, and its own cell may catch little of the slope. So
+ask about all the cells where it may lie, or about a gully's bed, a trail or several finds.
+
+```stet
+import local/uphill { Cell, Terrain }
+
+fn main() {
+  elevations: List<i32> = [
+    40, 40, 40, 40, 40,
+    30, 30, 30, 30, 30,
+    20, 20, 20, 20, 20,
+    10, 10, 10, 10, 10,
+  ]
+
+  terrain = Terrain(5, 4, elevations)
+  finds = [Cell { x: 0, y: 2 }, Cell { x: 1, y: 2 }, Cell { x: 1, y: 1 }, Cell { x: 4, y: 1 }]
+  Console.print("{terrain.uphill_count_of(finds)} cells") // 8 cells
+
+  outline = terrain.uphill_area_of(finds).outline()
+  parts = [outline.outer] + outline.other_outers
+  Console.print("{parts.size} parts, {outline.holes.size} holes") // 2 parts, 0 holes
+}
+```
+
+The spots can be in any order. One that's repeated, or that drains through another, adds nothing.
+Their area may be in separate parts, so **draw `other_outers` as well as `outer`**. `holes` has the
+holes of every part, and a part may lie in another's hole, so fill all the rings as one shape.
+
+On a survey of 15,000 by 15,000 cells, 10,000 spots are counted in about 10 ms, however large their
+area is. The slowest ground that we found takes 60 ms. Their area takes 25 to 60 ms on that survey,
+and up to 2 s on a smooth ramp, where each spot has a long strip of its own.
 
 ## Filling a raw survey
 Noise and unmeasured cells make small hollows, and each cuts a gully in two. Indexing fills nothing
@@ -104,6 +140,8 @@ leaving its tile, typically in about 15 steps and always in at most 961.
 
 - A count floods one tile, and adds the labels around it.
 - An ancestry check adds one short descent to that.
+- A count of several spots adds up those that drain through no other, and finds them with a flood
+  and a short descent each.
 - A meeting point is looked up in a table of the junctions between large branches, and only a small
   branch is followed down.
 - A summary of each tile settles most checks and meeting points between far-off cells.
@@ -140,7 +178,8 @@ code are in index/proofs/ and fill/proofs/.
 ### Proved
 These hold for every map, of any size and with any elevations, for calls that return.
 - A grid is refused exactly when it has no cells, too many, or the wrong number of elevations. A
-  Terrain's calls fail exactly when they're given a cell that's off the map.
+  Terrain's calls fail exactly when they're given a cell that's off the map, or an empty list of
+  spots. Of a list's spots that are off the map, the first is named.
 - A descent follows `next_cell` from neighbor to neighbor. It never climbs, and never comes back to
   a cell, even across flat ground.
 - Where any neighbor is lower, a descent steps to one that's as steep as any. It only ends where
@@ -148,6 +187,10 @@ These hold for every map, of any size and with any elevations, for calls that re
 - A cell is in a spot's uphill area exactly when its descent passes through that spot. The area's
   `runs`, `has` and `cells()` agree, and list no cell twice.
 - `uphill_count` and the area's `count()` are both the number of those cells.
+- A cell is in `uphill_area_of`'s area exactly when its descent passes through at least one of the
+  spots. So their order doesn't matter, and a list of one has the same cells as that spot alone.
+- **If the labels' positions are right,** which is only tested, `uphill_count_of` is the number of
+  those cells. Then it's the same in any order too, and is `uphill_count` for a list of one.
 - A descent reaches a label or its end in at most 961 steps.
 - Filling fails with `BadGrid` for just the grids that indexing refuses, and otherwise only for a
   negative depth, with `NegativeDepth`.
@@ -157,23 +200,26 @@ These hold for every map, of any size and with any elevations, for calls that re
 - On filled ground, a descent only ends on level ground that holds a bottom, a border cell or an
   outside gap, and a bottom's own descent gets no lower.
 
-`fill_hollows`, `next_cell`, `descent`, `uphill_area`, `uphill_count` and `drains_through` always
-finish, and never panic. `meeting_point` and `outline()` can't loop forever.
+`fill_hollows`, `next_cell`, `descent`, `uphill_area`, `uphill_area_of`, `uphill_count` and
+`drains_through` always finish, and never panic. `uphill_count_of`, `meeting_point` and `outline()`
+can't loop forever.
 
 ### Where the proofs stop
 - Building the index isn't proved to finish. The loops in question are those that count the labels
   and find the junctions.
-- Only the six calls above are proved not to panic. Elsewhere, indexes and sums that aren't proved
+- Only the seven calls above are proved not to panic. Elsewhere, indexes and sums that aren't proved
   safe are checked at run time, so a slip there would panic.
 - The labels' counts are proved, and their positions aren't. A tile's summary is proved to take in
   the positions of the labels around it, and to say whether a descent ends between them, but nothing
-  that's answered from positions is proved.
+  that's answered from positions is proved outright.
 - The proofs trust the compiler and its standard library, and that work in parallel gives a plain
   loop's result. They assume that memory doesn't run out.
 
 ### Only tested
 - The answers of `drains_through` and `meeting_point`, and that they need only short descents.
-- That an outline goes around just its area's cells.
+- That each label's range of positions has just the labels that drain through it.
+- That an outline goes around just its area's cells, and which of its rings are holes.
+- The time that several spots take.
 - Which way a tie goes, that a flat is crossed in the fewest steps, and where a closed flat ends.
 - The index's size.
 - Filling's time and memory, and which of `BadGrid`'s reasons is given.
@@ -187,10 +233,11 @@ builds, which have the vector code:
 |-|-|
 | compare.sh | The answers and filled elevations against the model's, on maps of many tiles. |
 | fill.sh | That filling takes at most 17 bytes a cell, and at most 6 times as long on awkward ground as on a noisy survey, on maps of 16 million cells. |
-| large.sh | The rules, on maps of two million cells. |
+| large.sh | The rules, and every label's position, on maps of two million cells. |
 | limits.sh | Descents, counts, checks and meeting points on level maps of up to 2^32 - 1 cells, with counts and positions above 2^31. It needs about 6 GB of memory. |
 | memory.sh | That the memory an index really holds is within 5% of `byte_size()`, and at most 9 bits for each cell of its tiles, on square and narrow maps. Building may add 5 bits, or 10 where there are many hollows. |
 | speed.sh | That a count, a check or a meeting point takes a small share of a whole descent's time, on maps whose descents have hundreds of thousands of steps. |
+| spots.sh | That 10,000 spots are counted in under half a second, and that the count matches their area, on maps of up to 15,000 by 15,000 cells. |
 | user.sh | That a new program outside this folder can add the package, print what the examples above say, and make every call in the table. |
 
 slow/release.sh checks that such a program can be released too. It takes about three minutes, so

@@ -1,13 +1,14 @@
 // Makes every call that README.md lists. test/user.sh builds it as a separate program that has
 // added the package, so it can't import anything else from this project.
 
-import uphill { Area, BadGrid, Cell, Corner, NegativeDepth, OffMap, Outline, Run, Terrain }
+import uphill { Area, BadGrid, Cell, Corner, NegativeDepth, NoSpots, OffMap, Outline, Run, Terrain }
 
 const gully: List<i32> = [60, 90, 62, 50, 80, 52, 70, 30, 70, 60, 10, 60]
 
 fn main() {
   check_gully()
   check_area(Terrain(3, 4, gully).uphill_area(at(1, 2)))
+  check_spots()
   check_ridge()
   check_level_ground()
   check_failures()
@@ -40,6 +41,29 @@ fn check_area(area: Area) {
   outline: Outline = area.outline()
   verify(outline.outer == corners.map(((x, y)) => Corner { x, y }), "the outer ring")
   verify(outline.holes.is_empty(), "the holes")
+}
+
+fn check_spots() {
+  (terrain, spots) = (Terrain(3, 4, gully), [at(2, 1), at(0, 2), at(2, 0)])
+  area = terrain.uphill_area_of(spots)
+  verify(area.cells() == [at(2, 0), at(2, 1), at(0, 2)], "the area of several spots")
+  verify(area.outline().other_outers.size == 1, "the rings of an area in two parts")
+  verify(terrain.uphill_count_of(spots) == 3, "the count of several spots")
+
+  var messages = List<Text>()
+  for refused in [List<Cell>(), [at(0, 1), at(3, 0), at(0, -1)]] {
+    _ = terrain.uphill_count_of(refused) catch e {
+      messages.push(match e {
+        NoSpots(reason) => "{reason}"
+        OffMap(reason) => "{reason}"
+      })
+    }
+  }
+
+  verify(
+    messages == ["the list has no spots, but it needs at least one", "cell (3, 0) is off the map"],
+    "why a list of spots is refused",
+  )
 }
 
 fn check_ridge() {
