@@ -47,7 +47,6 @@ pub simd fn patches_above(
     every y: Int { cover(result, x, y) == forest.drains_to_any(x, y, spots) }
   }
 
-  proof starts_are_above(starts, forest, spots)
   start_count = starts.size
   var patches = starts
 

@@ -21,6 +21,7 @@ pub fn uphill_count(forest: Forest, labels: Labels, spots: [Cell]) -> Int {
   proof sizes.none_counts_none(forest, :above_any([]), 0, sizes.cell_count(forest))
   var total = 0
   for i, spot in lowest {
+    // The lowest spots' areas don't overlap, so the total is the size of those so far.
     invariant if labels.has_positions(forest) { total == joint_size(forest, lowest[..i]) }
 
     proof if labels.has_positions(forest) { lowest_is_added(forest, spots, lowest, i) }

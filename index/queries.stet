@@ -125,15 +125,12 @@ pub simd fn labels_above(forest: Forest, labels: Labels, spot: Cell) -> List<Cel
 
   spec site = site_around(forest, spot)
   (above, left, top) = (inner_area(forest, labels, spot), spot.x & ~31, spot.y & ~31)
-  prove left == 32 * site.column and top == 32 * site.row
   var found = List<Cell>()
   for place in 0..128 {
     invariant counts.are_entering_cells(site, found, above.cells, place)
-    invariant every cell in found { forest.has(cell) and is_labeled(cell) }
 
     (x, y) = rings.cell_at(place)
     cell = Cell { x: left + x, y: top + y }
-    prove sites.place_at(x, y) == place
     if not forest.has(cell) { continue }
     next = forest.step(cell)
     if above.has(next.x - left, next.y - top) { found.push(cell) }

@@ -140,19 +140,6 @@ pub spec fn are_starts(patches: [Patch], forest: Forest, spots: [Cell]) -> Bool 
   }
 }
 
-proof fn starts_are_above(starts: [Patch], forest: Forest, spots: [Cell]) {
-  require forest.is_valid(), forest.has_all(spots), are_starts(starts, forest, spots)
-  claim every patch in starts { patch.is_above(forest, spots, 0) }
-
-  prove every x: Int {
-    every y: Int {
-      if cover(starts, x, y) { forest.drains_to_any(x, y, spots) }
-    }
-  } by {
-    forest.steps_toward(x, y, spots)
-  }
-}
-
 proof fn depth_is_limited(patch: Patch, forest: Forest, spots: [Cell], depth: Int) {
   require patch.is_above(forest, spots, depth)
   claim depth <= max_cells + 1

@@ -134,7 +134,6 @@ pub proof fn Forest.steps_toward(self, x: Int, y: Int, spots: [Cell]) {
   claim @drains_to_any(x, y, spots)
     == (lists(spots, x, y) or (way != 0 and @drains_to_any(to_x, to_y, spots)))
 
-  @takes_step(x, y, Cell { x: 0, y: 0 })
   prove every spot in spots {
     @drains(x, y, spot)
       == ((x == spot.x and y == spot.y) or (way != 0 and @drains(to_x, to_y, spot)))

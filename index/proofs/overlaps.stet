@@ -36,10 +36,6 @@ proof fn lowest_have_it_all(map: Forest, spots: [Cell], lowest: [Cell], x: Int, 
   if way != 0 {
     lowest_have_it_all(map, spots, lowest, x + x_step(way), y + y_step(way))
   }
-
-  if forest.lists(spots, x, y) {
-    prove lowest.has(Cell { x, y }) == is_lowest(map, spots, Cell { x, y })
-  }
 }
 
 proof fn lowest_are_apart(map: Forest, spots: [Cell], a: Cell, b: Cell, x: Int, y: Int) {
@@ -73,7 +69,6 @@ proof fn lowest_is_added(map: Forest, spots: [Cell], lowest: [Cell], i: Int) {
   }
 
   sizes.separate_area_adds(map, lowest[..i], lowest[i])
-  prove lowest[..i + 1] == lowest[..i] + [lowest[i]]
 }
 
 proof fn lowest_have_its_size(map: Forest, spots: [Cell], lowest: [Cell]) {
@@ -88,5 +83,6 @@ proof fn lowest_have_its_size(map: Forest, spots: [Cell], lowest: [Cell]) {
     lowest_have_it_all(map, spots, lowest, x, y)
   }
 
+  // The two areas have the same cells.
   sizes.same_area_has_same_size(map, lowest, spots)
 }

@@ -294,14 +294,11 @@ pub proof fn list_has_joint_size(map: Forest, cells: [Cell], spots: [Cell]) {
   claim cells.size == joint_size(map, spots)
 
   list_counts_its_size(map, cells)
-  list_counts_its_size(map, [])
-  counts_add_up(map, :listed(cells), :listed([]), :above_any(spots), cell_count(map))
 }
 
 pub proof fn one_spot_has_its_size(map: Forest, spot: Cell) {
   claim joint_size(map, [spot]) == area_size(map, spot)
 
-  list_counts_its_size(map, [])
   counts_add_up(map, :above(spot), :listed([]), :above_any([spot]), cell_count(map))
 }
 
@@ -313,9 +310,6 @@ pub proof fn same_area_has_same_size(map: Forest, spots: [Cell], others: [Cell])
   }
 
   claim joint_size(map, spots) == joint_size(map, others)
-
-  list_counts_its_size(map, [])
-  counts_add_up(map, :above_any(spots), :listed([]), :above_any(others), cell_count(map))
 }
 
 pub proof fn separate_area_adds(map: Forest, spots: [Cell], spot: Cell) {
@@ -341,7 +335,6 @@ pub proof fn splits_by_feeders(map: Forest, x: Int, y: Int, spot: Cell, feeders:
   map.steps_toward(x, y, feeders)
   if way != 0 {
     splits_by_feeders(map, x + x_step(way), y + y_step(way), spot, feeders)
-    prove feeders.has(Cell { x, y }) == feeds(map, x, y, spot)
   }
 }
 
