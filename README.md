@@ -176,7 +176,7 @@ terms of the calls above, and uphill.stet has each call's claims. The steps that
 code are in index/proofs/ and fill/proofs/.
 
 ### Proved
-These hold for every map, of any size and with any elevations, for calls that return.
+These hold for every map, of any size and with any elevations, unless a call panics or never ends.
 - A grid is refused exactly when it has no cells, too many, or the wrong number of elevations. A
   Terrain's calls fail exactly when they're given a cell that's off the map, or an empty list of
   spots. Of a list's spots that are off the map, the first is named.
@@ -186,11 +186,9 @@ These hold for every map, of any size and with any elevations, for calls that re
   there's no way to get lower without climbing.
 - A cell is in a spot's uphill area exactly when its descent passes through that spot. The area's
   `runs`, `has` and `cells()` agree, and list no cell twice.
-- `uphill_count` and the area's `count()` are both the number of those cells.
+- An area's `count()` is the number of its cells, and `uphill_count` is that number for its spot.
 - A cell is in `uphill_area_of`'s area exactly when its descent passes through at least one of the
   spots. So their order doesn't matter, and a list of one has the same cells as that spot alone.
-- **If the labels' positions are right,** which is only tested, `uphill_count_of` is the number of
-  those cells. Then it's the same in any order too, and is `uphill_count` for a list of one.
 - A descent reaches a label or its end in at most 961 steps.
 - Filling fails with `BadGrid` for just the grids that indexing refuses, and otherwise only for a
   negative depth, with `NegativeDepth`.
@@ -205,24 +203,23 @@ These hold for every map, of any size and with any elevations, for calls that re
 can't loop forever.
 
 ### Where the proofs stop
-- Building the index isn't proved to finish. The loops in question are those that count the labels
-  and find the junctions.
+- **`uphill_count_of` is only partly proved.** It relies on the positions in the index's labels, and
+  those are only tested. If they're right, it's proved to match `uphill_area_of`'s count, to be the
+  same in any order, and to match `uphill_count` for a list of one.
+- Building the index isn't proved to finish.
 - Only the seven calls above are proved not to panic. Elsewhere, indexes and sums that aren't proved
   safe are checked at run time, so a slip there would panic.
-- The labels' counts are proved, and their positions aren't. A tile's summary is proved to take in
-  the positions of the labels around it, and to say whether a descent ends between them, but nothing
-  that's answered from positions is proved outright.
 - The proofs trust the compiler and its standard library, and that work in parallel gives a plain
   loop's result. They assume that memory doesn't run out.
 
 ### Only tested
 - The answers of `drains_through` and `meeting_point`, and that they need only short descents.
-- That each label's range of positions has just the labels that drain through it.
 - That an outline goes around just its area's cells, and which of its rings are holes.
 - The time that several spots take.
 - Which way a tie goes, that a flat is crossed in the fewest steps, and where a closed flat ends.
 - The index's size.
-- Filling's time and memory, and which of `BadGrid`'s reasons is given.
+- Filling's time and memory.
+- Which of `BadGrid`'s reasons is given.
 - That a separate program can add the package, and make each of its calls.
 
 The tests compare answers with a slow, plain model or check them directly, on generated ground with
@@ -240,6 +237,6 @@ builds, which have the vector code:
 | spots.sh | That 10,000 spots are counted in under half a second, and that the count matches their area, on maps of up to 15,000 by 15,000 cells. |
 | user.sh | That a new program outside this folder can add the package, print what the examples above say, and make every call in the table. |
 
-slow/release.sh checks that such a program can be released too. It takes about three minutes, so
+slow/release.sh checks that such a program can be released too. It takes several minutes, so
 run it by hand after a change to index/ or fill/. slow/fill.sh runs fill.sh's checks on 15,000 by
 15,000 cells, where the noisy survey has to take under a minute.
