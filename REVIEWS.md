@@ -39,3 +39,52 @@ place, with no warning. Cells are (x, y), and the marker is -9999.
    cells, and none of the gully above it. Should such a flat end at its border cell?
 
 NOTES.md's open question, on how an outline shows separate parts, is still open too.
+
+## 2027-01-09, at 2584fc4: no bug found
+
+### What I tried
+I looked where the review above didn't.
+- **Checks and meeting points at full size.** 16 kinds of ground at 15,000 by 15,000, such as filled
+  surveys, mazes, a Hilbert curve and channels that zigzag over the tiles' borders. On each, 400,000
+  pairs of cells, near and far, matched a separate search along `next_cell`. The slowest meeting
+  point took under 0.04 ms. Five lists of 10,000 spots on each were counted in 32 ms or less, and
+  matched their areas. No index took more than 8.3 bits a cell.
+- **Large flats.** Every step matched the plain model's on those kinds at 2,001 by 2,001, and on 400
+  maps of level rooms joined by thin corridors, built with 1, 3, 4 or 64 threads.
+- **Filling's time and memory.** 12 walled maps of 225 million cells, with no limit on the depth.
+  They had elevations over all of i32, 41% gaps, mazes, or a side of 3. The slowest took 39 s, and
+  none took more than 16 bytes a cell.
+- **Other callers.** It works in a web page, in a server with 16 callers at once, inside another
+  package, and through a wrapper from Python, with threads and after a fork. checks/compare.stet
+  passes as Wasm, and `stet prove deps` passes in a user's program. As JavaScript, checks/calls.stet
+  passes, but indexing a million cells takes 2 s, and I stopped checks/compare.stet after 200 s.
+- **Not tried.** Builds for ARM, a Mac or Windows, whose runtimes weren't installed.
+
+### For the owner to decide
+None of these breaks a rule, and the four above are still open. Cells are (x, y), the marker is
+-9999, and maps are 100 by 100 unless they say otherwise.
+
+5. **A slanting trail can miss a gully that crosses it.** Take elevation
+   10000 - 10(x + y) + 100|x - y|, and as spots the 21 cells with x + y = 99 and x from 40 to 60.
+   `uphill_count_of` is 100, since the gully steps from (49, 49) to (50, 50), between two spots. With
+   x + y = 98 it's 4,950. On a filled survey, 17 of 756 slanting trails gave under half of what they
+   did when two cells thick. README.md suggests trails, and doesn't warn of this. Should it say that
+   a trail's cells have to share sides?
+6. **A line of gaps cuts through a ridge.** Take two valleys, with elevation 10000 - 10y + 100|x - 25|
+   where x < 50, and 9800 - 10y + 100|x - 75| elsewhere. Put the marker in row 50, from x = 25 to 75.
+   After filling to depth 0, (25, 10) drains through (75, 90), across a ridge 2,400 high, and the
+   count at (25, 90) is 1,911. With no gaps it's 4,459. Should a gap be as high as the ground beside it?
+7. **One low reading hides the gully above it.** Take elevation 10000 - 10y + 100|x - 50|, with
+   (50, 80) lowered by 61. After filling to depth 50, the count at (50, 90) is 900, where lowering it
+   by 60 gives 9,100. It's also 900 if that cell holds -9999 and the caller leaves out the optional
+   marker. README.md says that a deeper hollow is kept. Should a hollow of one cell be?
+8. **A gully beside the survey's boundary drains out of it, even toward the high side.** Take
+   elevation 10000 - 10y + 100|x - 1|, filled to depth 50. The count at (1, 90) is 9,100, but 99 if
+   the column x = 0 holds the marker. As in case 1, the gap takes every descent that touches it.
+   Should a border cell with a measured way down take that instead?
+9. **On a smooth slope, an area can point 22 degrees off the fall line.** Take 1,000 by 1,000 cells,
+   with elevation -4x - 10y. The area of (900, 900) runs due north to (900, 0), though the fall line
+   comes from (540, 0). That follows from SPEC.md's one direction a cell. Should README.md warn of it?
+10. **Only Stet programs can import it.** Nothing is an `export fn`, so `stet build --lib python`
+    refuses it. A wrapper works, but can't export a call that takes `Cell` or fails with `OffMap`.
+    Does SPEC.md's "other programs" mean other languages too?
