@@ -23,6 +23,8 @@ fn main() {
       }
     }
   }
+
+  check_wide_lake()
 }
 
 fn verify(holds: Bool, rule: Str) {
@@ -86,6 +88,21 @@ fn check_samples(terrain: Terrain) {
       verify(terrain.meeting_point(cell, path[0]) == meeting, "descents meet where they first join")
     }
   }
+}
+
+// A wall goes all around the lake, except at its mouth.
+fn check_wide_lake() {
+  (side, mouth) = (3000, Cell { x: 2999, y: 2000 })
+  Console.print("a lake with one mouth, {side} by {side}")
+  terrain = Ground
+    .of(side, side, (x, y) => {
+      if (0 < x < side - 1 and 0 < y < side - 1) or Cell { x, y } == mouth { 5 } else { 9 }
+    })
+    .terrain()
+
+  path = terrain.descent(Cell { x: 1, y: 1 })
+  verify(path.last() == mouth and path.size - 1 == 2998, "a lake is crossed straight to its mouth")
+  verify(terrain.uphill_count(mouth) == 9_000_000, "the mouth's count is the whole map")
 }
 
 fn any_cell(terrain: Terrain, edit rng: random.Rng) -> Cell {

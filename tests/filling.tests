@@ -27,6 +27,27 @@ test "a dimple in a gully is filled if it's no deeper than the depth" {
   expect mended.terrain().descent(Cell { x: 0, y: 1 }) == List.filled_by(6, x => Cell { x, y: 1 })
 }
 
+test "a filled gully drains to its mouth on the map's edge" {
+  gully = walled(90, [60, 50, 38, 38, 38, 40])
+  (head, mouth) = (Cell { x: 0, y: 1 }, Cell { x: 5, y: 1 })
+
+  mended = filled(gully, 5)
+  expect mended.terrain().descent(head) == List.filled_by(6, x => Cell { x, y: 1 })
+  expect mended.terrain().next_cell(mouth) is none
+  expect [5, 4, 2].map(x => count_at(mended, x, 1)) == [18, 15, 9]
+
+  kept = filled(gully, 1)
+  expect kept.terrain().descent(each(head, mouth)).last() == Cell { x: 2, y: 1 }
+  expect count_at(kept, 2, 1) == 18
+}
+
+test "so does one whose mouth is to the south" {
+  bed = [60, 50, 38, 38, 38, 40]
+  mended = filled(Ground.of(3, 6, (x, y) => if x == 1 { bed[y] } else { 90 }), 5)
+  expect mended.terrain().descent(Cell { x: 1, y: 0 }) == List.filled_by(6, y => Cell { x: 1, y })
+  expect count_at(mended, 1, 5) == 18
+}
+
 test "a sinkhole stays while the dimple in its side is filled" {
   sinkhole = walled(90, [90, 28, 30, 10, 50, 47, 48])
   expect filled(sinkhole, 1) == walled(90, [90, 28, 30, 10, 50, 48, 48])
@@ -80,6 +101,14 @@ test "gaps outside the survey become the lowest ground, and the border beside th
     == of_rows([[-2147483648, 9, 9, 9, 9, 9], [9, -2147483648, 1, 4, 2, 9], [9, 9, 9, 9, 9, 9]])
   expect filled(survey, each(2, 100), marker: 32767)
     == of_rows([[-2147483648, 9, 9, 9, 9, 9], [9, -2147483648, 1, 4, 4, 9], [9, 9, 9, 9, 9, 9]])
+}
+
+test "outside gaps lead to the map's edge" {
+  survey = of_rows([[9, 9, 9, 9, 9], [9, 8, -9999, 8, 9], [9, 8, -9999, 8, 9], [9, 9, -9999, 9, 9]])
+  after = filled(survey, 0, marker: -9999)
+  cells = after.terrain().descent(Cell { x: 1, y: 1 }).map(cell => (cell.x, cell.y))
+  expect cells == [(1, 1), (2, 1), (2, 2), (2, 3)]
+  expect count_at(after, 2, 3) == 20
 }
 
 test "a map of nothing but gaps is all outside" {
