@@ -28,11 +28,13 @@
 12. A bottom still traps what falls in: on filled ground, its own descent gets no lower.
 13. A list of one spot gives the same area and count as that spot does alone.
 14. The order of the spots doesn't change the area or the count.
+15. A descent that ends on level ground that reaches the map's edge ends on that edge.
 
 ## Other rules
 - A descent ends in any hollow, however small, so a noisy survey gives small uphill areas unless it's
   filled first. Indexing fills nothing by itself.
-- Level ground with no way down leads to its first cell in reading order.
+- Level ground with no way down leads to the first of its cells on the map's edge, in reading order.
+  If it has none there, it leads to its first cell. That goes for outside gaps too.
 - A descent never leaves the map. A cell on the edge only drains to a neighbor that's on it.
 - Cells are square. To the index every number is an elevation, including a marker such as -9999.
 - Of equally steep ways down, a cell takes the first of north, east, south, west, northeast,

@@ -40,6 +40,17 @@ spec fn is_no_higher(width: Int, elevations: [i32], cell: Cell, other: Cell) -> 
     and here <= there
 }
 
+// The route goes over level ground, from a descent's end to any other cell.
+pub proof fn descent_ends_on_the_edge_if_it_can(grid: Grid, route: List<Cell>) {
+  require route.size > 0
+  require Terrain(grid.width, grid.height, grid.elevations) returns terrain
+    and terrain.next_cell(route[0]) returns next
+    and next is none
+  require every i in 1..route.size { grid.allows(route[i - 1], route[i]) }
+
+  claim if grid.is_on_edge(route[route.size - 1]) { grid.is_on_edge(route[0]) }
+}
+
 pub proof fn area_is_what_drains_through_its_spot(terrain: Terrain, spot: Cell, cell: Cell) {
   claim if terrain.uphill_area(spot) returns area {
     if terrain.descent(cell) returns cells { area.has(cell) == cells.has(spot) }

@@ -113,7 +113,8 @@ pub fn Terrain.new(width: Int, height: Int, elevations: [i32]) -> Terrain fails 
   claim succeeds == (width >= 1 and height >= 1 and elevations.size == width * height < 1 << 32)
 
   // Each step goes to a neighbor that's no higher, by the steepest way down if there is one. A
-  // descent only ends where it can't get lower without climbing.
+  // descent only ends where it can't get lower without climbing, and on the map's edge if level
+  // ground leads there.
   claim if succeeds {
     Grid { width, height, elevations }.has_descents(result.forest)
   }

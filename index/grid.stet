@@ -119,12 +119,29 @@ pub spec fn Grid.is_bottom(self, cell: Cell) -> Bool {
   }
 }
 
-// Whether NOTES.md's first two rules let a descent go from one cell to the next. A descent that
+pub spec fn Grid.is_on_edge(self, cell: Cell) -> Bool {
+  cell.x == 0 or cell.y == 0 or cell.x == @width - 1 or cell.y == @height - 1
+}
+
+// Whether every route from a cell that never climbs stays off the map's edge.
+pub spec fn Grid.is_inland(self, cell: Cell) -> Bool {
+  opaque
+
+  every route: List<Cell> {
+    if route.size > 0
+        and route[0] == cell
+        and every i in 1..route.size { @allows(route[i - 1], route[i]) } {
+      every step in route { not @is_on_edge(step) }
+    }
+  }
+}
+
+// Whether NOTES.md's rules 1, 2 and 15 let a descent go from one cell to the next. A descent that
 // ends has the same cell for both.
 pub spec fn Grid.descends(self, from: Cell, to: Cell) -> Bool {
   @allows(from, to)
     and (@is_level(from.x, from.y) or @is_steepest(from.x, from.y, to.x - from.x, to.y - from.y))
-    and (to != from or @is_bottom(from))
+    and (to != from or (@is_bottom(from) and (@is_on_edge(from) or @is_inland(from))))
 }
 
 pub spec fn Grid.has_descents(self, forest: Forest) -> Bool {

@@ -52,6 +52,19 @@ test "so does every cell of a closed lake whose waves grow wide and then narrow"
   for cell in ground.cells() { expect terrain.next_cell(cell) == plain.next_cell(cell) }
 }
 
+test "so does every cell of a walled lake, on whichever side its mouth is" {
+  mouth = each((150, 0), (189, 64), (31, 109), (0, 95), (189, 109))
+  ground = Ground.of(190, 110, (x, y) => Int(not (0 < x < 189 and 0 < y < 109) and (x, y) != mouth))
+  (terrain, plain) = (ground.terrain(), Model(ground))
+  for cell in ground.cells() { expect terrain.next_cell(cell) == plain.next_cell(cell) }
+}
+
+test "so does every cell of filled ground" (recipe: Recipe, seed: u16) {
+  ground = recipe.ground().surveyed(seed).filled()
+  (terrain, plain) = (ground.terrain(), Model(ground))
+  for cell in ground.cells() { expect terrain.next_cell(cell) == plain.next_cell(cell) }
+}
+
 test "a descent never jumps, climbs or loops" (recipe: Recipe) {
   ground = recipe.ground()
   terrain = ground.terrain()
@@ -78,6 +91,28 @@ test "a descent never ends where level ground leads to a way down" (recipe: Reci
       for to in model.level_neighbors(ground, cell) {
         if seen.add(to) { to_visit.push(to) }
       }
+    }
+  }
+}
+
+test "the map's edge only changes steps on level ground that reaches it and has no way down" (
+  recipe: Recipe,
+) {
+  // The same ground inside a higher wall has no cell on the edge.
+  raw = recipe.ground()
+  ground = Ground { ..raw, elevations: raw.elevations.map(at => min(at, i32.max_value() - 1)) }
+  walled = Ground.of(ground.width + 2, ground.height + 2, (x, y) => {
+    is_inside = 0 < x <= ground.width and 0 < y <= ground.height
+    if is_inside { ground.at(Cell { x: x - 1, y: y - 1 }) } else { i32.max_value() }
+  })
+
+  (terrain, inland) = (ground.terrain(), walled.terrain())
+  for cell in ground.cells() {
+    next = inland.next_cell(Cell { x: cell.x + 1, y: cell.y + 1 })
+    if terrain.next_cell(cell) != next.map(to => Cell { x: to.x - 1, y: to.y - 1 }) {
+      path = terrain.descent(cell)
+      end = path[path.size - 1]
+      expect ground.is_on_edge(end) and ground.at(end) == ground.at(cell)
     }
   }
 }

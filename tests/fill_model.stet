@@ -13,14 +13,14 @@ pub fn FillModel.new(survey: Survey) -> FillModel {
   Survey { ground, depth, marker } = survey
   cells = ground.cells()
   var plain = FillModel { ground, marker, roles: cells.map(_ => Role.other) }
-  edge_gaps = cells.filter(cell => is_on_edge(ground, cell) and plain.is_gap(cell))
+  edge_gaps = cells.filter(cell => ground.is_on_edge(cell) and plain.is_gap(cell))
   for gap in reach(ground, edge_gaps, cell => plain.is_gap(cell), _ => false) {
     plain.roles[ground.index_of(gap)] = :outside
   }
 
   for i, cell in cells {
     if plain.is_gap(cell) { continue }
-    if is_on_edge(ground, cell) or neighbors(ground, cell).any(to => plain.role(to) == :outside) {
+    if ground.is_on_edge(cell) or neighbors(ground, cell).any(to => plain.role(to) == :outside) {
       plain.roles[i] = :border
     }
   }
@@ -37,8 +37,6 @@ pub fn FillModel.role(self, cell: Cell) -> Role { @roles[@ground.index_of(cell)]
 pub fn FillModel.is_gap(self, cell: Cell) -> Bool {
   @ground.elevations[@ground.index_of(cell)] == @marker
 }
-
-fn is_on_edge(ground: Ground, cell: Cell) -> Bool { neighbors(ground, cell).size < 8 }
 
 fn FillModel.is_bottom(self, cell: Cell, depth: Int) -> Bool {
   if @is_gap(cell) or @role(cell) == :border { return false }

@@ -173,6 +173,17 @@ test "a descent only ends on level ground with a bottom, a border cell or an out
   }
 }
 
+test "with every hollow filled, no descent ends short of the map's edge" (
+  recipe: Recipe,
+  seed: u16,
+) {
+  after = Survey { ..recipe.ground().surveyed(seed), depth: Int.max_value() }.filled()
+  terrain = after.terrain()
+  for end in after.cells().filter(cell => terrain.next_cell(cell) is none) {
+    expect after.is_on_edge(end)
+  }
+}
+
 test "a bottom's own descent gets no lower" (recipe: Recipe, seed: u16) {
   survey = recipe.ground().surveyed(seed)
   (after, plain) = (survey.filled(), FillModel(survey))

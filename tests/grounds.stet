@@ -21,6 +21,11 @@ pub fn Ground.cells(self) -> List<Cell> {
 
 pub fn Ground.index_of(self, cell: Cell) -> Int { cell.y * @width + cell.x }
 pub fn Ground.at(self, cell: Cell) -> Int { @elevations[@index_of(cell)] }
+
+pub fn Ground.is_on_edge(self, cell: Cell) -> Bool {
+  cell.x == 0 or cell.y == 0 or cell.x == @width - 1 or cell.y == @height - 1
+}
+
 pub fn Ground.terrain(self) -> Terrain { Terrain(@width, @height, @elevations) }
 
 pub type Shape =

@@ -14,9 +14,11 @@ pub fn Model.new(ground: Ground) -> Model {
   // Each cell's number of level steps from one that has a way down, or from an end.
   var steps: List<Int?> = next.map(found => if found is none { none } else { some(0) })
   count_level_steps(ground, cells.filter(cell => steps[ground.index_of(cell)] == 0), edit steps)
-  for i, cell in cells {
-    if steps[i] is none {
-      steps[i] = 0
+
+  // Level ground with no way down ends at its first cell on the edge, or else at its first cell.
+  for cell in cells.filter(cell => ground.is_on_edge(cell)) + cells {
+    if steps[ground.index_of(cell)] is none {
+      steps[ground.index_of(cell)] = 0
       count_level_steps(ground, [cell], edit steps)
     }
   }
