@@ -32,7 +32,10 @@ fn main() {
 Elevations are whole numbers in any one unit, row by row from the northwest. Scale fractions first,
 such as meters to millimeters, since rounding them makes flats. Cells are square, and a map can have
 up to 2^32 - 1 of them. A descent takes the steepest of a cell's eight neighbors, crosses flat
-ground toward the nearest way down, and ends in any hollow, however small. NOTES.md has the details.
+ground toward the nearest way down, and ends in any hollow, however small. Level ground with no way
+down leads to one cell, which is on the map's edge if the ground reaches it. Where several of its
+cells are on the edge, that's the first in reading order, so ask about them all as several spots.
+NOTES.md has the details.
 
 | Call | What it returns |
 |-|-|
@@ -184,6 +187,7 @@ These hold for every map, of any size and with any elevations, unless a call pan
   a cell, even across flat ground.
 - Where any neighbor is lower, a descent steps to one that's as steep as any. It only ends where
   there's no way to get lower without climbing.
+- A descent that ends on level ground that reaches the map's edge ends on that edge.
 - A cell is in a spot's uphill area exactly when its descent passes through that spot. The area's
   `runs`, `has` and `cells()` agree, and list no cell twice.
 - An area's `count()` is the number of its cells, and `uphill_count` is that number for its spot.
@@ -216,7 +220,10 @@ can't loop forever.
 - The answers of `drains_through` and `meeting_point`, and that they need only short descents.
 - That an outline goes around just its area's cells, and which of its rings are holes.
 - The time that several spots take.
-- Which way a tie goes, that a flat is crossed in the fewest steps, and where a closed flat ends.
+- Which way a tie goes, and that a flat is crossed in the fewest steps.
+- That level ground with no way down leads to the first of its cells on the edge, or to its first
+  cell if it has none there.
+- That with every hollow filled, every descent ends on the map's edge.
 - The index's size.
 - Filling's time and memory.
 - Which of `BadGrid`'s reasons is given.

@@ -51,25 +51,64 @@ pub fn cross_flats(edit forest: Forest, edit flats: Flats) {
   spec leaped = Crossing { forest, flats }
   spread(edit forest, edit flats, edit wave, edit next_wave)
 
-  // What's left has no way down at all, and gathers at its first cell.
+  // What's left has no way down at all. Each pond gathers at its first cell on the map's edge.
   spec drained = Crossing { forest, flats }
   proof waves.extensions_add_up(start, leaped, drained)
+  var edge = Cell { x: 0, y: 0 }
+  while edge.y < forest.height {
+    spec before = Crossing { forest, flats }
+
+    invariant 0 <= edge.x < forest.width and edge.y >= 0 and forest.is_on_edge(edge.x, edge.y)
+    invariant before.is_at_rest() and wave.is_empty() and before.gathers_on_edge(drained, edge)
+    decreases (forest.height - edge.y, forest.width - edge.x)
+
+    gather_at(edge, edit forest, edit flats, edit wave, edit next_wave)
+    edge = next_on_edge(forest, edge)
+  }
+
+  // One that has no cell there gathers at its first cell.
+  spec inland = Crossing { forest, flats }
   var from = 0
   while flats.undecided.first_from(from) is some(cell) {
     spec before = Crossing { forest, flats }
 
-    // The ranks are what rule out a loop, and each pond so far leads to its own first cell.
-    invariant before.is_sound() and before.is_ranked() and before.gathers(drained)
+    invariant before.is_at_rest() and wave.is_empty() and before.gathers(inland)
     decreases before.undecided_count()
 
     from = flats.undecided.index_of(cell.x, cell.y)
-    _ = flats.undecided.remove(cell.x, cell.y)
-    wave.push(cell)
-    spec seeded = Crossing { forest, flats }
-    proof seed_starts_a_wave(before, seeded, cell, wave)
-    spread(edit forest, edit flats, edit wave, edit next_wave)
-    proof pond_is_gathered(drained, before, seeded, Crossing { forest, flats }, cell)
+    gather_at(cell, edit forest, edit flats, edit wave, edit next_wave)
+    proof waves.fewer_are_undecided(before, Crossing { forest, flats })
   }
+
+  prove Crossing { forest, flats }.completes_by(start, drained, inland)
+}
+
+// Goes through the cells on the map's edge in reading order, and then past the last row.
+fn next_on_edge(forest: Forest, cell: Cell) -> Cell {
+  if cell.x == forest.width - 1 { return Cell { x: 0, y: cell.y + 1 } }
+  Cell { x: if 0 < cell.y < forest.height - 1 { forest.width - 1 } else { cell.x + 1 }, y: cell.y }
+}
+
+// If a cell is still undecided, makes it the end of its whole pond.
+inline fn gather_at(
+  end: Cell,
+  edit forest: Forest,
+  edit flats: Flats,
+  edit wave: List<Cell>,
+  edit next: List<Cell>,
+) {
+  spec start = Crossing { forest: old forest, flats: old flats }
+
+  proved require start.is_at_rest() and wave.is_empty() and forest.has(end)
+  claim Crossing { forest, flats }.is_at_rest() and wave.is_empty()
+  claim Crossing { forest, flats }.gathers_at(start, end)
+
+  if not flats.undecided.remove(end.x, end.y) { return }
+  wave.push(end)
+  spec seeded = Crossing { forest, flats }
+  proof seed_starts_a_wave(start, seeded, end, wave)
+  spread(edit forest, edit flats, edit wave, edit next)
+  proof pond_is_gathered(start, seeded, Crossing { forest, flats }, end)
 }
 
 // Decides every undecided cell that's connected to the wave, and leaves the wave empty.

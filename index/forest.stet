@@ -30,6 +30,10 @@ pub spec fn Forest.spans(self, x: Int, y: Int) -> Bool {
   0 <= x < 32 * @tiles_across and 0 <= y < 32 * @tiles_down
 }
 
+pub spec fn Forest.is_on_edge(self, x: Int, y: Int) -> Bool {
+  x == 0 or y == 0 or x == @width - 1 or y == @height - 1
+}
+
 pub spec fn tile_number(tiles_across: Int, x: Int, y: Int) -> Int { y / 32 * tiles_across + x / 32 }
 
 // The way that's stored for a cell, which is 0 for an end.

@@ -194,18 +194,57 @@ pub spec fn Crossing.gathers(self, before: Crossing) -> Bool {
   }
 }
 
+// Whether it gathers, and `end` is decided, and no other cell was made an end.
+pub spec fn Crossing.gathers_at(self, before: Crossing, end: Cell) -> Bool {
+  @gathers(before) and not @flats.undecided.has(end.x, end.y) and every x: Int {
+    every y: Int {
+      if @is_new_end(before, x, y) { x == end.x and y == end.y }
+    }
+  }
+}
+
+// Whether it gathers, with ends only on the map's edge, and the edge is decided up to `next`.
+pub spec fn Crossing.gathers_on_edge(self, before: Crossing, next: Cell) -> Bool {
+  @gathers(before) and every x: Int {
+    every y: Int {
+      if @forest.is_on_edge(x, y) {
+        if y < next.y or (y == next.y and x < next.x) { not @flats.undecided.has(x, y) }
+      } else {
+        not @is_new_end(before, x, y)
+      }
+    }
+  }
+}
+
+spec fn Crossing.is_new_end(self, before: Crossing, x: Int, y: Int) -> Bool {
+  before.flats.undecided.has(x, y) and not @flats.undecided.has(x, y) and @forest.way(x, y) == 0
+}
+
+// Whether the waves so far have spread as far as they can. The ranks are what rule out a loop.
+pub spec fn Crossing.is_at_rest(self) -> Bool {
+  @is_sound() and @is_ranked() and is_whole_wave(@flats, [])
+}
+
 // Whether waves spread as far as they could, to reach `drained`, and only then were ends made.
-pub spec fn Crossing.completes_by(self, start: Crossing, drained: Crossing) -> Bool {
-  drained.is_sound()
+// Those on the map's edge came first, and left only the ponds of `inland`.
+pub spec fn Crossing.completes_by(
+  self,
+  start: Crossing,
+  drained: Crossing,
+  inland: Crossing,
+) -> Bool {
+  drained.is_at_rest()
     and drained.extends(start)
-    and is_whole_wave(drained.flats, [])
-    and @gathers(drained)
-    and @is_sound()
-    and @is_ranked()
+    and inland.is_at_rest()
+    and inland.gathers_on_edge(drained, Cell { x: 0, y: @forest.height })
+    and @is_at_rest()
+    and @gathers(inland)
 }
 
 pub spec fn Crossing.completes(self, start: Crossing) -> Bool {
-  any drained: Crossing { @completes_by(start, drained) }
+  any drained: Crossing {
+    any inland: Crossing { @completes_by(start, drained, inland) }
+  }
 }
 
 // A number for each cell, row by row, that's never above 0.

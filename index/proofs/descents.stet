@@ -1,4 +1,4 @@
-// Why a forest keeps NOTES.md's first two rules once its flats are crossed.
+// Why a forest keeps NOTES.md's rules 1, 2 and 15 once its flats are crossed.
 
 import ../forest { Cell, Forest }
 import ../grid { Grid }
@@ -6,7 +6,11 @@ import ../waves { Crossing, Ranks }
 import ../ways { is_way, x_step, y_step }
 
 spec fn is_built(grid: Grid, start: Crossing, drained: Crossing, end: Crossing) -> Bool {
-  start.flats.are_found(grid, start.forest) and end.completes_by(start, drained)
+  start.flats.are_found(grid, start.forest)
+    and drained.is_sound()
+    and drained.extends(start)
+    and end.gathers(drained)
+    and end.is_at_rest()
 }
 
 proof fn level_cells_are_equal(grid: Grid, x: Int, y: Int, across: Int, down: Int) {
@@ -114,7 +118,7 @@ proof fn descents_end(grid: Grid, start: Crossing, drained: Crossing, end: Cross
   }
 }
 
-// The ground that no wave reached from a way down, and the pits of one cell.
+// The ground that no wave has reached, and the pits of one cell.
 spec fn is_hollow(grid: Grid, drained: Crossing, x: Int, y: Int) -> Bool {
   drained.flats.undecided.has(x, y)
     or (grid.is_level(x, y) and not grid.has_outlet(x, y) and not grid.is_undecided(x, y))
@@ -130,8 +134,8 @@ spec fn are_closed(grid: Grid, drained: Crossing) -> Bool {
   }
 }
 
-proof fn hollows_are_closed(grid: Grid, start: Crossing, drained: Crossing, end: Crossing) {
-  require is_built(grid, start, drained, end)
+proof fn hollows_are_closed(grid: Grid, start: Crossing, drained: Crossing) {
+  require start.flats.are_found(grid, start.forest), drained.gathers(start), drained.is_at_rest()
   claim are_closed(grid, drained)
 
   prove every from: Cell {
@@ -169,23 +173,84 @@ proof fn hollow_is_bottom(grid: Grid, drained: Crossing, cell: Cell) {
   }
 }
 
+// A cell on the edge stands in for its own missing neighbor, so it's never taken for a pit.
+proof fn edge_has_no_pits(grid: Grid, x: Int, y: Int) {
+  require grid.is_on_edge(Cell { x, y }), grid.is_level(x, y), not grid.has_outlet(x, y)
+  claim grid.is_undecided(x, y)
+
+  (across, down) = (
+    Int(x == grid.width - 1) - Int(x == 0 and grid.width > 1),
+    Int(y == grid.height - 1) - Int(y == 0 and grid.height > 1),
+  )
+  prove grid.at(x + across, y + down) == grid.at(x, y)
+}
+
+proof fn hollow_is_inland(grid: Grid, inland: Crossing, cell: Cell) {
+  require are_closed(grid, inland), is_hollow(grid, inland, cell.x, cell.y)
+  require every x: Int {
+    every y: Int {
+      if inland.flats.undecided.has(x, y) { not grid.is_on_edge(Cell { x, y }) }
+    }
+  }
+
+  claim grid.is_inland(cell)
+
+  prove every route: List<Cell> {
+    if route.size > 0
+        and route[0] == cell
+        and every i in 1..route.size { grid.allows(route[i - 1], route[i]) } {
+      every step in route { not grid.is_on_edge(step) }
+    }
+  } by {
+    prove every i in 0..route.size { is_hollow(grid, inland, route[i].x, route[i].y) }
+    prove every step in route { not grid.is_on_edge(step) } by {
+      if grid.is_on_edge(step)
+          and grid.is_level(step.x, step.y)
+          and not grid.has_outlet(step.x, step.y) {
+        edge_has_no_pits(grid, step.x, step.y)
+      }
+    }
+  }
+}
+
+proof fn stages_are_right(
+  grid: Grid,
+  start: Crossing,
+  drained: Crossing,
+  inland: Crossing,
+  end: Crossing,
+) {
+  require start.flats.are_found(grid, start.forest), end.completes_by(start, drained, inland)
+  claim grid.has_descents(end.forest)
+
+  prove end.gathers(drained)
+  prove drained.gathers(start)
+  prove inland.gathers(start)
+
+  ways_are_right(grid, start, drained, end)
+  descents_end(grid, start, drained, end)
+  hollows_are_closed(grid, start, drained)
+  hollows_are_closed(grid, start, inland)
+  prove every cell: Cell {
+    if end.forest.has(cell) { grid.descends(cell, end.forest.next(cell)) }
+  } by {
+    if end.forest.way(cell.x, cell.y) == 0 {
+      unfold grid.is_first_way(cell.x, cell.y, start.forest.way(cell.x, cell.y))
+      hollow_is_bottom(grid, drained, cell)
+      if not grid.is_on_edge(cell) { hollow_is_inland(grid, inland, cell) }
+    }
+  }
+}
+
 pub proof fn are_right(grid: Grid, start: Crossing, end: Crossing) {
   require start.flats.are_found(grid, start.forest), end.completes(start)
   claim grid.has_descents(end.forest)
 
   prove every drained: Crossing {
-    if end.completes_by(start, drained) { grid.has_descents(end.forest) }
-  } by {
-    ways_are_right(grid, start, drained, end)
-    descents_end(grid, start, drained, end)
-    hollows_are_closed(grid, start, drained, end)
-    prove every cell: Cell {
-      if end.forest.has(cell) { grid.descends(cell, end.forest.next(cell)) }
-    } by {
-      if end.forest.way(cell.x, cell.y) == 0 {
-        unfold grid.is_first_way(cell.x, cell.y, start.forest.way(cell.x, cell.y))
-        hollow_is_bottom(grid, drained, cell)
-      }
+    every inland: Crossing {
+      if end.completes_by(start, drained, inland) { grid.has_descents(end.forest) }
     }
+  } by {
+    stages_are_right(grid, start, drained, inland, end)
   }
 }

@@ -55,20 +55,9 @@ proof fn seed_starts_a_wave(before: Crossing, after: Crossing, seed: Cell, wave:
   }
 }
 
-proof fn pond_is_gathered(
-  drained: Crossing,
-  before: Crossing,
-  seeded: Crossing,
-  after: Crossing,
-  seed: Cell,
-) {
-  require before.is_sound(),
-    before.gathers(drained),
-    is_seeded(before, seeded, seed),
-    after.extends(seeded)
-  claim after.gathers(drained) and after.undecided_count() < before.undecided_count()
-
-  waves.fewer_are_undecided(before, after)
+proof fn pond_is_gathered(before: Crossing, seeded: Crossing, after: Crossing, seed: Cell) {
+  require before.is_sound(), is_seeded(before, seeded, seed), after.extends(seeded)
+  claim after.gathers_at(before, seed)
 }
 
 spec fn has_all_around(open: Int, flats: Flats, cell: Cell) -> Bool {
