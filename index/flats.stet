@@ -80,6 +80,7 @@ pub fn cross_flats(edit forest: Forest, edit flats: Flats) {
     proof waves.fewer_are_undecided(before, Crossing { forest, flats })
   }
 
+  // These are the two states that the claim says there are.
   prove Crossing { forest, flats }.completes_by(start, drained, inland)
 }
 
@@ -108,7 +109,6 @@ inline fn gather_at(
   spec seeded = Crossing { forest, flats }
   proof seed_starts_a_wave(start, seeded, end, wave)
   spread(edit forest, edit flats, edit wave, edit next)
-  proof pond_is_gathered(start, seeded, Crossing { forest, flats }, end)
 }
 
 // Decides every undecided cell that's connected to the wave, and leaves the wave empty.

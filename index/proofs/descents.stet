@@ -177,12 +177,6 @@ proof fn hollow_is_bottom(grid: Grid, drained: Crossing, cell: Cell) {
 proof fn edge_has_no_pits(grid: Grid, x: Int, y: Int) {
   require grid.is_on_edge(Cell { x, y }), grid.is_level(x, y), not grid.has_outlet(x, y)
   claim grid.is_undecided(x, y)
-
-  (across, down) = (
-    Int(x == grid.width - 1) - Int(x == 0 and grid.width > 1),
-    Int(y == grid.height - 1) - Int(y == 0 and grid.height > 1),
-  )
-  prove grid.at(x + across, y + down) == grid.at(x, y)
 }
 
 proof fn hollow_is_inland(grid: Grid, inland: Crossing, cell: Cell) {
@@ -229,6 +223,8 @@ proof fn stages_are_right(
 
   ways_are_right(grid, start, drained, end)
   descents_end(grid, start, drained, end)
+
+  // No route leaves a hollow, either before those on the edge are gathered or after.
   hollows_are_closed(grid, start, drained)
   hollows_are_closed(grid, start, inland)
   prove every cell: Cell {

@@ -55,11 +55,6 @@ proof fn seed_starts_a_wave(before: Crossing, after: Crossing, seed: Cell, wave:
   }
 }
 
-proof fn pond_is_gathered(before: Crossing, seeded: Crossing, after: Crossing, seed: Cell) {
-  require before.is_sound(), is_seeded(before, seeded, seed), after.extends(seeded)
-  claim after.gathers_at(before, seed)
-}
-
 spec fn has_all_around(open: Int, flats: Flats, cell: Cell) -> Bool {
   0 <= open < 512 and every k in 0..9 {
     if flats.undecided.has(cell.x - 1 + k % 3, cell.y - 1 + k / 3) { has_bit(u64(open), k) }
