@@ -84,6 +84,11 @@ The spots can be in any order. One that's repeated, or that drains through anoth
 Their area may be in separate parts, so **draw `other_outers` as well as `outer`**. `holes` has the
 holes of every part, and a part may lie in another's hole, so fill all the rings as one shape.
 
+**A trail's cells need to share sides.** A descent can pass between two spots that only share a
+corner, so a slanting trail can miss a gully that crosses it, and all the slopes above. Wherever the
+trail steps diagonally, add one of the two cells beside that step: between (40, 59) and (41, 58),
+add (41, 59) or (40, 58).
+
 On a survey of 15,000 by 15,000 cells, 10,000 spots are counted in about 10 ms, however large their
 area is. The slowest ground that we found takes 60 ms. Their area takes 25 to 60 ms on that survey,
 and up to 2 s on a smooth ramp, where each spot has a long strip of its own.

@@ -47,6 +47,14 @@ test "a slanting trail" {
   expect_area(slope(), cells([(3, 0), (1, 2), (2, 1)]), expected)
 }
 
+test "a gully passes between spots that only share corners, but not those that share sides" {
+  terrain = Ground.of(100, 100, (x, y) => 10_000 - 10 * (x + y) + 100 * (x - y).abs()).terrain()
+  slanting = List.filled_by(21, k => Cell { x: 40 + k, y: 59 - k })
+  between = List.filled_by(20, k => Cell { x: 41 + k, y: 59 - k })
+  expect terrain.uphill_count_of(slanting) == 100
+  expect terrain.uphill_count_of(slanting + between) == 5149
+}
+
 test "a gully that's two cells wide, before and after filling" {
   raw: List<i32> = [
     90, 90, 90, 90, 90,
