@@ -1,11 +1,7 @@
 # Notes
 
 ## Open questions
-- How should an outline show an area that's in separate parts? Several spots can give one, such as
-  two finds in different gullies, and the ticket on them has no such case. One `outer` ring can't
-  keep rule 5 there, so `Outline` has a third field, `other_outers`, which is empty for one spot.
-  A caller's drawing code has to draw those rings too, and a pattern that lists all of an Outline's
-  fields has to add it.
+None.
 
 ## Rules that must always hold
 1. A descent never climbs, and never loops, even across flat ground.

@@ -128,7 +128,25 @@ that are joined to the map's edge are *outside* the survey, and become -21474836
 off into them. The *border* is the measured cells beside those or on the edge, and it never changes.
 NOTES.md has the exact rule.
 
-Filling has these limits:
+Filling can't know what the ground does in a gap, so **gaps can send a search to the wrong place**,
+with no warning. Look for them on the slopes above a spot before you trust its area.
+- **Joined gaps act as a channel, even through a ridge, at any depth.** A line of gaps across two
+  valleys sends the higher one's descents into the lower. Give the cells where it crosses the ridge
+  estimated elevations before you fill.
+- **An outside gap, however thin, takes every descent that comes beside it,** even along the
+  survey's boundary. So an unmeasured strip that touches the map's edge hides all that's above it,
+  and a gully beside the boundary drains out of the survey. Give such a strip estimated elevations
+  before you fill. Beside the boundary, do the same, or crop the gaps off the map, since a descent
+  never leaves the map itself.
+- **A gap is filled level, like a lake, and doesn't follow the slope.** All that enters it leaves
+  where its bank is lowest, often by one cell. So below a wide gap, the spots under that cell get too
+  much ground, and the others too little. Give the gap estimated elevations that follow the slope
+  before you fill, or ask about all the cells along its lower bank as several spots.
+
+An estimate can come from another map, or from the measured cells on either side. Put it in place
+of the marker. The answers are then only as good as the estimate.
+
+Filling also has these limits:
 - An index of filled ground answers for that ground, so a descent may cross a measured rise of up to
   the depth.
 - Outside gaps are still cells, so two descents that leave the survey may meet in one.

@@ -88,3 +88,8 @@ None of these breaks a rule, and the four above are still open. Cells are (x, y)
 10. **Only Stet programs can import it.** Nothing is an `export fn`, so `stet build --lib python`
     refuses it. A wrapper works, but can't export a call that takes `Cell` or fails with `OffMap`.
     Does SPEC.md's "other programs" mean other languages too?
+
+## 2027-01-09: the owner's decisions on both reviews
+- **Case 4 is changed.** Level ground with no way down now leads to the map's edge if it reaches it.
+- **Cases 1, 2, 5, 6 and 8 keep their answers,** and README.md gives each as a limit.
+- **Cases 3, 7, 9 and 10 keep their answers too,** and an outline shows separate parts as it did.

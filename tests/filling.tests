@@ -117,6 +117,57 @@ test "a map of nothing but gaps is all outside" {
     == Ground.of(side, side, (_, _) => -2147483648)
 }
 
+// Puts the marker in a rectangle, which includes both corners.
+fn with_gap(ground: Ground, first: (Int, Int), last: (Int, Int)) -> Ground {
+  Ground.of(ground.width, ground.height, (x, y) => {
+    if first.0 <= x <= last.0 and first.1 <= y <= last.1 { -9999 } else { ground.at(Cell { x, y }) }
+  })
+}
+
+test "a line of gaps is a channel through a ridge, unless the ridge's cells are given" {
+  valleys = Ground.of(100, 100, (x, y) => {
+    if x < 50 {
+      10_000 - 10 * y + 100 * (x - 25).abs()
+    } else {
+      9800 - 10 * y + 100 * (x - 75).abs()
+    }
+  })
+
+  depth = each(0, 50, Int.max_value())
+  cut = with_gap(valleys, (25, 50), (75, 50))
+  expect count_at(filled(valleys, depth), 25, 90) == 4459
+  expect count_at(filled(cut, depth, marker: -9999), 25, 90) == 1911
+
+  bridged = with_gap(with_gap(valleys, (25, 50), (47, 50)), (52, 50), (75, 50))
+  expect count_at(filled(bridged, depth, marker: -9999), 25, 90) == 4459
+}
+
+test "a thin outside gap takes every descent that comes beside it" {
+  slope = Ground.of(100, 100, (_, y) => 1000 - 10 * y)
+  expect count_at(filled(slope, 50), 40, 90) == 91
+  expect count_at(filled(with_gap(slope, (0, 50), (79, 50)), 50, marker: -9999), 40, 90) == 39
+}
+
+test "so does one along the survey's boundary, unless it's cropped off" {
+  gully = Ground.of(100, 100, (x, y) => 10_000 - 10 * y + 100 * (x - 1).abs())
+  expect count_at(filled(with_gap(gully, (0, 0), (0, 99)), 50, marker: -9999), 1, 90) == 99
+
+  cropped = Ground.of(99, 100, (x, y) => gully.at(Cell { x: x + 1, y }))
+  expect count_at(filled(cropped, 50), 0, 90) == 99 * 91
+}
+
+test "a wide gap on a slope is filled level, and sends everything out by one cell" {
+  slope = Ground.of(100, 100, (x, y) => 10_000 - 10 * y + x)
+  expect count_at(filled(slope, 50), 50, 70) == 71
+
+  lake = filled(with_gap(slope, (40, 40), (59, 59)), 50, marker: -9999)
+  expect count_at(lake, 50, 70) == 10
+
+  // The lower bank still catches all that's above the gap.
+  area = lake.terrain().uphill_area_of(List.filled_by(22, k => Cell { x: 39 + k, y: 60 }))
+  expect slope.terrain().uphill_area(Cell { x: 50, y: 60 }).cells().all(cell => area.has(cell))
+}
+
 test "the lowest elevation is only a gap if it's the marker" {
   pond = walled(9, [9, 0, -2147483648, 0, 4, 9])
   expect filled(pond, 5, marker: 0) == walled(9, [9, -2147483648, -2147483648, -2147483648, 4, 9])
