@@ -260,7 +260,7 @@ builds, which have the vector code:
 |-|-|
 | compare.sh | The answers and filled elevations against the model's, on maps of many tiles. |
 | fill.sh | That filling takes at most 17 bytes a cell, and at most 6 times as long on awkward ground as on a noisy survey, on maps of 16 million cells. |
-| large.sh | The rules, and every label's position, on maps of two million cells. |
+| large.sh | The rules, and every label's position, on maps of two million cells, and that a lake of nine million drains to its mouth. |
 | limits.sh | Descents, counts, checks and meeting points on level maps of up to 2^32 - 1 cells, with counts and positions above 2^31. It needs about 6 GB of memory. |
 | memory.sh | That the memory an index really holds is within 5% of `byte_size()`, and at most 9 bits for each cell of its tiles, on square and narrow maps. Building may add 5 bits, or 10 where there are many hollows. |
 | speed.sh | That a count, a check or a meeting point takes a small share of a whole descent's time, on maps whose descents have hundreds of thousands of steps. |
