@@ -1,14 +1,11 @@
 # Notes
 
-## Open questions
-None.
-
 ## Rules that must always hold
 1. A descent never climbs, and never loops, even across flat ground.
 2. A descent takes the steepest way down, and never stops while it could still get lower without
    climbing.
-3. A cell is in a spot's uphill area exactly when its descent passes through that spot. It's in
-   the area of several spots exactly when its descent passes through at least one of them.
+3. A cell is in the uphill area of a spot, or of a list of spots in any order, exactly when its
+   descent passes through at least one of them.
 4. The cell count that's reported for a spot, or for several, is the number of cells in the area.
 5. An outline goes around every cell of its area, and no others.
 6. Two descents meet at the first cell that they share, and if they share none, I'm told so.
@@ -22,32 +19,22 @@ None.
 11. On filled ground, a descent only ends on level ground that holds a bottom, a border cell or an
     outside gap.
 12. A bottom still traps what falls in: on filled ground, its own descent gets no lower.
-13. A list of one spot gives the same area and count as that spot does alone.
-14. The order of the spots doesn't change the area or the count.
-15. A descent that ends on level ground that reaches the map's edge ends on that edge.
+13. Level ground with no way down, which is a *closed flat*, leads to the first of its cells on the
+    map's edge, in reading order. If it has none there, it leads to its first cell. That goes for
+    outside gaps too.
 
 ## Other rules
-- A descent ends in any hollow, however small, so a noisy survey gives small uphill areas unless it's
-  filled first. Indexing fills nothing by itself.
-- Level ground with no way down leads to the first of its cells on the map's edge, in reading order.
-  If it has none there, it leads to its first cell. That goes for outside gaps too.
 - A descent never leaves the map. A cell on the edge only drains to a neighbor that's on it.
-- Cells are square. To the index every number is an elevation, including a marker such as -9999.
+- To the index every number is an elevation, including a marker such as -9999.
 - Of equally steep ways down, a cell takes the first of north, east, south, west, northeast,
   southeast, southwest and northwest.
 - A descent crosses flat ground in the fewest steps to a cell that has a way down, or to the flat's
   end if there's none. A diagonal counts as one step, and ties go in the same order.
 - Cells that only share a corner are inside one ring of an outline, so rings may touch at a corner.
 - An outline's rings are in reading order, by the west end of each one's northernmost side. So
-  `outer` is around the part with the area's first cell. A part may lie in another's hole.
-
-### Several spots
-- The spots may be any cells on the map. One that's repeated, or that drains through another, adds
-  nothing.
-- An empty list is refused, with a reason of its own. A list with spots that are off the map fails
-  as one such spot does, and names the first in the list.
-- Counting stays quick however large the area is. 10,000 spots on a survey of 15,000 by 15,000 cells
-  take well under a second. A longer list isn't refused.
+  `outer` is around the part with the area's first cell.
+- Counting several spots stays quick however large their area is. 10,000 spots on a survey of 15,000
+  by 15,000 cells take well under a second. A longer list isn't refused.
 
 ### Filling
 It takes a grid, a depth in the elevations' unit, and optionally a marker.
@@ -62,7 +49,5 @@ It takes a grid, a depth in the elevations' unit, and optionally a marker.
   earlier in reading order. That's judged on the elevations as given.
 - Border cells and bottoms keep their elevations, and outside gaps become -2147483648. Every other
   cell gets the lowest level of any way from it to a border cell or a bottom.
-- A grid that indexing refuses is refused for the same reason. After that, so is a negative depth,
-  with a reason of its own. Any other depth is allowed.
 - A noisy survey of 15,000 by 15,000 cells fills in about a minute or less, and no ground or depth
   makes that far slower.

@@ -136,7 +136,7 @@ pub spec fn Grid.is_inland(self, cell: Cell) -> Bool {
   }
 }
 
-// Whether NOTES.md's rules 1, 2 and 15 let a descent go from one cell to the next. A descent that
+// Whether NOTES.md's rules 1, 2 and 13 let a descent go from one cell to the next. A descent that
 // ends has the same cell for both.
 pub spec fn Grid.descends(self, from: Cell, to: Cell) -> Bool {
   @allows(from, to)

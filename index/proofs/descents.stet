@@ -1,4 +1,4 @@
-// Why a forest keeps NOTES.md's rules 1, 2 and 15 once its flats are crossed.
+// Why a forest keeps NOTES.md's rules 1, 2 and 13 once its flats are crossed.
 
 import ../forest { Cell, Forest }
 import ../grid { Grid }
