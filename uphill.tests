@@ -2,6 +2,7 @@ import random
 import sim
 import ./tests/grounds { Ground, Recipe, WideRecipe }
 import ./tests/model { Model }
+import ./tests/pairs { cells_at }
 
 // Smaller trunks than usual give a small map many junctions.
 type SmallTrunkSize = Int where 1 <= it <= 40
@@ -123,7 +124,7 @@ test "descents meet in a tile that they leave, and then come back into by its fa
   channel = List.filled_by(33, x => (x, 28)) + bend
   ground = Ground.of(36, 36, (x, y) => if channel.find((x, y)) is some(k) { -k } else { 1000 })
   (terrain, start) = (ground.terrain(), Cell { x: 0, y: 28 })
-  expect terrain.descent(start).map(cell => (cell.x, cell.y)) == channel
+  expect terrain.descent(start) == cells_at(channel)
   expect terrain.meeting_point(start, Cell { x: 10, y: 27 }) == Cell { x: 10, y: 28 }
 
   meetings = Model(ground).meeting_points(start)

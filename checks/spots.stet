@@ -3,9 +3,10 @@
 
 import random
 import unix { Process }
-import uphill { Cell, Corner, Outline, Terrain }
+import uphill { Cell, Outline, Terrain }
 import /bench/landscapes { Landscape }
 import /bench/survey
+import /tests/pairs { corners_at }
 
 const side = 15_000
 const spot_count = 10_000
@@ -37,8 +38,7 @@ fn check_long_trail() {
   verify(terrain.uphill_count_of(spots) == 90_000_000, "the long trail's count is right")
   verify(area.count() == 90_000_000 and area.runs.size == 9000, "its area has 9,000 whole rows")
 
-  corners = [(0, 0), (10_000, 0), (10_000, 9000), (0, 9000)]
-  outer = corners.map(((x, y)) => Corner { x, y })
+  outer = corners_at([(0, 0), (10_000, 0), (10_000, 9000), (0, 9000)])
   verify(area.outline() == Outline { outer, holes: [] }, "its outline is a rectangle")
 }
 

@@ -1,8 +1,9 @@
+import ../tests/pairs { corners_at }
+
 test "cells that only share a corner have one ring" {
   found = trace_rings([Run { y: 0, start: 0, end: 1 }, Run { y: 1, start: 1, end: 2 }])
   expect found.holes.is_empty()
-  expect found.outer.map(corner => (corner.x, corner.y))
-    == [(0, 0), (1, 0), (1, 1), (2, 1), (2, 2), (1, 2), (1, 1), (0, 1)]
+  expect found.outer == corners_at([(0, 0), (1, 0), (1, 1), (2, 1), (2, 2), (1, 2), (1, 1), (0, 1)])
 }
 
 test "four cells in a diamond enclose a hole" {
@@ -29,10 +30,8 @@ fn traced(rows: [Str]) -> Outline {
   trace_rings(runs)
 }
 
-fn corners(points: [(Int, Int)]) -> List<Corner> { points.map(((x, y)) => Corner { x, y }) }
-
 fn clockwise(left: Int, top: Int, right: Int, bottom: Int) -> List<Corner> {
-  corners([(left, top), (right, top), (right, bottom), (left, bottom)])
+  corners_at([(left, top), (right, top), (right, bottom), (left, bottom)])
 }
 
 test "parts that are side by side each have an outer ring" {
@@ -54,7 +53,7 @@ test "no ring crosses an empty row" {
 test "a part may lie in the hole of another, which needn't be the first" {
   expect traced(["#.#####", "..#...#", "..#.#.#", "..#...#", "..#####"]) == Outline {
     outer: clockwise(0, 0, 1, 1),
-    holes: [corners([(3, 4), (6, 4), (6, 1), (3, 1)])],
+    holes: [corners_at([(3, 4), (6, 4), (6, 1), (3, 1)])],
     other_outers: [clockwise(2, 0, 7, 5), clockwise(4, 2, 5, 3)],
   }
 }

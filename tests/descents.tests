@@ -1,30 +1,27 @@
 import uphill { Cell, OffMap, Terrain }
 import ./grounds { Ground, Recipe, Shape, WideRecipe }
 import ./model { Model }
+import ./pairs { cells_at }
 
 test "a descent crosses a shelf and goes on down" {
   terrain = Ground.drawn(["9555", "9995", "9912"]).terrain()
-  cells = terrain.descent(Cell { x: 0, y: 0 }).map(cell => (cell.x, cell.y))
-  expect cells == [(0, 0), (1, 0), (2, 0), (3, 1), (3, 2), (2, 2)]
-}
-
-fn descent_from(terrain: Terrain, x: Int, y: Int) -> List<(Int, Int)> {
-  terrain.descent(Cell { x, y }).map(cell => (cell.x, cell.y))
+  expect terrain.descent(Cell { x: 0, y: 0 })
+    == cells_at([(0, 0), (1, 0), (2, 0), (3, 1), (3, 2), (2, 2)])
 }
 
 test "level ground with no way down leads to the first of its cells on the map's edge" {
   terrain = Ground.drawn(["99999", "95559", "95955", "95999"]).terrain()
-  expect descent_from(terrain, 1, 3) == [(1, 3), (1, 2), (2, 1), (3, 1), (4, 2)]
+  expect terrain.descent(Cell { x: 1, y: 3 }) == cells_at([(1, 3), (1, 2), (2, 1), (3, 1), (4, 2)])
   expect terrain.uphill_count(Cell { x: 4, y: 2 }) == 20
   expect terrain.uphill_count(Cell { x: 1, y: 1 }) == 4
 
   level = Ground.drawn(["777", "777"]).terrain()
-  expect descent_from(level, 2, 1) == [(2, 1), (1, 1), (0, 0)]
+  expect level.descent(Cell { x: 2, y: 1 }) == cells_at([(2, 1), (1, 1), (0, 0)])
 }
 
 test "a way down comes before the map's edge" {
   terrain = Ground.drawn(["99999", "35555", "99999"]).terrain()
-  expect descent_from(terrain, 4, 1) == [(4, 1), (3, 1), (2, 1), (1, 1), (0, 1)]
+  expect terrain.descent(Cell { x: 4, y: 1 }) == cells_at([(4, 1), (3, 1), (2, 1), (1, 1), (0, 1)])
   expect terrain.uphill_count(Cell { x: 0, y: 1 }) == 15
 }
 

@@ -1,6 +1,7 @@
 import uphill { BadGrid, Cell, NegativeDepth, fill_hollows }
 import ./fill_model { FillModel }
 import ./grounds { Ground, Recipe, Survey }
+import ./pairs { cells_at }
 
 // The rows go from north to south.
 fn of_rows(rows: [List<i32>]) -> Ground { Ground.of(rows[0].size, rows.size, (x, y) => rows[y][x]) }
@@ -106,8 +107,7 @@ test "gaps outside the survey become the lowest ground, and the border beside th
 test "outside gaps lead to the map's edge" {
   survey = of_rows([[9, 9, 9, 9, 9], [9, 8, -9999, 8, 9], [9, 8, -9999, 8, 9], [9, 9, -9999, 9, 9]])
   after = filled(survey, 0, marker: -9999)
-  cells = after.terrain().descent(Cell { x: 1, y: 1 }).map(cell => (cell.x, cell.y))
-  expect cells == [(1, 1), (2, 1), (2, 2), (2, 3)]
+  expect after.terrain().descent(Cell { x: 1, y: 1 }) == cells_at([(1, 1), (2, 1), (2, 2), (2, 3)])
   expect count_at(after, 2, 3) == 20
 }
 

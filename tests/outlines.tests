@@ -2,12 +2,11 @@ import random
 import uphill { Area, Cell, Corner }
 import ./grounds { Ground, Recipe }
 import ./model { Model }
-
-fn pairs(ring: [Corner]) -> List<(Int, Int)> { ring.map(corner => (corner.x, corner.y)) }
+import ./pairs { corners_at }
 
 test "one cell's outline is its four corners" {
   outline = Ground.drawn(["01"]).terrain().uphill_area(Cell { x: 1, y: 0 }).outline()
-  expect pairs(outline.outer) == [(1, 0), (2, 0), (2, 1), (1, 1)]
+  expect outline.outer == corners_at([(1, 0), (2, 0), (2, 1), (1, 1)])
   expect outline.holes.is_empty()
 }
 
@@ -15,9 +14,9 @@ test "a hollow on a slope is a hole in the area around it" {
   ground =
     Ground.drawn(["0111111", "1111111", "1133311", "1132311", "1133311", "1111111", "1111111"])
   outline = ground.terrain().uphill_area(Cell { x: 0, y: 0 }).outline()
-  expect pairs(outline.outer) == [(0, 0), (7, 0), (7, 7), (0, 7)]
+  expect outline.outer == corners_at([(0, 0), (7, 0), (7, 7), (0, 7)])
   expect outline.holes.size == 1
-  expect pairs(outline.holes[0]) == [(3, 4), (4, 4), (4, 3), (3, 3)]
+  expect outline.holes[0] == corners_at([(3, 4), (4, 4), (4, 3), (3, 3)])
 }
 
 // The sides of the area's cells that face out of it, each going clockwise around its cell.

@@ -1,10 +1,8 @@
 import random
-import uphill { Cell, Corner, NoSpots, OffMap, Outline, Run, Terrain, fill_hollows }
+import uphill { Cell, NoSpots, OffMap, Outline, Run, Terrain, fill_hollows }
 import ./grounds { Ground, Recipe, WideRecipe }
 import ./model { Model }
-
-fn cells(points: [(Int, Int)]) -> List<Cell> { points.map(((x, y)) => Cell { x, y }) }
-fn ring(points: [(Int, Int)]) -> List<Corner> { points.map(((x, y)) => Corner { x, y }) }
+import ./pairs { cells_at, corners_at }
 
 fn gully() -> Terrain {
   Terrain(3, 4, [60, 90, 62, 50, 80, 52, 70, 30, 70, 60, 10, 60])
@@ -19,32 +17,33 @@ fn expect_area(terrain: Terrain, spots: [Cell], expected: [Cell]) {
 }
 
 test "a list of one spot" {
-  expected = cells([(0, 0), (1, 0), (2, 0), (0, 1), (1, 1), (2, 1), (1, 2)])
-  expect_area(gully(), cells([(1, 2)]), expected)
+  expected = cells_at([(0, 0), (1, 0), (2, 0), (0, 1), (1, 1), (2, 1), (1, 2)])
+  expect_area(gully(), cells_at([(1, 2)]), expected)
 }
 
 test "both banks of a gully, in either order" {
-  spots = cells(each([(0, 1), (2, 1)], [(2, 1), (0, 1)]))
-  expect_area(gully(), spots, cells([(0, 0), (1, 0), (2, 0), (0, 1), (2, 1)]))
+  spots = cells_at(each([(0, 1), (2, 1)], [(2, 1), (0, 1)]))
+  expect_area(gully(), spots, cells_at([(0, 0), (1, 0), (2, 0), (0, 1), (2, 1)]))
 
   area = gully().uphill_area_of(spots)
-  outer = ring([(0, 0), (3, 0), (3, 2), (2, 2), (2, 1), (1, 1), (1, 2), (0, 2)])
+  outer = corners_at([(0, 0), (3, 0), (3, 2), (2, 2), (2, 1), (1, 1), (1, 2), (0, 2)])
   expect not area.has(Cell { x: 1, y: 1 })
   expect area.outline() == Outline { outer, holes: [] }
 }
 
 test "a trail across a slope" {
-  spots = cells([(1, 2), (2, 2), (3, 2)])
+  spots = cells_at([(1, 2), (2, 2), (3, 2)])
   expect_area(slope(), spots, List.filled_by(9, i => Cell { x: 1 + i % 3, y: i / 3 }))
 
   area = slope().uphill_area_of(spots)
   expect area.runs == List.filled_by(3, y => Run { y, start: 1, end: 4 })
-  expect area.outline() == Outline { outer: ring([(1, 0), (4, 0), (4, 3), (1, 3)]), holes: [] }
+  expect area.outline()
+    == Outline { outer: corners_at([(1, 0), (4, 0), (4, 3), (1, 3)]), holes: [] }
 }
 
 test "a slanting trail" {
-  expected = cells([(1, 0), (2, 0), (3, 0), (1, 1), (2, 1), (1, 2)])
-  expect_area(slope(), cells([(3, 0), (1, 2), (2, 1)]), expected)
+  expected = cells_at([(1, 0), (2, 0), (3, 0), (1, 1), (2, 1), (1, 2)])
+  expect_area(slope(), cells_at([(3, 0), (1, 2), (2, 1)]), expected)
 }
 
 test "a gully passes between spots that only share corners, but not those that share sides" {
@@ -63,7 +62,7 @@ test "a gully that's two cells wide, before and after filling" {
     90, 90, 90, 90, 90,
   ]
 
-  spots = cells([(3, 1), (3, 2)])
+  spots = cells_at([(3, 1), (3, 2)])
   expect_area(Terrain(5, 4, raw), spots, List.filled_by(4, y => Cell { x: 3, y }))
 
   filled = Terrain(5, 4, fill_hollows(5, 4, raw, 3))
@@ -73,15 +72,15 @@ test "a gully that's two cells wide, before and after filling" {
 }
 
 test "a spot that's repeated, or that drains through another, adds nothing" {
-  spots = cells([(0, 0), (1, 2), (0, 1), (1, 2), (0, 0)])
+  spots = cells_at([(0, 0), (1, 2), (0, 1), (1, 2), (0, 0)])
   expect_area(gully(), spots, gully().uphill_area(Cell { x: 1, y: 2 }).cells())
 }
 
 test "spots on separate slopes have an outer ring each" {
-  expect slope().uphill_area_of(cells([(3, 0), (1, 1)])).outline() == Outline {
-    outer: ring([(1, 0), (2, 0), (2, 2), (1, 2)]),
+  expect slope().uphill_area_of(cells_at([(3, 0), (1, 1)])).outline() == Outline {
+    outer: corners_at([(1, 0), (2, 0), (2, 2), (1, 2)]),
     holes: [],
-    other_outers: [ring([(3, 0), (4, 0), (4, 1), (3, 1)])],
+    other_outers: [corners_at([(3, 0), (4, 0), (4, 1), (3, 1)])],
   }
 }
 
@@ -93,7 +92,7 @@ test "an empty list is refused" {
 
 test "the first spot that's off the map is named" {
   (x, y) = each((3, 0), (0, 4), (-1, 0), (Int.max_value(), Int.min_value()))
-  spots = cells([(0, 1), (x, y), (0, -1)])
+  spots = cells_at([(0, 1), (x, y), (0, -1)])
   expect gully().uphill_area_of(spots) fails OffMap { cell: Cell { x, y } }
   expect gully().uphill_count_of(spots) fails OffMap { cell: Cell { x, y } }
 }
