@@ -119,6 +119,18 @@ test "a lone channel drains through its tiles, even if it only crosses their cor
   }
 }
 
+test "a descent that enters a tile by its far corner is found there, and the one beside it isn't" {
+  terrain = Ground.of(64, 64, (x, y) => 10 * (x + y)).terrain()
+  (spot, beside) = (Cell { x: 20, y: 20 }, Cell { x: 21, y: 20 })
+  expect terrain.uphill_count(spot) == 44 and terrain.uphill_count(beside) == 43
+  expect terrain.uphill_count_of([Cell { x: 40, y: 40 }, spot, beside]) == 87
+
+  (on_diagonal, off_diagonal) = (Cell { x: 63, y: 63 }, Cell { x: 63, y: 62 })
+  expect terrain.drains_through(on_diagonal, spot)
+  expect not terrain.drains_through(off_diagonal, spot)
+  expect terrain.meeting_point(on_diagonal, off_diagonal) == Cell { x: 0, y: 0 }
+}
+
 test "descents meet in a tile that they leave, and then come back into by its far corner" {
   bend = [(33, 29), (33, 30), (33, 31), (32, 32), (31, 31)]
   channel = List.filled_by(33, x => (x, 28)) + bend

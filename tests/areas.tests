@@ -1,6 +1,7 @@
 import uphill { Cell, Run }
 import ./grounds { Ground, Recipe }
 import ./model { Model }
+import ./pairs { corners_at }
 
 test "a gully's area takes in the slopes above it, and nothing below" {
   terrain = Ground.drawn(["09789", "09679", "09599", "00400"]).terrain()
@@ -12,6 +13,15 @@ test "a gully's area takes in the slopes above it, and nothing below" {
   ]
 
   expect area.count() == 7
+}
+
+test "on a smooth slope, an area follows one of the eight directions and not the fall line" {
+  (terrain, spot) =
+    (Ground.of(200, 200, (x, y) => -4 * x - 10 * y).terrain(), Cell { x: 150, y: 150 })
+  area = terrain.uphill_area(spot)
+  expect area.cells() == List.filled_by(151, y => Cell { x: 150, y })
+  expect area.outline().outer == corners_at([(150, 0), (151, 0), (151, 151), (150, 151)])
+  expect not terrain.drains_through(Cell { x: 90, y: 0 }, spot)
 }
 
 test "a cell is in a spot's area exactly when its descent passes through it" (recipe: Recipe) {

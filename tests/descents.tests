@@ -19,6 +19,18 @@ test "level ground with no way down leads to the first of its cells on the map's
   expect level.descent(Cell { x: 2, y: 1 }) == cells_at([(2, 1), (1, 1), (0, 0)])
 }
 
+test "an inland flat leads to its first cell, and one with two mouths to the first mouth" {
+  terrain =
+    Ground.drawn(["9999999", "9944999", "9449999", "9999999", "6666666", "9999999"]).terrain()
+  (inland, end) = (Cell { x: 1, y: 2 }, Cell { x: 2, y: 1 })
+  (west, east) = (Cell { x: 0, y: 4 }, Cell { x: 6, y: 4 })
+  expect terrain.descent(inland) == [inland, end]
+  expect terrain.descent(east) == List.filled_by(7, k => Cell { x: 6 - k, y: 4 })
+  expect [end, west, east].map(spot => terrain.uphill_count(spot)) == [22, 20, 5]
+  expect terrain.uphill_count_of([west, east]) == 20
+  expect terrain.meeting_point(inland, east) is none
+}
+
 test "a way down comes before the map's edge" {
   terrain = Ground.drawn(["99999", "35555", "99999"]).terrain()
   expect terrain.descent(Cell { x: 4, y: 1 }) == cells_at([(4, 1), (3, 1), (2, 1), (1, 1), (0, 1)])
@@ -135,6 +147,14 @@ test "a cell that's off the map is refused, even if it's inside the last tile" {
   expect terrain.meeting_point(inside, outside) fails OffMap { cell: outside }
   expect terrain.uphill_count(outside) fails OffMap { cell: outside }
   expect terrain.uphill_area(outside) fails OffMap { cell: outside }
+}
+
+test "of two cells that are off the map, the one that was given first is named" {
+  terrain = Ground.drawn(["123", "456"]).terrain()
+  (east, south) = (Cell { x: 3, y: 0 }, Cell { x: 0, y: 2 })
+  (first, second) = each((east, south), (south, east))
+  expect terrain.drains_through(first, second) fails OffMap { cell: first }
+  expect terrain.meeting_point(first, second) fails OffMap { cell: first }
 }
 
 test "a refusal says what was wrong" {

@@ -111,6 +111,14 @@ test "outside gaps lead to the map's edge" {
   expect count_at(after, 2, 3) == 20
 }
 
+test "two descents that leave the survey on opposite sides of a ridge may meet outside it" {
+  ridge = [-9999, 10, 20, 30, 20, 10, -9999]
+  after = filled(Ground.of(7, 4, (x, y) => if y == 0 { -9999 } else { ridge[x] }), 5, marker: -9999)
+  expect after.terrain().meeting_point(Cell { x: 2, y: 2 }, Cell { x: 4, y: 2 })
+    == Cell { x: 0, y: 0 }
+  expect count_at(after, 0, 0) == 28
+}
+
 test "a map of nothing but gaps is all outside" {
   side = each(2, 5)
   expect filled(Ground.of(side, side, (_, _) => 32767), each(0, 100), marker: 32767)
@@ -166,6 +174,24 @@ test "a wide gap on a slope is filled level, and sends everything out by one cel
   // The lower bank still catches all that's above the gap.
   area = lake.terrain().uphill_area_of(List.filled_by(22, k => Cell { x: 39 + k, y: 60 }))
   expect slope.terrain().uphill_area(Cell { x: 50, y: 60 }).cells().all(cell => area.has(cell))
+}
+
+// The gully falls to the south along x = 50, and its reading at (50, 80) is too low by `error`.
+fn misread_gully(error: Int) -> Ground {
+  Ground.of(100, 100, (x, y) => {
+    10_000 - 10 * y + 100 * (x - 50).abs() - if (x, y) == (50, 80) { error } else { 0 }
+  })
+}
+
+test "one reading that's too low to fill makes a bottom, and hides the gully above it" {
+  head = Cell { x: 50, y: 0 }
+  mended = filled(misread_gully(60), 50)
+  expect count_at(mended, 50, 90) == 9100
+  expect mended.terrain().descent(head).last() == Cell { x: 50, y: 99 }
+
+  cut = filled(misread_gully(61), 50)
+  expect count_at(cut, 50, 90) == 900
+  expect cut.terrain().descent(head).last() == Cell { x: 50, y: 80 }
 }
 
 test "the lowest elevation is only a gap if it's the marker" {

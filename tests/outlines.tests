@@ -1,5 +1,5 @@
 import random
-import uphill { Area, Cell, Corner }
+import uphill { Area, Cell, Corner, Outline }
 import ./grounds { Ground, Recipe }
 import ./model { Model }
 import ./pairs { corners_at }
@@ -17,6 +17,33 @@ test "a hollow on a slope is a hole in the area around it" {
   expect outline.outer == corners_at([(0, 0), (7, 0), (7, 7), (0, 7)])
   expect outline.holes.size == 1
   expect outline.holes[0] == corners_at([(3, 4), (4, 4), (4, 3), (3, 3)])
+}
+
+test "an island in a hole has an outer ring of its own" {
+  from_middle = [1, 5, 2, 6, 0, 0]
+  ground = Ground.of(11, 11, (x, y) => from_middle[max((x - 5).abs(), (y - 5).abs())])
+  area = ground.terrain().uphill_area_of([Cell { x: 0, y: 0 }, Cell { x: 5, y: 5 }])
+  island = [
+    (5, 4),
+    (6, 4),
+    (6, 5),
+    (7, 5),
+    (7, 6),
+    (6, 6),
+    (6, 7),
+    (5, 7),
+    (5, 6),
+    (4, 6),
+    (4, 5),
+    (5, 5),
+  ]
+
+  expect area.count() == 101
+  expect area.outline() == Outline {
+    outer: corners_at([(0, 0), (11, 0), (11, 11), (0, 11)]),
+    holes: [corners_at([(3, 8), (8, 8), (8, 3), (3, 3)])],
+    other_outers: [corners_at(island)],
+  }
 }
 
 // The sides of the area's cells that face out of it, each going clockwise around its cell.
