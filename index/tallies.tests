@@ -26,7 +26,7 @@ test "a label's range is as long as its area, and is inside those below it and n
 }
 
 // Only a tall map's bands have enough tiles for that.
-test "that holds where labels are finished before the tile below them is scanned" {
+test "ranges are right where labels are finished before the tile below them is scanned" {
   ground = grounds.shaped(each(Shape.all), each(2, 34), 6000, 1)
   expect ranges.misplaced_label(ground, 512) is none
 }

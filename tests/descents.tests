@@ -37,41 +37,36 @@ test "a way down comes before the map's edge" {
   expect terrain.uphill_count(Cell { x: 0, y: 1 }) == 15
 }
 
-test "every cell goes the way that the model does" (recipe: Recipe) {
-  ground = recipe.ground()
+fn expect_steps_of_model(ground: Ground) {
   (terrain, plain) = (ground.terrain(), Model(ground))
   for cell in ground.cells() { expect terrain.next_cell(cell) == plain.next_cell(cell) }
 }
 
-test "so does every cell of a map that's tall enough to be built in parts" {
-  ground = grounds.shaped(each(Shape.all), 11, 150, 1)
-  (terrain, plain) = (ground.terrain(), Model(ground))
-  for cell in ground.cells() { expect terrain.next_cell(cell) == plain.next_cell(cell) }
+test "steps match the model's on a map of one tile" (recipe: Recipe) {
+  expect_steps_of_model(recipe.ground())
 }
 
-test "so does every cell of a map with several tiles" (recipe: WideRecipe) {
-  ground = recipe.ground()
-  (terrain, plain) = (ground.terrain(), Model(ground))
-  for cell in ground.cells() { expect terrain.next_cell(cell) == plain.next_cell(cell) }
+test "steps match the model's on a map that's tall enough to be built in parts" {
+  expect_steps_of_model(grounds.shaped(each(Shape.all), 11, 150, 1))
 }
 
-test "so does every cell of a closed lake whose waves grow wide and then narrow" {
+test "steps match the model's on a map with several tiles" (recipe: WideRecipe) {
+  expect_steps_of_model(recipe.ground())
+}
+
+test "steps match the model's on a closed lake whose waves grow wide and then narrow" {
   ground = Ground.of(190, 110, (x, y) => Int(y < (x - 95).abs() / 8 or (y == 90 and x != 30)))
-  (terrain, plain) = (ground.terrain(), Model(ground))
-  for cell in ground.cells() { expect terrain.next_cell(cell) == plain.next_cell(cell) }
+  expect_steps_of_model(ground)
 }
 
-test "so does every cell of a walled lake, on whichever side its mouth is" {
+test "steps match the model's on a walled lake, on whichever side its mouth is" {
   mouth = each((150, 0), (189, 64), (31, 109), (0, 95), (189, 109))
   ground = Ground.of(190, 110, (x, y) => Int(not (0 < x < 189 and 0 < y < 109) and (x, y) != mouth))
-  (terrain, plain) = (ground.terrain(), Model(ground))
-  for cell in ground.cells() { expect terrain.next_cell(cell) == plain.next_cell(cell) }
+  expect_steps_of_model(ground)
 }
 
-test "so does every cell of filled ground" (recipe: Recipe, seed: u16) {
-  ground = recipe.ground().surveyed(seed).filled()
-  (terrain, plain) = (ground.terrain(), Model(ground))
-  for cell in ground.cells() { expect terrain.next_cell(cell) == plain.next_cell(cell) }
+test "steps match the model's on filled ground" (recipe: Recipe, seed: u16) {
+  expect_steps_of_model(recipe.ground().surveyed(seed).filled())
 }
 
 test "a descent never jumps, climbs or loops" (recipe: Recipe) {

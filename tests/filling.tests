@@ -42,7 +42,7 @@ test "a filled gully drains to its mouth on the map's edge" {
   expect count_at(kept, 2, 1) == 18
 }
 
-test "so does one whose mouth is to the south" {
+test "a filled gully drains to its mouth on the map's south edge" {
   bed = [60, 50, 38, 38, 38, 40]
   mended = filled(Ground.of(3, 6, (x, y) => if x == 1 { bed[y] } else { 90 }), 5)
   expect mended.terrain().descent(Cell { x: 1, y: 0 }) == List.filled_by(6, y => Cell { x: 1, y })
@@ -156,7 +156,7 @@ test "a thin outside gap takes every descent that comes beside it" {
   expect count_at(filled(with_gap(slope, (0, 50), (79, 50)), 50, marker: -9999), 40, 90) == 39
 }
 
-test "so does one along the survey's boundary, unless it's cropped off" {
+test "an outside gap along the survey's boundary drains a gully, unless it's cropped off" {
   gully = Ground.of(100, 100, (x, y) => 10_000 - 10 * y + 100 * (x - 1).abs())
   expect count_at(filled(with_gap(gully, (0, 0), (0, 99)), 50, marker: -9999), 1, 90) == 99
 

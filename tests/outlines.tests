@@ -110,7 +110,7 @@ test "an outline follows each exposed side of its area once, and nothing else" (
   }
 }
 
-test "so does that of several spots, however many parts their area has" (recipe: Recipe) {
+test "an outline of several spots follows just the exposed sides of every part" (recipe: Recipe) {
   ground = recipe.ground()
   (terrain, plain) = (ground.terrain(), Model(ground))
   var rng = random.new(recipe.seed)

@@ -107,7 +107,7 @@ test "a cell is in the area exactly when its descent passes through a spot" (rec
   expect_area(terrain, spots, expected)
 }
 
-test "that holds from one tile to another, with the spots in any order" (recipe: WideRecipe) {
+test "spots in any order have the model's area and count, across tiles" (recipe: WideRecipe) {
   ground = recipe.ground()
   (terrain, plain) = (ground.terrain(), Model(ground))
   var rng = random.new(recipe.seed)
