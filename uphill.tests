@@ -1,11 +1,8 @@
 import random
 import sim
-import ./tests/grounds { Ground, Recipe, WideRecipe }
+import ./tests/grounds { Ground, Recipe, TrunkSize, WideRecipe }
 import ./tests/model { Model }
 import ./tests/pairs { cells_at }
-
-// Smaller trunks than usual give a small map many junctions.
-type SmallTrunkSize = Int where 1 <= it <= 40
 
 fn with_trunks(ground: Ground, trunk_size: Int) -> Terrain {
   build(ground.width, ground.height, ground.elevations, trunk_size)
@@ -40,10 +37,7 @@ test "on a tall map of short slopes, no cell drains through the one above it" {
   }
 }
 
-test "two descents meet at the first cell that they share" (
-  recipe: Recipe,
-  trunk_size: SmallTrunkSize,
-) {
+test "two descents meet at the first cell that they share" (recipe: Recipe, trunk_size: TrunkSize) {
   ground = recipe.ground()
   (terrain, plain, cells) = (with_trunks(ground, trunk_size), Model(ground), ground.cells())
   descents = cells.map(cell => plain.descent(cell))
@@ -58,7 +52,7 @@ test "two descents meet at the first cell that they share" (
 
 test "counts, checks and meeting points hold from one tile to another" (
   recipe: WideRecipe,
-  trunk_size: SmallTrunkSize,
+  trunk_size: TrunkSize,
 ) {
   ground = recipe.ground()
   (terrain, plain, cells) = (with_trunks(ground, trunk_size), Model(ground), ground.cells())

@@ -1,9 +1,8 @@
-import ./slopes
+import ../tests/grounds { Ground }
 
 // Takes a digit for each elevation, and draws the ways as arrows.
 fn arrows(rows: [Str]) -> List<Text> {
-  elevations = rows.flat_map(row => row.bytes.map(digit => i32(digit - '0')))
-  forest = slopes.forest_of(rows[0].size, rows.size, elevations)
+  forest = Ground.drawn(rows).forest()
   symbols = [["↖", "↑", "↗"], ["←", "o", "→"], ["↙", "↓", "↘"]]
   List.filled_by(forest.height, y => {
     var line = ""

@@ -1,12 +1,11 @@
 import random
-import ../tests/grounds { Ground, WideRecipe }
+import ../tests/grounds { Ground, TrunkSize, WideRecipe }
 import ../tests/model { Model }
 import ./queries
-import ./slopes
 
 test "a tile's hull takes in the range of each label on its ring" (recipe: WideRecipe) {
   ground = recipe.ground()
-  forest = slopes.forest_of(ground.width, ground.height, ground.elevations)
+  forest = ground.forest()
   labels = Labels(forest, 512)
   for index, hull in labels.hulls {
     origin = forest.origin(index)
@@ -21,15 +20,13 @@ test "a tile's hull takes in the range of each label on its ring" (recipe: WideR
   }
 }
 
-type TrunkSize = Int where 1 <= it <= 100
-
 // Otherwise a meeting point would have to follow a trunk, however long it is.
 test "two trunks that are side by side always have a junction or a border" (
   recipe: WideRecipe,
   trunk_size: TrunkSize,
 ) {
   ground = recipe.ground()
-  forest = slopes.forest_of(ground.width, ground.height, ground.elevations)
+  forest = ground.forest()
   (labels, plain) = (Labels(forest, trunk_size), Model(ground))
   trunks = ground.cells()
     .filter(cell => rings.is_labeled(cell) and labels.at(forest, cell).count >= trunk_size)
@@ -47,7 +44,7 @@ test "two trunks that are side by side always have a junction or a border" (
 
 test "two gullies meet at their fork, even if its junction is missing" {
   ground = Ground.of(100, 40, (x, y) => 10 * (x - 50).abs() + 1000 * (39 - y))
-  forest = slopes.forest_of(ground.width, ground.height, ground.elevations)
+  forest = ground.forest()
   labels = Labels { ..Labels(forest, 20), junctions: Junctions([], ground.elevations.size) }
   (west, east) = (Cell { x: 0, y: 0 }, Cell { x: 99, y: 0 })
   expect queries.meeting_point(forest, labels, west, east) == Cell { x: 50, y: 39 }
@@ -58,7 +55,7 @@ test "junctions only save time, so meeting points are right whichever are left o
   trunk_size: TrunkSize,
 ) {
   ground = recipe.ground()
-  forest = slopes.forest_of(ground.width, ground.height, ground.elevations)
+  forest = ground.forest()
   var rng = random.new(recipe.seed), kept = tallies.tally(forest, trunk_size).junctions
   kept.retain(_ => rng.chance(0.5))
   labels = Labels {

@@ -1,6 +1,5 @@
 import ../tests/grounds { WideRecipe }
 import ./forest { Cell }
-import ./slopes
 
 // Returns the place where a descent from the cell first steps on the ring of the tile at `origin`.
 fn landing(forest: Forest, origin: Cell, start: Cell) -> u8 {
@@ -16,8 +15,7 @@ fn landing(forest: Forest, origin: Cell, start: Cell) -> u8 {
 }
 
 test "a tile's pieces are what stepping from each cell finds" (recipe: WideRecipe, pick: u8) {
-  ground = recipe.ground()
-  forest = slopes.forest_of(ground.width, ground.height, ground.elevations)
+  forest = recipe.ground().forest()
   index = Int(pick) % forest.tile_count()
   (origin, pieces) =
     (forest.origin(index), pieces_of(forest, index, rings.ring_ways(forest, index)))

@@ -1,10 +1,9 @@
 import ../tests/grounds { Ground, WideRecipe }
-import ./slopes
 
 // Checks that each cell lands on the first label or end of its descent, without leaving its tile's
 // ring. Returns the most steps that any of them took.
 fn longest_short_descent(ground: Ground) -> Int {
-  forest = slopes.forest_of(ground.width, ground.height, ground.elevations)
+  forest = ground.forest()
   var longest = 0
   for i, start in ground.cells() {
     if i % 3 != 0 { continue }

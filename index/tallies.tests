@@ -1,14 +1,12 @@
-import ../tests/grounds { Ground, Shape, WideRecipe }
+import ../tests/grounds { Ground, Shape, TrunkSize, WideRecipe }
 import ../tests/model { Model }
 import ../tests/ranges
-import ./slopes
 
 test "a label's range is as long as its area, and is inside those below it and no others" (
   recipe: WideRecipe,
 ) {
   ground = recipe.ground()
-  (forest, plain) =
-    (slopes.forest_of(ground.width, ground.height, ground.elevations), Model(ground))
+  (forest, plain) = (ground.forest(), Model(ground))
   (found, counts) = (tally(forest, each(2, 512)), plain.uphill_counts())
   labeled = ground.cells().filter(cell => rings.is_labeled(cell))
   for i, cell in labeled {
@@ -38,7 +36,7 @@ test "a label waits for all of the four rings around it" {
     (x - 32).pow(2) + (y - 32).pow(2) + if is_wall { 1000 } else { 0 }
   })
 
-  forest = slopes.forest_of(ground.width, ground.height, ground.elevations)
+  forest = ground.forest()
   pit = Cell { x: 32, y: 32 }
   above = ground.cells().filter(cell => {
     rings.is_labeled(cell) and rings.land(forest, forest.step(cell)) == pit
@@ -69,12 +67,10 @@ test "a link leads from each place on a ring to each other, and back" {
   }
 }
 
-type TrunkSize = Int where 1 <= it <= 100
-
 // This is what bounds the index's size, as everything else in it is the same for any ground.
 test "junctions are at least a trunk apart" (recipe: WideRecipe, trunk_size: TrunkSize) {
   ground = recipe.ground()
-  found = tally(slopes.forest_of(ground.width, ground.height, ground.elevations), trunk_size)
+  found = tally(ground.forest(), trunk_size)
   var last: u32 = 0
   for middle in found.junctions.map(junction => junction.middle).sorted() {
     expect middle - last >= trunk_size and middle <= ground.elevations.size

@@ -2,6 +2,8 @@
 
 import random
 import uphill { Cell, Terrain, fill_hollows }
+import ../index/forest { Forest }
+import ../index/slopes
 
 pub data Ground { width: Int, height: Int, elevations: List<i32> }
 
@@ -27,6 +29,12 @@ pub fn Ground.is_on_edge(self, cell: Cell) -> Bool {
 }
 
 pub fn Ground.terrain(self) -> Terrain { Terrain(@width, @height, @elevations) }
+
+// Just the descents, for the tests of the index's insides.
+pub fn Ground.forest(self) -> Forest { slopes.forest_of(@width, @height, @elevations) }
+
+// Smaller trunks than usual give a small map many junctions.
+pub type TrunkSize = Int where 1 <= it <= 100
 
 pub type Shape =
   | level

@@ -3,13 +3,12 @@
 import ../index/forest { Cell, Forest }
 import ../index/labels { Labels }
 import ../index/rings
-import ../index/slopes
 import ./grounds { Ground }
 
 // Returns a labeled cell whose range isn't directly inside that of the next label down, and after
 // its start. If there's none, each label covers just those that drain through it.
 pub fn misplaced_label(ground: Ground, trunk_size: Int) -> Cell? {
-  map = slopes.forest_of(ground.width, ground.height, ground.elevations)
+  map = ground.forest()
   index = Labels(map, trunk_size)
   var cells = ground.cells().filter(cell => rings.is_labeled(cell)), around = List<Cell>()
   cells.sort_by_int(cell => index.at(map, cell).position)
