@@ -1,6 +1,8 @@
 // Large grids to time and check the index on. All but the first two are meant to be awkward.
 
+import random
 import shading
+import uphill { Cell, Terrain }
 import vectors { vec2 }
 
 pub type Landscape = valley | terraced_valley | static | level | ramp | winding | hollows
@@ -13,6 +15,10 @@ pub fn Landscape.elevations(self, width: Int, height: Int) -> List<i32> {
   })
 
   elevations
+}
+
+pub fn any_cell(terrain: Terrain, edit rng: random.Rng) -> Cell {
+  Cell { x: rng.below(terrain.width()), y: rng.below(terrain.height()) }
 }
 
 fn Landscape.elevation(self, x: Int, y: Int, width: Int) -> Int {

@@ -3,7 +3,7 @@
 
 import random
 import uphill { Cell, Terrain }
-import ./landscapes { Landscape }
+import ./landscapes { Landscape, any_cell }
 
 const queries = 1_000_000
 
@@ -31,7 +31,7 @@ fn time_landscape(landscape: Landscape, side: Int) {
   Console.print("{landscape.name}: built in {since(start)}, {bits.to_fixed(1)} bits a cell")
 
   var rng = random.new(1)
-  cells = List.filled_by(queries + 1, _ => Cell { x: rng.below(side), y: rng.below(side) })
+  cells = List.filled_by(queries + 1, _ => any_cell(terrain, edit rng))
   time_query("drains_through", cells, (a, b) => Int(terrain.drains_through(a, b)))
   time_query("uphill_count", cells, (a, _) => terrain.uphill_count(a))
   time_query("meeting_point", cells, (a, b) => Int(terrain.meeting_point(a, b) is not none))

@@ -5,6 +5,7 @@
 
 import random
 import uphill { Cell, Terrain }
+import ./landscapes { any_cell }
 import ./survey
 
 const spot_count = 500
@@ -66,10 +67,6 @@ fn time_each<T, E>(name: Str, inputs: [T], answer: fn(T) -> Int fails E) -> Dura
   time = Clock.monotonic() - start
   Console.print("  {name}: {time.ms()} ms ({digest})")
   time
-}
-
-fn any_cell(terrain: Terrain, edit rng: random.Rng) -> Cell {
-  Cell { x: rng.below(terrain.width()), y: rng.below(terrain.height()) }
 }
 
 // Follows descents until they've gathered thousands of cells, or for a few, millions. A map that

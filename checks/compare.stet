@@ -8,6 +8,7 @@ import /tests/fill_model { FillModel }
 import /tests/grounds { Ground, Shape, Survey }
 import /tests/model { Model }
 import /tests/ranges
+import ./support { verify }
 
 fn main() {
   for seed in 0..(Env.args().first()?.to_int() else 8) {
@@ -37,16 +38,10 @@ fn any_side(edit rng: random.Rng) -> Int {
   if rng.chance(0.5) { rng.between(1, 250) } else { 32 * rng.between(1, 7) + rng.between(-1, 1) }
 }
 
-fn verify(holds: Bool, what: Str, cell: Cell) {
-  if not holds {
-    panic("{what} differs from the model's at ({cell.x}, {cell.y})")
-  }
-}
-
 fn compare_filling(raw: Survey) {
   (filled, expected) = (raw.filled(), FillModel(raw).filled())
   for cell in raw.ground.cells() {
-    verify(filled.at(cell) == expected.at(cell), "a filled elevation", cell)
+    verify(filled.at(cell) == expected.at(cell), "filled elevations match", cell)
   }
 }
 
@@ -55,35 +50,36 @@ fn compare(ground: Ground, edit rng: random.Rng) {
 
   (terrain, plain, cells) = (ground.terrain(), Model(ground), ground.cells())
   for cell in cells {
-    verify(terrain.next_cell(cell) == plain.next_cell(cell), "a step", cell)
+    verify(terrain.next_cell(cell) == plain.next_cell(cell), "steps match", cell)
   }
 
-  if ranges.misplaced_label(ground, 512) is some(cell) { verify(false, "a label's range", cell) }
+  misplaced = ranges.misplaced_label(ground, 512)
+  verify(misplaced is none, "each label covers just those that drain through it", misplaced)
 
   for _ in 0..6 {
     start = cells[rng.below(cells.size)]
     path = plain.descent(start)
-    verify(terrain.descent(start) == path, "a descent", start)
+    verify(terrain.descent(start) == path, "descents match", start)
 
     meetings = plain.meeting_points(start)
     for i, cell in cells {
-      verify(terrain.meeting_point(cell, start) == meetings[i], "a meeting point", cell)
+      verify(terrain.meeting_point(cell, start) == meetings[i], "meeting points match", cell)
     }
 
     // What drains through a spot is what meets the spot's own descent right there.
     spot = path[rng.below(path.size)]
     at_spot = plain.meeting_points(spot)
     for i, cell in cells {
-      verify(terrain.drains_through(cell, spot) == (at_spot[i] == spot), "a check", cell)
+      verify(terrain.drains_through(cell, spot) == (at_spot[i] == spot), "checks match", cell)
     }
 
     area = cells.filter(cell => at_spot[ground.index_of(cell)] == spot)
-    verify(terrain.uphill_area(spot).cells() == area, "an area", spot)
-    verify(terrain.uphill_count(spot) == area.size, "a count", spot)
+    verify(terrain.uphill_area(spot).cells() == area, "areas match", spot)
+    verify(terrain.uphill_count(spot) == area.size, "counts match", spot)
 
     spots = plain.pick_spots(edit rng)
     joint = plain.uphill_area_of(spots)
-    verify(terrain.uphill_area_of(spots).cells() == joint, "the area of several spots", spots[0])
-    verify(terrain.uphill_count_of(spots) == joint.size, "the count of several spots", spots[0])
+    verify(terrain.uphill_area_of(spots).cells() == joint, "joint areas match", spots[0])
+    verify(terrain.uphill_count_of(spots) == joint.size, "joint counts match", spots[0])
   }
 }

@@ -3,10 +3,10 @@
 // difference.
 
 import random
-import unix { Process }
 import uphill { fill_hollows }
 import /bench/landscapes { Landscape }
 import /bench/survey
+import ./support { peak_bytes, processor_time }
 
 const marker: i32 = -9999
 
@@ -84,14 +84,4 @@ fn with_gaps(take elevations: List<i32>, percent: Int) -> List<i32> {
 // Each trench is deeper than the last, and behind a higher ridge, so the ponds form one long chain.
 fn stairs(side: Int) -> List<i32> {
   List.filled_by(side * side, i => i32(if i % side % 2 == 0 { i % side } else { -(i % side) }))
-}
-
-fn processor_time() -> Duration {
-  :ok(user, system, _) = Process.resource_usage() else panic("the processor time can't be read")
-  Duration.from_ms((user + system) / 1000)
-}
-
-fn peak_bytes() -> Int {
-  :ok(_, _, peak) = Process.resource_usage() else panic("the peak memory can't be read")
-  peak
 }

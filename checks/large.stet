@@ -3,9 +3,10 @@
 
 import random
 import uphill { Cell, Terrain }
-import /bench/landscapes { Landscape }
+import /bench/landscapes { Landscape, any_cell }
 import /tests/grounds { Ground }
 import /tests/ranges
+import ./support { verify }
 
 fn main() {
   side = Env.args().first()?.to_int() else 1500
@@ -25,10 +26,6 @@ fn main() {
   }
 
   check_wide_lake()
-}
-
-fn verify(holds: Bool, rule: Str) {
-  if not holds { panic("it's false that {rule}") }
 }
 
 // Counts every area by passing totals downhill, which only finishes every cell if nothing loops.
@@ -103,10 +100,6 @@ fn check_wide_lake() {
   path = terrain.descent(Cell { x: 1, y: 1 })
   verify(path.last() == mouth and path.size - 1 == 2998, "a lake is crossed straight to its mouth")
   verify(terrain.uphill_count(mouth) == 9_000_000, "the mouth's count is the whole map")
-}
-
-fn any_cell(terrain: Terrain, edit rng: random.Rng) -> Cell {
-  Cell { x: rng.below(terrain.width()), y: rng.below(terrain.height()) }
 }
 
 fn signed_area(ring: [uphill.Corner]) -> Int {

@@ -6,15 +6,13 @@
 
 import random
 import uphill { Cell, Terrain }
+import /bench/landscapes { any_cell }
+import ./support { verify }
 
 fn main() {
   check_one_lake(1, 1 << 25)
   check_one_lake(65_535, 65_537)
   check_two_lakes(47_000, 50_000)
-}
-
-fn verify(holds: Bool, rule: Str) {
-  if not holds { panic("it's false that {rule}") }
 }
 
 // All of the map drains to a pit near its southern edge.
@@ -115,8 +113,4 @@ fn check_count(terrain: Terrain, spot: Cell) {
   if total < 100_000 {
     verify(terrain.uphill_area(spot).count() == total, "the count matches the area")
   }
-}
-
-fn any_cell(terrain: Terrain, edit rng: random.Rng) -> Cell {
-  Cell { x: rng.below(terrain.width()), y: rng.below(terrain.height()) }
 }

@@ -5,9 +5,9 @@
 // It goes by the process's peak, so each map needs a run of its own. The large lists are rounded up
 // to pages of 2 MB, so choose a map whose index is well over 100 MB.
 
-import unix { Process }
 import uphill { Terrain }
 import /bench/landscapes { Landscape }
+import ./support { peak_bytes }
 
 const extra_indexes = 4
 
@@ -37,9 +37,4 @@ fn main() {
   if 8 * for_building > most_bits * padded_cells { panic("building takes more than it should") }
   if (measured - reported).abs() > reported / 20 { panic("byte_size is more than 5% off") }
   if 8 * measured > 9 * padded_cells { panic("it takes over 9 bits for each cell of its tiles") }
-}
-
-fn peak_bytes() -> Int {
-  :ok(_, _, peak) = Process.resource_usage() else panic("the peak memory can't be read")
-  peak
 }

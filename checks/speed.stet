@@ -3,9 +3,9 @@
 // a slow or busy machine makes little difference.
 
 import random
-import unix { Process }
 import uphill { Cell, Terrain }
-import /bench/landscapes { Landscape }
+import /bench/landscapes { Landscape, any_cell }
+import ./support { processor_time }
 
 // This many queries have to take less time than that many descents. They really take about as long
 // as one.
@@ -26,9 +26,7 @@ fn main() {
 fn check(name: Str, terrain: Terrain) {
   Console.print(name)
   var rng = random.new(1)
-  cells = List.filled_by(queries + 1, _ => {
-    Cell { x: rng.below(terrain.width()), y: rng.below(terrain.height()) }
-  })
+  cells = List.filled_by(queries + 1, _ => any_cell(terrain, edit rng))
 
   limit = time_of("descent", cells[..=descents], (a, _) => terrain.descent(a).size)
   times = [
@@ -41,16 +39,11 @@ fn check(name: Str, terrain: Terrain) {
 }
 
 // Asks about each cell and the next. The total is printed so that the work can't be dropped.
-fn time_of<E>(name: Str, cells: [Cell], query: fn(Cell, Cell) -> Int fails E) -> Int fails E {
-  start = processor_micros()
+fn time_of<E>(name: Str, cells: [Cell], query: fn(Cell, Cell) -> Int fails E) -> Duration fails E {
+  start = processor_time()
   var total = 0
   for i in 1..cells.size { total += query(cells[i - 1], cells[i]) }
-  micros = processor_micros() - start
-  Console.print("  {cells.size - 1} of {name}: {micros} us (total {total})")
-  micros
-}
-
-fn processor_micros() -> Int {
-  :ok(user, system, _) = Process.resource_usage() else panic("the processor time can't be read")
-  user + system
+  time = processor_time() - start
+  Console.print("  {cells.size - 1} of {name}: {time.micros()} us (total {total})")
+  time
 }

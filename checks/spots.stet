@@ -2,15 +2,15 @@
 // 15,000 by 15,000 cells. It goes by processor time, so a busy machine makes little difference.
 
 import random
-import unix { Process }
 import uphill { Cell, Outline, Terrain }
-import /bench/landscapes { Landscape }
+import /bench/landscapes { Landscape, any_cell }
 import /bench/survey
 import /tests/pairs { corners_at }
+import ./support { processor_time, verify }
 
 const side = 15_000
 const spot_count = 10_000
-const count_limit_ms = 500
+const count_limit = 500ms
 
 fn main() {
   check_long_trail()
@@ -46,7 +46,7 @@ fn check(name: Str, terrain: Terrain) {
   Console.print(name)
   size = terrain.width()
   var rng = random.new(1)
-  scattered = List.filled_by(spot_count, _ => Cell { x: rng.below(size), y: rng.below(size) })
+  scattered = List.filled_by(spot_count, _ => any_cell(terrain, edit rng))
   trail =
     List.filled_by(spot_count, k => Cell { x: k * size / spot_count, y: size - 1000 + k / 20 })
   check_spots("scattered", terrain, scattered)
@@ -64,25 +64,16 @@ fn check(name: Str, terrain: Terrain) {
 }
 
 fn check_spots(name: Str, terrain: Terrain, spots: [Cell]) {
-  start = processor_ms()
+  start = processor_time()
   count = terrain.uphill_count_of(spots)
-  counted = processor_ms()
+  counted = processor_time()
   area = terrain.uphill_area_of(spots)
-  (count_ms, area_ms) = (counted - start, processor_ms() - counted)
-  Console.print("  {name}: {count} cells, counted in {count_ms} ms and listed in {area_ms} ms")
+  (counting, listing) = (counted - start, processor_time() - counted)
+  Console.print("  {name}: {count} cells, counted in {counting} and listed in {listing}")
 
   verify(count == area.count(), "the count matches the area")
-  verify(count_ms < count_limit_ms, "counting takes well under a second")
+  verify(counting < count_limit, "counting takes well under a second")
 
   // The slowest really takes about 2 s. Flooding a descent's spots one by one would take minutes.
-  verify(area_ms < 20_000, "an area isn't flooded again for each spot below it")
-}
-
-fn verify(holds: Bool, rule: Str) {
-  if not holds { panic("it's false that {rule}") }
-}
-
-fn processor_ms() -> Int {
-  :ok(user, system, _) = Process.resource_usage() else panic("the processor time can't be read")
-  (user + system) / 1000
+  verify(listing < 20s, "an area isn't flooded again for each spot below it")
 }
