@@ -21,6 +21,7 @@ pub proof fn descent_never_climbs_or_loops(
   }
 
   if Terrain(width, height, elevations) returns terrain and terrain.descent(start) returns cells {
+    terrain.map().path_is_a_descent(start)
     prove every i in 1..cells.size { is_no_higher(width, elevations, cells[i], cells[i - 1]) } by {
       grid = Grid { width, height, elevations }
       prove grid.descends(cells[i - 1], cells[i])
@@ -87,7 +88,7 @@ pub proof fn one_spot_has_its_own_area(terrain: Terrain, spot: Cell, cell: Cell)
   }
 }
 
-// Nor do repeats matter.
+// Two lists with the same spots have the same area, whatever their order and repeats.
 pub proof fn order_keeps_the_area(terrain: Terrain, spots: [Cell], others: [Cell], cell: Cell) {
   require every spot: Cell { spots.has(spot) == others.has(spot) }
   claim if terrain.uphill_area_of(spots) returns one

@@ -164,11 +164,6 @@ pub fn Terrain.descent(self, start: Cell) -> List<Cell> fails OffMap {
   claim terminates
   claim succeeds == @has(start)
   claim if succeeds { result == @forest.path(start) }
-  claim if succeeds {
-    every i in 1..result.size {
-      @has(result[i - 1]) and @forest.next(result[i - 1]) == result[i]
-    }
-  }
 
   // It follows `next_cell` to the end, and never comes back to a cell.
   claim if succeeds {

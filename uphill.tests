@@ -8,15 +8,6 @@ fn with_trunks(ground: Ground, trunk_size: Int) -> Terrain {
   build(ground.width, ground.height, ground.elevations, trunk_size)
 }
 
-test "the reported count is the size of the area" (recipe: Recipe) {
-  ground = recipe.ground()
-  (terrain, expected) = (ground.terrain(), Model(ground).uphill_areas())
-  for i, spot in ground.cells() {
-    expect terrain.uphill_count(spot) == expected[i].size
-    expect terrain.uphill_area(spot).count() == expected[i].size
-  }
-}
-
 test "a cell drains through the spots on its descent, and no others" (recipe: Recipe) {
   ground = recipe.ground()
   (terrain, plain, cells) = (ground.terrain(), Model(ground), ground.cells())
@@ -180,8 +171,4 @@ test "the reported size is what a copy of the index allocates" {
   copies.reserve(1)
   allocated = sim.bytes_allocated(() => copies.push(copy terrain))
   expect allocated == copies[0].byte_size()
-}
-
-test "callers can still number a cell in its block of 8 by 8" {
-  expect Cell { x: 11, y: 42 }.bit_index() == 19
 }

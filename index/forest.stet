@@ -8,10 +8,6 @@ import ./ways { Side, max_cells, x_step, y_step }
 // A place on the map. x counts from its west edge and y from its north edge, both from 0.
 pub data Cell { x: Int, y: Int }
 
-// Numbers the cells of each block of 8 by 8 in reading order. The index has no use for it, but
-// callers can see it.
-pub fn Cell.bit_index(self) -> Int { (@y & 7) * 8 + (@x & 7) }
-
 // `words` has the tiles in reading order. Their cells that are off the map are ends.
 pub data Forest {
   width: Side,

@@ -94,11 +94,3 @@ pub proof fn stay_inside(survey: Survey, region: [Bool], from: Int, to: Int, lev
     prove every i in 0..way.cells.size { region[way.cells[i]] }
   }
 }
-
-pub proof fn number_cell(survey: Survey, x: Int, y: Int) {
-  spec cell = y * survey.width + x
-
-  require 0 <= x < survey.width, 0 <= y < survey.height
-
-  claim survey.has(cell) and cell % survey.width == x and cell / survey.width == y
-}
