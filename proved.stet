@@ -43,11 +43,10 @@ spec fn is_no_higher(width: Int, elevations: [i32], cell: Cell, other: Cell) -> 
 
 // The route goes over level ground, from a descent's end to any other cell.
 pub proof fn descent_ends_on_the_edge_if_it_can(grid: Grid, route: List<Cell>) {
-  require route.size > 0
+  require route.size > 0, grid.is_route_from(route[0], route)
   require Terrain(grid.width, grid.height, grid.elevations) returns terrain
     and terrain.next_cell(route[0]) returns next
     and next is none
-  require every i in 1..route.size { grid.allows(route[i - 1], route[i]) }
 
   claim if grid.is_on_edge(route[route.size - 1]) { grid.is_on_edge(route[0]) }
 }
@@ -159,7 +158,7 @@ pub proof fn bottom_traps_its_descent(raw: Survey, bottom: Cell) {
       and Terrain(width, height, filled) returns terrain
       and terrain.descent(bottom) returns cells {
     grid = Grid { width, height, elevations: filled }
-    prove every i in 1..cells.size { grid.allows(cells[i - 1], cells[i]) }
+    prove grid.is_route_from(bottom, cells)
 
     prove every i in 0..cells.size {
       filled.get(cells[i].y * width + cells[i].x) == elevations[bottom.y * width + bottom.x]

@@ -7,7 +7,7 @@
 part proofs/flats
 
 import ./bitmap { Bitmap }
-import ./forest { Cell, Forest }
+import ./forest { Cell, Forest, lists_cell }
 import ./grid { Grid }
 import ./leaps
 import ./waves { Crossing }
@@ -51,7 +51,7 @@ pub fn cross_flats(edit forest: Forest, edit flats: Flats) {
   spec leaped = Crossing { forest, flats }
   spread(edit forest, edit flats, edit wave, edit next_wave)
 
-  // What's left has no way down at all. Each pond gathers at its first cell on the map's edge.
+  // What's left has no way down at all. Each closed flat gathers at its first cell on the edge.
   spec drained = Crossing { forest, flats }
   proof waves.extensions_add_up(start, leaped, drained)
   var edge = Cell { x: 0, y: 0 }
@@ -90,7 +90,7 @@ fn next_on_edge(forest: Forest, cell: Cell) -> Cell {
   Cell { x: if 0 < cell.y < forest.height - 1 { forest.width - 1 } else { cell.x + 1 }, y: cell.y }
 }
 
-// If a cell is still undecided, makes it the end of its whole pond.
+// If a cell is still undecided, makes it the end of its whole flat.
 inline fn gather_at(
   end: Cell,
   edit forest: Forest,

@@ -3,7 +3,7 @@
 part proofs/flood
 
 import masks
-import ./forest { Cell, Forest, lists }
+import ./forest { Cell, Forest, lists_cell }
 import ./ways { max_cells, x_step, y_step }
 import ./tiles { Rows, Tile, holds, one_cell, rows_by }
 

@@ -106,14 +106,20 @@ pub spec fn Grid.allows(self, from: Cell, to: Cell) -> Bool {
     and @at(to.x, to.y) <= @at(from.x, from.y)
 }
 
-// Whether every route from a cell that never climbs stays at its height.
-pub spec fn Grid.is_bottom(self, cell: Cell) -> Bool {
+// A *route* goes from neighbor to neighbor, and never climbs.
+pub spec fn Grid.is_route_from(self, start: Cell, route: [Cell]) -> Bool {
+  route.size > 0
+    and route[0] == start
+    and every i in 1..route.size { @allows(route[i - 1], route[i]) }
+}
+
+// Whether every route from a cell stays at its height, so that it's on level ground with no way
+// down. That may be a pit of one cell.
+pub spec fn Grid.is_on_closed_flat(self, cell: Cell) -> Bool {
   opaque
 
   every route: List<Cell> {
-    if route.size > 0
-        and route[0] == cell
-        and every i in 1..route.size { @allows(route[i - 1], route[i]) } {
+    if @is_route_from(cell, route) {
       every step in route { @at(step.x, step.y) == @at(cell.x, cell.y) }
     }
   }
@@ -123,14 +129,12 @@ pub spec fn Grid.is_on_edge(self, cell: Cell) -> Bool {
   cell.x == 0 or cell.y == 0 or cell.x == @width - 1 or cell.y == @height - 1
 }
 
-// Whether every route from a cell that never climbs stays off the map's edge.
+// Whether every route from a cell stays off the map's edge.
 pub spec fn Grid.is_inland(self, cell: Cell) -> Bool {
   opaque
 
   every route: List<Cell> {
-    if route.size > 0
-        and route[0] == cell
-        and every i in 1..route.size { @allows(route[i - 1], route[i]) } {
+    if @is_route_from(cell, route) {
       every step in route { not @is_on_edge(step) }
     }
   }
@@ -141,7 +145,7 @@ pub spec fn Grid.is_inland(self, cell: Cell) -> Bool {
 pub spec fn Grid.descends(self, from: Cell, to: Cell) -> Bool {
   @allows(from, to)
     and (@is_level(from.x, from.y) or @is_steepest(from.x, from.y, to.x - from.x, to.y - from.y))
-    and (to != from or (@is_bottom(from) and (@is_on_edge(from) or @is_inland(from))))
+    and (to != from or (@is_on_closed_flat(from) and (@is_on_edge(from) or @is_inland(from))))
 }
 
 pub spec fn Grid.has_descents(self, forest: Forest) -> Bool {

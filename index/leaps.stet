@@ -10,7 +10,7 @@ import masks
 import parallel
 import ./bitmap { Bitmap, margin }
 import ./flats { Flats }
-import ./forest { Cell, Forest }
+import ./forest { Cell, Forest, lists_cell }
 import ./tiles { Rows, holds, row_in, rows_by, tile_words }
 import ./waves { Crossing, is_reached, wave_of }
 import ./ways { RowWays, by_preference, x_step, y_step }
@@ -400,9 +400,11 @@ inline fn note_wave(
 
 inline fn add_around(index: Int, has_west: Bool, has_east: Bool, edit near: List<Int>) {
   proved require is_before(near, index)
-  claim (old near).is_prefix_of(near) and is_before(near, index + 1) and waves.lists(near, index)
-  claim (not has_west or waves.lists(near, index - 1))
-    and (not has_east or waves.lists(near, index + 1))
+  claim (old near).is_prefix_of(near)
+    and is_before(near, index + 1)
+    and waves.lists_tile(near, index)
+  claim (not has_west or waves.lists_tile(near, index - 1))
+    and (not has_east or waves.lists_tile(near, index + 1))
 
   for next in index - Int(has_west)..=index + Int(has_east) {
     if next > (near.last() else -1) { near.push(next) }
@@ -422,7 +424,7 @@ inline fn add_cells(cells: Rows, column: Int, row: Int, edit wave: List<Cell>) {
       }
 
       invariant every i in 0..x {
-        not holds(cells, i, y) or waves.has_cell(wave, 32 * column + i, 32 * row + y)
+        not holds(cells, i, y) or lists_cell(wave, 32 * column + i, 32 * row + y)
       }
 
       if (line >> x) & 1 != 0 { wave.push(Cell { x: 32 * column + x, y: 32 * row + y }) }

@@ -1,7 +1,7 @@
 // A model of the waves that cross flats, for the proofs in flats.stet and leaps.stet.
 
 import ./flats { Flats }
-import ./forest { Cell, Forest }
+import ./forest { Cell, Forest, lists_cell }
 import ./ways { is_way, x_step, y_step }
 
 // The most waves that are taken at once.
@@ -114,17 +114,14 @@ pub spec fn remains(flats: Flats, x: Int, y: Int) -> Bool {
 pub spec fn surrounds(tiles: [Int], across: Int, x: Int, y: Int) -> Bool {
   (west, east) = ((x - reach).floor_div(32), (x + reach).floor_div(32))
   (north, south) = ((y - reach).floor_div(32) * across, (y + reach).floor_div(32) * across)
-  lists(tiles, north + west)
-    and lists(tiles, north + east)
-    and lists(tiles, south + west)
-    and lists(tiles, south + east)
+  lists_tile(tiles, north + west)
+    and lists_tile(tiles, north + east)
+    and lists_tile(tiles, south + west)
+    and lists_tile(tiles, south + east)
 }
 
-pub spec fn lists(tiles: [Int], index: Int) -> Bool { index < 0 or tiles.has(index) }
-
-pub spec fn has_cell(wave: [Cell], x: Int, y: Int) -> Bool {
-  any cell in wave { cell.x == x and cell.y == y }
-}
+// An index before the first tile counts as listed.
+pub spec fn lists_tile(tiles: [Int], index: Int) -> Bool { index < 0 or tiles.has(index) }
 
 // The forest and its flats, at some point while they're crossed.
 pub spec data Crossing { forest: Forest, flats: Flats }
@@ -226,7 +223,7 @@ pub spec fn Crossing.is_at_rest(self) -> Bool {
 }
 
 // Whether waves spread as far as they could, to reach `drained`, and only then were ends made.
-// Those on the map's edge came first, and left only the ponds of `inland`.
+// Those on the map's edge came first, and left only the closed flats of `inland`.
 pub spec fn Crossing.completes_by(
   self,
   start: Crossing,
@@ -326,7 +323,7 @@ pub spec fn is_on_front(flats: Flats, x: Int, y: Int) -> Bool {
 pub spec fn is_whole_wave(flats: Flats, wave: [Cell]) -> Bool {
   (every cell in wave { is_decided(flats, cell.x, cell.y) }) and every x: Int {
     every y: Int {
-      if is_on_front(flats, x, y) { has_cell(wave, x, y) }
+      if is_on_front(flats, x, y) { lists_cell(wave, x, y) }
     }
   }
 }

@@ -24,7 +24,7 @@ proof fn read_cell(survey: Survey, grid: Grid, cell: Cell) {
   claim grid.at(cell.x, cell.y) == grid.elevations[n]
 }
 
-// `Grid.is_bottom` is only about routes that fit in a list, so a way is first cut short.
+// `Grid.is_on_closed_flat` is only about routes that fit in a list, so a way is first cut short.
 spec fn without_loops(cells: [Int]) -> [Int] {
   opaque
 
@@ -49,7 +49,7 @@ proof fn cut_loops(survey: Survey, cells: [Int], from: Int, to: Int, level: Int)
 
 // A way from a descent's end that's never higher than that end can't be lower either.
 proof fn stays_level(grid: Grid, end: Cell, route: [Cell], steps: Int) {
-  require grid.is_bottom(end), 0 <= steps < route.size <= 1 << 32, route[0] == end
+  require grid.is_on_closed_flat(end), 0 <= steps < route.size <= 1 << 32, route[0] == end
   require every i in 0..route.size {
     grid.has(route[i].x, route[i].y) and grid.at(route[i].x, route[i].y) <= grid.at(end.x, end.y)
   }
@@ -68,8 +68,7 @@ proof fn stays_level(grid: Grid, end: Cell, route: [Cell], steps: Int) {
 }
 
 proof fn follows_route(grid: Grid, end: Cell, route: [Cell]) {
-  require grid.is_bottom(end), 0 < route.size <= 1 << 32, route[0] == end
-  require every i in 1..route.size { grid.allows(route[i - 1], route[i]) }
+  require grid.is_on_closed_flat(end), grid.is_route_from(end, route), route.size <= 1 << 32
   claim every step in route { grid.at(step.x, step.y) == grid.at(end.x, end.y) }
 }
 
@@ -92,7 +91,7 @@ proof fn way_is_no_higher(
 }
 
 proof fn way_is_level(survey: Survey, grid: Grid, end: Cell, cells: [Int], to: Int) {
-  require is_filled(survey, grid), grid.has(end.x, end.y), grid.is_bottom(end)
+  require is_filled(survey, grid), grid.has(end.x, end.y), grid.is_on_closed_flat(end)
 
   spec level = grid.at(end.x, end.y)
 
@@ -114,7 +113,7 @@ proof fn way_is_level(survey: Survey, grid: Grid, end: Cell, cells: [Int], to: I
 pub proof fn ends_by_an_outlet(survey: Survey, grid: Grid, end: Cell) {
   spec from = number(survey, end)
 
-  require is_filled(survey, grid), grid.has(end.x, end.y), grid.is_bottom(end)
+  require is_filled(survey, grid), grid.has(end.x, end.y), grid.is_on_closed_flat(end)
 
   claim survey.is_level_with_an_outlet(grid.elevations, from)
 
@@ -169,8 +168,9 @@ pub proof fn bottom_traps(survey: Survey, grid: Grid, route: [Cell], steps: Int)
   spec bottom = number(survey, route[0])
   spec last = number(survey, route[steps])
 
-  require grid.has(route[0].x, route[0].y), survey.is_bottom(bottom)
-  require every i in 1..route.size { grid.allows(route[i - 1], route[i]) }
+  require grid.has(route[0].x, route[0].y),
+    survey.is_bottom(bottom),
+    grid.is_route_from(route[0], route)
   decreases steps
 
   claim survey.joins(bottom, last, survey.at(bottom)) and grid.elevations[last] == survey.at(bottom)

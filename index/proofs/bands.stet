@@ -93,10 +93,10 @@ proof fn child_is_alike(
   // A lemma's Int can be any size, but the `every` in `is_coherent` only covers 64 bits.
   require Int.min_value() <= child <= Int.max_value()
 
-  claim whole.lists(label, child)
+  claim whole.lists_child(label, child)
 
   label_is_in_band(bands, map, labels, size, label, child)
-  prove model.lists(label, child)
+  prove model.lists_child(label, child)
   if is_label(map, child) {
     label_is_in_band(bands, map, labels, size, child, label)
     prove if parent(map, child) == label { whole.is_finished(child) == model.is_finished(child) }
@@ -164,7 +164,7 @@ proof fn bands_join(bands: [Band], map: Forest, labels: [Label], size: Int) {
 
   prove every label: Int {
     every child: Int {
-      if whole.has(label) { whole.lists(label, child) }
+      if whole.has(label) { whole.lists_child(label, child) }
     }
   } by {
     if whole.has(label) { child_is_alike(bands, map, labels, size, label, child) }
@@ -239,7 +239,7 @@ proof fn label_is_finished(model: Model, labels: [Label], label: Int) {
 
   if not model.is_finished(label) {
     child = model.node(label).waiting[0]
-    prove model.lists(label, child)
+    prove model.lists_child(label, child)
     parents.parent_is_fed(model.map, child, label)
     label_is_finished(model, labels, child)
   }

@@ -119,33 +119,34 @@ proof fn descents_end(grid: Grid, start: Crossing, drained: Crossing, end: Cross
 }
 
 // The ground that no wave has reached, and the pits of one cell.
-spec fn is_hollow(grid: Grid, drained: Crossing, x: Int, y: Int) -> Bool {
+spec fn is_unreached(grid: Grid, drained: Crossing, x: Int, y: Int) -> Bool {
   drained.flats.undecided.has(x, y)
     or (grid.is_level(x, y) and not grid.has_outlet(x, y) and not grid.is_undecided(x, y))
 }
 
+// Whether a route from an unreached cell can only step to another that's just as high.
 spec fn are_closed(grid: Grid, drained: Crossing) -> Bool {
   every from: Cell {
     every to: Cell {
-      if is_hollow(grid, drained, from.x, from.y) and grid.allows(from, to) {
-        is_hollow(grid, drained, to.x, to.y) and grid.at(to.x, to.y) == grid.at(from.x, from.y)
+      if is_unreached(grid, drained, from.x, from.y) and grid.allows(from, to) {
+        is_unreached(grid, drained, to.x, to.y) and grid.at(to.x, to.y) == grid.at(from.x, from.y)
       }
     }
   }
 }
 
-proof fn hollows_are_closed(grid: Grid, start: Crossing, drained: Crossing) {
+proof fn unreached_are_closed(grid: Grid, start: Crossing, drained: Crossing) {
   require start.flats.are_found(grid, start.forest), drained.gathers(start), drained.is_at_rest()
   claim are_closed(grid, drained)
 
   prove every from: Cell {
     every to: Cell {
-      if is_hollow(grid, drained, from.x, from.y) and grid.allows(from, to) {
-        is_hollow(grid, drained, to.x, to.y) and grid.at(to.x, to.y) == grid.at(from.x, from.y)
+      if is_unreached(grid, drained, from.x, from.y) and grid.allows(from, to) {
+        is_unreached(grid, drained, to.x, to.y) and grid.at(to.x, to.y) == grid.at(from.x, from.y)
       }
     }
   } by {
-    if is_hollow(grid, drained, from.x, from.y) and grid.allows(from, to) and to != from {
+    if is_unreached(grid, drained, from.x, from.y) and grid.allows(from, to) and to != from {
       (across, down) = (to.x - from.x, to.y - from.y)
       prove grid.at(from.x + across, from.y + down) == grid.at(from.x, from.y)
       prove not grid.is_outlet(from.x, from.y, across, down)
@@ -155,19 +156,17 @@ proof fn hollows_are_closed(grid: Grid, start: Crossing, drained: Crossing) {
   }
 }
 
-proof fn hollow_is_bottom(grid: Grid, drained: Crossing, cell: Cell) {
-  require are_closed(grid, drained), is_hollow(grid, drained, cell.x, cell.y)
-  claim grid.is_bottom(cell)
+proof fn unreached_is_on_closed_flat(grid: Grid, drained: Crossing, cell: Cell) {
+  require are_closed(grid, drained), is_unreached(grid, drained, cell.x, cell.y)
+  claim grid.is_on_closed_flat(cell)
 
   prove every route: List<Cell> {
-    if route.size > 0
-        and route[0] == cell
-        and every i in 1..route.size { grid.allows(route[i - 1], route[i]) } {
+    if grid.is_route_from(cell, route) {
       every step in route { grid.at(step.x, step.y) == grid.at(cell.x, cell.y) }
     }
   } by {
     prove every i in 0..route.size {
-      is_hollow(grid, drained, route[i].x, route[i].y)
+      is_unreached(grid, drained, route[i].x, route[i].y)
         and grid.at(route[i].x, route[i].y) == grid.at(cell.x, cell.y)
     }
   }
@@ -179,8 +178,8 @@ proof fn edge_has_no_pits(grid: Grid, x: Int, y: Int) {
   claim grid.is_undecided(x, y)
 }
 
-proof fn hollow_is_inland(grid: Grid, inland: Crossing, cell: Cell) {
-  require are_closed(grid, inland), is_hollow(grid, inland, cell.x, cell.y)
+proof fn unreached_is_inland(grid: Grid, inland: Crossing, cell: Cell) {
+  require are_closed(grid, inland), is_unreached(grid, inland, cell.x, cell.y)
   require every x: Int {
     every y: Int {
       if inland.flats.undecided.has(x, y) { not grid.is_on_edge(Cell { x, y }) }
@@ -190,13 +189,11 @@ proof fn hollow_is_inland(grid: Grid, inland: Crossing, cell: Cell) {
   claim grid.is_inland(cell)
 
   prove every route: List<Cell> {
-    if route.size > 0
-        and route[0] == cell
-        and every i in 1..route.size { grid.allows(route[i - 1], route[i]) } {
+    if grid.is_route_from(cell, route) {
       every step in route { not grid.is_on_edge(step) }
     }
   } by {
-    prove every i in 0..route.size { is_hollow(grid, inland, route[i].x, route[i].y) }
+    prove every i in 0..route.size { is_unreached(grid, inland, route[i].x, route[i].y) }
     prove every step in route { not grid.is_on_edge(step) } by {
       if grid.is_on_edge(step)
           and grid.is_level(step.x, step.y)
@@ -224,16 +221,16 @@ proof fn stages_are_right(
   ways_are_right(grid, start, drained, end)
   descents_end(grid, start, drained, end)
 
-  // No route leaves a hollow, either before those on the edge are gathered or after.
-  hollows_are_closed(grid, start, drained)
-  hollows_are_closed(grid, start, inland)
+  // No route leaves the unreached cells, either before those on the edge are gathered or after.
+  unreached_are_closed(grid, start, drained)
+  unreached_are_closed(grid, start, inland)
   prove every cell: Cell {
     if end.forest.has(cell) { grid.descends(cell, end.forest.next(cell)) }
   } by {
     if end.forest.way(cell.x, cell.y) == 0 {
       unfold grid.is_first_way(cell.x, cell.y, start.forest.way(cell.x, cell.y))
-      hollow_is_bottom(grid, drained, cell)
-      if not grid.is_on_edge(cell) { hollow_is_inland(grid, inland, cell) }
+      unreached_is_on_closed_flat(grid, drained, cell)
+      if not grid.is_on_edge(cell) { unreached_is_inland(grid, inland, cell) }
     }
   }
 }

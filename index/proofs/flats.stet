@@ -81,7 +81,7 @@ spec fn is_taking(start: Crossing, now: Crossing, next: [Cell]) -> Bool {
     and every x: Int {
       every y: Int {
         if start.flats.undecided.has(x, y) and not now.flats.undecided.has(x, y) {
-          waves.has_cell(next, x, y)
+          lists_cell(next, x, y)
         }
       }
     }

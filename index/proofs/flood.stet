@@ -136,7 +136,7 @@ spec fn are_spread(patches: [Patch], count: Int, forest: Forest) -> Bool {
 
 pub spec fn are_starts(patches: [Patch], forest: Forest, spots: [Cell]) -> Bool {
   (every patch in patches { patch.is_in(forest) }) and every x: Int {
-    every y: Int { cover(patches, x, y) == lists(spots, x, y) }
+    every y: Int { cover(patches, x, y) == lists_cell(spots, x, y) }
   }
 }
 
@@ -411,7 +411,7 @@ proof fn all_are_covered(patches: [Patch], forest: Forest, spots: [Cell], x: Int
   claim cover(patches, x, y)
 
   forest.steps_toward(x, y, spots)
-  if not lists(spots, x, y) {
+  if not lists_cell(spots, x, y) {
     all_are_covered(
       patches,
       forest,

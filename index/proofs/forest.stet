@@ -132,7 +132,7 @@ pub proof fn Forest.steps_toward(self, x: Int, y: Int, spots: [Cell]) {
 
   claim way == 0 or (ways.is_way(way) and @depth(x, y) == @depth(to_x, to_y) + 1)
   claim @drains_to_any(x, y, spots)
-    == (lists(spots, x, y) or (way != 0 and @drains_to_any(to_x, to_y, spots)))
+    == (lists_cell(spots, x, y) or (way != 0 and @drains_to_any(to_x, to_y, spots)))
 
   prove every spot in spots {
     @drains(x, y, spot)
@@ -142,7 +142,7 @@ pub proof fn Forest.steps_toward(self, x: Int, y: Int, spots: [Cell]) {
   }
 }
 
-pub spec fn lists(cells: [Cell], x: Int, y: Int) -> Bool {
+pub spec fn lists_cell(cells: [Cell], x: Int, y: Int) -> Bool {
   any cell in cells { cell.x == x and cell.y == y }
 }
 

@@ -465,7 +465,7 @@ spec fn has_last_wave(flats: Flats) -> Bool {
 spec fn is_before(near: [Int], index: Int) -> Bool {
   near.size == 0
     or near[near.size - 1] < index
-    or (near[near.size - 1] == index and waves.lists(near, index - 1))
+    or (near[near.size - 1] == index and waves.lists_tile(near, index - 1))
 }
 
 // Whether a leap from a tile's line reaches the row of tiles above, its own row, or the row below.
@@ -474,9 +474,10 @@ spec fn is_in_reach(y: Int, k: Int) -> Bool { k == 1 or (k == 0) == (y < 16) }
 spec fn notes_halves(near: [Int], index: Int, in_west: u32, in_east: u32, k: Int) -> Bool {
   every y in 0..32 {
     if is_in_reach(y, k) {
-      (not has_bit32(in_west, y) or (waves.lists(near, index - 1) and waves.lists(near, index)))
+      (not has_bit32(in_west, y)
+          or (waves.lists_tile(near, index - 1) and waves.lists_tile(near, index)))
         and (not has_bit32(in_east, y)
-          or (waves.lists(near, index) and waves.lists(near, index + 1)))
+          or (waves.lists_tile(near, index) and waves.lists_tile(near, index + 1)))
     }
   }
 }
@@ -493,14 +494,15 @@ spec fn is_surrounded(
   west = column - Int(x < 16)
   every k in 0..3 {
     index = (row + k - 1) * across + west
-    not is_in_reach(y, k) or (waves.lists(near[k], index) and waves.lists(near[k], index + 1))
+    not is_in_reach(y, k)
+      or (waves.lists_tile(near[k], index) and waves.lists_tile(near[k], index + 1))
   }
 }
 
 spec fn lists_cells(wave: [Cell], cells: Rows, column: Int, row: Int) -> Bool {
   every y in 0..32 {
     every x in 0..32 {
-      not holds(cells, x, y) or waves.has_cell(wave, 32 * column + x, 32 * row + y)
+      not holds(cells, x, y) or lists_cell(wave, 32 * column + x, 32 * row + y)
     }
   }
 }
@@ -549,7 +551,7 @@ spec fn has_noted(
     every x in 0..32 {
       if wave_of(flats, 32 * column + x, 32 * row + y) == margin {
         is_surrounded(near, across, column, row, x, y)
-          and (wave_size >= narrow_wave or waves.has_cell(wave, 32 * column + x, 32 * row + y))
+          and (wave_size >= narrow_wave or lists_cell(wave, 32 * column + x, 32 * row + y))
       }
     }
   }
@@ -601,7 +603,7 @@ spec fn Leap.has_wave_in(self, flats: Flats, across: Int, column: Int, row: Int)
     every x in 32 * column..32 * column + 32 {
       if wave_of(flats, x, y) == margin {
         waves.surrounds(@near, across, x, y)
-          and (@wave_size >= narrow_wave or waves.has_cell(@wave, x, y))
+          and (@wave_size >= narrow_wave or lists_cell(@wave, x, y))
       }
     }
   }
@@ -628,7 +630,7 @@ proof fn notes_are_joined(
     every x in 32 * column..32 * column + 32 {
       if wave_of(flats, x, y) == margin {
         waves.surrounds(leap.near, across, x, y)
-          and (leap.wave_size >= narrow_wave or waves.has_cell(leap.wave, x, y))
+          and (leap.wave_size >= narrow_wave or lists_cell(leap.wave, x, y))
       }
     }
   } by {
@@ -711,8 +713,7 @@ proof fn last_wave_is_the_front(before: Crossing, after: Crossing) {
 }
 
 spec fn Leap.has_cell_of_wave(self, across: Int, x: Int, y: Int) -> Bool {
-  waves.surrounds(@near, across, x, y)
-    and (@wave_size >= narrow_wave or waves.has_cell(@wave, x, y))
+  waves.surrounds(@near, across, x, y) and (@wave_size >= narrow_wave or lists_cell(@wave, x, y))
 }
 
 spec fn have_last_wave(state: Crossing, leaps: [Leap]) -> Bool {

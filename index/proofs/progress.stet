@@ -93,7 +93,7 @@ spec fn Model.has_values(self, labels: [Label]) -> Bool {
 }
 
 // Whether a label's node has another label in the right list, or in none.
-spec fn Model.lists(self, label: Int, child: Int) -> Bool {
+spec fn Model.lists_child(self, label: Int, child: Int) -> Bool {
   (node, is_child) = (@node(label), parent(@map, child) == label)
   if node.stage is :finished { return not is_child or @is_finished(child) }
   node.waiting.has(child)
@@ -112,7 +112,7 @@ spec fn Model.is_coherent(self) -> Bool {
   })
     and (every label: Int {
       every child: Int {
-        if @has(label) { @lists(label, child) }
+        if @has(label) { @lists_child(label, child) }
       }
     })
     and every label: Int {
@@ -260,7 +260,7 @@ proof fn first_is_ready(model: Model, labels: [Label], queue: [Int]) {
 
   parents.parent_is_fed(map, label, below)
   parents.owner_is_near(map, label)
-  if model.has(below) { prove model.lists(below, label) }
+  if model.has(below) { prove model.lists_child(below, label) }
 }
 
 proof fn first_leaves(model: Model, labels: [Label], queue: [Int], leaving: [Int]) {
@@ -342,7 +342,7 @@ proof fn trunk_is_next(model: Model, labels: [Label], label: Int, i: Int) {
     == gathered(map, cell_of(map, label), label / 64 + 1, node.taken + node.trunks[..i])
       + model.label(labels, trunk).count
 
-  prove model.lists(label, trunk) and model.has_chain(labels, label)
+  prove model.lists_child(label, trunk) and model.has_chain(labels, label)
   parents.parent_is_fed(map, trunk, label)
   sizes.feeder_is_gathered(
     map,
@@ -377,7 +377,7 @@ proof fn count_is_whole(model: Model, before: [Label], after: [Label], label: In
   } by {
     parents.parent_is_fed(map, child, label)
     parents.owner_is_near(map, child)
-    prove model.lists(label, child)
+    prove model.lists_child(label, child)
   }
 
   if is_on_map(map, label) {
@@ -471,7 +471,7 @@ proof fn parent_has_value(
   count_is_whole(model, start, counted, label)
   parents.parent_is_fed(map, label, below)
   prove model.label(counted, below) == model.label(start, below)
-  prove not node.taken.has(label) by { prove model.lists(below, label) }
+  prove not node.taken.has(label) by { prove model.lists_child(below, label) }
 
   sizes.feeder_is_gathered(map, cell_of(map, below), tiles, node.taken, label)
   link = model.label(start, label).position % 1024
@@ -547,14 +547,14 @@ proof fn step_keeps_lists(
 
   prove every other: Int {
     every child: Int {
-      if model.has(other) { after.lists(other, child) }
+      if model.has(other) { after.lists_child(other, child) }
     }
   } by {
-    if model.has(other) { prove model.lists(other, child) }
+    if model.has(other) { prove model.lists_child(other, child) }
   }
 
   prove below == -1 or not model.node(below).trunks.has(label) by {
-    if below != -1 { prove model.lists(below, label) }
+    if below != -1 { prove model.lists_child(below, label) }
   }
 
   prove after.is_coherent()
@@ -567,7 +567,7 @@ proof fn step_keeps_lists(
       prove every trunk in model.node(other).trunks {
         model.label(end, trunk).position == model.label(start, trunk).position
       } by {
-        prove model.lists(other, trunk)
+        prove model.lists_child(other, trunk)
       }
 
       if other == below {

@@ -111,11 +111,11 @@ proof fn scan_keeps_lists(model: Model, labels: [Label]) {
   prove every label: Int { next.is_finished(label) == model.is_finished(label) }
   prove every label: Int {
     every child: Int {
-      if model.has(label) { next.lists(label, child) }
+      if model.has(label) { next.lists_child(label, child) }
     }
   } by {
     if model.has(label) {
-      prove model.lists(label, child)
+      prove model.lists_child(label, child)
       parents.arrivals_are_children(model.site(), label)
       parents.owner_is_near(model.map, child)
       if model.has(child) {
@@ -145,7 +145,7 @@ proof fn scan_keeps_lists(model: Model, labels: [Label]) {
       prove every child in model.arrivals_at(label) {
         not model.node(label).waiting.has(child)
       } by {
-        prove model.lists(label, child)
+        prove model.lists_child(label, child)
       }
     }
   }
@@ -190,7 +190,7 @@ proof fn scan_is_right(model: Model, before: [Label], after: [Label]) {
       prove every trunk in model.node(label).trunks {
         model.label(after, trunk).position == model.label(before, trunk).position
       } by {
-        prove model.lists(label, trunk)
+        prove model.lists_child(label, trunk)
         scan_keeps_value(model, before, after, trunk)
       }
     }
@@ -333,7 +333,7 @@ proof fn first_model_is_right(model: Model, labels: [Label]) {
 
   prove every label: Int {
     every child: Int {
-      if model.has(label) { model.lists(label, child) }
+      if model.has(label) { model.lists_child(label, child) }
     }
   } by {
     parents.owner_is_near(map, child)
