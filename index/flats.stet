@@ -1,8 +1,13 @@
-// Gives a way to each cell that has no lower neighbor.
+// Decides where each cell goes that has no lower neighbor.
 //
 // Two such cells that touch are level with each other, so together they form flats. Ways spread
-// across a flat in waves, from the cells beside it that are as high and have a way down. Each cell
-// points into the wave before its own, which is why a descent can't loop.
+// across a flat in waves. Each cell points into the wave before its own, which is why a descent
+// can't loop. The waves start from three places, in this order:
+//
+// 1. The cells beside a flat that are as high and have a way down. The flats that those waves never
+//    reach are *closed*, and each gathers at one cell, where its descents end.
+// 2. A closed flat's first cell on the map's edge, in reading order.
+// 3. A closed flat's first cell, if it has none on the edge.
 
 part proofs/flats
 
@@ -44,44 +49,70 @@ pub fn cross_flats(edit forest: Forest, edit flats: Flats) {
   proved require start.is_sound() and start.is_ranked()
   claim Crossing { forest, flats }.completes(start)
 
+  spread_from_ways_down(edit forest, edit flats)
+  spec drained = Crossing { forest, flats }
+  gather_on_edge(edit forest, edit flats)
+  spec inland = Crossing { forest, flats }
+  gather_inland(edit forest, edit flats)
+
+  // These are the two states that the claim says there are.
+  prove Crossing { forest, flats }.completes_by(start, drained, inland)
+}
+
+// Crosses every flat that has a way down, so that only the closed ones are left undecided.
+fn spread_from_ways_down(edit forest: Forest, edit flats: Flats) {
+  spec start = Crossing { forest: old forest, flats: old flats }
+
+  proved require start.is_sound() and start.is_ranked()
+  claim Crossing { forest, flats }.is_at_rest() and Crossing { forest, flats }.extends(start)
+
   all_tiles = List.filled_by(forest.tile_count(), i => i)
   proof all_tiles_cover(start, all_tiles)
-  var wave = leaps.leap_while_wide(edit forest, edit flats, all_tiles)
-  var next_wave = List<Cell>()
+  var wave = leaps.leap_while_wide(edit forest, edit flats, all_tiles), next_wave = List<Cell>()
   spec leaped = Crossing { forest, flats }
   spread(edit forest, edit flats, edit wave, edit next_wave)
+  proof waves.extensions_add_up(start, leaped, Crossing { forest, flats })
+}
 
-  // What's left has no way down at all. Each closed flat gathers at its first cell on the edge.
-  spec drained = Crossing { forest, flats }
-  proof waves.extensions_add_up(start, leaped, drained)
-  var edge = Cell { x: 0, y: 0 }
+// Gathers each closed flat that reaches the map's edge at its first cell there.
+fn gather_on_edge(edit forest: Forest, edit flats: Flats) {
+  spec start = Crossing { forest: old forest, flats: old flats }
+
+  proved require start.is_at_rest()
+  claim Crossing { forest, flats }.is_at_rest()
+  claim Crossing { forest, flats }.gathers_on_edge(start, Cell { x: 0, y: forest.height })
+
+  var edge = Cell { x: 0, y: 0 }, wave = List<Cell>(), next_wave = List<Cell>()
   while edge.y < forest.height {
     spec before = Crossing { forest, flats }
 
     invariant 0 <= edge.x < forest.width and edge.y >= 0 and forest.is_on_edge(edge.x, edge.y)
-    invariant before.is_at_rest() and wave.is_empty() and before.gathers_on_edge(drained, edge)
+    invariant before.is_at_rest() and wave.is_empty() and before.gathers_on_edge(start, edge)
     decreases (forest.height - edge.y, forest.width - edge.x)
 
     gather_at(edge, edit forest, edit flats, edit wave, edit next_wave)
     edge = next_on_edge(forest, edge)
   }
+}
 
-  // One that has no cell there gathers at its first cell.
-  spec inland = Crossing { forest, flats }
-  var from = 0
+// Gathers each closed flat that's left at its first cell.
+fn gather_inland(edit forest: Forest, edit flats: Flats) {
+  spec start = Crossing { forest: old forest, flats: old flats }
+
+  proved require start.is_at_rest()
+  claim Crossing { forest, flats }.is_at_rest() and Crossing { forest, flats }.gathers(start)
+
+  var from = 0, wave = List<Cell>(), next_wave = List<Cell>()
   while flats.undecided.first_from(from) is some(cell) {
     spec before = Crossing { forest, flats }
 
-    invariant before.is_at_rest() and wave.is_empty() and before.gathers(inland)
+    invariant before.is_at_rest() and wave.is_empty() and before.gathers(start)
     decreases before.undecided_count()
 
     from = flats.undecided.index_of(cell.x, cell.y)
     gather_at(cell, edit forest, edit flats, edit wave, edit next_wave)
     proof waves.fewer_are_undecided(before, Crossing { forest, flats })
   }
-
-  // These are the two states that the claim says there are.
-  prove Crossing { forest, flats }.completes_by(start, drained, inland)
 }
 
 // Goes through the cells on the map's edge in reading order, and then past the last row.

@@ -32,8 +32,13 @@ test "a flat is followed around a wall" {
   expect arrows(["5555", "9995", "0555"]) == ["→→↘↓", "↓↙↑↙", "o←←←"]
 }
 
-test "each closed flat gathers at its first cell" {
+test "a closed flat on the map's edge gathers at its first cell there" {
   expect arrows(["000", "000", "000"]) == ["o←←", "↑↖←", "↑↑↖"]
   expect arrows(["11911"]) == ["o←→o←"]
   expect arrows(["7"]) == ["o"]
+  expect arrows(["999", "911", "999"]) == ["↘↓↓", "→→o", "↗↑↑"]
+}
+
+test "a closed flat that's inland gathers at its first cell" {
+  expect arrows(["9999", "9119", "9999"]) == ["↘↓↓↙", "→o←←", "↗↑↑↖"]
 }
