@@ -1,10 +1,9 @@
 // Counts the cells above each label, and gives each label a position in a walk of the forest.
 //
-// A label takes up as many positions as it has cells above it, starting at its own, and the labels
-// above it get ranges inside that one. Counts are passed downhill, and a label's *offset* in the
-// next one's range is what that one had counted so far. Offsets are then added up, going uphill.
-// Trunks are counted last, as junctions.stet needs.
+// The counts are proved, and the positions are only tested. tallies/positions.stet lays those out
+// once every count is known.
 
+part tallies/positions
 part proofs/links, proofs/progress, proofs/scans, proofs/bands
 
 import masks
@@ -52,9 +51,6 @@ pub spec fn are_counted(labels: [Label], map: Forest) -> Bool {
     }
   }
 }
-
-// A label with no other below it. `tree` is the number of the cell where its descent ends.
-data Root { tree: Int, label: Int }
 
 // What's been finished in some tiles, whose first label is `base`. Each item of `finished` is a
 // label, counted from there, and its link. `leaving` has those that link to another band. `forks`
@@ -134,6 +130,8 @@ pub fn tally(forest: Forest, trunk_size: Int) -> Tallies {
   }
 
   proof all_are_counted(rest.model, labels)
+
+  // The proved work ends here. All that's proved of the rest is that it leaves the counts alone.
   found = place_labels(forest, links, bands, band_size, rest, edit labels)
   Tallies { labels, junctions: found }
 }
@@ -162,33 +160,6 @@ fn finish_leaving(links: Links, leaving: [Int], edit labels: [Label], edit rest:
     finish_ready(links, edit labels, edit rest)
     done += batch.size
   }
-}
-
-// Turns the offsets into positions, and returns the junctions.
-fn place_labels(
-  forest: Forest,
-  links: Links,
-  take bands: List<Band>,
-  band_size: Int,
-  take rest: Progress,
-  edit labels: [Label],
-) -> List<Junction> {
-  claim has_same_counts(old labels, labels)
-
-  var found = place_roots(bands, rest.trunk_size, edit labels, edit rest.forks)
-  for edit band in bands { rest.forks.append(band.forks.take()) }
-  forks = parallel.map(rest.forks, trunks => Fork(forest, trunks))
-  for i, fork in forks {
-    _ = lay_out(fork.trunks, labels[rest.forks[i][0]].position, edit labels)
-  }
-
-  for step in reverse rest.finished { add_offset(links, step, edit labels) }
-  labels.parallel_chunks(band_size, (start, edit part) => {
-    for step in reverse bands[start / band_size].order { add_offset(links, step, edit part) }
-  })
-
-  for fork in forks { fork.add_junctions(labels, edit found) }
-  found
 }
 
 // A link is a slot, and above that, which of nine tiles it's in, from 1. So 0 is no link.
@@ -418,44 +389,6 @@ inline fn add_side(sizes: [u32], words: [u32], at: Int, edit labels: [Label]) {
   }
 }
 
-// Adds the tile's own labels that are ends, and then those that lead to an end inside it.
-fn add_roots(
-  forest: Forest,
-  index: Int,
-  ends: u64,
-  ending: rings.Places,
-  edit labels: [Label],
-  edit roots: List<Root>,
-) {
-  proved require forest.is_valid()
-    and 0 <= index < forest.tiles_across * forest.tiles_down
-    and labels.size == slots
-  claim keeps_labels(forest, index, old labels, labels)
-
-  (origin, first) = (forest.origin(index), roots.size)
-  for half, places in [ends | ending[0], ending[1]] {
-    invariant keeps_labels(forest, index, old labels, labels)
-
-    var left = places
-    while left != 0 {
-      place = 64 * half + masks.first_set_bit(left)
-      left = masks.clear_first_set_bit(left)
-      (x, y) = rings.cell_at(place)
-      cell = Cell { x: origin.x + x, y: origin.y + y }
-      if not forest.has(cell) {
-        proof parents.place_has_label(site_of(forest, index), place)
-        labels[place].count = 0
-        continue
-      }
-
-      end = rings.land(forest, forest.step(cell))
-      roots.push(Root { tree: forest.number_of(end), label: rings.label_of(forest, cell) })
-    }
-  }
-
-  roots[first..].sort_by(root => root.tree)
-}
-
 // Finishes the ready labels, and then each one below that was only waiting for those. Descents
 // advance side by side, so that none waits for its own last step to reach memory.
 fn finish_ready(links: Links, edit labels: [Label], edit progress: Progress) {
@@ -619,57 +552,4 @@ inline fn count_trunks(
   }
 
   if not trunks.is_empty() { forks.push(trunks) }
-}
-
-// Lays the trees end to end, and returns borders between them. One after each trunk's worth of
-// positions is enough, as a small tree's descents are short.
-fn place_roots(
-  bands: [Band],
-  trunk_size: Int,
-  edit labels: [Label],
-  edit forks: List<List<Int>>,
-) -> List<Junction> {
-  claim has_same_counts(old labels, labels)
-
-  var borders = List<Junction>(), position: u32 = 0, last_border: u32 = 0, trunks = List<Int>()
-  for band in bands {
-    for i, root in band.roots {
-      if labels[root.label].count < trunk_size {
-        position = lay_out([root.label], position, edit labels)
-      } else {
-        trunks.push(root.label)
-      }
-
-      if band.roots.get(i + 1)?.tree == root.tree { continue }
-      position = lay_out(trunks, position, edit labels)
-      if trunks.size > 1 { forks.push(trunks) }
-      trunks.clear()
-      if position - last_border >= trunk_size {
-        borders.push(junctions.border_at(position))
-        last_border = position
-      }
-    }
-  }
-
-  borders
-}
-
-// Puts the labels' ranges one after another, and returns where they end.
-fn lay_out(order: [Int], start: u32, edit labels: [Label]) -> u32 {
-  claim has_same_counts(old labels, labels)
-
-  var position = start
-  for label in order {
-    labels[label].position = position
-    position += labels[label].count
-  }
-
-  position
-}
-
-inline fn add_offset(links: Links, step: Int, edit labels: [Label]) {
-  claim has_same_counts(old labels, labels)
-
-  label = step >> link_width
-  labels[label].position += labels[links.follow(label, u32(step & Int(link_bits)))].position
 }

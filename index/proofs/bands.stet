@@ -261,7 +261,3 @@ proof fn all_are_counted(model: Model, labels: [Label]) {
     if is_label(model.map, label) { label_is_finished(model, labels, label) }
   }
 }
-
-spec fn has_same_counts(before: [Label], after: [Label]) -> Bool {
-  after.size == before.size and every i in 0..after.size { after[i].count == before[i].count }
-}

@@ -305,14 +305,6 @@ proof fn scan_is_queued(
   scan_is_right(model, before, after)
 }
 
-// Whether a tile's labels are the same, apart from the counts of those that are off the map.
-spec fn keeps_labels(map: Forest, tile: Int, before: [Label], after: [Label]) -> Bool {
-  after.size == before.size and every slot in 0..after.size {
-    after[slot].position == before[slot].position
-      and (after[slot].count == before[slot].count or not is_on_map(map, 64 * tile + slot))
-  }
-}
-
 proof fn first_model_is_right(model: Model, labels: [Label]) {
   spec map = model.map
 
