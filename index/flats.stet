@@ -15,7 +15,7 @@ import ./bitmap { Bitmap }
 import ./forest { Cell, Forest, lists_cell }
 import ./grid { Grid }
 import ./leaps
-import ./waves { Crossing }
+import ./proofs/waves { Crossing }
 import ./ways { by_preference, x_step, y_step }
 
 // `cells` is all that have no lower neighbor, and `undecided` is those that no wave has reached.

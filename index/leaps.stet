@@ -12,7 +12,7 @@ import ./bitmap { Bitmap, margin }
 import ./flats { Flats }
 import ./forest { Cell, Forest, lists_cell }
 import ./tiles { Rows, holds, row_in, rows_by, tile_words }
-import ./waves { Crossing, is_reached, wave_of }
+import ./proofs/waves { Crossing, is_reached, wave_of }
 import ./ways { RowWays, by_preference, x_step, y_step }
 
 // With fewer cells than this, a wave is quicker to follow one cell at a time.

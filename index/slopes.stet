@@ -12,7 +12,7 @@ import ./forest { Forest }
 import ./grid { Grid }
 import ./tiles { tile_words }
 import ./proofs/descents
-import ./waves { Crossing }
+import ./proofs/waves { Crossing }
 import ./ways { RowWays, Side, by_preference, east, north, south, undecided, west }
 
 // Past the map's edge, the nearest cell stands in for a missing neighbor. It's never chosen as the

@@ -1,3 +1,5 @@
+// Why the runs that are made from a flood's patches have just those cells, each once and in order.
+
 part of area
 
 spec fn is_same_tile(a: Patch, b: Patch) -> Bool { a.row == b.row and a.column == b.column }

@@ -1,3 +1,6 @@
+// Why bands that were counted apart make one right model of the whole map, and why every label has
+// its area's size once those that left a band are finished.
+
 part of tallies
 
 spec fn Band.is_right_in(self, map: Forest, labels: [Label], k: Int, size: Int) -> Bool {

@@ -1,3 +1,5 @@
+// Why a word that's loaded from a bitmap has the bits of the cells along its row.
+
 part of bitmap
 
 // Whether a word is stored at an index, with its lowest byte first.

@@ -2,7 +2,7 @@
 
 import ../forest { Cell, Forest }
 import ../grid { Grid }
-import ../waves { Crossing, Ranks }
+import ./waves { Crossing, Ranks }
 import ../ways { is_way, x_step, y_step }
 
 spec fn is_built(grid: Grid, start: Crossing, drained: Crossing, end: Crossing) -> Bool {

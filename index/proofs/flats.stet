@@ -1,3 +1,6 @@
+// Why a wave that's taken one cell at a time points each undecided neighbor into it, and leaves the
+// whole of the next wave. waves.stet has the model.
+
 part of flats
 
 pub proof fn found_are_sound(grid: Grid, found: Forest, flats: Flats) {

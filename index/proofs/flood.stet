@@ -1,3 +1,5 @@
+// Why a flood ends, and why its patches then have just the cells that drain through the spots.
+
 part of flood
 
 pub spec fn are_stepping_to(

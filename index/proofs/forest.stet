@@ -1,3 +1,6 @@
+// What holds of any valid forest: where its tiles store each way, and that a descent goes on by
+// single steps and never repeats a cell.
+
 part of forest
 
 // In a table of any width, a later row's items all come later.

@@ -1,3 +1,5 @@
+// Why the places that a tile's inlets give are just those that step to some of its inner cells.
+
 part of labels
 
 spec fn Inlets.is_inward(self, k: Int) -> Bool { has_bit(@to_higher, k) or has_bit(@to_lower, k) }

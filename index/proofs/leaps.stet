@@ -1,3 +1,6 @@
+// Why a leap, with each tile working alone in its window, points every cell that sixteen waves
+// reach into an earlier wave, and finds where the next leap starts. waves.stet has the model.
+
 part of leaps
 
 spec fn is_set(window: Window, x: Int, y: Int) -> Bool { 0 <= y < 64 and has_bit(window[y], x) }

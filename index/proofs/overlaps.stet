@@ -1,3 +1,5 @@
+// Why the lowest spots' areas don't overlap, and together have all of the spots' area.
+
 part of overlaps
 
 spec fn is_lowest(map: Forest, spots: [Cell], spot: Cell) -> Bool {

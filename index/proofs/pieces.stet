@@ -1,3 +1,5 @@
+// Why following a tile's descents a strip at a time finds where each lands, and each piece's size.
+
 part of pieces
 
 // These take a strip's cell k.

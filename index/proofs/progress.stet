@@ -1,3 +1,6 @@
+// A model of the labels while they're counted, and why finishing one keeps it right. The model says
+// what each label's word stands for, and which cells its count has so far.
+
 part of tallies
 
 // A label has `left` if it's ready, but its parent is in another band.

@@ -1,3 +1,5 @@
+// Why a short descent lands within 961 steps, and where the ways of a ring's places are stored.
+
 part of rings
 
 pub spec fn is_inner_of(cell: Cell, other: Cell) -> Bool {

@@ -1,3 +1,6 @@
+// Why the pass over the elevations gives each cell its steepest way down or its first way across a
+// flat, and marks the level cells and the undecided ones.
+
 part of slopes
 
 spec fn ThreeRows.shows(self, grid: Grid, y: Int) -> Bool {

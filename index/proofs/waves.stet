@@ -1,8 +1,9 @@
-// A model of the waves that cross flats, for the proofs in flats.stet and leaps.stet.
+// A model of the waves that cross flats, and why they can't make a loop and have to run out. The
+// proofs of flats.stet and leaps.stet share it.
 
-import ./flats { Flats }
-import ./forest { Cell, Forest, lists_cell }
-import ./ways { is_way, x_step, y_step }
+import ../flats { Flats }
+import ../forest { Cell, Forest, lists_cell }
+import ../ways { is_way, x_step, y_step }
 
 // The most waves that are taken at once.
 const reach = 16
