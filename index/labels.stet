@@ -106,14 +106,13 @@ simd fn hull_of(forest: Forest, items: [Label], index: Int) -> Positions {
   proved require forest.is_valid() and 0 <= index < forest.tiles_across * forest.tiles_down
   claim takes_in_ring(result, items, site_of(forest, index))
 
-  (east, south) = far_sides(forest, index)
-  corner = min(index + forest.tiles_across + 1, forest.tile_count() - 1) * slots + corner_slot
+  ring = RingLabels(forest, index)
   var first = u32.max_value(), end: u32 = 0
   sides = [
     items.chunk(index, slots),
-    items[east..][..32],
-    items[south..][..32],
-    items[corner..][..1],
+    items[ring.east..][..32],
+    items[ring.south..][..32],
+    items[ring.corner..][..1],
   ]
 
   for k, side in sides {
@@ -230,11 +229,25 @@ pub inline fn Labels.junction_of_tiles(self, forest: Forest, a: Cell, b: Cell) -
   if may_end_first { none } else { number }
 }
 
-// The first labels on a ring's east and south sides. Past the map's edge they're those of some
-// other tile, which does no harm, as no inlet leads from there.
-inline fn far_sides(forest: Forest, index: Int) -> (Int, Int) {
-  last = forest.tile_count() - 1
-  (min(index + 1, last) * slots, min(index + forest.tiles_across, last) * slots + corner_slot)
+// The first label of each run of places on a tile's ring. Past the map's edge they're those of some
+// other tile, which does no harm, as no step leads in from there.
+data RingLabels { own: Int, east: Int, south: Int, corner: Int }
+
+inline fn RingLabels.new(forest: Forest, index: Int) -> RingLabels {
+  (below, last) = (index + forest.tiles_across, forest.tile_count() - 1)
+  RingLabels {
+    own: index * slots,
+    east: min(index + 1, last) * slots,
+    south: min(below, last) * slots + corner_slot,
+    corner: min(below + 1, last) * slots + corner_slot,
+  }
+}
+
+// Returns the number of a place's label.
+inline fn RingLabels.at(self, place: Int) -> Int {
+  if place < far_corner { return @own + place }
+  if place == far_corner { return @corner }
+  (if place < 96 { @east } else { @south }) + (place & 31)
 }
 
 // Returns the places that step to one of a tile's inner cells, apart from the far corner. `found`
@@ -278,22 +291,19 @@ pub inline fn Labels.each_at(
   places: Places,
   visit: fn(Int, Label),
 ) {
-  (east, south) = far_sides(forest, index)
-  var own = places[0], far = places[1]
-  while own != 0 {
-    slot = masks.first_set_bit(own)
-    visit(slot, @items[index * slots + slot])
-    own = masks.clear_first_set_bit(own)
-  }
-
-  while far != 0 {
-    k = masks.first_set_bit(far)
-    visit(64 + k, @items[(if k < 32 { east } else { south }) + (k & 31)])
-    far = masks.clear_first_set_bit(far)
+  ring = RingLabels(forest, index)
+  for half in 0..2 {
+    var left = places[half]
+    while left != 0 {
+      place = 64 * half + masks.first_set_bit(left)
+      visit(place, @items[ring.at(place)])
+      left = masks.clear_first_set_bit(left)
+    }
   }
 }
 
-// Adds up the counts of the same labels.
+// Adds up the counts of the same labels. It has its own loop because the proof has to know which
+// places are done, and `each_at` doesn't tell its closure that.
 pub inline fn Labels.count_at(self, forest: Forest, index: Int, places: Places) -> Int {
   spec site = site_of(forest, index)
   spec is_ready = @can_count(forest)
@@ -303,7 +313,7 @@ pub inline fn Labels.count_at(self, forest: Forest, index: Int, places: Places) 
   claim if is_ready { result == counts.areas_at(site, places, 128) }
   claim 0 <= result <= 128 << 32
 
-  (east, south) = far_sides(forest, index)
+  ring = RingLabels(forest, index)
   var total = 0
   for half in 0..2 {
     invariant if is_ready { total == counts.areas_at(site, places, 64 * half) }
@@ -319,19 +329,13 @@ pub inline fn Labels.count_at(self, forest: Forest, index: Int, places: Places) 
 
       invariant if is_ready { total == counts.areas_at(site, places, done) }
 
-      k = masks.first_set_bit(left)
-      proof counts.areas_stay(site, places, done, 64 * half + k)
-      label = if half == 0 {
-        index * slots + k
-      } else {
-        (if k < 32 { east } else { south }) + (k & 31)
-      }
-
-      prove has_place(places, 64 * half + k)
-      prove if is_ready { label == label_on(site, 64 * half + k) }
-      total += @items[label].count
+      place = 64 * half + masks.first_set_bit(left)
+      proof counts.areas_stay(site, places, done, place)
+      prove has_place(places, place)
+      prove if is_ready { ring.at(place) == label_on(site, place) }
+      total += @items[ring.at(place)].count
       left = masks.clear_first_set_bit(left)
-      spec done = 64 * half + k + 1
+      spec done = place + 1
     }
 
     proof counts.areas_stay(site, places, done, 64 * half + 64)
@@ -342,9 +346,9 @@ pub inline fn Labels.count_at(self, forest: Forest, index: Int, places: Places) 
 
 // Returns the places on a tile's ring that cover a position, apart from the far corner.
 pub inline fn Labels.places_covering(self, forest: Forest, index: Int, position: u32) -> Places {
-  (east, south) = far_sides(forest, index)
-  own = @covering(index * slots, position) | (@covering(index * slots + 32, position) << 32)
-  [own & rings.own_places, @covering(east, position) | (@covering(south, position) << 32)]
+  ring = RingLabels(forest, index)
+  own = @covering(ring.own, position) | (@covering(ring.own + 32, position) << 32)
+  [own & rings.own_places, @covering(ring.east, position) | (@covering(ring.south, position) << 32)]
 }
 
 inline fn Labels.covering(self, first: Int, position: u32) -> u64 {
