@@ -250,11 +250,56 @@ inline fn RingLabels.at(self, place: Int) -> Int {
   (if place < 96 { @east } else { @south }) + (place & 31)
 }
 
-// Returns the places that step to one of a tile's inner cells, apart from the far corner. `found`
-// is the tile's own cells that do. The cells are all inner, so the two that sit where the sides
-// join in `edge` are clear, and no step crosses from one side's bits to the other's.
-pub inline fn Labels.places_into(self, index: Int, cells: Rows, found: Rows) -> Places {
-  claim @has_places_into(result, index, cells, found)
+// Returns the places that step to some inner cells of the tile that `near` is in. `found` is the
+// tile's own cells that do.
+pub inline fn Labels.places_into(
+  self,
+  forest: Forest,
+  near: Cell,
+  cells: Rows,
+  found: Rows,
+) -> Places {
+  spec site = sites.site_around(forest, near)
+  spec is_ready = @can_count(forest)
+    and forest.has(near)
+    and counts.are_inner(cells)
+    and counts.are_stepping_into(site, found, cells)
+
+  claim if is_ready { counts.are_entering(site, result, cells) }
+
+  index = forest.tile_index(near)
+  own = rings.slots_of(found) | (u64(far_corner_enters(forest, near, cells)) << far_corner)
+  places = [own, @inlets_into(index, cells)]
+  proof if is_ready { @finds_entering(forest, index, places, cells, found) }
+  places
+}
+
+// The inlets have no room for the far corner, so its way is read from its own tile. That's likely
+// to miss the cache, so it's only done if the cells have the one that the corner touches.
+inline fn far_corner_enters(forest: Forest, near: Cell, cells: Rows) -> Bool {
+  spec site = sites.site_around(forest, near)
+
+  claim if forest.is_valid() and forest.has(near) {
+    result == counts.enters(site, far_corner, cells)
+  }
+
+  proof if forest.is_valid() and forest.has(near) { site.takes_step(32, 32) }
+  if cells[31] >> 31 == 0 { return false }
+  last = Cell { x: near.x | 31, y: near.y | 31 }
+  corner = Cell { x: last.x + 1, y: last.y + 1 }
+  prove if forest.has(near) {
+    corner.x == 32 * site.column + 32 and corner.y == 32 * site.row + 32
+  }
+
+  proof if forest.has(corner) { forest.tile_is_stored(corner.x, corner.y) }
+  forest.has(corner) and forest.step(corner) == last
+}
+
+// Returns the places on a ring's east and south sides that step to one of the cells. Those are all
+// inner, so the two that sit where the sides join in `edge` are clear, and no step crosses from one
+// side's bits to the other's.
+inline fn Labels.inlets_into(self, index: Int, cells: Rows) -> u64 {
+  claim @are_inlets_into(result, index, cells)
 
   edge = u64(tiles.column_of(rings.upside_down(cells), 31)) | (u64(cells[31]) << 32)
   prove every k in 0..64 { has_bit(edge, k) == is_beside(cells, k, 0) }
@@ -266,7 +311,7 @@ pub inline fn Labels.places_into(self, index: Int, cells: Rows, found: Rows) -> 
     has_bit(far, k) == (@inlets[index].is_inward(k) and has_bit(edge, k + @inlets[index].turn(k)))
   }
 
-  [rings.slots_of(found), far]
+  far
 }
 
 // Returns the x and y of the inner cell that a place steps to, for one that does.
@@ -283,7 +328,7 @@ pub inline fn Labels.entry_from(self, forest: Forest, index: Int, place: Int) ->
   if place < 96 { (31, y - turn) } else { (x + turn, 31) }
 }
 
-// Visits the labels at some places on a tile's ring, apart from the far corner.
+// Visits the labels at some places on a tile's ring.
 pub inline fn Labels.each_at(
   self,
   forest: Forest,
@@ -292,63 +337,81 @@ pub inline fn Labels.each_at(
   visit: fn(Int, Label),
 ) {
   ring = RingLabels(forest, index)
-  for half in 0..2 {
-    var left = places[half]
-    while left != 0 {
-      place = 64 * half + masks.first_set_bit(left)
-      visit(place, @items[ring.at(place)])
-      left = masks.clear_first_set_bit(left)
-    }
+
+  // One loop over both words would be a few percent slower.
+  var own = places[0], far = places[1]
+  while own != 0 {
+    place = masks.first_set_bit(own)
+    visit(place, @items[ring.at(place)])
+    own = masks.clear_first_set_bit(own)
+  }
+
+  while far != 0 {
+    place = 64 + masks.first_set_bit(far)
+    visit(place, @items[ring.at(place)])
+    far = masks.clear_first_set_bit(far)
   }
 }
 
-// Adds up the counts of the same labels. It has its own loop because the proof has to know which
-// places are done, and `each_at` doesn't tell its closure that.
+// Adds up the counts of the same labels.
 pub inline fn Labels.count_at(self, forest: Forest, index: Int, places: Places) -> Int {
-  spec site = site_of(forest, index)
-  spec is_ready = @can_count(forest)
-    and 0 <= index < forest.tiles_across * forest.tiles_down
-    and are_on_map(site, places)
-
-  claim if is_ready { result == counts.areas_at(site, places, 128) }
-  claim 0 <= result <= 128 << 32
-
-  ring = RingLabels(forest, index)
-  var total = 0
-  for half in 0..2 {
-    invariant if is_ready { total == counts.areas_at(site, places, 64 * half) }
-    invariant 0 <= total <= 64 * half * (1 << 32)
-
-    var left = places[half]
-    spec var done = 64 * half
-    while left != 0 {
-      invariant 64 * half <= done <= 64 * half + 64 and 0 <= total <= done * (1 << 32)
-      invariant every k in 0..64 {
-        has_bit(left, k) == (64 * half + k >= done and has_place(places, 64 * half + k))
-      }
-
-      invariant if is_ready { total == counts.areas_at(site, places, done) }
-
-      place = 64 * half + masks.first_set_bit(left)
-      proof counts.areas_stay(site, places, done, place)
-      prove has_place(places, place)
-      prove if is_ready { ring.at(place) == label_on(site, place) }
-      total += @items[ring.at(place)].count
-      left = masks.clear_first_set_bit(left)
-      spec done = place + 1
-    }
-
-    proof counts.areas_stay(site, places, done, 64 * half + 64)
+  claim if @can_count_at(forest, index, places) {
+    result == counts.areas_at(site_of(forest, index), places, 128)
   }
 
+  claim 0 <= result <= 128 << 32
+
+  @count_in_word(forest, index, places, 0) + @count_in_word(forest, index, places, 1)
+}
+
+// This has its own loop because its proof has to know which places are done, and `each_at` doesn't
+// tell a closure that.
+inline fn Labels.count_in_word(self, forest: Forest, index: Int, places: Places, word: Int) -> Int {
+  spec site = site_of(forest, index)
+  spec first = 64 * word
+  spec is_ready = @can_count_at(forest, index, places)
+
+  require 0 <= word < 2
+
+  claim if is_ready {
+    counts.areas_at(site, places, first) + result == counts.areas_at(site, places, first + 64)
+  }
+
+  claim 0 <= result <= 64 << 32
+
+  ring = RingLabels(forest, index)
+  var total = 0, left = places[word]
+  spec var done = first
+  while left != 0 {
+    invariant first <= done <= first + 64 and 0 <= total <= (done - first) * (1 << 32)
+    invariant every k in 0..64 {
+      has_bit(left, k) == (first + k >= done and has_place(places, first + k))
+    }
+
+    invariant if is_ready {
+      counts.areas_at(site, places, first) + total == counts.areas_at(site, places, done)
+    }
+
+    place = 64 * word + masks.first_set_bit(left)
+    proof counts.areas_stay(site, places, done, place)
+    prove has_place(places, place)
+    prove if is_ready { ring.at(place) == label_on(site, place) }
+    total += @items[ring.at(place)].count
+    left = masks.clear_first_set_bit(left)
+    spec done = place + 1
+  }
+
+  proof counts.areas_stay(site, places, done, first + 64)
   total
 }
 
-// Returns the places on a tile's ring that cover a position, apart from the far corner.
+// Returns the places on a tile's ring that cover a position.
 pub inline fn Labels.places_covering(self, forest: Forest, index: Int, position: u32) -> Places {
   ring = RingLabels(forest, index)
   own = @covering(ring.own, position) | (@covering(ring.own + 32, position) << 32)
-  [own & rings.own_places, @covering(ring.east, position) | (@covering(ring.south, position) << 32)]
+  corner = u64(@items[ring.corner].covers(position)) << far_corner
+  far = @covering(ring.east, position) | (@covering(ring.south, position) << 32)
+  [(own & rings.own_places) | corner, far]
 }
 
 inline fn Labels.covering(self, first: Int, position: u32) -> u64 {

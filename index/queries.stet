@@ -6,12 +6,10 @@ import ./forest { Cell, Forest }
 import ./junctions
 import ./labels { Labels, is_counted }
 import ./proofs/counts
-import ./proofs/parents
-import ./proofs/sites { Site }
+import ./proofs/sites { site_around }
 import ./proofs/sizes
-import ./rings { Label, inner_cells, is_labeled, land, land_or_stop }
+import ./rings { inner_cells, is_labeled, land, land_or_stop }
 import ./tiles { Rows, rows_by }
-import ./ways { north, west }
 
 // Counts the inner cells above the spot, and adds what the labels above those have counted.
 pub simd fn uphill_count(forest: Forest, labels: Labels, spot: Cell) -> Int {
@@ -28,43 +26,14 @@ pub simd fn uphill_count(forest: Forest, labels: Labels, spot: Cell) -> Int {
 
   above = inner_area(forest, labels, spot)
   spec site = site_around(forest, spot)
-  proof {
-    counts.area_adds_up(site, above.cells, spot, above.places)
-    parents.place_has_label(site, 63)
-    site.takes_step(32, 32)
-  }
-
+  proof counts.area_adds_up(site, above.cells, spot, above.places)
   prove every place in 0..128 {
     not counts.enters(site, place, above.cells) or is_counted(site, place)
   } by {
     counts.entering_is_on_map(site, above.cells, place)
   }
 
-  count =
-    tiles.count_of(above.cells) + labels.count_at(forest, forest.tile_index(spot), above.places)
-  prove counts.enters(site, 63, above.cells)
-    == (above.cells[31] >> 31 != 0 and site.way(32, 32) == north | west)
-  prove count == tiles.ones_in(above.cells, 32) + counts.areas_at(site, above.places, 128)
-  if above.cells[31] >> 31 != 0 and far_corner_stepping_in(forest, labels, spot) is some(label) {
-    return count + label.count
-  }
-
-  count
-}
-
-spec fn site_around(map: Forest, spot: Cell) -> Site {
-  claim if map.is_valid() and map.has(spot) {
-    result == sites.site_of(map, forest.tile_number(map.tiles_across, spot.x, spot.y))
-      and result.is_valid()
-      and 0 <= result.index() < map.tiles_across * map.tiles_down
-  }
-
-  proof if map.has(spot) {
-    map.tile_is_stored(spot.x, spot.y)
-    forest.divides_back(spot.y / 32, map.tiles_across, spot.x / 32)
-  }
-
-  Site { map, column: spot.x / 32, row: spot.y / 32 }
+  tiles.count_of(above.cells) + labels.count_at(forest, forest.tile_index(spot), above.places)
 }
 
 pub inline fn drains_through(forest: Forest, labels: Labels, cell: Cell, spot: Cell) -> Bool {
@@ -84,9 +53,6 @@ simd fn search_above(forest: Forest, labels: Labels, spot: Cell, cell: Cell) -> 
     forest.rest_is_a_path(cell, rings.steps_to_land(forest, cell))
     forest.tile_is_stored(end.x, end.y)
     forest.tile_is_stored(spot.x, spot.y)
-    if forest.spans((spot.x | 31) + 1, (spot.y | 31) + 1) {
-      forest.tile_is_stored((spot.x | 31) + 1, (spot.y | 31) + 1)
-    }
   }
 
   if is_labeled(spot) {
@@ -98,15 +64,20 @@ simd fn search_above(forest: Forest, labels: Labels, spot: Cell, cell: Cell) -> 
   if is_summit(forest, labels, spot) { return cell == spot }
   forest.prefetch(cell)
   above = inner_area(forest, labels, spot)
-  is_near = forest.tile_index(cell) == forest.tile_index(spot)
-  if is_near and (above.cells[cell.y & 31] >> (cell.x & 31)) & 1 != 0 { return true }
-  if above.places[0] | above.places[1] | u64(above.cells[31] >> 31) == 0 { return false }
+  index = forest.tile_index(spot)
+  if forest.tile_index(cell) == index and above.has(cell.x & 31, cell.y & 31) { return true }
+  if above.places[0] | above.places[1] == 0 { return false }
 
   below = land(forest, cell)
   if not is_labeled(below) { return false }
   position = labels.at(forest, below).position
+
+  // This doesn't branch on what a label holds, so that the next query can start while it loads.
   var is_covered = false
-  above.each_label(forest, labels, spot, label => { is_covered |= label.covers(position) })
+  labels.each_at(forest, index, above.places, (_, label) => {
+    is_covered |= label.covers(position)
+  })
+
   is_covered
 }
 
@@ -125,15 +96,15 @@ pub simd fn labels_above(forest: Forest, labels: Labels, spot: Cell) -> List<Cel
 
   spec site = site_around(forest, spot)
   (above, left, top) = (inner_area(forest, labels, spot), spot.x & ~31, spot.y & ~31)
+
+  // As with `count_at`, the proof has to know which places are done, so this can't use `each_at`.
   var found = List<Cell>()
   for place in 0..128 {
     invariant counts.are_entering_cells(site, found, above.cells, place)
 
+    if not rings.includes(above.places, place) { continue }
     (x, y) = rings.cell_at(place)
-    cell = Cell { x: left + x, y: top + y }
-    if not forest.has(cell) { continue }
-    next = forest.step(cell)
-    if above.has(next.x - left, next.y - top) { found.push(cell) }
+    found.push(Cell { x: left + x, y: top + y })
   }
 
   proof counts.labels_drain_by_ring(site, above.cells, spot, found)
@@ -177,35 +148,15 @@ inline fn inner_area(forest: Forest, labels: Labels, spot: Cell) -> InnerArea {
     every x in 0..32 { tiles.holds(inner_cells, x, y) == sites.is_inner(x, y) }
   }
 
-  prove if is_ready {
-    every y in 0..32 {
-      every x in 0..32 {
-        tiles.holds(stepping_in, x, y) == counts.steps_into(site, x, y, cells)
-      }
-    }
-  }
-
+  prove if is_ready { counts.are_stepping_into(site, stepping_in, cells) }
   prove if is_ready { counts.is_flood_from(site, cells, spot) }
-  places = labels.places_into(index, cells, stepping_in)
-  proof if is_ready {
-    labels.finds_entering(forest, index, places, cells, stepping_in)
-  }
-
-  InnerArea { cells, places }
+  InnerArea { cells, places: labels.places_into(forest, spot, cells, stepping_in) }
 }
 
-inline fn InnerArea.has(self, x: Int, y: Int) -> Bool {
+inline fn InnerArea.has(self, x: Lane32, y: Lane32) -> Bool {
   claim result == tiles.holds(@cells, x, y)
 
-  0 <= x < 32 and 0 <= y < 32 and (@cells[y] >> x) & 1 != 0
-}
-
-// Callers shouldn't branch on what a label holds, so that the next query can start while it loads.
-inline fn InnerArea.each_label(self, forest: Forest, labels: Labels, spot: Cell, visit: fn(Label)) {
-  labels.each_at(forest, forest.tile_index(spot), @places, (_, label) => visit(label))
-  if @cells[31] >> 31 != 0 and far_corner_stepping_in(forest, labels, spot) is some(label) {
-    visit(label)
-  }
+  (@cells[y] >> x) & 1 != 0
 }
 
 // A short descent, and the inner cells that it passed.
@@ -300,61 +251,21 @@ inline fn Trail.joined_at(self, forest: Forest, labels: Labels, position: u32) -
   index = forest.tile_index(@start)
   covering = labels.places_covering(forest, index, position)
   stepping_in = flood.stepping_into(forest.tile(index), inner_cells, 0, 0)
-  entering = labels.places_into(index, inner_cells, stepping_in)
+  entering = labels.places_into(forest, @start, inner_cells, stepping_in)
+  passed = [covering[0] & entering[0], covering[1] & entering[1]]
 
   // The descent may enter the tile many times. Only the last time before the landing matters.
   limit = ground_above(forest, labels, self)
   var last = 0, most = 0
-  labels.each_at(
-    forest,
-    index,
-    [covering[0] & entering[0], covering[1] & entering[1]],
-    (place, label) => {
-      if most < label.count < limit { (last, most) = (place, label.count) }
-    },
-  )
-
-  if far_corner_stepping_in(forest, labels, @start) is some(label)
-      and label.covers(position)
-      and most < label.count < limit {
-    (last, most) = (rings.far_corner, label.count)
-  }
+  labels.each_at(forest, index, passed, (place, label) => {
+    if most < label.count < limit { (last, most) = (place, label.count) }
+  })
 
   if most == 0 { return none }
   (x, y) = labels.entry_from(forest, index, last)
   entry = Cell { x: (@start.x & ~31) + x, y: (@start.y & ~31) + y }
   stop = land_or_stop(forest, entry, (at_x, at_y) => @has(at_x, at_y))
   if not is_labeled(stop) and @has(stop.x & 31, stop.y & 31) { stop } else { none }
-}
-
-// Returns the label at the far corner of a cell's ring, if it steps inside that ring.
-inline fn far_corner_stepping_in(forest: Forest, labels: Labels, cell: Cell) -> Label? {
-  spec site = site_around(forest, cell)
-
-  claim if labels.can_count(forest) and forest.has(cell) {
-    if result is some(label) {
-      site.way(32, 32) == north | west and label.count == counts.area_at(site, 63)
-    } else {
-      site.way(32, 32) != north | west
-    }
-  }
-
-  proof if forest.is_valid() and forest.has(cell) {
-    parents.place_has_label(site, 63)
-    site.takes_step(32, 32)
-  }
-
-  last = Cell { x: cell.x | 31, y: cell.y | 31 }
-  corner = Cell { x: last.x + 1, y: last.y + 1 }
-  prove if forest.has(cell) {
-    corner.x == 32 * site.column + 32 and corner.y == 32 * site.row + 32 and is_labeled(corner)
-  }
-
-  prove if forest.is_valid() and forest.has(cell) and forest.has(corner) {
-    sizes.cell_of(forest, parents.label_on(site, 63)) == corner
-  }
-
-  if forest.has(corner) and forest.step(corner) == last { labels.at(forest, corner) } else { none }
 }
 
 inline fn prefetch(forest: Forest, labels: Labels, cell: Cell) {

@@ -22,6 +22,9 @@ import ./ways
 // A label's number is `slots` times its tile's index, plus its slot.
 pub const slots = 64
 pub const corner_slot = 31
+
+// The one place that belongs to the tile to the southeast. Of the inner cells, it only touches the
+// last one in the last row.
 pub const far_corner = 63
 
 // A label has `count` cells above it, including its own. Its range in a walk of the forest is that
@@ -37,6 +40,13 @@ pub spec fn Label.spans(self, position: Int) -> Bool { @position <= position < @
 
 // A set of places. The first word has those below 64.
 pub type Places = [u64; 2]
+
+pub inline fn includes(places: Places, place: Int) -> Bool {
+  require 0 <= place < 128
+  claim result == has_place(places, place)
+
+  (places[place / 64] >> (place % 64)) & 1 != 0
+}
 
 pub const own_places: u64 = (1 << far_corner) - 1
 
@@ -206,11 +216,11 @@ inline fn places_moving_toward(forest: Forest, index: Int, side: Int) -> Places 
     }
   }
 
-  prove every place in 0..63 {
+  prove every place in 0..far_corner {
     has_bit(places[0], place) == has_bit(site.way_at(place), side)
   }
 
-  prove has_bit(places[0], 63) == has_bit(site.way_at(63), side)
+  prove has_bit(places[0], far_corner) == has_bit(site.way_at(far_corner), side)
   prove every k in 0..32 { has_bit(places[1], k) == has_bit(site.way_at(64 + k), side) }
   prove every k in 32..64 { has_bit(places[1], k) == has_bit(site.way_at(64 + k), side) }
   places

@@ -33,6 +33,13 @@ pub spec fn steps_into(site: Site, x: Int, y: Int, cells: Rows) -> Bool {
   way != 0 and holds(cells, x + x_step(way), y + y_step(way))
 }
 
+// Whether `found` is just the tile's own cells that step to one of the cells.
+pub spec fn are_stepping_into(site: Site, found: Rows, cells: Rows) -> Bool {
+  every y in 0..32 {
+    every x in 0..32 { holds(found, x, y) == steps_into(site, x, y, cells) }
+  }
+}
+
 pub spec fn enters(site: Site, place: Int, cells: Rows) -> Bool {
   0 <= place < 128 and steps_into(site, place_x(place), place_y(place), cells)
 }
@@ -145,9 +152,7 @@ spec fn labels_at(site: Site, places: [u64; 2], count: Int) -> [Int] {
 }
 
 pub spec fn are_entering(site: Site, places: [u64; 2], cells: Rows) -> Bool {
-  every place in 0..128 {
-    has_place(places, place) == (place != 63 and enters(site, place, cells))
-  }
+  every place in 0..128 { has_place(places, place) == enters(site, place, cells) }
 }
 
 pub proof fn entering_is_on_map(site: Site, cells: Rows, place: Int) {
@@ -202,21 +207,11 @@ proof fn places_are_gathered(site: Site, cells: Rows, spot: Cell, places: [u64; 
 }
 
 pub proof fn area_adds_up(site: Site, cells: Rows, spot: Cell, places: [u64; 2]) {
-  spec corner = if enters(site, 63, cells) { area_at(site, 63) } else { 0 }
-
   require is_flood_from(site, cells, spot), are_entering(site, places, cells)
+  claim area_size(site.map, spot) == tiles.ones_in(cells, 32) + areas_at(site, places, 128)
 
-  claim area_size(site.map, spot) == tiles.ones_in(cells, 32) + areas_at(site, places, 128) + corner
-
-  found = labels_at(site, places, 128)
-  all = if enters(site, 63, cells) { found + [label_on(site, 63)] } else { found }
+  all = labels_at(site, places, 128)
   places_are_gathered(site, cells, spot, places, 128)
-  if enters(site, 63, cells) {
-    entering_is_on_map(site, cells, 63)
-    parents.place_has_label(site, 63)
-    sizes.feeder_is_gathered(site.map, spot, site.index() + 1, found, label_on(site, 63))
-  }
-
   prove every label: Int {
     if is_feeder(site.map, label, spot) { all.has(label) }
   } by {

@@ -1,4 +1,4 @@
-// Why the places that a tile's inlets give are just those that step to some of its inner cells.
+// Why the places that `places_into` finds are just those that step to some of a tile's inner cells.
 
 part of labels
 
@@ -38,25 +38,15 @@ spec fn is_beside(cells: Rows, k: Int, turn: Int) -> Bool {
   if k < 32 { holds(cells, 31, 31 - k - turn) } else { holds(cells, k - 32 + turn, 31) }
 }
 
-pub spec fn Labels.has_places_into(
-  self,
-  places: Places,
-  index: Int,
-  cells: Rows,
-  found: Rows,
-) -> Bool {
-  (every slot in 0..64 {
-    has_bit(places[0], slot)
-      == (slot < far_corner and holds(found, sites.place_x(slot), sites.place_y(slot)))
-  })
-    and if counts.are_inner(cells) and @inlets.get(index) is some(inlets) {
-      every k in 0..64 {
-        has_bit(places[1], k) == (inlets.is_inward(k) and is_beside(cells, k, inlets.turn(k)))
-      }
+spec fn Labels.are_inlets_into(self, far: u64, index: Int, cells: Rows) -> Bool {
+  if counts.are_inner(cells) and @inlets.get(index) is some(inlets) {
+    every k in 0..64 {
+      has_bit(far, k) == (inlets.is_inward(k) and is_beside(cells, k, inlets.turn(k)))
     }
+  }
 }
 
-pub proof fn Labels.finds_entering(
+proof fn Labels.finds_entering(
   self,
   map: Forest,
   index: Int,
@@ -67,10 +57,13 @@ pub proof fn Labels.finds_entering(
   spec site = site_of(map, index)
 
   require @can_count(map), 0 <= index < map.tiles_across * map.tiles_down
-  require @has_places_into(places, index, cells, found), counts.are_inner(cells)
-  require every y in 0..32 {
-    every x in 0..32 { holds(found, x, y) == counts.steps_into(site, x, y, cells) }
+  require counts.are_inner(cells), counts.are_stepping_into(site, found, cells)
+  require every slot in 0..far_corner {
+    has_bit(places[0], slot) == holds(found, sites.place_x(slot), sites.place_y(slot))
   }
+
+  require has_bit(places[0], far_corner) == counts.enters(site, far_corner, cells)
+  require @are_inlets_into(places[1], index, cells)
 
   claim counts.are_entering(site, places, cells)
 
@@ -86,8 +79,9 @@ pub spec fn is_counted(site: Site, place: Int) -> Bool {
     and parents.is_on_map(site.map, label_on(site, place))
 }
 
-pub spec fn are_on_map(site: Site, places: Places) -> Bool {
-  every place in 0..128 {
-    if has_place(places, place) { place != far_corner and is_counted(site, place) }
+// Whether the places are on a tile's ring, and all have labels whose counts are right.
+pub spec fn Labels.can_count_at(self, map: Forest, index: Int, places: Places) -> Bool {
+  @can_count(map) and 0 <= index < map.tiles_across * map.tiles_down and every place in 0..128 {
+    if has_place(places, place) { is_counted(site_of(map, index), place) }
   }
 }

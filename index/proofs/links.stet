@@ -16,7 +16,7 @@ spec fn is_link(map: Forest, from: Int, link: Int, to: Int) -> Bool {
 }
 
 spec fn ring_link(place: Int) -> Int {
-  if place == 63 { 4 * 64 + 31 } else if place < 96 { place } else { 3 * 64 + place - 65 }
+  if place == far_corner { 4 * 64 + 31 } else if place < 96 { place } else { 3 * 64 + place - 65 }
 }
 
 spec fn link_of(from: Int, to: Int) -> Int { 5 * 64 + ring_link(to) - ring_link(from) / 64 * 64 }

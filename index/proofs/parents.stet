@@ -1,6 +1,7 @@
 // The forest of labels, and what each tile knows of it. A label's *parent* is the next one down.
 
 import ../forest { Forest, tile_number }
+import ../rings { far_corner }
 import ../ways { x_step, y_step }
 import ./sites { Site, is_inner, place_at, place_x, place_y }
 import ./sizes {
@@ -106,7 +107,7 @@ pub proof fn parent_is_fed(map: Forest, child: Int, label: Int) {
 pub spec fn label_on(site: Site, place: Int) -> Int {
   south = 64 * site.map.tiles_across
   64 * site.index()
-    + if place == 63 { south + 95 } else if place < 96 { place } else { south + place - 65 }
+    + if place == far_corner { south + 95 } else if place < 96 { place } else { south + place - 65 }
 }
 
 pub spec fn is_spanned(site: Site, place: Int) -> Bool {

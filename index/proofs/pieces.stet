@@ -193,7 +193,7 @@ proof fn only_own_cell_lands(is_reached: [Bool; 256], site: Site, place: Int, co
   require every k in 1..32 { has_edges(is_reached, site, k) }
   decreases count
   claim site.piece_size(place, count)
-    == Int(place < 63 and 32 * place_y(place) + place_x(place) < count)
+    == Int(place < rings.far_corner and 32 * place_y(place) + place_x(place) < count)
 
   if count > 0 {
     (x, y) = ((count - 1) % 32, (count - 1) / 32)

@@ -43,9 +43,9 @@ proof fn words_stay(site: Site, from: Int, to: Int) {
 // What `add_to_ring` adds to the label that's some way after the tile's first.
 spec fn share_of(values: [u32; 128], across: Int, ahead: Int) -> Int {
   south = ahead - 64 * across - 31
-  (if 0 <= ahead < 63 or 64 <= ahead < 96 { Int(values[ahead]) } else { 0 })
+  (if 0 <= ahead < far_corner or 64 <= ahead < 96 { Int(values[ahead]) } else { 0 })
     + (if 0 <= south < 32 { Int(values[96 + south]) } else { 0 })
-    + if south == 64 { Int(values[63]) } else { 0 }
+    + if south == 64 { Int(values[far_corner]) } else { 0 }
 }
 
 // Past the map's edge, a ring's places wrap around to other labels, but they have nothing to add.
@@ -59,7 +59,7 @@ proof fn share_is_at_place(values: [u32; 128], site: Site, label: Int) {
 
   parents.place_has_label(site, ahead)
   parents.place_has_label(site, ahead - 64 * site.map.tiles_across + 65)
-  parents.place_has_label(site, 63)
+  parents.place_has_label(site, far_corner)
 }
 
 spec fn Model.site(self) -> Site { site_of(@map, @tiles) }

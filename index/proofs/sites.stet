@@ -1,6 +1,7 @@
 // One tile and its ring, as the proofs see them. Cells count from the tile's northwest corner.
 
-import ../forest { Forest }
+import ../forest { Cell, Forest }
+import ../rings { far_corner }
 import ../tiles { Tile }
 import ../ways { x_step, y_step }
 import ./sizes { any_way_goes_on, goes_on }
@@ -22,6 +23,21 @@ pub spec fn site_of(map: Forest, index: Int) -> Site {
   Site { map, column: index % map.tiles_across, row: index / map.tiles_across }
 }
 
+pub spec fn site_around(map: Forest, spot: Cell) -> Site {
+  claim if map.is_valid() and map.has(spot) {
+    result == site_of(map, forest.tile_number(map.tiles_across, spot.x, spot.y))
+      and result.is_valid()
+      and 0 <= result.index() < map.tiles_across * map.tiles_down
+  }
+
+  proof if map.has(spot) {
+    map.tile_is_stored(spot.x, spot.y)
+    forest.divides_back(spot.y / 32, map.tiles_across, spot.x / 32)
+  }
+
+  Site { map, column: spot.x / 32, row: spot.y / 32 }
+}
+
 pub spec fn Site.is_valid(self) -> Bool {
   @map.is_valid() and 0 <= @column < @map.tiles_across and 0 <= @row < @map.tiles_down
 }
@@ -36,11 +52,11 @@ pub spec fn Site.way(self, x: Int, y: Int) -> u8 { @map.way(32 * @column + x, 32
 pub spec fn Site.depth(self, x: Int, y: Int) -> Int { @map.depth(32 * @column + x, 32 * @row + y) }
 
 pub spec fn place_x(place: Int) -> Int {
-  if place < 63 { max(place - 31, 0) } else if place < 96 { 32 } else { place - 96 }
+  if place < far_corner { max(place - 31, 0) } else if place < 96 { 32 } else { place - 96 }
 }
 
 pub spec fn place_y(place: Int) -> Int {
-  if place < 63 { max(31 - place, 0) } else if 64 <= place < 96 { 95 - place } else { 32 }
+  if place < far_corner { max(31 - place, 0) } else if 64 <= place < 96 { 95 - place } else { 32 }
 }
 
 pub spec fn is_inner(x: Int, y: Int) -> Bool { 0 < x < 32 and 0 < y < 32 }
