@@ -24,8 +24,6 @@
     outside gaps too.
 
 ## Other rules
-- A descent never leaves the map. A cell on the edge only drains to a neighbor that's on it.
-- To the index every number is an elevation, including a marker such as -9999.
 - Of equally steep ways down, a cell takes the first of north, east, south, west, northeast,
   southeast, southwest and northwest.
 - A descent crosses flat ground in the fewest steps to a cell that has a way down, or to the flat's

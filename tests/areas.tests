@@ -24,6 +24,14 @@ test "on a smooth slope, an area follows one of the eight directions and not the
   expect not terrain.drains_through(Cell { x: 90, y: 0 }, spot)
 }
 
+test "a line of spots that reaches half as far to each side takes in the fall line" {
+  // The cell 100 up the fall line from (100, 100) is (60, 0) or (50, 0), by the tilt.
+  tilt = each(4, 5)
+  terrain = Ground.of(200, 200, (x, y) => -tilt * x - 10 * y).terrain()
+  area = terrain.uphill_area_of(List.filled_by(101, k => Cell { x: 50 + k, y: 100 }))
+  expect area.has(Cell { x: 100 - 10 * tilt, y: 0 })
+}
+
 test "a cell is in a spot's area exactly when its descent passes through it" (recipe: Recipe) {
   ground = recipe.ground()
   (terrain, expected) = (ground.terrain(), Model(ground).uphill_areas())

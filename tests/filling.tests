@@ -90,6 +90,15 @@ test "a gap in a gully is filled, but only if its marker is given" {
   expect count_at(gully, 4, 1) == 3
 }
 
+test "a gully with both a dimple and a gap is mended in one filling" {
+  gully = walled(90, [60, 47, 50, -9999, 40, 30, 20])
+  expect count_at(gully, 5, 1) == 3
+
+  mended = filled(gully, 5, marker: -9999)
+  expect mended == walled(90, [60, 50, 50, 40, 40, 30, 20])
+  expect count_at(mended, 5, 1) == 18
+}
+
 test "an unmeasured pond is as low as its lowest bank" {
   pond = walled(9, [9, 5, -1, -1, 3, 9])
   expect filled(pond, each(0, 5), marker: -1) == walled(9, [9, 5, 3, 3, 3, 9])
@@ -192,6 +201,12 @@ test "one reading that's too low to fill makes a bottom, and hides the gully abo
   cut = filled(misread_gully(61), 50)
   expect count_at(cut, 50, 90) == 900
   expect cut.terrain().descent(head).last() == Cell { x: 50, y: 80 }
+}
+
+test "a marker in place of a low reading mends the gully, but only if the marker is given" {
+  marked = with_gap(misread_gully(61), (50, 80), (50, 80))
+  expect count_at(filled(marked, 50, marker: -9999), 50, 90) == 9100
+  expect count_at(filled(marked, 50), 50, 90) == 900
 }
 
 test "the lowest elevation is only a gap if it's the marker" {

@@ -84,6 +84,13 @@ test "spots on separate slopes have an outer ring each" {
   }
 }
 
+test "spots side by side share a part, and one further off has its own" {
+  finds = cells_at([(0, 2), (1, 2), (1, 1), (4, 1)])
+  outline = slope().uphill_area_of(finds).outline()
+  expect slope().uphill_count_of(finds) == 8
+  expect outline.other_outers.size == 1 and outline.holes.is_empty()
+}
+
 test "an empty list is refused" {
   expect gully().uphill_area_of([]) fails NoSpots {}
   expect gully().uphill_count_of([]) fails NoSpots {}
