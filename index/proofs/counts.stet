@@ -216,7 +216,6 @@ pub proof fn area_adds_up(site: Site, cells: Rows, spot: Cell, places: [u64; 2])
     if is_feeder(site.map, label, spot) { all.has(label) }
   } by {
     feeder_enters(site, cells, spot, label)
-    parents.label_has_place(site, label)
   }
 
   sizes.all_is_gathered(site.map, spot, site.index() + 1, all)
